@@ -1,0 +1,21 @@
+# Notes
+
+## Open questions
+- **Who are a deleted object's waiters?** We take them to be the scripts whose last check read it.
+  A script that waits for "the door is open and the guard is asleep" hasn't read the guard while the
+  door is shut. If the guard is deleted then, the script fails when the door opens, as it would if
+  it were checked on every frame. To hear sooner, it can race a test of whether the guard exists.
+- **What if one raced condition holds and another reads a deleted object?** The one that's listed
+  first decides, so the script may fail although a later condition holds.
+
+## Rules that must always hold
+1. My scripts wake on the same frames, and in the same order, as if every condition were checked on
+   every frame.
+2. A sleeping script is left alone until something that its condition read has changed, or its
+   timer is due. So a quiet frame costs almost nothing, however many are asleep.
+3. When several raced conditions hold, the one that I listed first wins.
+4. Deleting an object wakes its waiters with a failure. None is left stuck.
+5. A deleted object never comes back, and a new object is never mistaken for it.
+6. A mistake in one script, such as a loop with no wait or a division by zero, never hangs or
+   crashes my game.
+7. Memory follows what's alive, and doesn't grow with how long the game has run.
