@@ -1,0 +1,60 @@
+// The scripts that are owed a turn, as a set of their positions in the running order.
+//
+// It's a bit set with a second level that says which words have any bits, so a search passes over
+// 4,096 sleepers at a time, and the members come out in order with no sorting.
+
+pub type WakeSet {
+  words: List<u64> = [],
+  // Bit n is set exactly when words[n] isn't 0.
+  summary: List<u64> = [],
+  pub readonly size: Size = 0,
+}
+
+pub fn WakeSet.new() -> WakeSet { WakeSet {} }
+
+fn bit(position: Size) -> u64 { u64(1) << (position % 64) }
+
+// Returns a word without the bits that stand for earlier positions.
+fn bits_from(word: u64, position: Size) -> u64 { word & ~(bit(position) - 1) }
+
+// Makes room for the positions below count.
+pub fn WakeSet.grow_to(edit self, count: Size) {
+  @words.grow_to(count.ceil_div(64), 0)
+  @summary.grow_to(count.ceil_div(4096), 0)
+}
+
+pub inline fn WakeSet.add(edit self, position: Size) {
+  edit word = @words[position / 64]
+  @size += Int((word & bit(position)) == 0)
+  word |= bit(position)
+  @summary[position / 4096] |= bit(position / 64)
+}
+
+// Returns whether the position was in the set.
+pub inline fn WakeSet.remove(edit self, position: Size) -> Bool {
+  edit word = @words[position / 64]
+  if (word & bit(position)) == 0 { return false }
+  word &= ~bit(position)
+  if word == 0 { @summary[position / 4096] &= ~bit(position / 64) }
+  @size -= 1
+  true
+}
+
+// Returns the lowest member that's at or after start.
+pub inline fn WakeSet.first_from(self, start: Size) -> Size? {
+  if @size == 0 { return none }
+  near = bits_from(try @words.get(start / 64), start)
+  if near != 0 { return start / 64 * 64 + near.trailing_zeros() }
+
+  index = try @first_used_word(start / 64 + 1)
+  index * 64 + @words[index].trailing_zeros()
+}
+
+fn WakeSet.first_used_word(self, start: Size) -> Size? {
+  for group in start / 64..@summary.size {
+    used = if group == start / 64 { bits_from(@summary[group], start) } else { @summary[group] }
+    if used != 0 { return group * 64 + used.trailing_zeros() }
+  }
+
+  none
+}
