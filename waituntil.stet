@@ -4,8 +4,10 @@
 
 pub module
 
-part values
+part expressions, values
 
+import ./engine/arithmetic { Operator }
+import ./engine/code { Machine, Op }
 import ./engine/objects
 import ./engine/store { Store }
 import ./engine/wakeups { Wakeups }
@@ -13,7 +15,8 @@ import ./engine/wakeups { Wakeups }
 // The game's state, and the scripts that run on it. Cue is the type of what they tell the game.
 pub type Runtime<Cue: Owned + Copy> { store: Store = Store.new(), wakeups: Wakeups = Wakeups.new() }
 
-pub type Failure = missing(Object)
+// Why a script couldn't go on: `missing(Object)`, `overflow` or `division_by_zero`.
+pub type Failure = arithmetic.Failure
 
 pub fn Runtime.new() -> Runtime<Cue> { Runtime {} }
 
@@ -60,4 +63,14 @@ pub fn Runtime.exists(self, object: Object) -> Bool { @store.exists(object) }
 // Deletes an object and wakes its waiters. Returns whether it existed.
 pub fn Runtime.delete(edit self, object: Object) -> ignorable Bool {
   @store.delete(object, edit @wakeups)
+}
+
+// Works out an expression now, as a script that was started for `me` would.
+pub fn Runtime.evaluate<Cue: Owned + Copy, T: Value>(
+  self,
+  expression: Expression<T>,
+  me: Object = nobody(),
+) -> T fails Failure {
+  var machine = Machine.new()
+  T.from_word(machine.run(expression.code, @store, me))
 }

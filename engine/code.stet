@@ -1,0 +1,85 @@
+// An expression as a flat list of operations, and the machine that runs one and notes what it read.
+
+import ./arithmetic { Failure, Operator, apply }
+import ./objects { Object, pack, slot_of, unpack }
+import ./store { Read, Store }
+
+// Each operation works on the machine's current word, and the last one leaves the answer there.
+pub type Op =
+  | constant(Int)
+  | me
+  | variable(u32)
+  // These two take the current word as an object.
+  | field(u32)
+  | exists
+  // Saves the current word, to be the left side of a later `apply`.
+  | push
+  | apply(Operator)
+  // Takes the current word as the left side. Most conditions compare with a constant.
+  | apply_constant(Operator, Int)
+  // Passes over that many operations if the current word is this Bool, so they read nothing.
+  | skip_if(Bool, Size)
+
+pub fn binary(take left: List<Op>, operator: Operator, right: [Op]) -> List<Op> {
+  if right is [:constant(word)] {
+    left.push(:apply_constant(operator, word))
+  } else {
+    left.push(:push)
+    left.extend(right)
+    left.push(:apply(operator))
+  }
+
+  left
+}
+
+// The right side is left unread when the left side is `decisive`.
+pub fn short_circuit(take left: List<Op>, decisive: Bool, right: [Op]) -> List<Op> {
+  left.push(:skip_if(decisive, right.size))
+  left.extend(right)
+  left
+}
+
+// Its lists are kept from one expression to the next, so that running one doesn't allocate.
+pub type Machine { stack: List<Int> = [], pub readonly reads: List<Read> = [] }
+
+pub fn Machine.new() -> Machine { Machine {} }
+
+pub fn Machine.forget_reads(edit self) { @reads.clear() }
+
+// Returns the expression's value, and adds to `reads` everything that could change it.
+pub inline fn Machine.run(edit self, code: [Op], store: Store, me: Object) -> Int fails Failure {
+  @stack.clear()  // The last expression may have failed partway.
+  var word = 0, at = 0
+  while at < code.size {
+    match code[at] {
+      :constant(value) => word = value
+      :me => word = pack(me)
+      :variable(index) => {
+        word = store.variable(index)
+        @reads.push(:variable(index))
+      }
+      :field(index) => {
+        object = unpack(word)
+        word = store.field(object, index) else fail :missing(object)
+        @reads.push(:field(index, slot_of(object)))
+      }
+      :exists => {
+        // An object that's gone stays gone, so there's nothing to watch.
+        object = unpack(word)
+        word = Int(store.exists(object))
+        if word != 0 { @reads.push(:existence(slot_of(object))) }
+      }
+      :push => @stack.push(word)
+      :apply(operator) => {
+        left = @stack.pop() else panic("`binary` puts a push before each apply")
+        word = apply(operator, left, word)
+      }
+      :apply_constant(operator, right) => word = apply(operator, word, right)
+      :skip_if(decisive, count) => if (word != 0) == decisive { at += count }
+    }
+
+    at += 1
+  }
+
+  word
+}

@@ -1,0 +1,68 @@
+import waituntil { Operand, Runtime, me, nobody }
+
+test "arithmetic and comparisons work on variables and constants" {
+  var game = Runtime<Int>.new()
+  seven = game.add_variable(7)
+  two = game.add_variable(2)
+  expect game.evaluate(seven.plus(two).times(seven.minus(3))) == 36
+  expect game.evaluate(two.minus(seven).divided_by(two)) == -2
+  expect game.evaluate(two.minus(seven).remainder(two)) == -1
+  other = each(6, 7, 8)
+  expect game.evaluate(seven.equals(other)) == (7 == other)
+  expect game.evaluate(seven.differs_from(other)) == (7 != other)
+  expect game.evaluate(seven.less_than(other)) == (7 < other)
+  expect game.evaluate(seven.at_most(other)) == (7 <= other)
+  expect game.evaluate(seven.greater_than(other)) == (7 > other)
+  expect game.evaluate(seven.at_least(other)) == (7 >= other)
+}
+
+test "arithmetic with no answer fails" {
+  var game = Runtime<Int>.new()
+  lowest = game.add_variable(Int.min_value())
+  expect game.evaluate(lowest.minus(1)) fails :overflow
+  expect game.evaluate(lowest.plus(lowest)) fails :overflow
+  expect game.evaluate(lowest.times(2)) fails :overflow
+  expect game.evaluate(lowest.divided_by(-1)) fails :overflow
+  expect game.evaluate(lowest.remainder(-1)) == 0
+  expect game.evaluate(lowest.divided_by(0)) fails :division_by_zero
+  expect game.evaluate(lowest.remainder(0)) fails :division_by_zero
+}
+
+test "and, or and not have their usual meanings" (left: Bool, right: Bool) {
+  game = Runtime<Int>.new()
+  expect game.evaluate(left.and_also(right)) == (left and right)
+  expect game.evaluate(left.or_else(right)) == (left or right)
+  expect game.evaluate(left.is_false()) == (not left)
+}
+
+test "a field is reached through me, a variable or another field" {
+  var game = Runtime<Int>.new()
+  health = game.add_field(10)
+  partner = game.add_field(nobody())
+  guard = game.create()
+  dog = game.create()
+  target = game.add_variable(guard)
+  game.set_field(guard, partner, dog)
+  game.set_field(dog, health, 4)
+  expect game.evaluate(me().field(health), dog) == 4
+  expect game.evaluate(target.field(partner).field(health)) == 4
+  expect game.evaluate(target.field(partner).equals(dog))
+}
+
+test "a deleted object fails an expression only if its field is read" {
+  var game = Runtime<Int>.new()
+  is_asleep = game.add_field(true)
+  guard = game.create()
+  game.delete(guard)
+  expect game.evaluate(guard.field(is_asleep)) fails :missing(_)
+  expect not game.evaluate(guard.exists().and_also(guard.field(is_asleep)))
+  expect game.evaluate(guard.exists().is_false().or_else(guard.field(is_asleep)))
+}
+
+test "a very deep expression doesn't exhaust the stack" {
+  var game = Runtime<Int>.new()
+  one = game.add_variable(1)
+  var total = one.expression()
+  for _ in 1..100_000 { total = total.plus(one) }
+  expect game.evaluate(total) == 100_000
+}
