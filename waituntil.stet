@@ -4,43 +4,100 @@
 
 pub module
 
-part expressions, values
+part expressions, steps, turns, values
 
 import ./engine/arithmetic { Operator }
 import ./engine/code { Machine, Op }
 import ./engine/objects
 import ./engine/store { Store }
-import ./engine/wakeups { Wakeups }
+import ./engine/wakeups { Sleep, Wakeups }
 
 // The game's state, and the scripts that run on it. Cue is the type of what they tell the game.
-pub type Runtime<Cue: Owned + Copy> { store: Store = Store.new(), wakeups: Wakeups = Wakeups.new() }
+pub type Runtime<Cue: Owned + Copy> {
+  world: World<Cue> = World {},
+  // The instructions of every script that has been defined.
+  program: List<Instruction<Cue>> = [],
+  // These are in the order that they were started.
+  runners: List<Runner> = [],
+  started: Int = 0,
+  // The number of scripts that have been started and haven't ended.
+  pub readonly running: Size = 0,
+  // The number of times that any script has been run or had its wait checked, for profiling.
+  pub readonly turns: Int = 0,
+}
+
+// A list of steps that can be started any number of times. Use it only with the runtime that made
+// it.
+pub type Script { entry: u32 }
+
+// One run of a script. A runtime never gives two runs the same one.
+pub type Instance { number: Int }
+
+Instance is Equal
+
+// Something that a script did during a frame. `me` is the object that it was started for.
+pub data Event<Cue: Owned + Copy> { instance: Instance, me: Object, what: Happening<Cue> }
+
+pub type Happening<Cue: Owned + Copy> = emitted(Cue) | finished | failed(Failure)
 
 // Why a script couldn't go on: `missing(Object)`, `overflow` or `division_by_zero`.
 pub type Failure = arithmetic.Failure
 
 pub fn Runtime.new() -> Runtime<Cue> { Runtime {} }
 
+pub fn Runtime.define(edit self, take steps: List<Step<Cue>>) -> Script {
+  entry = u32(@program.size)
+  @program.append(sequence([sequence(steps), finish()]).instructions)
+  Script { entry }
+}
+
+// Starts a run of the script, for which `me()` is the given object. Its first turn is in the next
+// frame, and its turn in every frame comes after those of the scripts that were started before it.
+pub fn Runtime.start(edit self, script: Script, me: Object = nobody()) -> ignorable Instance {
+  instance = Instance { number: @started }
+  @started += 1
+  @running += 1
+  @runners.push(Runner { instance, me, at: script.entry })
+  @world.wakeups.grow_to(@runners.size)
+  @world.wakeups.wake(u32(@runners.size - 1))
+  instance
+}
+
+// Runs one frame, and returns what the scripts did, in order.
+pub fn Runtime.tick(edit self) -> List<Event<Cue>> {
+  // A write wakes sleepers on both sides of this cursor. Those ahead of it run in this frame, and
+  // those behind it stay woken for the next, just as if each had been checked in its turn.
+  var cursor = 0
+  while @world.wakeups.take_woken(cursor) is some(position) {
+    @turns += 1
+    if not @world.take_turn(@program, edit @runners[position], position) { @running -= 1 }
+    cursor = Int(position) + 1
+  }
+
+  replace(edit @world.events, [])
+}
+
 pub fn Runtime.add_variable<Cue: Owned + Copy, T: Value>(edit self, initial: T) -> Variable<T> {
-  Variable { index: @store.add_variable(initial.to_word()) }
+  Variable { index: @world.store.add_variable(initial.to_word()) }
 }
 
 pub fn Runtime.get<Cue: Owned + Copy, T: Value>(self, variable: Variable<T>) -> T {
-  T.from_word(@store.variable(variable.index))
+  T.from_word(@world.store.variable(variable.index))
 }
 
 // Writing the value that a variable already has wakes nobody.
 pub fn Runtime.set<Cue: Owned + Copy, T: Value>(edit self, variable: Variable<T>, value: T) {
-  @store.set_variable(variable.index, value.to_word(), edit @wakeups)
+  @world.store.set_variable(variable.index, value.to_word(), edit @world.wakeups)
 }
 
 // Gives a field to every object, including those that exist already.
 pub fn Runtime.add_field<Cue: Owned + Copy, T: Value>(edit self, initial: T) -> Field<T> {
-  Field { index: @store.add_field(initial.to_word()) }
+  Field { index: @world.store.add_field(initial.to_word()) }
 }
 
 // Returns none if the object doesn't exist.
 pub fn Runtime.get_field<Cue: Owned + Copy, T: Value>(self, object: Object, field: Field<T>) -> T? {
-  T.from_word(try @store.field(object, field.index))
+  T.from_word(try @world.store.field(object, field.index))
 }
 
 // Fails with `:missing` if the object doesn't exist.
@@ -50,19 +107,19 @@ pub fn Runtime.set_field<Cue: Owned + Copy, T: Value>(
   field: Field<T>,
   value: T,
 ) fails Failure {
-  if not @store.set_field(object, field.index, value.to_word(), edit @wakeups) {
+  if not @world.store.set_field(object, field.index, value.to_word(), edit @world.wakeups) {
     fail :missing(object)
   }
 }
 
 // Makes an object whose fields have their initial values.
-pub fn Runtime.create(edit self) -> Object { @store.create() }
+pub fn Runtime.create(edit self) -> Object { @world.store.create() }
 
-pub fn Runtime.exists(self, object: Object) -> Bool { @store.exists(object) }
+pub fn Runtime.exists(self, object: Object) -> Bool { @world.store.exists(object) }
 
 // Deletes an object and wakes its waiters. Returns whether it existed.
 pub fn Runtime.delete(edit self, object: Object) -> ignorable Bool {
-  @store.delete(object, edit @wakeups)
+  @world.store.delete(object, edit @world.wakeups)
 }
 
 // Works out an expression now, as a script that was started for `me` would.
@@ -72,5 +129,5 @@ pub fn Runtime.evaluate<Cue: Owned + Copy, T: Value>(
   me: Object = nobody(),
 ) -> T fails Failure {
   var machine = Machine.new()
-  T.from_word(machine.run(expression.code, @store, me))
+  T.from_word(machine.run(expression.code, @world.store, me))
 }

@@ -1,0 +1,58 @@
+// The calls that build a script's steps, as in `[wait_until(is_door_open), emit(:enter)]`.
+
+part of waituntil
+
+// One step of a script. It's compiled as it's built, and jumps are relative, so that steps can be
+// joined in any order and used more than once.
+pub type Step<Cue: Owned + Copy> { instructions: List<Instruction<Cue>> }
+
+type Instruction<Cue: Owned + Copy> { action: Action<Cue> }
+
+type Action<Cue: Owned + Copy> =
+  | set(u32, List<Op>)
+  // The object, the field and the value.
+  | set_field(List<Op>, u32, List<Op>)
+  | delete(List<Op>)
+  | emit(Cue)
+  | wait(List<Op>)
+  | finish
+
+fn single<Cue: Owned + Copy>(take action: Action<Cue>) -> Step<Cue> {
+  Step { instructions: [Instruction { action }] }
+}
+
+// Makes one step out of several, which is how a function of yours can return them.
+pub fn sequence<Cue: Owned + Copy>(take steps: List<Step<Cue>>) -> Step<Cue> {
+  var instructions = List<Instruction<Cue>>()
+  for step in take steps { instructions.append(step.instructions) }
+  Step { instructions }
+}
+
+pub fn set<Cue: Owned + Copy, T>(variable: Variable<T>, take value: any Operand of T) -> Step<Cue> {
+  single(:set(variable.index, code_of(value)))
+}
+
+// Fails with `:missing` if the object doesn't exist.
+pub fn set_field<Cue: Owned + Copy, T>(
+  take object: any Operand of Object,
+  field: Field<T>,
+  take value: any Operand of T,
+) -> Step<Cue> {
+  single(:set_field(code_of(object), field.index, code_of(value)))
+}
+
+// Deletes an object, unless it's already gone.
+pub fn delete<Cue: Owned + Copy>(take object: any Operand of Object) -> Step<Cue> {
+  single(:delete(code_of(object)))
+}
+
+// Tells the game something, as one of the events that `tick` returns.
+pub fn emit<Cue: Owned + Copy>(take cue: Cue) -> Step<Cue> { single(:emit(cue)) }
+
+// Sleeps until the condition holds. If it holds already, the script goes straight on.
+pub fn wait_until<Cue: Owned + Copy>(take condition: any Operand of Bool) -> Step<Cue> {
+  single(:wait(code_of(condition)))
+}
+
+// Ends the script, as reaching the end of its steps does.
+pub fn finish<Cue: Owned + Copy>() -> Step<Cue> { single(:finish) }

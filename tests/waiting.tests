@@ -1,0 +1,134 @@
+import waituntil { Event, Operand, Runtime, delete, emit, me, set, set_field, wait_until }
+import ./helpers { frame, frames }
+
+test "a script waits until the door is open and the guard is asleep" {
+  var game = Runtime<Text>.new()
+  is_open = game.add_variable(false)
+  is_asleep = game.add_field(false)
+  guard = game.create()
+  thief = game.create()
+  sneak = game.define([wait_until(is_open.and_also(guard.field(is_asleep))), emit("in")])
+  instance = game.start(sneak, thief)
+  expect frame(edit game) == ""
+  game.set(is_open, true)
+  expect frame(edit game) == "" and game.running == 1
+  game.set_field(guard, is_asleep, true)
+  expect game.tick() == [
+    Event<Text> { instance, me: thief, what: :emitted("in") },
+    Event<Text> { instance, me: thief, what: :finished },
+  ]
+
+  expect game.running == 0
+}
+
+test "a sleeper is checked only when something that it read changes" {
+  var game = Runtime<Text>.new()
+  is_open = game.add_variable(false)
+  is_asleep = game.add_field(false)
+  guard = game.create()
+  other = game.create()
+  game.start(game.define([wait_until(is_open.and_also(guard.field(is_asleep)))]))
+  _ = game.tick()
+
+  // The door was shut, so the guard wasn't read, and this write to the door changes nothing.
+  game.set_field(guard, is_asleep, true)
+  game.set_field(guard, is_asleep, false)
+  game.set(is_open, false)
+  expect game.tick().is_empty() and game.turns == 1
+  game.set(is_open, true)
+  expect game.tick().is_empty() and game.turns == 2
+  game.set_field(other, is_asleep, true)
+  expect game.tick().is_empty() and game.turns == 2
+
+  // Once the door has shut again, the guard is forgotten.
+  game.set(is_open, false)
+  expect game.tick().is_empty() and game.turns == 3
+  game.set_field(guard, is_asleep, true)
+  expect game.tick().is_empty() and game.turns == 3
+}
+
+test "a sleeper follows a variable to the object that it refers to now" {
+  var game = Runtime<Text>.new()
+  health = game.add_field(5)
+  first = game.create()
+  second = game.create()
+  target = game.add_variable(first)
+  game.start(game.define([wait_until(target.field(health).at_most(0)), emit("won")]))
+  _ = game.tick()
+  game.set(target, second)
+  _ = game.tick()
+  game.delete(first)
+  expect frame(edit game) == "" and game.turns == 2
+  game.set_field(second, health, 0)
+  expect frame(edit game) == "won"
+}
+
+test "scripts wake in the order they were started, whatever the order of the writes" {
+  var game = Runtime<Text>.new()
+  first = game.add_variable(false)
+  second = game.add_variable(false)
+  game.start(game.define([wait_until(first), emit("a")]))
+  game.start(game.define([wait_until(second), emit("b")]))
+  game.start(game.define([wait_until(first), emit("c")]))
+  _ = game.tick()
+  game.set(second, true)
+  game.set(first, true)
+  expect frame(edit game) == "a b c"
+}
+
+test "a script's write reaches later scripts in this frame, and earlier ones in the next" {
+  var game = Runtime<Text>.new()
+  go = game.add_variable(false)
+  alarm = game.add_variable(false)
+  game.start(game.define([wait_until(alarm), emit("before")]))
+  game.start(game.define([wait_until(go), set(alarm, true), emit("writer")]))
+  game.start(game.define([wait_until(alarm), emit("after")]))
+  _ = game.tick()
+  game.set(go, true)
+  expect frames(edit game, 3) == "writer after|before|"
+}
+
+test "a condition that's false again by the script's turn doesn't wake it" {
+  var game = Runtime<Text>.new()
+  has_key = game.add_variable(false)
+  game.start(game.define([wait_until(has_key), set(has_key, false), emit("first")]))
+  game.start(game.define([wait_until(has_key), set(has_key, false), emit("second")]))
+  _ = game.tick()
+  game.set(has_key, true)
+  expect frames(edit game, 2) == "first|"
+  game.set(has_key, true)
+  expect frames(edit game, 2) == "second|"
+}
+
+test "deleting an object fails its waiters, even if a new one takes its memory at once" {
+  var game = Runtime<Text>.new()
+  is_asleep = game.add_field(false)
+  guard = game.create()
+  game.start(game.define([wait_until(guard.field(is_asleep)), emit("in")]))
+  _ = game.tick()
+  game.delete(guard)
+  game.set_field(game.create(), is_asleep, true)
+  [event] = game.tick() else panic("expected one event")
+  expect event.what == :failed(:missing(guard)) and game.running == 0
+}
+
+test "a script can delete an object, or wait for it to go" {
+  var game = Runtime<Text>.new()
+  health = game.add_field(1)
+  guard = game.create()
+  game.start(game.define([wait_until(me().exists().is_false()), emit("gone")]), guard)
+  game.start(
+    game.define([delete(me()), delete(me()), emit("hit"), set_field(me(), health, 0)]),
+    guard,
+  )
+  expect frames(edit game, 2) == "hit missing!|gone"
+}
+
+test "bad arithmetic ends only the script that did it" {
+  var game = Runtime<Text>.new()
+  count = game.add_variable(0)
+  game.start(game.define([set(count, count.divided_by(0)), emit("unreached")]))
+  game.start(game.define([wait_until(count.plus(2).times(Int.max_value()).at_least(0))]))
+  game.start(game.define([emit("fine")]))
+  expect frame(edit game) == "zero! overflow! fine"
+}
