@@ -14,12 +14,24 @@ type Action<Cue: Owned + Copy> =
   | set_field(List<Op>, u32, List<Op>)
   | delete(List<Op>)
   | emit(Cue)
-  | wait(List<Op>)
+  | wait(List<Exit>)
+  | jump(Int)
   | finish
+
+// What can end a wait: a condition, or a number of frames since the script reached it.
+type Trigger = condition(List<Op>) | timer(Size)
+
+// One way out of a wait, and the jump to take then.
+type Exit { trigger: Trigger, offset: Int }
+
+// One entry in a race.
+pub type Branch<Cue: Owned + Copy> { trigger: Trigger, steps: Step<Cue> }
 
 fn single<Cue: Owned + Copy>(take action: Action<Cue>) -> Step<Cue> {
   Step { instructions: [Instruction { action }] }
 }
+
+fn Step.size(self) -> Size { @instructions.size }
 
 // Makes one step out of several, which is how a function of yours can return them.
 pub fn sequence<Cue: Owned + Copy>(take steps: List<Step<Cue>>) -> Step<Cue> {
@@ -51,7 +63,40 @@ pub fn emit<Cue: Owned + Copy>(take cue: Cue) -> Step<Cue> { single(:emit(cue)) 
 
 // Sleeps until the condition holds. If it holds already, the script goes straight on.
 pub fn wait_until<Cue: Owned + Copy>(take condition: any Operand of Bool) -> Step<Cue> {
-  single(:wait(code_of(condition)))
+  single(:wait([Exit { trigger: :condition(code_of(condition)), offset: 1 }]))
+}
+
+// Goes on that many frames later, or at once for 0.
+pub fn sleep<Cue: Owned + Copy>(frames: Size) -> Step<Cue> {
+  single(:wait([Exit { trigger: :timer(frames), offset: 1 }]))
+}
+
+// Sleeps until one of the branches holds, runs that branch's steps, and then goes on. Branches are
+// checked in the order they're listed, and the first that holds or fails decides.
+pub fn race<Cue: Owned + Copy>(take branches: List<Branch<Cue>>) -> Step<Cue> {
+  end = 1 + branches.sum(branch => branch.steps.size() + 1)
+  var exits = List<Exit>(), bodies = List<Step<Cue>>(), offset = 1
+  for branch in take branches {
+    exits.push(Exit { trigger: branch.trigger, offset })
+    last = offset + branch.steps.size()
+    bodies.push(sequence([branch.steps, single(:jump(end - last))]))
+    offset = last + 1
+  }
+
+  sequence([single(:wait(exits)), sequence(bodies)])
+}
+
+// A branch of a race that holds when its condition does.
+pub fn when<Cue: Owned + Copy>(
+  take condition: any Operand of Bool,
+  take steps: List<Step<Cue>>,
+) -> Branch<Cue> {
+  Branch { trigger: :condition(code_of(condition)), steps: sequence(steps) }
+}
+
+// A branch of a race that holds once the script has been in that race for so many frames.
+pub fn after<Cue: Owned + Copy>(frames: Size, take steps: List<Step<Cue>>) -> Branch<Cue> {
+  Branch { trigger: :timer(frames), steps: sequence(steps) }
 }
 
 // Ends the script, as reaching the end of its steps does.

@@ -9,6 +9,8 @@ type Runner {
   me: Object,
   // The instruction that it's to run next, or is asleep in.
   at: u32,
+  // The frame in which it reached that instruction, which its timers count from.
+  since: Int,
   sleep: Sleep = Sleep.new(),
 }
 
@@ -21,6 +23,7 @@ type World<Cue: Owned + Copy> {
   wakeups: Wakeups = Wakeups.new(),
   machine: Machine = Machine.new(),
   events: List<Event<Cue>> = [],
+  frame: Int = 0,
 }
 
 // Returns whether the script is still running.
@@ -38,7 +41,7 @@ fn World.take_turn(
     }
 
     match flow {
-      :jump(offset) => runner.at = u32(Int(runner.at) + offset)
+      :jump(offset) => @jump(edit runner, offset)
       :sleep => return true
       :finish => {
         @report(runner, :finished)
@@ -66,14 +69,56 @@ inline fn World.execute(edit self, action: Action<Cue>, edit runner: Runner, pos
       _ = @store.delete(object, edit @wakeups)
     }
     :emit(cue) => @report(runner, :emitted(cue))
-    :wait(condition) => if @evaluate(condition, runner) == 0 {
-      @store.watch(@machine.reads, position, edit runner.sleep, edit @wakeups)
+    :wait(exits) => {
+      if @first_open_exit(exits, runner) is some(offset) { return :jump(offset) }
+      @fall_asleep(exits, edit runner, position)
       return :sleep
     }
+    :jump(offset) => return :jump(offset)
     :finish => return :finish
   }
 
   :jump(1)
+}
+
+// A timer outlasts a check that comes out false, so it's only dropped here and when a script ends.
+inline fn World.jump(edit self, edit runner: Runner, offset: Int) {
+  @wakeups.cancel_timer(edit runner.sleep)
+  runner.at = u32(Int(runner.at) + offset)
+  runner.since = @frame
+}
+
+// Checks a wait's exits in the order they were listed, and returns the jump of the first that
+// holds.
+inline fn World.first_open_exit(edit self, exits: [Exit], runner: Runner) -> Int? fails Failure {
+  for exit in exits {
+    holds = match exit.trigger {
+      :condition(condition) => @evaluate(condition, runner) != 0
+      :timer(frames) => @frame - runner.since >= frames
+    }
+
+    if holds { return exit.offset }
+  }
+
+  none
+}
+
+// Every exit has just come out false. Each will stay false until something that the machine read
+// changes or the shortest timer is due, so the script needs no turn before then.
+inline fn World.fall_asleep(edit self, exits: [Exit], edit runner: Runner, position: u32) {
+  @store.watch(@machine.reads, position, edit runner.sleep, edit @wakeups)
+  if shortest_timer(exits) is some(frames) {
+    @wakeups.ensure_timer(runner.since + frames, position, edit runner.sleep)
+  }
+}
+
+fn shortest_timer(exits: [Exit]) -> Size? {
+  var shortest: Size? = none
+  for exit in exits {
+    if exit.trigger is :timer(frames) { shortest = min(frames, shortest else frames) }
+  }
+
+  shortest
 }
 
 inline fn World.evaluate(edit self, expression: [Op], runner: Runner) -> Int fails Failure {

@@ -57,7 +57,7 @@ pub fn Runtime.start(edit self, script: Script, me: Object = nobody()) -> ignora
   instance = Instance { number: @started }
   @started += 1
   @running += 1
-  @runners.push(Runner { instance, me, at: script.entry })
+  @runners.push(Runner { instance, me, at: script.entry, since: @world.frame + 1 })
   @world.wakeups.grow_to(@runners.size)
   @world.wakeups.wake(u32(@runners.size - 1))
   instance
@@ -65,16 +65,27 @@ pub fn Runtime.start(edit self, script: Script, me: Object = nobody()) -> ignora
 
 // Runs one frame, and returns what the scripts did, in order.
 pub fn Runtime.tick(edit self) -> List<Event<Cue>> {
+  @world.frame += 1
+  @world.wakeups.fire_timers(@world.frame)
+
   // A write wakes sleepers on both sides of this cursor. Those ahead of it run in this frame, and
   // those behind it stay woken for the next, just as if each had been checked in its turn.
   var cursor = 0
   while @world.wakeups.take_woken(cursor) is some(position) {
     @turns += 1
-    if not @world.take_turn(@program, edit @runners[position], position) { @running -= 1 }
+    if not @world.take_turn(@program, edit @runners[position], position) { @end(position) }
     cursor = Int(position) + 1
   }
 
   replace(edit @world.events, [])
+}
+
+// The number of frames that have been run.
+pub fn Runtime.frame(self) -> Int { @world.frame }
+
+fn Runtime.end(edit self, position: u32) {
+  @world.wakeups.cancel_timer(edit @runners[position].sleep)
+  @running -= 1
 }
 
 pub fn Runtime.add_variable<Cue: Owned + Copy, T: Value>(edit self, initial: T) -> Variable<T> {
