@@ -6,7 +6,11 @@ part of waituntil
 // joined in any order and used more than once.
 pub type Step<Cue: Owned + Copy> { instructions: List<Instruction<Cue>> }
 
-type Instruction<Cue: Owned + Copy> { action: Action<Cue> }
+type Instruction<Cue: Owned + Copy> {
+  action: Action<Cue>,
+  // The last turn that ran this, which shows when a script has come round to it again.
+  last_turn: Int = 0,
+}
 
 type Action<Cue: Owned + Copy> =
   | set(u32, List<Op>)
@@ -16,6 +20,9 @@ type Action<Cue: Owned + Copy> =
   | emit(Cue)
   | wait(List<Exit>)
   | jump(Int)
+  // These two jump if their condition is false.
+  | test(List<Op>, Int)
+  | loop_test(List<Op>, Int)
   | finish
 
 // What can end a wait: a condition, or a number of frames since the script reached it.
@@ -97,6 +104,37 @@ pub fn when<Cue: Owned + Copy>(
 // A branch of a race that holds once the script has been in that race for so many frames.
 pub fn after<Cue: Owned + Copy>(frames: Size, take steps: List<Step<Cue>>) -> Branch<Cue> {
   Branch { trigger: :timer(frames), steps: sequence(steps) }
+}
+
+// Runs one list of steps or the other, by whether the condition holds now.
+pub fn if_then<Cue: Owned + Copy>(
+  take condition: any Operand of Bool,
+  take steps: List<Step<Cue>>,
+  take otherwise: List<Step<Cue>> = [],
+) -> Step<Cue> {
+  if_true = sequence(steps)
+  if_false = sequence(otherwise)
+  test = single<Cue>(:test(code_of(condition), if_true.size() + 2))
+  skip = single<Cue>(:jump(if_false.size() + 1))
+  sequence([test, if_true, skip, if_false])
+}
+
+// Repeats the steps for as long as the condition holds before each pass. A script gets past any one
+// loop's test, or any one wait, only once in a frame. If it comes round again, it stays there until
+// the next frame, so no loop can hang the game.
+pub fn repeat_while<Cue: Owned + Copy>(
+  take condition: any Operand of Bool,
+  take steps: List<Step<Cue>>,
+) -> Step<Cue> {
+  body = sequence(steps)
+  test = single<Cue>(:loop_test(code_of(condition), body.size() + 2))
+  back = single<Cue>(:jump(-1 - body.size()))
+  sequence([test, body, back])
+}
+
+// Repeats the steps, starting at most one pass in each frame.
+pub fn forever<Cue: Owned + Copy>(take steps: List<Step<Cue>>) -> Step<Cue> {
+  repeat_while(true, steps)
 }
 
 // Ends the script, as reaching the end of its steps does.

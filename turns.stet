@@ -15,7 +15,7 @@ type Runner {
 }
 
 // What follows an instruction. A jump is relative to that instruction.
-type Flow = jump(Int) | sleep | finish
+type Flow = jump(Int) | sleep | next_frame | finish
 
 // Everything that an instruction can change, apart from its own runner.
 type World<Cue: Owned + Copy> {
@@ -24,18 +24,22 @@ type World<Cue: Owned + Copy> {
   machine: Machine = Machine.new(),
   events: List<Event<Cue>> = [],
   frame: Int = 0,
+  turns: Int = 0,
 }
 
 // Returns whether the script is still running.
 fn World.take_turn(
   edit self,
-  program: [Instruction<Cue>],
+  edit program: [Instruction<Cue>],
   edit runner: Runner,
   position: u32,
 ) -> Bool {
+  @turns += 1
   @wakeups.forget_reads(edit runner.sleep)
   loop {
-    flow = @execute(program[runner.at].action, edit runner, position) catch failure {
+    edit instruction = program[runner.at]
+    is_repeat = replace(edit instruction.last_turn, @turns) == @turns
+    flow = @execute(instruction.action, is_repeat, edit runner, position) catch failure {
       @report(runner, :failed(failure))
       return false
     }
@@ -43,6 +47,11 @@ fn World.take_turn(
     match flow {
       :jump(offset) => @jump(edit runner, offset)
       :sleep => return true
+      :next_frame => {
+        // The frame's cursor has passed this position, so the turn comes in the next frame.
+        @wakeups.wake(position)
+        return true
+      }
       :finish => {
         @report(runner, :finished)
         return false
@@ -51,8 +60,13 @@ fn World.take_turn(
   }
 }
 
-inline fn World.execute(edit self, action: Action<Cue>, edit runner: Runner, position: u32) -> Flow
-    fails Failure {
+inline fn World.execute(
+  edit self,
+  action: Action<Cue>,
+  is_repeat: Bool,
+  edit runner: Runner,
+  position: u32,
+) -> Flow fails Failure {
   @machine.forget_reads()
   match action {
     :set(index, value) => {
@@ -70,11 +84,25 @@ inline fn World.execute(edit self, action: Action<Cue>, edit runner: Runner, pos
     }
     :emit(cue) => @report(runner, :emitted(cue))
     :wait(exits) => {
-      if @first_open_exit(exits, runner) is some(offset) { return :jump(offset) }
+      // A repeated wait can't end or fail in this frame. It's checked anyway, since it's usually
+      // false, and then the script can sleep without taking a turn in the next frame.
+      exit = @first_open_exit(exits, runner) catch failure {
+        if is_repeat { return :next_frame }
+        fail failure
+      }
+
+      if exit is some(offset) {
+        return if is_repeat { :next_frame } else { :jump(offset) }
+      }
+
       @fall_asleep(exits, edit runner, position)
       return :sleep
     }
     :jump(offset) => return :jump(offset)
+    :loop_test(_, _) if is_repeat => return :next_frame
+    :test(condition, offset) | :loop_test(condition, offset) => {
+      if @evaluate(condition, runner) == 0 { return :jump(offset) }
+    }
     :finish => return :finish
   }
 

@@ -22,8 +22,6 @@ pub type Runtime<Cue: Owned + Copy> {
   started: Int = 0,
   // The number of scripts that have been started and haven't ended.
   pub readonly running: Size = 0,
-  // The number of times that any script has been run or had its wait checked, for profiling.
-  pub readonly turns: Int = 0,
 }
 
 // A list of steps that can be started any number of times. Use it only with the runtime that made
@@ -72,8 +70,7 @@ pub fn Runtime.tick(edit self) -> List<Event<Cue>> {
   // those behind it stay woken for the next, just as if each had been checked in its turn.
   var cursor = 0
   while @world.wakeups.take_woken(cursor) is some(position) {
-    @turns += 1
-    if not @world.take_turn(@program, edit @runners[position], position) { @end(position) }
+    if not @world.take_turn(edit @program, edit @runners[position], position) { @end(position) }
     cursor = Int(position) + 1
   }
 
@@ -82,6 +79,9 @@ pub fn Runtime.tick(edit self) -> List<Event<Cue>> {
 
 // The number of frames that have been run.
 pub fn Runtime.frame(self) -> Int { @world.frame }
+
+// The number of times that any script has been run or had its wait checked, for profiling.
+pub fn Runtime.turns(self) -> Int { @world.turns }
 
 fn Runtime.end(edit self, position: u32) {
   @world.wakeups.cancel_timer(edit @runners[position].sleep)

@@ -4,7 +4,7 @@ import ./helpers { frame, frames }
 test "a sleep lasts its number of frames, and costs no turns in between" {
   var game = Runtime<Text>.new()
   game.start(game.define([sleep(0), emit("a"), sleep(1), emit("b"), sleep(3), emit("c")]))
-  expect frames(edit game, 6) == "a|b|||c|" and game.turns == 3 and game.frame() == 6
+  expect frames(edit game, 6) == "a|b|||c|" and game.turns() == 3 and game.frame() == 6
 }
 
 test "of the branches that hold, the first listed wins" (flags: [Bool; 3]) {
@@ -53,7 +53,7 @@ test "the losers of a race don't disturb the next wait" {
   game.set(won, true)
   _ = game.tick()
   game.set(lost, true)
-  expect frames(edit game, 4) == "|||up" and game.turns == 3
+  expect frames(edit game, 4) == "|||up" and game.turns() == 3
 }
 
 test "a deletion fails a race, unless an earlier branch holds" {
@@ -66,12 +66,12 @@ test "a deletion fails a race, unless an earlier branch holds" {
   game.start(game.define([race([gone, asleep, after(2, [])])]))
   _ = game.tick()
   game.delete(guard)
-  expect frames(edit game, 4) == "missing! gone|||" and game.turns == 4
+  expect frames(edit game, 4) == "missing! gone|||" and game.turns() == 4
 }
 
 test "an empty race and the longest sleep just go on sleeping" {
   var game = Runtime<Text>.new()
   game.start(game.define([race([]), emit("never")]))
   game.start(game.define([sleep(1 << 56), emit("never")]))
-  expect frames(edit game, 3) == "||" and game.running == 2 and game.turns == 2
+  expect frames(edit game, 3) == "||" and game.running == 2 and game.turns() == 2
 }

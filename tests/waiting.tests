@@ -34,17 +34,17 @@ test "a sleeper is checked only when something that it read changes" {
   game.set_field(guard, is_asleep, true)
   game.set_field(guard, is_asleep, false)
   game.set(is_open, false)
-  expect game.tick().is_empty() and game.turns == 1
+  expect game.tick().is_empty() and game.turns() == 1
   game.set(is_open, true)
-  expect game.tick().is_empty() and game.turns == 2
+  expect game.tick().is_empty() and game.turns() == 2
   game.set_field(other, is_asleep, true)
-  expect game.tick().is_empty() and game.turns == 2
+  expect game.tick().is_empty() and game.turns() == 2
 
   // Once the door has shut again, the guard is forgotten.
   game.set(is_open, false)
-  expect game.tick().is_empty() and game.turns == 3
+  expect game.tick().is_empty() and game.turns() == 3
   game.set_field(guard, is_asleep, true)
-  expect game.tick().is_empty() and game.turns == 3
+  expect game.tick().is_empty() and game.turns() == 3
 }
 
 test "a sleeper follows a variable to the object that it refers to now" {
@@ -58,7 +58,7 @@ test "a sleeper follows a variable to the object that it refers to now" {
   game.set(target, second)
   _ = game.tick()
   game.delete(first)
-  expect frame(edit game) == "" and game.turns == 2
+  expect frame(edit game) == "" and game.turns() == 2
   game.set_field(second, health, 0)
   expect frame(edit game) == "won"
 }
