@@ -8,6 +8,8 @@ pub type Step<Cue: Owned + Copy> { instructions: List<Instruction<Cue>> }
 
 type Instruction<Cue: Owned + Copy> {
   action: Action<Cue>,
+  // The jump to the nearest `attempt`'s handler, if this is inside one.
+  if_missing: Int? = none,
   // The last turn that ran this, which shows when a script has come round to it again.
   last_turn: Int = 0,
 }
@@ -135,6 +137,23 @@ pub fn repeat_while<Cue: Owned + Copy>(
 // Repeats the steps, starting at most one pass in each frame.
 pub fn forever<Cue: Owned + Copy>(take steps: List<Step<Cue>>) -> Step<Cue> {
   repeat_while(true, steps)
+}
+
+// Runs the steps. If one of them needs an object that doesn't exist, the script runs `if_missing`
+// in place of the rest, and then goes on. Bad arithmetic is a bug, so it still ends the script.
+pub fn attempt<Cue: Owned + Copy>(
+  take steps: List<Step<Cue>>,
+  take if_missing: List<Step<Cue>>,
+) -> Step<Cue> {
+  var body = sequence(steps)
+  handler = sequence(if_missing)
+  handler_start = body.size() + 1
+  for at, edit instruction in body.instructions {
+    if instruction.if_missing is none { instruction.if_missing = handler_start - at }
+  }
+
+  skip = single<Cue>(:jump(handler.size() + 1))
+  sequence([body, skip, handler])
 }
 
 // Ends the script, as reaching the end of its steps does.

@@ -40,6 +40,11 @@ fn World.take_turn(
     edit instruction = program[runner.at]
     is_repeat = replace(edit instruction.last_turn, @turns) == @turns
     flow = @execute(instruction.action, is_repeat, edit runner, position) catch failure {
+      if failure is :missing(_) and instruction.if_missing is some(offset) {
+        @jump(edit runner, offset)
+        continue
+      }
+
       @report(runner, :failed(failure))
       return false
     }
