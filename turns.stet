@@ -12,6 +12,7 @@ type Runner {
   // The frame in which it reached that instruction, which its timers count from.
   since: Int,
   sleep: Sleep = Sleep.new(),
+  has_ended: Bool = false,
 }
 
 // What follows an instruction. A jump is relative to that instruction.

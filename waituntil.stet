@@ -17,7 +17,7 @@ pub type Runtime<Cue: Owned + Copy> {
   world: World<Cue> = World {},
   // The instructions of every script that has been defined.
   program: List<Instruction<Cue>> = [],
-  // These are in the order that they were started.
+  // These are in the order that they were started. Those that have ended stay until `compact`.
   runners: List<Runner> = [],
   started: Int = 0,
   // The number of scripts that have been started and haven't ended.
@@ -61,6 +61,16 @@ pub fn Runtime.start(edit self, script: Script, me: Object = nobody()) -> ignora
   instance
 }
 
+// Ends a run where it is, with no event. Returns whether it was still running.
+pub fn Runtime.stop(edit self, instance: Instance) -> ignorable Bool {
+  position = @position_of(instance) else return false
+  @end(position)
+  @compact()
+  true
+}
+
+pub fn Runtime.is_running(self, instance: Instance) -> Bool { @position_of(instance) is not none }
+
 // Runs one frame, and returns what the scripts did, in order.
 pub fn Runtime.tick(edit self) -> List<Event<Cue>> {
   @world.frame += 1
@@ -74,6 +84,7 @@ pub fn Runtime.tick(edit self) -> List<Event<Cue>> {
     cursor = Int(position) + 1
   }
 
+  @compact()
   replace(edit @world.events, [])
 }
 
@@ -83,9 +94,33 @@ pub fn Runtime.frame(self) -> Int { @world.frame }
 // The number of times that any script has been run or had its wait checked, for profiling.
 pub fn Runtime.turns(self) -> Int { @world.turns }
 
+// Returns none if the run has ended.
+fn Runtime.position_of(self, instance: Instance) -> u32? {
+  position = @runners.partition_point(runner => runner.instance.number < instance.number)
+  runner = try @runners.get(position)
+  if runner.instance == instance and not runner.has_ended { u32(position) } else { none }
+}
+
 fn Runtime.end(edit self, position: u32) {
-  @world.wakeups.cancel_timer(edit @runners[position].sleep)
+  edit runner = @runners[position]
+  @world.wakeups.forget(position, edit runner.sleep)
+  runner.has_ended = true
   @running -= 1
+}
+
+// Closes the gaps that ended scripts have left. A new script can't just fill one, since that would
+// put it ahead of older ones. This waits until most are gaps, so it averages a move for each end.
+fn Runtime.compact(edit self) {
+  if @runners.size <= 2 * @running { return }
+  var kept = 0
+  for position in 0..@runners.size {
+    if @runners[position].has_ended { continue }
+    @world.wakeups.renumber(u32(position), u32(kept), @runners[position].sleep)
+    @runners.swap(kept, position)
+    kept += 1
+  }
+
+  @runners.truncate(kept)
 }
 
 pub fn Runtime.add_variable<Cue: Owned + Copy, T: Value>(edit self, initial: T) -> Variable<T> {

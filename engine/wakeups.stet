@@ -67,3 +67,17 @@ pub fn Wakeups.fire_timers(edit self, frame: Int) {
   var list = @timers.swap_remove(frame) else return
   @wake_watchers(edit list)
 }
+
+// Drops everything that could wake a sleeper.
+pub fn Wakeups.forget(edit self, sleeper: u32, edit sleep: Sleep) {
+  @forget_reads(edit sleep)
+  @cancel_timer(edit sleep)
+  _ = @woken.remove(sleeper)
+}
+
+// Moves a sleeper to a position that nobody else has.
+pub fn Wakeups.renumber(edit self, from: u32, to: u32, sleep: Sleep) {
+  @watches.renumber(sleep.reads, to)
+  @watches.renumber(sleep.timer, to)
+  if @woken.remove(from) { @woken.add(to) }
+}

@@ -81,6 +81,15 @@ pub inline fn Watches.release(edit self, edit chain: Chain) {
   }
 }
 
+// Gives a sleeper's watches its new position.
+pub fn Watches.renumber(edit self, chain: Chain, sleeper: u32) {
+  var at = chain.first
+  while at != nil {
+    @nodes[at].sleeper = sleeper
+    at = @nodes[at].sibling
+  }
+}
+
 inline fn Watches.allocate(edit self, node: Node) -> u32 {
   if @first_free == nil {
     @nodes.push(node)
