@@ -1,0 +1,220 @@
+// Plays random games on the real runtime and on the polling model, and compares them in each frame.
+
+import waituntil { Expression, Field, Instance, Object, Operand, Runtime, Step, Variable, nobody }
+import ./polling { Model, Outcome }
+import ./syntax { Author, Condition, Number, Statement, Thing, few }
+
+// The real runtime's names for what the model knows by number.
+type Names {
+  flags: List<Variable<Bool>>,
+  counters: List<Variable<Int>>,
+  targets: List<Variable<Object>>,
+  stats: List<Field<Int>>,
+  partner: Field<Object>,
+  objects: List<Object> = [],
+  instances: List<Instance> = [],
+}
+
+fn Names.object(self, number: Int) -> Object {
+  if number < 0 { nobody() } else { @objects[number] }
+}
+
+fn Names.number_of(self, object: Object) -> Int {
+  if object == nobody() { -1 } else { @objects.find(object) else panic("an unknown object") }
+}
+
+fn Names.thing(self, thing: Thing) -> Expression<Object> {
+  match thing {
+    :known(number) => @object(number).expression()
+    :me => waituntil.me()
+    :target(index) => @targets[index].expression()
+    :partner_of(owner) => @thing(owner).field(@partner)
+  }
+}
+
+fn Names.number(self, number: Number) -> Expression<Int> {
+  match number {
+    :literal(value) => value.expression()
+    :counter(index) => @counters[index].expression()
+    :stat(owner, index) => @thing(owner).field(@stats[index])
+    :sum(a, b) => @number(a).plus(@number(b))
+    :quotient(a, b) => @number(a).divided_by(@number(b))
+  }
+}
+
+fn Names.condition(self, condition: Condition) -> Expression<Bool> {
+  match condition {
+    :flag(index) => @flags[index].expression()
+    :alive(thing) => @thing(thing).exists()
+    :same(a, b) => @thing(a).equals(@thing(b))
+    :below(a, b) => @number(a).less_than(@number(b))
+    :equal(a, b) => @number(a).equals(@number(b))
+    :opposite(a) => @condition(a).is_false()
+    :both(a, b) => @condition(a).and_also(@condition(b))
+    :either(a, b) => @condition(a).or_else(@condition(b))
+  }
+}
+
+fn Names.steps(self, steps: [Statement]) -> List<Step<Int>> { steps.map(step => @step(step)) }
+
+fn Names.step(self, step: Statement) -> Step<Int> {
+  match step {
+    :set_flag(index, value) => waituntil.set(@flags[index], @condition(value))
+    :set_counter(index, value) => waituntil.set(@counters[index], @number(value))
+    :set_target(index, value) => waituntil.set(@targets[index], @thing(value))
+    :set_stat(owner, index, value) =>
+      waituntil.set_field(@thing(owner), @stats[index], @number(value))
+    :set_partner(owner, value) => waituntil.set_field(@thing(owner), @partner, @thing(value))
+    :delete(thing) => waituntil.delete(@thing(thing))
+    :emit(cue) => waituntil.emit(cue)
+    :wait(_, [(:holds(condition), then)]) => {
+      waituntil.sequence([
+        waituntil.wait_until(@condition(condition)),
+        waituntil.sequence(@steps(then)),
+      ])
+    }
+    :wait(_, [(:timer(frames), then)]) => {
+      waituntil.sequence([waituntil.sleep(frames), waituntil.sequence(@steps(then))])
+    }
+    :wait(_, branches) => waituntil.race(branches.map(((trigger, then)) => match trigger {
+      :holds(condition) => waituntil.when<Int>(@condition(condition), @steps(then))
+      :timer(frames) => waituntil.after<Int>(frames, @steps(then))
+    }))
+    :choose(condition, yes, no) => waituntil.if_then(@condition(condition), @steps(yes), @steps(no))
+    :repeat(_, none, body) => waituntil.forever(@steps(body))
+    :repeat(_, some(condition), body) => waituntil.repeat_while(@condition(condition), @steps(body))
+    :attempt(body, handler) => waituntil.attempt(@steps(body), @steps(handler))
+    :finish => waituntil.finish()
+  }
+}
+
+type Pair { game: Runtime<Int>, names: Names, model: Model = Model {} }
+
+fn Pair.new() -> Pair {
+  var game = Runtime<Int>.new()
+  names = Names {
+    flags: List.filled_by(few, _ => game.add_variable(false)),
+    counters: List.filled_by(few, _ => game.add_variable(0)),
+    targets: List.filled_by(few, _ => game.add_variable(nobody())),
+    stats: List.filled_by(few, _ => game.add_field(0)),
+    partner: game.add_field(nobody()),
+  }
+
+  var pair = Pair { game, names }
+  for _ in 0..few { pair.create() }
+  pair
+}
+
+fn Pair.create(edit self) {
+  @model.put(:life(@names.objects.size), 1)
+  @names.objects.push(@game.create())
+}
+
+// Picks one of the latest objects, which are the likeliest to exist.
+fn Pair.recent(self, edit author: Author) -> Int { @names.objects.size - 1 - author.below(few) }
+
+// Does one of the things that a game does between frames.
+fn Pair.meddle(edit self, edit author: Author) {
+  (index, value, object, other) =
+    (author.below(few), author.below(3), @recent(edit author), @recent(edit author))
+  exists = @model.get(:life(object)) == 1
+  match author.below(16) {
+    0 => @create()
+    1 => {
+      expect @game.delete(@names.object(object)) == exists
+      @model.put(:life(object), 0)
+      @create()
+    }
+    2 | 3 => {
+      @game.set(@names.targets[index], @names.object(object))
+      @model.put(:target(index), object)
+    }
+    4 | 5 if exists => {
+      @game.set_field(@names.object(object), @names.partner, @names.object(other))
+      @model.put(:partner(object), other)
+    }
+    6..=8 if exists => {
+      @game.set_field(@names.object(object), @names.stats[index], value)
+      @model.put(:stat(object, index), value)
+    }
+    9 | 10 => {
+      @game.set(@names.counters[index], value)
+      @model.put(:counter(index), value)
+    }
+    11 if not @model.runs.is_empty() => {
+      who = author.below(@model.runs.size)
+      expect @game.stop(@names.instances[who]) == replace(edit @model.runs[who].is_running, false)
+    }
+    else => {
+      @game.set(@names.flags[index], value == 0)
+      @model.put(:flag(index), Int(value == 0))
+    }
+  }
+}
+
+fn Pair.tick(edit self) {
+  var log = List<(Int, Outcome)>()
+  for event in @game.tick() {
+    who = @names.instances.find(event.instance) else panic("an unknown instance")
+    expect event.me == @names.object(@model.runs[who].me)
+    log.push(
+      (
+        who,
+        match event.what {
+          :emitted(cue) => :emitted(cue)
+          :finished => :finished
+          :failed(:missing(object)) => :failed(:missing(@names.number_of(object)))
+          :failed(:overflow) => :failed(:overflow)
+          :failed(:division_by_zero) => :failed(:division_by_zero)
+        },
+      )
+    )
+  }
+
+  expect log == @model.tick()
+  expect @game.turns() == @model.allowed_turns
+  expect @game.running == @model.runs.count(run => run.is_running)
+}
+
+fn Pair.compare_state(self) {
+  for index in 0..few {
+    expect Int(@game.get(@names.flags[index])) == @model.get(:flag(index))
+    expect @game.get(@names.counters[index]) == @model.get(:counter(index))
+    expect @game.get(@names.targets[index]) == @names.object(@model.get(:target(index)))
+  }
+
+  for number, object in @names.objects {
+    expect @game.exists(object) == (@model.get(:life(number)) == 1)
+    if not @game.exists(object) { continue }
+    expect @game.get_field(object, @names.partner) == @names.object(@model.get(:partner(number)))
+    for index, stat in @names.stats {
+      expect @game.get_field(object, stat) == @model.get(:stat(number, index))
+    }
+  }
+}
+
+// Starts a crowd of scripts in the first frame, and one more in about every third frame.
+fn play(seed: Int, crowd: Size, frames: Size) {
+  var author = Author.new(seed), pair = Pair.new()
+  scripts = List.filled_by(6, _ => author.script())
+  defined = scripts.map(script => pair.game.define(pair.names.steps(script)))
+  for frame in 0..frames {
+    for _ in 0..if frame == 0 { crowd } else { Int(author.below(3) == 0) } {
+      (which, me) = (author.below(scripts.size), pair.recent(edit author))
+      pair.model.start(scripts[which], me)
+      pair.names.instances.push(pair.game.start(defined[which], pair.names.object(me)))
+    }
+
+    for _ in 0..author.below(4) { pair.meddle(edit author) }
+    pair.tick()
+    pair.compare_state()
+  }
+}
+
+test "a small game goes exactly as if every script were checked on every frame" (seed: Int) {
+  play(seed, 4, 50)
+}
+
+test "so does a crowded one" (seed: Int) { play(seed, 150, 15) }
+
+test "so does a long one" { play(each(0..8), 10, 400) }

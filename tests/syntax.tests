@@ -1,0 +1,129 @@
+// Random scripts, as trees that the polling model can walk and that can be built by the real calls.
+
+import random { Rng }
+
+// There are this many variables of each type, and this many number fields.
+pub const few = 3
+
+// An object is given by the order in which it was created, and -1 is nobody.
+pub type Thing = known(Int) | me | target(Int) | partner_of(Thing)
+
+pub type Number =
+  | literal(Int)
+  | counter(Int)
+  | stat(Thing, Int)
+  | sum(Number, Number)
+  | quotient(Number, Number)
+
+pub type Condition =
+  | flag(Int)
+  | alive(Thing)
+  | same(Thing, Thing)
+  | below(Number, Number)
+  | equal(Number, Number)
+  | opposite(Condition)
+  | both(Condition, Condition)
+  | either(Condition, Condition)
+
+pub type Trigger = holds(Condition) | timer(Size)
+
+// A wait or a loop has a label that no other has.
+pub type Statement =
+  | set_flag(Int, Condition)
+  | set_counter(Int, Number)
+  | set_target(Int, Thing)
+  | set_stat(Thing, Int, Number)
+  | set_partner(Thing, Thing)
+  | delete(Thing)
+  | emit(Int)
+  | wait(Int, List<(Trigger, List<Statement>)>)
+  | choose(Condition, List<Statement>, List<Statement>)
+  | repeat(Int, Condition?, List<Statement>)
+  | attempt(List<Statement>, List<Statement>)
+  | finish
+
+// Scripts can name the first `few` objects.
+pub type Author { rng: Rng, labels: Int = 0 }
+
+pub fn Author.new(seed: Int) -> Author { Author { rng: random.new(seed) } }
+
+pub fn Author.below(edit self, limit: Int) -> Int { @rng.below(limit) }
+
+fn Author.label(edit self) -> Int {
+  @labels += 1
+  @labels
+}
+
+fn Author.thing(edit self) -> Thing {
+  match @below(8) {
+    0 => :known(@below(few))
+    1..=4 => :me
+    5 | 6 => :target(@below(few))
+    else => :partner_of(@thing())
+  }
+}
+
+fn Author.number(edit self) -> Number {
+  match @below(40) {
+    0 => :literal(Int.max_value())
+    1 => :quotient(@number(), @number())
+    2..=6 => :sum(@number(), @number())
+    7..=16 => :literal(@below(3))
+    17..=28 => :counter(@below(few))
+    else => :stat(@thing(), @below(few))
+  }
+}
+
+fn Author.condition(edit self) -> Condition {
+  match @below(14) {
+    0 => :alive(@thing())
+    1 => :same(@thing(), @thing())
+    2 => :below(@number(), @number())
+    3 | 4 => :equal(@number(), @number())
+    5 | 6 => :opposite(@condition())
+    7 | 8 => :both(@condition(), @condition())
+    9 => :either(@condition(), @condition())
+    else => :flag(@below(few))
+  }
+}
+
+fn Author.wait(edit self, depth: Int) -> Statement {
+  var branches = List<(Trigger, List<Statement>)>()
+  for _ in 0..=@below(3) {
+    trigger: Trigger = if @below(4) == 0 { :timer(@below(9)) } else { :holds(@condition()) }
+
+    // Each branch says which it was, so that every wake shows in the events.
+    branches.push((trigger, [Statement.emit(@label())].list() + @block(depth - 1)))
+  }
+
+  :wait(@label(), branches)
+}
+
+fn Author.statement(edit self, depth: Int) -> Statement {
+  match @below(40) {
+    0..=5 => :set_flag(@below(few), @condition())
+    6..=8 => :set_counter(@below(few), @number())
+    9 => :set_target(@below(few), @thing())
+    10..=12 => :set_stat(@thing(), @below(few), @number())
+    13 => :set_partner(@thing(), @thing())
+    14 => if @below(2) == 0 { :delete(@thing()) } else { :finish }
+    15 | 16 => :emit(@label())
+    17..=19 => :choose(@condition(), @block(depth - 1), @block(depth - 1))
+    20..=22 => :repeat(@label(), @condition(), @block(depth - 1))
+    23..=26 => :attempt(@block(depth - 1), @block(depth - 1))
+    else => @wait(depth)
+  }
+}
+
+fn Author.block(edit self, depth: Int) -> List<Statement> {
+  if depth == 0 { return [] }
+  List.filled_by(@below(4), _ => @statement(depth))
+}
+
+pub fn Author.script(edit self) -> List<Statement> {
+  var steps = @block(3)
+  steps.insert(@below(steps.size + 1), @wait(2))
+  if @below(2) == 0 { steps = [:attempt(steps, @block(2))] }
+  if @below(2) == 0 { steps = [:repeat(@label(), none, steps)] }
+  steps
+}
