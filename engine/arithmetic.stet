@@ -1,7 +1,5 @@
 // The operators that scripts can use. None of them wraps or panics, whatever a script gives it.
 
-must not panic
-
 import ./objects { Object }
 
 // Why a script couldn't go on.
@@ -33,6 +31,7 @@ pub type Operator =
 // A comparison gives 1 for true and 0 for false.
 pub inline fn apply(operator: Operator, left: Int, right: Int) -> Int fails Failure {
   spec is_undefined = operator is :divided_by | :remainder and right == 0
+  claim never panics
   claim if is_undefined {
     fails :division_by_zero
   } else if Int.min_value() <= exact(operator, left, right) <= Int.max_value() {

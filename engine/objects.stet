@@ -12,12 +12,16 @@ pub type Object { slot: u32, generation: Generation }
 
 Object is Equal
 
-// Slots start at generation 1, so this object never exists.
+// Its generation is even, so this object never exists.
 pub fn nobody() -> Object { Object { slot: 0, generation: 0 } }
 
 pub fn slot_of(object: Object) -> u32 { object.slot }
 
-pub fn pack(object: Object) -> Int { Int(object.generation) * (1 << 32) + object.slot }
+pub fn pack(object: Object) -> Int {
+  claim result >= 0 and unpack(result) == object
+
+  Int(object.generation) * (1 << 32) + object.slot
+}
 
 pub fn unpack(word: Int) -> Object {
   require word >= 0
@@ -25,30 +29,68 @@ pub fn unpack(word: Int) -> Object {
   Object { slot: u32(word % (1 << 32)), generation: u32(word / (1 << 32)) }
 }
 
-// A vacant slot has the generation that its next object will get.
-pub type Objects { generations: List<Generation> = [], vacant: List<u32> = [] }
+// A slot's generation goes up by one on each create and each delete, so it's odd while it's in use.
+pub type Objects { generations: List<u32> = [], vacant: List<u32> = [] }
+  claim every slot in @vacant {
+    slot < @generations.size
+      and @generations[slot] % 2 == 0
+      and @generations[slot] < last_generation
+  }
+
+  claim every i in 0..@vacant.size {
+    every j in 0..i { @vacant[i] != @vacant[j] }
+  }
 
 pub fn Objects.new() -> Objects { Objects {} }
 
 pub fn Objects.slot_count(self) -> Size { @generations.size }
 
 pub fn Objects.exists(self, object: Object) -> Bool {
-  object.slot < @generations.size and @generations[object.slot] == object.generation
+  claim if result { object != nobody() and not @was_deleted(object) }
+
+  object.slot < @generations.size
+    and @generations[object.slot] == object.generation
+    and object.generation % 2 == 1
+}
+
+// Whether the object's slot has moved on from it.
+pub spec fn Objects.was_deleted(self, object: Object) -> Bool {
+  object.slot < @generations.size and object.generation < @generations[object.slot]
 }
 
 pub fn Objects.create(edit self) -> Object {
+  claim @exists(result) and not (old self).exists(result) and not (old self).was_deleted(result)
+  claim every other: Object {
+    other == result or @exists(other) == (old self).exists(other)
+  }
+
+  claim every other: Object {
+    if (old self).was_deleted(other) { @was_deleted(other) }
+  }
+
   slot = @vacant.pop() else {
-    @generations.push(1)
+    @generations.push(0)
     u32(@generations.size - 1)
   }
 
+  @generations[slot] += 1
   Object { slot, generation: @generations[slot] }
 }
 
 // Returns whether the object existed.
 pub fn Objects.delete(edit self, object: Object) -> Bool {
+  claim result == (old self).exists(object) and not @exists(object)
+  claim if result { @was_deleted(object) }
+  claim every other: Object {
+    other == object or @exists(other) == (old self).exists(other)
+  }
+
+  claim every other: Object {
+    if (old self).was_deleted(other) { @was_deleted(other) }
+  }
+
   if not @exists(object) { return false }
   @generations[object.slot] += 1
-  if @generations[object.slot] < last_generation { @vacant.push(object.slot) }
+  if object.generation < last_generation { @vacant.push(object.slot) }
   true
 }
