@@ -1,0 +1,79 @@
+// Runs a built program with a million sleepers, which is twenty times the crowd in SPEC.md. Each
+// part makes a million frames or writes, so it would run for hours if one of those visited
+// everyone.
+
+import waituntil { Field, Object, Operand, Runtime }
+import waituntil { after, emit, me, nobody, race, set_field, wait_until, when }
+
+const crowd = 1_000_000
+
+data Broken { rule: Text }
+
+fn check(holds: Bool, rule: Str) {
+  if not holds { fail Broken { rule } }
+}
+
+type Dominoes { game: Runtime<Int>, has_fallen: Field<Bool>, row: List<Object> }
+
+// Each domino's script waits for it to fall, and then topples the one that's `step` away.
+fn Dominoes.new(step: Int) -> Dominoes {
+  var game = Runtime<Int>.new()
+  has_fallen = game.add_field(false)
+  neighbor = game.add_field(nobody())
+  topple = game.define([
+    wait_until(me().field(has_fallen)),
+    set_field(me().field(neighbor), has_fallen, true),
+  ])
+
+  row = List.filled_by(crowd, _ => game.create())
+  for at, domino in row {
+    game.set_field(domino, neighbor, row[(at + step).floor_mod(crowd)])
+    game.start(topple, domino)
+  }
+
+  _ = game.tick()
+  Dominoes { game, has_fallen, row }
+}
+
+fn fall_forward() {
+  var dominoes = Dominoes.new(1)
+  dominoes.game.set_field(dominoes.row[0], dominoes.has_fallen, true)
+  fallen = dominoes.game.tick().map(event => event.me)
+  check(fallen == dominoes.row, "later scripts wake in the same frame, in order")
+}
+
+fn fall_backward() {
+  var dominoes = Dominoes.new(-1)
+  dominoes.game.set_field(dominoes.row[crowd - 1], dominoes.has_fallen, true)
+  for at in reverse 0..crowd {
+    events = dominoes.game.tick()
+    check(
+      events is [event] and event.me == dominoes.row[at],
+      "an earlier script wakes a frame later",
+    )
+  }
+
+  check(dominoes.game.turns() == 2 * crowd, "each domino takes one turn to sleep and one to fall")
+}
+
+fn sleep_through_a_long_quiet() {
+  var game = Runtime<Int>.new()
+  noise = game.add_variable(0)
+  doze = game.define([race([when(noise.less_than(0), [emit(0)]), after(crowd + 1, [])])])
+  for _ in 0..crowd { game.start(doze) }
+  for _ in 0..crowd {
+    check(game.tick().is_empty(), "nobody wakes in a quiet frame")
+  }
+
+  check(game.turns() == crowd, "a quiet frame takes no turns")
+
+  for level in 1..=crowd { game.set(noise, level) }
+  check(game.tick().is_empty() and game.turns() == 2 * crowd, "many writes cost one check each")
+  check(game.tick().count(event => event.what == :finished) == crowd, "every timer is on time")
+}
+
+fn main() {
+  fall_forward()
+  fall_backward()
+  sleep_through_a_long_quiet()
+}
