@@ -10,8 +10,6 @@ type Instruction<Cue: Owned + Copy> {
   action: Action<Cue>,
   // The jump to the nearest `attempt`'s handler, if this is inside one.
   if_missing: Int? = none,
-  // The last turn that ran this, which shows when a script has come round to it again.
-  last_turn: Int = 0,
 }
 
 type Action<Cue: Owned + Copy> =

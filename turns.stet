@@ -8,7 +8,7 @@ type Runner {
   instance: Instance,
   me: Object,
   // The instruction that it's to run next, or is asleep in.
-  at: u32,
+  at: u32 = 0,
   // The frame in which it reached that instruction, which its timers count from.
   since: Int,
   sleep: Sleep = Sleep.new(),
@@ -26,20 +26,23 @@ type World<Cue: Owned + Copy> {
   events: List<Event<Cue>> = [],
   frame: Int = 0,
   turns: Int = 0,
+  // The last turn that ran each instruction, which shows when a script has come round to it again.
+  // All scripts share this, since a turn runs only one of them.
+  last_turns: List<Int> = [],
 }
 
 // Returns whether the script is still running.
 fn World.take_turn(
   edit self,
-  edit program: [Instruction<Cue>],
+  program: [Instruction<Cue>],
   edit runner: Runner,
   position: u32,
 ) -> Bool {
   @turns += 1
   @wakeups.forget_reads(edit runner.sleep)
   loop {
-    edit instruction = program[runner.at]
-    is_repeat = replace(edit instruction.last_turn, @turns) == @turns
+    instruction = program[runner.at]
+    is_repeat = replace(edit @last_turns[runner.at], @turns) == @turns
     flow = @execute(instruction.action, is_repeat, edit runner, position) catch failure {
       if failure is :missing(_) and instruction.if_missing is some(offset) {
         @jump(edit runner, offset)

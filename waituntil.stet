@@ -15,18 +15,18 @@ import ./engine/wakeups { Sleep, Wakeups }
 // The game's state, and the scripts that run on it. Cue is the type of what they tell the game.
 pub type Runtime<Cue: Owned + Copy> {
   world: World<Cue> = World {},
-  // The instructions of every script that has been defined.
-  program: List<Instruction<Cue>> = [],
   // These are in the order that they were started. Those that have ended stay until `compact`.
   runners: List<Runner> = [],
+  // The script of each runner.
+  scripts: List<Script<Cue>> = [],
   started: Int = 0,
   // The number of scripts that have been started and haven't ended.
   pub readonly running: Size = 0,
 }
 
-// A list of steps that can be started any number of times. Use it only with the runtime that made
-// it.
-pub type Script { entry: u32 }
+// A list of steps that can be started any number of times. Its copies and its runs share its
+// memory, which is freed with the last of them.
+pub type Script<Cue: Owned + Copy> { program: Frozen<List<Instruction<Cue>>> }
 
 // One run of a script. A runtime never gives two runs the same one.
 pub type Instance { number: Int }
@@ -43,19 +43,24 @@ pub type Failure = arithmetic.Failure
 
 pub fn Runtime.new() -> Runtime<Cue> { Runtime {} }
 
-pub fn Runtime.define(edit self, take steps: List<Step<Cue>>) -> Script {
-  entry = u32(@program.size)
-  @program.append(sequence([sequence(steps), finish()]).instructions)
-  Script { entry }
+// Makes a script, whose steps should use only this runtime's variables, fields and objects.
+pub fn Runtime.define(self, take steps: List<Step<Cue>>) -> Script<Cue> {
+  Script { program: Frozen.of(sequence([sequence(steps), finish()]).instructions) }
 }
 
 // Starts a run of the script, for which `me()` is the given object. Its first turn is in the next
 // frame, and its turn in every frame comes after those of the scripts that were started before it.
-pub fn Runtime.start(edit self, script: Script, me: Object = nobody()) -> ignorable Instance {
+pub fn Runtime.start(
+  edit self,
+  take script: Script<Cue>,
+  me: Object = nobody(),
+) -> ignorable Instance {
   instance = Instance { number: @started }
   @started += 1
   @running += 1
-  @runners.push(Runner { instance, me, at: script.entry, since: @world.frame + 1 })
+  @runners.push(Runner { instance, me, since: @world.frame + 1 })
+  @world.last_turns.grow_to(script.program.size, 0)
+  @scripts.push(script)
   @world.wakeups.grow_to(@runners.size)
   @world.wakeups.wake(u32(@runners.size - 1))
   instance
@@ -80,7 +85,8 @@ pub fn Runtime.tick(edit self) -> List<Event<Cue>> {
   // those behind it stay woken for the next, just as if each had been checked in its turn.
   var cursor = 0
   while @world.wakeups.take_woken(cursor) is some(position) {
-    if not @world.take_turn(edit @program, edit @runners[position], position) { @end(position) }
+    program = @scripts[position].program
+    if not @world.take_turn(program, edit @runners[position], position) { @end(position) }
     cursor = Int(position) + 1
   }
 
@@ -117,10 +123,12 @@ fn Runtime.compact(edit self) {
     if @runners[position].has_ended { continue }
     @world.wakeups.renumber(u32(position), u32(kept), @runners[position].sleep)
     @runners.swap(kept, position)
+    @scripts.swap(kept, position)
     kept += 1
   }
 
   @runners.truncate(kept)
+  @scripts.truncate(kept)
 }
 
 pub fn Runtime.add_variable<Cue: Owned + Copy, T: Value>(edit self, initial: T) -> Variable<T> {

@@ -13,17 +13,20 @@ test "a long game holds no more than a short one" {
   mortal =
     game.define([race([when(quiet.or_else(me().field(health).at_most(0)), []), after(hour, [])])])
   var footprints = List<Int>()
-  for _ in 0..2000 {
+  for round in 0..2000 {
     object = game.create()
     game.start(mortal, object)
-    stopped = game.start(mortal, object)
+    watcher = game.start(mortal, object)
+    sleeper = game.start(game.define([sleep(hour + round)]))
     game.set(pulse, true)
     _ = game.tick()
-    game.stop(stopped)
+    game.stop(sleeper)
+    game.stop(watcher)
     game.delete(object)
     _ = game.tick()
     expect game.running == 1 and game.runners.size <= 2 and objects.slot_of(object) == 0
-    footprints.push(game.world.wakeups.footprint())
+    expect game.scripts.size <= 2
+    footprints.push(game.world.wakeups.footprint() + game.world.last_turns.size)
   }
 
   expect footprints.max() == footprints[..10].max()
