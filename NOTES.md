@@ -19,3 +19,16 @@
 6. A mistake in one script, such as a loop with no wait or a division by zero, never hangs or
    crashes my game.
 7. Memory follows what's alive, and doesn't grow with how long the game has run.
+
+## Other rules that a user would notice
+- A script's first turn is in the first frame after it's started, and a timer counts from the frame
+  in which the script reached its wait.
+- Writing the value that's already there wakes nobody. A change that's undone before the sleeper's
+  turn costs it one check.
+- Deleting a script's `me()` doesn't stop it. It fails when it next uses one of that object's fields.
+- Deleting an object twice does nothing, and a field of `nobody()` fails as a deleted object's does.
+- A stopped script sends no event, and a race with no branches sleeps until it's stopped.
+- A timer's length is fixed when its step is built. Its type is Size, so passing a negative number
+  is the caller's bug, and panics there.
+- Variables and fields last as long as the runtime. Its tables are reused and never shrunk, so its
+  memory is that of its busiest moment.
