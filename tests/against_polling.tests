@@ -38,7 +38,10 @@ fn Names.number(self, number: Number) -> Expression<Int> {
     :counter(index) => @counters[index].expression()
     :stat(owner, index) => @thing(owner).field(@stats[index])
     :sum(a, b) => @number(a).plus(@number(b))
+    :difference(a, b) => @number(a).minus(@number(b))
+    :product(a, b) => @number(a).times(@number(b))
     :quotient(a, b) => @number(a).divided_by(@number(b))
+    :rest(a, b) => @number(a).remainder(@number(b))
   }
 }
 
@@ -47,8 +50,14 @@ fn Names.condition(self, condition: Condition) -> Expression<Bool> {
     :flag(index) => @flags[index].expression()
     :alive(thing) => @thing(thing).exists()
     :same(a, b) => @thing(a).equals(@thing(b))
-    :below(a, b) => @number(a).less_than(@number(b))
-    :equal(a, b) => @number(a).equals(@number(b))
+    :compare(a, :below, b) => @number(a).less_than(@number(b))
+    :compare(a, :at_most, b) => @number(a).at_most(@number(b))
+    :compare(a, :equal, b) => @number(a).equals(@number(b))
+    :compare(a, :unequal, b) => @number(a).differs_from(@number(b))
+    :compare(a, :at_least, b) => @number(a).at_least(@number(b))
+    :compare(a, :above, b) => @number(a).greater_than(@number(b))
+    :agree(a, b) => @condition(a).equals(@condition(b))
+    :fixed(answer) => answer.expression()
     :opposite(a) => @condition(a).is_false()
     :both(a, b) => @condition(a).and_also(@condition(b))
     :either(a, b) => @condition(a).or_else(@condition(b))
@@ -116,7 +125,7 @@ fn Pair.recent(self, edit author: Author) -> Int { @names.objects.size - 1 - aut
 // Does one of the things that a game does between frames.
 fn Pair.meddle(edit self, edit author: Author) {
   (index, value, object, other) =
-    (author.below(few), author.below(3), @recent(edit author), @recent(edit author))
+    (author.below(few), author.value(), @recent(edit author), @recent(edit author))
   exists = @model.get(:life(object)) == 1
   match author.below(16) {
     0 => @create()
@@ -205,7 +214,7 @@ fn play(seed: Int, crowd: Size, frames: Size) {
       pair.names.instances.push(pair.game.start(defined[which], pair.names.object(me)))
     }
 
-    for _ in 0..author.below(4) { pair.meddle(edit author) }
+    for _ in 0..author.below(6) { pair.meddle(edit author) }
     pair.tick()
     pair.compare_state()
   }

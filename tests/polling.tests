@@ -78,7 +78,14 @@ fn Model.number(edit self, who: Int, number: Number) -> Int fails Mishap {
     :counter(index) => @read(who, :counter(index))
     :stat(owner, index) => @read(who, :stat(@living(who, @thing(who, owner)), index))
     :sum(a, b) => @number(who, a).checked_add(@number(who, b)) else fail :overflow
-    :quotient(a, b) => @number(who, a).checked_div(@number(who, b)) else fail :division_by_zero
+    :difference(a, b) => @number(who, a).checked_sub(@number(who, b)) else fail :overflow
+    :product(a, b) => @number(who, a).checked_mul(@number(who, b)) else fail :overflow
+    :quotient(a, b) | :rest(a, b) => {
+      (left, right) = (@number(who, a), @number(who, b))
+      if right == 0 { fail :division_by_zero }
+      if number is :rest(_, _) { return Int(i128(left) % i128(right)) }
+      left.checked_div(right) else fail :overflow
+    }
   }
 }
 
@@ -87,8 +94,19 @@ fn Model.holds(edit self, who: Int, condition: Condition) -> Bool fails Mishap {
     :flag(index) => @read(who, :flag(index)) == 1
     :alive(thing) => @read(who, :life(@thing(who, thing))) == 1
     :same(a, b) => @thing(who, a) == @thing(who, b)
-    :below(a, b) => @number(who, a) < @number(who, b)
-    :equal(a, b) => @number(who, a) == @number(who, b)
+    :compare(a, relation, b) => {
+      (left, right) = (@number(who, a), @number(who, b))
+      match relation {
+        :below => left < right
+        :at_most => left <= right
+        :equal => left == right
+        :unequal => left != right
+        :at_least => left >= right
+        :above => left > right
+      }
+    }
+    :agree(a, b) => @holds(who, a) == @holds(who, b)
+    :fixed(answer) => answer
     :opposite(a) => not @holds(who, a)
     :both(a, b) => @holds(who, a) and @holds(who, b)
     :either(a, b) => @holds(who, a) or @holds(who, b)

@@ -13,14 +13,20 @@ pub type Number =
   | counter(Int)
   | stat(Thing, Int)
   | sum(Number, Number)
+  | difference(Number, Number)
+  | product(Number, Number)
   | quotient(Number, Number)
+  | rest(Number, Number)
+
+pub type Relation = below | at_most | equal | unequal | at_least | above
 
 pub type Condition =
+  | fixed(Bool)
   | flag(Int)
   | alive(Thing)
   | same(Thing, Thing)
-  | below(Number, Number)
-  | equal(Number, Number)
+  | compare(Number, Relation, Number)
+  | agree(Condition, Condition)
   | opposite(Condition)
   | both(Condition, Condition)
   | either(Condition, Condition)
@@ -63,26 +69,38 @@ fn Author.thing(edit self) -> Thing {
   }
 }
 
+// Most values are small, so that conditions often flip. The rest are beside a power of two.
+pub fn Author.value(edit self) -> Int {
+  if @below(12) != 0 { return @below(4) - 1 }
+  power = [7, 8, 15, 23, 31, 32, 39, 46, 47, 55, 62, 63][@below(12)]
+  value = if power == 63 { Int.max_value() } else { (1 << power) - @below(2) }
+  if @below(2) == 0 { value } else { -1 - value }
+}
+
 fn Author.number(edit self) -> Number {
-  match @below(40) {
-    0 => :literal(Int.max_value())
-    1 => :quotient(@number(), @number())
-    2..=6 => :sum(@number(), @number())
-    7..=16 => :literal(@below(3))
-    17..=28 => :counter(@below(few))
+  match @below(48) {
+    0 => :quotient(@number(), @number())
+    1 => :rest(@number(), :literal(@value()))
+    2 => :rest(@number(), @number())
+    3 | 4 => :product(@number(), @number())
+    5..=7 => :difference(@number(), @number())
+    8..=11 => :sum(@number(), @number())
+    12..=23 => :literal(@value())
+    24..=33 => :counter(@below(few))
     else => :stat(@thing(), @below(few))
   }
 }
 
 fn Author.condition(edit self) -> Condition {
-  match @below(14) {
-    0 => :alive(@thing())
-    1 => :same(@thing(), @thing())
-    2 => :below(@number(), @number())
-    3 | 4 => :equal(@number(), @number())
-    5 | 6 => :opposite(@condition())
-    7 | 8 => :both(@condition(), @condition())
-    9 => :either(@condition(), @condition())
+  match @below(40) {
+    0 | 1 => :alive(@thing())
+    2 | 3 => :same(@thing(), @thing())
+    4..=16 => :compare(@number(), Relation.all[@below(6)], @number())
+    17..=20 => :opposite(@condition())
+    21..=26 => :both(@condition(), @condition())
+    27..=29 => :either(@condition(), @condition())
+    30 => :agree(@condition(), @condition())
+    31 => :fixed(@below(2) == 0)
     else => :flag(@below(few))
   }
 }
