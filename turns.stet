@@ -31,6 +31,25 @@ type World<Cue: Owned + Copy> {
   last_turns: List<Int> = [],
 }
 
+// Every change goes through these three, so none can miss a sleeper.
+inline fn World.set_variable(edit self, index: u32, word: Int) {
+  if @store.set_variable(index, word) { @wakeups.wake_watchers(index, 0) }
+}
+
+inline fn World.set_field(edit self, object: Object, index: u32, word: Int) fails Failure {
+  if not @store.exists(object) { fail :missing(object) }
+  slot = objects.slot_of(object)
+  if @store.set_field(slot, index, word) { @wakeups.wake_watchers(index, slot) }
+}
+
+// Wakes everyone who read anything of the object, and returns whether it existed.
+fn World.delete(edit self, object: Object) -> Bool {
+  if not @store.delete(object) { return false }
+  @wakeups.wake_watchers(existence, objects.slot_of(object))
+  for field in @store.fields { @wakeups.wake_watchers(field, objects.slot_of(object)) }
+  true
+}
+
 // Returns whether the script is still running.
 fn World.take_turn(
   edit self,
@@ -80,16 +99,16 @@ inline fn World.execute(
   match action {
     :set(index, value) => {
       word = @evaluate(value, runner)
-      @store.set_variable(index, word, edit @wakeups)
+      @set_variable(index, word)
     }
     :set_field(target, index, value) => {
       object = objects.unpack(@evaluate(target, runner))
       word = @evaluate(value, runner)
-      if not @store.set_field(object, index, word, edit @wakeups) { fail :missing(object) }
+      @set_field(object, index, word)
     }
     :delete(target) => {
       object = objects.unpack(@evaluate(target, runner))
-      _ = @store.delete(object, edit @wakeups)
+      _ = @delete(object)
     }
     :emit(cue) => @report(runner, :emitted(cue))
     :wait(exits) => {
@@ -143,7 +162,10 @@ inline fn World.first_open_exit(edit self, exits: [Exit], runner: Runner) -> Int
 // Every exit has just come out false. Each will stay false until something that the machine read
 // changes or the shortest timer is due, so the script needs no turn before then.
 inline fn World.fall_asleep(edit self, exits: [Exit], edit runner: Runner, position: u32) {
-  @store.watch(@machine.reads, position, edit runner.sleep, edit @wakeups)
+  for each in @machine.reads {
+    @wakeups.watch(each.place, each.slot, position, edit runner.sleep)
+  }
+
   if shortest_timer(exits) is some(frames) {
     @wakeups.ensure_timer(runner.since + frames, position, edit runner.sleep)
   }

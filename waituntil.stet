@@ -9,7 +9,7 @@ part expressions, steps, turns, values
 import ./engine/arithmetic { Operator }
 import ./engine/code { Machine, Op }
 import ./engine/objects
-import ./engine/store { Store }
+import ./engine/store { Store, existence }
 import ./engine/wakeups { Sleep, Wakeups }
 
 // The game's state, and the scripts that run on it. Cue is the type of what they tell the game.
@@ -141,7 +141,7 @@ pub fn Runtime.get<Cue: Owned + Copy, T: Value>(self, variable: Variable<T>) -> 
 
 // Writing the value that a variable already has wakes nobody.
 pub fn Runtime.set<Cue: Owned + Copy, T: Value>(edit self, variable: Variable<T>, value: T) {
-  @world.store.set_variable(variable.index, value.to_word(), edit @world.wakeups)
+  @world.set_variable(variable.index, value.to_word())
 }
 
 // Gives a field to every object, including those that exist already.
@@ -161,9 +161,7 @@ pub fn Runtime.set_field<Cue: Owned + Copy, T: Value>(
   field: Field<T>,
   value: T,
 ) fails Failure {
-  if not @world.store.set_field(object, field.index, value.to_word(), edit @world.wakeups) {
-    fail :missing(object)
-  }
+  @world.set_field(object, field.index, value.to_word())
 }
 
 // Makes an object whose fields have their initial values.
@@ -172,9 +170,7 @@ pub fn Runtime.create(edit self) -> Object { @world.store.create() }
 pub fn Runtime.exists(self, object: Object) -> Bool { @world.store.exists(object) }
 
 // Deletes an object and wakes its waiters. Returns whether it existed.
-pub fn Runtime.delete(edit self, object: Object) -> ignorable Bool {
-  @world.store.delete(object, edit @world.wakeups)
-}
+pub fn Runtime.delete(edit self, object: Object) -> ignorable Bool { @world.delete(object) }
 
 // Works out an expression now, as a script that was started for `me` would.
 pub fn Runtime.evaluate<Cue: Owned + Copy, T: Value>(

@@ -2,7 +2,7 @@
 
 import ./arithmetic { Failure, Operator, apply }
 import ./objects { Object, pack, slot_of, unpack }
-import ./store { Read, Store }
+import ./store { Store, existence }
 
 // Each operation works on the machine's current word, and the last one leaves the answer there.
 pub type Op =
@@ -39,6 +39,9 @@ pub fn short_circuit(take left: List<Op>, decisive: Bool, right: [Op]) -> List<O
   left
 }
 
+// Something that an expression read. A variable has only slot 0.
+pub data Read { place: u32, slot: u32 = 0 }
+
 // Its lists are kept from one expression to the next, so that running one doesn't allocate.
 pub type Machine { stack: List<Int> = [], pub readonly reads: List<Read> = [] }
 
@@ -56,18 +59,20 @@ pub inline fn Machine.run(edit self, code: [Op], store: Store, me: Object) -> In
       :me => word = pack(me)
       :variable(index) => {
         word = store.variable(index)
-        @reads.push(:variable(index))
+        @reads.push(Read { place: index })
       }
       :field(index) => {
         object = unpack(word)
         word = store.field(object, index) else fail :missing(object)
-        @reads.push(:field(index, slot_of(object)))
+        @reads.push(Read { place: index, slot: slot_of(object) })
       }
       :exists => {
         // An object that's gone stays gone, so there's nothing to watch.
         object = unpack(word)
         word = Int(store.exists(object))
-        if word != 0 { @reads.push(:existence(slot_of(object))) }
+        if word != 0 {
+          @reads.push(Read { place: existence, slot: slot_of(object) })
+        }
       }
       :push => @stack.push(word)
       :apply(operator) => {

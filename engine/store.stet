@@ -1,107 +1,135 @@
-// Holds the variables and the objects' fields, each as one word beside the list of its watchers.
-// Every change goes through here, so none can miss a sleeper.
+// Holds the variables and the objects' fields.
+//
+// A big game spends its time waiting for memory, so an object's fields share one short row of
+// bytes. Each field takes only as many bytes as the largest value that it has held, and all the
+// rows are spread out when a larger one comes, which is at most seven times for each field.
 
+import hint
 import ./objects { Object, Objects, slot_of }
-import ./wakeups { Sleep, Wakeups }
-import ./watches { WatchList }
 
-// Something that a condition can read. A field is given by its index and then the object's slot.
-pub type Read = variable(u32) | field(u32, u32) | existence(u32)
+// A value is read as the top bytes of an eight-byte window, so a row starts with room for that.
+const header_size = 7
 
-type Cell { word: Int, watchers: WatchList = WatchList.new() }
+// The number of bits in a window that lie below its value.
+type Shift = u8 where it < 64
 
-// One field of every object, by slot.
-type Column { initial: Int, cells: List<Cell> }
-
-pub type Store {
-  variables: List<Cell> = [],
-  columns: List<Column> = [],
-  objects: Objects = Objects.new(),
-  existence_watchers: List<WatchList> = [],
+// Where a variable or a field is kept.
+pub data Place {
+  // A variable's value.
+  word: Int = 0,
+  // Where a field's window starts in each row.
+  offset: u32 = 0,
+  shift: Shift = 56,
 }
 
-pub fn Store.new() -> Store { Store {} }
+// The place that's read by asking whether an object exists. It holds nothing.
+pub const existence: u32 = 0
 
-inline fn Cell.write(edit self, word: Int, edit wakeups: Wakeups) {
-  if word == @word { return }
-  @word = word
-  wakeups.wake_watchers(edit @watchers)
+pub type Store {
+  objects: Objects = Objects.new(),
+  places: List<Place>,
+  // The places that are fields, in the order that they lie in a row.
+  pub readonly fields: List<u32> = [],
+  // The first row has the fields' initial values, and the others are the slots'.
+  rows: List<u8>,
+  row_size: u32 = header_size,
+}
+
+pub fn Store.new() -> Store {
+  Store { places: [Place {}], rows: List.filled(header_size, 0) }
+}
+
+inline fn Store.row(self, slot: u32) -> Size { (Int(slot) + 1) * Int(@row_size) }
+
+inline fn Store.load(self, row: Size, place: Place) -> Int {
+  Int.wrap(@rows.load_le64(row + Int(place.offset))) >> place.shift
+}
+
+// Returns whether the value changed.
+inline fn Store.save(edit self, row: Size, place: Place, word: Int) -> Bool {
+  at = row + Int(place.offset)
+  window = @rows.load_le64(at)
+  difference = ((window >> place.shift) ^ u64.wrap(word)) <<% place.shift
+  @rows.store_le64(at, window ^ difference)
+  difference != 0
+}
+
+inline fn fits(word: Int, shift: Shift) -> Bool { (word <<% shift) >> shift == word }
+
+// Makes a gap of `count` bytes, which hold nothing yet, at the same point in every row.
+fn Store.spread_rows(edit self, at: Size, count: Size) {
+  (old_size, new_size) = (Int(@row_size), Int(@row_size) + count)
+  row_count = @rows.size / old_size
+  @rows.grow_to(row_count * new_size, 0)
+  for row in reverse 0..row_count {
+    @rows.copy_items(row * old_size + at, row * new_size + at + count, old_size - at)
+    @rows.copy_items(row * old_size, row * new_size, at)
+  }
+
+  @row_size = u32(new_size)
+}
+
+// Gives a field enough bytes for the word.
+fn Store.widen(edit self, index: u32, word: Int) {
+  hint.no_inline()
+  narrow = @places[index]
+  var count = 1
+  while not fits(word, u8(narrow.shift - 8 * count)) { count += 1 }
+  @spread_rows(Int(narrow.offset) + 8, count)
+  @places[index].shift = u8(narrow.shift - 8 * count)
+  for field in @fields {
+    if field >= index { @places[field].offset += u32(count) }
+  }
+
+  for row in 0..@rows.size by Int(@row_size) { _ = @save(row, @places[index], @load(row, narrow)) }
 }
 
 pub fn Store.add_variable(edit self, initial: Int) -> u32 {
-  @variables.push(Cell { word: initial })
-  u32(@variables.size - 1)
+  @places.push(Place { word: initial })
+  u32(@places.size - 1)
 }
 
-pub fn Store.variable(self, index: u32) -> Int { @variables[index].word }
+pub fn Store.variable(self, index: u32) -> Int { @places[index].word }
 
-pub inline fn Store.set_variable(edit self, index: u32, word: Int, edit wakeups: Wakeups) {
-  @variables[index].write(word, edit wakeups)
+// Returns whether the value changed.
+pub inline fn Store.set_variable(edit self, index: u32, word: Int) -> Bool {
+  replace(edit @places[index].word, word) != word
 }
 
 pub fn Store.add_field(edit self, initial: Int) -> u32 {
-  cells = List.filled(@objects.slot_count(), Cell { word: initial })
-  @columns.push(Column { initial, cells })
-  u32(@columns.size - 1)
+  index = u32(@places.size)
+  @spread_rows(Int(@row_size), 1)
+  @places.push(Place { offset: @row_size - 8 })
+  @fields.push(index)
+  if not fits(initial, @places[index].shift) { @widen(index, initial) }
+  for row in 0..@rows.size by Int(@row_size) { _ = @save(row, @places[index], initial) }
+  index
 }
 
 // Returns none if the object doesn't exist.
 pub inline fn Store.field(self, object: Object, index: u32) -> Int? {
-  if @objects.exists(object) { @columns[index].cells[slot_of(object)].word } else { none }
+  if @objects.exists(object) { @load(@row(slot_of(object)), @places[index]) } else { none }
 }
 
-// Returns whether the object exists.
-pub inline fn Store.set_field(
-  edit self,
-  object: Object,
-  index: u32,
-  word: Int,
-  edit wakeups: Wakeups,
-) -> Bool {
-  if not @objects.exists(object) { return false }
-  @columns[index].cells[slot_of(object)].write(word, edit wakeups)
-  true
+// Writes a field of an object that exists, and returns whether it changed.
+pub inline fn Store.set_field(edit self, slot: u32, index: u32, word: Int) -> Bool {
+  if not fits(word, @places[index].shift) {
+    hint.cold_path()
+    @widen(index, word)
+  }
+
+  @save(@row(slot), @places[index], word)
 }
 
-pub fn Store.exists(self, object: Object) -> Bool { @objects.exists(object) }
+pub inline fn Store.exists(self, object: Object) -> Bool { @objects.exists(object) }
 
 pub fn Store.create(edit self) -> Object {
   object = @objects.create()
-  slots = @objects.slot_count()
-  @existence_watchers.grow_to(slots, WatchList.new())
-  for edit column in @columns { column.cells.grow_to(slots, Cell { word: column.initial }) }
+  row = @row(slot_of(object))
+  @rows.grow_to(row + Int(@row_size), 0)
+  @rows.copy_items(header_size, row + header_size, Int(@row_size) - header_size)
   object
 }
 
-// Wakes everyone who read anything of the object, and leaves its slot ready for the next one.
-// Returns whether it existed.
-pub fn Store.delete(edit self, object: Object, edit wakeups: Wakeups) -> Bool {
-  if not @objects.delete(object) { return false }
-  wakeups.wake_watchers(edit @existence_watchers[slot_of(object)])
-  for edit column in @columns {
-    edit cell = column.cells[slot_of(object)]
-    wakeups.wake_watchers(edit cell.watchers)
-    cell.word = column.initial
-  }
-
-  true
-}
-
-// Has the next change to any of these reads wake the sleeper.
-pub inline fn Store.watch(
-  edit self,
-  reads: [Read],
-  sleeper: u32,
-  edit sleep: Sleep,
-  edit wakeups: Wakeups,
-) {
-  for each in reads {
-    edit watchers = match each {
-      :variable(index) => @variables[index].watchers
-      :field(index, slot) => @columns[index].cells[slot].watchers
-      :existence(slot) => @existence_watchers[slot]
-    }
-
-    wakeups.watch(edit watchers, sleeper, edit sleep)
-  }
-}
+// Returns whether the object existed.
+pub fn Store.delete(edit self, object: Object) -> Bool { @objects.delete(object) }

@@ -9,6 +9,8 @@ pub type Sleep { reads: Chain = Chain.new(), timer: Chain = Chain.new(), due: In
 
 pub type Wakeups {
   watches: Watches = Watches.new(),
+  // The watchers of each place, by slot. These reach only as far as something has been watched.
+  lists: List<List<WatchList>> = [],
   // This has only the frames that someone is waiting for, so a quiet frame is one failed lookup.
   timers: Map<Int, WatchList> = Map(),
   woken: WakeSet = WakeSet.new(),
@@ -33,12 +35,16 @@ pub inline fn Wakeups.take_woken(edit self, start: Size) -> u32? {
   u32(sleeper)
 }
 
-pub inline fn Wakeups.watch(edit self, edit list: WatchList, sleeper: u32, edit sleep: Sleep) {
-  @watches.add(edit list, sleeper, edit sleep.reads)
+// Has the next change to a place wake the sleeper.
+pub inline fn Wakeups.watch(edit self, place: u32, slot: u32, sleeper: u32, edit sleep: Sleep) {
+  @lists.grow_to(Int(place) + 1, [])
+  @lists[place].grow_to(Int(slot) + 1, WatchList.new())
+  @watches.add(edit @lists[place][slot], sleeper, edit sleep.reads)
 }
 
-pub inline fn Wakeups.wake_watchers(edit self, edit list: WatchList) {
-  @watches.fire(edit list, sleeper => @woken.add(sleeper))
+pub inline fn Wakeups.wake_watchers(edit self, place: u32, slot: u32) {
+  if place >= @lists.size or slot >= @lists[place].size { return }
+  @watches.fire(edit @lists[place][slot], sleeper => @woken.add(sleeper))
 }
 
 pub inline fn Wakeups.forget_reads(edit self, edit sleep: Sleep) {
@@ -65,7 +71,7 @@ pub inline fn Wakeups.cancel_timer(edit self, edit sleep: Sleep) {
 
 pub fn Wakeups.fire_timers(edit self, frame: Int) {
   var list = @timers.swap_remove(frame) else return
-  @wake_watchers(edit list)
+  @watches.fire(edit list, sleeper => @woken.add(sleeper))
 }
 
 // Drops everything that could wake a sleeper.

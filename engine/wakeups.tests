@@ -15,18 +15,18 @@ fn Wakeups.take_all(edit self) -> List<u32> {
 }
 
 test "it wakes the same sleepers as a plain table of watches" (changes: List<Change>) {
-  var wakeups = Wakeups.new(), lists = [WatchList.new(); 4], sleeps = [Sleep.new(); 4]
+  var wakeups = Wakeups.new(), sleeps = [Sleep.new(); 4]
   var is_watching = [[false; 4]; 4], has_timer = [false; 4], due = [-1; 4]
   wakeups.grow_to(4)
   for change in changes {
     var expected = List<u32>()
     match change {
       :watch(sleeper, list) => {
-        wakeups.watch(edit lists[list], sleeper, edit sleeps[sleeper])
+        wakeups.watch(list % 2, list / 2, sleeper, edit sleeps[sleeper])
         is_watching[sleeper][list] = true
       }
       :fire(list) => {
-        wakeups.wake_watchers(edit lists[list])
+        wakeups.wake_watchers(list % 2, list / 2)
         for sleeper in 0..4 {
           if replace(edit is_watching[sleeper][list], false) { expected.push(u32(sleeper)) }
         }
@@ -60,10 +60,10 @@ test "it wakes the same sleepers as a plain table of watches" (changes: List<Cha
 }
 
 test "canceled timers and forgotten reads leave nothing behind" {
-  var wakeups = Wakeups.new(), list = WatchList.new(), sleep = Sleep.new()
+  var wakeups = Wakeups.new(), sleep = Sleep.new()
   wakeups.grow_to(1)
   for round in 0..1000 {
-    wakeups.watch(edit list, 0, edit sleep)
+    wakeups.watch(0, 0, 0, edit sleep)
     wakeups.ensure_timer(1_000_000 + round, 0, edit sleep)
     wakeups.forget_reads(edit sleep)
     wakeups.cancel_timer(edit sleep)
