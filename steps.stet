@@ -18,7 +18,7 @@ type Action<Cue: Owned + Copy> =
   | set_field(List<Op>, u32, List<Op>)
   | delete(List<Op>)
   | emit(Cue)
-  | wait(List<Exit>)
+  | wait(Wait)
   | jump(Int)
   // These two jump if their condition is false.
   | test(List<Op>, Int)
@@ -30,6 +30,20 @@ type Trigger = condition(List<Op>) | timer(Size)
 
 // One way out of a wait, and the jump to take then.
 type Exit { trigger: Trigger, offset: Int }
+
+// A wait that has no timer has one that's longer than any Size.
+const endless = Int.max_value()
+
+type Wait { exits: List<Exit>, shortest_timer: Int }
+
+fn Wait.new(take exits: List<Exit>) -> Wait {
+  var shortest_timer = endless
+  for exit in exits {
+    if exit.trigger is :timer(frames) { shortest_timer = min(frames, shortest_timer) }
+  }
+
+  Wait { exits, shortest_timer }
+}
 
 // One entry in a race.
 pub type Branch<Cue: Owned + Copy> { trigger: Trigger, steps: Step<Cue> }
@@ -70,12 +84,12 @@ pub fn emit<Cue: Owned + Copy>(take cue: Cue) -> Step<Cue> { single(:emit(cue)) 
 
 // Sleeps until the condition holds. If it holds already, the script goes straight on.
 pub fn wait_until<Cue: Owned + Copy>(take condition: any Operand of Bool) -> Step<Cue> {
-  single(:wait([Exit { trigger: :condition(code_of(condition)), offset: 1 }]))
+  single(:wait(Wait.new([Exit { trigger: :condition(code_of(condition)), offset: 1 }])))
 }
 
 // Goes on that many frames later, or at once for 0.
 pub fn sleep<Cue: Owned + Copy>(frames: Size) -> Step<Cue> {
-  single(:wait([Exit { trigger: :timer(frames), offset: 1 }]))
+  single(:wait(Wait.new([Exit { trigger: :timer(frames), offset: 1 }])))
 }
 
 // Sleeps until one of the branches holds, runs that branch's steps, and then goes on. Branches are
@@ -90,7 +104,7 @@ pub fn race<Cue: Owned + Copy>(take branches: List<Branch<Cue>>) -> Step<Cue> {
     offset = last + 1
   }
 
-  sequence([single(:wait(exits)), sequence(bodies)])
+  sequence([single(:wait(Wait.new(exits))), sequence(bodies)])
 }
 
 // A branch of a race that holds when its condition does.

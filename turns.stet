@@ -9,10 +9,6 @@ type Runner {
   me: Object,
   // The instruction that it's to run next, or is asleep in.
   at: u32 = 0,
-  // The frame in which it reached that instruction, which its timers count from.
-  since: Int,
-  sleep: Sleep = Sleep.new(),
-  has_ended: Bool = false,
 }
 
 // What follows an instruction. A jump is relative to that instruction.
@@ -58,13 +54,15 @@ fn World.take_turn(
   position: u32,
 ) -> Bool {
   @turns += 1
-  @wakeups.forget_reads(edit runner.sleep)
+  @wakeups.forget_reads(position)
+  var has_moved = false
   loop {
     instruction = program[runner.at]
     is_repeat = replace(edit @last_turns[runner.at], @turns) == @turns
-    flow = @execute(instruction.action, is_repeat, edit runner, position) catch failure {
+    flow = @execute(instruction.action, is_repeat, has_moved, runner, position) catch failure {
       if failure is :missing(_) and instruction.if_missing is some(offset) {
-        @jump(edit runner, offset)
+        @jump(edit runner, position, offset)
+        has_moved = true
         continue
       }
 
@@ -73,11 +71,14 @@ fn World.take_turn(
     }
 
     match flow {
-      :jump(offset) => @jump(edit runner, offset)
+      :jump(offset) => {
+        @jump(edit runner, position, offset)
+        has_moved = true
+      }
       :sleep => return true
       :next_frame => {
         // The frame's cursor has passed this position, so the turn comes in the next frame.
-        @wakeups.wake(position)
+        @wakeups.hold_back(position)
         return true
       }
       :finish => {
@@ -92,7 +93,8 @@ inline fn World.execute(
   edit self,
   action: Action<Cue>,
   is_repeat: Bool,
-  edit runner: Runner,
+  has_moved: Bool,
+  runner: Runner,
   position: u32,
 ) -> Flow fails Failure {
   @machine.forget_reads()
@@ -111,10 +113,16 @@ inline fn World.execute(
       _ = @delete(object)
     }
     :emit(cue) => @report(runner, :emitted(cue))
-    :wait(exits) => {
+    :wait(wait) => {
+      waited = if has_moved {
+        some(0)
+      } else {
+        @wakeups.frames_waited(position, wait.shortest_timer)
+      }
+
       // A repeated wait can't end or fail in this frame. It's checked anyway, since it's usually
       // false, and then the script can sleep without taking a turn in the next frame.
-      exit = @first_open_exit(exits, runner) catch failure {
+      exit = @first_open_exit(wait.exits, waited else 0, runner) catch failure {
         if is_repeat { return :next_frame }
         fail failure
       }
@@ -123,7 +131,7 @@ inline fn World.execute(
         return if is_repeat { :next_frame } else { :jump(offset) }
       }
 
-      @fall_asleep(exits, edit runner, position)
+      @fall_asleep(wait, waited, position)
       return :sleep
     }
     :jump(offset) => return :jump(offset)
@@ -138,19 +146,19 @@ inline fn World.execute(
 }
 
 // A timer outlasts a check that comes out false, so it's only dropped here and when a script ends.
-inline fn World.jump(edit self, edit runner: Runner, offset: Int) {
-  @wakeups.cancel_timer(edit runner.sleep)
+inline fn World.jump(edit self, edit runner: Runner, position: u32, offset: Int) {
+  @wakeups.cancel_timer(position)
   runner.at = u32(Int(runner.at) + offset)
-  runner.since = @frame
 }
 
 // Checks a wait's exits in the order they were listed, and returns the jump of the first that
 // holds.
-inline fn World.first_open_exit(edit self, exits: [Exit], runner: Runner) -> Int? fails Failure {
+inline fn World.first_open_exit(edit self, exits: [Exit], waited: Int, runner: Runner) -> Int?
+    fails Failure {
   for exit in exits {
     holds = match exit.trigger {
       :condition(condition) => @evaluate(condition, runner) != 0
-      :timer(frames) => @frame - runner.since >= frames
+      :timer(frames) => waited >= frames
     }
 
     if holds { return exit.offset }
@@ -161,23 +169,14 @@ inline fn World.first_open_exit(edit self, exits: [Exit], runner: Runner) -> Int
 
 // Every exit has just come out false. Each will stay false until something that the machine read
 // changes or the shortest timer is due, so the script needs no turn before then.
-inline fn World.fall_asleep(edit self, exits: [Exit], edit runner: Runner, position: u32) {
-  for each in @machine.reads {
-    @wakeups.watch(each.place, each.slot, position, edit runner.sleep)
+inline fn World.fall_asleep(edit self, wait: Wait, waited: Int?, position: u32) {
+  for each in @machine.reads { @wakeups.watch(each.place, each.slot, position) }
+  if waited is some(frames) {
+    @wakeups.cancel_timer(position)
+    if wait.shortest_timer != endless {
+      @wakeups.set_timer(position, @frame, wait.shortest_timer - frames)
+    }
   }
-
-  if shortest_timer(exits) is some(frames) {
-    @wakeups.ensure_timer(runner.since + frames, position, edit runner.sleep)
-  }
-}
-
-fn shortest_timer(exits: [Exit]) -> Size? {
-  var shortest: Size? = none
-  for exit in exits {
-    if exit.trigger is :timer(frames) { shortest = min(frames, shortest else frames) }
-  }
-
-  shortest
 }
 
 inline fn World.evaluate(edit self, expression: [Op], runner: Runner) -> Int fails Failure {

@@ -10,7 +10,7 @@ import ./engine/arithmetic { Operator }
 import ./engine/code { Machine, Op }
 import ./engine/objects
 import ./engine/store { Store, existence }
-import ./engine/wakeups { Sleep, Wakeups }
+import ./engine/wakeups { Wakeups }
 
 // The game's state, and the scripts that run on it. Cue is the type of what they tell the game.
 pub type Runtime<Cue: Owned + Copy> {
@@ -58,11 +58,10 @@ pub fn Runtime.start(
   instance = Instance { number: @started }
   @started += 1
   @running += 1
-  @runners.push(Runner { instance, me, since: @world.frame + 1 })
+  @runners.push(Runner { instance, me })
   @world.last_turns.grow_to(script.program.size, 0)
   @scripts.push(script)
-  @world.wakeups.grow_to(@runners.size)
-  @world.wakeups.wake(u32(@runners.size - 1))
+  @world.wakeups.add()
   instance
 }
 
@@ -104,13 +103,15 @@ pub fn Runtime.turns(self) -> Int { @world.turns }
 fn Runtime.position_of(self, instance: Instance) -> u32? {
   position = @runners.partition_point(runner => runner.instance.number < instance.number)
   runner = try @runners.get(position)
-  if runner.instance == instance and not runner.has_ended { u32(position) } else { none }
+  if runner.instance == instance and not @world.wakeups.has_ended(position) {
+    u32(position)
+  } else {
+    none
+  }
 }
 
 fn Runtime.end(edit self, position: u32) {
-  edit runner = @runners[position]
-  @world.wakeups.forget(position, edit runner.sleep)
-  runner.has_ended = true
+  @world.wakeups.forget(position)
   @running -= 1
 }
 
@@ -118,17 +119,13 @@ fn Runtime.end(edit self, position: u32) {
 // put it ahead of older ones. This waits until most are gaps, so it averages a move for each end.
 fn Runtime.compact(edit self) {
   if @runners.size <= 2 * @running { return }
-  var kept = 0
-  for position in 0..@runners.size {
-    if @runners[position].has_ended { continue }
-    @world.wakeups.renumber(u32(position), u32(kept), @runners[position].sleep)
-    @runners.swap(kept, position)
-    @scripts.swap(kept, position)
-    kept += 1
-  }
+  @world.wakeups.compact((from, to) => {
+    @runners[to] = @runners[from]
+    @scripts.swap(from, to)
+  })
 
-  @runners.truncate(kept)
-  @scripts.truncate(kept)
+  @runners.truncate(@running)
+  @scripts.truncate(@running)
 }
 
 pub fn Runtime.add_variable<Cue: Owned + Copy, T: Value>(edit self, initial: T) -> Variable<T> {

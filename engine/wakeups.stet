@@ -1,32 +1,33 @@
 // Decides which scripts get a turn: those whose watches have fired, and those whose timers are due.
 // A sleeper is known here by its position in the running order.
 
-import ./wake_set { WakeSet }
-import ./watches { Chain, WatchList, Watches }
+part timers
 
-// What one sleeper is waiting for. A timer is a watch on a frame, and `due` is that frame.
-pub type Sleep { reads: Chain = Chain.new(), timer: Chain = Chain.new(), due: Int = 0 }
+import ./lists { Lists }
+import ./wake_set { WakeSet }
+import ./wheel { Wheel, spoke_of, spokes }
+
+// What one script is waiting for.
+type Sleeper { alarm: Alarm = just_started }
 
 pub type Wakeups {
-  watches: Watches = Watches.new(),
-  // The watchers of each place, by slot. These reach only as far as something has been watched.
-  lists: List<List<WatchList>> = [],
-  // This has only the frames that someone is waiting for, so a quiet frame is one failed lookup.
-  timers: Map<Int, WatchList> = Map(),
+  sleepers: List<Sleeper> = [],
+  wheel: Wheel = Wheel.new(),
+  lists: Lists = Lists.new(),
   woken: WakeSet = WakeSet.new(),
 }
-
-pub fn Sleep.new() -> Sleep { Sleep {} }
 
 pub fn Wakeups.new() -> Wakeups { Wakeups {} }
 
 // The number of entries that are held for watches and timers.
-pub fn Wakeups.footprint(self) -> Int { @watches.capacity() + @timers.size }
+pub fn Wakeups.footprint(self) -> Int { @lists.footprint() + @wheel.footprint() }
 
-// Makes room for the positions below count.
-pub fn Wakeups.grow_to(edit self, count: Size) { @woken.grow_to(count) }
-
-pub fn Wakeups.wake(edit self, sleeper: u32) { @woken.add(sleeper) }
+// Adds a script at the end of the order, and wakes it.
+pub fn Wakeups.add(edit self) {
+  @sleepers.push(Sleeper {})
+  @woken.grow_to(@sleepers.size)
+  @woken.add(u32(@sleepers.size - 1))
+}
 
 // Removes and returns the first woken sleeper that's at or after start.
 pub inline fn Wakeups.take_woken(edit self, start: Size) -> u32? {
@@ -36,54 +37,41 @@ pub inline fn Wakeups.take_woken(edit self, start: Size) -> u32? {
 }
 
 // Has the next change to a place wake the sleeper.
-pub inline fn Wakeups.watch(edit self, place: u32, slot: u32, sleeper: u32, edit sleep: Sleep) {
-  @lists.grow_to(Int(place) + 1, [])
-  @lists[place].grow_to(Int(slot) + 1, WatchList.new())
-  @watches.add(edit @lists[place][slot], sleeper, edit sleep.reads)
+pub inline fn Wakeups.watch(edit self, place: u32, slot: u32, position: u32) {
+  @lists.watch(place, slot, position)
 }
 
 pub inline fn Wakeups.wake_watchers(edit self, place: u32, slot: u32) {
-  if place >= @lists.size or slot >= @lists[place].size { return }
-  @watches.fire(edit @lists[place][slot], sleeper => @woken.add(sleeper))
+  @lists.fire(place, slot, position => @woken.add(position))
 }
 
-pub inline fn Wakeups.forget_reads(edit self, edit sleep: Sleep) {
-  @watches.release(edit sleep.reads)
+pub inline fn Wakeups.forget_reads(edit self, position: u32) { @lists.forget_reads(position) }
+
+// Drops everything that could wake a script that has ended.
+pub fn Wakeups.forget(edit self, position: u32) {
+  @forget_reads(position)
+  @cancel_timer(position)
+  @sleepers[position].alarm = ended
+  _ = @woken.remove(position)
 }
 
-// Wakes the sleeper on a later frame. A sleeper that already has a timer keeps that one.
-pub fn Wakeups.ensure_timer(edit self, due: Int, sleeper: u32, edit sleep: Sleep) {
-  if not sleep.timer.is_empty() { return }
-  sleep.due = due
-  @watches.add(edit @timers.get_or_insert(due, WatchList.new()), sleeper, edit sleep.timer)
-}
+pub inline fn Wakeups.has_ended(self, position: Size) -> Bool { @sleepers[position].alarm == ended }
 
-// Drops a sleeper's timer, whether or not it has fired.
-pub inline fn Wakeups.cancel_timer(edit self, edit sleep: Sleep) {
-  if sleep.timer.is_empty() { return }
-  @watches.release(edit sleep.timer)
+// Closes the gaps that ended scripts have left, and says where each script that moves has gone.
+pub inline fn Wakeups.compact(edit self, moved: fn(u32, u32)) {
+  var kept: u32 = 0
+  for from in 0..u32(@sleepers.size) {
+    if @has_ended(from) { continue }
+    if kept != from {
+      @sleepers[kept] = @sleepers[from]
+      @lists.renumber(from, kept)
+      if @woken.remove(from) { @woken.add(kept) }
+      moved(from, kept)
+    }
 
-  // Firing an empty list wakes nobody, and frees it.
-  if @timers.get(sleep.due) is some(list) and @watches.is_unwatched(list) {
-    @fire_timers(sleep.due)
+    kept += 1
   }
-}
 
-pub fn Wakeups.fire_timers(edit self, frame: Int) {
-  var list = @timers.swap_remove(frame) else return
-  @watches.fire(edit list, sleeper => @woken.add(sleeper))
-}
-
-// Drops everything that could wake a sleeper.
-pub fn Wakeups.forget(edit self, sleeper: u32, edit sleep: Sleep) {
-  @forget_reads(edit sleep)
-  @cancel_timer(edit sleep)
-  _ = @woken.remove(sleeper)
-}
-
-// Moves a sleeper to a position that nobody else has.
-pub fn Wakeups.renumber(edit self, from: u32, to: u32, sleep: Sleep) {
-  @watches.renumber(sleep.reads, to)
-  @watches.renumber(sleep.timer, to)
-  if @woken.remove(from) { @woken.add(to) }
+  @sleepers.truncate(kept)
+  @refill_wheel()
 }

@@ -1,0 +1,85 @@
+// Wakes a sleeper on a later frame.
+
+part of wakeups
+
+// The spoke that a script's timer is on, or else one of the states below. It isn't a variant, so
+// that it fits in two bytes.
+type Alarm = u16
+
+const no_timer: Alarm = spokes
+
+// The timer is too long for the wheel, and is in the lists.
+const distant: Alarm = spokes + 1
+const ended: Alarm = spokes + 2
+
+// A script in one of these three states is woken, and runs whether or not anything has changed.
+const just_started: Alarm = spokes + 3
+const held_back: Alarm = spokes + 4
+const ringing: Alarm = spokes + 5
+
+// The number of frames that a woken script has spent at its instruction, if the shortest timer
+// there is `shortest`. It's none while that timer is running, since the number then doesn't matter.
+pub inline fn Wakeups.frames_waited(self, position: u32, shortest: Int) -> Int? {
+  match @sleepers[position].alarm {
+    wakeups.ringing => shortest
+    wakeups.held_back => 1
+    wakeups.just_started => 0
+    else => none
+  }
+}
+
+// Wakes a sleeper that has no timer running, so many frames after this one.
+pub inline fn Wakeups.set_timer(edit self, position: u32, frame: Int, frames: Int) {
+  if frames >= spokes {
+    @sleepers[position].alarm = distant
+    @lists.set_timer(frame + frames, position)
+    return
+  }
+
+  // Clearing out the canceled timers only when they're the majority averages a few steps for each.
+  if @wheel.size > 2 * @sleepers.size + 64 { @refill_wheel() }
+  spoke = spoke_of(frame + frames)
+  @sleepers[position].alarm = spoke
+  @wheel.add(spoke, position)
+}
+
+pub inline fn Wakeups.cancel_timer(edit self, position: u32) {
+  if @sleepers[position].alarm == distant { @lists.cancel_timer(position) }
+  @sleepers[position].alarm = no_timer
+}
+
+// Wakes a script that has no timer running, and has just reached its instruction.
+pub fn Wakeups.hold_back(edit self, position: u32) {
+  @sleepers[position].alarm = held_back
+  @woken.add(position)
+}
+
+// This has to be called for every frame, in order.
+pub inline fn Wakeups.fire_timers(edit self, frame: Int) {
+  spoke = spoke_of(frame)
+  @wheel.drain(spoke, position => {
+    if @sleepers[position].alarm == spoke {
+      @sleepers[position].alarm = ringing
+      @woken.add(position)
+    }
+  })
+
+  if @lists.has_timers() { @fire_distant_timers(frame) }
+}
+
+fn Wakeups.fire_distant_timers(edit self, frame: Int) {
+  var due = List<u32>()
+  @lists.fire_timers(frame, position => due.push(position))
+  for position in due {
+    @lists.cancel_timer(position)
+    @sleepers[position].alarm = ringing
+    @woken.add(position)
+  }
+}
+
+fn Wakeups.refill_wheel(edit self) {
+  @wheel.clear()
+  for position, sleeper in @sleepers {
+    if sleeper.alarm < spokes { @wheel.add(sleeper.alarm, u32(position)) }
+  }
+}

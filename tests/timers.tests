@@ -1,0 +1,62 @@
+import waituntil { Runtime, after, emit, forever, race, sleep, when }
+import ./helpers { frame, frames }
+
+// Runs so many frames, and returns the frame of each cue.
+fn cue_frames(edit game: Runtime<Text>, count: Size) -> List<Int> {
+  var found = List<Int>()
+  for _ in 0..count {
+    for _ in game.tick() { found.push(game.frame()) }
+  }
+
+  found
+}
+
+test "timers on each side of the wheel's size are on time, lap after lap" {
+  length = each(4095, 4096, 4097, 8192)
+  var game = Runtime<Text>.new()
+  game.start(game.define([forever([sleep(length), emit("up")])]))
+  expect cue_frames(edit game, 3 * length + 1) == [length + 1, 2 * length + 1, 3 * length + 1]
+  expect game.turns() == 4
+}
+
+test "a canceled timer wakes nobody, and the next one counts afresh" {
+  length = each(100, 4095, 4096, 5000)
+  var game = Runtime<Text>.new()
+  poke = game.add_variable(false)
+  doomed = List.filled_by(9, _ => game.start(game.define([sleep(length)])))
+  game.start(game.define([race([when(poke, []), after(length, [])]), sleep(length), emit("up")]))
+  expect cue_frames(edit game, 10).is_empty()
+  game.set(poke, true)
+  expect cue_frames(edit game, 10).is_empty()
+  for instance in doomed { game.stop(instance) }
+  expect cue_frames(edit game, 2 * length) == [length + 11, length + 11]
+  expect game.turns() == 12
+}
+
+test "a timer survives the clearing out of many canceled ones" {
+  var game = Runtime<Text>.new()
+  poke = game.add_variable(false)
+  game.start(game.define([sleep(500), emit("up")]))
+  game.start(game.define([
+    forever([race([when(poke, [waituntil.set(poke, false)]), after(300, [emit("late")])])]),
+  ]))
+
+  for _ in 0..400 {
+    game.set(poke, true)
+    expect frame(edit game) == ""
+  }
+
+  // The second script was held at its loop's test in frame 400, so its race starts in frame 401.
+  expect cue_frames(edit game, 400) == [501, 501, 701] and game.turns() == 404
+}
+
+test "a wait that was held back for a frame has been waiting for that frame" {
+  var game = Runtime<Text>.new()
+  is_on = game.add_variable(false)
+  game.start(game.define([forever([race([when(is_on, [emit("on")]), after(3, [emit("late")])])])]))
+  _ = game.tick()
+  game.set(is_on, true)
+  expect frame(edit game) == "on"
+  game.set(is_on, false)
+  expect frames(edit game, 3) == "||late"
+}
