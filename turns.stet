@@ -35,14 +35,14 @@ inline fn World.set_variable(edit self, index: u32, word: Int) {
 inline fn World.set_field(edit self, object: Object, index: u32, word: Int) fails Failure {
   if not @store.exists(object) { fail :missing(object) }
   slot = objects.slot_of(object)
-  if @store.set_field(slot, index, word) { @wakeups.wake_watchers(index, slot) }
+  is_watched = @store.set_field(slot, index, word)
+  @wakeups.note_write(edit @store, index, slot, is_watched)
 }
 
 // Wakes everyone who read anything of the object, and returns whether it existed.
 fn World.delete(edit self, object: Object) -> Bool {
   if not @store.delete(object) { return false }
-  @wakeups.wake_watchers(existence, objects.slot_of(object))
-  for field in @store.fields { @wakeups.wake_watchers(field, objects.slot_of(object)) }
+  @wakeups.note_deletion(edit @store, objects.slot_of(object))
   true
 }
 
@@ -54,7 +54,7 @@ fn World.take_turn(
   position: u32,
 ) -> Bool {
   @turns += 1
-  @wakeups.forget_reads(position)
+  @wakeups.forget_reads(edit @store, position, runner.me)
   var has_moved = false
   loop {
     instruction = program[runner.at]
@@ -107,10 +107,12 @@ inline fn World.execute(
       object = objects.unpack(@evaluate(target, runner))
       word = @evaluate(value, runner)
       @set_field(object, index, word)
+      @wakeups.settle(edit @store)
     }
     :delete(target) => {
       object = objects.unpack(@evaluate(target, runner))
       _ = @delete(object)
+      @wakeups.settle(edit @store)
     }
     :emit(cue) => @report(runner, :emitted(cue))
     :wait(wait) => {
@@ -131,7 +133,7 @@ inline fn World.execute(
         return if is_repeat { :next_frame } else { :jump(offset) }
       }
 
-      @fall_asleep(wait, waited, position)
+      @fall_asleep(wait, waited, position, runner.me)
       return :sleep
     }
     :jump(offset) => return :jump(offset)
@@ -169,8 +171,8 @@ inline fn World.first_open_exit(edit self, exits: [Exit], waited: Int, runner: R
 
 // Every exit has just come out false. Each will stay false until something that the machine read
 // changes or the shortest timer is due, so the script needs no turn before then.
-inline fn World.fall_asleep(edit self, wait: Wait, waited: Int?, position: u32) {
-  for each in @machine.reads { @wakeups.watch(each.place, each.slot, position) }
+inline fn World.fall_asleep(edit self, wait: Wait, waited: Int?, position: u32, me: Object) {
+  @wakeups.watch(edit @store, position, me, @machine.reads)
   if waited is some(frames) {
     @wakeups.cancel_timer(position)
     if wait.shortest_timer != endless {

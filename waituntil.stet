@@ -9,7 +9,7 @@ part expressions, steps, turns, values
 import ./engine/arithmetic { Operator }
 import ./engine/code { Machine, Op }
 import ./engine/objects
-import ./engine/store { Store, existence }
+import ./engine/store { Store }
 import ./engine/wakeups { Wakeups }
 
 // The game's state, and the scripts that run on it. Cue is the type of what they tell the game.
@@ -78,12 +78,13 @@ pub fn Runtime.is_running(self, instance: Instance) -> Bool { @position_of(insta
 // Runs one frame, and returns what the scripts did, in order.
 pub fn Runtime.tick(edit self) -> List<Event<Cue>> {
   @world.frame += 1
+  @world.wakeups.settle(edit @world.store)
   @world.wakeups.fire_timers(@world.frame)
 
   // A write wakes sleepers on both sides of this cursor. Those ahead of it run in this frame, and
   // those behind it stay woken for the next, just as if each had been checked in its turn.
   var cursor = 0
-  while @world.wakeups.take_woken(cursor) is some(position) {
+  while @world.wakeups.first_woken(cursor) is some(position) {
     program = @scripts[position].program
     if not @world.take_turn(program, edit @runners[position], position) { @end(position) }
     cursor = Int(position) + 1
@@ -111,7 +112,7 @@ fn Runtime.position_of(self, instance: Instance) -> u32? {
 }
 
 fn Runtime.end(edit self, position: u32) {
-  @world.wakeups.forget(position)
+  @world.wakeups.forget(edit @world.store, position, @runners[position].me)
   @running -= 1
 }
 
@@ -119,13 +120,21 @@ fn Runtime.end(edit self, position: u32) {
 // put it ahead of older ones. This waits until most are gaps, so it averages a move for each end.
 fn Runtime.compact(edit self) {
   if @runners.size <= 2 * @running { return }
-  @world.wakeups.compact((from, to) => {
-    @runners[to] = @runners[from]
-    @scripts.swap(from, to)
-  })
+  var kept: u32 = 0
+  for position in 0..u32(@runners.size) {
+    if @world.wakeups.has_ended(position) { continue }
+    if kept != position {
+      @world.wakeups.renumber(edit @world.store, position, kept, @runners[position].me)
+      @runners[kept] = @runners[position]
+      @scripts.swap(kept, position)
+    }
 
-  @runners.truncate(@running)
-  @scripts.truncate(@running)
+    kept += 1
+  }
+
+  @world.wakeups.truncate(kept)
+  @runners.truncate(kept)
+  @scripts.truncate(kept)
 }
 
 pub fn Runtime.add_variable<Cue: Owned + Copy, T: Value>(edit self, initial: T) -> Variable<T> {

@@ -5,10 +5,18 @@
 // rows are spread out when a larger one comes, which is at most seven times for each field.
 
 import hint
+import ./marks { Marks }
 import ./objects { Object, Objects, slot_of }
 
-// A value is read as the top bytes of an eight-byte window, so a row starts with room for that.
-const header_size = 7
+// A row starts with three u32s for wakeups.stet, which a write then finds in the same cache line.
+// A value is read as the top bytes of an eight-byte window, which may reach back into those.
+const owner_at = 0
+const follower_at = 4
+const marks_at = 8
+const header_size = 12
+
+// No script's position, or no object's slot.
+pub const nowhere: u32 = u32.max_value()
 
 // The number of bits in a window that lie below its value.
 type Shift = u8 where it < 64
@@ -20,6 +28,8 @@ pub data Place {
   // Where a field's window starts in each row.
   offset: u32 = 0,
   shift: Shift = 56,
+  marks: Marks = marks.listed,
+  is_variable: Bool = false,
 }
 
 // The place that's read by asking whether an object exists. It holds nothing.
@@ -36,10 +46,50 @@ pub type Store {
 }
 
 pub fn Store.new() -> Store {
-  Store { places: [Place {}], rows: List.filled(header_size, 0) }
+  var store = Store { places: [Place {}], rows: List.filled(header_size, 0) }
+  store.set_owner(0, nowhere)
+  store.set_first_follower(0, nowhere)
+  store
 }
 
-inline fn Store.row(self, slot: u32) -> Size { (Int(slot) + 1) * Int(@row_size) }
+// Where a slot's row starts. That's good until a field is added or written.
+pub inline fn Store.row(self, slot: u32) -> Size { (Int(slot) + 1) * Int(@row_size) }
+
+// For a slot that was never used, this is the first row, which has no owner and no followers.
+pub inline fn Store.row_or_none(self, slot: u32) -> Size {
+  if slot < @objects.slot_count() { @row(slot) } else { 0 }
+}
+
+pub inline fn Store.owner(self, row: Size) -> u32 { @rows.load_le32(row + owner_at) }
+
+pub inline fn Store.set_owner(edit self, row: Size, position: u32) {
+  @rows.store_le32(row + owner_at, position)
+}
+
+pub inline fn Store.first_follower(self, row: Size) -> u32 { @rows.load_le32(row + follower_at) }
+
+pub inline fn Store.set_first_follower(edit self, row: Size, position: u32) {
+  @rows.store_le32(row + follower_at, position)
+}
+
+// The owner's marks are exact. The followers' may include some that nobody watches any longer.
+pub inline fn Store.marks(self, row: Size) -> Marks { @rows.load_le32(row + marks_at) }
+
+pub inline fn Store.set_marks(edit self, row: Size, bits: Marks) {
+  @rows.store_le32(row + marks_at, u32(bits))
+}
+
+pub inline fn Store.add_marks(edit self, row: Size, bits: Marks) {
+  @set_marks(row, @marks(row) | bits)
+}
+
+pub inline fn Store.set_own_marks(edit self, row: Size, bits: Marks) {
+  @set_marks(row, (@marks(row) & ~marks.own) | (bits & marks.own))
+}
+
+pub inline fn Store.place(self, index: u32) -> Place { @places[index] }
+
+pub fn Store.mark_place(edit self, index: u32, bits: Marks) { @places[index].marks = bits }
 
 inline fn Store.load(self, row: Size, place: Place) -> Int {
   Int.wrap(@rows.load_le64(row + Int(place.offset))) >> place.shift
@@ -85,7 +135,7 @@ fn Store.widen(edit self, index: u32, word: Int) {
 }
 
 pub fn Store.add_variable(edit self, initial: Int) -> u32 {
-  @places.push(Place { word: initial })
+  @places.push(Place { word: initial, is_variable: true })
   u32(@places.size - 1)
 }
 
@@ -111,14 +161,16 @@ pub inline fn Store.field(self, object: Object, index: u32) -> Int? {
   if @objects.exists(object) { @load(@row(slot_of(object)), @places[index]) } else { none }
 }
 
-// Writes a field of an object that exists, and returns whether it changed.
+// Writes a field of an object that exists, and returns whether someone may have to be woken.
 pub inline fn Store.set_field(edit self, slot: u32, index: u32, word: Int) -> Bool {
   if not fits(word, @places[index].shift) {
     hint.cold_path()
     @widen(index, word)
   }
 
-  @save(@row(slot), @places[index], word)
+  (row, place) = (@row(slot), @places[index])
+  is_watched = (@marks(row) & (place.marks | marks.listed)) != 0
+  @save(row, place, word) & is_watched
 }
 
 pub inline fn Store.exists(self, object: Object) -> Bool { @objects.exists(object) }
@@ -126,7 +178,12 @@ pub inline fn Store.exists(self, object: Object) -> Bool { @objects.exists(objec
 pub fn Store.create(edit self) -> Object {
   object = @objects.create()
   row = @row(slot_of(object))
-  @rows.grow_to(row + Int(@row_size), 0)
+  if row == @rows.size {
+    @rows.grow_by(Int(@row_size), 0)
+    @rows.copy_items(0, row, header_size)
+  }
+
+  // A reused row keeps its header, which may still lead to the last object's watchers.
   @rows.copy_items(header_size, row + header_size, Int(@row_size) - header_size)
   object
 }

@@ -19,6 +19,7 @@ test "packed rows hold the same values as a table of words" (changes: List<Chang
         edit entry = model[Int(which) % model.size]
         at = Int(field) % initials.size
         has_changed = replace(edit entry.1[at], word >> width) != word >> width
+        store.add_marks(store.row(slot_of(entry.0)), marks.listed)
         expect store.set_field(slot_of(entry.0), store.fields[at], word >> width) == has_changed
       }
       else => {}

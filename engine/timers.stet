@@ -48,11 +48,8 @@ pub inline fn Wakeups.cancel_timer(edit self, position: u32) {
   @sleepers[position].alarm = no_timer
 }
 
-// Wakes a script that has no timer running, and has just reached its instruction.
-pub fn Wakeups.hold_back(edit self, position: u32) {
-  @sleepers[position].alarm = held_back
-  @woken.add(position)
-}
+// Leaves a script woken for the next frame, at an instruction that it has just reached.
+pub fn Wakeups.hold_back(edit self, position: u32) { @sleepers[position].alarm = held_back }
 
 // This has to be called for every frame, in order.
 pub inline fn Wakeups.fire_timers(edit self, frame: Int) {

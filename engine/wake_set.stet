@@ -4,13 +4,13 @@
 // 4,096 sleepers at a time, and the members come out in order with no sorting.
 
 pub type WakeSet {
-  words: List<u64> = [],
+  words: List<u64>,
   // Bit n is set exactly when words[n] isn't 0.
-  summary: List<u64> = [],
+  summary: List<u64>,
   pub readonly size: Size = 0,
 }
 
-pub fn WakeSet.new() -> WakeSet { WakeSet {} }
+pub fn WakeSet.new() -> WakeSet { WakeSet { words: [0], summary: [0] } }
 
 fn bit(position: Size) -> u64 { u64(1) << (position % 64) }
 
@@ -23,11 +23,20 @@ pub fn WakeSet.grow_to(edit self, count: Size) {
   @summary.grow_to(count.ceil_div(4096), 0)
 }
 
-pub inline fn WakeSet.add(edit self, position: Size) {
-  edit word = @words[position / 64]
-  @size += Int((word & bit(position)) == 0)
-  word |= bit(position)
-  @summary[position / 4096] |= bit(position / 64)
+pub inline fn WakeSet.has(self, position: Size) -> Bool {
+  (@words[position / 64] & bit(position)) != 0
+}
+
+pub inline fn WakeSet.add(edit self, position: Size) { @add_if(position, true) }
+
+// This takes no branch. If the condition is false, the position can be any number.
+pub inline fn WakeSet.add_if(edit self, position: Size, condition: Bool) {
+  at = if condition { position } else { 0 }
+  added = u64(condition) << (at % 64)
+  edit word = @words[at / 64]
+  @size += Int((added & ~word) != 0)
+  word |= added
+  @summary[at / 4096] |= u64(condition) << (at / 64 % 64)
 }
 
 // Returns whether the position was in the set.

@@ -1,20 +1,40 @@
 // Decides which scripts get a turn: those whose watches have fired, and those whose timers are due.
 // A sleeper is known here by its position in the running order.
 
-part timers
+part followers, timers
 
+import hint
+import ./code { Read }
+import ./marks { Marks }
+import ./objects { Object, slot_of }
+import ./store { Store, existence, nowhere }
 import ./lists { Lists }
 import ./wake_set { WakeSet }
 import ./wheel { Wheel, spoke_of, spokes }
 
 // What one script is waiting for.
-type Sleeper { alarm: Alarm = just_started }
+type Sleeper {
+  // The slot of the object that it follows, and its neighbors among that object's followers.
+  target: u32 = nowhere,
+  previous: u32 = nowhere,
+  next: u32 = nowhere,
+  // The target's half of its marks, which includes `is_listed`.
+  fields: u16 = 0,
+  alarm: Alarm = just_started,
+}
+
+const is_listed = marks.target_half(marks.listed)
 
 pub type Wakeups {
   sleepers: List<Sleeper> = [],
   wheel: Wheel = Wheel.new(),
   lists: Lists = Lists.new(),
   woken: WakeSet = WakeSet.new(),
+  // The place that has each of the fields' bits.
+  marked_fields: List<u32> = [],
+  changes: List<Change> = List.filled(batch_size, Change {}),
+  change_count: Size = 0,
+  walks: List<Walk> = List.filled(batch_size, Walk {}),
 }
 
 pub fn Wakeups.new() -> Wakeups { Wakeups {} }
@@ -29,27 +49,70 @@ pub fn Wakeups.add(edit self) {
   @woken.add(u32(@sleepers.size - 1))
 }
 
-// Removes and returns the first woken sleeper that's at or after start.
-pub inline fn Wakeups.take_woken(edit self, start: Size) -> u32? {
-  sleeper = try @woken.first_from(start)
-  _ = @woken.remove(sleeper)
-  u32(sleeper)
-}
+// Returns the first woken script that's at or after start. It stays woken until it sleeps or ends,
+// so its own writes don't earn it another turn.
+pub inline fn Wakeups.first_woken(self, start: Size) -> u32? { u32(try @woken.first_from(start)) }
 
-// Has the next change to a place wake the sleeper.
-pub inline fn Wakeups.watch(edit self, place: u32, slot: u32, position: u32) {
-  @lists.watch(place, slot, position)
+// Puts a script to sleep until one of these reads changes.
+pub inline fn Wakeups.watch(
+  edit self,
+  edit store: Store,
+  position: u32,
+  me: Object,
+  reads: [Read],
+) {
+  home = store.row_or_none(slot_of(me))
+  var noted: Marks = 0, target = nowhere
+  for each in reads {
+    if store.place(each.place).is_variable {
+      @lists.watch(each.place, 0, position)
+      noted |= marks.listed
+      continue
+    }
+
+    bits = @mark_field(edit store, each.place)
+    is_mine = each.slot == slot_of(me) and store.exists(me)
+    if is_mine and store.owner(home) == nowhere { store.set_owner(home, position) }
+    if bits != marks.listed and is_mine and store.owner(home) == position {
+      noted |= bits & marks.own
+    } else if bits != marks.listed and (target == nowhere or target == each.slot) {
+      target = each.slot
+      noted |= bits & marks.target
+    } else {
+      @list_field(edit store, each.place, each.slot, position)
+      noted |= marks.listed
+    }
+  }
+
+  if store.owner(home) == position { store.set_own_marks(home, noted) }
+  if target != nowhere {
+    if @sleepers[position].target != target { @follow(edit store, position, target) }
+    store.add_marks(store.row(target), noted & marks.target)
+  }
+
+  @sleepers[position].fields = marks.target_half(noted)
+  _ = @woken.remove(position)
 }
 
 pub inline fn Wakeups.wake_watchers(edit self, place: u32, slot: u32) {
   @lists.fire(place, slot, position => @woken.add(position))
 }
 
-pub inline fn Wakeups.forget_reads(edit self, position: u32) { @lists.forget_reads(position) }
+// Drops a woken script's watches.
+pub inline fn Wakeups.forget_reads(edit self, edit store: Store, position: u32, me: Object) {
+  home = store.row_or_none(slot_of(me))
+  if store.owner(home) == position { store.set_own_marks(home, 0) }
+  if (replace(edit @sleepers[position].fields, 0) & is_listed) != 0 {
+    @lists.forget_reads(position)
+  }
+}
 
 // Drops everything that could wake a script that has ended.
-pub fn Wakeups.forget(edit self, position: u32) {
-  @forget_reads(position)
+pub fn Wakeups.forget(edit self, edit store: Store, position: u32, me: Object) {
+  @forget_reads(edit store, position, me)
+  home = store.row_or_none(slot_of(me))
+  if store.owner(home) == position { store.set_owner(home, nowhere) }
+  @unfollow(edit store, position)
   @cancel_timer(position)
   @sleepers[position].alarm = ended
   _ = @woken.remove(position)
@@ -57,21 +120,18 @@ pub fn Wakeups.forget(edit self, position: u32) {
 
 pub inline fn Wakeups.has_ended(self, position: Size) -> Bool { @sleepers[position].alarm == ended }
 
-// Closes the gaps that ended scripts have left, and says where each script that moves has gone.
-pub inline fn Wakeups.compact(edit self, moved: fn(u32, u32)) {
-  var kept: u32 = 0
-  for from in 0..u32(@sleepers.size) {
-    if @has_ended(from) { continue }
-    if kept != from {
-      @sleepers[kept] = @sleepers[from]
-      @lists.renumber(from, kept)
-      if @woken.remove(from) { @woken.add(kept) }
-      moved(from, kept)
-    }
+// Moves a script to an earlier position that nobody else has. Call `truncate` after the last move.
+pub inline fn Wakeups.renumber(edit self, edit store: Store, from: u32, to: u32, me: Object) {
+  sleeper = @sleepers[from]
+  @sleepers[to] = sleeper
+  home = store.row_or_none(slot_of(me))
+  if store.owner(home) == from { store.set_owner(home, to) }
+  if sleeper.target != nowhere { @redirect(edit store, sleeper, forward: to, backward: to) }
+  @lists.renumber(from, to)
+  if @woken.remove(from) { @woken.add(to) }
+}
 
-    kept += 1
-  }
-
-  @sleepers.truncate(kept)
+pub fn Wakeups.truncate(edit self, count: Size) {
+  @sleepers.truncate(count)
   @refill_wheel()
 }

@@ -97,10 +97,29 @@ fn Names.step(self, step: Statement) -> Step<Int> {
   }
 }
 
-type Pair { game: Runtime<Int>, names: Names, model: Model = Model {} }
+type Pair { game: Runtime<Int>, names: Names, model: Model }
 
-fn Pair.new() -> Pair {
+// The engine has a fast way to watch the first few fields and variables that are waited for. This
+// uses up some of those, and returns the number of turns that it took.
+fn wait_on_decoys(edit game: Runtime<Int>, fields: Size, variables: Size) -> Int {
+  object = game.create()
+  var condition = false.expression()
+  for _ in 0..fields {
+    condition = condition.or_else(object.field(game.add_field(false)))
+  }
+
+  for _ in 0..variables { condition = condition.or_else(game.add_variable(false)) }
+  decoy = game.start(game.define([waituntil.wait_until(condition)]))
+  _ = game.tick()
+  game.stop(decoy)
+  game.turns()
+}
+
+fn Pair.new(edit author: Author) -> Pair {
   var game = Runtime<Int>.new()
+  is_busy = author.below(3) == 0
+  (fields, variables) = if is_busy { (10 + author.below(7), 23 + author.below(11)) } else { (0, 0) }
+  model = Model { allowed_turns: wait_on_decoys(edit game, fields, variables) }
   names = Names {
     flags: List.filled_by(few, _ => game.add_variable(false)),
     counters: List.filled_by(few, _ => game.add_variable(0)),
@@ -109,7 +128,7 @@ fn Pair.new() -> Pair {
     partner: game.add_field(nobody()),
   }
 
-  var pair = Pair { game, names }
+  var pair = Pair { game, names, model }
   for _ in 0..few { pair.create() }
   pair
 }
@@ -204,7 +223,7 @@ fn Pair.compare_state(self) {
 
 // Starts a crowd of scripts in the first frame, and one more in about every third frame.
 fn play(seed: Int, crowd: Size, frames: Size) {
-  var author = Author.new(seed), pair = Pair.new()
+  var author = Author.new(seed), pair = Pair.new(edit author)
   scripts = List.filled_by(6, _ => author.script())
   defined = scripts.map(script => pair.game.define(pair.names.steps(script)))
   for frame in 0..frames {

@@ -1,0 +1,180 @@
+// Watches objects' fields through the marks in their rows.
+//
+// The first script to wait on its own object becomes that object's owner, and keeps its marks in
+// the row. A script that reads another object, its target, is linked among that object's followers.
+// It stays linked from one wait to the next, so checking it again usually moves nothing.
+
+part of wakeups
+
+// Changes wait in a batch of this size, so that their sleepers can be fetched side by side.
+const batch_size = 256
+
+// A change may pass over about this many followers without waking them. Any more are moved to the
+// lists, so that a crowd which watches one field doesn't slow the writes to another.
+const longest_walk = 16
+
+// A change to a field that someone may be watching. For a deletion, the place is `existence`.
+type Change { place: u32 = 0, slot: u32 = 0 }
+
+// The next follower to visit, and the fields that changed.
+type Walk { at: u32 = 0, fields: u16 = 0 }
+
+// Notes a write. This doesn't branch on the row, so a game's writes don't wait for each other.
+pub inline fn Wakeups.note_write(
+  edit self,
+  edit store: Store,
+  place: u32,
+  slot: u32,
+  is_watched: Bool,
+) {
+  @changes[@change_count] = Change { place, slot }
+  @change_count += Int(is_watched)
+  if @change_count == batch_size { @apply_changes(edit store) }
+}
+
+pub inline fn Wakeups.note_deletion(edit self, edit store: Store, slot: u32) {
+  @note_write(edit store, existence, slot, true)
+}
+
+// Wakes the watchers of the noted changes. This has to come before any script runs or sleeps.
+pub inline fn Wakeups.settle(edit self, edit store: Store) {
+  if @change_count > 0 { @apply_changes(edit store) }
+}
+
+fn Wakeups.apply_changes(edit self, edit store: Store) {
+  hint.no_inline()
+  var walk_count: Size = 0
+  for index in 0..@change_count {
+    change = @changes[index]
+    row = store.row(change.slot)
+    (watched, owner, first) = (store.marks(row), store.owner(row), store.first_follower(row))
+    var changed = store.place(change.place).marks & (marks.own | marks.target)
+    if change.place == existence {
+      changed = marks.own | marks.target | marks.listed
+      store.set_owner(row, nowhere)
+    }
+
+    // Everyone who made these marks is about to be woken, and will make them again if need be.
+    store.set_marks(row, watched & ~changed)
+    @woken.add_if(owner, (watched & changed & marks.own) != 0)
+    fields = marks.target_half(watched & changed & marks.target)
+    @walks[walk_count] = Walk { at: first, fields }
+    walk_count += Int((fields != 0) & (first != nowhere))
+    @sleepers.prefetch(first)
+    if (watched & marks.listed) != 0 { @wake_listed(store, change) }
+  }
+
+  @change_count = 0
+  @wake_followers(edit store, walk_count)
+}
+
+fn Wakeups.wake_listed(edit self, store: Store, change: Change) {
+  @wake_watchers(change.place, change.slot)
+  if change.place != existence { return }
+  for field in store.fields { @wake_watchers(field, change.slot) }
+}
+
+// Takes one step of every walk in each round, so that their cache misses overlap.
+inline fn Wakeups.wake_followers(edit self, edit store: Store, walk_count: Size) {
+  var count = walk_count
+  for _ in 0..longest_walk {
+    if count == 0 { return }
+    var kept: Size = 0
+    for index in 0..count {
+      walk = @walks[index]
+      follower = @sleepers[walk.at]
+      @woken.add_if(walk.at, (follower.fields & walk.fields) != 0)
+      @walks[kept] = Walk { at: follower.next, fields: walk.fields }
+      kept += Int(follower.next != nowhere)
+      @sleepers.prefetch(follower.next)
+    }
+
+    count = kept
+  }
+
+  if count > 0 { @wake_crowds(edit store, count) }
+}
+
+// Finishes the long walks. None is dispersed until all are done, since two may share a crowd.
+fn Wakeups.wake_crowds(edit self, edit store: Store, walk_count: Size) {
+  var wasteful = List<u32>()
+  for walk in @walks[..walk_count] {
+    var at = walk.at, wasted = 0
+    while at != nowhere {
+      woken_before = @woken.size
+      @woken.add_if(at, (@sleepers[at].fields & walk.fields) != 0)
+      wasted += Int(@woken.size == woken_before)
+      at = @sleepers[at].next
+    }
+
+    if wasted > longest_walk { wasteful.push(walk.at) }
+  }
+
+  for first in wasteful { @disperse(edit store, first) }
+}
+
+// Unlinks a follower and all those after it. The ones that stay asleep are moved to the lists.
+fn Wakeups.disperse(edit self, edit store: Store, first: u32) {
+  var at = first
+  while at != nowhere and @sleepers[at].target != nowhere {
+    follower = @sleepers[at]
+    @unfollow(edit store, at)
+    @sleepers[at].fields &= is_listed
+    for bit in 0..@marked_fields.size {
+      if (follower.fields & (u16(1) << bit)) != 0 and not @woken.has(at) {
+        @list_field(edit store, @marked_fields[bit], follower.target, at)
+        @sleepers[at].fields = is_listed
+      }
+    }
+
+    at = follower.next
+  }
+}
+
+fn Wakeups.list_field(edit self, edit store: Store, place: u32, slot: u32, position: u32) {
+  @lists.watch(place, slot, position)
+  store.add_marks(store.row(slot), marks.listed)
+}
+
+// Returns a field's marks, which are `listed` if the bits ran out before it was first waited for.
+inline fn Wakeups.mark_field(edit self, edit store: Store, place: u32) -> Marks {
+  if store.place(place).marks == marks.listed and @marked_fields.size < marks.field_bits {
+    store.mark_place(place, marks.of_field(@marked_fields.size))
+    @marked_fields.push(place)
+  }
+
+  store.place(place).marks
+}
+
+// Links a sleeper among an object's followers, in place of any other's.
+fn Wakeups.follow(edit self, edit store: Store, position: u32, target: u32) {
+  @unfollow(edit store, position)
+  next = store.first_follower(store.row(target))
+  store.set_first_follower(store.row(target), position)
+  if next != nowhere { @sleepers[next].previous = position }
+  edit sleeper = @sleepers[position]
+  (sleeper.target, sleeper.previous, sleeper.next) = (target, nowhere, next)
+}
+
+inline fn Wakeups.unfollow(edit self, edit store: Store, position: u32) {
+  sleeper = @sleepers[position]
+  if sleeper.target == nowhere { return }
+  @redirect(edit store, sleeper, forward: sleeper.next, backward: sleeper.previous)
+  @sleepers[position].target = nowhere
+}
+
+// Changes the two links that lead to a follower.
+inline fn Wakeups.redirect(
+  edit self,
+  edit store: Store,
+  follower: Sleeper,
+  forward: u32,
+  backward: u32,
+) {
+  if follower.next != nowhere { @sleepers[follower.next].previous = backward }
+  if follower.previous == nowhere {
+    store.set_first_follower(store.row(follower.target), forward)
+  } else {
+    @sleepers[follower.previous].next = forward
+  }
+}
