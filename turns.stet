@@ -29,7 +29,7 @@ type World<Cue: Owned + Copy> {
 
 // Every change goes through these three, so none can miss a sleeper.
 inline fn World.set_variable(edit self, index: u32, word: Int) {
-  if @store.set_variable(index, word) { @wakeups.wake_watchers(index, 0) }
+  if @store.set_variable(index, word) { @wakeups.note_variable(@store, index) }
 }
 
 inline fn World.set_field(edit self, object: Object, index: u32, word: Int) fails Failure {

@@ -16,6 +16,9 @@ pub const field_bits = 15
 // Something else was read, which is watched through the lists.
 pub const listed: Marks = 1 << 31
 
+// The high 32 bits are for variables.
+pub const variables: Marks = 0xffff_ffff << 32
+
 // A field has the same bit in both halves.
 pub fn of_field(bit: Size) -> Marks {
   require bit < field_bits
@@ -24,3 +27,11 @@ pub fn of_field(bit: Size) -> Marks {
 }
 
 pub inline fn target_half(marks: Marks) -> u16 { u16((marks >> 16) & 0xffff) }
+
+pub fn of_variable(bit: Size) -> Marks {
+  require bit < 32
+
+  u64(1) << (32 + bit)
+}
+
+pub inline fn variable_half(marks: Marks) -> u32 { u32(marks >> 32) }

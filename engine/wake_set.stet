@@ -39,6 +39,21 @@ pub inline fn WakeSet.add_if(edit self, position: Size, condition: Bool) {
   @summary[at / 4096] |= u64(condition) << (at / 64 % 64)
 }
 
+// Adds the members of up to 64 words, the first of which is for the position 4096 * group.
+pub fn WakeSet.add_group(edit self, group: Size, words: [u64]) {
+  require words.size <= 64
+
+  var used: u64 = 0, added = 0
+  for index, edit word in @words[group * 64..group * 64 + words.size] {
+    added += (words[index] & ~word).count_ones()
+    word |= words[index]
+    used |= u64(word != 0) << index
+  }
+
+  @summary[group] |= used
+  @size += added
+}
+
 // Returns whether the position was in the set.
 pub inline fn WakeSet.remove(edit self, position: Size) -> Bool {
   edit word = @words[position / 64]

@@ -4,6 +4,7 @@
 part followers, timers
 
 import hint
+import ./audiences { Audiences }
 import ./code { Read }
 import ./marks { Marks }
 import ./objects { Object, slot_of }
@@ -18,7 +19,8 @@ type Sleeper {
   target: u32 = nowhere,
   previous: u32 = nowhere,
   next: u32 = nowhere,
-  // The target's half of its marks, which includes `is_listed`.
+  // Its marks, apart from those in its own object's row. The fields' include `is_listed`.
+  variables: u32 = 0,
   fields: u16 = 0,
   alarm: Alarm = just_started,
 }
@@ -27,6 +29,7 @@ const is_listed = marks.target_half(marks.listed)
 
 pub type Wakeups {
   sleepers: List<Sleeper> = [],
+  audiences: Audiences = Audiences.new(),
   wheel: Wheel = Wheel.new(),
   lists: Lists = Lists.new(),
   woken: WakeSet = WakeSet.new(),
@@ -45,6 +48,7 @@ pub fn Wakeups.footprint(self) -> Int { @lists.footprint() + @wheel.footprint() 
 // Adds a script at the end of the order, and wakes it.
 pub fn Wakeups.add(edit self) {
   @sleepers.push(Sleeper {})
+  @audiences.grow_to(@sleepers.size)
   @woken.grow_to(@sleepers.size)
   @woken.add(u32(@sleepers.size - 1))
 }
@@ -65,8 +69,9 @@ pub inline fn Wakeups.watch(
   var noted: Marks = 0, target = nowhere
   for each in reads {
     if store.place(each.place).is_variable {
-      @lists.watch(each.place, 0, position)
-      noted |= marks.listed
+      bits = @mark_variable(edit store, each.place)
+      if bits == marks.listed { @lists.watch(each.place, 0, position) }
+      noted |= bits
       continue
     }
 
@@ -91,14 +96,37 @@ pub inline fn Wakeups.watch(
   }
 
   @sleepers[position].fields = marks.target_half(noted)
+  @watch_variables(position, marks.variable_half(noted))
   _ = @woken.remove(position)
 }
 
-pub inline fn Wakeups.wake_watchers(edit self, place: u32, slot: u32) {
+// Returns a variable's mark, which is `listed` if the bits ran out before it was first waited for.
+inline fn Wakeups.mark_variable(edit self, edit store: Store, place: u32) -> Marks {
+  if store.place(place).marks == marks.listed and @audiences.add_variable() is some(bit) {
+    store.mark_place(place, marks.of_variable(bit))
+  }
+
+  store.place(place).marks
+}
+
+inline fn Wakeups.watch_variables(edit self, position: u32, variables: u32) {
+  @audiences.watch(position, replace(edit @sleepers[position].variables, variables), variables)
+}
+
+pub inline fn Wakeups.note_variable(edit self, store: Store, place: u32) {
+  bits = store.place(place).marks
+  if bits == marks.listed {
+    @wake_watchers(place, 0)
+  } else {
+    @audiences.fire(marks.variable_half(bits), edit @woken)
+  }
+}
+
+inline fn Wakeups.wake_watchers(edit self, place: u32, slot: u32) {
   @lists.fire(place, slot, position => @woken.add(position))
 }
 
-// Drops a woken script's watches.
+// Drops a woken script's watches on fields and in the lists. Those on marked variables can stay.
 pub inline fn Wakeups.forget_reads(edit self, edit store: Store, position: u32, me: Object) {
   home = store.row_or_none(slot_of(me))
   if store.owner(home) == position { store.set_own_marks(home, 0) }
@@ -113,6 +141,7 @@ pub fn Wakeups.forget(edit self, edit store: Store, position: u32, me: Object) {
   home = store.row_or_none(slot_of(me))
   if store.owner(home) == position { store.set_owner(home, nowhere) }
   @unfollow(edit store, position)
+  @watch_variables(position, 0)
   @cancel_timer(position)
   @sleepers[position].alarm = ended
   _ = @woken.remove(position)
@@ -127,6 +156,8 @@ pub inline fn Wakeups.renumber(edit self, edit store: Store, from: u32, to: u32,
   home = store.row_or_none(slot_of(me))
   if store.owner(home) == from { store.set_owner(home, to) }
   if sleeper.target != nowhere { @redirect(edit store, sleeper, forward: to, backward: to) }
+  @audiences.watch(from, sleeper.variables, 0)
+  @audiences.watch(to, 0, sleeper.variables)
   @lists.renumber(from, to)
   if @woken.remove(from) { @woken.add(to) }
 }
