@@ -34,15 +34,22 @@ type Exit { trigger: Trigger, offset: Int }
 // A wait that has no timer has one that's longer than any Size.
 const endless = Int.max_value()
 
-type Wait { exits: List<Exit>, shortest_timer: Int }
+// The check numbers its conditions as the exits are numbered.
+type Wait { check: Check, exits: List<Exit>, shortest_timer: Int }
 
 fn Wait.new(take exits: List<Exit>) -> Wait {
-  var shortest_timer = endless
+  var shortest_timer = endless, conditions = List<List<Op>>()
   for exit in exits {
-    if exit.trigger is :timer(frames) { shortest_timer = min(frames, shortest_timer) }
+    match exit.trigger {
+      :condition(condition) => conditions.push(condition)
+      :timer(frames) => {
+        conditions.push(code_of(false))
+        shortest_timer = min(frames, shortest_timer)
+      }
+    }
   }
 
-  Wait { exits, shortest_timer }
+  Wait { check: Check.new(conditions), exits, shortest_timer }
 }
 
 // One entry in a race.

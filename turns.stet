@@ -122,19 +122,7 @@ inline fn World.execute(
         @wakeups.frames_waited(position, wait.shortest_timer)
       }
 
-      // A repeated wait can't end or fail in this frame. It's checked anyway, since it's usually
-      // false, and then the script can sleep without taking a turn in the next frame.
-      exit = @first_open_exit(wait.exits, waited else 0, runner) catch failure {
-        if is_repeat { return :next_frame }
-        fail failure
-      }
-
-      if exit is some(offset) {
-        return if is_repeat { :next_frame } else { :jump(offset) }
-      }
-
-      @fall_asleep(wait, waited, position, runner.me)
-      return :sleep
+      return @wait(wait, waited, is_repeat, runner, position)
     }
     :jump(offset) => return :jump(offset)
     :loop_test(_, _) if is_repeat => return :next_frame
@@ -153,13 +141,59 @@ inline fn World.jump(edit self, edit runner: Runner, position: u32, offset: Int)
   runner.at = u32(Int(runner.at) + offset)
 }
 
-// Checks a wait's exits in the order they were listed, and returns the jump of the first that
-// holds.
-inline fn World.first_open_exit(edit self, exits: [Exit], waited: Int, runner: Runner) -> Int?
-    fails Failure {
-  for exit in exits {
+// A repeated wait can't end or fail in this frame. It's checked anyway, since it's usually false,
+// and then the script can sleep without taking a turn in the next frame.
+inline fn World.wait(
+  edit self,
+  wait: Wait,
+  waited: Int?,
+  is_repeat: Bool,
+  runner: Runner,
+  position: u32,
+) -> Flow fails Failure {
+  home = @store.row_or_none(objects.slot_of(runner.me))
+  verdict = wait.check.run(@store, home, @store.owner(home) == position)
+  exit = @first_open_exit(wait, verdict.outcome, waited else 0, runner) catch failure {
+    if is_repeat { return :next_frame }
+    fail failure
+  }
+
+  if exit is some(offset) {
+    return if is_repeat { :next_frame } else { :jump(offset) }
+  }
+
+  // Every exit has just come out false. Each will stay false until something that was read changes
+  // or the shortest timer is due, so the script needs no turn before then.
+  if verdict.outcome == checks.unsure {
+    @wakeups.watch(edit @store, position, runner.me, @machine.reads)
+  } else {
+    @wakeups.watch_marks(edit @store, position, home, verdict.reads, verdict.target)
+  }
+
+  if waited is some(frames) {
+    @wakeups.cancel_timer(position)
+    if wait.shortest_timer != endless {
+      @wakeups.set_timer(position, @frame, wait.shortest_timer - frames)
+    }
+  }
+
+  @wakeups.end_turn(position)
+  :sleep
+}
+
+// Returns the jump of the first listed exit that holds, given the outcome of the wait's check.
+inline fn World.first_open_exit(
+  edit self,
+  wait: Wait,
+  outcome: Int,
+  waited: Int,
+  runner: Runner,
+) -> Int? fails Failure {
+  if outcome == checks.all_false and waited < wait.shortest_timer { return none }
+  for number, exit in wait.exits {
     holds = match exit.trigger {
-      :condition(condition) => @evaluate(condition, runner) != 0
+      :condition(condition) if outcome == checks.unsure => @evaluate(condition, runner) != 0
+      :condition(_) => outcome == checks.holding(number)
       :timer(frames) => waited >= frames
     }
 
@@ -167,18 +201,6 @@ inline fn World.first_open_exit(edit self, exits: [Exit], waited: Int, runner: R
   }
 
   none
-}
-
-// Every exit has just come out false. Each will stay false until something that the machine read
-// changes or the shortest timer is due, so the script needs no turn before then.
-inline fn World.fall_asleep(edit self, wait: Wait, waited: Int?, position: u32, me: Object) {
-  @wakeups.watch(edit @store, position, me, @machine.reads)
-  if waited is some(frames) {
-    @wakeups.cancel_timer(position)
-    if wait.shortest_timer != endless {
-      @wakeups.set_timer(position, @frame, wait.shortest_timer - frames)
-    }
-  }
 }
 
 inline fn World.evaluate(edit self, expression: [Op], runner: Runner) -> Int fails Failure {

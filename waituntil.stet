@@ -7,6 +7,7 @@ pub module
 part expressions, steps, turns, values
 
 import ./engine/arithmetic { Operator }
+import ./engine/checks { Check }
 import ./engine/code { Machine, Op }
 import ./engine/objects
 import ./engine/store { Store }

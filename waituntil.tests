@@ -31,3 +31,31 @@ test "a long game holds no more than a short one" {
 
   expect footprints.max() == footprints[..10].max()
 }
+
+// The tests in tests/ would pass if every check gave up, since the machine would then decide.
+test "the usual conditions are decided by a check, and the others are left to the machine" {
+  var game = Runtime<Int>.new()
+  (level, health, enemy) = (game.add_variable(3), game.add_field(10), game.add_field(nobody()))
+  (hero, boss) = (game.create(), game.create())
+  game.set_field(hero, enemy, boss)
+  (mine, theirs) = (me().field(health), me().field(enemy).field(health))
+
+  // Waiting for the places gives them their marks.
+  game.start(game.define([wait_until(mine.plus(theirs).less_than(level))]), hero)
+  _ = game.tick()
+
+  gone = boss.field(enemy)
+  (condition, outcome) = each(
+    (mine.at_most(0).or_else(level.equals(4)), checks.all_false),
+    (mine.minus(theirs.times(2)).less_than(level.plus(1)), checks.holding(0)),
+    (mine.equals(10).and_also(boss.field(health).differs_from(10)).is_false(), checks.holding(0)),
+    (nobody().exists().and_also(nobody().field(health).equals(0)), checks.all_false),
+    (level.equals(0).and_also(mine.times(mine).equals(0)), checks.all_false),
+    (level.equals(3).and_also(mine.times(mine).equals(0)), checks.unsure),
+    (gone.field(health).equals(0), checks.unsure),
+    (mine.plus(Int.max_value()).equals(0), checks.unsure),
+  )
+
+  home = game.world.store.row(objects.slot_of(hero))
+  expect Check.new([condition.code]).run(game.world.store, home, true).outcome == outcome
+}

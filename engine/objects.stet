@@ -45,12 +45,11 @@ pub fn Objects.new() -> Objects { Objects {} }
 
 pub fn Objects.slot_count(self) -> Size { @generations.size }
 
-pub fn Objects.exists(self, object: Object) -> Bool {
+pub inline fn Objects.exists(self, object: Object) -> Bool {
   claim if result { object != nobody() and not @was_deleted(object) }
 
   object.slot < @generations.size
-    and @generations[object.slot] == object.generation
-    and object.generation % 2 == 1
+    and (@generations[object.slot] == object.generation) & (object.generation % 2 == 1)
 }
 
 // Whether the object's slot has moved on from it.

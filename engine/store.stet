@@ -25,8 +25,8 @@ type Shift = u8 where it < 64
 pub data Place {
   // A variable's value.
   word: Int = 0,
-  // Where a field's window starts in each row.
-  offset: u32 = 0,
+  // Where a field's window starts in each row. Any other place's has the top byte of the marks.
+  offset: u32 = header_size - 8,
   shift: Shift = 56,
   marks: Marks = marks.listed,
   is_variable: Bool = false,
@@ -46,7 +46,11 @@ pub type Store {
 }
 
 pub fn Store.new() -> Store {
-  var store = Store { places: [Place {}], rows: List.filled(header_size, 0) }
+  var store = Store {
+    places: [Place { marks: marks.of_field(0) }],
+    rows: List.filled(header_size, 0),
+  }
+
   store.set_owner(0, nowhere)
   store.set_first_follower(0, nowhere)
   store
@@ -94,6 +98,9 @@ pub fn Store.mark_place(edit self, index: u32, bits: Marks) { @places[index].mar
 inline fn Store.load(self, row: Size, place: Place) -> Int {
   Int.wrap(@rows.load_le64(row + Int(place.offset))) >> place.shift
 }
+
+// Reads a field or a variable in the same way. A variable's row is the first, whose marks are 0.
+pub inline fn Store.value(self, row: Size, place: Place) -> Int { @load(row, place) | place.word }
 
 // Returns whether the value changed.
 inline fn Store.save(edit self, row: Size, place: Place, word: Int) -> Bool {

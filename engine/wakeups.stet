@@ -34,7 +34,7 @@ pub type Wakeups {
   lists: Lists = Lists.new(),
   woken: WakeSet = WakeSet.new(),
   // The place that has each of the fields' bits.
-  marked_fields: List<u32> = [],
+  marked_fields: List<u32> = [existence],
   changes: List<Change> = List.filled(batch_size, Change {}),
   change_count: Size = 0,
   walks: List<Walk> = List.filled(batch_size, Walk {}),
@@ -89,16 +89,27 @@ pub inline fn Wakeups.watch(
     }
   }
 
-  if store.owner(home) == position { store.set_own_marks(home, noted) }
-  if target != nowhere {
-    if @sleepers[position].target != target { @follow(edit store, position, target) }
-    store.add_marks(store.row(target), noted & marks.target)
-  }
-
-  @sleepers[position].fields = marks.target_half(noted)
-  @watch_variables(position, marks.variable_half(noted))
-  _ = @woken.remove(position)
+  @watch_marks(edit store, position, home, noted, target)
 }
+
+// Puts a script to sleep on marked places. The target matters only if some of the marks are its.
+pub inline fn Wakeups.watch_marks(
+  edit self,
+  edit store: Store,
+  position: u32,
+  home: Size,
+  reads: Marks,
+  target: u32,
+) {
+  if store.owner(home) == position { store.set_own_marks(home, reads) }
+  follows = (reads & marks.target) != 0
+  if follows & (@sleepers[position].target != target) { @follow(edit store, position, target) }
+  store.add_marks(store.row(target) * Int(follows), reads & marks.target)
+  @sleepers[position].fields = marks.target_half(reads)
+  @watch_variables(position, marks.variable_half(reads))
+}
+
+pub inline fn Wakeups.end_turn(edit self, position: u32) { _ = @woken.remove(position) }
 
 // Returns a variable's mark, which is `listed` if the bits ran out before it was first waited for.
 inline fn Wakeups.mark_variable(edit self, edit store: Store, place: u32) -> Marks {

@@ -66,3 +66,31 @@ test "a very deep expression doesn't exhaust the stack" {
   for _ in 1..100_000 { total = total.plus(one) }
   expect game.evaluate(total) == 100_000
 }
+
+test "a wait holds or fails just as its condition does, at the edges of what a check can add up" {
+  sizes = [0, 1, 1 << 10, (1 << 10) + 1, (1 << 47) - 1, 1 << 47, 1 << 60, Int.max_value()]
+  var game = Runtime<Int>.new()
+  (left, right) = (game.add_variable(0), game.add_variable(0))
+  game.start(game.define([waituntil.wait_until(left.differs_from(right))]))
+  _ = game.tick()
+  for scale in sizes {
+    for constant in sizes {
+      for value in sizes {
+        for sign in [1, -1] {
+          game.set(left, value * sign)
+          game.set(right, value * sign)
+          condition = left.times(scale).plus(constant * sign).greater_than(right.times(-scale))
+          run = game.start(game.define([waituntil.wait_until(condition)]))
+          found = game.tick().map(event => event.what)
+          holds = game.evaluate(condition) catch failure {
+            expect found == [:failed(failure)]
+            continue
+          }
+
+          expect found.is_empty() != holds and game.stop(run) != holds
+          expect found.all(what => what == :finished)
+        }
+      }
+    }
+  }
+}
