@@ -22,6 +22,8 @@ type World<Cue: Owned + Copy> {
   events: List<Event<Cue>> = [],
   frame: Int = 0,
   turns: Int = 0,
+  // This counts only the turns that ran instructions.
+  full_turns: Int = 0,
   // The last turn that ran each instruction, which shows when a script has come round to it again.
   // All scripts share this, since a turn runs only one of them.
   last_turns: List<Int> = [],
@@ -53,12 +55,13 @@ fn World.take_turn(
   edit runner: Runner,
   position: u32,
 ) -> Bool {
-  @turns += 1
+  @turns += Int(not @wakeups.was_stirred(position))  // Sifting has counted the others.
+  @full_turns += 1
   @wakeups.forget_reads(edit @store, position, runner.me)
   var has_moved = false
   loop {
     instruction = program[runner.at]
-    is_repeat = replace(edit @last_turns[runner.at], @turns) == @turns
+    is_repeat = replace(edit @last_turns[runner.at], @full_turns) == @full_turns
     flow = @execute(instruction.action, is_repeat, has_moved, runner, position) catch failure {
       if failure is :missing(_) and instruction.if_missing is some(offset) {
         @jump(edit runner, position, offset)

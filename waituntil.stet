@@ -4,7 +4,7 @@
 
 pub module
 
-part expressions, steps, turns, values
+part expressions, sifting, steps, turns, values
 
 import ./engine/arithmetic { Operator }
 import ./engine/checks { Check }
@@ -20,6 +20,8 @@ pub type Runtime<Cue: Owned + Copy> {
   runners: List<Runner> = [],
   // The script of each runner.
   scripts: List<Script<Cue>> = [],
+  // The scripts that are being sifted.
+  batch: List<u32> = [],
   started: Int = 0,
   // The number of scripts that have been started and haven't ended.
   pub readonly running: Size = 0,
@@ -81,6 +83,8 @@ pub fn Runtime.tick(edit self) -> List<Event<Cue>> {
   @world.frame += 1
   @world.wakeups.settle(edit @world.store)
   @world.wakeups.fire_timers(@world.frame)
+  if not @world.wakeups.is_anyone_woken() { return [] }
+  @sift()
 
   // A write wakes sleepers on both sides of this cursor. Those ahead of it run in this frame, and
   // those behind it stay woken for the next, just as if each had been checked in its turn.

@@ -64,6 +64,13 @@ pub inline fn Store.row_or_none(self, slot: u32) -> Size {
   if slot < @objects.slot_count() { @row(slot) } else { 0 }
 }
 
+// Asks for a slot's memory ahead of time. The slot may be `nowhere`.
+pub inline fn Store.fetch(self, slot: u32) {
+  row = @row_or_none(slot)
+  @rows.prefetch(row)
+  @rows.prefetch(row + Int(@row_size) - 1)
+}
+
 pub inline fn Store.owner(self, row: Size) -> u32 { @rows.load_le32(row + owner_at) }
 
 pub inline fn Store.set_owner(edit self, row: Size, position: u32) {

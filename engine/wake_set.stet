@@ -82,3 +82,32 @@ fn WakeSet.first_used_word(self, start: Size) -> Size? {
 
   none
 }
+
+// The number of groups of 4,096 positions that there's room for.
+pub fn WakeSet.group_count(self) -> Size { @summary.size }
+
+// Adds the members in one group to a list, in order.
+pub inline fn WakeSet.list_group(self, group: Size, edit members: List<u32>) {
+  var used = @summary[group]
+  while used != 0 {
+    index = group * 64 + used.trailing_zeros()
+    var word = @words[index]
+    while word != 0 {
+      members.push(u32(index * 64 + word.trailing_zeros()))
+      word &= word - 1
+    }
+
+    used &= used - 1
+  }
+}
+
+pub fn WakeSet.clear(edit self) {
+  for group, edit used in @summary {
+    while used != 0 {
+      @words[group * 64 + used.trailing_zeros()] = 0
+      used &= used - 1
+    }
+  }
+
+  @size = 0
+}

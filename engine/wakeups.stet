@@ -33,6 +33,8 @@ pub type Wakeups {
   wheel: Wheel = Wheel.new(),
   lists: Lists = Lists.new(),
   woken: WakeSet = WakeSet.new(),
+  // Those that were woken when this frame began.
+  stirred: WakeSet = WakeSet.new(),
   // The place that has each of the fields' bits.
   marked_fields: List<u32> = [existence],
   changes: List<Change> = List.filled(batch_size, Change {}),
@@ -50,8 +52,43 @@ pub fn Wakeups.add(edit self) {
   @sleepers.push(Sleeper {})
   @audiences.grow_to(@sleepers.size)
   @woken.grow_to(@sleepers.size)
+  @stirred.grow_to(@sleepers.size)
   @woken.add(u32(@sleepers.size - 1))
 }
+
+pub inline fn Wakeups.is_anyone_woken(self) -> Bool { @woken.size > 0 }
+
+pub inline fn Wakeups.wake(edit self, position: u32) { @woken.add(position) }
+
+// Sets the woken scripts aside as stirred, and returns how many there are.
+pub fn Wakeups.begin_frame(edit self) -> Size {
+  @stirred.clear()
+  swap(edit @woken, edit @stirred)
+  @stirred.size
+}
+
+pub inline fn Wakeups.was_stirred(self, position: u32) -> Bool { @stirred.has(position) }
+
+// Lists the next thousand or so stirred scripts, and returns whether there were any.
+pub inline fn Wakeups.list_stirred(self, edit group: Int, edit positions: List<u32>) -> Bool {
+  positions.clear()
+  while group < @stirred.group_count() and positions.size < 1024 {
+    @stirred.list_group(group, edit positions)
+    group += 1
+  }
+
+  not positions.is_empty()
+}
+
+// Whether a stirred script has more to do than to check its marked places again.
+pub inline fn Wakeups.needs_turn(self, position: u32) -> Bool {
+  (@sleepers[position].alarm >= just_started) | ((@sleepers[position].fields & is_listed) != 0)
+}
+
+pub inline fn Wakeups.fetch(self, position: u32) { @sleepers.prefetch(position) }
+
+// The slot of the object that the script last followed, or `nowhere`.
+pub inline fn Wakeups.target_of(self, position: u32) -> u32 { @sleepers[position].target }
 
 // Returns the first woken script that's at or after start. It stays woken until it sleeps or ends,
 // so its own writes don't earn it another turn.
