@@ -30,11 +30,15 @@ pub fn unpack(word: Int) -> Object {
 }
 
 // A slot's generation goes up by one on each create and each delete, so it's odd while it's in use.
-pub type Objects { generations: List<u32> = [], vacant: List<u32> = [] }
+// Every write looks at one, so it's kept in a byte, which stays in the cache, until it reaches
+// `aged`.
+const aged: u8 = 255
+
+pub type Objects { young: List<u8> = [], aged_generations: List<u32> = [], vacant: List<u32> = [] }
+  claim every slot in 0..@young.size { @young[slot] < aged or slot < @aged_generations.size }
+
   claim every slot in @vacant {
-    slot < @generations.size
-      and @generations[slot] % 2 == 0
-      and @generations[slot] < last_generation
+    slot < @young.size and @generation(slot) % 2 == 0 and @generation(slot) < last_generation
   }
 
   claim every i in 0..@vacant.size {
@@ -43,53 +47,70 @@ pub type Objects { generations: List<u32> = [], vacant: List<u32> = [] }
 
 pub fn Objects.new() -> Objects { Objects {} }
 
-pub fn Objects.slot_count(self) -> Size { @generations.size }
+pub inline fn Objects.slot_count(self) -> Size { @young.size }
+
+inline fn Objects.generation(self, slot: u32) -> u32 {
+  if @young[slot] < aged { @young[slot] } else { @aged_generations[slot] }
+}
+
+inline fn Objects.advance(edit self, slot: u32) {
+  next = @generation(slot) + 1
+  if next < aged {
+    @young[slot] = u8(next)
+  } else {
+    @aged_generations.grow_to(Int(slot) + 1, 0)
+    @aged_generations[slot] = next
+    @young[slot] = aged
+  }
+}
 
 pub inline fn Objects.exists(self, object: Object) -> Bool {
-  claim if result { object != nobody() and not @was_deleted(object) }
+  tested claim if result { object != nobody() and not @was_deleted(object) }
 
-  object.slot < @generations.size
-    and (@generations[object.slot] == object.generation) & (object.generation % 2 == 1)
+  object.slot < @young.size
+    and (@generation(object.slot) == object.generation) & (object.generation % 2 == 1)
 }
 
 // Whether the object's slot has moved on from it.
 pub spec fn Objects.was_deleted(self, object: Object) -> Bool {
-  object.slot < @generations.size and object.generation < @generations[object.slot]
+  object.slot < @young.size and object.generation < @generation(object.slot)
 }
 
 pub fn Objects.create(edit self) -> Object {
-  claim @exists(result) and not (old self).exists(result) and not (old self).was_deleted(result)
-  claim every other: Object {
+  tested claim @exists(result)
+    and not (old self).exists(result)
+    and not (old self).was_deleted(result)
+  tested claim every other: Object {
     other == result or @exists(other) == (old self).exists(other)
   }
 
-  claim every other: Object {
+  tested claim every other: Object {
     if (old self).was_deleted(other) { @was_deleted(other) }
   }
 
   slot = @vacant.pop() else {
-    @generations.push(0)
-    u32(@generations.size - 1)
+    @young.push(0)
+    u32(@young.size - 1)
   }
 
-  @generations[slot] += 1
-  Object { slot, generation: @generations[slot] }
+  @advance(slot)
+  Object { slot, generation: @generation(slot) }
 }
 
 // Returns whether the object existed.
 pub fn Objects.delete(edit self, object: Object) -> Bool {
-  claim result == (old self).exists(object) and not @exists(object)
-  claim if result { @was_deleted(object) }
-  claim every other: Object {
+  tested claim result == (old self).exists(object) and not @exists(object)
+  tested claim if result { @was_deleted(object) }
+  tested claim every other: Object {
     other == object or @exists(other) == (old self).exists(other)
   }
 
-  claim every other: Object {
+  tested claim every other: Object {
     if (old self).was_deleted(other) { @was_deleted(other) }
   }
 
   if not @exists(object) { return false }
-  @generations[object.slot] += 1
+  @advance(object.slot)
   if object.generation < last_generation { @vacant.push(object.slot) }
   true
 }
