@@ -29,7 +29,7 @@ type World<Cue: Owned + Copy> {
   last_turns: List<Int> = [],
 }
 
-// Every change goes through these three, so none can miss a sleeper.
+// Every change goes through these four, so none can miss a sleeper.
 inline fn World.set_variable(edit self, index: u32, word: Int) {
   if @store.set_variable(index, word) { @wakeups.note_variable(@store, index) }
 }
@@ -37,14 +37,25 @@ inline fn World.set_variable(edit self, index: u32, word: Int) {
 inline fn World.set_field(edit self, object: Object, index: u32, word: Int) fails Failure {
   if not @store.exists(object) { fail :missing(object) }
   slot = objects.slot_of(object)
-  is_watched = @store.set_field(slot, index, word)
-  @wakeups.note_write(edit @store, index, slot, is_watched)
+  if @store.set_field(slot, index, word) {
+    @wakeups.note_change(edit @store, index, slot)
+    @wakeups.settle(edit @store)
+  }
+}
+
+// This is for the game's own writes, which no script can see until the next frame.
+inline fn World.queue_write(edit self, object: Object, index: u32, word: Int) fails Failure {
+  if not @store.exists(object) { fail :missing(object) }
+  if @store.queue_write(objects.slot_of(object), index, word) { @wakeups.flush(edit @store) }
 }
 
 // Wakes everyone who read anything of the object, and returns whether it existed.
 fn World.delete(edit self, object: Object) -> Bool {
   if not @store.delete(object) { return false }
-  @wakeups.note_deletion(edit @store, objects.slot_of(object))
+
+  // A write that's still queued mustn't reach the slot's next object.
+  if @store.has_queued() { @wakeups.flush(edit @store) }
+  @wakeups.note_change(edit @store, existence, objects.slot_of(object))
   true
 }
 
@@ -110,7 +121,6 @@ inline fn World.execute(
       object = objects.unpack(@evaluate(target, runner))
       word = @evaluate(value, runner)
       @set_field(object, index, word)
-      @wakeups.settle(edit @store)
     }
     :delete(target) => {
       object = objects.unpack(@evaluate(target, runner))

@@ -10,7 +10,7 @@ import ./engine/arithmetic { Operator }
 import ./engine/checks { Check }
 import ./engine/code { Machine, Op }
 import ./engine/objects
-import ./engine/store { Store }
+import ./engine/store { Store, existence }
 import ./engine/wakeups { Wakeups }
 
 // The game's state, and the scripts that run on it. Cue is the type of what they tell the game.
@@ -166,13 +166,13 @@ pub fn Runtime.get_field<Cue: Owned + Copy, T: Value>(self, object: Object, fiel
 }
 
 // Fails with `:missing` if the object doesn't exist.
-pub fn Runtime.set_field<Cue: Owned + Copy, T: Value>(
+pub inline fn Runtime.set_field<Cue: Owned + Copy, T: Value>(
   edit self,
   object: Object,
   field: Field<T>,
   value: T,
 ) fails Failure {
-  @world.set_field(object, field.index, value.to_word())
+  @world.queue_write(object, field.index, value.to_word())
 }
 
 // Makes an object whose fields have their initial values.

@@ -9,6 +9,8 @@ part of wakeups
 // Changes wait in a batch of this size, so that their sleepers can be fetched side by side.
 const batch_size = 256
 
+type ChangeCount = Int where 0 <= it <= batch_size
+
 // A change may pass over about this many followers without waking them. Any more are moved to the
 // lists, so that a crowd which watches one field doesn't slow the writes to another.
 const longest_walk = 16
@@ -19,25 +21,33 @@ type Change { place: u32 = 0, slot: u32 = 0 }
 // The next follower to visit, and the fields that changed.
 type Walk { at: u32 = 0, fields: u16 = 0 }
 
-// Notes a write. This doesn't branch on the row, so a game's writes don't wait for each other.
-pub inline fn Wakeups.note_write(
-  edit self,
-  edit store: Store,
-  place: u32,
-  slot: u32,
-  is_watched: Bool,
-) {
+// Makes the store's queued writes, and notes those that may be watched. This doesn't branch on a
+// row, so that the writes don't wait for each other.
+pub fn Wakeups.flush(edit self, edit store: Store) {
+  hint.no_inline()
+  var count = @change_count
+  store.flush((write, is_watched) => {
+    @changes[count] = Change { place: write.place, slot: write.slot }
+    count += Int(is_watched)
+  })
+
+  @change_count = count
+  @make_room(edit store)
+}
+
+pub inline fn Wakeups.note_change(edit self, edit store: Store, place: u32, slot: u32) {
   @changes[@change_count] = Change { place, slot }
-  @change_count += Int(is_watched)
-  if @change_count == batch_size { @apply_changes(edit store) }
+  @change_count += 1
+  @make_room(edit store)
 }
 
-pub inline fn Wakeups.note_deletion(edit self, edit store: Store, slot: u32) {
-  @note_write(edit store, existence, slot, true)
+inline fn Wakeups.make_room(edit self, edit store: Store) {
+  if @change_count > batch_size - write_queue.capacity { @apply_changes(edit store) }
 }
 
-// Wakes the watchers of the noted changes. This has to come before any script runs or sleeps.
+// Wakes the watchers of all the changes so far. This has to come before any script runs or sleeps.
 pub inline fn Wakeups.settle(edit self, edit store: Store) {
+  if store.has_queued() { @flush(edit store) }
   if @change_count > 0 { @apply_changes(edit store) }
 }
 

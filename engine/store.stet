@@ -7,6 +7,7 @@
 import hint
 import ./marks { Marks }
 import ./objects { Object, Objects, slot_of }
+import ./write_queue { Write, WriteQueue }
 
 // A row starts with three u32s for wakeups.stet, which a write then finds in the same cache line.
 // A value is read as the top bytes of an eight-byte window, which may reach back into those.
@@ -43,6 +44,7 @@ pub type Store {
   // The first row has the fields' initial values, and the others are the slots'.
   rows: List<u8>,
   row_size: u32 = header_size,
+  queue: WriteQueue = WriteQueue.new(),
 }
 
 pub fn Store.new() -> Store {
@@ -65,8 +67,9 @@ pub inline fn Store.row_or_none(self, slot: u32) -> Size {
 }
 
 // Asks for a slot's memory ahead of time. The slot may be `nowhere`.
-pub inline fn Store.fetch(self, slot: u32) {
-  row = @row_or_none(slot)
+pub inline fn Store.fetch(self, slot: u32) { @fetch_row(@row_or_none(slot)) }
+
+inline fn Store.fetch_row(self, row: Size) {
   @rows.prefetch(row)
   @rows.prefetch(row + Int(@row_size) - 1)
 }
@@ -172,10 +175,12 @@ pub fn Store.add_field(edit self, initial: Int) -> u32 {
 
 // Returns none if the object doesn't exist.
 pub inline fn Store.field(self, object: Object, index: u32) -> Int? {
-  if @objects.exists(object) { @load(@row(slot_of(object)), @places[index]) } else { none }
+  if not @objects.exists(object) { return none }
+  @queue.latest(index, slot_of(object)) else @load(@row(slot_of(object)), @places[index])
 }
 
 // Writes a field of an object that exists, and returns whether someone may have to be woken.
+// Nothing may be queued, or it would overwrite this later.
 pub inline fn Store.set_field(edit self, slot: u32, index: u32, word: Int) -> Bool {
   if not fits(word, @places[index].shift) {
     hint.cold_path()
@@ -185,6 +190,26 @@ pub inline fn Store.set_field(edit self, slot: u32, index: u32, word: Int) -> Bo
   (row, place) = (@row(slot), @places[index])
   is_watched = (@marks(row) & (place.marks | marks.listed)) != 0
   @save(row, place, word) & is_watched
+}
+
+// Does the same later, and returns whether the queue is now full. Only `field` sees what's queued,
+// so flush it before any other use of the rows.
+pub inline fn Store.queue_write(edit self, slot: u32, index: u32, word: Int) -> Bool {
+  @fetch_row(@row(slot))
+  @queue.push(Write { word, place: index, slot })
+  @queue.size == write_queue.capacity
+}
+
+pub inline fn Store.has_queued(self) -> Bool { @queue.size > 0 }
+
+// Makes the queued writes, and reports each with what `set_field` returned.
+pub inline fn Store.flush(edit self, written: fn(Write, Bool)) {
+  for index in 0..@queue.size {
+    write = @queue.get(index)
+    written(write, @set_field(write.slot, write.place, write.word))
+  }
+
+  @queue.clear()
 }
 
 pub inline fn Store.exists(self, object: Object) -> Bool { @objects.exists(object) }

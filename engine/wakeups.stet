@@ -11,6 +11,7 @@ import ./objects { Object, slot_of }
 import ./store { Store, existence, nowhere }
 import ./lists { Lists }
 import ./wake_set { WakeSet }
+import ./write_queue
 import ./wheel { Wheel, spoke_of, spokes }
 
 // What one script is waiting for.
@@ -37,9 +38,9 @@ pub type Wakeups {
   stirred: WakeSet = WakeSet.new(),
   // The place that has each of the fields' bits.
   marked_fields: List<u32> = [existence],
-  changes: List<Change> = List.filled(batch_size, Change {}),
-  change_count: Size = 0,
-  walks: List<Walk> = List.filled(batch_size, Walk {}),
+  changes: [Change; batch_size] = [Change {}; batch_size],
+  change_count: ChangeCount = 0,
+  walks: [Walk; batch_size] = [Walk {}; batch_size],
 }
 
 pub fn Wakeups.new() -> Wakeups { Wakeups {} }

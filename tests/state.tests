@@ -1,4 +1,4 @@
-import waituntil { Runtime, nobody }
+import waituntil { Operand, Runtime, nobody }
 
 test "a variable holds a number, a flag or an object" (number: Int, flag: Bool) {
   var game = Runtime<Int>.new()
@@ -39,4 +39,39 @@ test "nobody never exists" {
   expect not game.exists(nobody())
   first = game.create()
   expect not game.exists(nobody()) and not game.delete(nobody()) and game.exists(first)
+}
+
+type Few = Int where 0 <= it < 4
+type Deed = write(Few, Few, Int) | write_many(u8) | replace(Few) | add_field | tick
+
+test "a read sees the latest write, whatever has happened since" (deeds: List<Deed>) {
+  var game = Runtime<Int>.new(), model = [[0; 4]; 4]
+  fields = List.filled_by(4, _ => game.add_field(0))
+  var objects = List.filled_by(4, _ => game.create())
+  for deed in deeds {
+    match deed {
+      :write(who, field, value) => {
+        game.set_field(objects[who], fields[field], value)
+        model[who][field] = value
+      }
+      :write_many(count) => for n in 0..Int(count) {
+        game.set_field(objects[n % 3], fields[n % 2], n)
+        model[n % 3][n % 2] = n
+      }
+      :replace(who) => {
+        game.delete(objects[who])
+        objects[who] = game.create()
+        model[who] = [0; 4]
+      }
+      :add_field => _ = game.add_field(1 << 40)
+      :tick => _ = game.tick()
+    }
+
+    for who, object in objects {
+      for index, field in fields {
+        expect game.get_field(object, field) == model[who][index]
+        expect game.evaluate(object.field(field)) == model[who][index]
+      }
+    }
+  }
 }
