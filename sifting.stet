@@ -21,33 +21,24 @@ fn Runtime.sift(edit self) {
       if @batch.get(index + records_ahead) is some(position) { @fetch_records(position) }
       if @batch.get(index + rows_ahead) is some(position) { @fetch_rows(position) }
       position = @batch[index]
-      if not @world.stays_asleep(@scripts[position].program, @runners[position], position) {
-        @world.wakeups.wake(position)
-      }
+      if not @world.stays_asleep(position) { @world.wakeups.wake(position) }
     }
   }
 }
 
-inline fn Runtime.fetch_records(self, position: u32) {
-  @runners.prefetch(position)
-  @scripts.prefetch(position)
-  @world.wakeups.fetch(position)
-}
+inline fn Runtime.fetch_records(self, position: u32) { @world.wakeups.sleepers.prefetch(position) }
 
 inline fn Runtime.fetch_rows(self, position: u32) {
-  @world.store.fetch(objects.slot_of(@runners[position].me))
-  @world.store.fetch(@world.wakeups.target_of(position))
+  @world.store.fetch(@world.wakeups.sleepers[position].home)
+  @world.store.fetch(@world.wakeups.sleepers[position].target)
 }
 
-inline fn World.stays_asleep(
-  edit self,
-  program: [Instruction<Cue>],
-  runner: Runner,
-  position: u32,
-) -> Bool {
+inline fn World.stays_asleep(edit self, position: u32) -> Bool {
   if @wakeups.needs_turn(position) { return false }
-  :wait(wait) = program[runner.at].action else panic("a script sleeps only in a wait")
-  home = @store.row_or_none(objects.slot_of(runner.me))
+  sleeper = @wakeups.sleepers[position]
+  :wait(wait) =
+    sleeper.program.program[sleeper.at].action else panic("a script sleeps only in a wait")
+  home = @store.row_or_none(sleeper.home)
   verdict = wait.check.run(@store, home, @store.owner(home) == position)
   if verdict.outcome != checks.all_false { return false }
   @wakeups.watch_marks(edit @store, position, home, verdict.reads, verdict.target)

@@ -2,14 +2,8 @@
 
 part of waituntil
 
-// A script that has been started. Its place in `Runtime.runners` is its position in the running
-// order, which is how the engine knows it.
-type Runner {
-  instance: Instance,
-  me: Object,
-  // The instruction that it's to run next, or is asleep in.
-  at: u32 = 0,
-}
+// The script whose turn it is.
+type Runner { instance: Instance, me: Object }
 
 // What follows an instruction. A jump is relative to that instruction.
 type Flow = jump(Int) | sleep | next_frame | finish
@@ -17,7 +11,7 @@ type Flow = jump(Int) | sleep | next_frame | finish
 // Everything that an instruction can change, apart from its own runner.
 type World<Cue: Owned + Copy> {
   store: Store = Store.new(),
-  wakeups: Wakeups = Wakeups.new(),
+  wakeups: Wakeups<Script<Cue>> = Wakeups.new(),
   machine: Machine = Machine.new(),
   events: List<Event<Cue>> = [],
   frame: Int = 0,
@@ -60,22 +54,21 @@ fn World.delete(edit self, object: Object) -> Bool {
 }
 
 // Returns whether the script is still running.
-fn World.take_turn(
-  edit self,
-  program: [Instruction<Cue>],
-  edit runner: Runner,
-  position: u32,
-) -> Bool {
+fn World.take_turn(edit self, position: u32) -> Bool {
+  script = @wakeups.sleepers[position].program
+  instance = Instance { number: @wakeups.number_of(position) }
+  runner = Runner { instance, me: @wakeups.object_of(position) }
   @turns += Int(not @wakeups.was_stirred(position))  // Sifting has counted the others.
   @full_turns += 1
-  @wakeups.forget_reads(edit @store, position, runner.me)
+  @wakeups.forget_reads(edit @store, position)
   var has_moved = false
   loop {
-    instruction = program[runner.at]
-    is_repeat = replace(edit @last_turns[runner.at], @full_turns) == @full_turns
+    at = @wakeups.sleepers[position].at
+    instruction = script.program[at]
+    is_repeat = replace(edit @last_turns[at], @full_turns) == @full_turns
     flow = @execute(instruction.action, is_repeat, has_moved, runner, position) catch failure {
       if failure is :missing(_) and instruction.if_missing is some(offset) {
-        @jump(edit runner, position, offset)
+        @jump(position, offset)
         has_moved = true
         continue
       }
@@ -86,7 +79,7 @@ fn World.take_turn(
 
     match flow {
       :jump(offset) => {
-        @jump(edit runner, position, offset)
+        @jump(position, offset)
         has_moved = true
       }
       :sleep => return true
@@ -149,9 +142,9 @@ inline fn World.execute(
 }
 
 // A timer outlasts a check that comes out false, so it's only dropped here and when a script ends.
-inline fn World.jump(edit self, edit runner: Runner, position: u32, offset: Int) {
+inline fn World.jump(edit self, position: u32, offset: Int) {
   @wakeups.cancel_timer(position)
-  runner.at = u32(Int(runner.at) + offset)
+  @wakeups.move_to(position, u32(Int(@wakeups.sleepers[position].at) + offset))
 }
 
 // A repeated wait can't end or fail in this frame. It's checked anyway, since it's usually false,

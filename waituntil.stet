@@ -16,13 +16,8 @@ import ./engine/wakeups { Wakeups }
 // The game's state, and the scripts that run on it. Cue is the type of what they tell the game.
 pub type Runtime<Cue: Owned + Copy> {
   world: World<Cue> = World {},
-  // These are in the order that they were started. Those that have ended stay until `compact`.
-  runners: List<Runner> = [],
-  // The script of each runner.
-  scripts: List<Script<Cue>> = [],
   // The scripts that are being sifted.
   batch: List<u32> = [],
-  started: Int = 0,
   // The number of scripts that have been started and haven't ended.
   pub readonly running: Size = 0,
 }
@@ -58,25 +53,22 @@ pub fn Runtime.start(
   take script: Script<Cue>,
   me: Object = nobody(),
 ) -> ignorable Instance {
-  instance = Instance { number: @started }
-  @started += 1
   @running += 1
-  @runners.push(Runner { instance, me })
   @world.last_turns.grow_to(script.program.size, 0)
-  @scripts.push(script)
-  @world.wakeups.add()
-  instance
+  Instance { number: @world.wakeups.add(script, me) }
 }
 
 // Ends a run where it is, with no event. Returns whether it was still running.
 pub fn Runtime.stop(edit self, instance: Instance) -> ignorable Bool {
-  position = @position_of(instance) else return false
+  position = @world.wakeups.position_of(instance.number) else return false
   @end(position)
   @compact()
   true
 }
 
-pub fn Runtime.is_running(self, instance: Instance) -> Bool { @position_of(instance) is not none }
+pub fn Runtime.is_running(self, instance: Instance) -> Bool {
+  @world.wakeups.position_of(instance.number) is not none
+}
 
 // Runs one frame, and returns what the scripts did, in order.
 pub fn Runtime.tick(edit self) -> List<Event<Cue>> {
@@ -90,8 +82,7 @@ pub fn Runtime.tick(edit self) -> List<Event<Cue>> {
   // those behind it stay woken for the next, just as if each had been checked in its turn.
   var cursor = 0
   while @world.wakeups.first_woken(cursor) is some(position) {
-    program = @scripts[position].program
-    if not @world.take_turn(program, edit @runners[position], position) { @end(position) }
+    if not @world.take_turn(position) { @end(position) }
     cursor = Int(position) + 1
   }
 
@@ -105,41 +96,14 @@ pub fn Runtime.frame(self) -> Int { @world.frame }
 // The number of times that any script has been run or had its wait checked, for profiling.
 pub fn Runtime.turns(self) -> Int { @world.turns }
 
-// Returns none if the run has ended.
-fn Runtime.position_of(self, instance: Instance) -> u32? {
-  position = @runners.partition_point(runner => runner.instance.number < instance.number)
-  runner = try @runners.get(position)
-  if runner.instance == instance and not @world.wakeups.has_ended(position) {
-    u32(position)
-  } else {
-    none
-  }
-}
-
 fn Runtime.end(edit self, position: u32) {
-  @world.wakeups.forget(edit @world.store, position, @runners[position].me)
+  @world.wakeups.forget(edit @world.store, position)
   @running -= 1
 }
 
-// Closes the gaps that ended scripts have left. A new script can't just fill one, since that would
-// put it ahead of older ones. This waits until most are gaps, so it averages a move for each end.
-fn Runtime.compact(edit self) {
-  if @runners.size <= 2 * @running { return }
-  var kept: u32 = 0
-  for position in 0..u32(@runners.size) {
-    if @world.wakeups.has_ended(position) { continue }
-    if kept != position {
-      @world.wakeups.renumber(edit @world.store, position, kept, @runners[position].me)
-      @runners[kept] = @runners[position]
-      @scripts.swap(kept, position)
-    }
-
-    kept += 1
-  }
-
-  @world.wakeups.truncate(kept)
-  @runners.truncate(kept)
-  @scripts.truncate(kept)
+// This waits until a fifth of the positions are gaps, so it averages four moves for each end.
+inline fn Runtime.compact(edit self) {
+  if 4 * @world.wakeups.sleepers.size > 5 * @running { @world.wakeups.compact(edit @world.store) }
 }
 
 pub fn Runtime.add_variable<Cue: Owned + Copy, T: Value>(edit self, initial: T) -> Variable<T> {

@@ -24,8 +24,8 @@ test "a long game holds no more than a short one" {
     game.stop(watcher)
     game.delete(object)
     _ = game.tick()
-    expect game.running == 1 and game.runners.size <= 2 and objects.slot_of(object) == 0
-    expect game.scripts.size <= 2
+    expect game.running == 1 and objects.slot_of(object) == 0
+    expect game.world.wakeups.sleepers.size <= 2
     footprints.push(game.world.wakeups.footprint() + game.world.last_turns.size)
   }
 

@@ -127,17 +127,17 @@ fn Wakeups.wake_crowds(edit self, edit store: Store, walk_count: Size) {
 fn Wakeups.disperse(edit self, edit store: Store, first: u32) {
   var at = first
   while at != nowhere and @sleepers[at].target != nowhere {
-    follower = @sleepers[at]
+    (fields, target, next) = (@sleepers[at].fields, @sleepers[at].target, @sleepers[at].next)
     @unfollow(edit store, at)
     @sleepers[at].fields &= is_listed
     for bit in 0..@marked_fields.size {
-      if (follower.fields & (u16(1) << bit)) != 0 and not @woken.has(at) {
-        @list_field(edit store, @marked_fields[bit], follower.target, at)
+      if (fields & (u16(1) << bit)) != 0 and not @woken.has(at) {
+        @list_field(edit store, @marked_fields[bit], target, at)
         @sleepers[at].fields = is_listed
       }
     }
 
-    at = follower.next
+    at = next
   }
 }
 
@@ -161,15 +161,16 @@ fn Wakeups.follow(edit self, edit store: Store, position: u32, target: u32) {
   @unfollow(edit store, position)
   next = store.first_follower(store.row(target))
   store.set_first_follower(store.row(target), position)
-  if next != nowhere { @sleepers[next].previous = position }
+  if next != nowhere { @details[next].previous = position }
+  @details[position].previous = nowhere
   edit sleeper = @sleepers[position]
-  (sleeper.target, sleeper.previous, sleeper.next) = (target, nowhere, next)
+  (sleeper.target, sleeper.next) = (target, next)
 }
 
 inline fn Wakeups.unfollow(edit self, edit store: Store, position: u32) {
-  sleeper = @sleepers[position]
-  if sleeper.target == nowhere { return }
-  @redirect(edit store, sleeper, forward: sleeper.next, backward: sleeper.previous)
+  if @sleepers[position].target == nowhere { return }
+  (next, previous) = (@sleepers[position].next, @details[position].previous)
+  @redirect(edit store, position, forward: next, backward: previous)
   @sleepers[position].target = nowhere
 }
 
@@ -177,14 +178,15 @@ inline fn Wakeups.unfollow(edit self, edit store: Store, position: u32) {
 inline fn Wakeups.redirect(
   edit self,
   edit store: Store,
-  follower: Sleeper,
+  position: u32,
   forward: u32,
   backward: u32,
 ) {
-  if follower.next != nowhere { @sleepers[follower.next].previous = backward }
-  if follower.previous == nowhere {
-    store.set_first_follower(store.row(follower.target), forward)
+  (next, previous) = (@sleepers[position].next, @details[position].previous)
+  if next != nowhere { @details[next].previous = backward }
+  if previous == nowhere {
+    store.set_first_follower(store.row(@sleepers[position].target), forward)
   } else {
-    @sleepers[follower.previous].next = forward
+    @sleepers[previous].next = forward
   }
 }

@@ -5,7 +5,7 @@
 // the last one is retired, since starting again would revive its old objects.
 const last_generation = (1 << 31) - 1
 
-type Generation = u32 where it <= last_generation
+pub type Generation = u32 where it <= last_generation
 
 // A thing in the game, such as a door or a guard.
 pub type Object { slot: u32, generation: Generation }
@@ -16,6 +16,10 @@ Object is Equal
 pub fn nobody() -> Object { Object { slot: 0, generation: 0 } }
 
 pub fn slot_of(object: Object) -> u32 { object.slot }
+
+pub fn generation_of(object: Object) -> Generation { object.generation }
+
+pub fn object_at(slot: u32, generation: Generation) -> Object { Object { slot, generation } }
 
 pub fn pack(object: Object) -> Int {
   claim result >= 0 and unpack(result) == object

@@ -6,19 +6,23 @@ part followers, timers
 import hint
 import ./audiences { Audiences }
 import ./code { Read }
-import ./marks { Marks }
-import ./objects { Object, slot_of }
-import ./store { Store, existence, nowhere }
 import ./lists { Lists }
+import ./marks { Marks }
+import ./objects { Generation, Object, slot_of }
+import ./store { Store, existence, nowhere }
 import ./wake_set { WakeSet }
-import ./write_queue
 import ./wheel { Wheel, spoke_of, spokes }
+import ./write_queue
 
-// What one script is waiting for.
-type Sleeper {
-  // The slot of the object that it follows, and its neighbors among that object's followers.
-  target: u32 = nowhere,
-  previous: u32 = nowhere,
+// All that's needed to check a script again, in half a cache line.
+pub type Sleeper<Program: Owned + Copy> {
+  pub readonly program: Program,
+  // The instruction that it's to run next, or is asleep in.
+  pub readonly at: u32 = 0,
+  // The slot of its own object.
+  pub readonly home: u32,
+  // The slot of the object that it follows, and the next of that object's followers.
+  pub readonly target: u32 = nowhere,
   next: u32 = nowhere,
   // Its marks, apart from those in its own object's row. The fields' include `is_listed`.
   variables: u32 = 0,
@@ -26,10 +30,23 @@ type Sleeper {
   alarm: Alarm = just_started,
 }
 
+// The rest of what's kept for a script, which is seldom needed.
+type Detail {
+  // How many scripts were started before it.
+  number: Int,
+  // Its own object's generation.
+  generation: Generation,
+  // The follower before it.
+  previous: u32 = nowhere,
+}
+
 const is_listed = marks.target_half(marks.listed)
 
-pub type Wakeups {
-  sleepers: List<Sleeper> = [],
+pub type Wakeups<Program: Owned + Copy> {
+  // These are in the order that they were started. Those that have ended stay until `compact`.
+  pub readonly sleepers: List<Sleeper<Program>> = [],
+  details: List<Detail> = [],
+  started: Int = 0,
   audiences: Audiences = Audiences.new(),
   wheel: Wheel = Wheel.new(),
   lists: Lists = Lists.new(),
@@ -43,23 +60,44 @@ pub type Wakeups {
   walks: [Walk; batch_size] = [Walk {}; batch_size],
 }
 
-pub fn Wakeups.new() -> Wakeups { Wakeups {} }
+pub fn Wakeups.new() -> Wakeups<Program> { Wakeups {} }
 
 // The number of entries that are held for watches and timers.
 pub fn Wakeups.footprint(self) -> Int { @lists.footprint() + @wheel.footprint() }
 
-// Adds a script at the end of the order, and wakes it.
-pub fn Wakeups.add(edit self) {
-  @sleepers.push(Sleeper {})
+// Adds a script at the end of the order, wakes it, and returns its number.
+pub fn Wakeups.add(edit self, take program: Program, me: Object) -> Int {
+  @sleepers.push(Sleeper { program, home: slot_of(me) })
+  @details.push(Detail { number: @started, generation: objects.generation_of(me) })
+  @started += 1
   @audiences.grow_to(@sleepers.size)
   @woken.grow_to(@sleepers.size)
   @stirred.grow_to(@sleepers.size)
   @woken.add(u32(@sleepers.size - 1))
+  @started - 1
 }
+
+pub inline fn Wakeups.number_of(self, position: u32) -> Int { @details[position].number }
+
+pub inline fn Wakeups.object_of(self, position: u32) -> Object {
+  objects.object_at(@sleepers[position].home, @details[position].generation)
+}
+
+// Returns none if the script has ended.
+pub fn Wakeups.position_of(self, number: Int) -> u32? {
+  position = @details.partition_point(detail => detail.number < number)
+  if (try @details.get(position)).number != number or @has_ended(position) { return none }
+  u32(position)
+}
+
+pub inline fn Wakeups.move_to(edit self, position: u32, at: u32) { @sleepers[position].at = at }
 
 pub inline fn Wakeups.is_anyone_woken(self) -> Bool { @woken.size > 0 }
 
-pub inline fn Wakeups.wake(edit self, position: u32) { @woken.add(position) }
+pub inline fn Wakeups.wake(edit self, position: u32) {
+  @woken.add(position)
+  @details.prefetch(position)
+}
 
 // Sets the woken scripts aside as stirred, and returns how many there are.
 pub fn Wakeups.begin_frame(edit self) -> Size {
@@ -85,11 +123,6 @@ pub inline fn Wakeups.list_stirred(self, edit group: Int, edit positions: List<u
 pub inline fn Wakeups.needs_turn(self, position: u32) -> Bool {
   (@sleepers[position].alarm >= just_started) | ((@sleepers[position].fields & is_listed) != 0)
 }
-
-pub inline fn Wakeups.fetch(self, position: u32) { @sleepers.prefetch(position) }
-
-// The slot of the object that the script last followed, or `nowhere`.
-pub inline fn Wakeups.target_of(self, position: u32) -> u32 { @sleepers[position].target }
 
 // Returns the first woken script that's at or after start. It stays woken until it sleeps or ends,
 // so its own writes don't earn it another turn.
@@ -176,8 +209,8 @@ inline fn Wakeups.wake_watchers(edit self, place: u32, slot: u32) {
 }
 
 // Drops a woken script's watches on fields and in the lists. Those on marked variables can stay.
-pub inline fn Wakeups.forget_reads(edit self, edit store: Store, position: u32, me: Object) {
-  home = store.row_or_none(slot_of(me))
+pub inline fn Wakeups.forget_reads(edit self, edit store: Store, position: u32) {
+  home = store.row_or_none(@sleepers[position].home)
   if store.owner(home) == position { store.set_own_marks(home, 0) }
   if (replace(edit @sleepers[position].fields, 0) & is_listed) != 0 {
     @lists.forget_reads(position)
@@ -185,9 +218,9 @@ pub inline fn Wakeups.forget_reads(edit self, edit store: Store, position: u32, 
 }
 
 // Drops everything that could wake a script that has ended.
-pub fn Wakeups.forget(edit self, edit store: Store, position: u32, me: Object) {
-  @forget_reads(edit store, position, me)
-  home = store.row_or_none(slot_of(me))
+pub fn Wakeups.forget(edit self, edit store: Store, position: u32) {
+  @forget_reads(edit store, position)
+  home = store.row_or_none(@sleepers[position].home)
   if store.owner(home) == position { store.set_owner(home, nowhere) }
   @unfollow(edit store, position)
   @watch_variables(position, 0)
@@ -196,22 +229,32 @@ pub fn Wakeups.forget(edit self, edit store: Store, position: u32, me: Object) {
   _ = @woken.remove(position)
 }
 
-pub inline fn Wakeups.has_ended(self, position: Size) -> Bool { @sleepers[position].alarm == ended }
+inline fn Wakeups.has_ended(self, position: Size) -> Bool { @sleepers[position].alarm == ended }
 
-// Moves a script to an earlier position that nobody else has. Call `truncate` after the last move.
-pub inline fn Wakeups.renumber(edit self, edit store: Store, from: u32, to: u32, me: Object) {
-  sleeper = @sleepers[from]
-  @sleepers[to] = sleeper
-  home = store.row_or_none(slot_of(me))
-  if store.owner(home) == from { store.set_owner(home, to) }
-  if sleeper.target != nowhere { @redirect(edit store, sleeper, forward: to, backward: to) }
-  @audiences.watch(from, sleeper.variables, 0)
-  @audiences.watch(to, 0, sleeper.variables)
-  @lists.renumber(from, to)
-  if @woken.remove(from) { @woken.add(to) }
+// Closes the gaps that ended scripts have left. A new script can't just fill one, since that would
+// put it ahead of older ones.
+pub fn Wakeups.compact(edit self, edit store: Store) {
+  var kept: u32 = 0
+  for position in 0..u32(@sleepers.size) {
+    if @has_ended(position) { continue }
+    if kept != position { @renumber(edit store, position, kept) }
+    kept += 1
+  }
+
+  @sleepers.truncate(kept)
+  @details.truncate(kept)
+  @refill_wheel()
 }
 
-pub fn Wakeups.truncate(edit self, count: Size) {
-  @sleepers.truncate(count)
-  @refill_wheel()
+// Moves a script to the position of one that has ended.
+inline fn Wakeups.renumber(edit self, edit store: Store, from: u32, to: u32) {
+  @sleepers.swap(from, to)
+  @details[to] = @details[from]
+  (home, variables) = (store.row_or_none(@sleepers[to].home), @sleepers[to].variables)
+  if store.owner(home) == from { store.set_owner(home, to) }
+  if @sleepers[to].target != nowhere { @redirect(edit store, to, forward: to, backward: to) }
+  @audiences.watch(from, variables, 0)
+  @audiences.watch(to, 0, variables)
+  @lists.renumber(from, to)
+  if @woken.remove(from) { @woken.add(to) }
 }
