@@ -7,7 +7,7 @@ pub module
 part expressions, sifting, steps, turns, values
 
 import ./engine/arithmetic { Operator }
-import ./engine/checks { Check }
+import ./engine/checks { Check, Probe, Verdict }
 import ./engine/code { Machine, Op }
 import ./engine/objects
 import ./engine/store { Store, existence }
@@ -18,6 +18,8 @@ pub type Runtime<Cue: Owned + Copy> {
   world: World<Cue> = World {},
   // The scripts that are being sifted.
   batch: List<u32> = [],
+  findings: [Finding; lanes] =
+    [Finding { verdict: Verdict { outcome: 0, reads: 0, target: 0 } }; lanes],
   // The number of scripts that have been started and haven't ended.
   pub readonly running: Size = 0,
 }

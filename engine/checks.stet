@@ -6,11 +6,13 @@
 
 part planning
 
+import hint
+import masks
 import ./arithmetic { Operator }
 import ./code { Op }
 import ./marks { Marks }
 import ./objects { slot_of, unpack }
-import ./store { Store, existence }
+import ./store { Row, Store, existence }
 
 // These limits keep every sum, and every part of one, well inside 64 bits.
 const largest_value = 1 << 47
@@ -55,35 +57,79 @@ pub type Check { nodes: List<Node>, entries: [i32; 2], pointer: Pointer }
 
 pub data Verdict { outcome: Int, reads: Marks, target: u32 }
 
+// A check that's partway through.
+pub type Probe {
+  nodes: [Node],
+  // By source.
+  rows: [Row; 3],
+  sum: Int = 0,
+  reads: Marks = 0,
+  // The marks that come with reading the target.
+  pointer_reads: Marks,
+  at: i32,
+  target: u32,
+  is_owner: Bool,
+}
+
 // `home` is the row of the script's own object. If the script isn't that row's owner, its object
 // may be gone.
-pub inline fn Check.run(self, store: Store, home: Size, is_owner: Bool) -> Verdict {
+pub inline fn Check.begin(self, store: Store, home: Row, is_owner: Bool) -> Probe {
   pointer = store.place(@pointer.place)
-  pointer_row = if @pointer.source is :own { home } else { 0 }
-  target = unpack(store.value(pointer_row, pointer) | @pointer.constant)
-  rows = [0, home, store.row_or_none(slot_of(target))]
+  target = unpack(store.value(home * Int(@pointer.source is :own), pointer) | @pointer.constant)
+  Probe {
+    nodes: @nodes,
+    rows: [0, home, store.row_or_none(slot_of(target))],
+    pointer_reads: pointer.marks & reach[Int(@pointer.source)],
+    at: @entries[Int(store.exists(target))],
+    target: slot_of(target),
+    is_owner,
+  }
+}
 
-  var at = Int(@entries[Int(store.exists(target))]), sum = 0, reads: Marks = 0
-  while at >= 0 {
-    node = @nodes[at]
-    place = store.place(node.place)
-    value = store.value(rows[Int(node.source)], place)
-    if not (-largest_value <= value < largest_value) {
-      at = unsure
-      break
-    }
-
-    reads |= place.marks & reach[Int(node.source)]
-    sum += value * Int(node.scale)
-    at = node.ways[Int((node.low <= sum) & (sum <= node.high))]
-    sum *= Int(node.carries)
+// Returns the way that it took.
+inline fn Probe.step(edit self, store: Store) -> ignorable i32 {
+  node = @nodes[@at]
+  place = store.place(node.place)
+  value = store.value(@rows[Int(node.source)], place)
+  if not (-largest_value <= value < largest_value) {
+    hint.cold_path()
+    @at = unsure
+    return unsure
   }
 
-  reads |= if (reads & marks.target) != 0 { pointer.marks & reach[Int(@pointer.source)] } else { 0 }
-  barred = if is_owner { marks.listed } else { marks.listed | marks.own }
-  Verdict {
-    outcome: if (reads & barred) != 0 { unsure } else { at },
-    reads,
-    target: slot_of(target),
+  @reads |= place.marks & reach[Int(node.source)]
+  sum = @sum + value * Int(node.scale)
+  way = node.ways[Int((node.low <= sum) & (sum <= node.high))]
+  (@at, @sum) = (way, sum * Int(node.carries))
+  way
+}
+
+pub inline fn Probe.home(self) -> Row { @rows[Int(Source.own)] }
+
+pub inline fn Probe.verdict(self) -> Verdict {
+  reads = @reads | (@pointer_reads * u64((@reads & marks.target) != 0))
+  barred = if @is_owner { marks.listed } else { marks.listed | marks.own }
+  Verdict { outcome: if (reads & barred) != 0 { unsure } else { Int(@at) }, reads, target: @target }
+}
+
+pub inline fn Check.run(self, store: Store, home: Row, is_owner: Bool) -> Verdict {
+  var probe = @begin(store, home, is_owner)
+  while probe.at >= 0 { probe.step(store) }
+  probe.verdict()
+}
+
+// Takes one step of every probe in each round, so that no step waits for the one before it.
+pub inline fn run_all(edit probes: [Probe], store: Store) {
+  require probes.size <= 64
+
+  var active: u64 = 0
+  for index, probe in probes { active |= u64(probe.at >= 0) << index }
+  while active != 0 {
+    var left = replace(edit active, 0)
+    while left != 0 {
+      index = masks.first_set_bit(left)
+      left = masks.clear_first_set_bit(left)
+      active |= u64(probes[index].step(store) >= 0) << index
+    }
   }
 }

@@ -18,8 +18,9 @@ const longest_walk = 16
 // A change to a field that someone may be watching. For a deletion, the place is `existence`.
 type Change { place: u32 = 0, slot: u32 = 0 }
 
-// The next follower to visit, and the fields that changed.
-type Walk { at: u32 = 0, fields: u16 = 0 }
+// The next follower to visit, the fields that changed, and those of them that nobody so far has
+// read.
+type Walk { at: u32 = 0, fields: u16 = 0, unread: u16 = 0 }
 
 // Makes the store's queued writes, and notes those that may be watched. This doesn't branch on a
 // row, so that the writes don't wait for each other.
@@ -62,13 +63,15 @@ fn Wakeups.apply_changes(edit self, edit store: Store) {
     if change.place == existence {
       changed = marks.own | marks.target | marks.listed
       store.set_owner(row, nowhere)
+
+      // The followers stay linked to the slot, and may find its next object there.
+      store.clear_marks(row, marks.own | marks.listed)
     }
 
-    // Everyone who made these marks is about to be woken, and will make them again if need be.
-    store.set_marks(row, watched & ~changed)
     @woken.add_if(owner, (watched & changed & marks.own) != 0)
     fields = marks.target_half(watched & changed & marks.target)
-    @walks[walk_count] = Walk { at: first, fields }
+    if (fields != 0) & (first == nowhere) { store.clear_marks(row, marks.target) }
+    @walks[walk_count] = Walk { at: first, fields, unread: fields }
     walk_count += Int((fields != 0) & (first != nowhere))
     @sleepers.prefetch(first)
     if (watched & marks.listed) != 0 { @wake_listed(store, change) }
@@ -94,7 +97,12 @@ inline fn Wakeups.wake_followers(edit self, edit store: Store, walk_count: Size)
       walk = @walks[index]
       follower = @sleepers[walk.at]
       @woken.add_if(walk.at, (follower.fields & walk.fields) != 0)
-      @walks[kept] = Walk { at: follower.next, fields: walk.fields }
+      unread = walk.unread & ~follower.fields
+      if (unread != 0) & (follower.next == nowhere) {
+        store.clear_marks(store.row(follower.target), u64(unread) << 16)
+      }
+
+      @walks[kept] = Walk { at: follower.next, fields: walk.fields, unread }
       kept += Int(follower.next != nowhere)
       @sleepers.prefetch(follower.next)
     }

@@ -151,12 +151,16 @@ fn pointer_to(object: Word) -> Pointer? {
 fn combine(left: Word, operator: Operator, right: Word) -> Word {
   (:sum(a), :sum(b)) = (left, right) else return :opaque
   match operator {
-    :plus => bounded(Sum { terms: a.terms + b.terms, constant: a.constant + b.constant })
-    :minus => combine(left, :plus, scaled(b, -1))
+    :plus => added(a, b)
+    :minus if scaled(b, -1) is :sum(negated) => added(a, negated)
     :times if b.terms.is_empty() => scaled(a, b.constant)
     :times if a.terms.is_empty() => scaled(b, a.constant)
     else => :opaque
   }
+}
+
+fn added(a: Sum, b: Sum) -> Word {
+  bounded(Sum { terms: copy a.terms + b.terms, constant: a.constant + b.constant })
 }
 
 fn scaled(sum: Sum, factor: Int) -> Word {

@@ -16,6 +16,12 @@ const follower_at = 4
 const marks_at = 8
 const header_size = 12
 
+// A row couldn't reach this size without over a hundred million fields.
+type RowSize = Int where header_size <= it < 1 << 30
+
+// Where a row starts.
+pub type Row = Int where 0 <= it < 1 << 62
+
 // No script's position, or no object's slot.
 pub const nowhere: u32 = u32.max_value()
 
@@ -43,7 +49,7 @@ pub type Store {
   pub readonly fields: List<u32> = [],
   // The first row has the fields' initial values, and the others are the slots'.
   rows: List<u8>,
-  row_size: u32 = header_size,
+  row_size: RowSize = header_size,
   queue: WriteQueue = WriteQueue.new(),
 }
 
@@ -59,45 +65,49 @@ pub fn Store.new() -> Store {
 }
 
 // Where a slot's row starts. That's good until a field is added or written.
-pub inline fn Store.row(self, slot: u32) -> Size { (Int(slot) + 1) * Int(@row_size) }
+pub inline fn Store.row(self, slot: u32) -> Row { (Int(slot) + 1) * @row_size }
 
 // For a slot that was never used, this is the first row, which has no owner and no followers.
-pub inline fn Store.row_or_none(self, slot: u32) -> Size {
-  if slot < @objects.slot_count() { @row(slot) } else { 0 }
+pub inline fn Store.row_or_none(self, slot: u32) -> Row {
+  @row(slot) * Int(slot < @objects.slot_count())
 }
 
 // Asks for a slot's memory ahead of time. The slot may be `nowhere`.
 pub inline fn Store.fetch(self, slot: u32) { @fetch_row(@row_or_none(slot)) }
 
-inline fn Store.fetch_row(self, row: Size) {
+inline fn Store.fetch_row(self, row: Row) {
   @rows.prefetch(row)
-  @rows.prefetch(row + Int(@row_size) - 1)
+  @rows.prefetch(row + @row_size - 1)
 }
 
-pub inline fn Store.owner(self, row: Size) -> u32 { @rows.load_le32(row + owner_at) }
+pub inline fn Store.owner(self, row: Row) -> u32 { @rows.load_le32(row + owner_at) }
 
-pub inline fn Store.set_owner(edit self, row: Size, position: u32) {
+pub inline fn Store.set_owner(edit self, row: Row, position: u32) {
   @rows.store_le32(row + owner_at, position)
 }
 
-pub inline fn Store.first_follower(self, row: Size) -> u32 { @rows.load_le32(row + follower_at) }
+pub inline fn Store.first_follower(self, row: Row) -> u32 { @rows.load_le32(row + follower_at) }
 
-pub inline fn Store.set_first_follower(edit self, row: Size, position: u32) {
+pub inline fn Store.set_first_follower(edit self, row: Row, position: u32) {
   @rows.store_le32(row + follower_at, position)
 }
 
 // The owner's marks are exact. The followers' may include some that nobody watches any longer.
-pub inline fn Store.marks(self, row: Size) -> Marks { @rows.load_le32(row + marks_at) }
+pub inline fn Store.marks(self, row: Row) -> Marks { @rows.load_le32(row + marks_at) }
 
-pub inline fn Store.set_marks(edit self, row: Size, bits: Marks) {
+inline fn Store.set_marks(edit self, row: Row, bits: Marks) {
   @rows.store_le32(row + marks_at, u32(bits))
 }
 
-pub inline fn Store.add_marks(edit self, row: Size, bits: Marks) {
+pub inline fn Store.add_marks(edit self, row: Row, bits: Marks) {
   @set_marks(row, @marks(row) | bits)
 }
 
-pub inline fn Store.set_own_marks(edit self, row: Size, bits: Marks) {
+pub inline fn Store.clear_marks(edit self, row: Row, bits: Marks) {
+  @set_marks(row, @marks(row) & ~bits)
+}
+
+pub inline fn Store.set_own_marks(edit self, row: Row, bits: Marks) {
   @set_marks(row, (@marks(row) & ~marks.own) | (bits & marks.own))
 }
 
@@ -105,15 +115,15 @@ pub inline fn Store.place(self, index: u32) -> Place { @places[index] }
 
 pub fn Store.mark_place(edit self, index: u32, bits: Marks) { @places[index].marks = bits }
 
-inline fn Store.load(self, row: Size, place: Place) -> Int {
+inline fn Store.load(self, row: Row, place: Place) -> Int {
   Int.wrap(@rows.load_le64(row + Int(place.offset))) >> place.shift
 }
 
 // Reads a field or a variable in the same way. A variable's row is the first, whose marks are 0.
-pub inline fn Store.value(self, row: Size, place: Place) -> Int { @load(row, place) | place.word }
+pub inline fn Store.value(self, row: Row, place: Place) -> Int { @load(row, place) | place.word }
 
 // Returns whether the value changed.
-inline fn Store.save(edit self, row: Size, place: Place, word: Int) -> Bool {
+inline fn Store.save(edit self, row: Row, place: Place, word: Int) -> Bool {
   at = row + Int(place.offset)
   window = @rows.load_le64(at)
   difference = ((window >> place.shift) ^ u64.wrap(word)) <<% place.shift
@@ -125,7 +135,7 @@ inline fn fits(word: Int, shift: Shift) -> Bool { (word <<% shift) >> shift == w
 
 // Makes a gap of `count` bytes, which hold nothing yet, at the same point in every row.
 fn Store.spread_rows(edit self, at: Size, count: Size) {
-  (old_size, new_size) = (Int(@row_size), Int(@row_size) + count)
+  (old_size, new_size) = (@row_size, @row_size + count)
   row_count = @rows.size / old_size
   @rows.grow_to(row_count * new_size, 0)
   for row in reverse 0..row_count {
@@ -133,7 +143,7 @@ fn Store.spread_rows(edit self, at: Size, count: Size) {
     @rows.copy_items(row * old_size, row * new_size, at)
   }
 
-  @row_size = u32(new_size)
+  @row_size = new_size
 }
 
 // Gives a field enough bytes for the word.
@@ -148,7 +158,7 @@ fn Store.widen(edit self, index: u32, word: Int) {
     if field >= index { @places[field].offset += u32(count) }
   }
 
-  for row in 0..@rows.size by Int(@row_size) { _ = @save(row, @places[index], @load(row, narrow)) }
+  for row in 0..@rows.size by @row_size { _ = @save(row, @places[index], @load(row, narrow)) }
 }
 
 pub fn Store.add_variable(edit self, initial: Int) -> u32 {
@@ -165,11 +175,11 @@ pub inline fn Store.set_variable(edit self, index: u32, word: Int) -> Bool {
 
 pub fn Store.add_field(edit self, initial: Int) -> u32 {
   index = u32(@places.size)
-  @spread_rows(Int(@row_size), 1)
-  @places.push(Place { offset: @row_size - 8 })
+  @spread_rows(@row_size, 1)
+  @places.push(Place { offset: u32(@row_size - 8) })
   @fields.push(index)
   if not fits(initial, @places[index].shift) { @widen(index, initial) }
-  for row in 0..@rows.size by Int(@row_size) { _ = @save(row, @places[index], initial) }
+  for row in 0..@rows.size by @row_size { _ = @save(row, @places[index], initial) }
   index
 }
 
@@ -218,12 +228,12 @@ pub fn Store.create(edit self) -> Object {
   object = @objects.create()
   row = @row(slot_of(object))
   if row == @rows.size {
-    @rows.grow_by(Int(@row_size), 0)
+    @rows.grow_by(@row_size, 0)
     @rows.copy_items(0, row, header_size)
   }
 
   // A reused row keeps its header, which may still lead to the last object's watchers.
-  @rows.copy_items(header_size, row + header_size, Int(@row_size) - header_size)
+  @rows.copy_items(header_size, row + header_size, @row_size - header_size)
   object
 }
 

@@ -3,6 +3,11 @@
 // It's a bit set with a second level that says which words have any bits, so a search passes over
 // 4,096 sleepers at a time, and the members come out in order with no sorting.
 
+import masks
+
+// How far `list_group` may write beyond the members.
+pub const spare = 3
+
 pub type WakeSet {
   words: List<u64>,
   // Bit n is set exactly when words[n] isn't 0.
@@ -10,16 +15,16 @@ pub type WakeSet {
   pub readonly size: Size = 0,
 }
 
-pub fn WakeSet.new() -> WakeSet { WakeSet { words: [0], summary: [0] } }
+pub fn WakeSet.new() -> WakeSet { WakeSet { words: List.filled(64, 0), summary: [0] } }
 
 fn bit(position: Size) -> u64 { u64(1) << (position % 64) }
 
 // Returns a word without the bits that stand for earlier positions.
 fn bits_from(word: u64, position: Size) -> u64 { word & ~(bit(position) - 1) }
 
-// Makes room for the positions below count.
+// Makes room for the positions below count, in whole groups of 4,096.
 pub fn WakeSet.grow_to(edit self, count: Size) {
-  @words.grow_to(count.ceil_div(64), 0)
+  @words.grow_to(count.ceil_div(4096) * 64, 0)
   @summary.grow_to(count.ceil_div(4096), 0)
 }
 
@@ -39,18 +44,17 @@ pub inline fn WakeSet.add_if(edit self, position: Size, condition: Bool) {
   @summary[at / 4096] |= u64(condition) << (at / 64 % 64)
 }
 
-// Adds the members of up to 64 words, the first of which is for the position 4096 * group.
-pub fn WakeSet.add_group(edit self, group: Size, words: [u64]) {
-  require words.size <= 64
-
-  var used: u64 = 0, added = 0
-  for index, edit word in @words[group * 64..group * 64 + words.size] {
-    added += (words[index] & ~word).count_ones()
-    word |= words[index]
-    used |= u64(word != 0) << index
+// Adds another set's members in one group.
+pub inline fn WakeSet.add_group(edit self, other: WakeSet, group: Size) {
+  var used = other.summary[group], added = 0
+  @summary[group] |= used
+  while used != 0 {
+    index = group * 64 + used.trailing_zeros()
+    added += (other.words[index] & ~@words[index]).count_ones()
+    @words[index] |= other.words[index]
+    used &= used - 1
   }
 
-  @summary[group] |= used
   @size += added
 }
 
@@ -86,19 +90,30 @@ fn WakeSet.first_used_word(self, start: Size) -> Size? {
 // The number of groups of 4,096 positions that there's room for.
 pub fn WakeSet.group_count(self) -> Size { @summary.size }
 
-// Adds the members in one group to a list, in order.
-pub inline fn WakeSet.list_group(self, group: Size, edit members: List<u32>) {
-  var used = @summary[group]
+// Writes one group's members in order, starting at `count`, and returns the count after them. There
+// has to be room for `spare` more, which are left with any values.
+pub inline fn WakeSet.list_group(self, group: Size, edit members: [u32], count: Size) -> Size {
+  var used = @summary[group], end = count
   while used != 0 {
     index = group * 64 + used.trailing_zeros()
-    var word = @words[index]
-    while word != 0 {
-      members.push(u32(index * 64 + word.trailing_zeros()))
-      word &= word - 1
+    var word = @words[index], at = end
+    end += word.count_ones()
+
+    // Most words have fewer members than this, so the loop's branch is easy to predict.
+    loop {
+      for edit member in members[at..at + spare] {
+        member = u32(index * 64 + word.trailing_zeros())
+        word = masks.clear_first_set_bit(word)
+      }
+
+      at += spare
+      if word == 0 { break }
     }
 
     used &= used - 1
   }
+
+  end
 }
 
 pub fn WakeSet.clear(edit self) {

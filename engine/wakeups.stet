@@ -9,7 +9,7 @@ import ./code { Read }
 import ./lists { Lists }
 import ./marks { Marks }
 import ./objects { Generation, Object, slot_of }
-import ./store { Store, existence, nowhere }
+import ./store { Row, Store, existence, nowhere }
 import ./wake_set { WakeSet }
 import ./wheel { Wheel, spoke_of, spokes }
 import ./write_queue
@@ -101,6 +101,7 @@ pub inline fn Wakeups.wake(edit self, position: u32) {
 
 // Sets the woken scripts aside as stirred, and returns how many there are.
 pub fn Wakeups.begin_frame(edit self) -> Size {
+  @audiences.renew()
   @stirred.clear()
   swap(edit @woken, edit @stirred)
   @stirred.size
@@ -108,15 +109,16 @@ pub fn Wakeups.begin_frame(edit self) -> Size {
 
 pub inline fn Wakeups.was_stirred(self, position: u32) -> Bool { @stirred.has(position) }
 
-// Lists the next thousand or so stirred scripts, and returns whether there were any.
-pub inline fn Wakeups.list_stirred(self, edit group: Int, edit positions: List<u32>) -> Bool {
-  positions.clear()
-  while group < @stirred.group_count() and positions.size < 1024 {
-    @stirred.list_group(group, edit positions)
+// Lists the next thousand or so stirred scripts, and returns how many there were.
+pub fn Wakeups.list_stirred(self, edit group: Int, edit positions: List<u32>) -> Size {
+  positions.grow_to(min(@stirred.size, 1024 + 4096) + wake_set.spare, 0)
+  var count: Size = 0
+  while group < @stirred.group_count() and count < 1024 {
+    count = @stirred.list_group(group, edit positions, count)
     group += 1
   }
 
-  not positions.is_empty()
+  count
 }
 
 // Whether a stirred script has more to do than to check its marked places again.
@@ -168,7 +170,7 @@ pub inline fn Wakeups.watch_marks(
   edit self,
   edit store: Store,
   position: u32,
-  home: Size,
+  home: Row,
   reads: Marks,
   target: u32,
 ) {
@@ -178,6 +180,21 @@ pub inline fn Wakeups.watch_marks(
   store.add_marks(store.row(target) * Int(follows), reads & marks.target)
   @sleepers[position].fields = marks.target_half(reads)
   @watch_variables(position, marks.variable_half(reads))
+}
+
+// Whether `watch_marks` would change nothing. This takes no branch.
+pub inline fn Wakeups.is_watching(
+  self,
+  store: Store,
+  position: u32,
+  home: Row,
+  reads: Marks,
+  target: u32,
+) -> Bool {
+  sleeper = @sleepers[position]
+  own = (store.marks(home) & marks.own) * u64(store.owner(home) == position)
+  before = own | (u64(sleeper.fields) << 16) | (u64(sleeper.variables) << 32)
+  (before == reads) & ((sleeper.fields == 0) | (sleeper.target == target))
 }
 
 pub inline fn Wakeups.end_turn(edit self, position: u32) { _ = @woken.remove(position) }

@@ -132,3 +132,16 @@ test "bad arithmetic ends only the script that did it" {
   game.start(game.define([emit("fine")]))
   expect frame(edit game) == "zero! overflow! fine"
 }
+
+test "a sleeper follows a new target that has taken its old one's memory" {
+  var game = Runtime<Text>.new()
+  health = game.add_field(5)
+  target = game.add_variable(game.create())
+  game.start(game.define([wait_until(target.field(health).at_most(0)), emit("won")]))
+  _ = game.tick()
+  game.delete(game.get(target))
+  game.set(target, game.create())
+  expect frame(edit game) == "" and game.turns() == 2
+  game.set_field(game.get(target), health, 0)
+  expect frame(edit game) == "won"
+}
