@@ -1,9 +1,10 @@
-// Most woken scripts only find that their conditions are still false. So a frame begins by checking
-// them all in tight loops, which fetch their memory ahead, and leaves only the rest woken.
+// Gives the woken scripts their turns, in order.
 //
-// That comes before the turns of earlier scripts, but gives the same answers. A script that's put
-// back to sleep is watching what it has just read, so if an earlier one changes any of that, it's
-// woken again in time for its own turn.
+// Most of them only find that their conditions are still false. So they're sifted 64 at a time, in
+// tight loops that fetch their memory ahead, and only the rest take full turns. A script is thus
+// checked a little before the turns of some earlier ones, but that gives the same answers. It's
+// then watching what it has just read, so if one of them changes any of that, it's woken again in
+// time for its own turn.
 
 part of waituntil
 
@@ -11,75 +12,124 @@ part of waituntil
 const records_ahead = 32
 const rows_ahead = 16
 
-// This many checks go side by side.
 const lanes = 64
 
-// A script whose check didn't just read the same things and come out false again.
-data Finding { position: u32 = 0, verdict: Verdict }
+// What sifting found, as a bit for each script.
+type Sifted {
+  // These need a full turn.
+  owed: u64 = 0,
+  // These are still false, but have read something else this time.
+  moved: u64 = 0,
+}
 
-fn Runtime.sift(edit self) {
+// A write wakes sleepers on both sides of `passed`. Those ahead of it run in this frame, and those
+// behind it stay woken for the next, just as if each had been checked in its turn.
+type Cursor { passed: Int = -1, next_woken: u32 = nowhere }
+
+simd fn Runtime.run_frame(edit self) {
   @world.turns += @world.wakeups.begin_frame()
-  var group = 0
+  var group = 0, cursor = Cursor {}, verdicts = [Verdict {}; lanes]
   loop {
-    count = @world.wakeups.list_stirred(edit group, edit @batch)
-    if count == 0 { return }
-    batch = @batch[..count]
-    for position in batch.first_items(records_ahead) { @world.wakeups.sleepers.prefetch(position) }
-    for position in batch.first_items(rows_ahead) { @world.fetch_rows(position) }
+    count = @world.wakeups.list_stirred(edit group, edit @stirred)
+    if count == 0 { break }
+    stirred = @stirred[..count]
+    for position in stirred.first_items(records_ahead) {
+      @world.wakeups.sleepers.prefetch(position)
+    }
+
+    for position in stirred.first_items(rows_ahead) { @world.wakeups.fetch(@world.store, position) }
     for start in 0..count by lanes {
-      found = @world.recheck(batch[start..], edit @findings)
-      for finding in @findings[..found] { @world.act_on(finding) }
+      positions = stirred[start..]
+      sifted = @world.sift(positions, edit verdicts)
+      each_lane(sifted.moved, lane => @world.sleep_again(positions[lane], verdicts[lane]))
+      each_lane(sifted.owed, lane => @running -= @world.run_through(positions[lane], edit cursor))
     }
+  }
+
+  while cursor.next_woken != nowhere {
+    @running -= @world.run_through(cursor.next_woken, edit cursor)
   }
 }
 
-inline fn World.fetch_rows(self, position: u32) {
-  @store.fetch(@wakeups.sleepers[position].home)
-  @store.fetch(@wakeups.sleepers[position].target)
+inline fn each_lane(chosen: u64, visit: fn(Int)) {
+  var left = chosen
+  while left != 0 {
+    visit(masks.first_set_bit(left))
+    left = masks.clear_first_set_bit(left)
+  }
 }
 
-// Checks the first few of these scripts, and returns the number of findings.
-simd fn World.recheck(self, positions: [u32], edit findings: [Finding; lanes]) -> Size {
-  var probes = List<Probe>(), probed = [u32(0); lanes], found: Size = 0
-  probes.reserve(lanes)
-  for index, position in positions.first_items(lanes) {
-    if positions.get(index + records_ahead) is some(later) { @wakeups.sleepers.prefetch(later) }
-    if positions.get(index + rows_ahead) is some(later) { @fetch_rows(later) }
-    if @wakeups.needs_turn(position) {
-      findings[found] = Finding {
-        position,
-        verdict: Verdict { outcome: checks.unsure, reads: 0, target: 0 },
-      }
+// Checks the first few of these scripts.
+simd fn World.sift(self, positions: [u32], edit verdicts: [Verdict; lanes]) -> Sifted {
+  var probes = [Probe.idle(); lanes], probed: u64 = 0, sifted = Sifted {}
+  for lane, position in positions.first_items(lanes) {
+    if positions.get(lane + records_ahead) is some(later) { @wakeups.sleepers.prefetch(later) }
+    if positions.get(lane + rows_ahead) is some(later) { @wakeups.fetch(@store, later) }
+    needs_turn = @wakeups.needs_turn(position)
+    sifted.owed |= u64(needs_turn) << lane
+    probed |= u64(not needs_turn) << lane
+  }
 
-      found += 1
-      continue
-    }
-
-    sleeper = @wakeups.sleepers[position]
-    :wait(wait) =
-      sleeper.program.program[sleeper.at].action else panic("a script sleeps only in a wait")
+  var active: u64 = 0
+  each_lane(probed, lane => {
+    sleeper = @wakeups.sleepers[positions[lane]]
+    action = sleeper.program.program[sleeper.at].action
+    :wait(wait) = action else panic("a script sleeps only in a wait")
     home = @store.row_or_none(sleeper.home)
-    probed[probes.size] = position
-    probes.push(wait.check.begin(@store, home, @store.owner(home) == position))
+    probes[lane] = wait.check.begin(@store, home, @store.owner(home) == positions[lane])
+    active |= u64(not probes[lane].is_done()) << lane
+  })
+
+  // Each round takes one step of every check, so that no step waits for the one before it.
+  while active != 0 {
+    each_lane(
+      replace(edit active, 0),
+      lane => active |= u64(probes[lane].step(@store) >= 0) << lane,
+    )
   }
 
-  checks.run_all(edit probes, @store)
-  for index, probe in probes {
-    (position, verdict) = (probed[index], probe.verdict())
-    findings[found] = Finding { position, verdict }
-    is_same = @wakeups.is_watching(@store, position, probe.home(), verdict.reads, verdict.target)
-    found += Int(not (is_same & (verdict.outcome == checks.all_false)))
-  }
+  each_lane(probed, lane => {
+    verdict = probes[lane].verdict()
+    verdicts[lane] = verdict
+    is_false = verdict.outcome == checks.all_false
+    is_same = @wakeups.is_watching(
+      @store,
+      positions[lane],
+      probes[lane].home(),
+      verdict.reads,
+      verdict.target,
+    )
+    sifted.owed |= u64(not is_false) << lane
+    sifted.moved |= u64(is_false & (not is_same)) << lane
+  })
 
-  found
+  each_lane(sifted.owed & probed, lane => @wakeups.fetch_details(positions[lane]))
+  sifted
 }
 
-inline fn World.act_on(edit self, finding: Finding) {
-  Finding { position, verdict } = finding
-  if verdict.outcome == checks.all_false {
-    home = @store.row_or_none(@wakeups.sleepers[position].home)
-    @wakeups.watch_marks(edit @store, position, home, verdict.reads, verdict.target)
-  } else {
-    @wakeups.wake(position)
+inline fn World.sleep_again(edit self, position: u32, verdict: Verdict) {
+  home = @store.row_or_none(@wakeups.sleepers[position].home)
+  @wakeups.watch_marks(edit @store, position, home, verdict.reads, verdict.target)
+}
+
+// Gives a turn to each script before `last` that has been woken in this frame, and then to `last`.
+// Returns how many of them ended.
+inline fn World.run_through(edit self, last: u32, edit cursor: Cursor) -> Size {
+  var ended: Size = 0
+  while cursor.passed < last {
+    position = min(last, cursor.next_woken)
+    is_woken = position == cursor.next_woken
+    woken_before = @wakeups.woken_count()
+    if not @take_turn(position, is_woken) {
+      @wakeups.forget(edit @store, position)
+      ended += 1
+    }
+
+    cursor.passed = position
+    if is_woken or @wakeups.woken_count() != woken_before {
+      cursor.next_woken = @wakeups.first_woken(Int(position) + 1) else nowhere
+    }
   }
+
+  ended
 }

@@ -34,22 +34,23 @@ type Exit { trigger: Trigger, offset: Int }
 // A wait that has no timer has one that's longer than any Size.
 const endless = Int.max_value()
 
-// The check numbers its conditions as the exits are numbered.
-type Wait { check: Check, exits: List<Exit>, shortest_timer: Int }
+// The check numbers its conditions as the exits are numbered. `timeout` is the shortest timer's
+// jump.
+type Wait { check: Check, exits: List<Exit>, shortest_timer: Int, timeout: Int }
 
 fn Wait.new(take exits: List<Exit>) -> Wait {
-  var shortest_timer = endless, conditions = List<List<Op>>()
+  var shortest_timer = endless, timeout = 0, conditions = List<List<Op>>()
   for exit in exits {
     match exit.trigger {
       :condition(condition) => conditions.push(condition)
       :timer(frames) => {
         conditions.push(code_of(false))
-        shortest_timer = min(frames, shortest_timer)
+        if frames < shortest_timer { (shortest_timer, timeout) = (frames, exit.offset) }
       }
     }
   }
 
-  Wait { check: Check.new(conditions), exits, shortest_timer }
+  Wait { check: Check.new(conditions), exits, shortest_timer, timeout }
 }
 
 // One entry in a race.

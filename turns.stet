@@ -53,8 +53,9 @@ fn World.delete(edit self, object: Object) -> Bool {
   true
 }
 
-// Returns whether the script is still running.
-fn World.take_turn(edit self, position: u32) -> Bool {
+// `is_woken` says whether an earlier script has changed something that this one was watching.
+// Returns whether it's still running.
+simd fn World.take_turn(edit self, position: u32, is_woken: Bool) -> Bool {
   script = @wakeups.sleepers[position].program
   instance = Instance { number: @wakeups.number_of(position) }
   runner = Runner { instance, me: @wakeups.object_of(position) }
@@ -62,6 +63,15 @@ fn World.take_turn(edit self, position: u32) -> Bool {
   @full_turns += 1
   @wakeups.forget_reads(edit @store, position)
   var has_moved = false
+  if @wakeups.is_only_ringing(position) and not is_woken {
+    // Its conditions are still false, so the timer wins.
+    at = @wakeups.sleepers[position].at
+    :wait(wait) = script.program[at].action else panic("a script sleeps only in a wait")
+    @last_turns[at] = @full_turns
+    @jump(position, wait.timeout)
+    has_moved = true
+  }
+
   loop {
     at = @wakeups.sleepers[position].at
     instruction = script.program[at]

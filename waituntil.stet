@@ -6,20 +6,19 @@ pub module
 
 part expressions, sifting, steps, turns, values
 
+import masks
 import ./engine/arithmetic { Operator }
 import ./engine/checks { Check, Probe, Verdict }
 import ./engine/code { Machine, Op }
 import ./engine/objects
-import ./engine/store { Store, existence }
+import ./engine/store { Store, existence, nowhere }
 import ./engine/wakeups { Wakeups }
 
 // The game's state, and the scripts that run on it. Cue is the type of what they tell the game.
 pub type Runtime<Cue: Owned + Copy> {
   world: World<Cue> = World {},
-  // The scripts that are being sifted.
-  batch: List<u32> = [],
-  findings: [Finding; lanes] =
-    [Finding { verdict: Verdict { outcome: 0, reads: 0, target: 0 } }; lanes],
+  // Room to list the scripts that were woken when a frame began.
+  stirred: List<u32> = [],
   // The number of scripts that have been started and haven't ended.
   pub readonly running: Size = 0,
 }
@@ -63,7 +62,8 @@ pub fn Runtime.start(
 // Ends a run where it is, with no event. Returns whether it was still running.
 pub fn Runtime.stop(edit self, instance: Instance) -> ignorable Bool {
   position = @world.wakeups.position_of(instance.number) else return false
-  @end(position)
+  @world.wakeups.forget(edit @world.store, position)
+  @running -= 1
   @compact()
   true
 }
@@ -77,17 +77,8 @@ pub fn Runtime.tick(edit self) -> List<Event<Cue>> {
   @world.frame += 1
   @world.wakeups.settle(edit @world.store)
   @world.wakeups.fire_timers(@world.frame)
-  if not @world.wakeups.is_anyone_woken() { return [] }
-  @sift()
-
-  // A write wakes sleepers on both sides of this cursor. Those ahead of it run in this frame, and
-  // those behind it stay woken for the next, just as if each had been checked in its turn.
-  var cursor = 0
-  while @world.wakeups.first_woken(cursor) is some(position) {
-    if not @world.take_turn(position) { @end(position) }
-    cursor = Int(position) + 1
-  }
-
+  if @world.wakeups.woken_count() == 0 { return [] }
+  @run_frame()
   @compact()
   replace(edit @world.events, [])
 }
@@ -97,11 +88,6 @@ pub fn Runtime.frame(self) -> Int { @world.frame }
 
 // The number of times that any script has been run or had its wait checked, for profiling.
 pub fn Runtime.turns(self) -> Int { @world.turns }
-
-fn Runtime.end(edit self, position: u32) {
-  @world.wakeups.forget(edit @world.store, position)
-  @running -= 1
-}
 
 // This waits until a fifth of the positions are gaps, so it averages four moves for each end.
 inline fn Runtime.compact(edit self) {

@@ -7,7 +7,6 @@
 part planning
 
 import hint
-import masks
 import ./arithmetic { Operator }
 import ./code { Op }
 import ./marks { Marks }
@@ -55,7 +54,7 @@ data Pointer { source: Source = :shared, place: u32 = existence, constant: Int =
 // It starts at the second entry if the target exists, and otherwise at the first.
 pub type Check { nodes: List<Node>, entries: [i32; 2], pointer: Pointer }
 
-pub data Verdict { outcome: Int, reads: Marks, target: u32 }
+pub data Verdict { reads: Marks = 0, outcome: i32 = unsure, target: u32 = 0 }
 
 // A check that's partway through.
 pub type Probe {
@@ -70,6 +69,12 @@ pub type Probe {
   target: u32,
   is_owner: Bool,
 }
+
+pub inline fn Probe.idle() -> Probe {
+  Probe { nodes: [], rows: [0; 3], pointer_reads: 0, at: unsure, target: 0, is_owner: false }
+}
+
+pub inline fn Probe.is_done(self) -> Bool { @at < 0 }
 
 // `home` is the row of the script's own object. If the script isn't that row's owner, its object
 // may be gone.
@@ -87,7 +92,7 @@ pub inline fn Check.begin(self, store: Store, home: Row, is_owner: Bool) -> Prob
 }
 
 // Returns the way that it took.
-inline fn Probe.step(edit self, store: Store) -> ignorable i32 {
+pub inline fn Probe.step(edit self, store: Store) -> ignorable i32 {
   node = @nodes[@at]
   place = store.place(node.place)
   value = store.value(@rows[Int(node.source)], place)
@@ -109,27 +114,11 @@ pub inline fn Probe.home(self) -> Row { @rows[Int(Source.own)] }
 pub inline fn Probe.verdict(self) -> Verdict {
   reads = @reads | (@pointer_reads * u64((@reads & marks.target) != 0))
   barred = if @is_owner { marks.listed } else { marks.listed | marks.own }
-  Verdict { outcome: if (reads & barred) != 0 { unsure } else { Int(@at) }, reads, target: @target }
+  Verdict { outcome: if (reads & barred) != 0 { unsure } else { @at }, reads, target: @target }
 }
 
 pub inline fn Check.run(self, store: Store, home: Row, is_owner: Bool) -> Verdict {
   var probe = @begin(store, home, is_owner)
-  while probe.at >= 0 { probe.step(store) }
+  while not probe.is_done() { probe.step(store) }
   probe.verdict()
-}
-
-// Takes one step of every probe in each round, so that no step waits for the one before it.
-pub inline fn run_all(edit probes: [Probe], store: Store) {
-  require probes.size <= 64
-
-  var active: u64 = 0
-  for index, probe in probes { active |= u64(probe.at >= 0) << index }
-  while active != 0 {
-    var left = replace(edit active, 0)
-    while left != 0 {
-      index = masks.first_set_bit(left)
-      left = masks.clear_first_set_bit(left)
-      active |= u64(probes[index].step(store) >= 0) << index
-    }
-  }
 }

@@ -12,16 +12,23 @@ const no_timer: Alarm = spokes
 const distant: Alarm = spokes + 1
 const ended: Alarm = spokes + 2
 
-// A script in one of these three states is woken, and runs whether or not anything has changed.
+// A script in one of these states is woken, and runs whether or not anything has changed.
 const just_started: Alarm = spokes + 3
 const held_back: Alarm = spokes + 4
 const ringing: Alarm = spokes + 5
+
+// It's ringing, and nothing that the script read had changed when the frame began.
+const only_ringing: Alarm = spokes + 6
+
+pub inline fn Wakeups.is_only_ringing(self, position: u32) -> Bool {
+  @sleepers[position].alarm == only_ringing
+}
 
 // The number of frames that a woken script has spent at its instruction, if the shortest timer
 // there is `shortest`. It's none while that timer is running, since the number then doesn't matter.
 pub inline fn Wakeups.frames_waited(self, position: u32, shortest: Int) -> Int? {
   match @sleepers[position].alarm {
-    wakeups.ringing => shortest
+    wakeups.ringing | wakeups.only_ringing => shortest
     wakeups.held_back => 1
     wakeups.just_started => 0
     else => none
@@ -48,17 +55,17 @@ pub inline fn Wakeups.cancel_timer(edit self, position: u32) {
   @sleepers[position].alarm = no_timer
 }
 
-// Leaves a script woken for the next frame, at an instruction that it has just reached.
-pub fn Wakeups.hold_back(edit self, position: u32) { @sleepers[position].alarm = held_back }
+// Wakes a script for the next frame, at an instruction that it has just reached.
+pub fn Wakeups.hold_back(edit self, position: u32) {
+  @sleepers[position].alarm = held_back
+  @woken.add(position)
+}
 
-// This has to be called for every frame, in order.
+// This has to be called for every frame, in order, once the changes have been settled.
 pub inline fn Wakeups.fire_timers(edit self, frame: Int) {
   spoke = spoke_of(frame)
   @wheel.drain(spoke, position => {
-    if @sleepers[position].alarm == spoke {
-      @sleepers[position].alarm = ringing
-      @woken.add(position)
-    }
+    if @sleepers[position].alarm == spoke { @sleepers[position].ring(position, edit @woken) }
   })
 
   if @lists.has_timers() { @fire_distant_timers(frame) }
@@ -69,9 +76,13 @@ fn Wakeups.fire_distant_timers(edit self, frame: Int) {
   @lists.fire_timers(frame, position => due.push(position))
   for position in due {
     @lists.cancel_timer(position)
-    @sleepers[position].alarm = ringing
-    @woken.add(position)
+    @sleepers[position].ring(position, edit @woken)
   }
+}
+
+inline fn Sleeper.ring(edit self, position: u32, edit woken: WakeSet) {
+  @alarm = if woken.has(position) { ringing } else { only_ringing }
+  woken.add(position)
 }
 
 fn Wakeups.refill_wheel(edit self) {

@@ -92,12 +92,16 @@ pub fn Wakeups.position_of(self, number: Int) -> u32? {
 
 pub inline fn Wakeups.move_to(edit self, position: u32, at: u32) { @sleepers[position].at = at }
 
-pub inline fn Wakeups.is_anyone_woken(self) -> Bool { @woken.size > 0 }
+pub inline fn Wakeups.woken_count(self) -> Size { @woken.size }
 
-pub inline fn Wakeups.wake(edit self, position: u32) {
-  @woken.add(position)
-  @details.prefetch(position)
+// Asks for the memory that a script's check or turn will need.
+pub inline fn Wakeups.fetch(self, store: Store, position: u32) {
+  store.fetch(@sleepers[position].home)
+  store.fetch(@sleepers[position].target)
+  @fetch_details(position * u32(@needs_turn(position)))
 }
+
+pub inline fn Wakeups.fetch_details(self, position: u32) { @details.prefetch(position) }
 
 // Sets the woken scripts aside as stirred, and returns how many there are.
 pub fn Wakeups.begin_frame(edit self) -> Size {
@@ -126,8 +130,7 @@ pub inline fn Wakeups.needs_turn(self, position: u32) -> Bool {
   (@sleepers[position].alarm >= just_started) | ((@sleepers[position].fields & is_listed) != 0)
 }
 
-// Returns the first woken script that's at or after start. It stays woken until it sleeps or ends,
-// so its own writes don't earn it another turn.
+// Returns the first woken script that's at or after start.
 pub inline fn Wakeups.first_woken(self, start: Size) -> u32? { u32(try @woken.first_from(start)) }
 
 // Puts a script to sleep until one of these reads changes.
@@ -197,6 +200,7 @@ pub inline fn Wakeups.is_watching(
   (before == reads) & ((sleeper.fields == 0) | (sleeper.target == target))
 }
 
+// A script's own writes during its turn don't earn it another.
 pub inline fn Wakeups.end_turn(edit self, position: u32) { _ = @woken.remove(position) }
 
 // Returns a variable's mark, which is `listed` if the bits ran out before it was first waited for.
