@@ -52,6 +52,8 @@ test "the usual conditions are decided by a check, and the others are left to th
     (nobody().exists().and_also(nobody().field(health).equals(0)), checks.all_false),
     (level.equals(0).and_also(mine.times(mine).equals(0)), checks.all_false),
     (level.equals(3).and_also(mine.times(mine).equals(0)), checks.unsure),
+    (mine.plus(level).remainder(5).equals(level), checks.holding(0)),
+    (mine.minus(17).divided_by(2).less_than(-3), checks.all_false),
     (gone.field(health).equals(0), checks.unsure),
     (mine.plus(Int.max_value()).equals(0), checks.unsure),
   )

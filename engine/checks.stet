@@ -36,16 +36,20 @@ const reach: [Marks; 3] = [
   marks.target | marks.listed,
 ]
 
+// What a node does with its sum, besides testing it. All but `drop` pass something to the next
+// node.
+type Sequel = drop | carry | quotient | remainder
+
 data Node {
-  // If the sum is in this range, the second way on is taken.
+  // If the sum is in this range, the second way on is taken. A node that divides has one way on,
+  // and passes on the quotient or the remainder of `sum + low` and `high`.
   low: Int,
   high: Int,
   ways: [i32; 2],
   place: u32,
   scale: i16,
   source: Source,
-  // Whether the next node adds to this one's sum.
-  carries: Bool,
+  sequel: Sequel,
 }
 
 // Where a wait's target comes from: a place, or else `existence` and a constant.
@@ -105,7 +109,12 @@ pub inline fn Probe.step(edit self, store: Store) -> ignorable i32 {
   @reads |= place.marks & reach[Int(node.source)]
   sum = @sum + value * Int(node.scale)
   way = node.ways[Int((node.low <= sum) & (sum <= node.high))]
-  (@at, @sum) = (way, sum * Int(node.carries))
+  (@at, @sum) = (way, sum * Int(node.sequel is :carry))
+  if node.sequel is :quotient | :remainder {
+    dividend = sum + node.low
+    @sum = if node.sequel is :quotient { dividend / node.high } else { dividend % node.high }
+  }
+
   way
 }
 

@@ -9,9 +9,13 @@ data Sum { terms: List<Term> = [], constant: Int = 0 }
 
 // What's known of the machine's current word. Once it's `decided`, it's a Bool that's told by the
 // way that the check has taken.
-type Word = me | sum(Sum) | opaque | decided
+type Word = me | sum(Sum) | divided(Division) | opaque | decided
 
-data Test { sum: Sum, low: Int, high: Int, holds_inside: Bool }
+// The divisor is a positive constant.
+data Division { dividend: Sum, divisor: Int, sequel: Sequel }
+
+// It tests a sum's terms, together with the answer of a division if there's one.
+data Test { division: Division?, terms: List<Term>, low: Int, high: Int, holds_inside: Bool }
 
 // What one operation does to the way through a condition.
 type Move = nothing | test(Test) | give_up | negate | skip_if(Bool, Size)
@@ -55,23 +59,39 @@ fn lay_out(moves: [Move], ends: [i32; 2], edit nodes: List<Node>) -> i32 {
 }
 
 fn add_test(test: Test, ends: [i32; 2], edit nodes: List<Node>) -> i32 {
-  var ways = if test.holds_inside { ends } else { [ends[1], ends[0]] }
-  if test.sum.terms.is_empty() { return ways[Int(test.low <= 0 <= test.high)] }
-  for index, term in test.sum.terms {
+  ways = if test.holds_inside { ends } else { [ends[1], ends[0]] }
+  var entry = ways[Int(test.low <= 0 <= test.high)]
+  if test.division is not none or not test.terms.is_empty() {
+    entry = add_sum(test.terms, test.low, test.high, ways, :drop, edit nodes)
+  }
+
+  Division { dividend, divisor, sequel } = test.division else return entry
+  add_sum(dividend.terms, dividend.constant, divisor, [entry; 2], sequel, edit nodes)
+}
+
+// Adds a node for each term, of which the last to run has these values. Returns the first to run.
+fn add_sum(
+  terms: [Term],
+  low: Int,
+  high: Int,
+  ways: [i32; 2],
+  sequel: Sequel,
+  edit nodes: List<Node>,
+) -> i32 {
+  for index in 0..max(terms.size, 1) {
+    term = terms.get(index) else Term { source: :shared, place: existence }
     nodes.push(Node {
-      low: test.low,
-      high: test.high,
-      ways,
+      low,
+      high,
+      ways: if index == 0 { ways } else { [i32(nodes.size - 1); 2] },
       place: term.place,
       scale: i16(term.scale),
       source: term.source,
-      carries: index > 0,
+      sequel: if index == 0 { sequel } else { :carry },
     })
-
-    ways = [i32(nodes.size - 1); 2]
   }
 
-  ways[0]
+  i32(nodes.size - 1)
 }
 
 // Returns a move for each operation, or none if the condition uses the answer of a test as a value.
@@ -147,7 +167,7 @@ fn pointer_to(object: Word) -> Pointer? {
   }
 }
 
-// This is opaque for a comparison, and for arithmetic that isn't linear.
+// This is opaque for a comparison, and for arithmetic that a check can't do.
 fn combine(left: Word, operator: Operator, right: Word) -> Word {
   (:sum(a), :sum(b)) = (left, right) else return :opaque
   match operator {
@@ -155,6 +175,10 @@ fn combine(left: Word, operator: Operator, right: Word) -> Word {
     :minus if scaled(b, -1) is :sum(negated) => added(a, negated)
     :times if b.terms.is_empty() => scaled(a, b.constant)
     :times if a.terms.is_empty() => scaled(b, a.constant)
+    :divided_by | :remainder if b.terms.is_empty() and b.constant > 0 => {
+      sequel: Sequel = if operator is :remainder { :remainder } else { :quotient }
+      :divided(Division { dividend: a, divisor: b.constant, sequel })
+    }
     else => :opaque
   }
 }
@@ -182,7 +206,13 @@ fn bounded(take sum: Sum) -> Word {
 // Returns none if the operator is arithmetic. The test's range is for the terms alone.
 fn comparison(left: Word, operator: Operator, right: Word) -> Move? {
   if operator is :plus | :minus | :times | :divided_by | :remainder { return none }
-  :sum(sum) = combine(left, :minus, right) else return :give_up
+  (division, rest): (Division?, Word) = if left is :divided(divided) {
+    (some(divided), Word.sum(Sum {}))
+  } else {
+    (none, left)
+  }
+
+  :sum(sum) = combine(rest, :minus, right) else return :give_up
   edge = -sum.constant
   (low, high) = match operator {
     :less_than | :at_least => (Int.min_value(), edge - 1)
@@ -190,5 +220,6 @@ fn comparison(left: Word, operator: Operator, right: Word) -> Move? {
     else => (edge, edge)
   }
 
-  :test(Test { sum, low, high, holds_inside: operator is :less_than | :at_most | :equal })
+  holds_inside = operator is :less_than | :at_most | :equal
+  :test(Test { division, terms: sum.terms, low, high, holds_inside })
 }

@@ -80,8 +80,9 @@ pub fn Author.value(edit self) -> Int {
 fn Author.number(edit self) -> Number {
   match @below(48) {
     0 => :quotient(@number(), @number())
-    1 => :rest(@number(), :literal(@value()))
-    2 => :rest(@number(), @number())
+    1 => :rest(@number(), @number())
+    2 | 46 => :rest(@number(), :literal(1 + @below(3)))
+    47 => :quotient(@number(), :literal(1 + @below(3)))
     3 | 4 => :product(@number(), @number())
     5..=7 => :difference(@number(), @number())
     8..=11 => :sum(@number(), @number())
