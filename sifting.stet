@@ -61,54 +61,64 @@ inline fn each_lane(chosen: u64, visit: fn(Int)) {
 
 // Checks the first few of these scripts.
 simd fn World.sift(self, positions: [u32], edit verdicts: [Verdict; lanes]) -> Sifted {
-  var probes = [Probe.idle(); lanes], probed: u64 = 0, sifted = Sifted {}
+  idle = Check.idle()
+  var probes = [idle.begin(0); lanes], expected = [Marks(0); lanes]
+  var sifted = Sifted {}, probed: u64 = 0, aimed: u64 = 0
   for lane, position in positions.first_items(lanes) {
     if positions.get(lane + records_ahead) is some(later) { @wakeups.sleepers.prefetch(later) }
     if positions.get(lane + rows_ahead) is some(later) { @wakeups.fetch(@store, later) }
-    needs_turn = @wakeups.needs_turn(position)
-    sifted.owed |= u64(needs_turn) << lane
-    probed |= u64(not needs_turn) << lane
-  }
+    if @wakeups.needs_turn(position) {
+      sifted.owed |= u64(1) << lane
+      @wakeups.fetch_details(position)
+      continue
+    }
 
-  var active: u64 = 0
-  each_lane(probed, lane => {
-    sleeper = @wakeups.sleepers[positions[lane]]
+    sleeper = @wakeups.sleepers[position]
     action = sleeper.program.program[sleeper.at].action
     :wait(wait) = action else panic("a script sleeps only in a wait")
-    home = @store.row_or_none(sleeper.home)
-    probes[lane] = wait.check.begin(@store, home, @store.owner(home) == positions[lane])
-    active |= u64(not probes[lane].is_done()) << lane
+    probes[lane] = wait.check.begin(@store.row(sleeper.home))
+    expected[lane] = @wakeups.reads_of(@store, position)
+    probed |= u64(1) << lane
+    aimed |= u64(wait.check.has_target) << lane
+  }
+
+  var changed: u64 = 0
+  each_lane(aimed, lane => {
+    probes[lane].aim(@store)
+    is_new = probes[lane].target != @wakeups.sleepers[positions[lane]].target
+    changed |= u64(is_new & ((expected[lane] & marks.target) != 0)) << lane
   })
 
   // Each round takes one step of every check, so that no step waits for the one before it.
+  var active = probed
   while active != 0 {
-    each_lane(
-      replace(edit active, 0),
-      lane => active |= u64(probes[lane].step(@store) >= 0) << lane,
-    )
+    each_lane(replace(edit active, 0), lane => {
+      if probes[lane].at >= 0 { active |= u64(probes[lane].step(@store) >= 0) << lane }
+    })
   }
 
   each_lane(probed, lane => {
-    verdict = probes[lane].verdict()
-    verdicts[lane] = verdict
-    is_false = verdict.outcome == checks.all_false
-    is_same = @wakeups.is_watching(
-      @store,
-      positions[lane],
-      probes[lane].home(),
-      verdict.reads,
-      verdict.target,
-    )
-    sifted.owed |= u64(not is_false) << lane
-    sifted.moved |= u64(is_false & (not is_same)) << lane
+    is_same = (probes[lane].at == checks.all_false) & (probes[lane].reads() == expected[lane])
+    changed |= u64(not is_same) << lane
   })
 
-  each_lane(sifted.owed & probed, lane => @wakeups.fetch_details(positions[lane]))
+  each_lane(changed, lane => {
+    position = positions[lane]
+    home = @store.row(@wakeups.sleepers[position].home)
+    verdicts[lane] = probes[lane].verdict(@store.owner(home) == position)
+    if verdicts[lane].outcome == checks.all_false {
+      sifted.moved |= u64(1) << lane
+    } else {
+      sifted.owed |= u64(1) << lane
+      @wakeups.fetch_details(position)
+    }
+  })
+
   sifted
 }
 
 inline fn World.sleep_again(edit self, position: u32, verdict: Verdict) {
-  home = @store.row_or_none(@wakeups.sleepers[position].home)
+  home = @store.row(@wakeups.sleepers[position].home)
   @wakeups.watch_marks(edit @store, position, home, verdict.reads, verdict.target)
 }
 

@@ -167,7 +167,7 @@ inline fn World.wait(
   runner: Runner,
   position: u32,
 ) -> Flow fails Failure {
-  home = @store.row_or_none(objects.slot_of(runner.me))
+  home = @store.row(objects.slot_of(runner.me))
   verdict = wait.check.run(@store, home, @store.owner(home) == position)
   exit = @first_open_exit(wait, verdict.outcome, waited else 0, runner) catch failure {
     if is_repeat { return :next_frame }

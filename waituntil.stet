@@ -10,6 +10,7 @@ import masks
 import ./engine/arithmetic { Operator }
 import ./engine/checks { Check, Probe, Verdict }
 import ./engine/code { Machine, Op }
+import ./engine/marks { Marks }
 import ./engine/objects
 import ./engine/store { Store, existence, nowhere }
 import ./engine/wakeups { Wakeups }
@@ -55,6 +56,7 @@ pub fn Runtime.start(
   me: Object = nobody(),
 ) -> ignorable Instance {
   @running += 1
+  @world.store.provide_row(objects.slot_of(me))
   @world.last_turns.grow_to(script.program.size, 0)
   Instance { number: @world.wakeups.add(script, me) }
 }

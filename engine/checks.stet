@@ -11,13 +11,14 @@ import ./arithmetic { Operator }
 import ./code { Op }
 import ./marks { Marks }
 import ./objects { slot_of, unpack }
-import ./store { Row, Store, existence }
+import ./store { Row, Store, existence, nowhere }
 
 // These limits keep every sum, and every part of one, well inside 64 bits.
 const largest_value = 1 << 47
 const largest_scale = 1 << 10
 const largest_constant = 1 << 60
 const most_terms = 8
+const lowest_sum = -(1 << 62)
 
 // A way leads to a node's index, or else to one of the outcomes, which are negative.
 pub const all_false = -1
@@ -40,11 +41,13 @@ const reach: [Marks; 3] = [
 // node.
 type Sequel = drop | carry | quotient | remainder
 
+type Span = Int where it >= 0
+
 data Node {
-  // If the sum is in this range, the second way on is taken. A node that divides has one way on,
-  // and passes on the quotient or the remainder of `sum + low` and `high`.
+  // If the sum is from `low` to `low + span`, the second way on is taken. A node that divides has
+  // one way on, and passes on the quotient or the remainder of `sum + low` and `span`.
   low: Int,
-  high: Int,
+  span: Span,
   ways: [i32; 2],
   place: u32,
   scale: i16,
@@ -55,49 +58,52 @@ data Node {
 // Where a wait's target comes from: a place, or else `existence` and a constant.
 data Pointer { source: Source = :shared, place: u32 = existence, constant: Int = 0 }
 
-// It starts at the second entry if the target exists, and otherwise at the first.
-pub type Check { nodes: List<Node>, entries: [i32; 2], pointer: Pointer }
+// It starts at the second entry if it has a target that exists, and otherwise at the first.
+pub type Check {
+  nodes: List<Node>,
+  entries: [i32; 2],
+  pub readonly has_target: Bool,
+  pointer: Pointer,
+}
 
-pub data Verdict { reads: Marks = 0, outcome: i32 = unsure, target: u32 = 0 }
+pub inline fn Check.idle() -> Check {
+  Check { nodes: [], entries: [unsure; 2], has_target: false, pointer: Pointer {} }
+}
+
+pub data Verdict { reads: Marks = 0, outcome: i32 = unsure, target: u32 = nowhere }
 
 // A check that's partway through.
 pub type Probe {
-  nodes: [Node],
+  check: read Check,
   // By source.
   rows: [Row; 3],
   sum: Int = 0,
-  reads: Marks = 0,
+  marks_so_far: Marks = 0,
   // The marks that come with reading the target.
-  pointer_reads: Marks,
-  at: i32,
-  target: u32,
-  is_owner: Bool,
+  pointer_marks: Marks = 0,
+  // The next node, or the outcome.
+  pub readonly at: i32,
+  pub readonly target: u32 = nowhere,
 }
 
-pub inline fn Probe.idle() -> Probe {
-  Probe { nodes: [], rows: [0; 3], pointer_reads: 0, at: unsure, target: 0, is_owner: false }
+// `home` is the row of the script's own object. If the check has a target, `aim` comes next.
+pub inline fn Check.begin(self, home: Row) -> Probe {
+  Probe { check: self, rows: [0, home, 0], at: @entries[0] }
 }
 
-pub inline fn Probe.is_done(self) -> Bool { @at < 0 }
-
-// `home` is the row of the script's own object. If the script isn't that row's owner, its object
-// may be gone.
-pub inline fn Check.begin(self, store: Store, home: Row, is_owner: Bool) -> Probe {
-  pointer = store.place(@pointer.place)
-  target = unpack(store.value(home * Int(@pointer.source is :own), pointer) | @pointer.constant)
-  Probe {
-    nodes: @nodes,
-    rows: [0, home, store.row_or_none(slot_of(target))],
-    pointer_reads: pointer.marks & reach[Int(@pointer.source)],
-    at: @entries[Int(store.exists(target))],
-    target: slot_of(target),
-    is_owner,
+pub inline fn Probe.aim(edit self, store: Store) {
+  Pointer { source, place, constant } = @check.pointer
+  target = unpack(store.value(@rows[Int(source)], store.place(place)) | constant)
+  @pointer_marks = store.place(place).marks & reach[Int(source)]
+  if store.exists(target) {
+    (@at, @target) = (@check.entries[1], slot_of(target))
+    @rows[Int(Source.target)] = store.row(@target)
   }
 }
 
 // Returns the way that it took.
 pub inline fn Probe.step(edit self, store: Store) -> ignorable i32 {
-  node = @nodes[@at]
+  node = @check.nodes[@at]
   place = store.place(node.place)
   value = store.value(@rows[Int(node.source)], place)
   if not (-largest_value <= value < largest_value) {
@@ -106,28 +112,33 @@ pub inline fn Probe.step(edit self, store: Store) -> ignorable i32 {
     return unsure
   }
 
-  @reads |= place.marks & reach[Int(node.source)]
+  @marks_so_far |= place.marks & reach[Int(node.source)]
   sum = @sum + value * Int(node.scale)
-  way = node.ways[Int((node.low <= sum) & (sum <= node.high))]
-  (@at, @sum) = (way, sum * Int(node.sequel is :carry))
+  way = node.ways[Int(u64.wrap(sum -% node.low) <= u64(node.span))]
+  (@at, @sum) = (way, sum * Int(node.sequel))  // That's the sum if it carries, and 0 if not.
   if node.sequel is :quotient | :remainder {
+    hint.cold_path()
     dividend = sum + node.low
-    @sum = if node.sequel is :quotient { dividend / node.high } else { dividend % node.high }
+    @sum = if node.sequel is :quotient { dividend / node.span } else { dividend % node.span }
   }
 
   way
 }
 
-pub inline fn Probe.home(self) -> Row { @rows[Int(Source.own)] }
+pub inline fn Probe.reads(self) -> Marks {
+  @marks_so_far | (@pointer_marks * u64((@marks_so_far & marks.target) != 0))
+}
 
-pub inline fn Probe.verdict(self) -> Verdict {
-  reads = @reads | (@pointer_reads * u64((@reads & marks.target) != 0))
-  barred = if @is_owner { marks.listed } else { marks.listed | marks.own }
-  Verdict { outcome: if (reads & barred) != 0 { unsure } else { @at }, reads, target: @target }
+// If the script isn't the owner of its object's row, that object may be gone.
+pub inline fn Probe.verdict(self, is_owner: Bool) -> Verdict {
+  barred = if is_owner { marks.listed } else { marks.listed | marks.own }
+  outcome = if (@reads() & barred) != 0 { unsure } else { @at }
+  Verdict { outcome, reads: @reads(), target: @target }
 }
 
 pub inline fn Check.run(self, store: Store, home: Row, is_owner: Bool) -> Verdict {
-  var probe = @begin(store, home, is_owner)
-  while not probe.is_done() { probe.step(store) }
-  probe.verdict()
+  var probe = @begin(home)
+  if @has_target { probe.aim(store) }
+  while probe.at >= 0 { probe.step(store) }
+  probe.verdict(is_owner)
 }

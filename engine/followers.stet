@@ -15,29 +15,19 @@ type ChangeCount = Int where 0 <= it <= batch_size
 // lists, so that a crowd which watches one field doesn't slow the writes to another.
 const longest_walk = 16
 
-// A change to a field that someone may be watching. For a deletion, the place is `existence`.
-type Change { place: u32 = 0, slot: u32 = 0 }
-
 // The next follower to visit, the fields that changed, and those of them that nobody so far has
 // read.
 type Walk { at: u32 = 0, fields: u16 = 0, unread: u16 = 0 }
 
-// Makes the store's queued writes, and notes those that may be watched. This doesn't branch on a
-// row, so that the writes don't wait for each other.
+// Makes the store's queued writes, and notes those that may be watched.
 pub fn Wakeups.flush(edit self, edit store: Store) {
   hint.no_inline()
-  var count = @change_count
-  store.flush((write, is_watched) => {
-    @changes[count] = Change { place: write.place, slot: write.slot }
-    count += Int(is_watched)
-  })
-
-  @change_count = count
+  @change_count += store.flush(edit @changes[@change_count..@change_count + write_queue.capacity])
   @make_room(edit store)
 }
 
 pub inline fn Wakeups.note_change(edit self, edit store: Store, place: u32, slot: u32) {
-  @changes[@change_count] = Change { place, slot }
+  @changes[@change_count] = Cell { place, slot }
   @change_count += 1
   @make_room(edit store)
 }
@@ -81,7 +71,7 @@ fn Wakeups.apply_changes(edit self, edit store: Store) {
   @wake_followers(edit store, walk_count)
 }
 
-fn Wakeups.wake_listed(edit self, store: Store, change: Change) {
+fn Wakeups.wake_listed(edit self, store: Store, change: Cell) {
   @wake_watchers(change.place, change.slot)
   if change.place != existence { return }
   for field in store.fields { @wake_watchers(field, change.slot) }

@@ -36,10 +36,12 @@ pub fn unpack(word: Int) -> Object {
 // A slot's generation goes up by one on each create and each delete, so it's odd while it's in use.
 // Every write looks at one, so it's kept in a byte, which stays in the cache, until it reaches
 // `aged`.
-const aged: u8 = 255
+const aged: u8 = 254
 
 pub type Objects { young: List<u8> = [], aged_generations: List<u32> = [], vacant: List<u32> = [] }
-  claim every slot in 0..@young.size { @young[slot] < aged or slot < @aged_generations.size }
+  claim every slot in 0..@young.size {
+    @young[slot] < aged or (@young[slot] == aged and slot < @aged_generations.size)
+  }
 
   claim every slot in @vacant {
     slot < @young.size and @generation(slot) % 2 == 0 and @generation(slot) < last_generation
@@ -71,8 +73,11 @@ inline fn Objects.advance(edit self, slot: u32) {
 pub inline fn Objects.exists(self, object: Object) -> Bool {
   tested claim if result { object != nobody() and not @was_deleted(object) }
 
-  object.slot < @young.size
-    and (@generation(object.slot) == object.generation) & (object.generation % 2 == 1)
+  if object.slot >= @young.size or object.generation % 2 == 0 { return false }
+
+  // `aged` is even, so it doesn't match here.
+  if @young[object.slot] == object.generation { return true }
+  @young[object.slot] == aged and @aged_generations[object.slot] == object.generation
 }
 
 // Whether the object's slot has moved on from it.

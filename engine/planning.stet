@@ -36,7 +36,7 @@ pub fn Check.new(conditions: [List<Op>]) -> Check {
   }
 
   nodes.shrink_to_fit()
-  Check { nodes, entries, pointer: target else Pointer {} }
+  Check { nodes, entries, has_target: target is not none, pointer: target else Pointer {} }
 }
 
 // Adds a condition's nodes, last first, and returns its entry. The ends are for false and for true.
@@ -62,7 +62,7 @@ fn add_test(test: Test, ends: [i32; 2], edit nodes: List<Node>) -> i32 {
   ways = if test.holds_inside { ends } else { [ends[1], ends[0]] }
   var entry = ways[Int(test.low <= 0 <= test.high)]
   if test.division is not none or not test.terms.is_empty() {
-    entry = add_sum(test.terms, test.low, test.high, ways, :drop, edit nodes)
+    entry = add_sum(test.terms, test.low, test.high - test.low, ways, :drop, edit nodes)
   }
 
   Division { dividend, divisor, sequel } = test.division else return entry
@@ -73,7 +73,7 @@ fn add_test(test: Test, ends: [i32; 2], edit nodes: List<Node>) -> i32 {
 fn add_sum(
   terms: [Term],
   low: Int,
-  high: Int,
+  span: Span,
   ways: [i32; 2],
   sequel: Sequel,
   edit nodes: List<Node>,
@@ -82,7 +82,7 @@ fn add_sum(
     term = terms.get(index) else Term { source: :shared, place: existence }
     nodes.push(Node {
       low,
-      high,
+      span,
       ways: if index == 0 { ways } else { [i32(nodes.size - 1); 2] },
       place: term.place,
       scale: i16(term.scale),
@@ -215,8 +215,8 @@ fn comparison(left: Word, operator: Operator, right: Word) -> Move? {
   :sum(sum) = combine(rest, :minus, right) else return :give_up
   edge = -sum.constant
   (low, high) = match operator {
-    :less_than | :at_least => (Int.min_value(), edge - 1)
-    :at_most | :greater_than => (Int.min_value(), edge)
+    :less_than | :at_least => (lowest_sum, edge - 1)
+    :at_most | :greater_than => (lowest_sum, edge)
     else => (edge, edge)
   }
 

@@ -7,7 +7,7 @@
 import hint
 import ./marks { Marks }
 import ./objects { Object, Objects, slot_of }
-import ./write_queue { Write, WriteQueue }
+import ./write_queue { Cell, Write, WriteQueue }
 
 // A row starts with three u32s for wakeups.stet, which a write then finds in the same cache line.
 // A value is read as the top bytes of an eight-byte window, which may reach back into those.
@@ -64,20 +64,22 @@ pub fn Store.new() -> Store {
   store
 }
 
-// Where a slot's row starts. That's good until a field is added or written.
-pub inline fn Store.row(self, slot: u32) -> Row { (Int(slot) + 1) * @row_size }
+// Where a slot's row starts. That's good until a field is added or written. `nowhere` wraps round
+// to the first row, which has no owner and no followers.
+pub inline fn Store.row(self, slot: u32) -> Row { Int(slot +% 1) * @row_size }
 
-// For a slot that was never used, this is the first row, which has no owner and no followers.
-pub inline fn Store.row_or_none(self, slot: u32) -> Row {
-  @row(slot) * Int(slot < @objects.slot_count())
+// Makes sure that a slot has a row, even if it has never had an object.
+pub inline fn Store.provide_row(edit self, slot: u32) {
+  while @row(slot) >= @rows.size {
+    @rows.grow_by(@row_size, 0)
+    @rows.copy_items(0, @rows.size - @row_size, header_size)
+  }
 }
 
 // Asks for a slot's memory ahead of time. The slot may be `nowhere`.
-pub inline fn Store.fetch(self, slot: u32) { @fetch_row(@row_or_none(slot)) }
-
-inline fn Store.fetch_row(self, row: Row) {
-  @rows.prefetch(row)
-  @rows.prefetch(row + @row_size - 1)
+pub inline fn Store.fetch(self, slot: u32) {
+  @rows.prefetch(@row(slot))
+  @rows.prefetch(@row(slot) + @row_size - 1)
 }
 
 pub inline fn Store.owner(self, row: Row) -> u32 { @rows.load_le32(row + owner_at) }
@@ -123,12 +125,18 @@ inline fn Store.load(self, row: Row, place: Place) -> Int {
 pub inline fn Store.value(self, row: Row, place: Place) -> Int { @load(row, place) | place.word }
 
 // Returns whether the value changed.
-inline fn Store.save(edit self, row: Row, place: Place, word: Int) -> Bool {
+inline fn save(edit rows: [u8], row: Row, place: Place, word: Int) -> Bool {
   at = row + Int(place.offset)
-  window = @rows.load_le64(at)
+  window = rows.load_le64(at)
   difference = ((window >> place.shift) ^ u64.wrap(word)) <<% place.shift
-  @rows.store_le64(at, window ^ difference)
+  rows.store_le64(at, window ^ difference)
   difference != 0
+}
+
+// Saves a word that fits, and returns whether it's a change that someone may be watching.
+inline fn write(edit rows: [u8], row: Row, place: Place, word: Int) -> Bool {
+  watched = rows.load_le32(row + marks_at) & u32.wrap(place.marks | marks.listed)
+  (if save(edit rows, row, place, word) { watched } else { 0 }) != 0
 }
 
 inline fn fits(word: Int, shift: Shift) -> Bool { (word <<% shift) >> shift == word }
@@ -158,7 +166,10 @@ fn Store.widen(edit self, index: u32, word: Int) {
     if field >= index { @places[field].offset += u32(count) }
   }
 
-  for row in 0..@rows.size by @row_size { _ = @save(row, @places[index], @load(row, narrow)) }
+  for row in 0..@rows.size by @row_size {
+    value = @load(row, narrow)
+    _ = save(edit @rows, row, @places[index], value)
+  }
 }
 
 pub fn Store.add_variable(edit self, initial: Int) -> u32 {
@@ -179,14 +190,15 @@ pub fn Store.add_field(edit self, initial: Int) -> u32 {
   @places.push(Place { offset: u32(@row_size - 8) })
   @fields.push(index)
   if not fits(initial, @places[index].shift) { @widen(index, initial) }
-  for row in 0..@rows.size by @row_size { _ = @save(row, @places[index], initial) }
+  for row in 0..@rows.size by @row_size { _ = save(edit @rows, row, @places[index], initial) }
   index
 }
 
 // Returns none if the object doesn't exist.
 pub inline fn Store.field(self, object: Object, index: u32) -> Int? {
   if not @objects.exists(object) { return none }
-  @queue.latest(index, slot_of(object)) else @load(@row(slot_of(object)), @places[index])
+  @queue.latest(Cell { place: index, slot: slot_of(object) })
+    else @load(@row(slot_of(object)), @places[index])
 }
 
 // Writes a field of an object that exists, and returns whether someone may have to be woken.
@@ -197,29 +209,65 @@ pub inline fn Store.set_field(edit self, slot: u32, index: u32, word: Int) -> Bo
     @widen(index, word)
   }
 
-  (row, place) = (@row(slot), @places[index])
-  is_watched = (@marks(row) & (place.marks | marks.listed)) != 0
-  @save(row, place, word) & is_watched
+  row = @row(slot)
+  write(edit @rows, row, @places[index], word)
 }
 
 // Does the same later, and returns whether the queue is now full. Only `field` sees what's queued,
 // so flush it before any other use of the rows.
 pub inline fn Store.queue_write(edit self, slot: u32, index: u32, word: Int) -> Bool {
-  @fetch_row(@row(slot))
-  @queue.push(Write { word, place: index, slot })
+  @fetch(slot)
+  @queue.push(Write { word, cell: Cell { place: index, slot } })
   @queue.size == write_queue.capacity
 }
 
 pub inline fn Store.has_queued(self) -> Bool { @queue.size > 0 }
 
-// Makes the queued writes, and reports each with what `set_field` returned.
-pub inline fn Store.flush(edit self, written: fn(Write, Bool)) {
-  for index in 0..@queue.size {
-    write = @queue.get(index)
-    written(write, @set_field(write.slot, write.place, write.word))
+// Makes the queued writes. Those that someone may be watching are listed in `changes`, and this
+// returns how many they are.
+pub inline fn Store.flush(edit self, edit changes: [Cell]) -> Size {
+  require changes.size == write_queue.capacity
+
+  var done: Size = 0, count: Size = 0
+  loop {
+    (done, count) = write_while_fitting(
+      edit @rows,
+      @row_size,
+      @places,
+      @queue.writes(),
+      done,
+      edit changes,
+      count,
+    )
+    wide = @queue.writes().get(done) else break
+    (index, word) = (wide.cell.place, wide.word)
+    @widen(index, word)
   }
 
   @queue.clear()
+  count
+}
+
+// This loop makes no calls and takes no branch on a row, so the writes don't wait for each other.
+inline fn write_while_fitting(
+  edit rows: [u8],
+  row_size: RowSize,
+  places: [Place],
+  writes: [Write],
+  start: Size,
+  edit changes: [Cell],
+  count_before: Size,
+) -> (Size, Size) {
+  var count = count_before
+  for index in start..writes.size {
+    Write { word, cell } = writes[index]
+    place = places[cell.place]
+    if not fits(word, place.shift) { return (index, count) }
+    changes[count] = cell
+    count += Int(write(edit rows, Int(cell.slot +% 1) * row_size, place, word))
+  }
+
+  (writes.size, count)
 }
 
 pub inline fn Store.exists(self, object: Object) -> Bool { @objects.exists(object) }
@@ -227,10 +275,7 @@ pub inline fn Store.exists(self, object: Object) -> Bool { @objects.exists(objec
 pub fn Store.create(edit self) -> Object {
   object = @objects.create()
   row = @row(slot_of(object))
-  if row == @rows.size {
-    @rows.grow_by(@row_size, 0)
-    @rows.copy_items(0, row, header_size)
-  }
+  @provide_row(slot_of(object))
 
   // A reused row keeps its header, which may still lead to the last object's watchers.
   @rows.copy_items(header_size, row + header_size, @row_size - header_size)

@@ -12,7 +12,7 @@ import ./objects { Generation, Object, slot_of }
 import ./store { Row, Store, existence, nowhere }
 import ./wake_set { WakeSet }
 import ./wheel { Wheel, spoke_of, spokes }
-import ./write_queue
+import ./write_queue { Cell }
 
 // All that's needed to check a script again, in half a cache line.
 pub type Sleeper<Program: Owned + Copy> {
@@ -55,7 +55,8 @@ pub type Wakeups<Program: Owned + Copy> {
   stirred: WakeSet = WakeSet.new(),
   // The place that has each of the fields' bits.
   marked_fields: List<u32> = [existence],
-  changes: [Change; batch_size] = [Change {}; batch_size],
+  // The changes to fields that someone may be watching. For a deletion, the place is `existence`.
+  changes: [Cell; batch_size] = [Cell {}; batch_size],
   change_count: ChangeCount = 0,
   walks: [Walk; batch_size] = [Walk {}; batch_size],
 }
@@ -98,7 +99,6 @@ pub inline fn Wakeups.woken_count(self) -> Size { @woken.size }
 pub inline fn Wakeups.fetch(self, store: Store, position: u32) {
   store.fetch(@sleepers[position].home)
   store.fetch(@sleepers[position].target)
-  @fetch_details(position * u32(@needs_turn(position)))
 }
 
 pub inline fn Wakeups.fetch_details(self, position: u32) { @details.prefetch(position) }
@@ -127,7 +127,7 @@ pub fn Wakeups.list_stirred(self, edit group: Int, edit positions: List<u32>) ->
 
 // Whether a stirred script has more to do than to check its marked places again.
 pub inline fn Wakeups.needs_turn(self, position: u32) -> Bool {
-  (@sleepers[position].alarm >= just_started) | ((@sleepers[position].fields & is_listed) != 0)
+  @sleepers[position].alarm >= just_started or (@sleepers[position].fields & is_listed) != 0
 }
 
 // Returns the first woken script that's at or after start.
@@ -141,7 +141,7 @@ pub inline fn Wakeups.watch(
   me: Object,
   reads: [Read],
 ) {
-  home = store.row_or_none(slot_of(me))
+  home = store.row(slot_of(me))
   var noted: Marks = 0, target = nowhere
   for each in reads {
     if store.place(each.place).is_variable {
@@ -185,19 +185,12 @@ pub inline fn Wakeups.watch_marks(
   @watch_variables(position, marks.variable_half(reads))
 }
 
-// Whether `watch_marks` would change nothing. This takes no branch.
-pub inline fn Wakeups.is_watching(
-  self,
-  store: Store,
-  position: u32,
-  home: Row,
-  reads: Marks,
-  target: u32,
-) -> Bool {
+// What a script read when it was last checked.
+pub inline fn Wakeups.reads_of(self, store: Store, position: u32) -> Marks {
   sleeper = @sleepers[position]
-  own = (store.marks(home) & marks.own) * u64(store.owner(home) == position)
-  before = own | (u64(sleeper.fields) << 16) | (u64(sleeper.variables) << 32)
-  (before == reads) & ((sleeper.fields == 0) | (sleeper.target == target))
+  home = store.row(sleeper.home)
+  own = if store.owner(home) == position { store.marks(home) & marks.own } else { 0 }
+  own | (u64(sleeper.fields) << 16) | (u64(sleeper.variables) << 32)
 }
 
 // A script's own writes during its turn don't earn it another.
@@ -231,7 +224,7 @@ inline fn Wakeups.wake_watchers(edit self, place: u32, slot: u32) {
 
 // Drops a woken script's watches on fields and in the lists. Those on marked variables can stay.
 pub inline fn Wakeups.forget_reads(edit self, edit store: Store, position: u32) {
-  home = store.row_or_none(@sleepers[position].home)
+  home = store.row(@sleepers[position].home)
   if store.owner(home) == position { store.set_own_marks(home, 0) }
   if (replace(edit @sleepers[position].fields, 0) & is_listed) != 0 {
     @lists.forget_reads(position)
@@ -241,7 +234,7 @@ pub inline fn Wakeups.forget_reads(edit self, edit store: Store, position: u32) 
 // Drops everything that could wake a script that has ended.
 pub fn Wakeups.forget(edit self, edit store: Store, position: u32) {
   @forget_reads(edit store, position)
-  home = store.row_or_none(@sleepers[position].home)
+  home = store.row(@sleepers[position].home)
   if store.owner(home) == position { store.set_owner(home, nowhere) }
   @unfollow(edit store, position)
   @watch_variables(position, 0)
@@ -271,7 +264,7 @@ pub fn Wakeups.compact(edit self, edit store: Store) {
 inline fn Wakeups.renumber(edit self, edit store: Store, from: u32, to: u32) {
   @sleepers.swap(from, to)
   @details[to] = @details[from]
-  (home, variables) = (store.row_or_none(@sleepers[to].home), @sleepers[to].variables)
+  (home, variables) = (store.row(@sleepers[to].home), @sleepers[to].variables)
   if store.owner(home) == from { store.set_owner(home, to) }
   if @sleepers[to].target != nowhere { @redirect(edit store, to, forward: to, backward: to) }
   @audiences.watch(from, variables, 0)

@@ -4,12 +4,15 @@ pub const capacity = 64
 
 const buckets = 1024
 
-pub data Write { word: Int = 0, place: u32 = 0, slot: u32 = 0 }
+// One field of one object.
+pub data Cell { place: u32 = 0, slot: u32 = 0 }
+
+pub data Write { word: Int = 0, cell: Cell = Cell {} }
 
 type Count = Int where 0 <= it <= capacity
 
 pub type WriteQueue {
-  writes: [Write; capacity] = [Write {}; capacity],
+  queued: [Write; capacity] = [Write {}; capacity],
   pub readonly size: Count = 0,
   // Whether any of the writes is in each bucket, so that a read seldom has to search them.
   is_used: [Bool; buckets] = [false; buckets],
@@ -17,24 +20,24 @@ pub type WriteQueue {
 
 pub fn WriteQueue.new() -> WriteQueue { WriteQueue {} }
 
-inline fn bucket(place: u32, slot: u32) -> Size { (Int(slot) * 9 + Int(place)) % buckets }
+inline fn bucket(cell: Cell) -> Size { (cell.slot ^ cell.place) % buckets }
 
 pub inline fn WriteQueue.push(edit self, write: Write) {
   require @size < capacity
 
-  @writes[@size] = write
+  @queued[@size] = write
   @size += 1
-  @is_used[bucket(write.place, write.slot)] = true
+  @is_used[bucket(write.cell)] = true
 }
 
 // Returns the last word that was queued for a field.
-pub inline fn WriteQueue.latest(self, place: u32, slot: u32) -> Int? {
-  if not @is_used[bucket(place, slot)] { return none }
-  write = try @writes[..@size].last_where(each => each.slot == slot and each.place == place)
+pub inline fn WriteQueue.latest(self, cell: Cell) -> Int? {
+  if not @is_used[bucket(cell)] { return none }
+  write = try @writes().last_where(each => each.cell == cell)
   write.word
 }
 
-pub inline fn WriteQueue.get(self, index: Size) -> Write { @writes[index] }
+pub inline fn WriteQueue.writes(self) -> [Write] { @queued[..@size] }
 
 pub inline fn WriteQueue.clear(edit self) {
   @size = 0
