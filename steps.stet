@@ -10,19 +10,23 @@ type Instruction<Cue: Owned + Copy> {
   action: Action<Cue>,
   // The jump to the nearest `attempt`'s handler, if this is inside one.
   if_missing: Int? = none,
+  // For a jump in a finished script, the offset of the first instruction it leads to that isn't
+  // one.
+  landing: Int = 0,
 }
 
 type Action<Cue: Owned + Copy> =
-  | set(u32, List<Op>)
+  | set(u32, Formula)
   // The object, the field and the value.
-  | set_field(List<Op>, u32, List<Op>)
-  | delete(List<Op>)
+  | set_field(Formula, u32, Formula)
+  | set_own_field(u32, Formula)
+  | delete(Formula)
   | emit(Cue)
   | wait(Wait)
   | jump(Int)
   // These two jump if their condition is false.
-  | test(List<Op>, Int)
-  | loop_test(List<Op>, Int)
+  | test(Formula, Int)
+  | loop_test(Formula, Int)
   | finish
 
 // What can end a wait: a condition, or a number of frames since the script reached it.
@@ -30,9 +34,6 @@ type Trigger = condition(List<Op>) | timer(Size)
 
 // One way out of a wait, and the jump to take then.
 type Exit { trigger: Trigger, offset: Int }
-
-// A wait that has no timer has one that's longer than any Size.
-const endless = Int.max_value()
 
 // The check numbers its conditions as the exits are numbered. `timeout` is the shortest timer's
 // jump.
@@ -60,6 +61,23 @@ fn single<Cue: Owned + Copy>(take action: Action<Cue>) -> Step<Cue> {
   Step { instructions: [Instruction { action }] }
 }
 
+fn formula_of(take operand: any Operand) -> Formula { Formula.new(code_of(operand)) }
+
+// Makes a whole script of some steps.
+fn link<Cue: Owned + Copy>(take steps: List<Step<Cue>>) -> List<Instruction<Cue>> {
+  var program = sequence([sequence(steps), finish()]).instructions
+
+  // The only jumps that go back are to a loop's test, so this order finds each landing in one step.
+  for at in reverse 0..program.size {
+    if program[at].action is :jump(offset) {
+      program[at].landing = offset + program[at + offset].landing
+    }
+  }
+
+  program.shrink_to_fit()
+  program
+}
+
 fn Step.size(self) -> Size { @instructions.size }
 
 // Makes one step out of several, which is how a function of yours can return them.
@@ -70,7 +88,7 @@ pub fn sequence<Cue: Owned + Copy>(take steps: List<Step<Cue>>) -> Step<Cue> {
 }
 
 pub fn set<Cue: Owned + Copy, T>(variable: Variable<T>, take value: any Operand of T) -> Step<Cue> {
-  single(:set(variable.index, code_of(value)))
+  single(:set(variable.index, formula_of(value)))
 }
 
 // Fails with `:missing` if the object doesn't exist.
@@ -79,12 +97,17 @@ pub fn set_field<Cue: Owned + Copy, T>(
   field: Field<T>,
   take value: any Operand of T,
 ) -> Step<Cue> {
-  single(:set_field(code_of(object), field.index, code_of(value)))
+  target = code_of(object)
+  if target is [:me] {
+    return single(:set_own_field(field.index, formula_of(value)))
+  }
+
+  single(:set_field(Formula.new(target), field.index, formula_of(value)))
 }
 
 // Deletes an object, unless it's already gone.
 pub fn delete<Cue: Owned + Copy>(take object: any Operand of Object) -> Step<Cue> {
-  single(:delete(code_of(object)))
+  single(:delete(formula_of(object)))
 }
 
 // Tells the game something, as one of the events that `tick` returns.
@@ -136,7 +159,7 @@ pub fn if_then<Cue: Owned + Copy>(
 ) -> Step<Cue> {
   if_true = sequence(steps)
   if_false = sequence(otherwise)
-  test = single<Cue>(:test(code_of(condition), if_true.size() + 2))
+  test = single<Cue>(:test(formula_of(condition), if_true.size() + 2))
   skip = single<Cue>(:jump(if_false.size() + 1))
   sequence([test, if_true, skip, if_false])
 }
@@ -149,7 +172,7 @@ pub fn repeat_while<Cue: Owned + Copy>(
   take steps: List<Step<Cue>>,
 ) -> Step<Cue> {
   body = sequence(steps)
-  test = single<Cue>(:loop_test(code_of(condition), body.size() + 2))
+  test = single<Cue>(:loop_test(formula_of(condition), body.size() + 2))
   back = single<Cue>(:jump(-1 - body.size()))
   sequence([test, body, back])
 }

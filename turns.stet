@@ -3,10 +3,7 @@
 part of waituntil
 
 // The script whose turn it is.
-type Runner { instance: Instance, me: Object }
-
-// What follows an instruction. A jump is relative to that instruction.
-type Flow = jump(Int) | sleep | next_frame | finish
+type Runner { position: u32, me: Object }
 
 // Everything that an instruction can change, apart from its own runner.
 type World<Cue: Owned + Copy> {
@@ -14,12 +11,14 @@ type World<Cue: Owned + Copy> {
   wakeups: Wakeups<Script<Cue>> = Wakeups.new(),
   machine: Machine = Machine.new(),
   events: List<Event<Cue>> = [],
+  // How many events the last busy frame had, which is a guess at the next one's.
+  event_count: Size = 0,
   frame: Int = 0,
   turns: Int = 0,
   // This counts only the turns that ran instructions.
   full_turns: Int = 0,
-  // The last turn that ran each instruction, which shows when a script has come round to it again.
-  // All scripts share this, since a turn runs only one of them.
+  // The last turn that ran each wait or loop test, which shows when a script has come round to it
+  // again. All scripts share this, since a turn runs only one of them.
   last_turns: List<Int> = [],
 }
 
@@ -57,144 +56,128 @@ fn World.delete(edit self, object: Object) -> Bool {
 // Returns whether it's still running.
 simd fn World.take_turn(edit self, position: u32, is_woken: Bool) -> Bool {
   script = @wakeups.sleepers[position].program
-  instance = Instance { number: @wakeups.number_of(position) }
-  runner = Runner { instance, me: @wakeups.object_of(position) }
+  program = script.program[..]
+  runner = Runner { position, me: @wakeups.object_of(position) }
   @turns += Int(not @wakeups.was_stirred(position))  // Sifting has counted the others.
   @full_turns += 1
   @wakeups.forget_reads(edit @store, position)
-  var has_moved = false
+  var at = Int(@wakeups.sleepers[position].at)
+  if program[at].action is not :wait(_) { @wakeups.arrive(position) }
   if @wakeups.is_only_ringing(position) and not is_woken {
     // Its conditions are still false, so the timer wins.
-    at = @wakeups.sleepers[position].at
-    :wait(wait) = script.program[at].action else panic("a script sleeps only in a wait")
+    :wait(wait) = program[at].action else panic("a script sleeps only in a wait")
     @last_turns[at] = @full_turns
-    @jump(position, wait.timeout)
-    has_moved = true
+    @wakeups.arrive(position)
+    at += wait.timeout
   }
 
   loop {
-    at = @wakeups.sleepers[position].at
-    instruction = script.program[at]
-    is_repeat = replace(edit @last_turns[at], @full_turns) == @full_turns
-    flow = @execute(instruction.action, is_repeat, has_moved, runner, position) catch failure {
-      if failure is :missing(_) and instruction.if_missing is some(offset) {
-        @jump(position, offset)
-        has_moved = true
-        continue
-      }
-
-      @report(runner, :failed(failure))
-      return false
-    }
-
-    match flow {
-      :jump(offset) => {
-        @jump(position, offset)
-        has_moved = true
-      }
-      :sleep => return true
-      :next_frame => {
-        // The frame's cursor has passed this position, so the turn comes in the next frame.
-        @wakeups.hold_back(position)
-        return true
-      }
-      :finish => {
-        @report(runner, :finished)
+    at += program[at].landing
+    instruction = program[at]
+    offset = @execute(instruction.action, at, runner) catch failure {
+      if failure is not :missing(_) or instruction.if_missing is none {
+        @report(runner, :failed(failure))
         return false
       }
+
+      @wakeups.arrive(position)
+      instruction.if_missing
+    }
+
+    at += offset else {
+      if instruction.action is :finish { return false }
+      @wakeups.move_to(position, u32(at))
+      return true
     }
   }
 }
 
-inline fn World.execute(
-  edit self,
-  action: Action<Cue>,
-  is_repeat: Bool,
-  has_moved: Bool,
-  runner: Runner,
-  position: u32,
-) -> Flow fails Failure {
-  @machine.forget_reads()
+// Returns the offset of the next instruction, or none if the turn is over.
+inline fn World.execute(edit self, action: Action<Cue>, at: Int, runner: Runner) -> Int?
+    fails Failure {
   match action {
     :set(index, value) => {
-      word = @evaluate(value, runner)
+      word = @work_out(value, runner)
       @set_variable(index, word)
     }
     :set_field(target, index, value) => {
-      object = objects.unpack(@evaluate(target, runner))
-      word = @evaluate(value, runner)
+      object = objects.unpack(@work_out(target, runner))
+      word = @work_out(value, runner)
       @set_field(object, index, word)
     }
+    :set_own_field(index, value) => {
+      word = @work_out(value, runner)
+      @set_field(runner.me, index, word)
+    }
     :delete(target) => {
-      object = objects.unpack(@evaluate(target, runner))
+      object = objects.unpack(@work_out(target, runner))
       _ = @delete(object)
       @wakeups.settle(edit @store)
     }
     :emit(cue) => @report(runner, :emitted(cue))
-    :wait(wait) => {
-      waited = if has_moved {
-        some(0)
-      } else {
-        @wakeups.frames_waited(position, wait.shortest_timer)
-      }
-
-      return @wait(wait, waited, is_repeat, runner, position)
+    :wait(wait) => return @wait(wait, @comes_round(at), runner)
+    :jump(offset) => return offset
+    :test(condition, offset) => if @work_out(condition, runner) == 0 { return offset }
+    :loop_test(condition, offset) => {
+      if @comes_round(at) { return @hold_back(runner) }
+      if @work_out(condition, runner) == 0 { return offset }
     }
-    :jump(offset) => return :jump(offset)
-    :loop_test(_, _) if is_repeat => return :next_frame
-    :test(condition, offset) | :loop_test(condition, offset) => {
-      if @evaluate(condition, runner) == 0 { return :jump(offset) }
+    :finish => {
+      @report(runner, :finished)
+      return none
     }
-    :finish => return :finish
   }
 
-  :jump(1)
+  1
 }
 
-// A timer outlasts a check that comes out false, so it's only dropped here and when a script ends.
-inline fn World.jump(edit self, position: u32, offset: Int) {
-  @wakeups.cancel_timer(position)
-  @wakeups.move_to(position, u32(Int(@wakeups.sleepers[position].at) + offset))
+// Whether this turn has been at the instruction already.
+inline fn World.comes_round(edit self, at: Int) -> Bool {
+  replace(edit @last_turns[at], @full_turns) == @full_turns
+}
+
+// The frame's cursor has passed this position, so the script's next turn is in the next frame.
+inline fn World.hold_back(edit self, runner: Runner) -> Int? {
+  @wakeups.hold_back(runner.position)
+  none
 }
 
 // A repeated wait can't end or fail in this frame. It's checked anyway, since it's usually false,
 // and then the script can sleep without taking a turn in the next frame.
-inline fn World.wait(
-  edit self,
-  wait: Wait,
-  waited: Int?,
-  is_repeat: Bool,
-  runner: Runner,
-  position: u32,
-) -> Flow fails Failure {
-  home = @store.row(objects.slot_of(runner.me))
-  verdict = wait.check.run(@store, home, @store.owner(home) == position)
-  exit = @first_open_exit(wait, verdict.outcome, waited else 0, runner) catch failure {
-    if is_repeat { return :next_frame }
-    fail failure
-  }
+inline fn World.wait(edit self, wait: Wait, is_repeat: Bool, runner: Runner) -> Int? fails Failure {
+  Runner { position, me } = runner
+  waited = @wakeups.frames_waited(position, wait.shortest_timer)
+  is_owner = @wakeups.claim_home(edit @store, position, me)
+  home = @store.row(objects.slot_of(me))
+  verdict = wait.check.run(@store, home, is_owner)
+  if verdict.outcome != checks.all_false or (waited else 0) >= wait.shortest_timer {
+    exit = @first_open_exit(wait, verdict.outcome, waited else 0, me) catch failure {
+      if is_repeat { return @hold_back(runner) }
+      fail failure
+    }
 
-  if exit is some(offset) {
-    return if is_repeat { :next_frame } else { :jump(offset) }
+    if exit is not none {
+      if is_repeat { return @hold_back(runner) }
+      @wakeups.arrive(position)
+      return exit
+    }
   }
 
   // Every exit has just come out false. Each will stay false until something that was read changes
   // or the shortest timer is due, so the script needs no turn before then.
   if verdict.outcome == checks.unsure {
-    @wakeups.watch(edit @store, position, runner.me, @machine.reads)
+    @wakeups.watch(edit @store, position, me, @machine.reads)
   } else {
     @wakeups.watch_marks(edit @store, position, home, verdict.reads, verdict.target)
   }
 
+  // A timer that's running outlasts a check that comes out false.
   if waited is some(frames) {
-    @wakeups.cancel_timer(position)
-    if wait.shortest_timer != endless {
-      @wakeups.set_timer(position, @frame, wait.shortest_timer - frames)
-    }
+    @wakeups.start_timer(position, @frame, wait.shortest_timer, frames)
   }
 
   @wakeups.end_turn(position)
-  :sleep
+  none
 }
 
 // Returns the jump of the first listed exit that holds, given the outcome of the wait's check.
@@ -203,12 +186,12 @@ inline fn World.first_open_exit(
   wait: Wait,
   outcome: Int,
   waited: Int,
-  runner: Runner,
+  me: Object,
 ) -> Int? fails Failure {
-  if outcome == checks.all_false and waited < wait.shortest_timer { return none }
+  @machine.forget_reads()
   for number, exit in wait.exits {
     holds = match exit.trigger {
-      :condition(condition) if outcome == checks.unsure => @evaluate(condition, runner) != 0
+      :condition(code) if outcome == checks.unsure => @machine.run(code, @store, me) != 0
       :condition(_) => outcome == checks.holding(number)
       :timer(frames) => waited >= frames
     }
@@ -219,10 +202,11 @@ inline fn World.first_open_exit(
   none
 }
 
-inline fn World.evaluate(edit self, expression: [Op], runner: Runner) -> Int fails Failure {
-  @machine.run(expression, @store, runner.me)
+inline fn World.work_out(edit self, formula: Formula, runner: Runner) -> Int fails Failure {
+  @machine.work_out(formula, @store, runner.me)
 }
 
-fn World.report(edit self, runner: Runner, take what: Happening<Cue>) {
-  @events.push(Event { instance: runner.instance, me: runner.me, what })
+inline fn World.report(edit self, runner: Runner, take what: Happening<Cue>) {
+  instance = Instance { number: @wakeups.number_of(runner.position) }
+  @events.push(Event { instance, me: runner.me, what })
 }

@@ -9,11 +9,11 @@ part expressions, sifting, steps, turns, values
 import masks
 import ./engine/arithmetic { Operator }
 import ./engine/checks { Check, Probe, Verdict }
-import ./engine/code { Machine, Op }
+import ./engine/code { Formula, Machine, Op }
 import ./engine/marks { Marks }
 import ./engine/objects
 import ./engine/store { Store, existence, nowhere }
-import ./engine/wakeups { Wakeups }
+import ./engine/wakeups { Wakeups, endless }
 
 // The game's state, and the scripts that run on it. Cue is the type of what they tell the game.
 pub type Runtime<Cue: Owned + Copy> {
@@ -45,7 +45,7 @@ pub fn Runtime.new() -> Runtime<Cue> { Runtime {} }
 
 // Makes a script, whose steps should use only this runtime's variables, fields and objects.
 pub fn Runtime.define(self, take steps: List<Step<Cue>>) -> Script<Cue> {
-  Script { program: Frozen.of(sequence([sequence(steps), finish()]).instructions) }
+  Script { program: Frozen.of(link(steps)) }
 }
 
 // Starts a run of the script, for which `me()` is the given object. Its first turn is in the next
@@ -80,8 +80,10 @@ pub fn Runtime.tick(edit self) -> List<Event<Cue>> {
   @world.wakeups.settle(edit @world.store)
   @world.wakeups.fire_timers(@world.frame)
   if @world.wakeups.woken_count() == 0 { return [] }
+  @world.events.reserve(min(@world.event_count, @world.wakeups.woken_count()))
   @run_frame()
   @compact()
+  @world.event_count = @world.events.size
   replace(edit @world.events, [])
 }
 

@@ -39,6 +39,43 @@ pub fn short_circuit(take left: List<Op>, decisive: Bool, right: [Op]) -> List<O
   left
 }
 
+// An expression that a step works out. Most are a constant, or one read with a constant added.
+pub type Formula = simple(Simple) | general(List<Op>)
+
+// A constant reads `existence` in the first row, which is 0.
+pub data Simple { is_own: Bool = false, place: u32 = existence, addend: Int = 0 }
+
+pub fn Formula.new(take code: List<Op>) -> Formula {
+  (read_only, addend) = match code.last() {
+    some(:apply_constant(:plus, n)) => (code[..code.size - 1], n)
+    some(:apply_constant(:minus, n)) if n != Int.min_value() => (code[..code.size - 1], -n)
+    else => (code[..], 0)
+  }
+
+  match read_only {
+    [:constant(word)] if code.size == 1 => :simple(Simple { addend: word })
+    [:variable(place)] => :simple(Simple { place, addend })
+    [:me, :field(place)] => :simple(Simple { is_own: true, place, addend })
+    else => :general(code)
+  }
+}
+
+// No write may be queued.
+pub inline fn Machine.work_out(edit self, formula: Formula, store: Store, me: Object) -> Int
+    fails Failure {
+  match formula {
+    :simple(simple) => {
+      if not store.exists(me) and simple.is_own { fail :missing(me) }
+      row = store.row(slot_of(me)) * Int(simple.is_own)
+      apply(:plus, store.value(row, store.place(simple.place)), simple.addend)
+    }
+    :general(code) => {
+      @forget_reads()
+      @run(code, store, me)
+    }
+  }
+}
+
 // Something that an expression read. A variable has only slot 0.
 pub data Read { place: u32, slot: u32 = 0 }
 
@@ -50,7 +87,7 @@ pub fn Machine.new() -> Machine { Machine {} }
 pub fn Machine.forget_reads(edit self) { @reads.clear() }
 
 // Returns the expression's value, and adds to `reads` everything that could change it.
-pub inline fn Machine.run(edit self, code: [Op], store: Store, me: Object) -> Int fails Failure {
+pub fn Machine.run(edit self, code: [Op], store: Store, me: Object) -> Int fails Failure {
   @stack.clear()  // The last expression may have failed partway.
   var word = 0, at = 0
   while at < code.size {

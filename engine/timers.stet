@@ -12,8 +12,9 @@ const no_timer: Alarm = spokes
 const distant: Alarm = spokes + 1
 const ended: Alarm = spokes + 2
 
-// A script in one of these states is woken, and runs whether or not anything has changed.
-const just_started: Alarm = spokes + 3
+// A script in one of these states is owed a turn, or is taking one, whether or not anything has
+// changed. It has reached its instruction in this frame or the last, or else its timer is due.
+const arriving: Alarm = spokes + 3
 const held_back: Alarm = spokes + 4
 const ringing: Alarm = spokes + 5
 
@@ -30,13 +31,22 @@ pub inline fn Wakeups.frames_waited(self, position: u32, shortest: Int) -> Int? 
   match @sleepers[position].alarm {
     wakeups.ringing | wakeups.only_ringing => shortest
     wakeups.held_back => 1
-    wakeups.just_started => 0
+    wakeups.arriving => 0
     else => none
   }
 }
 
-// Wakes a sleeper that has no timer running, so many frames after this one.
-pub inline fn Wakeups.set_timer(edit self, position: u32, frame: Int, frames: Int) {
+// The length of a timer that never rings.
+pub const endless = Int.max_value()
+
+// Wakes a sleeper that has no timer running once it has waited for `length` frames in all.
+pub inline fn Wakeups.start_timer(edit self, position: u32, frame: Int, length: Int, waited: Int) {
+  if length == endless {
+    @sleepers[position].alarm = no_timer
+    return
+  }
+
+  frames = length - waited
   if frames >= spokes {
     @sleepers[position].alarm = distant
     @lists.set_timer(frame + frames, position)
@@ -50,9 +60,10 @@ pub inline fn Wakeups.set_timer(edit self, position: u32, frame: Int, frames: In
   @wheel.add(spoke, position)
 }
 
-pub inline fn Wakeups.cancel_timer(edit self, position: u32) {
+// Notes that a script has moved to another instruction, and drops its timer if it has one.
+pub inline fn Wakeups.arrive(edit self, position: u32) {
   if @sleepers[position].alarm == distant { @lists.cancel_timer(position) }
-  @sleepers[position].alarm = no_timer
+  @sleepers[position].alarm = arriving
 }
 
 // Wakes a script for the next frame, at an instruction that it has just reached.

@@ -27,7 +27,7 @@ pub type Sleeper<Program: Owned + Copy> {
   // Its marks, apart from those in its own object's row. The fields' include `is_listed`.
   variables: u32 = 0,
   fields: u16 = 0,
-  alarm: Alarm = just_started,
+  alarm: Alarm = arriving,
 }
 
 // The rest of what's kept for a script, which is seldom needed.
@@ -127,20 +127,14 @@ pub fn Wakeups.list_stirred(self, edit group: Int, edit positions: List<u32>) ->
 
 // Whether a stirred script has more to do than to check its marked places again.
 pub inline fn Wakeups.needs_turn(self, position: u32) -> Bool {
-  @sleepers[position].alarm >= just_started or (@sleepers[position].fields & is_listed) != 0
+  @sleepers[position].alarm >= arriving or (@sleepers[position].fields & is_listed) != 0
 }
 
 // Returns the first woken script that's at or after start.
 pub inline fn Wakeups.first_woken(self, start: Size) -> u32? { u32(try @woken.first_from(start)) }
 
 // Puts a script to sleep until one of these reads changes.
-pub inline fn Wakeups.watch(
-  edit self,
-  edit store: Store,
-  position: u32,
-  me: Object,
-  reads: [Read],
-) {
+pub fn Wakeups.watch(edit self, edit store: Store, position: u32, me: Object, reads: [Read]) {
   home = store.row(slot_of(me))
   var noted: Marks = 0, target = nowhere
   for each in reads {
@@ -152,9 +146,7 @@ pub inline fn Wakeups.watch(
     }
 
     bits = @mark_field(edit store, each.place)
-    is_mine = each.slot == slot_of(me) and store.exists(me)
-    if is_mine and store.owner(home) == nowhere { store.set_owner(home, position) }
-    if bits != marks.listed and is_mine and store.owner(home) == position {
+    if bits != marks.listed and each.slot == slot_of(me) and store.owner(home) == position {
       noted |= bits & marks.own
     } else if bits != marks.listed and (target == nowhere or target == each.slot) {
       target = each.slot
@@ -191,6 +183,13 @@ pub inline fn Wakeups.reads_of(self, store: Store, position: u32) -> Marks {
   home = store.row(sleeper.home)
   own = if store.owner(home) == position { store.marks(home) & marks.own } else { 0 }
   own | (u64(sleeper.fields) << 16) | (u64(sleeper.variables) << 32)
+}
+
+// Whether a script owns its object's row. It becomes the owner if there's none.
+pub inline fn Wakeups.claim_home(self, edit store: Store, position: u32, me: Object) -> Bool {
+  home = store.row(slot_of(me))
+  if store.owner(home) == nowhere and store.exists(me) { store.set_owner(home, position) }
+  store.owner(home) == position
 }
 
 // A script's own writes during its turn don't earn it another.
@@ -238,7 +237,7 @@ pub fn Wakeups.forget(edit self, edit store: Store, position: u32) {
   if store.owner(home) == position { store.set_owner(home, nowhere) }
   @unfollow(edit store, position)
   @watch_variables(position, 0)
-  @cancel_timer(position)
+  @arrive(position)
   @sleepers[position].alarm = ended
   _ = @woken.remove(position)
 }
