@@ -14,6 +14,9 @@ const rows_ahead = 16
 
 const lanes = 64
 
+// With fewer woken scripts than this, it's quicker to give each a full turn.
+const fewest_to_sift = 4
+
 // What sifting found, as a bit for each script.
 type Sifted {
   // These need a full turn.
@@ -26,12 +29,26 @@ type Sifted {
 // behind it stay woken for the next, just as if each had been checked in its turn.
 type Cursor { passed: Int = -1, next_woken: u32 = nowhere }
 
-simd fn Runtime.run_frame(edit self) {
-  @world.turns += @world.wakeups.begin_frame()
-  var group = 0, cursor = Cursor {}, verdicts = [Verdict {}; lanes]
+fn Runtime.run_frame(edit self) {
+  var cursor = Cursor {}
+  @world.wakeups.begin_frame()
+  if @world.wakeups.woken_count() < fewest_to_sift {
+    cursor.next_woken = @world.wakeups.first_woken(0) else nowhere
+  } else {
+    @sift_all(edit cursor)
+  }
+
+  while cursor.next_woken != nowhere {
+    @running -= @world.run_through(cursor.next_woken, edit cursor)
+  }
+}
+
+simd fn Runtime.sift_all(edit self, edit cursor: Cursor) {
+  @world.turns += @world.wakeups.stir()
+  var group = 0, verdicts = [Verdict {}; lanes]
   loop {
     count = @world.wakeups.list_stirred(edit group, edit @stirred)
-    if count == 0 { break }
+    if count == 0 { return }
     stirred = @stirred[..count]
     for position in stirred.first_items(records_ahead) {
       @world.wakeups.sleepers.prefetch(position)
@@ -44,10 +61,6 @@ simd fn Runtime.run_frame(edit self) {
       each_lane(sifted.moved, lane => @world.sleep_again(positions[lane], verdicts[lane]))
       each_lane(sifted.owed, lane => @running -= @world.run_through(positions[lane], edit cursor))
     }
-  }
-
-  while cursor.next_woken != nowhere {
-    @running -= @world.run_through(cursor.next_woken, edit cursor)
   }
 }
 

@@ -52,7 +52,7 @@ fn World.delete(edit self, object: Object) -> Bool {
   true
 }
 
-// `is_woken` says whether an earlier script has changed something that this one was watching.
+// `is_woken` is false only if the script was sifted, and nothing that it watches has changed since.
 // Returns whether it's still running.
 simd fn World.take_turn(edit self, position: u32, is_woken: Bool) -> Bool {
   script = @wakeups.sleepers[position].program

@@ -184,7 +184,9 @@ fn combine(left: Word, operator: Operator, right: Word) -> Word {
 }
 
 fn added(a: Sum, b: Sum) -> Word {
-  bounded(Sum { terms: copy a.terms + b.terms, constant: a.constant + b.constant })
+  var terms = copy a.terms
+  terms.extend(b.terms)
+  bounded(Sum { terms, constant: a.constant + b.constant })
 }
 
 fn scaled(sum: Sum, factor: Int) -> Word {
@@ -206,13 +208,15 @@ fn bounded(take sum: Sum) -> Word {
 // Returns none if the operator is arithmetic. The test's range is for the terms alone.
 fn comparison(left: Word, operator: Operator, right: Word) -> Move? {
   if operator is :plus | :minus | :times | :divided_by | :remainder { return none }
-  (division, rest): (Division?, Word) = if left is :divided(divided) {
-    (some(divided), Word.sum(Sum {}))
+  var division: Division? = none
+  difference = if left is :divided(divided) {
+    division = divided
+    combine(:sum(Sum {}), :minus, right)
   } else {
-    (none, left)
+    combine(left, :minus, right)
   }
 
-  :sum(sum) = combine(rest, :minus, right) else return :give_up
+  :sum(sum) = difference else return :give_up
   edge = -sum.constant
   (low, high) = match operator {
     :less_than | :at_least => (lowest_sum, edge - 1)

@@ -51,7 +51,7 @@ pub type Wakeups<Program: Owned + Copy> {
   wheel: Wheel = Wheel.new(),
   lists: Lists = Lists.new(),
   woken: WakeSet = WakeSet.new(),
-  // Those that were woken when this frame began.
+  // Those that were woken when this frame began, if they're being sifted.
   stirred: WakeSet = WakeSet.new(),
   // The place that has each of the fields' bits.
   marked_fields: List<u32> = [existence],
@@ -103,10 +103,13 @@ pub inline fn Wakeups.fetch(self, store: Store, position: u32) {
 
 pub inline fn Wakeups.fetch_details(self, position: u32) { @details.prefetch(position) }
 
-// Sets the woken scripts aside as stirred, and returns how many there are.
-pub fn Wakeups.begin_frame(edit self) -> Size {
+pub inline fn Wakeups.begin_frame(edit self) {
   @audiences.renew()
-  @stirred.clear()
+  if @stirred.size > 0 { @stirred.clear() }
+}
+
+// Sets the woken scripts aside to be sifted, and returns how many there are.
+pub fn Wakeups.stir(edit self) -> Size {
   swap(edit @woken, edit @stirred)
   @stirred.size
 }

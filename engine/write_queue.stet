@@ -40,6 +40,11 @@ pub inline fn WriteQueue.latest(self, cell: Cell) -> Int? {
 pub inline fn WriteQueue.writes(self) -> [Write] { @queued[..@size] }
 
 pub inline fn WriteQueue.clear(edit self) {
+  if @size == capacity {
+    @is_used.fill(false)
+  } else {
+    for write in @queued[..@size] { @is_used[bucket(write.cell)] = false }
+  }
+
   @size = 0
-  @is_used.fill(false)
 }

@@ -243,6 +243,8 @@ test "a small game goes exactly as if every script were checked on every frame" 
   play(seed, 4, 50)
 }
 
+test "so does one with enough scripts to be sifted" (seed: Int) { play(seed, 30, 40) }
+
 test "so does a crowded one" (seed: Int) { play(seed, 150, 15) }
 
 test "so does a long one" { play(each(0..8), 10, 400) }
