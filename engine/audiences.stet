@@ -1,6 +1,7 @@
 // The readers of each variable that has a mark, as a bit for each position. Thousands of scripts
 // may read one variable, and this wakes them 64 at a time.
 
+import ./renumbering { Renumbering }
 import ./wake_set { WakeSet }
 
 // The readers of one variable stay here when they're woken, since most will read it again.
@@ -61,4 +62,9 @@ fn Audiences.wake_readers(edit self, variable: u32, edit woken: WakeSet) {
     if (spent & variable) == 0 { woken.add_group(readers, group) }
     spent |= variable
   }
+}
+
+pub inline fn Audiences.renumber(edit self, renumbering: Renumbering) {
+  for edit readers in @readers { readers.renumber(renumbering) }
+  @renew()
 }

@@ -160,31 +160,19 @@ fn Wakeups.follow(edit self, edit store: Store, position: u32, target: u32) {
   next = store.first_follower(store.row(target))
   store.set_first_follower(store.row(target), position)
   if next != nowhere { @details[next].previous = position }
-  @details[position].previous = nowhere
   edit sleeper = @sleepers[position]
   (sleeper.target, sleeper.next) = (target, next)
 }
 
 inline fn Wakeups.unfollow(edit self, edit store: Store, position: u32) {
-  if @sleepers[position].target == nowhere { return }
-  (next, previous) = (@sleepers[position].next, @details[position].previous)
-  @redirect(edit store, position, forward: next, backward: previous)
-  @sleepers[position].target = nowhere
-}
-
-// Changes the two links that lead to a follower.
-inline fn Wakeups.redirect(
-  edit self,
-  edit store: Store,
-  position: u32,
-  forward: u32,
-  backward: u32,
-) {
-  (next, previous) = (@sleepers[position].next, @details[position].previous)
-  if next != nowhere { @details[next].previous = backward }
+  target = replace(edit @sleepers[position].target, nowhere)
+  if target == nowhere { return }
+  next = replace(edit @sleepers[position].next, nowhere)
+  previous = replace(edit @details[position].previous, nowhere)
+  if next != nowhere { @details[next].previous = previous }
   if previous == nowhere {
-    store.set_first_follower(store.row(@sleepers[position].target), forward)
+    store.set_first_follower(store.row(target), next)
   } else {
-    @sleepers[previous].next = forward
+    @sleepers[previous].next = next
   }
 }

@@ -4,6 +4,7 @@
 // 4,096 sleepers at a time, and the members come out in order with no sorting.
 
 import masks
+import ./renumbering { Renumbering }
 
 // How far `list_group` may write beyond the members.
 pub const spare = 3
@@ -125,4 +126,21 @@ pub fn WakeSet.clear(edit self) {
   }
 
   @size = 0
+}
+
+// Every member has to be kept.
+pub inline fn WakeSet.renumber(edit self, renumbering: Renumbering) {
+  if @size == 0 { return }
+  @summary.fill(0)
+  for index in renumbering.settled_words()..@words.size {
+    // Members only move down, so none lands in a word that's still to be read.
+    var left = replace(edit @words[index], 0)
+    while left != 0 {
+      position = renumbering.of(u32(index * 64 + left.trailing_zeros()))
+      @words[position / 64] |= bit(position)
+      left &= left - 1
+    }
+  }
+
+  for index, word in @words { @summary[index / 64] |= u64(word != 0) << (index % 64) }
 }

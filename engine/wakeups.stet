@@ -9,6 +9,7 @@ import ./code { Read }
 import ./lists { Lists }
 import ./marks { Marks }
 import ./objects { Generation, Object, slot_of }
+import ./renumbering { Renumbering }
 import ./store { Row, Store, existence, nowhere }
 import ./wake_set { WakeSet }
 import ./wheel { Wheel, spoke_of, spokes }
@@ -249,28 +250,44 @@ inline fn Wakeups.has_ended(self, position: Size) -> Bool { @sleepers[position].
 
 // Closes the gaps that ended scripts have left. A new script can't just fill one, since that would
 // put it ahead of older ones.
-pub fn Wakeups.compact(edit self, edit store: Store) {
-  var kept: u32 = 0
-  for position in 0..u32(@sleepers.size) {
-    if @has_ended(position) { continue }
-    if kept != position { @renumber(edit store, position, kept) }
-    kept += 1
-  }
+pub simd fn Wakeups.compact(edit self, edit store: Store) {
+  renumbering = Renumbering.new(@sleepers.size, position => not @has_ended(position))
+  renumbering.each_move((from, to) => {
+    if from == to and @sleepers[from].target == nowhere { return }
+    if from + moves_ahead < @sleepers.size { @fetch(store, from + moves_ahead) }
+    @renumber(edit store, renumbering, from, to)
+  })
 
-  @sleepers.truncate(kept)
-  @details.truncate(kept)
+  @sleepers.truncate(renumbering.kept_count)
+  @details.truncate(renumbering.kept_count)
+  @audiences.renumber(renumbering)
+  @woken.renumber(renumbering)
   @refill_wheel()
 }
 
-// Moves a script to the position of one that has ended.
-inline fn Wakeups.renumber(edit self, edit store: Store, from: u32, to: u32) {
+// How far ahead `compact` asks for the rows that lead to a script.
+const moves_ahead = 24
+
+// Moves a script to the position of one that has ended or moved, or else leaves it where it is.
+inline fn Wakeups.renumber(
+  edit self,
+  edit store: Store,
+  renumbering: Renumbering,
+  from: u32,
+  to: u32,
+) {
   @sleepers.swap(from, to)
-  @details[to] = @details[from]
-  (home, variables) = (store.row(@sleepers[to].home), @sleepers[to].variables)
-  if store.owner(home) == from { store.set_owner(home, to) }
-  if @sleepers[to].target != nowhere { @redirect(edit store, to, forward: to, backward: to) }
-  @audiences.watch(from, variables, 0)
-  @audiences.watch(to, 0, variables)
   @lists.renumber(from, to)
-  if @woken.remove(from) { @woken.add(to) }
+  previous = renumbering.of_link(@details[from].previous)
+  @details[to] = Detail { ..@details[from], previous }
+  edit sleeper = @sleepers[to]
+  sleeper.next = renumbering.of_link(sleeper.next)
+  if store.owner(store.row(sleeper.home)) == from { store.set_owner(store.row(sleeper.home), to) }
+
+  // For any but a first follower, this writes to the first row what's already there.
+  is_first = (sleeper.target != nowhere) & (previous == nowhere)
+  store.set_first_follower(
+    store.row(sleeper.target) * Int(is_first),
+    if is_first { to } else { nowhere },
+  )
 }
