@@ -8,6 +8,7 @@ import ./audiences { Audiences }
 import ./code { Read }
 import ./lists { Lists }
 import ./marks { Marks }
+import ./numbers { Numbers }
 import ./objects { Generation, Object, slot_of }
 import ./renumbering { Renumbering }
 import ./store { Row, Store, existence, nowhere }
@@ -33,8 +34,6 @@ pub type Sleeper<Program: Owned + Copy> {
 
 // The rest of what's kept for a script, which is seldom needed.
 type Detail {
-  // How many scripts were started before it.
-  number: Int,
   // Its own object's generation.
   generation: Generation,
   // The follower before it.
@@ -47,6 +46,8 @@ pub type Wakeups<Program: Owned + Copy> {
   // These are in the order that they were started. Those that have ended stay until `compact`.
   pub readonly sleepers: List<Sleeper<Program>> = [],
   details: List<Detail> = [],
+  // A script's number is how many were started before it.
+  numbers: Numbers = Numbers.new(),
   started: Int = 0,
   audiences: Audiences = Audiences.new(),
   wheel: Wheel = Wheel.new(),
@@ -70,7 +71,8 @@ pub fn Wakeups.footprint(self) -> Int { @lists.footprint() + @wheel.footprint() 
 // Adds a script at the end of the order, wakes it, and returns its number.
 pub fn Wakeups.add(edit self, take program: Program, me: Object) -> Int {
   @sleepers.push(Sleeper { program, home: slot_of(me) })
-  @details.push(Detail { number: @started, generation: objects.generation_of(me) })
+  @details.push(Detail { generation: objects.generation_of(me) })
+  @numbers.push(@started)
   @started += 1
   @audiences.grow_to(@sleepers.size)
   @woken.grow_to(@sleepers.size)
@@ -79,7 +81,7 @@ pub fn Wakeups.add(edit self, take program: Program, me: Object) -> Int {
   @started - 1
 }
 
-pub inline fn Wakeups.number_of(self, position: u32) -> Int { @details[position].number }
+pub inline fn Wakeups.number_of(self, position: u32) -> Int { @numbers.get(position) }
 
 pub inline fn Wakeups.object_of(self, position: u32) -> Object {
   objects.object_at(@sleepers[position].home, @details[position].generation)
@@ -87,9 +89,8 @@ pub inline fn Wakeups.object_of(self, position: u32) -> Object {
 
 // Returns none if the script has ended.
 pub fn Wakeups.position_of(self, number: Int) -> u32? {
-  position = @details.partition_point(detail => detail.number < number)
-  if (try @details.get(position)).number != number or @has_ended(position) { return none }
-  u32(position)
+  position = try @numbers.position_of(number)
+  if @has_ended(position) { none } else { position }
 }
 
 pub inline fn Wakeups.move_to(edit self, position: u32, at: u32) { @sleepers[position].at = at }
@@ -102,7 +103,10 @@ pub inline fn Wakeups.fetch(self, store: Store, position: u32) {
   store.fetch(@sleepers[position].target)
 }
 
-pub inline fn Wakeups.fetch_details(self, position: u32) { @details.prefetch(position) }
+pub inline fn Wakeups.fetch_details(self, position: u32) {
+  @details.prefetch(position)
+  @numbers.fetch(position)
+}
 
 pub inline fn Wakeups.begin_frame(edit self) {
   @audiences.renew()
@@ -260,6 +264,7 @@ pub simd fn Wakeups.compact(edit self, edit store: Store) {
 
   @sleepers.truncate(renumbering.kept_count)
   @details.truncate(renumbering.kept_count)
+  @numbers.renumber(renumbering)
   @audiences.renumber(renumbering)
   @woken.renumber(renumbering)
   @refill_wheel()
