@@ -9,8 +9,8 @@
 part of waituntil
 
 // How many scripts ahead the loop asks for a script's own record, and for the rows it leads to.
-const records_ahead = 32
-const rows_ahead = 16
+const records_ahead = 16
+const rows_ahead = 8
 
 const lanes = 64
 

@@ -50,6 +50,8 @@ pub type Store {
   // The first row has the fields' initial values, and the others are the slots'.
   rows: List<u8>,
   row_size: RowSize = header_size,
+  // The part of that which isn't padding.
+  used_size: RowSize = header_size,
   queue: WriteQueue = WriteQueue.new(),
 }
 
@@ -141,17 +143,23 @@ inline fn write(edit rows: [u8], row: Row, place: Place, word: Int) -> Bool {
 
 inline fn fits(word: Int, shift: Shift) -> Bool { (word <<% shift) >> shift == word }
 
+// Pads a row if adding at most a third lets it lie within one cache line.
+fn padded(size: RowSize) -> RowSize {
+  [16, 32, 64].first_where(line => size <= line and 3 * line <= 4 * size) else size
+}
+
 // Makes a gap of `count` bytes, which hold nothing yet, at the same point in every row.
 fn Store.spread_rows(edit self, at: Size, count: Size) {
-  (old_size, new_size) = (@row_size, @row_size + count)
+  (old_size, new_size) = (@row_size, padded(@used_size + count))
   row_count = @rows.size / old_size
   @rows.grow_to(row_count * new_size, 0)
   for row in reverse 0..row_count {
-    @rows.copy_items(row * old_size + at, row * new_size + at + count, old_size - at)
+    @rows.copy_items(row * old_size + at, row * new_size + at + count, @used_size - at)
     @rows.copy_items(row * old_size, row * new_size, at)
   }
 
   @row_size = new_size
+  @used_size += count
 }
 
 // Gives a field enough bytes for the word.
@@ -186,8 +194,8 @@ pub inline fn Store.set_variable(edit self, index: u32, word: Int) -> Bool {
 
 pub fn Store.add_field(edit self, initial: Int) -> u32 {
   index = u32(@places.size)
-  @spread_rows(@row_size, 1)
-  @places.push(Place { offset: u32(@row_size - 8) })
+  @spread_rows(@used_size, 1)
+  @places.push(Place { offset: u32(@used_size - 8) })
   @fields.push(index)
   if not fits(initial, @places[index].shift) { @widen(index, initial) }
   for row in 0..@rows.size by @row_size { _ = save(edit @rows, row, @places[index], initial) }

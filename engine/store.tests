@@ -42,7 +42,7 @@ test "a field widens at the edge of each size, and leaves its neighbors alone" {
       _ = store.set_field(slot_of(written), field, word)
       expect store.field(written, field) == word and store.field(other, field) == -1
       expect store.field(written, before) == -3 and store.field(written, after) == 300
-      expect store.row_size == header_size + 3 + bytes + step
+      expect store.used_size == header_size + 3 + bytes + step
     }
   }
 }
