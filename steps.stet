@@ -10,9 +10,8 @@ type Instruction<Cue: Owned + Copy> {
   action: Action<Cue>,
   // The jump to the nearest `attempt`'s handler, if this is inside one.
   if_missing: Int? = none,
-  // For a jump in a finished script, the offset of the first instruction it leads to that isn't
-  // one.
-  landing: Int = 0,
+  // The jump to take afterward, unless the action has one of its own.
+  next: Int = 1,
 }
 
 type Action<Cue: Owned + Copy> =
@@ -67,15 +66,31 @@ fn formula_of(take operand: any Operand) -> Formula { Formula.new(code_of(operan
 fn link<Cue: Owned + Copy>(take steps: List<Step<Cue>>) -> List<Instruction<Cue>> {
   var program = sequence([sequence(steps), finish()]).instructions
 
-  // The only jumps that go back are to a loop's test, so this order finds each landing in one step.
-  for at in reverse 0..program.size {
-    if program[at].action is :jump(offset) {
-      program[at].landing = offset + program[at + offset].landing
-    }
+  // Each jump is aimed past any others that it would land on. The only ones that go back are to a
+  // loop's test, so this order finds each landing in one step.
+  var landings = List.filled_by(program.size + 1, at => at)
+  for at, instruction in reverse program {
+    if instruction.action is :jump(offset) { landings[at] = landings[at + offset] }
   }
+
+  for at, edit instruction in program { instruction.aim(offset => landings[at + offset] - at) }
 
   program.shrink_to_fit()
   program
+}
+
+// Changes each of its jumps.
+inline fn Instruction.aim(edit self, aimed: fn(Int) -> Int) {
+  @next = aimed(@next)
+  if edit @if_missing is some(offset) { offset = aimed(offset) }
+  match edit @action {
+    :jump(offset) | :test(_, offset) | :loop_test(_, offset) => offset = aimed(offset)
+    :wait(wait) => {
+      wait.timeout = aimed(wait.timeout)
+      for edit exit in wait.exits { exit.offset = aimed(exit.offset) }
+    }
+    else => {}
+  }
 }
 
 fn Step.size(self) -> Size { @instructions.size }

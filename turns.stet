@@ -72,9 +72,8 @@ simd fn World.take_turn(edit self, position: u32, is_woken: Bool) -> Bool {
   }
 
   loop {
-    at += program[at].landing
     instruction = program[at]
-    offset = @execute(instruction.action, at, runner) catch failure {
+    offset = @execute(instruction, at, runner) catch failure {
       if failure is not :missing(_) or instruction.if_missing is none {
         @report(runner, :failed(failure))
         return false
@@ -93,9 +92,9 @@ simd fn World.take_turn(edit self, position: u32, is_woken: Bool) -> Bool {
 }
 
 // Returns the offset of the next instruction, or none if the turn is over.
-inline fn World.execute(edit self, action: Action<Cue>, at: Int, runner: Runner) -> Int?
+inline fn World.execute(edit self, instruction: Instruction<Cue>, at: Int, runner: Runner) -> Int?
     fails Failure {
-  match action {
+  match instruction.action {
     :set(index, value) => {
       word = @work_out(value, runner)
       @set_variable(index, word)
@@ -128,7 +127,7 @@ inline fn World.execute(edit self, action: Action<Cue>, at: Int, runner: Runner)
     }
   }
 
-  1
+  instruction.next
 }
 
 // Whether this turn has been at the instruction already.

@@ -6,17 +6,21 @@
 // A timer fits if it's shorter than this, which is over a minute at 60 frames a second.
 pub const spokes = 4096
 
-// This many positions fill a cache line, with the rest of their block.
-const block_size = 14
+// This many positions fill a cache line, with the link to the next block.
+const block_size = 15
 const no_block: u32 = u32.max_value()
 
 pub type Spoke = u16 where it < spokes
 
-type Block { next: u32, count: u32, sleepers: [u32; block_size] }
+type Block { next: u32, sleepers: [u32; block_size] }
+
+// A spoke's newest block, which is the only one that may have room. The count is kept here so that
+// adding a timer doesn't wait to read the block.
+type Head { block: u32 = no_block, count: u32 = block_size }
 
 pub type Wheel {
-  // The newest block of each spoke. A game that sets no timers has none.
-  heads: List<u32> = [],
+  // A game that sets no timers has none of these.
+  heads: List<Head> = [],
   blocks: List<Block> = [],
   first_free: u32 = no_block,
   // The number of timers, including canceled ones.
@@ -31,45 +35,40 @@ pub fn spoke_of(frame: Int) -> Spoke { u16(frame & (spokes - 1)) }
 pub fn Wheel.footprint(self) -> Size { @blocks.size }
 
 pub inline fn Wheel.add(edit self, spoke: Spoke, sleeper: u32) {
-  if spoke >= @heads.size
-      or @heads[spoke] == no_block
-      or @blocks[@heads[spoke]].count == block_size {
-    @add_block(spoke)
-  }
-
-  edit block = @blocks[@heads[spoke]]
-  block.sleepers[block.count] = sleeper
-  block.count += 1
+  if spoke >= @heads.size or @heads[spoke].count == block_size { @add_block(spoke) }
+  edit head = @heads[spoke]
+  @blocks[head.block].sleepers[head.count] = sleeper
+  head.count += 1
   @size += 1
 }
 
 fn Wheel.add_block(edit self, spoke: Spoke) {
-  @heads.grow_to(Int(spoke) + 1, no_block)
-  block = Block { next: @heads[spoke], count: 0, sleepers: [0; block_size] }
+  @heads.grow_to(Int(spoke) + 1, Head {})
   if @first_free == no_block {
-    @heads[spoke] = u32(@blocks.size)
-    @blocks.push(block)
-  } else {
-    @heads[spoke] = @first_free
-    @first_free = replace(edit @blocks[@first_free], block).next
+    @first_free = u32(@blocks.size)
+    @blocks.push(Block { next: no_block, sleepers: [0; block_size] })
   }
+
+  block = @first_free
+  @first_free = replace(edit @blocks[block].next, @heads[spoke].block)
+  @heads[spoke] = Head { block, count: 0 }
 }
 
 // Calls each_timer for every timer on a spoke, and empties it.
 pub inline fn Wheel.drain(edit self, spoke: Spoke, each_timer: fn(u32)) {
-  if spoke >= @heads.size { return }
-  while @heads[spoke] != no_block {
-    index = @heads[spoke]
-    edit block = @blocks[index]
-    for sleeper in block.sleepers[..block.count] { each_timer(sleeper) }
-    @size -= block.count
-    @heads[spoke] = replace(edit block.next, replace(edit @first_free, index))
+  if @size == 0 or spoke >= @heads.size { return }
+  var head = replace(edit @heads[spoke], Head {})
+  while head.block != no_block {
+    edit block = @blocks[head.block]
+    for sleeper in block.sleepers[..head.count] { each_timer(sleeper) }
+    @size -= head.count
+    head = Head { block: replace(edit block.next, replace(edit @first_free, head.block)) }
   }
 }
 
 pub fn Wheel.clear(edit self) {
   if @size == 0 { return }
-  @heads.fill(no_block)
+  @heads.fill(Head {})
   @blocks.clear()
   (@first_free, @size) = (no_block, 0)
 }
