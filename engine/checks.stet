@@ -6,7 +6,6 @@
 
 part planning
 
-import hint
 import ./arithmetic { Operator }
 import ./code { Op }
 import ./marks { Marks }
@@ -107,17 +106,15 @@ pub inline fn Probe.step(edit self, store: Store) -> ignorable i32 {
   place = store.place(node.place)
   value = store.value(@rows[Int(node.source)], place)
   if not (-largest_value <= value < largest_value) {
-    hint.cold_path()
     @at = unsure
     return unsure
   }
 
   @marks_so_far |= place.marks & reach[Int(node.source)]
   sum = @sum + value * Int(node.scale)
-  way = node.ways[Int(u64.wrap(sum -% node.low) <= u64(node.span))]
+  way = node.ways[Int(u64.wrap(sum - node.low) <= u64(node.span))]
   (@at, @sum) = (way, sum * Int(node.sequel))  // That's the sum if it carries, and 0 if not.
   if node.sequel is :quotient | :remainder {
-    hint.cold_path()
     dividend = sum + node.low
     @sum = if node.sequel is :quotient { dividend / node.span } else { dividend % node.span }
   }

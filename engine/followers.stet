@@ -20,8 +20,7 @@ const longest_walk = 16
 type Walk { at: u32 = 0, fields: u16 = 0, unread: u16 = 0 }
 
 // Makes the store's queued writes, and notes those that may be watched.
-pub fn Wakeups.flush(edit self, edit store: Store) {
-  hint.no_inline()
+pub simd fn Wakeups.flush(edit self, edit store: Store) {
   @change_count += store.flush(edit @changes[@change_count..@change_count + write_queue.capacity])
   @make_room(edit store)
 }
@@ -42,8 +41,7 @@ pub inline fn Wakeups.settle(edit self, edit store: Store) {
   if @change_count > 0 { @apply_changes(edit store) }
 }
 
-fn Wakeups.apply_changes(edit self, edit store: Store) {
-  hint.no_inline()
+simd fn Wakeups.apply_changes(edit self, edit store: Store) {
   var walk_count: Size = 0
   for index in 0..@change_count {
     change = @changes[index]

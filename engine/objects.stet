@@ -33,18 +33,41 @@ pub fn unpack(word: Int) -> Object {
   Object { slot: u32(word % (1 << 32)), generation: u32(word / (1 << 32)) }
 }
 
-// A slot's generation goes up by one on each create and each delete, so it's odd while it's in use.
-// Every write looks at one, so it's kept in a byte, which stays in the cache, until it reaches
-// `aged`.
+// Every write looks at a slot's generation, so it's kept in a byte, which stays in the cache, until
+// it reaches `aged`.
 const aged: u8 = 254
 
-pub type Objects { young: List<u8> = [], aged_generations: List<u32> = [], vacant: List<u32> = [] }
+type Generations { young: List<u8> = [], older: List<u32> = [] }
   claim every slot in 0..@young.size {
-    @young[slot] < aged or (@young[slot] == aged and slot < @aged_generations.size)
+    @young[slot] < aged or (@young[slot] == aged and slot < @older.size)
   }
 
+inline fn Generations.get(self, slot: u32) -> u32 {
+  if @young[slot] < aged { @young[slot] } else { @older[slot] }
+}
+
+inline fn Generations.advance(edit self, slot: u32) {
+  claim @young.size == (old self).young.size and @get(slot) == (old self).get(slot) + 1
+  claim every other: u32 {
+    other == slot or other >= @young.size or @get(other) == (old self).get(other)
+  }
+
+  next = @get(slot) + 1
+  if next < aged {
+    @young[slot] = u8(next)
+  } else {
+    @older.grow_to(Int(slot) + 1, 0)
+    @older[slot] = next
+    @young[slot] = aged
+  }
+}
+
+// A slot's generation goes up by one on each create and each delete, so it's odd while it's in use.
+pub type Objects { generations: Generations = Generations {}, vacant: List<u32> = [] }
   claim every slot in @vacant {
-    slot < @young.size and @generation(slot) % 2 == 0 and @generation(slot) < last_generation
+    slot < @generations.young.size
+      and @generations.get(slot) % 2 == 0
+      and @generations.get(slot) < last_generation
   }
 
   claim every i in 0..@vacant.size {
@@ -53,73 +76,55 @@ pub type Objects { young: List<u8> = [], aged_generations: List<u32> = [], vacan
 
 pub fn Objects.new() -> Objects { Objects {} }
 
-pub inline fn Objects.slot_count(self) -> Size { @young.size }
-
-inline fn Objects.generation(self, slot: u32) -> u32 {
-  if @young[slot] < aged { @young[slot] } else { @aged_generations[slot] }
-}
-
-inline fn Objects.advance(edit self, slot: u32) {
-  next = @generation(slot) + 1
-  if next < aged {
-    @young[slot] = u8(next)
-  } else {
-    @aged_generations.grow_to(Int(slot) + 1, 0)
-    @aged_generations[slot] = next
-    @young[slot] = aged
-  }
-}
-
 pub inline fn Objects.exists(self, object: Object) -> Bool {
-  tested claim if result { object != nobody() and not @was_deleted(object) }
+  claim if result { object != nobody() and not @was_deleted(object) }
 
-  if object.slot >= @young.size or object.generation % 2 == 0 { return false }
+  young = @generations.young
+  if object.slot >= young.size or object.generation % 2 == 0 { return false }
 
   // `aged` is even, so it doesn't match here.
-  if @young[object.slot] == object.generation { return true }
-  @young[object.slot] == aged and @aged_generations[object.slot] == object.generation
+  if young[object.slot] == object.generation { return true }
+  young[object.slot] == aged and @generations.older[object.slot] == object.generation
 }
 
 // Whether the object's slot has moved on from it.
 pub spec fn Objects.was_deleted(self, object: Object) -> Bool {
-  object.slot < @young.size and object.generation < @generation(object.slot)
+  object.slot < @generations.young.size and object.generation < @generations.get(object.slot)
 }
 
 pub fn Objects.create(edit self) -> Object {
-  tested claim @exists(result)
-    and not (old self).exists(result)
-    and not (old self).was_deleted(result)
-  tested claim every other: Object {
+  claim @exists(result) and not (old self).exists(result) and not (old self).was_deleted(result)
+  claim every other: Object {
     other == result or @exists(other) == (old self).exists(other)
   }
 
-  tested claim every other: Object {
+  claim every other: Object {
     if (old self).was_deleted(other) { @was_deleted(other) }
   }
 
   slot = @vacant.pop() else {
-    @young.push(0)
-    u32(@young.size - 1)
+    @generations.young.push(0)
+    u32(@generations.young.size - 1)
   }
 
-  @advance(slot)
-  Object { slot, generation: @generation(slot) }
+  @generations.advance(slot)
+  Object { slot, generation: @generations.get(slot) }
 }
 
 // Returns whether the object existed.
 pub fn Objects.delete(edit self, object: Object) -> Bool {
-  tested claim result == (old self).exists(object) and not @exists(object)
-  tested claim if result { @was_deleted(object) }
-  tested claim every other: Object {
+  claim result == (old self).exists(object) and not @exists(object)
+  claim if result { @was_deleted(object) }
+  claim every other: Object {
     other == object or @exists(other) == (old self).exists(other)
   }
 
-  tested claim every other: Object {
+  claim every other: Object {
     if (old self).was_deleted(other) { @was_deleted(other) }
   }
 
   if not @exists(object) { return false }
-  @advance(object.slot)
+  @generations.advance(object.slot)
   if object.generation < last_generation { @vacant.push(object.slot) }
   true
 }

@@ -3,7 +3,11 @@ test "an object survives being packed into a word" (object: Object) {
 }
 
 test "a slot is retired before its generation can start again" {
-  var objects = Objects { young: [aged], aged_generations: [last_generation - 1], vacant: [0] }
+  var objects = Objects {
+    generations: Generations { young: [aged], older: [last_generation - 1] },
+    vacant: [0],
+  }
+
   last = objects.create()
   expect objects.delete(last)
   expect objects.create().slot == 1 and not objects.exists(last)

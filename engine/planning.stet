@@ -177,16 +177,14 @@ fn combine(left: Word, operator: Operator, right: Word) -> Word {
     :times if a.terms.is_empty() => scaled(b, a.constant)
     :divided_by | :remainder if b.terms.is_empty() and b.constant > 0 => {
       sequel: Sequel = if operator is :remainder { :remainder } else { :quotient }
-      :divided(Division { dividend: a, divisor: b.constant, sequel })
+      :divided(Division { dividend: copy a, divisor: b.constant, sequel })
     }
     else => :opaque
   }
 }
 
 fn added(a: Sum, b: Sum) -> Word {
-  var terms = copy a.terms
-  terms.extend(b.terms)
-  bounded(Sum { terms, constant: a.constant + b.constant })
+  bounded(Sum { terms: a.terms + b.terms, constant: a.constant + b.constant })
 }
 
 fn scaled(sum: Sum, factor: Int) -> Word {

@@ -4,7 +4,6 @@
 // bytes. Each field takes only as many bytes as the largest value that it has held, and all the
 // rows are spread out when a larger one comes, which is at most seven times for each field.
 
-import hint
 import ./marks { Marks }
 import ./objects { Object, Objects, slot_of }
 import ./write_queue { Cell, Write, WriteQueue }
@@ -164,7 +163,6 @@ fn Store.spread_rows(edit self, at: Size, count: Size) {
 
 // Gives a field enough bytes for the word.
 fn Store.widen(edit self, index: u32, word: Int) {
-  hint.no_inline()
   narrow = @places[index]
   var count = 1
   while not fits(word, u8(narrow.shift - 8 * count)) { count += 1 }
@@ -212,10 +210,7 @@ pub inline fn Store.field(self, object: Object, index: u32) -> Int? {
 // Writes a field of an object that exists, and returns whether someone may have to be woken.
 // Nothing may be queued, or it would overwrite this later.
 pub inline fn Store.set_field(edit self, slot: u32, index: u32, word: Int) -> Bool {
-  if not fits(word, @places[index].shift) {
-    hint.cold_path()
-    @widen(index, word)
-  }
+  if not fits(word, @places[index].shift) { @widen(index, word) }
 
   row = @row(slot)
   write(edit @rows, row, @places[index], word)

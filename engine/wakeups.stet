@@ -3,7 +3,6 @@
 
 part followers, timers
 
-import hint
 import ./audiences { Audiences }
 import ./code { Read }
 import ./lists { Lists }

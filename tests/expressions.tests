@@ -65,6 +65,13 @@ test "a very deep expression doesn't exhaust the stack" {
   var total = one.expression()
   for _ in 1..100_000 { total = total.plus(one) }
   expect game.evaluate(total) == 100_000
+
+  var any = total.equals(0)
+  for n in 2..50_000 { any = any.or_else(one.equals(n)) }
+  game.start(game.define([waituntil.wait_until(any)]))
+  expect game.tick().is_empty()
+  game.set(one, 49_999)
+  expect game.tick() is [_]
 }
 
 test "a wait holds or fails just as its condition does, at the edges of what a check can add up" {
