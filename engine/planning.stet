@@ -184,7 +184,7 @@ fn combine(left: Word, operator: Operator, right: Word) -> Word {
 }
 
 fn added(a: Sum, b: Sum) -> Word {
-  bounded(Sum { terms: a.terms + b.terms, constant: a.constant + b.constant })
+  bounded(Sum { terms: (copy a.terms) + (copy b.terms), constant: a.constant + b.constant })
 }
 
 fn scaled(sum: Sum, factor: Int) -> Word {

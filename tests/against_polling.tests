@@ -248,3 +248,9 @@ test "so does one with enough scripts to be sifted" (seed: Int) { play(seed, 30,
 test "so does a crowded one" (seed: Int) { play(seed, 150, 15) }
 
 test "so does a long one" { play(each(0..8), 10, 400) }
+
+// The engine works through the scripts in groups of 4,096.
+test "so does one with more than a group of scripts" {
+  set_time_limit(120s)
+  play(each(0..2), 4500, 6)
+}
