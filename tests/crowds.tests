@@ -44,3 +44,20 @@ test "more writes and deletions than fit in a batch all wake their readers" {
   expect events.map(event => event.me) == units and game.running == 0
   expect events.count(event => event.what == :finished) == 500
 }
+
+test "a crowd that has moved on is no longer woken by what it used to read" {
+  var game = Runtime<Int>.new()
+  (x, health, is_over) = (game.add_field(0), game.add_field(1), game.add_variable(false))
+  hero = game.create()
+  game.start(game.define([wait_until(hero.field(x).less_than(0))]))
+  mourner =
+    game.define([wait_until(is_over.or_else(hero.field(health).equals(0))), wait_until(false)])
+  for _ in 0..100 { game.start(mourner) }
+  _ = game.tick()
+  game.set_field(hero, x, 1)
+  expect game.tick().is_empty() and game.turns() == 102
+  game.set(is_over, true)
+  expect game.tick().is_empty() and game.turns() == 202
+  game.set_field(hero, health, 0)
+  expect game.tick().is_empty() and game.turns() == 202
+}
