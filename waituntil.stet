@@ -75,8 +75,12 @@ pub fn Runtime.is_running(self, instance: Instance) -> Bool {
 }
 
 // Runs one frame, and returns what the scripts did, in order.
-pub fn Runtime.tick(edit self) -> List<Event<Cue>> {
+pub inline fn Runtime.tick(edit self) -> List<Event<Cue>> {
   @world.frame += 1
+  if @world.wakeups.is_idle(@world.store, @world.frame) { [] } else { @busy_tick() }
+}
+
+fn Runtime.busy_tick(edit self) -> List<Event<Cue>> {
   @world.wakeups.settle(edit @world.store)
   @world.wakeups.fire_timers(@world.frame)
   if @world.wakeups.woken_count() == 0 { return [] }

@@ -96,16 +96,11 @@ fn awkward_values() {
     },
   )
 
-  measure(
-    edit game,
-    "every object's unwatched field is read and written",
-    200,
-    (edit runtime, _) => {
-      for object in objects {
-        runtime.set_field(object, y, (runtime.get_field(object, y) else 0) * 2)
-      }
-    },
-  )
+  measure(edit game, "a field of every object is read and written back", 200, (edit runtime, _) => {
+    for object in objects {
+      runtime.set_field(object, y, (runtime.get_field(object, y) else 0) * 2)
+    }
+  })
 }
 
 fn one_hero() {

@@ -1,8 +1,8 @@
 // Watches objects' fields through the marks in their rows.
 //
-// The first of an object's scripts to wait becomes its owner, and keeps its marks in
-// the row. A script that reads another object, its target, is linked among that object's followers.
-// It stays linked from one wait to the next, so checking it again usually moves nothing.
+// The first of an object's scripts to wait becomes its owner, and keeps its marks in the row. A
+// script that reads another object, its target, is linked among that object's followers. It stays
+// linked from one wait to the next, so checking it again usually moves nothing.
 
 part of wakeups
 

@@ -57,7 +57,9 @@ pub fn Lists.cancel_timer(edit self, sleeper: u32) {
   }
 }
 
-pub inline fn Lists.has_timers(self) -> Bool { not @timers.is_empty() }
+pub inline fn Lists.has_timers(self, frame: Int) -> Bool {
+  not @timers.is_empty() and @timers.has(frame)
+}
 
 pub inline fn Lists.fire_timers(edit self, frame: Int, wake: fn(u32)) {
   var list = @timers.swap_remove(frame) else return

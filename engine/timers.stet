@@ -72,14 +72,15 @@ pub fn Wakeups.hold_back(edit self, position: u32) {
   @woken.add(position)
 }
 
-// This has to be called for every frame, in order, once the changes have been settled.
+// This has to be called for every frame that isn't idle, in order, once the changes have been
+// settled.
 pub inline fn Wakeups.fire_timers(edit self, frame: Int) {
   spoke = spoke_of(frame)
   @wheel.drain(spoke, position => {
     if @sleepers[position].alarm == spoke { @sleepers[position].ring(position, edit @woken) }
   })
 
-  if @lists.has_timers() { @fire_distant_timers(frame) }
+  if @lists.has_timers(frame) { @fire_distant_timers(frame) }
 }
 
 fn Wakeups.fire_distant_timers(edit self, frame: Int) {

@@ -96,6 +96,15 @@ pub inline fn Wakeups.move_to(edit self, position: u32, at: u32) { @sleepers[pos
 
 pub inline fn Wakeups.woken_count(self) -> Size { @woken.size }
 
+// If this is true, nobody is to be woken in this frame.
+pub inline fn Wakeups.is_idle(self, store: Store, frame: Int) -> Bool {
+  not store.has_queued()
+    and @change_count == 0
+    and @woken.size == 0
+    and @wheel.is_clear(spoke_of(frame))
+    and not @lists.has_timers(frame)
+}
+
 // Asks for the memory that a script's check or turn will need.
 pub inline fn Wakeups.fetch(self, store: Store, position: u32) {
   store.fetch(@sleepers[position].home)

@@ -54,9 +54,13 @@ fn Wheel.add_block(edit self, spoke: Spoke) {
   @heads[spoke] = Head { block, count: 0 }
 }
 
+pub inline fn Wheel.is_clear(self, spoke: Spoke) -> Bool {
+  @size == 0 or spoke >= @heads.size or @heads[spoke].block == no_block
+}
+
 // Calls each_timer for every timer on a spoke, and empties it.
 pub inline fn Wheel.drain(edit self, spoke: Spoke, each_timer: fn(u32)) {
-  if @size == 0 or spoke >= @heads.size { return }
+  if @is_clear(spoke) { return }
   var head = replace(edit @heads[spoke], Head {})
   while head.block != no_block {
     edit block = @blocks[head.block]
