@@ -78,22 +78,30 @@ An expression starts from a constant, a variable or `me()`, as in `me().field(ta
 - Using a field of a deleted object fails with `missing`, which is how that object's waiters wake. Outside an `attempt`, that ends the script with a `failed` event. Overflow and division by zero always do.
 
 ## Speed
-bench/main.stet, which builds like the demo, took these times on one core of a shared server. They include the game's own writes.
+The programs in bench/ build like the demo. They took these times on one core of a shared server, where a run can take half as long again when the machine is busy. They include the game's own work.
 
-| A frame with 50,000 sleepers, when | Takes about |
+bench/battle.stet is a whole game: 50,000 objects with eight fields and a script each, and in each frame 2,000 writes, 20 replacements, some 600 checks and 120 wakes. A frame takes about 85 µs, and the program peaks at 6.2 MB.
+
+| In bench/main.stet, a frame with 50,000 sleepers, when | Takes about |
 |-|-:|
-| Nothing changes | 10 ns |
-| 100 scattered sleepers wake | 25 µs |
-| A variable that all of them read changes, once or 10,000 times | 3 ms |
-| All of them wake | 7 ms |
+| Nothing changes | 2 ns |
+| 100 scattered sleepers wake | 16 µs |
+| A variable that all of them read changes, once or 10,000 times | 1 ms |
+| All of them wake | 6 ms |
 
-A quiet frame takes the same time with a million sleepers. The benchmark peaks at about 190 bytes for each, and every further field adds 16 bytes to each object.
+A quiet frame takes the same time with a million sleepers. A running script takes 42 bytes, plus up to a quarter more for the gaps that ended ones leave. An object takes 13 bytes, plus its fields and some padding.
+
+- **A field is as wide as the largest value that it has held,** from one to eight bytes. Adding a field, or first writing a value that needs more bytes, moves every object's fields, which takes about a millisecond for 50,000 objects. To pay for that early, write a large value while you load.
+- **A wait is checked fastest** if it compares sums, multiples, or quotients or remainders by constants, of numbers below 2^47, and reads only variables, `me()` and one other object. That holds for the first 14 fields and 32 variables that are waited for, and for the first of an object's scripts to wait. Any other wait gives the same answers, and takes a few times as long to check.
+- Building a wait takes about a microsecond, so define a script once and start it many times.
+
+bench/unusual.stet times the games that miss those fast paths.
 
 ## What's proved, and what's tested
 **Proved**
-- Each arithmetic or comparison operator gives the exact answer, or fails because there is none or it needs more than 64 bits. None wraps or panics. Running a whole expression is only tested.
+- In the general evaluator, each arithmetic or comparison operator gives the exact answer, or fails because there is none or it needs more than 64 bits. None wraps or panics. Running a whole expression is only tested, and so are the shortcuts that most waits and simple steps take in place of that evaluator.
 - In the table of which objects exist, a deleted object never comes back, a new object is never one that exists or was deleted, and creating or deleting one leaves the others alone. An object that's packed into a variable's word unpacks as the same object.
 
-**Only tested:** everything else, including when and in what order scripts wake, who wins a race, and that a deletion wakes its waiters and resets its fields. Random games are played beside a plain version that checks every script on every frame (tests/polling.tests). The two have to agree in every frame on the events and the state, and the runtime has to take just the turns that changed reads, due timers, starts and loops call for. Other tests show that a long game's tables don't grow, and run a million sleepers.
+**Only tested:** everything else, including when and in what order scripts wake, who wins a race, that a field keeps what was written to it, and that a deletion wakes its waiters and resets its fields. Random games are played beside a plain version that checks every script on every frame (tests/polling.tests). The two have to agree in every frame on the events and the state, and the runtime has to take just the turns that changed reads, due timers, starts and loops call for. Those games use every operator, numbers of every size, and more fields and variables than the fast paths hold. Other tests compare the engine's parts with plain tables, show that a long game's tables don't grow, and run a million sleepers.
 
-**Checked at run time:** the engine's indexes. More than about four billion objects, runs or watches at once is a panic.
+**Checked at run time:** the engine's indexes and sums. More than about four billion objects, runs or watches at once is a panic, and so is over a gigabyte of fields on one object.
