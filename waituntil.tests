@@ -61,3 +61,27 @@ test "the usual conditions are decided by a check, and the others are left to th
   home = game.world.store.row(objects.slot_of(hero))
   expect Check.new([condition.code]).run(game.world.store, home, true).outcome == outcome
 }
+
+// No script ends here, so nothing but `start_timer` can clear the wheel.
+test "timers that are canceled in every frame don't pile up" {
+  (crowd, length) = (each(1, 40), each(4095, 4096))
+  var game = Runtime<Int>.new()
+  is_day = game.add_variable(false)
+  restless = game.define([
+    forever([
+      race([when(is_day, []), after(length, [])]),
+      race([when(is_day.is_false(), []), after(length, [])]),
+    ]),
+  ])
+
+  for _ in 0..crowd { game.start(restless) }
+  var footprints = List<Int>()
+  for frame in 0..3000 {
+    game.set(is_day, frame % 2 == 1)
+    expect game.tick().is_empty()
+    footprints.push(game.world.wakeups.footprint())
+  }
+
+  expect game.turns() == 3000 * crowd
+  expect footprints.max() == footprints[..200].max()
+}

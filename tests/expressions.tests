@@ -1,4 +1,4 @@
-import waituntil { Operand, Runtime, me, nobody }
+import waituntil { Expression, Operand, Runtime, me, nobody }
 
 test "arithmetic and comparisons work on variables and constants" {
   var game = Runtime<Int>.new()
@@ -74,6 +74,19 @@ test "a very deep expression doesn't exhaust the stack" {
   expect game.tick() is [_]
 }
 
+// Starts a wait for the condition, and compares its first frame with what `evaluate` says.
+fn expect_wait_to_agree(edit game: Runtime<Int>, condition: Expression<Bool>) {
+  run = game.start(game.define([waituntil.wait_until(condition)]))
+  found = game.tick().map(event => event.what)
+  holds = game.evaluate(condition) catch failure {
+    expect found == [:failed(failure)]
+    return
+  }
+
+  expect found.is_empty() != holds and game.stop(run) != holds
+  expect found.all(what => what == :finished)
+}
+
 test "a wait holds or fails just as its condition does, at the edges of what a check can add up" {
   sizes = [0, 1, 1 << 10, (1 << 10) + 1, (1 << 47) - 1, 1 << 47, 1 << 60, Int.max_value()]
   var game = Runtime<Int>.new()
@@ -87,17 +100,43 @@ test "a wait holds or fails just as its condition does, at the edges of what a c
           game.set(left, value * sign)
           game.set(right, value * sign)
           condition = left.times(scale).plus(constant * sign).greater_than(right.times(-scale))
-          run = game.start(game.define([waituntil.wait_until(condition)]))
-          found = game.tick().map(event => event.what)
-          holds = game.evaluate(condition) catch failure {
-            expect found == [:failed(failure)]
-            continue
-          }
-
-          expect found.is_empty() != holds and game.stop(run) != holds
-          expect found.all(what => what == :finished)
+          expect_wait_to_agree(edit game, condition)
         }
       }
     }
   }
+}
+
+// These sizes don't come from the engine's limits, so they cross them wherever those are.
+test "so does a wait for a sum of many large multiples" {
+  set_time_limit(120s)
+  (count, sign) = (each(1, 4, 8, 9, 64, 800), each(1, -1))
+  var game = Runtime<Int>.new()
+  x = game.add_variable(1)
+  game.start(game.define([waituntil.wait_until(x.equals(0).and_also(false))]))
+  _ = game.tick()
+  for scale in [1 << 10, 1 << 14, 1 << 16] {
+    var total = x.times(scale)
+    for _ in 1..count { total = total.plus(x.times(scale)) }
+    padded = total.plus(sign * (1 << 60))
+    for power in [40, 46, 47, 49, 53, 54, 62] {
+      game.set(x, sign * ((1 << power) - 1))
+      expect_wait_to_agree(edit game, total.less_than(0))
+      expect_wait_to_agree(edit game, padded.divided_by(1).at_most(total.times(-1)))
+    }
+  }
+}
+
+test "a wait for x times 1,024 fails with an overflow once x is 2^53" {
+  var game = Runtime<Int>.new()
+  x = game.add_variable(0)
+  for _ in 0..each(1, 10) {
+    game.start(game.define([waituntil.wait_until(x.times(1024).less_than(0))]))
+  }
+
+  expect game.tick().is_empty()
+  game.set(x, (1 << 53) - 1)
+  expect game.tick().is_empty()
+  game.set(x, 1 << 53)
+  expect game.tick().all(event => event.what == :failed(:overflow)) and game.running == 0
 }
