@@ -1,7 +1,8 @@
 // Plays random games on the real runtime and on the polling model, and compares them in each frame.
 
-import waituntil { Expression, Field, Instance, Object, Operand, Runtime, Step, Variable, nobody }
-import ./polling { Model, Outcome }
+import waituntil { Expression, Failure, Field, Instance, Object, Operand, Runtime, Script, Step }
+import waituntil { Variable, nobody }
+import ./polling { Mishap, Model, Outcome }
 import ./syntax { Author, Condition, Number, Statement, Thing, few }
 
 // The real runtime's names for what the model knows by number.
@@ -21,6 +22,14 @@ fn Names.object(self, number: Int) -> Object {
 
 fn Names.number_of(self, object: Object) -> Int {
   if object == nobody() { -1 } else { @objects.find(object) else panic("an unknown object") }
+}
+
+fn Names.mishap(self, failure: Failure) -> Mishap {
+  match failure {
+    :missing(object) => :missing(@number_of(object))
+    :overflow => :overflow
+    :division_by_zero => :division_by_zero
+  }
 }
 
 fn Names.thing(self, thing: Thing) -> Expression<Object> {
@@ -97,7 +106,12 @@ fn Names.step(self, step: Statement) -> Step<Int> {
   }
 }
 
-type Pair { game: Runtime<Int>, names: Names, model: Model }
+type Pair {
+  game: Runtime<Int>,
+  names: Names,
+  model: Model,
+  scripts: List<(List<Statement>, Script<Int>)> = [],
+}
 
 // The engine has a fast way to watch the first few fields and variables that are waited for. This
 // uses up some of those, and returns the number of turns that it took.
@@ -119,7 +133,11 @@ fn Pair.new(edit author: Author) -> Pair {
   var game = Runtime<Int>.new()
   is_busy = author.below(3) == 0
   (fields, variables) = if is_busy { (10 + author.below(7), 23 + author.below(11)) } else { (0, 0) }
-  model = Model { allowed_turns: wait_on_decoys(edit game, fields, variables) }
+  model = Model {
+    initial_stats: List.filled(few, 0),
+    allowed_turns: wait_on_decoys(edit game, fields, variables),
+  }
+
   names = Names {
     flags: List.filled_by(few, _ => game.add_variable(false)),
     counters: List.filled_by(few, _ => game.add_variable(0)),
@@ -130,6 +148,7 @@ fn Pair.new(edit author: Author) -> Pair {
 
   var pair = Pair { game, names, model }
   for _ in 0..few { pair.create() }
+  for _ in 0..6 { pair.define(edit author) }
   pair
 }
 
@@ -141,12 +160,51 @@ fn Pair.create(edit self) {
 // Picks one of the latest objects, which are the likeliest to exist.
 fn Pair.recent(self, edit author: Author) -> Int { @names.objects.size - 1 - author.below(few) }
 
+fn Pair.define(edit self, edit author: Author) {
+  script = author.script()
+  @scripts.push((script, @game.define(@names.steps(script))))
+}
+
+// Starts one of the latest six scripts.
+fn Pair.start(edit self, edit author: Author) {
+  (steps, script) = @scripts[@scripts.size - 1 - author.below(6)]
+  me = @recent(edit author)
+  @model.start(steps, me)
+  @names.instances.push(@game.start(script, @names.object(me)))
+}
+
+// Adds a counter or a number field, and a script that may use it.
+fn Pair.extend(edit self, edit author: Author) {
+  initial = author.value()
+  if author.below(2) == 0 {
+    @model.put(:counter(author.counters), initial)
+    @names.counters.push(@game.add_variable(initial))
+    author.counters += 1
+  } else {
+    @model.initial_stats.push(initial)
+    @names.stats.push(@game.add_field(initial))
+    author.stats += 1
+  }
+
+  @define(edit author)
+  @start(edit author)
+}
+
+fn Pair.set_stat(edit self, object: Int, index: Int, value: Int) {
+  if @model.get(:life(object)) == 1 {
+    @game.set_field(@names.object(object), @names.stats[index], value)
+    @model.put(:stat(object, index), value)
+  } else {
+    expect @game.set_field(@names.object(object), @names.stats[index], value) fails :missing(_)
+  }
+}
+
 // Does one of the things that a game does between frames.
 fn Pair.meddle(edit self, edit author: Author) {
   (index, value, object, other) =
     (author.below(few), author.value(), @recent(edit author), @recent(edit author))
   exists = @model.get(:life(object)) == 1
-  match author.below(16) {
+  match author.below(17) {
     0 => @create()
     1 => {
       expect @game.delete(@names.object(object)) == exists
@@ -161,14 +219,13 @@ fn Pair.meddle(edit self, edit author: Author) {
       @game.set_field(@names.object(object), @names.partner, @names.object(other))
       @model.put(:partner(object), other)
     }
-    6..=8 if exists => {
-      @game.set_field(@names.object(object), @names.stats[index], value)
-      @model.put(:stat(object, index), value)
-    }
+    6..=8 => @set_stat(object, author.latest(author.stats), value)
     9 | 10 => {
-      @game.set(@names.counters[index], value)
-      @model.put(:counter(index), value)
+      counter = author.latest(author.counters)
+      @game.set(@names.counters[counter], value)
+      @model.put(:counter(counter), value)
     }
+    12 if author.below(3) == 0 => @extend(edit author)
     11 if not @model.runs.is_empty() => {
       who = author.below(@model.runs.size)
       expect @game.stop(@names.instances[who]) == replace(edit @model.runs[who].is_running, false)
@@ -178,6 +235,28 @@ fn Pair.meddle(edit self, edit author: Author) {
       @model.put(:flag(index), Int(value == 0))
     }
   }
+}
+
+// Writes enough fields to fill the engine's queue of 64, and often its batch of 256 changes.
+fn Pair.flood(edit self, edit author: Author) {
+  for _ in 0..60 + author.below(500) {
+    object = @names.objects.size - 1 - author.below(min(@names.objects.size, 2 * few))
+    @set_stat(object, author.latest(author.stats), author.value())
+    if author.below(80) == 0 { @meddle(edit author) }
+    if author.below(40) == 0 { @compare_number(edit author) }
+  }
+}
+
+// What a game does between two frames. It also reads the state while its writes are still queued.
+fn Pair.interlude(edit self, edit author: Author) {
+  if author.below(3) == 0 { @start(edit author) }
+  if author.below(12) == 0 { @flood(edit author) }
+  for _ in 0..author.below(6) {
+    @meddle(edit author)
+    if author.below(3) == 0 { @compare_number(edit author) }
+  }
+
+  if author.below(3) == 0 { @compare_state() }
 }
 
 fn Pair.tick(edit self) {
@@ -191,9 +270,7 @@ fn Pair.tick(edit self) {
         match event.what {
           :emitted(cue) => :emitted(cue)
           :finished => :finished
-          :failed(:missing(object)) => :failed(:missing(@names.number_of(object)))
-          :failed(:overflow) => :failed(:overflow)
-          :failed(:division_by_zero) => :failed(:division_by_zero)
+          :failed(failure) => :failed(@names.mishap(failure))
         },
       )
     )
@@ -204,13 +281,22 @@ fn Pair.tick(edit self) {
   expect @game.running == @model.runs.count(run => run.is_running)
 }
 
+fn Pair.compare_number(edit self, edit author: Author) {
+  (number, me) = (author.number(), @recent(edit author))
+  found = Outcome.emitted(@game.evaluate(@names.number(number), @names.object(me))) catch failure {
+    :failed(@names.mishap(failure))
+  }
+
+  expect found == @model.evaluate(number, me)
+}
+
 fn Pair.compare_state(self) {
   for index in 0..few {
     expect Int(@game.get(@names.flags[index])) == @model.get(:flag(index))
-    expect @game.get(@names.counters[index]) == @model.get(:counter(index))
     expect @game.get(@names.targets[index]) == @names.object(@model.get(:target(index)))
   }
 
+  for index, counter in @names.counters { expect @game.get(counter) == @model.get(:counter(index)) }
   for number, object in @names.objects {
     expect @game.exists(object) == (@model.get(:life(number)) == 1)
     if not @game.exists(object) { continue }
@@ -221,22 +307,18 @@ fn Pair.compare_state(self) {
   }
 }
 
-// Starts a crowd of scripts in the first frame, and one more in about every third frame.
+fn Pair.play(edit self, edit author: Author, crowd: Size, frames: Size) {
+  for _ in 0..crowd { @start(edit author) }
+  for _ in 0..frames {
+    @interlude(edit author)
+    @tick()
+    @compare_state()
+  }
+}
+
 fn play(seed: Int, crowd: Size, frames: Size) {
   var author = Author.new(seed), pair = Pair.new(edit author)
-  scripts = List.filled_by(6, _ => author.script())
-  defined = scripts.map(script => pair.game.define(pair.names.steps(script)))
-  for frame in 0..frames {
-    for _ in 0..if frame == 0 { crowd } else { Int(author.below(3) == 0) } {
-      (which, me) = (author.below(scripts.size), pair.recent(edit author))
-      pair.model.start(scripts[which], me)
-      pair.names.instances.push(pair.game.start(defined[which], pair.names.object(me)))
-    }
-
-    for _ in 0..author.below(6) { pair.meddle(edit author) }
-    pair.tick()
-    pair.compare_state()
-  }
+  pair.play(edit author, crowd, frames)
 }
 
 test "a small game goes exactly as if every script were checked on every frame" (seed: Int) {
@@ -253,4 +335,16 @@ test "so does a long one" { play(each(0..8), 10, 400) }
 test "so does one with more than a group of scripts" {
   set_time_limit(120s)
   play(each(0..2), 4500, 6)
+}
+
+// Each spell of play comes as the timers of about 4,096 frames from the one before are due.
+test "so does one whose distant timers run out" (seed: Int) {
+  set_time_limit(120s)
+  var author = Author.new(seed), pair = Pair.new(edit author)
+  for _ in 0..2 {
+    pair.play(edit author, 5, 8)
+    for _ in 0..4088 { pair.tick() }
+  }
+
+  pair.play(edit author, 5, 12)
 }

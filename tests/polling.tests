@@ -24,6 +24,8 @@ pub type Run {
 pub data Model {
   // A place that isn't here has its initial value.
   values: Map<Place, Int> = Map(),
+  // What each number field starts as.
+  initial_stats: List<Int>,
   runs: List<Run> = [],
   log: List<(Int, Outcome)> = [],
   allowed_turns: Int = 0,
@@ -31,7 +33,11 @@ pub data Model {
 
 pub fn Model.get(self, place: Place) -> Int {
   @values.get(place) else {
-    if place is :target(_) | :partner(_) { -1 } else { 0 }
+    match place {
+      :target(_) | :partner(_) => -1
+      :stat(_, index) => @initial_stats[index]
+      else => 0
+    }
   }
 }
 
@@ -87,6 +93,14 @@ fn Model.number(edit self, who: Int, number: Number) -> Int fails Mishap {
       left.checked_div(right) else fail :overflow
     }
   }
+}
+
+// Works out a number between frames, as a script that was started for `me` would.
+pub fn Model.evaluate(edit self, number: Number, me: Int) -> Outcome {
+  @runs.push(Run { me })
+  outcome = Outcome.emitted(@number(@runs.size - 1, number)) catch mishap { :failed(mishap) }
+  _ = @runs.pop()
+  outcome
 }
 
 fn Model.holds(edit self, who: Int, condition: Condition) -> Bool fails Mishap {

@@ -2,7 +2,7 @@
 
 import random { Rng }
 
-// There are this many variables of each type, and this many number fields.
+// A game starts with this many variables of each type, and this many number fields.
 pub const few = 3
 
 // An object is given by the order in which it was created, and -1 is nobody.
@@ -49,11 +49,20 @@ pub type Statement =
   | finish
 
 // Scripts can name the first `few` objects.
-pub type Author { rng: Rng, labels: Int = 0 }
+pub type Author {
+  rng: Rng,
+  labels: Int = 0,
+  // How many counters and number fields the game has so far.
+  pub counters: Size = few,
+  pub stats: Size = few,
+}
 
 pub fn Author.new(seed: Int) -> Author { Author { rng: random.new(seed) } }
 
 pub fn Author.below(edit self, limit: Int) -> Int { @rng.below(limit) }
+
+// Picks one of the last few, so that what's added in mid-game is soon used.
+pub fn Author.latest(edit self, count: Size) -> Int { count - 1 - @below(min(count, few + 1)) }
 
 fn Author.label(edit self) -> Int {
   @labels += 1
@@ -77,7 +86,7 @@ pub fn Author.value(edit self) -> Int {
   if @below(2) == 0 { value } else { -1 - value }
 }
 
-fn Author.number(edit self) -> Number {
+pub fn Author.number(edit self) -> Number {
   match @below(48) {
     0 => :quotient(@number(), @number())
     1 => :rest(@number(), @number())
@@ -87,8 +96,8 @@ fn Author.number(edit self) -> Number {
     5..=7 => :difference(@number(), @number())
     8..=11 => :sum(@number(), @number())
     12..=23 => :literal(@value())
-    24..=33 => :counter(@below(few))
-    else => :stat(@thing(), @below(few))
+    24..=33 => :counter(@latest(@counters))
+    else => :stat(@thing(), @latest(@stats))
   }
 }
 
@@ -106,10 +115,20 @@ fn Author.condition(edit self) -> Condition {
   }
 }
 
+// The engine keeps a timer of 4,096 frames or more in another way than a shorter one.
+fn Author.frames(edit self) -> Size {
+  match @below(12) {
+    0 => 9 + @below(4000)
+    1 | 2 => 4093 + @below(7)
+    3 => 4096 + @below(4200)
+    else => @below(9)
+  }
+}
+
 fn Author.wait(edit self, depth: Int) -> Statement {
   var branches = List<(Trigger, List<Statement>)>()
   for _ in 0..=@below(3) {
-    trigger: Trigger = if @below(4) == 0 { :timer(@below(9)) } else { :holds(@condition()) }
+    trigger: Trigger = if @below(4) == 0 { :timer(@frames()) } else { :holds(@condition()) }
 
     // Each branch says which it was, so that every wake shows in the events.
     branches.push((trigger, [Statement.emit(@label())].list() + @block(depth - 1)))
@@ -121,9 +140,9 @@ fn Author.wait(edit self, depth: Int) -> Statement {
 fn Author.statement(edit self, depth: Int) -> Statement {
   match @below(40) {
     0..=5 => :set_flag(@below(few), @condition())
-    6..=8 => :set_counter(@below(few), @number())
+    6..=8 => :set_counter(@latest(@counters), @number())
     9 => :set_target(@below(few), @thing())
-    10..=12 => :set_stat(@thing(), @below(few), @number())
+    10..=12 => :set_stat(@thing(), @latest(@stats), @number())
     13 => :set_partner(@thing(), @thing())
     14 => if @below(2) == 0 { :delete(@thing()) } else { :finish }
     15 | 16 => :emit(@label())
