@@ -60,3 +60,15 @@ test "a wait that was held back for a frame has been waiting for that frame" {
   game.set(is_on, false)
   expect frames(edit game, 3) == "||late"
 }
+
+test "that frame counts toward a distant timer too" {
+  length = each(4096, 4097, 5000)
+  var game = Runtime<Text>.new()
+  is_on = game.add_variable(false)
+  game.start(game.define([forever([race([when(is_on, []), after(length, [emit("late")])])])]))
+  _ = game.tick()
+  game.set(is_on, true)
+  _ = game.tick()
+  game.set(is_on, false)
+  expect cue_frames(edit game, length + 5) == [length + 2]
+}
