@@ -4,6 +4,8 @@
 // bytes. Each field takes only as many bytes as the largest value that it has held, and all the
 // rows are spread out when a larger one comes, which is at most seven times for each field.
 
+part proofs/rows
+
 import ./marks { Marks }
 import ./objects { Object, Objects, slot_of }
 import ./write_queue { Cell, Write, WriteQueue }
@@ -25,17 +27,18 @@ pub type Row = Int where 0 <= it < 1 << 62
 pub const nowhere: u32 = u32.max_value()
 
 // The number of bits in a window that lie below its value.
-type Shift = u8 where it < 64
+type Shift = u8 where it < 64 and it % 8 == 0
 
 // Where a variable or a field is kept.
 pub data Place {
   // A variable's value.
   word: Int = 0,
-  // Where a field's window starts in each row. Any other place's has the top byte of the marks.
+  // Where a field's window starts in each row. Any other place's is loaded and ignored.
   offset: u32 = header_size - 8,
   shift: Shift = 56,
   marks: Marks = marks.listed,
   is_variable: Bool = false,
+  is_field: Bool = false,
 }
 
 // The place that's read by asking whether an object exists. It holds nothing.
@@ -52,6 +55,60 @@ pub type Store {
   // The part of that which isn't padding.
   used_size: RowSize = header_size,
   queue: WriteQueue = WriteQueue.new(),
+}
+  claim @used_size <= @row_size <= padded(@used_size)
+  claim @row_size <= @rows.size and @rows.size % @row_size == 0
+  claim is_laid_out(@places, @used_size)
+  // Nothing else changes a field, not even a write to the header beside it.
+  claim every pub method except [set_field, flush, create] { @keeps_fields_of(old self) }
+
+// Every field has bytes of its own, after the header and after those of the fields before it.
+spec fn is_laid_out(places: [Place], used_size: Int) -> Bool {
+  every j in 0..places.size {
+    if places[j].is_field {
+      places[j].lies_in(used_size) and every i in 0..j {
+        if places[i].is_field { places[i].end() <= places[j].start() }
+      }
+    }
+  }
+}
+
+// The part of a row that holds a field's value.
+spec fn Place.start(self) -> Int { @offset + @shift / 8 }
+spec fn Place.end(self) -> Int { @offset + 8 }
+spec fn Place.lies_in(self, size: Int) -> Bool { header_size <= @start() and @end() <= size }
+
+// The first row is number 0, and a slot's row has the number after the slot's.
+pub spec fn number_of(slot: u32) -> Int { Int(slot +% 1) }
+
+pub spec fn Store.row_count(self) -> Int { @rows.size / @row_size }
+
+pub spec fn Store.has_field(self, index: Int) -> Bool {
+  0 <= index < @places.size and @places[index].is_field
+}
+
+// What a row holds for a field.
+pub spec fn Store.stored(self, number: Int, index: Int) -> Int {
+  if @has_field(index) { value_in(@rows, @row_size, number, @places[index]) } else { 0 }
+}
+
+// Every row and every place that was there before is still there, with the same header or variable.
+pub spec fn Store.keeps_frame_of(self, before: Store) -> Bool {
+  @row_count() >= before.row_count()
+    and has_same_headers(before.rows, before.row_size, @rows, @row_size)
+    and has_same_places(before.places, @places)
+}
+
+// Every field that was there before has the same value in every row.
+pub spec fn Store.keeps_fields_of(self, before: Store) -> Bool { @keeps_all_but(before, -1, -1) }
+
+// The same, apart from one field in one row.
+pub spec fn Store.keeps_all_but(self, before: Store, number: Int, index: Int) -> Bool {
+  every n in 0..before.row_count() {
+    every i in 0..before.places.size {
+      (n == number and i == index) or @stored(n, i) == before.stored(n, i)
+    }
+  }
 }
 
 pub fn Store.new() -> Store {
@@ -71,10 +128,17 @@ pub inline fn Store.row(self, slot: u32) -> Row { Int(slot +% 1) * @row_size }
 
 // Makes sure that a slot has a row, even if it has never had an object.
 pub inline fn Store.provide_row(edit self, slot: u32) {
+  claim @keeps_frame_of(old self) and number_of(slot) < @row_count()
+
+  spec before = self
   while @row(slot) >= @rows.size {
+    invariant @rows.size % @row_size == 0 and before.rows.is_prefix_of(@rows)
+
     @rows.grow_by(@row_size, 0)
     @rows.copy_items(0, @rows.size - @row_size, header_size)
   }
+
+  proof after_growing(before.rows, @rows, @row_size)
 }
 
 // Asks for a slot's memory ahead of time. The slot may be `nowhere`.
@@ -83,34 +147,57 @@ pub inline fn Store.fetch(self, slot: u32) {
   @rows.prefetch(@row(slot) + @row_size - 1)
 }
 
+pub spec fn Store.is_row(self, row: Int) -> Bool { row % @row_size == 0 }
+
+inline fn Store.set_header(edit self, row: Row, at: Size, value: u32) {
+  proved require @is_row(row) and at + 4 <= header_size
+  claim @keeps_fields_of(old self)
+
+  spec before = @rows
+  @rows.store_le32(row + at, value)
+  proof after_setting_header(before, @rows, @row_size, row / @row_size)
+}
+
 pub inline fn Store.owner(self, row: Row) -> u32 { @rows.load_le32(row + owner_at) }
 
 pub inline fn Store.set_owner(edit self, row: Row, position: u32) {
-  @rows.store_le32(row + owner_at, position)
+  proved require @is_row(row)
+
+  @set_header(row, owner_at, position)
 }
 
 pub inline fn Store.first_follower(self, row: Row) -> u32 { @rows.load_le32(row + follower_at) }
 
 pub inline fn Store.set_first_follower(edit self, row: Row, position: u32) {
-  @rows.store_le32(row + follower_at, position)
+  proved require @is_row(row)
+
+  @set_header(row, follower_at, position)
 }
 
 // The owner's marks are exact. The followers' may include some that nobody watches any longer.
 pub inline fn Store.marks(self, row: Row) -> Marks { @rows.load_le32(row + marks_at) }
 
 inline fn Store.set_marks(edit self, row: Row, bits: Marks) {
-  @rows.store_le32(row + marks_at, u32(bits))
+  proved require @is_row(row)
+
+  @set_header(row, marks_at, u32(bits))
 }
 
 pub inline fn Store.add_marks(edit self, row: Row, bits: Marks) {
+  proved require @is_row(row)
+
   @set_marks(row, @marks(row) | bits)
 }
 
 pub inline fn Store.clear_marks(edit self, row: Row, bits: Marks) {
+  proved require @is_row(row)
+
   @set_marks(row, @marks(row) & ~bits)
 }
 
 pub inline fn Store.set_own_marks(edit self, row: Row, bits: Marks) {
+  proved require @is_row(row)
+
   @set_marks(row, (@marks(row) & ~marks.own) | (bits & marks.own))
 }
 
@@ -119,25 +206,72 @@ pub inline fn Store.place(self, index: u32) -> Place { @places[index] }
 pub fn Store.mark_place(edit self, index: u32, bits: Marks) { @places[index].marks = bits }
 
 inline fn Store.load(self, row: Row, place: Place) -> Int {
+  claim result == top_of(@rows, row + place.offset, place.shift) and fits(result, place.shift)
+
   Int.wrap(@rows.load_le64(row + Int(place.offset))) >> place.shift
 }
 
-// Reads a field or a variable in the same way. A variable's row is the first, whose marks are 0.
-pub inline fn Store.value(self, row: Row, place: Place) -> Int { @load(row, place) | place.word }
+// Reads a field or a variable in the same way, with no branch.
+pub inline fn Store.value(self, row: Row, place: Place) -> Int {
+  loaded = @load(row, place)
+  if place.is_field { loaded } else { place.word }
+}
 
 // Returns whether the value changed.
 inline fn save(edit rows: [u8], row: Row, place: Place, word: Int) -> Bool {
+  spec window_at = row + place.offset
+  claim window_at + 8 <= rows.size
+  claim differ_within(old rows, rows, row + place.start(), row + place.end())
+  claim if fits(word, place.shift) {
+    top_of(rows, window_at, place.shift) == word
+      and result == (top_of(old rows, window_at, place.shift) != word)
+  }
+
   at = row + Int(place.offset)
   window = rows.load_le64(at)
   difference = ((window >> place.shift) ^ u64.wrap(word)) <<% place.shift
+  spec before = rows
   rows.store_le64(at, window ^ difference)
+  prove rows.load_le64(at) == window ^ difference
+  proof {
+    splice(window, word, place.shift)
+    low_bytes_match(before, rows, at, place.shift)
+    unfold top_of(rows, at, place.shift)
+    unfold top_of(before, at, place.shift)
+  }
+
   difference != 0
 }
 
+inline fn save_in_row(
+  edit rows: [u8],
+  row_size: RowSize,
+  number: Size,
+  place: Place,
+  word: Int,
+) -> Bool {
+  proved require place.lies_in(row_size) and rows.size % row_size == 0 and fits(word, place.shift)
+  claim rows.size == (old rows).size and number < rows.size / row_size
+  claim value_in(rows, row_size, number, place) == word
+  claim result == (value_in(old rows, row_size, number, place) != word)
+  claim has_same_headers(old rows, row_size, rows, row_size)
+  claim keeps_others(old rows, rows, row_size, number, place)
+
+  spec before = rows
+  has_changed = save(edit rows, number * row_size, place, word)
+  proof after_saving(before, rows, row_size, number, place)
+  has_changed
+}
+
 // Saves a word that fits, and returns whether it's a change that someone may be watching.
-inline fn write(edit rows: [u8], row: Row, place: Place, word: Int) -> Bool {
-  watched = rows.load_le32(row + marks_at) & u32.wrap(place.marks | marks.listed)
-  (if save(edit rows, row, place, word) { watched } else { 0 }) != 0
+inline fn write(edit rows: [u8], row_size: RowSize, slot: u32, place: Place, word: Int) -> Bool {
+  require place.is_field
+  proved require if place.is_field { place.lies_in(row_size) }
+  proved require rows.size % row_size == 0 and fits(word, place.shift)
+
+  number = Int(slot +% 1)
+  watched = rows.load_le32(number * row_size + marks_at) & u32.wrap(place.marks | marks.listed)
+  (if save_in_row(edit rows, row_size, number, place, word) { watched } else { 0 }) != 0
 }
 
 inline fn fits(word: Int, shift: Shift) -> Bool { (word <<% shift) >> shift == word }
@@ -149,10 +283,28 @@ fn padded(size: RowSize) -> RowSize {
 
 // Makes a gap of `count` bytes, which hold nothing yet, at the same point in every row.
 fn Store.spread_rows(edit self, at: Size, count: Size) {
+  proved require at <= @used_size
+  claim identical(@places, old @places) and @used_size == old @used_size + count
+  claim identical(@objects, old @objects) and identical(@queue, old @queue)
+  claim @row_count() == (old self).row_count()
+  claim every n in 0..@row_count() {
+    is_spread(old @rows, n * old @row_size, @rows, n * @row_size, old @used_size, at, count)
+  }
+
+  spec before = @rows
   (old_size, new_size) = (@row_size, padded(@used_size + count))
   row_count = @rows.size / old_size
   @rows.grow_to(row_count * new_size, 0)
+  prove old_size <= new_size and row_count * old_size == before.size
   for row in reverse 0..row_count {
+    invariant @rows.size == row_count * new_size
+    invariant every i in 0..row * old_size { @rows[i] == before[i] }
+    invariant every n in row..row_count {
+      is_spread(before, n * old_size, @rows, n * new_size, @used_size, at, count)
+    }
+
+    prove row * old_size <= row * new_size
+    prove every n in row + 1..row_count { row * new_size + new_size <= n * new_size }
     @rows.copy_items(row * old_size + at, row * new_size + at + count, @used_size - at)
     @rows.copy_items(row * old_size, row * new_size, at)
   }
@@ -161,20 +313,50 @@ fn Store.spread_rows(edit self, at: Size, count: Size) {
   @used_size += count
 }
 
+// Adds `count` bytes to the end of a field, and moves the later ones along.
+fn make_way(edit places: [Place], index: u32, count: Size) {
+  claim has_made_way(old places, places, index, count)
+
+  for at in Int(index)..places.size {
+    if places[at].is_field { places[at].offset += u32(count) }
+  }
+
+  places[index].shift = u8(places[index].shift - 8 * count)
+}
+
 // Gives a field enough bytes for the word.
 fn Store.widen(edit self, index: u32, word: Int) {
+  require @places[index].is_field
+  claim @keeps_frame_of(old self) and @keeps_fields_of(old self)
+  claim @row_count() == (old self).row_count() and @places.size == old @places.size
+  claim fits(word, @places[index].shift)
+
+  spec before = self
   narrow = @places[index]
   var count = 1
   while not fits(word, u8(narrow.shift - 8 * count)) { count += 1 }
   @spread_rows(Int(narrow.offset) + 8, count)
-  @places[index].shift = u8(narrow.shift - 8 * count)
-  for field in @fields {
-    if field >= index { @places[field].offset += u32(count) }
-  }
+  make_way(edit @places, index, count)
+  proof after_spreading(before, self, index, count)
 
-  for row in 0..@rows.size by @row_size {
-    value = @load(row, narrow)
-    _ = save(edit @rows, row, @places[index], value)
+  for number in 0..@rows.size / @row_size {
+    invariant @rows.size == before.row_count() * @row_size
+    invariant has_same_headers(before.rows, before.row_size, @rows, @row_size)
+    invariant every n in 0..before.row_count() {
+      every i in 0..@places.size {
+        if @places[i].is_field {
+          before.stored(n, i) == value_in(
+            @rows,
+            @row_size,
+            n,
+            if i == index and n >= number { narrow } else { @places[i] },
+          )
+        }
+      }
+    }
+
+    value = @load(number * @row_size, narrow)
+    _ = save_in_row(edit @rows, @row_size, number, @places[index], value)
   }
 }
 
@@ -191,12 +373,26 @@ pub inline fn Store.set_variable(edit self, index: u32, word: Int) -> Bool {
 }
 
 pub fn Store.add_field(edit self, initial: Int) -> u32 {
+  claim result == old @places.size and @has_field(result) and @keeps_frame_of(old self)
+  claim @row_count() == (old self).row_count()
+  claim every n in 0..@row_count() { @stored(n, result) == initial }
+
+  spec before = self
   index = u32(@places.size)
   @spread_rows(@used_size, 1)
-  @places.push(Place { offset: u32(@used_size - 8) })
+  proof after_extending(before, self)
+  @places.push(Place { offset: u32(@used_size - 8), is_field: true })
   @fields.push(index)
   if not fits(initial, @places[index].shift) { @widen(index, initial) }
-  for row in 0..@rows.size by @row_size { _ = save(edit @rows, row, @places[index], initial) }
+  for number in 0..@rows.size / @row_size {
+    invariant @rows.size == before.row_count() * @row_size
+    invariant has_same_headers(before.rows, before.row_size, @rows, @row_size)
+    invariant @keeps_fields_of(before)
+    invariant every n in 0..number { @stored(n, index) == initial }
+
+    _ = save_in_row(edit @rows, @row_size, number, @places[index], initial)
+  }
+
   index
 }
 
@@ -210,10 +406,11 @@ pub inline fn Store.field(self, object: Object, index: u32) -> Int? {
 // Writes a field of an object that exists, and returns whether someone may have to be woken.
 // Nothing may be queued, or it would overwrite this later.
 pub inline fn Store.set_field(edit self, slot: u32, index: u32, word: Int) -> Bool {
-  if not fits(word, @places[index].shift) { @widen(index, word) }
+  claim @stored(number_of(slot), index) == word
+  claim @keeps_frame_of(old self) and @keeps_all_but(old self, number_of(slot), index)
 
-  row = @row(slot)
-  write(edit @rows, row, @places[index], word)
+  if not fits(word, @places[index].shift) { @widen(index, word) }
+  write(edit @rows, @row_size, slot, @places[index], word)
 }
 
 // Does the same later, and returns whether the queue is now full. Only `field` sees what's queued,
@@ -261,13 +458,16 @@ inline fn write_while_fitting(
   edit changes: [Cell],
   count_before: Size,
 ) -> (Size, Size) {
+  proved require is_laid_out(places, row_size) and rows.size % row_size == 0
+  claim rows.size == (old rows).size
+
   var count = count_before
   for index in start..writes.size {
     Write { word, cell } = writes[index]
     place = places[cell.place]
     if not fits(word, place.shift) { return (index, count) }
     changes[count] = cell
-    count += Int(write(edit rows, Int(cell.slot +% 1) * row_size, place, word))
+    count += Int(write(edit rows, row_size, cell.slot, place, word))
   }
 
   (writes.size, count)
@@ -276,12 +476,25 @@ inline fn write_while_fitting(
 pub inline fn Store.exists(self, object: Object) -> Bool { @objects.exists(object) }
 
 pub fn Store.create(edit self) -> Object {
+  // The new object's fields have their initial values, and no other row changes.
+  claim @keeps_frame_of(old self) and number_of(slot_of(result)) < @row_count()
+  claim every i in 0..@places.size {
+    @stored(number_of(slot_of(result)), i) == (old self).stored(0, i)
+  }
+
+  claim every n in 0..(old self).row_count() {
+    n == number_of(slot_of(result))
+      or every i in 0..@places.size { @stored(n, i) == (old self).stored(n, i) }
+  }
+
   object = @objects.create()
   row = @row(slot_of(object))
   @provide_row(slot_of(object))
 
   // A reused row keeps its header, which may still lead to the last object's watchers.
+  spec before = @rows
   @rows.copy_items(header_size, row + header_size, @row_size - header_size)
+  proof after_resetting(before, @rows, @row_size, number_of(slot_of(object)))
   object
 }
 

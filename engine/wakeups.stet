@@ -185,6 +185,8 @@ pub inline fn Wakeups.watch_marks(
   reads: Marks,
   target: u32,
 ) {
+  proved require store.is_row(home)
+
   if store.owner(home) == position { store.set_own_marks(home, reads) }
   follows = (reads & marks.target) != 0
   if follows & (@sleepers[position].target != target) { @follow(edit store, position, target) }
