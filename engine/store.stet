@@ -8,7 +8,7 @@ part proofs/rows
 
 import ./marks { Marks }
 import ./objects { Object, Objects, slot_of }
-import ./write_queue { Cell, Write, WriteQueue }
+import ./write_queue { Cell, Write, WriteQueue, last_word }
 
 // A row starts with three u32s for wakeups.stet, which a write then finds in the same cache line.
 // A value is read as the top bytes of an eight-byte window, which may reach back into those.
@@ -90,6 +90,16 @@ pub spec fn Store.has_field(self, index: Int) -> Bool {
 // What a row holds for a field.
 pub spec fn Store.stored(self, number: Int, index: Int) -> Int {
   if @has_field(index) { value_in(@rows, @row_size, number, @places[index]) } else { 0 }
+}
+
+// What a field holds once the queued writes are made.
+pub spec fn Store.word(self, cell: Cell) -> Int {
+  last_word(@queue.writes(), cell) else @stored(number_of(cell.slot), cell.place)
+}
+
+// Whether a row's marks say that someone may be watching a field.
+pub spec fn Store.is_watched(self, cell: Cell) -> Bool {
+  cell.place < @places.size and is_marked(@rows, @row_size, cell.slot, @places[cell.place].marks)
 }
 
 // Every row and every place that was there before is still there, with the same header or variable.
@@ -268,6 +278,13 @@ inline fn write(edit rows: [u8], row_size: RowSize, slot: u32, place: Place, wor
   require place.is_field
   proved require if place.is_field { place.lies_in(row_size) }
   proved require rows.size % row_size == 0 and fits(word, place.shift)
+  claim rows.size == (old rows).size and number_of(slot) < rows.size / row_size
+  claim value_in(rows, row_size, number_of(slot), place) == word
+  claim has_same_headers(old rows, row_size, rows, row_size)
+  claim keeps_others(old rows, rows, row_size, number_of(slot), place)
+  claim result
+    == (value_in(old rows, row_size, number_of(slot), place) != word
+      and is_marked(rows, row_size, slot, place.marks))
 
   number = Int(slot +% 1)
   watched = rows.load_le32(number * row_size + marks_at) & u32.wrap(place.marks | marks.listed)
@@ -398,6 +415,11 @@ pub fn Store.add_field(edit self, initial: Int) -> u32 {
 
 // Returns none if the object doesn't exist.
 pub inline fn Store.field(self, object: Object, index: u32) -> Int? {
+  claim (result is not none) == @exists(object)
+  claim if result is some(word) and @has_field(index) {
+    word == @word(Cell { place: index, slot: slot_of(object) })
+  }
+
   if not @objects.exists(object) { return none }
   @queue.latest(Cell { place: index, slot: slot_of(object) })
     else @load(@row(slot_of(object)), @places[index])
@@ -407,6 +429,9 @@ pub inline fn Store.field(self, object: Object, index: u32) -> Int? {
 // Nothing may be queued, or it would overwrite this later.
 pub inline fn Store.set_field(edit self, slot: u32, index: u32, word: Int) -> Bool {
   claim @stored(number_of(slot), index) == word
+  claim result
+    == ((old self).stored(number_of(slot), index) != word
+      and @is_watched(Cell { place: index, slot }))
   claim @keeps_frame_of(old self) and @keeps_all_but(old self, number_of(slot), index)
 
   if not fits(word, @places[index].shift) { @widen(index, word) }
@@ -416,6 +441,11 @@ pub inline fn Store.set_field(edit self, slot: u32, index: u32, word: Int) -> Bo
 // Does the same later, and returns whether the queue is now full. Only `field` sees what's queued,
 // so flush it before any other use of the rows.
 pub inline fn Store.queue_write(edit self, slot: u32, index: u32, word: Int) -> Bool {
+  claim every cell: Cell {
+    @word(cell)
+      == if cell.place == index and cell.slot == slot { word } else { (old self).word(cell) }
+  }
+
   @fetch(slot)
   @queue.push(Write { word, cell: Cell { place: index, slot } })
   @queue.size == write_queue.capacity
@@ -427,9 +457,26 @@ pub inline fn Store.has_queued(self) -> Bool { @queue.size > 0 }
 // returns how many they are.
 pub inline fn Store.flush(edit self, edit changes: [Cell]) -> Size {
   require changes.size == write_queue.capacity
+  claim not @has_queued() and @keeps_frame_of(old self)
+  claim every cell: Cell {
+    if @has_field(cell.place) and number_of(cell.slot) < @row_count() {
+      @word(cell) == (old self).word(cell)
+        and if @word(cell) != (old self).stored(number_of(cell.slot), cell.place)
+            and @is_watched(cell) {
+              result <= changes.size and changes[..result].has(cell)
+            }
+    }
+  }
 
+  spec before = self
   var done: Size = 0, count: Size = 0
   loop {
+    invariant identical(@queue, before.queue) and count <= done <= @queue.size
+    invariant @keeps_frame_of(before)
+      and @row_count() == before.row_count()
+      and @places.size == before.places.size
+    invariant has_made(before, @rows, @row_size, @places, @queue.writes()[..done], changes[..count])
+
     (done, count) = write_while_fitting(
       edit @rows,
       @row_size,
@@ -438,10 +485,13 @@ pub inline fn Store.flush(edit self, edit changes: [Cell]) -> Size {
       done,
       edit changes,
       count,
+      proof_only(before),
     )
     wide = @queue.writes().get(done) else break
     (index, word) = (wide.cell.place, wide.word)
+    spec narrow = self
     @widen(index, word)
+    proof same_marks(narrow.rows, narrow.row_size, @rows, @row_size)
   }
 
   @queue.clear()
@@ -457,17 +507,38 @@ inline fn write_while_fitting(
   start: Size,
   edit changes: [Cell],
   count_before: Size,
+  before: ProofOnly<Store>,
 ) -> (Size, Size) {
   proved require is_laid_out(places, row_size) and rows.size % row_size == 0
-  claim rows.size == (old rows).size
+  proved require count_before <= start <= writes.size <= changes.size
+  proved require has_made(before, rows, row_size, places, writes[..start], changes[..count_before])
+  claim rows.size == (old rows).size and has_same_headers(old rows, row_size, rows, row_size)
+  claim result.1 <= result.0 <= writes.size
+  claim has_made(before, rows, row_size, places, writes[..result.0], changes[..result.1])
 
   var count = count_before
   for index in start..writes.size {
+    invariant count <= index and has_same_headers(old rows, row_size, rows, row_size)
+    invariant has_made(before, rows, row_size, places, writes[..index], changes[..count])
+
+    spec (earlier, listed) = (rows, changes[..count])
     Write { word, cell } = writes[index]
     place = places[cell.place]
     if not fits(word, place.shift) { return (index, count) }
     changes[count] = cell
     count += Int(write(edit rows, row_size, cell.slot, place, word))
+    proof after_writing(
+      before,
+      earlier,
+      rows,
+      row_size,
+      places,
+      writes[..index],
+      Write { word, cell },
+      listed,
+      changes[..count],
+    )
+    prove writes[..index + 1] == writes[..index] + [Write { word, cell }]
   }
 
   (writes.size, count)

@@ -17,6 +17,22 @@ pub type WriteQueue {
   // Whether any of the writes is in each bucket, so that a read seldom has to search them.
   is_used: [Bool; buckets] = [false; buckets],
 }
+  claim every i in 0..@size { @is_used[bucket(@queued[i].cell)] }
+
+// What the last of these writes to a field puts there.
+pub spec fn last_word(writes: [Write], cell: Cell) -> Int? {
+  last = writes.last() else return none
+  if last.cell == cell { last.word } else { last_word(writes[..writes.size - 1], cell) }
+}
+
+proof fn last_word_is_found(writes: [Write], cell: Cell) {
+  claim last_word(writes, cell)
+    == if writes.find_last_where(each => each.cell == cell) is some(at) {
+      some(writes[at].word)
+    } else {
+      none
+    }
+}
 
 pub fn WriteQueue.new() -> WriteQueue { WriteQueue {} }
 
@@ -24,6 +40,7 @@ inline fn bucket(cell: Cell) -> Size { (cell.slot ^ cell.place) % buckets }
 
 pub inline fn WriteQueue.push(edit self, write: Write) {
   require @size < capacity
+  claim @writes() == (old self).writes() + [write]
 
   @queued[@size] = write
   @size += 1
@@ -32,6 +49,9 @@ pub inline fn WriteQueue.push(edit self, write: Write) {
 
 // Returns the last word that was queued for a field.
 pub inline fn WriteQueue.latest(self, cell: Cell) -> Int? {
+  claim result == last_word(@writes(), cell)
+
+  proof last_word_is_found(@writes(), cell)
   if not @is_used[bucket(cell)] { return none }
   write = try @writes().last_where(each => each.cell == cell)
   write.word
@@ -40,6 +60,8 @@ pub inline fn WriteQueue.latest(self, cell: Cell) -> Int? {
 pub inline fn WriteQueue.writes(self) -> [Write] { @queued[..@size] }
 
 pub inline fn WriteQueue.clear(edit self) {
+  claim @size == 0
+
   if @size == capacity {
     @is_used.fill(false)
   } else {

@@ -284,3 +284,83 @@ proof fn after_extending(before: Store, after: Store) {
     }
   }
 }
+
+spec fn is_marked(rows: [u8], row_size: Int, slot: u32, bits: Marks) -> Bool {
+  at = number_of(slot) * row_size + marks_at
+  0 <= at <= rows.size - 4 and (rows.load_le32(at) & u32.wrap(bits | marks.listed)) != 0
+}
+
+proof fn same_marks(before: [u8], old_size: RowSize, after: [u8], new_size: RowSize) {
+  require has_same_headers(before, old_size, after, new_size)
+  claim every slot: u32 {
+    every bits: Marks {
+      if number_of(slot) < before.size / old_size {
+        is_marked(after, new_size, slot, bits) == is_marked(before, old_size, slot, bits)
+      }
+    }
+  } by {
+    spec (from, to) = (number_of(slot) * old_size, number_of(slot) * new_size)
+    if number_of(slot) < before.size / old_size {
+      prove is_copy(before, from, after, to, header_size)
+      prove after[to + 8] == before[from + 8] and after[to + 9] == before[from + 9]
+      prove after[to + 10] == before[from + 10] and after[to + 11] == before[from + 11]
+      prove after.load_le32(to + marks_at) == before.load_le32(from + marks_at)
+    }
+  }
+}
+
+// The rows hold what the store did before, but for these writes, and each watched change is listed.
+spec fn has_made(
+  before: Store,
+  rows: [u8],
+  row_size: RowSize,
+  places: [Place],
+  writes: [Write],
+  changes: [Cell],
+) -> Bool {
+  every cell: Cell {
+    if cell.place < places.size
+        and places[cell.place].is_field
+        and number_of(cell.slot) < rows.size / row_size {
+      was = before.stored(number_of(cell.slot), cell.place)
+      now = value_in(rows, row_size, number_of(cell.slot), places[cell.place])
+      now == (last_word(writes, cell) else was)
+        and (now == was
+          or not is_marked(rows, row_size, cell.slot, places[cell.place].marks)
+          or changes.has(cell))
+    }
+  }
+}
+
+proof fn after_writing(
+  before: Store,
+  earlier: [u8],
+  rows: [u8],
+  row_size: RowSize,
+  places: [Place],
+  writes: [Write],
+  last: Write,
+  listed: [Cell],
+  changes: [Cell],
+) {
+  require last.cell.place < places.size, is_laid_out(places, row_size), rows.size == earlier.size
+
+  spec (number, place) = (number_of(last.cell.slot), places[last.cell.place])
+
+  require place.is_field, has_made(before, earlier, row_size, places, writes, listed)
+  require has_same_headers(earlier, row_size, rows, row_size)
+  require value_in(rows, row_size, number, place) == last.word
+  require keeps_others(earlier, rows, row_size, number, place)
+  require listed.is_prefix_of(changes)
+  require value_in(earlier, row_size, number, place) == last.word
+    or not is_marked(rows, row_size, last.cell.slot, place.marks)
+    or changes.has(last.cell)
+
+  claim has_made(before, rows, row_size, places, writes + [last], changes)
+
+  same_marks(earlier, row_size, rows, row_size)
+  prove every cell: Cell {
+    last_word(writes + [last], cell)
+      == if cell == last.cell { some(last.word) } else { last_word(writes, cell) }
+  }
+}
