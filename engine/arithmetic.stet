@@ -56,8 +56,17 @@ pub inline fn apply(operator: Operator, left: Int, right: Int) -> Int fails Fail
   }
 }
 
+// What a script gets: a number, or the reason that there's none.
+pub spec type Answer = value(Int) | failed(Failure)
+
+pub spec fn answer_to(operator: Operator, left: Int, right: Int) -> Answer {
+  if operator is :divided_by | :remainder and right == 0 { return :failed(:division_by_zero) }
+  number = exact(operator, left, right)
+  if Int.min_value() <= number <= Int.max_value() { :value(number) } else { :failed(:overflow) }
+}
+
 // The answer in numbers that have no limit.
-spec fn exact(operator: Operator, left: Int, right: Int) -> Int {
+pub spec fn exact(operator: Operator, left: Int, right: Int) -> Int {
   match operator {
     :plus => left + right
     :minus => left - right

@@ -1,8 +1,11 @@
 // An expression as a flat list of operations, and the machine that runs one and notes what it read.
 
-import ./arithmetic { Failure, Operator, apply }
+part meaning
+
+import ./arithmetic { Answer, Failure, Operator, answer_to, apply }
 import ./objects { Object, pack, slot_of, unpack }
 import ./store { Store, existence }
+import ./write_queue { Cell }
 
 // Each operation works on the machine's current word, and the last one leaves the answer there.
 pub type Op =
@@ -45,7 +48,37 @@ pub type Formula = simple(Simple) | general(List<Op>)
 // A constant reads `existence` in the first row, which is 0.
 pub data Simple { is_own: Bool = false, place: u32 = existence, addend: Int = 0 }
 
+pub spec fn Formula.answer(self, store: Store, me: Object) -> Answer {
+  match self {
+    :simple(Simple { is_own: true, place, addend }) => if store.exists(me) {
+      answer_to(:plus, store.word(Cell { place, slot: slot_of(me) }), addend)
+    } else {
+      :failed(:missing(me))
+    }
+    :simple(Simple { place, addend, .. }) => answer_to(:plus, store.variable_word(place), addend)
+    :general(code) => answer(code, store, me)
+  }
+}
+
+pub spec fn Formula.is_for(self, store: Store) -> Bool {
+  match self {
+    :simple(simple) => simple.is_own == store.has_field(simple.place)
+    :general(code) => is_for(code, store)
+  }
+}
+
 pub fn Formula.new(take code: List<Op>) -> Formula {
+  // The shortcut means just what the whole expression does.
+  claim every store: Store {
+    every me: Object {
+      if is_for(old code, store) {
+        result.is_for(store) and result.answer(store, me) == answer(old code, store, me)
+      }
+    }
+  } by {
+    unfold answer_from(old code, 0, 0, [], store, me) 4
+  }
+
   (read_only, addend) = match code.last() {
     some(:apply_constant(:plus, n)) => (code[..code.size - 1], n)
     some(:apply_constant(:minus, n)) if n != Int.min_value() => (code[..code.size - 1], -n)
@@ -63,6 +96,10 @@ pub fn Formula.new(take code: List<Op>) -> Formula {
 // No write may be queued.
 pub inline fn Machine.work_out(edit self, formula: Formula, store: Store, me: Object) -> Int
     fails Failure {
+  spec applies = formula.is_for(store) and not store.has_queued()
+  claim if applies and succeeds { formula.answer(store, me) == :value(result) }
+  claim if applies and fails failure { formula.answer(store, me) == :failed(failure) }
+
   match formula {
     :simple(simple) => {
       if not store.exists(me) and simple.is_own { fail :missing(me) }
@@ -88,9 +125,23 @@ pub fn Machine.forget_reads(edit self) { @reads.clear() }
 
 // Returns the expression's value, and adds to `reads` everything that could change it.
 pub fn Machine.run(edit self, code: [Op], store: Store, me: Object) -> Int fails Failure {
+  claim if is_for(code, store) and succeeds {
+    answer(code, store, me) == :value(result) and @reads == old @reads + reads_of(code, store, me)
+  }
+
+  claim if is_for(code, store) and fails failure { answer(code, store, me) == :failed(failure) }
+  claim terminates
+
   @stack.clear()  // The last expression may have failed partway.
   var word = 0, at = 0
   while at < code.size {
+    invariant at >= 0
+    invariant if is_for(code, store) {
+      answer_from(code, at, word, @stack, store, me) == answer(code, store, me)
+        and @reads + reads_from(code, at, word, @stack, store, me)
+          == old @reads + reads_of(code, store, me)
+    }
+
     match code[at] {
       :constant(value) => word = value
       :me => word = pack(me)

@@ -59,6 +59,11 @@ pub type Store {
   claim @used_size <= @row_size <= padded(@used_size)
   claim @row_size <= @rows.size and @rows.size % @row_size == 0
   claim is_laid_out(@places, @used_size)
+  claim every place in @places { not (place.is_field and place.is_variable) }
+  claim @places.first() is some(first)
+    and not first.is_field
+    and not first.is_variable
+    and first.word == 0
   // Nothing else changes a field, not even a write to the header beside it.
   claim every pub method except [set_field, flush, create] { @keeps_fields_of(old self) }
 
@@ -85,6 +90,16 @@ pub spec fn Store.row_count(self) -> Int { @rows.size / @row_size }
 
 pub spec fn Store.has_field(self, index: Int) -> Bool {
   0 <= index < @places.size and @places[index].is_field
+}
+
+pub spec fn Store.has_variable(self, index: Int) -> Bool {
+  0 <= index < @places.size and @places[index].is_variable
+}
+
+pub spec fn Store.variable_word(self, index: Int) -> Int {
+  claim Int.min_value() <= result <= Int.max_value()
+
+  if 0 <= index < @places.size { @places[index].word } else { 0 }
 }
 
 // What a row holds for a field.
@@ -386,6 +401,12 @@ pub fn Store.variable(self, index: u32) -> Int { @places[index].word }
 
 // Returns whether the value changed.
 pub inline fn Store.set_variable(edit self, index: u32, word: Int) -> Bool {
+  require @places[index].is_variable
+  claim result == ((old self).variable_word(index) != word)
+  claim every i: u32 {
+    @variable_word(i) == if i == index { word } else { (old self).variable_word(i) }
+  }
+
   replace(edit @places[index].word, word) != word
 }
 
