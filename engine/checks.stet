@@ -19,6 +19,12 @@ const largest_constant = 1 << 60
 const most_terms = 8
 const lowest_sum = -(1 << 62)
 
+// The most that one node can add.
+const largest_term = largest_value * largest_scale
+
+type Scale = i16 where -largest_scale <= it <= largest_scale
+type Constant = Int where -largest_constant <= it <= largest_constant
+
 // A way leads to a node's index, or else to one of the outcomes, which are negative.
 pub const all_false = -1
 pub const unsure = -2
@@ -49,13 +55,43 @@ data Node {
   span: Span,
   ways: [i32; 2],
   place: u32,
-  scale: i16,
+  scale: Scale,
   source: Source,
   sequel: Sequel,
+  // The largest sum, either side of 0, that it can be passed.
+  room: ProofOnly<Int>,
+}
+
+// The most that a node can pass on.
+spec fn Node.most_passed(self) -> Int {
+  match @sequel {
+    :drop => 0
+    :carry => @room + largest_term
+    :quotient | :remainder => @room + largest_term + max(@low, -@low)
+  }
+}
+
+// Whether a way ends the check, or leads to a node that has room for a sum of this size.
+spec fn takes(nodes: [Node], way: Int, sum: Int) -> Bool {
+  way < 0 or (way < nodes.size and -nodes[way].room <= sum <= nodes[way].room)
+}
+
+// No node overflows or divides by 0, and every way leads to an earlier node, so a check ends.
+spec fn is_safe(nodes: [Node]) -> Bool {
+  every at, node in nodes {
+    node.room >= 0
+      and node.room + largest_term + max(node.low, -node.low) <= Int.max_value()
+      and (node.room + largest_term) * Int(node.sequel) <= Int.max_value()
+      and (node.sequel is :drop | :carry or node.span > 0)
+      and every side in 0..2 {
+        node.ways[side] < at and takes(nodes, node.ways[side], node.most_passed())
+      }
+  }
 }
 
 // Where a wait's target comes from: a place, or else `existence` and a constant.
 data Pointer { source: Source = :shared, place: u32 = existence, constant: Int = 0 }
+  where source is not :target
 
 // It starts at the second entry if it has a target that exists, and otherwise at the first.
 pub type Check {
@@ -64,6 +100,7 @@ pub type Check {
   pub readonly has_target: Bool,
   pointer: Pointer,
 }
+  claim is_safe(@nodes) and takes(@nodes, @entries[0], 0) and takes(@nodes, @entries[1], 0)
 
 pub inline fn Check.idle() -> Check {
   Check { nodes: [], entries: [unsure; 2], has_target: false, pointer: Pointer {} }
@@ -84,6 +121,7 @@ pub type Probe {
   pub readonly at: i32,
   pub readonly target: u32 = nowhere,
 }
+  claim takes(@check.nodes, @at, @sum)
 
 // `home` is the row of the script's own object. If the check has a target, `aim` comes next.
 pub inline fn Check.begin(self, home: Row) -> Probe {
@@ -95,13 +133,19 @@ pub inline fn Probe.aim(edit self, store: Store) {
   target = unpack(store.value(@rows[Int(source)], store.place(place)) | constant)
   @pointer_marks = store.place(place).marks & reach[Int(source)]
   if store.exists(target) {
-    (@at, @target) = (@check.entries[1], slot_of(target))
+    (@at, @sum, @target) = (@check.entries[1], 0, slot_of(target))
     @rows[Int(Source.target)] = store.row(@target)
   }
 }
 
 // Returns the way that it took.
 pub inline fn Probe.step(edit self, store: Store) -> ignorable i32 {
+  proved require @at >= 0
+
+  // Whatever the values are, only a read outside the store's tables could panic.
+  claim never panics except [Store.place, Store.load]
+  claim result == @at and @at < old @at
+
   node = @check.nodes[@at]
   place = store.place(node.place)
   value = store.value(@rows[Int(node.source)], place)
@@ -134,6 +178,8 @@ pub inline fn Probe.verdict(self, is_owner: Bool) -> Verdict {
 }
 
 pub inline fn Check.run(self, store: Store, home: Row, is_owner: Bool) -> Verdict {
+  claim terminates
+
   var probe = @begin(home)
   if @has_target { probe.aim(store) }
   while probe.at >= 0 { probe.step(store) }

@@ -2,48 +2,97 @@
 
 part of checks
 
-data Term { source: Source, place: u32, scale: Int = 1 }
+data Term { source: Source, place: u32, scale: Scale = 1 }
 
 // A term stays even if its scale is 0, since it's still read.
-data Sum { terms: List<Term> = [], constant: Int = 0 }
+data Sum { terms: List<Term> = [], constant: Constant = 0 } where terms.size <= most_terms
 
-// What's known of the machine's current word. Once it's `decided`, it's a Bool that's told by the
-// way that the check has taken.
-type Word = me | sum(Sum) | divided(Division) | opaque | decided
+// What's known of the machine's current word. It's `plain` if it's a constant or is simply read,
+// and `unused` once it has been pushed. Once it's `decided`, it's a Bool that's told by the way
+// that the check has taken.
+type Word = me | plain(Pointer) | sum(Sum) | divided(Division) | opaque | unused | decided
 
-// The divisor is a positive constant.
-data Division { dividend: Sum, divisor: Int, sequel: Sequel }
+// What's known of the machine between two operations.
+type Stage { word: Word = :decided, stack: List<Word> = [] }
+
+data Division { dividend: Sum, divisor: Constant, sequel: Sequel }
+  where divisor > 0 and sequel is :quotient | :remainder
 
 // It tests a sum's terms, together with the answer of a division if there's one.
 data Test { division: Division?, terms: List<Term>, low: Int, high: Int, holds_inside: Bool }
+  where terms.size <= most_terms and lowest_sum <= low <= high <= largest_constant
 
 // What one operation does to the way through a condition.
 type Move = nothing | test(Test) | give_up | negate | skip_if(Bool, Size)
 
 pub fn Check.new(conditions: [List<Op>]) -> Check {
-  var target: Pointer? = none, nodes = List<Node>(), entries = [i32(all_false); 2]
-  for has_target in [true, false] {
-    if not has_target and target is none {
-      entries[0] = entries[1]
-      break
-    }
+  claim never panics except [way]
+  claim terminates
 
-    plans = conditions.map(code => plan(code, has_target, edit target) else [:give_up])
-    edit entry = entries[Int(has_target)]
-    for number, moves in reverse plans {
-      entry = lay_out(moves, [entry, i32(holding(number))], edit nodes)
-    }
+  var target: Pointer? = none, nodes = List<Node>()
+  present = add_race(conditions, true, edit target, edit nodes)
+  absent = if target is none {
+    present
+  } else {
+    add_race(conditions, false, edit target, edit nodes)
   }
 
   nodes.shrink_to_fit()
-  Check { nodes, entries, has_target: target is not none, pointer: target else Pointer {} }
+  Check {
+    nodes,
+    entries: [absent, present],
+    has_target: target is not none,
+    pointer: target else Pointer {},
+  }
+}
+
+// Adds the nodes of all the conditions, and returns their entry.
+fn add_race(
+  conditions: [List<Op>],
+  has_target: Bool,
+  edit target: Pointer?,
+  edit nodes: List<Node>,
+) -> i32 {
+  proved require is_safe(nodes)
+  claim is_safe(nodes) and (old nodes).is_prefix_of(nodes) and takes(nodes, result, 0)
+
+  var plans = List<List<Move>>()
+  for code in conditions {
+    invariant every moves in plans { skips_stay_inside(moves) }
+
+    plans.push(plan(code, has_target, edit target) else [:give_up])
+  }
+
+  var entry = i32(all_false)
+  for number, moves in reverse plans {
+    invariant is_safe(nodes) and (old nodes).is_prefix_of(nodes) and takes(nodes, entry, 0)
+
+    entry = lay_out(moves, [entry, way(holding(number))], edit nodes)
+  }
+
+  entry
+}
+
+spec fn skips_stay_inside(moves: [Move]) -> Bool {
+  every at, move in moves {
+    if move is :skip_if(_, count) { at + count < moves.size }
+  }
 }
 
 // Adds a condition's nodes, last first, and returns its entry. The ends are for false and for true.
 fn lay_out(moves: [Move], ends: [i32; 2], edit nodes: List<Node>) -> i32 {
+  proved require is_safe(nodes) and takes(nodes, ends[0], 0) and takes(nodes, ends[1], 0)
+  proved require skips_stay_inside(moves)
+  claim is_safe(nodes) and (old nodes).is_prefix_of(nodes) and takes(nodes, result, 0)
+
   // Where the check goes on reaching each move, if the current word is false and if it's true.
   var ways = List.filled(moves.size + 1, ends)
   for at, move in reverse moves {
+    invariant is_safe(nodes) and (old nodes).is_prefix_of(nodes) and ways.size == moves.size + 1
+    invariant every k in 0..ways.size {
+      takes(nodes, ways[k][0], 0) and takes(nodes, ways[k][1], 0)
+    }
+
     after = ways[at + 1]
     ways[at] = match move {
       :nothing => after
@@ -59,6 +108,9 @@ fn lay_out(moves: [Move], ends: [i32; 2], edit nodes: List<Node>) -> i32 {
 }
 
 fn add_test(test: Test, ends: [i32; 2], edit nodes: List<Node>) -> i32 {
+  proved require is_safe(nodes) and takes(nodes, ends[0], 0) and takes(nodes, ends[1], 0)
+  claim is_safe(nodes) and (old nodes).is_prefix_of(nodes) and takes(nodes, result, 0)
+
   ways = if test.holds_inside { ends } else { [ends[1], ends[0]] }
   var entry = ways[Int(test.low <= 0 <= test.high)]
   if test.division is not none or not test.terms.is_empty() {
@@ -78,72 +130,137 @@ fn add_sum(
   sequel: Sequel,
   edit nodes: List<Node>,
 ) -> i32 {
+  // A test may be passed the answer of a division.
+  spec largest_dividend = most_terms * largest_term + largest_constant
+  proved require is_safe(nodes) and terms.size <= most_terms and sequel is not :carry
+  proved require if sequel is :drop {
+    lowest_sum <= low <= largest_constant
+  } else {
+    span > 0 and -largest_constant <= low <= largest_constant
+  }
+
+  proved require every side in 0..2 {
+    takes(nodes, ways[side], if sequel is :drop { 0 } else { largest_dividend })
+  }
+
+  claim is_safe(nodes) and (old nodes).is_prefix_of(nodes)
+  claim takes(nodes, result, if sequel is :drop { largest_dividend } else { 0 })
+
+  spec room = most_terms * largest_term + if sequel is :drop { largest_dividend } else { 0 }
   for index in 0..max(terms.size, 1) {
+    invariant is_safe(nodes)
+      and (old nodes).is_prefix_of(nodes)
+      and nodes.size == (old nodes).size + index
+    invariant index == 0 or nodes[nodes.size - 1].room == room - index * largest_term
+
     term = terms.get(index) else Term { source: :shared, place: existence }
     nodes.push(Node {
       low,
       span,
-      ways: if index == 0 { ways } else { [i32(nodes.size - 1); 2] },
+      ways: if index == 0 { ways } else { [way(nodes.size - 1); 2] },
       place: term.place,
-      scale: i16(term.scale),
+      scale: term.scale,
       source: term.source,
       sequel: if index == 0 { sequel } else { :carry },
+      room: proof_only(room - (index + 1) * largest_term),
     })
   }
 
-  i32(nodes.size - 1)
+  way(nodes.size - 1)
 }
+
+// A wait would need over two billion tests for this to panic.
+fn way(number: Int) -> i32 { i32(number) }
 
 // Returns a move for each operation, or none if the condition uses the answer of a test as a value.
 // The first object other than `me` that it looks into becomes the target, if there's none yet.
 fn plan(code: [Op], has_target: Bool, edit target: Pointer?) -> List<Move>? {
-  var moves = List.filled(code.size, Move.nothing), ends_test = List.filled(code.size, false)
-  var word = Word.opaque, stack = List<Word>()
-  for at, op in code {
-    match op {
-      :constant(constant) => word = bounded(Sum { constant })
-      :me => word = :me
-      :variable(place) => word = :sum(Sum { terms: [Term { source: :shared, place }] })
-      :field(place) => word = look_into(word, place, has_target, edit target)
-      :exists => word = look_into(word, existence, has_target, edit target)
-      :push if word is :decided => return none
-      :push => stack.push(word)
-      :apply_constant(operator, right) if word is :decided => {
-        if (operator is :equal) == (right == 0) { moves[at] = :negate }
-      }
-      :apply(operator) | :apply_constant(operator, _) => {
-        (left, right) = match op {
-          :apply_constant(_, constant) => (word, bounded(Sum { constant }))
-          else => (stack.pop() else panic("`binary` puts a push before each apply"), word)
-        }
+  claim if result is some(moves) { skips_stay_inside(moves) }
 
-        word = combine(left, operator, right)
-        if stack.is_empty() and comparison(left, operator, right) is some(move) {
-          (moves[at], word) = (move, :decided)
-        }
-      }
-      :skip_if(_, _) if not stack.is_empty() => return none
-      :skip_if(decisive, count) => {
-        moves[at] = :skip_if(decisive, count)
-        ends_test[at + count] = true
-      }
+  var moves = List<Move>(), ends_test = List.filled(code.size, false), stage = Stage {}
+  for at, op in code {
+    invariant moves.size == at and ends_test.size == code.size
+    invariant every k, move in moves {
+      if move is :skip_if(_, count) { k + count < code.size }
     }
+
+    if op is :skip_if(_, count) {
+      if at + count >= code.size { return none }
+      ends_test[at + count] = true
+    }
+
+    var move = try stage.advance(op, has_target, edit target)
 
     // A Bool that's simply read is tested before a skip, where a skip lands, and at the end.
     is_tested = ends_test[at] or code.get(at + 1) is none | some(:skip_if(_, _))
-    if is_tested and word is not :decided {
-      (moves[at], word) = (try comparison(word, :unequal, :sum(Sum {})), :decided)
-    }
+    if is_tested and stage.word is not :decided { move = try stage.test_word() }
+    moves.push(move)
   }
 
   moves
+}
+
+// Follows one operation. This also refuses the orders of operations that code.stet never builds.
+fn Stage.advance(edit self, op: Op, has_target: Bool, edit target: Pointer?) -> Move? {
+  claim if result is some(:skip_if(decisive, count)) { op == :skip_if(decisive, count) }
+
+  if op is :constant(_) | :me | :variable(_) {
+    if @word is not :unused | :decided { return none }
+  } else if @word is :decided | :unused {
+    return match op {
+      _ if @word is :unused => none
+      :skip_if(decisive, count) => :skip_if(decisive, count)
+      :apply_constant(:equal, 0) => :negate
+      :apply_constant(:unequal, 0) => :nothing
+      else => none
+    }
+  }
+
+  match op {
+    :constant(constant) => @word = :plain(Pointer { constant })
+    :me => @word = :me
+    :variable(place) => @word = :plain(Pointer { place })
+    :field(place) => @word = look_into(@word, place, has_target, edit target)
+    :exists => @word = look_into(@word, existence, has_target, edit target)
+    :push => @stack.push(replace(edit @word, :unused))
+    :apply(operator) => {
+      left = try @stack.pop()
+      return @apply(left, operator, replace(edit @word, :unused))
+    }
+    :apply_constant(operator, constant) => {
+      return @apply(replace(edit @word, :unused), operator, :plain(Pointer { constant }))
+    }
+    :skip_if(_, _) => return none
+  }
+
+  :nothing
+}
+
+fn Stage.apply(edit self, left: Word, operator: Operator, right: Word) -> Move {
+  claim result is not :skip_if(_, _)
+
+  if @stack.is_empty() and comparison(left, operator, right) is some(move) {
+    @word = :decided
+    return move
+  }
+
+  @word = combine(left, operator, right)
+  :nothing
+}
+
+// Decides the current word by whether it isn't 0.
+fn Stage.test_word(edit self) -> Move? {
+  claim result is not some(:skip_if(_, _))
+
+  if not @stack.is_empty() { return none }
+  comparison(replace(edit @word, :decided), :unequal, :sum(Sum {}))
 }
 
 // Reads a field of the current word, or else its existence.
 fn look_into(object: Word, place: u32, has_target: Bool, edit target: Pointer?) -> Word {
   var source = Source.own
   if object is not :me {
-    pointer = pointer_to(object) else return :opaque
+    :plain(pointer) = object else return :opaque
     if target is none { target = pointer }
     if target != pointer { return :opaque }
     if not has_target {
@@ -154,57 +271,67 @@ fn look_into(object: Word, place: u32, has_target: Bool, edit target: Pointer?) 
     source = :target
   }
 
-  is_field = place != existence
-  :sum(Sum { terms: [Term { source, place, scale: Int(is_field) }], constant: Int(not is_field) })
+  if place == existence {
+    return :sum(Sum { terms: [Term { source, place, scale: 0 }], constant: 1 })
+  }
+
+  if source is :own {
+    :plain(Pointer { source, place })
+  } else {
+    :sum(Sum { terms: [Term { source, place }] })
+  }
 }
 
-fn pointer_to(object: Word) -> Pointer? {
-  :sum(sum) = object else return none
-  match sum.terms {
-    [] => Pointer { constant: sum.constant }
-    [term] if term.source is not :target => Pointer { source: term.source, place: term.place }
+fn as_sum(word: Word) -> Sum? {
+  match word {
+    :sum(sum) => copy sum
+    :plain(pointer) if pointer.place == existence => Sum {
+      constant: try Constant.of(pointer.constant),
+    }
+    :plain(pointer) => Sum { terms: [Term { source: pointer.source, place: pointer.place }] }
     else => none
   }
 }
 
 // This is opaque for a comparison, and for arithmetic that a check can't do.
 fn combine(left: Word, operator: Operator, right: Word) -> Word {
-  (:sum(a), :sum(b)) = (left, right) else return :opaque
-  match operator {
+  a = as_sum(left) else return :opaque
+  b = as_sum(right) else return :opaque
+  sum = match operator {
     :plus => added(a, b)
-    :minus if scaled(b, -1) is :sum(negated) => added(a, negated)
+    :minus if scaled(b, -1) is some(negated) => added(a, negated)
     :times if b.terms.is_empty() => scaled(a, b.constant)
     :times if a.terms.is_empty() => scaled(b, a.constant)
     :divided_by | :remainder if b.terms.is_empty() and b.constant > 0 => {
       sequel: Sequel = if operator is :remainder { :remainder } else { :quotient }
-      :divided(Division { dividend: copy a, divisor: b.constant, sequel })
+      return :divided(Division { dividend: a, divisor: b.constant, sequel })
     }
-    else => :opaque
+    else => none
   }
+
+  :sum(sum else return :opaque)
 }
 
-fn added(a: Sum, b: Sum) -> Word {
-  bounded(Sum { terms: (copy a.terms) + (copy b.terms), constant: a.constant + b.constant })
+// These two return none if the sum would pass a limit.
+fn added(a: Sum, b: Sum) -> Sum? {
+  if a.terms.size + b.terms.size > most_terms { return none }
+  Sum { terms: (copy a.terms) + (copy b.terms), constant: try Constant.of(a.constant + b.constant) }
 }
 
-fn scaled(sum: Sum, factor: Int) -> Word {
-  if factor.abs() > largest_scale { return :opaque }
-  constant = sum.constant.checked_mul(factor) else return :opaque
-  bounded(Sum {
-    terms: sum.terms.map(term => Term { ..term, scale: term.scale * factor }),
-    constant,
-  })
-}
+fn scaled(sum: Sum, factor: Int) -> Sum? {
+  if not (-largest_scale <= factor <= largest_scale) { return none }
+  var terms = List<Term>()
+  for term in sum.terms {
+    terms.push(Term { ..term, scale: try Scale.of(Int(term.scale) * factor) })
+  }
 
-fn bounded(take sum: Sum) -> Word {
-  fits = sum.terms.size <= most_terms
-    and sum.terms.all(term => term.scale.abs() <= largest_scale)
-    and -largest_constant <= sum.constant <= largest_constant
-  if fits { :sum(sum) } else { :opaque }
+  Sum { terms, constant: try Constant.of(try sum.constant.checked_mul(factor)) }
 }
 
 // Returns none if the operator is arithmetic. The test's range is for the terms alone.
 fn comparison(left: Word, operator: Operator, right: Word) -> Move? {
+  claim result is none | some(:give_up) | some(:test(_))
+
   if operator is :plus | :minus | :times | :divided_by | :remainder { return none }
   var division: Division? = none
   difference = if left is :divided(divided) {
