@@ -4,13 +4,14 @@
 // the sum's range. So running one takes no branch that depends on which script it is. It gives up
 // on anything that could fail or that it can't express, and then code.stet's machine decides.
 
-part planning
+part planning, proofs/ways
 
-import ./arithmetic { Operator }
-import ./code { Op }
-import ./marks { Marks }
-import ./objects { slot_of, unpack }
+import ./arithmetic { Operator, answer_to }
+import ./code { Op, Read, answer, answer_from, is_for, object_in, reads_from, reads_of }
+import ./marks { Marks, has_all }
+import ./objects { Object, pack, slot_of, unpack }
 import ./store { Row, Store, existence, nowhere }
+import ./write_queue { Cell }
 
 // These limits keep every sum, and every part of one, well inside 64 bits.
 const largest_value = 1 << 47
@@ -91,7 +92,7 @@ spec fn is_safe(nodes: [Node]) -> Bool {
 
 // Where a wait's target comes from: a place, or else `existence` and a constant.
 data Pointer { source: Source = :shared, place: u32 = existence, constant: Int = 0 }
-  where source is not :target
+  where source is not :target and if place == existence { source is :shared } else { constant == 0 }
 
 // It starts at the second entry if it has a target that exists, and otherwise at the first.
 pub type Check {

@@ -144,6 +144,8 @@ fn Wakeups.list_field(edit self, edit store: Store, place: u32, slot: u32, posit
 
 // Returns a field's marks, which are `listed` if the bits ran out before it was first waited for.
 inline fn Wakeups.mark_field(edit self, edit store: Store, place: u32) -> Marks {
+  proved require not store.has_variable(place)
+
   if store.place(place).marks == marks.listed and @marked_fields.size < marks.field_bits {
     store.mark_place(place, marks.of_field(@marked_fields.size))
     @marked_fields.push(place)

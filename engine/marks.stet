@@ -19,9 +19,19 @@ pub const listed: Marks = 1 << 31
 // The high 32 bits are for variables.
 pub const variables: Marks = 0xffff_ffff << 32
 
+// A read always leaves a mark, whether it's of the script's own object or of its target.
+pub spec fn suit_field(bits: Marks) -> Bool {
+  (bits & (own | listed)) != 0 and (bits & (target | listed)) != 0
+}
+
+pub spec fn suit_variable(bits: Marks) -> Bool { (bits & (variables | listed)) != 0 }
+
+pub spec fn has_all(bits: Marks, part: Marks) -> Bool { (bits & part) == part }
+
 // A field has the same bit in both halves.
 pub fn of_field(bit: Size) -> Marks {
   require bit < field_bits
+  claim suit_field(result)
 
   u64(0x1_0001) << bit
 }
@@ -30,6 +40,7 @@ pub inline fn target_half(marks: Marks) -> u16 { u16((marks >> 16) & 0xffff) }
 
 pub fn of_variable(bit: Size) -> Marks {
   require bit < 32
+  claim suit_variable(result)
 
   u64(1) << (32 + bit)
 }

@@ -79,7 +79,7 @@ pub spec fn reads_of(code: [Op], store: Store, me: Object) -> [Read] {
   reads_from(code, 0, 0, [], store, me)
 }
 
-spec fn reads_from(
+pub spec fn reads_from(
   code: [Op],
   at: Int,
   word: Int,
@@ -95,7 +95,7 @@ spec fn reads_from(
     + reads_from(code, at + op.stride(word), next, op.stack_after(word, stack), store, me)
 }
 
-spec fn Op.reads(self, word: Int, store: Store) -> [Read] {
+pub spec fn Op.reads(self, word: Int, store: Store) -> [Read] {
   object = object_in(word)
   match self {
     :variable(place) => [Read { place }]

@@ -4,6 +4,9 @@ part of checks
 
 data Term { source: Source, place: u32, scale: Scale = 1 }
 
+// What a node reads if its sum has no terms.
+const no_term = Term { source: :shared, place: existence, scale: 0 }
+
 // A term stays even if its scale is 0, since it's still read.
 data Sum { terms: List<Term> = [], constant: Constant = 0 } where terms.size <= most_terms
 
@@ -84,6 +87,9 @@ fn lay_out(moves: [Move], ends: [i32; 2], edit nodes: List<Node>) -> i32 {
   proved require is_safe(nodes) and takes(nodes, ends[0], 0) and takes(nodes, ends[1], 0)
   proved require skips_stay_inside(moves)
   claim is_safe(nodes) and (old nodes).is_prefix_of(nodes) and takes(nodes, result, 0)
+  claim every scene: Scene {
+    if nodes.is_prefix_of(scene.nodes) { scene.leads(result, scene.decide(moves, 0, false), ends) }
+  }
 
   // Where the check goes on reaching each move, if the current word is false and if it's true.
   var ways = List.filled(moves.size + 1, ends)
@@ -91,6 +97,15 @@ fn lay_out(moves: [Move], ends: [i32; 2], edit nodes: List<Node>) -> i32 {
     invariant is_safe(nodes) and (old nodes).is_prefix_of(nodes) and ways.size == moves.size + 1
     invariant every k in 0..ways.size {
       takes(nodes, ways[k][0], 0) and takes(nodes, ways[k][1], 0)
+    }
+
+    invariant every scene: Scene {
+      if nodes.is_prefix_of(scene.nodes) {
+        every k in at..ways.size {
+          scene.leads(ways[k][0], scene.decide(moves, k, false), ends)
+            and scene.leads(ways[k][1], scene.decide(moves, k, true), ends)
+        }
+      }
     }
 
     after = ways[at + 1]
@@ -110,6 +125,18 @@ fn lay_out(moves: [Move], ends: [i32; 2], edit nodes: List<Node>) -> i32 {
 fn add_test(test: Test, ends: [i32; 2], edit nodes: List<Node>) -> i32 {
   proved require is_safe(nodes) and takes(nodes, ends[0], 0) and takes(nodes, ends[1], 0)
   claim is_safe(nodes) and (old nodes).is_prefix_of(nodes) and takes(nodes, result, 0)
+  claim every scene: Scene {
+    if nodes.is_prefix_of(scene.nodes) {
+      scene.leads(result, if test.is_sure(scene) { some(test.holds(scene)) } else { none }, ends)
+    }
+  } by {
+    spec carried = Carried {
+      sum: if test.division is some(division) { division.worth(scene) } else { 0 },
+    }
+
+    spec nothing = Carried { sum: 0 }
+    prove carried.sum + nothing.sum == carried.sum
+  }
 
   ways = if test.holds_inside { ends } else { [ends[1], ends[0]] }
   var entry = ways[Int(test.low <= 0 <= test.high)]
@@ -145,6 +172,13 @@ fn add_sum(
 
   claim is_safe(nodes) and (old nodes).is_prefix_of(nodes)
   claim takes(nodes, result, if sequel is :drop { largest_dividend } else { 0 })
+  claim every scene: Scene {
+    if nodes.is_prefix_of(scene.nodes) { scene.adds_up(result, terms, low, span, ways, sequel) }
+  } by {
+    if nodes.is_prefix_of(scene.nodes) {
+      chain_adds_up(scene, (old nodes).size, max(terms.size, 1), terms, low, span, ways, sequel)
+    }
+  }
 
   spec room = most_terms * largest_term + if sequel is :drop { largest_dividend } else { 0 }
   for index in 0..max(terms.size, 1) {
@@ -152,8 +186,9 @@ fn add_sum(
       and (old nodes).is_prefix_of(nodes)
       and nodes.size == (old nodes).size + index
     invariant index == 0 or nodes[nodes.size - 1].room == room - index * largest_term
+    invariant is_chain(nodes, (old nodes).size, index, terms, low, span, ways, sequel)
 
-    term = terms.get(index) else Term { source: :shared, place: existence }
+    term = terms.get(index) else no_term
     nodes.push(Node {
       low,
       span,

@@ -59,6 +59,7 @@ pub type Store {
   claim @used_size <= @row_size <= padded(@used_size)
   claim @row_size <= @rows.size and @rows.size % @row_size == 0
   claim is_laid_out(@places, @used_size)
+  claim every place in @places { place.may_have(place.marks) }
   claim every place in @places { not (place.is_field and place.is_variable) }
   claim @places.first() is some(first)
     and not first.is_field
@@ -76,6 +77,10 @@ spec fn is_laid_out(places: [Place], used_size: Int) -> Bool {
       }
     }
   }
+}
+
+spec fn Place.may_have(self, bits: Marks) -> Bool {
+  if @is_variable { marks.suit_variable(bits) } else { marks.suit_field(bits) }
 }
 
 // The part of a row that holds a field's value.
@@ -100,6 +105,12 @@ pub spec fn Store.variable_word(self, index: Int) -> Int {
   claim Int.min_value() <= result <= Int.max_value()
 
   if 0 <= index < @places.size { @places[index].word } else { 0 }
+}
+
+pub spec fn Store.marks_of(self, index: Int) -> Marks {
+  claim if @has_variable(index) { marks.suit_variable(result) } else { marks.suit_field(result) }
+
+  if 0 <= index < @places.size { @places[index].marks } else { marks.listed }
 }
 
 // What a row holds for a field.
@@ -228,7 +239,15 @@ pub inline fn Store.set_own_marks(edit self, row: Row, bits: Marks) {
 
 pub inline fn Store.place(self, index: u32) -> Place { @places[index] }
 
-pub fn Store.mark_place(edit self, index: u32, bits: Marks) { @places[index].marks = bits }
+pub fn Store.mark_place(edit self, index: u32, bits: Marks) {
+  proved require if @has_variable(index) {
+    marks.suit_variable(bits)
+  } else {
+    marks.suit_field(bits)
+  }
+
+  @places[index].marks = bits
+}
 
 inline fn Store.load(self, row: Row, place: Place) -> Int {
   claim result == top_of(@rows, row + place.offset, place.shift) and fits(result, place.shift)

@@ -215,6 +215,8 @@ pub inline fn Wakeups.end_turn(edit self, position: u32) { _ = @woken.remove(pos
 
 // Returns a variable's mark, which is `listed` if the bits ran out before it was first waited for.
 inline fn Wakeups.mark_variable(edit self, edit store: Store, place: u32) -> Marks {
+  proved require store.has_variable(place)
+
   if store.place(place).marks == marks.listed and @audiences.add_variable() is some(bit) {
     store.mark_place(place, marks.of_variable(bit))
   }
