@@ -4,9 +4,9 @@
 // the sum's range. So running one takes no branch that depends on which script it is. It gives up
 // on anything that could fail or that it can't express, and then code.stet's machine decides.
 
-part planning, proofs/ways
+part planning, proofs/plans, proofs/ways
 
-import ./arithmetic { Operator, answer_to }
+import ./arithmetic { Operator, answer_to, exact }
 import ./code { Op, Read, answer, answer_from, is_for, object_in, reads_from, reads_of }
 import ./marks { Marks, has_all }
 import ./objects { Object, pack, slot_of, unpack }
@@ -100,14 +100,59 @@ pub type Check {
   entries: [i32; 2],
   pub readonly has_target: Bool,
   pointer: Pointer,
+  pub readonly conditions: ProofOnly<List<List<Op>>>,
 }
+  // It's right about the conditions that it was made from, in every state of the game.
+  claim decides(@nodes, @entries, @pointer, @conditions)
+  claim @has_target or @pointer == Pointer {}
   claim is_safe(@nodes) and takes(@nodes, @entries[0], 0) and takes(@nodes, @entries[1], 0)
 
 pub inline fn Check.idle() -> Check {
-  Check { nodes: [], entries: [unsure; 2], has_target: false, pointer: Pointer {} }
+  Check {
+    nodes: [],
+    entries: [unsure; 2],
+    has_target: false,
+    pointer: Pointer {},
+    conditions: proof_only([]),
+  }
 }
 
 pub data Verdict { reads: Marks = 0, outcome: i32 = unsure, target: u32 = nowhere }
+
+// Unless it's `unsure`, the outcome names the first condition that holds, or says that none does.
+// None of the conditions up to there fails, and the marks cover all that those read.
+pub spec fn is_right(outcome: Int, conditions: [List<Op>], first: Int, view: View) -> Bool {
+  winner = if outcome == all_false { conditions.size } else { -3 - outcome }
+  outcome == unsure
+    or (0 <= first <= winner <= conditions.size
+      and (outcome == all_false
+        or (winner < conditions.size and view.finds(conditions[winner], true)))
+      and every number in first..winner { view.finds(conditions[number], false) })
+}
+
+// The game as one script sees it, and what that script is left watching.
+pub spec data View { store: Store, me: Object, watched: Marks, target: u32 }
+
+pub spec fn View.finds(self, condition: [Op], truth: Bool) -> Bool {
+  opaque
+  answer(condition, @store, @me) is :value(word)
+    and (word != 0) == truth
+    and every each in reads_of(condition, @store, @me) { @watches(each) }
+}
+
+pub spec fn View.watches(self, each: Read) -> Bool {
+  opaque
+  if @store.has_variable(each.place) {
+    return has_all(@watched, marks_for(@store, :shared, each.place))
+  }
+
+  (each.slot == slot_of(@me) and has_all(@watched, marks_for(@store, :own, each.place)))
+    or (each.slot == @target and has_all(@watched, marks_for(@store, :target, each.place)))
+}
+
+pub spec fn are_for(conditions: [List<Op>], store: Store) -> Bool {
+  every condition in conditions { is_for(condition, store) }
+}
 
 // A check that's partway through.
 pub type Probe {

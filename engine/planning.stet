@@ -31,6 +31,7 @@ type Move = nothing | test(Test) | give_up | negate | skip_if(Bool, Size)
 pub fn Check.new(conditions: [List<Op>]) -> Check {
   claim never panics except [way]
   claim terminates
+  claim result.conditions == conditions
 
   var target: Pointer? = none, nodes = List<Node>()
   present = add_race(conditions, true, edit target, edit nodes)
@@ -41,11 +42,13 @@ pub fn Check.new(conditions: [List<Op>]) -> Check {
   }
 
   nodes.shrink_to_fit()
+  proof unfold decides(nodes, [absent, present], target else Pointer {}, conditions)
   Check {
     nodes,
     entries: [absent, present],
     has_target: target is not none,
     pointer: target else Pointer {},
+    conditions: proof_only(conditions),
   }
 }
 
@@ -58,10 +61,24 @@ fn add_race(
 ) -> i32 {
   proved require is_safe(nodes)
   claim is_safe(nodes) and (old nodes).is_prefix_of(nodes) and takes(nodes, result, 0)
+  claim old target is none or target == old target
+  claim every scene: Scene {
+    if nodes.is_prefix_of(scene.nodes)
+        and scene.suits(target, has_target)
+        and are_for(conditions, scene.store) {
+      is_right(scene.follow(result, 0), conditions, 0, scene.view())
+    }
+  }
 
   var plans = List<List<Move>>()
-  for code in conditions {
-    invariant every moves in plans { skips_stay_inside(moves) }
+  for number, code in conditions {
+    invariant plans.size == number and every moves in plans { skips_stay_inside(moves) }
+    invariant old target is none or target == old target
+    invariant every scene: Scene {
+      if scene.suits(target, has_target) and are_for(conditions, scene.store) {
+        every k in 0..number { scene.agrees(plans[k], conditions[k]) }
+      }
+    }
 
     plans.push(plan(code, has_target, edit target) else [:give_up])
   }
@@ -69,6 +86,13 @@ fn add_race(
   var entry = i32(all_false)
   for number, moves in reverse plans {
     invariant is_safe(nodes) and (old nodes).is_prefix_of(nodes) and takes(nodes, entry, 0)
+    invariant every scene: Scene {
+      if nodes.is_prefix_of(scene.nodes)
+          and scene.suits(target, has_target)
+          and are_for(conditions, scene.store) {
+        is_right(scene.follow(entry, 0), conditions, number, scene.view())
+      }
+    }
 
     entry = lay_out(moves, [entry, way(holding(number))], edit nodes)
   }
@@ -210,11 +234,40 @@ fn way(number: Int) -> i32 { i32(number) }
 // Returns a move for each operation, or none if the condition uses the answer of a test as a value.
 // The first object other than `me` that it looks into becomes the target, if there's none yet.
 fn plan(code: [Op], has_target: Bool, edit target: Pointer?) -> List<Move>? {
+  claim old target is none or target == old target
   claim if result is some(moves) { skips_stay_inside(moves) }
+  claim every scene: Scene {
+    if result is some(moves) and scene.suits(target, has_target) and is_for(code, scene.store) {
+      scene.agrees(moves, code)
+    }
+  }
 
+  spec var stages: List<Stage> = [Stage {}]
   var moves = List<Move>(), ends_test = List.filled(code.size, false), stage = Stage {}
   for at, op in code {
     invariant moves.size == at and ends_test.size == code.size
+    invariant old target is none or target == old target
+    invariant stages.size == at + 1 and stages[0] == Stage {} and stages[at] == stage
+    invariant every each in stages {
+      if each.word is :decided { each.stack.is_empty() }
+    }
+
+    invariant every k in 0..at {
+      if code[k] is :skip_if(_, count) { k + count < code.size and ends_test[k + count] }
+    }
+
+    invariant every k in 0..at {
+      if ends_test[k] or k == code.size - 1 { stages[k + 1].word is :decided }
+    }
+
+    invariant every scene: Scene {
+      if scene.suits(target, has_target) and is_for(code, scene.store) {
+        every k in 0..at {
+          scene.is_planned(code[k], stages[k], moves[k], stages[k + 1])
+        }
+      }
+    }
+
     invariant every k, move in moves {
       if move is :skip_if(_, count) { k + count < code.size }
     }
@@ -228,8 +281,29 @@ fn plan(code: [Op], has_target: Bool, edit target: Pointer?) -> List<Move>? {
 
     // A Bool that's simply read is tested before a skip, where a skip lands, and at the end.
     is_tested = ends_test[at] or code.get(at + 1) is none | some(:skip_if(_, _))
-    if is_tested and stage.word is not :decided { move = try stage.test_word() }
+    if is_tested and stage.word is not :decided {
+      spec untested = stage
+      move = try stage.test_word()
+      prove every scene: Scene {
+        if scene.is_planned(op, stages[at], :nothing, untested) {
+          scene.is_planned(op, stages[at], move, stage)
+        }
+      } by {
+        unfold scene.is_planned(op, stages[at], :nothing, untested)
+        unfold scene.is_planned(op, stages[at], move, stage)
+      }
+    }
+
     moves.push(move)
+    spec stages = stages + [stage]
+  }
+
+  prove every scene: Scene {
+    if scene.suits(target, has_target) and is_for(code, scene.store) { scene.agrees(moves, code) }
+  } by {
+    if scene.suits(target, has_target) and is_for(code, scene.store) {
+      plan_is_faithful(scene, stages, moves, code, 0, 0, false)
+    }
   }
 
   moves
@@ -238,6 +312,17 @@ fn plan(code: [Op], has_target: Bool, edit target: Pointer?) -> List<Move>? {
 // Follows one operation. This also refuses the orders of operations that code.stet never builds.
 fn Stage.advance(edit self, op: Op, has_target: Bool, edit target: Pointer?) -> Move? {
   claim if result is some(:skip_if(decisive, count)) { op == :skip_if(decisive, count) }
+  proved require if @word is :decided { @stack.is_empty() }
+  claim old target is none or target == old target
+  claim if result is some(move) {
+    if @word is :decided { @stack.is_empty() } else { move is :nothing }
+  }
+
+  claim every scene: Scene {
+    if result is some(move) and scene.suits(target, has_target) and op.is_for(scene.store) {
+      scene.is_planned(op, old self, move, self)
+    }
+  }
 
   if op is :constant(_) | :me | :variable(_) {
     if @word is not :unused | :decided { return none }
@@ -272,7 +357,21 @@ fn Stage.advance(edit self, op: Op, has_target: Bool, edit target: Pointer?) -> 
 }
 
 fn Stage.apply(edit self, left: Word, operator: Operator, right: Word) -> Move {
-  claim result is not :skip_if(_, _)
+  claim result is :nothing | :test(_) | :give_up and @stack == old @stack and @word is not :unused
+  claim if @word is :decided {
+    @stack.is_empty() and result is not :nothing
+  } else {
+    result is :nothing
+  }
+
+  claim every scene: Scene {
+    if (@word is :decided or @word.is_sure(scene)) and result.is_sure(scene) {
+      left.is_sure(scene)
+        and right.is_sure(scene)
+        and answer_to(operator, left.worth(scene), right.worth(scene)) is :value(value)
+        and scene.gives(@word, result, value)
+    }
+  }
 
   if @stack.is_empty() and comparison(left, operator, right) is some(move) {
     @word = :decided
@@ -285,7 +384,18 @@ fn Stage.apply(edit self, left: Word, operator: Operator, right: Word) -> Move {
 
 // Decides the current word by whether it isn't 0.
 fn Stage.test_word(edit self) -> Move? {
-  claim result is not some(:skip_if(_, _))
+  claim if result is some(move) {
+    move is :test(_) | :give_up
+      and @word is :decided
+      and @stack.is_empty()
+      and (old @stack).is_empty()
+  }
+
+  claim every scene: Scene {
+    if result is some(:test(test)) and test.is_sure(scene) {
+      (old @word).is_sure(scene) and test.holds(scene) == ((old @word).worth(scene) != 0)
+    }
+  }
 
   if not @stack.is_empty() { return none }
   comparison(replace(edit @word, :decided), :unequal, :sum(Sum {}))
@@ -293,6 +403,20 @@ fn Stage.test_word(edit self) -> Move? {
 
 // Reads a field of the current word, or else its existence.
 fn look_into(object: Word, place: u32, has_target: Bool, edit target: Pointer?) -> Word {
+  claim old target is none or target == old target
+  claim result is not :unused | :decided
+  claim every scene: Scene {
+    if scene.suits(target, has_target)
+        and (place == existence or scene.store.has_field(place))
+        and result.is_sure(scene) {
+      op: Op = if place == existence { :exists } else { :field(place) }
+      object.is_sure(scene)
+        and op.word_after(object.worth(scene), 0, scene.store, scene.me)
+          == :value(result.worth(scene))
+        and every each in op.reads(object.worth(scene), scene.store) { scene.view().watches(each) }
+    }
+  }
+
   var source = Source.own
   if object is not :me {
     :plain(pointer) = object else return :opaque
@@ -318,6 +442,12 @@ fn look_into(object: Word, place: u32, has_target: Bool, edit target: Pointer?) 
 }
 
 fn as_sum(word: Word) -> Sum? {
+  claim every scene: Scene {
+    if result is some(sum) and scene.are_sure(sum.terms) {
+      word.is_sure(scene) and word.worth(scene) == sum.worth(scene)
+    }
+  }
+
   match word {
     :sum(sum) => copy sum
     :plain(pointer) if pointer.place == existence => Sum {
@@ -330,6 +460,18 @@ fn as_sum(word: Word) -> Sum? {
 
 // This is opaque for a comparison, and for arithmetic that a check can't do.
 fn combine(left: Word, operator: Operator, right: Word) -> Word {
+  claim result is :sum(_) | :divided(_) | :opaque
+  claim every scene: Scene {
+    if result.is_sure(scene) {
+      left.is_sure(scene)
+        and right.is_sure(scene)
+        and answer_to(operator, left.worth(scene), right.worth(scene))
+          == :value(result.worth(scene))
+    }
+  } by {
+    if result.is_sure(scene) { worth_is_small(scene, result) }
+  }
+
   a = as_sum(left) else return :opaque
   b = as_sum(right) else return :opaque
   sum = match operator {
@@ -349,14 +491,32 @@ fn combine(left: Word, operator: Operator, right: Word) -> Word {
 
 // These two return none if the sum would pass a limit.
 fn added(a: Sum, b: Sum) -> Sum? {
+  claim every scene: Scene {
+    if result is some(sum) {
+      sum.worth(scene) == a.worth(scene) + b.worth(scene)
+        and scene.are_sure(sum.terms) == (scene.are_sure(a.terms) and scene.are_sure(b.terms))
+    }
+  }
+
   if a.terms.size + b.terms.size > most_terms { return none }
   Sum { terms: (copy a.terms) + (copy b.terms), constant: try Constant.of(a.constant + b.constant) }
 }
 
 fn scaled(sum: Sum, factor: Int) -> Sum? {
+  claim every scene: Scene {
+    if result is some(multiple) {
+      multiple.worth(scene) == factor * sum.worth(scene)
+        and if scene.are_sure(multiple.terms) { scene.are_sure(sum.terms) }
+    }
+  } by {
+    if result is some(multiple) { total_is_scaled(scene, sum.terms, multiple.terms, factor) }
+  }
+
   if not (-largest_scale <= factor <= largest_scale) { return none }
   var terms = List<Term>()
-  for term in sum.terms {
+  for at, term in sum.terms {
+    invariant are_multiples(terms, sum.terms[..at], factor)
+
     terms.push(Term { ..term, scale: try Scale.of(Int(term.scale) * factor) })
   }
 
@@ -366,6 +526,19 @@ fn scaled(sum: Sum, factor: Int) -> Sum? {
 // Returns none if the operator is arithmetic. The test's range is for the terms alone.
 fn comparison(left: Word, operator: Operator, right: Word) -> Move? {
   claim result is none | some(:give_up) | some(:test(_))
+  claim every scene: Scene {
+    if result is some(:test(test)) and test.is_sure(scene) {
+      left.is_sure(scene)
+        and right.is_sure(scene)
+        and answer_to(operator, left.worth(scene), right.worth(scene))
+          == :value(if test.holds(scene) { 1 } else { 0 })
+    }
+  } by {
+    if result is some(:test(test)) and test.is_sure(scene) {
+      total_is_small(scene, test.terms)
+      if left is :divided(_) { worth_is_small(scene, left) }
+    }
+  }
 
   if operator is :plus | :minus | :times | :divided_by | :remainder { return none }
   var division: Division? = none
