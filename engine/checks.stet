@@ -4,7 +4,7 @@
 // the sum's range. So running one takes no branch that depends on which script it is. It gives up
 // on anything that could fail or that it can't express, and then code.stet's machine decides.
 
-part planning, proofs/plans, proofs/ways
+part planning, proofs/plans, proofs/probes, proofs/ways
 
 import ./arithmetic { Operator, answer_to, exact }
 import ./code { Op, Read, answer, answer_from, is_for, object_in, reads_from, reads_of }
@@ -121,13 +121,27 @@ pub data Verdict { reads: Marks = 0, outcome: i32 = unsure, target: u32 = nowher
 
 // Unless it's `unsure`, the outcome names the first condition that holds, or says that none does.
 // None of the conditions up to there fails, and the marks cover all that those read.
-pub spec fn is_right(outcome: Int, conditions: [List<Op>], first: Int, view: View) -> Bool {
+spec fn is_right(outcome: Int, conditions: [List<Op>], first: Int, view: View) -> Bool {
   winner = if outcome == all_false { conditions.size } else { -3 - outcome }
   outcome == unsure
     or (0 <= first <= winner <= conditions.size
       and (outcome == all_false
         or (winner < conditions.size and view.finds(conditions[winner], true)))
       and every number in first..winner { view.finds(conditions[number], false) })
+}
+
+pub spec fn Check.accepts(self, verdict: Verdict, store: Store, me: Object) -> Bool {
+  is_right(verdict.outcome, @conditions, 0, View {
+    store,
+    me,
+    watched: verdict.reads,
+    target: verdict.target,
+  })
+}
+
+// Whether the claims below apply: the conditions are this store's, and no write is queued.
+pub spec fn Check.is_for(self, store: Store) -> Bool {
+  are_for(@conditions, store) and not store.has_queued()
 }
 
 // The game as one script sees it, and what that script is left watching.
@@ -150,7 +164,7 @@ pub spec fn View.watches(self, each: Read) -> Bool {
     or (each.slot == @target and has_all(@watched, marks_for(@store, :target, each.place)))
 }
 
-pub spec fn are_for(conditions: [List<Op>], store: Store) -> Bool {
+spec fn are_for(conditions: [List<Op>], store: Store) -> Bool {
   every condition in conditions { is_for(condition, store) }
 }
 
@@ -171,10 +185,27 @@ pub type Probe {
 
 // `home` is the row of the script's own object. If the check has a target, `aim` comes next.
 pub inline fn Check.begin(self, home: Row) -> Probe {
+  claim every store: Store {
+    every me: Object {
+      if @is_for(store) and home == store.row(slot_of(me)) {
+        result.is_fresh(store, me) and (@has_target or result.is_on_course(store, me))
+      }
+    }
+  } by {
+    check_decides(self, store, me)
+  }
+
   Probe { check: self, rows: [0, home, 0], at: @entries[0] }
 }
 
 pub inline fn Probe.aim(edit self, store: Store) {
+  claim identical(@check, old @check)
+  claim every me: Object {
+    if (old self).is_fresh(store, me) { @is_on_course(store, me) }
+  } by {
+    check_decides(@check, store, me)
+  }
+
   Pointer { source, place, constant } = @check.pointer
   target = unpack(store.value(@rows[Int(source)], store.place(place)) | constant)
   @pointer_marks = store.place(place).marks & reach[Int(source)]
@@ -190,7 +221,12 @@ pub inline fn Probe.step(edit self, store: Store) -> ignorable i32 {
 
   // Whatever the values are, only a read outside the store's tables could panic.
   claim never panics except [Store.place, Store.load]
-  claim result == @at and @at < old @at
+  claim result == @at and @at < old @at and identical(@check, old @check)
+  claim every me: Object {
+    if (old self).is_on_course(store, me) { @is_on_course(store, me) }
+  } by {
+    if (old self).is_on_course(store, me) { step_stays_on_course(old self, self, store, me) }
+  }
 
   node = @check.nodes[@at]
   place = store.place(node.place)
@@ -218,6 +254,24 @@ pub inline fn Probe.reads(self) -> Marks {
 
 // If the script isn't the owner of its object's row, that object may be gone.
 pub inline fn Probe.verdict(self, is_owner: Bool) -> Verdict {
+  claim every store: Store {
+    every me: Object {
+      if @is_on_course(store, me) and @at < 0 and (store.exists(me) or not is_owner) {
+        @check.accepts(result, store, me)
+      }
+    }
+  } by {
+    spec scene = @check.scene(store, me, result.reads)
+    if @is_on_course(store, me)
+        and @at < 0
+        and (store.exists(me) or not is_owner)
+        and result.outcome != unsure {
+      prove scene.is_trusted() and has_all(result.reads, @reads())
+      prove is_right(scene.follow(@at, @sum), @check.conditions, 0, scene.view())
+      prove scene.view().target == @target
+    }
+  }
+
   barred = if is_owner { marks.listed } else { marks.listed | marks.own }
   outcome = if (@reads() & barred) != 0 { unsure } else { @at }
   Verdict { outcome, reads: @reads(), target: @target }
@@ -225,9 +279,22 @@ pub inline fn Probe.verdict(self, is_owner: Bool) -> Verdict {
 
 pub inline fn Check.run(self, store: Store, home: Row, is_owner: Bool) -> Verdict {
   claim terminates
+  claim every me: Object {
+    if @is_for(store) and home == store.row(slot_of(me)) and (store.exists(me) or not is_owner) {
+      @accepts(result, store, me)
+    }
+  }
 
   var probe = @begin(home)
   if @has_target { probe.aim(store) }
-  while probe.at >= 0 { probe.step(store) }
+  while probe.at >= 0 {
+    invariant identical(probe.check, self)
+    invariant every me: Object {
+      if @is_for(store) and home == store.row(slot_of(me)) { probe.is_on_course(store, me) }
+    }
+
+    probe.step(store)
+  }
+
   probe.verdict(is_owner)
 }

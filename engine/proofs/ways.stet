@@ -47,6 +47,7 @@ spec fn Scene.is_sure(self, source: Source, place: u32) -> Bool {
     and @has_marked(source, place)
     and (source is not :target
       or @store.has_variable(place)
+      or @pointer.place == existence
       or @has_marked(@pointer.source, @pointer.place))
 }
 
