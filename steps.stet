@@ -37,10 +37,27 @@ type Exit { trigger: Trigger, offset: Int }
 // The check numbers its conditions as the exits are numbered. `timeout` is the shortest timer's
 // jump.
 type Wait { check: Check, exits: List<Exit>, shortest_timer: Int, timeout: Int }
+  claim @check.conditions.size == @exits.size
+  claim every number, exit in @exits {
+    exit.is_checked_as(@check.conditions[number], @shortest_timer)
+  }
+
+// To the check, a timer is a condition that's never true.
+spec fn Exit.is_checked_as(self, condition: [Op], shortest_timer: Int) -> Bool {
+  match @trigger {
+    :condition(code) => condition == code
+    :timer(frames) => condition == [Op.constant(0)] and shortest_timer <= frames
+  }
+}
 
 fn Wait.new(take exits: List<Exit>) -> Wait {
+  claim result.exits == old exits
+
   var shortest_timer = endless, timeout = 0, conditions = List<List<Op>>()
-  for exit in exits {
+  for number, exit in exits {
+    invariant conditions.size == number
+    invariant every k in 0..number { exits[k].is_checked_as(conditions[k], shortest_timer) }
+
     match exit.trigger {
       :condition(condition) => conditions.push(condition)
       :timer(frames) => {

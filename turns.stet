@@ -147,19 +147,15 @@ inline fn World.wait(edit self, wait: Wait, is_repeat: Bool, runner: Runner) -> 
   Runner { position, me } = runner
   waited = @wakeups.frames_waited(position, wait.shortest_timer)
   is_owner = @wakeups.claim_home(edit @store, position, me)
-  home = @store.row(objects.slot_of(me))
-  verdict = wait.check.run(@store, home, is_owner)
-  if verdict.outcome != checks.all_false or (waited else 0) >= wait.shortest_timer {
-    exit = @first_open_exit(wait, verdict.outcome, waited else 0, me) catch failure {
-      if is_repeat { return @hold_back(runner) }
-      fail failure
-    }
+  (exit, verdict) = @check_wait(wait, waited else 0, me, is_owner) catch failure {
+    if is_repeat { return @hold_back(runner) }
+    fail failure
+  }
 
-    if exit is not none {
-      if is_repeat { return @hold_back(runner) }
-      @wakeups.arrive(position)
-      return exit
-    }
+  if exit is not none {
+    if is_repeat { return @hold_back(runner) }
+    @wakeups.arrive(position)
+    return exit
   }
 
   // Every exit has just come out false. Each will stay false until something that was read changes
@@ -167,6 +163,7 @@ inline fn World.wait(edit self, wait: Wait, is_repeat: Bool, runner: Runner) -> 
   if verdict.outcome == checks.unsure {
     @wakeups.watch(edit @store, position, me, @machine.reads)
   } else {
+    home = @store.row(objects.slot_of(me))
     @wakeups.watch_marks(edit @store, position, home, verdict.reads, verdict.target)
   }
 
@@ -179,26 +176,62 @@ inline fn World.wait(edit self, wait: Wait, is_repeat: Bool, runner: Runner) -> 
   none
 }
 
-// Returns the jump of the first listed exit that holds, given the outcome of the wait's check.
-inline fn World.first_open_exit(
+// Returns the jump of the first listed exit that holds. If there's none, the verdict says what was
+// read, or else it's `unsure` and the machine does.
+inline fn World.check_wait(
   edit self,
   wait: Wait,
-  outcome: Int,
   waited: Int,
   me: Object,
-) -> Int? fails Failure {
+  is_owner: Bool,
+) -> (Int?, Verdict) fails Failure {
+  // The first listed exit that holds or fails decides, whether the check or the machine finds it.
+  spec applies = wait.check.is_for(old @store) and ((old @store).exists(me) or not is_owner)
+  spec polled = poll(wait.exits, 0, waited, old @store, me)
+  claim identical(@store, old @store)
+  claim if applies and fails failure { polled == :failed(failure) }
+  claim if applies and succeeds {
+    polled == if result.0 is some(offset) { :left(offset) } else { :asleep }
+  }
+
+  // A script that's to sleep is given everything that its conditions read.
+  claim if applies and succeeds and result.0 is none {
+    verdict = result.1
+    view = View { store: @store, me, watched: verdict.reads, target: verdict.target }
+    every exit in wait.exits {
+      every each in exit.reads(@store, me) {
+        if verdict.outcome == checks.unsure { @machine.reads.has(each) } else { view.watches(each) }
+      }
+    }
+  }
+
+  verdict = wait.check.run(@store, @store.row(objects.slot_of(me)), is_owner)
+  proof if applies { verdict_is_polled(wait, verdict, waited, @store, me, 0) }
+  if verdict.outcome == checks.all_false and waited < wait.shortest_timer { return (none, verdict) }
+
   @machine.forget_reads()
   for number, exit in wait.exits {
+    invariant identical(@store, old @store)
+    invariant if applies {
+      poll(wait.exits, number, waited, @store, me) == polled
+        and (verdict.outcome == checks.unsure or number <= winner_of(wait, verdict))
+        and if verdict.outcome == checks.unsure {
+          every k in 0..number {
+            every each in wait.exits[k].reads(@store, me) { @machine.reads.has(each) }
+          }
+        }
+    }
+
     holds = match exit.trigger {
-      :condition(code) if outcome == checks.unsure => @machine.run(code, @store, me) != 0
-      :condition(_) => outcome == checks.holding(number)
+      :condition(code) if verdict.outcome == checks.unsure => @machine.run(code, @store, me) != 0
+      :condition(_) => verdict.outcome == checks.holding(number)
       :timer(frames) => waited >= frames
     }
 
-    if holds { return exit.offset }
+    if holds { return (exit.offset, verdict) }
   }
 
-  none
+  (none, verdict)
 }
 
 inline fn World.work_out(edit self, formula: Formula, runner: Runner) -> Int fails Failure {

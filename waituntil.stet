@@ -4,12 +4,12 @@
 
 pub module
 
-part expressions, sifting, steps, turns, values
+part expressions, polling, sifting, steps, turns, values
 
 import masks
 import ./engine/arithmetic { Operator }
-import ./engine/checks { Check, Probe, Verdict }
-import ./engine/code { Formula, Machine, Op }
+import ./engine/checks { Check, Probe, Verdict, View }
+import ./engine/code { Formula, Machine, Op, answer, reads_of }
 import ./engine/marks { Marks }
 import ./engine/objects
 import ./engine/store { Store, existence, nowhere }

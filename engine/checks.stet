@@ -148,7 +148,6 @@ pub spec fn Check.is_for(self, store: Store) -> Bool {
 pub spec data View { store: Store, me: Object, watched: Marks, target: u32 }
 
 pub spec fn View.finds(self, condition: [Op], truth: Bool) -> Bool {
-  opaque
   answer(condition, @store, @me) is :value(word)
     and (word != 0) == truth
     and every each in reads_of(condition, @store, @me) { @watches(each) }

@@ -1,0 +1,56 @@
+// What checking a wait on every frame would find. The runtime's claims are stated in these terms,
+// and none of this is compiled.
+
+part of waituntil
+
+spec type Polled = asleep | left(Int) | failed(Failure)
+
+// Tries the exits in the order that they're listed, starting with this number.
+spec fn poll(exits: [Exit], number: Int, waited: Int, store: Store, me: Object) -> Polled {
+  decreases exits.size - number
+
+  exit = exits.get(number) else return :asleep
+  holds = match exit.trigger {
+    :timer(frames) => waited >= frames
+    :condition(code) => match answer(code, store, me) {
+      :value(word) => word != 0
+      :failed(failure) => return :failed(failure)
+    }
+  }
+
+  if holds { :left(exit.offset) } else { poll(exits, number + 1, waited, store, me) }
+}
+
+spec fn Exit.reads(self, store: Store, me: Object) -> [code.Read] {
+  if @trigger is :condition(condition) { reads_of(condition, store, me) } else { [] }
+}
+
+// The number of the first condition that holds, or else the number of exits.
+spec fn winner_of(wait: Wait, verdict: Verdict) -> Int {
+  if verdict.outcome == checks.all_false { wait.exits.size } else { -3 - verdict.outcome }
+}
+
+proof fn verdict_is_polled(
+  wait: Wait,
+  verdict: Verdict,
+  waited: Int,
+  store: Store,
+  me: Object,
+  first: Int,
+) {
+  require wait.check.accepts(verdict, store, me), 0 <= first <= wait.exits.size
+  decreases wait.exits.size - first
+
+  spec winner = winner_of(wait, verdict)
+  claim if verdict.outcome == checks.all_false and waited < wait.shortest_timer {
+    poll(wait.exits, first, waited, store, me) == :asleep
+  }
+
+  claim if verdict.outcome != checks.unsure and winner < wait.exits.size {
+    wait.exits[winner].trigger is :condition(_)
+  }
+
+  if first < wait.exits.size {
+    verdict_is_polled(wait, verdict, waited, store, me, first + 1)
+  }
+}
