@@ -1,6 +1,6 @@
 // An expression as a flat list of operations, and the machine that runs one and notes what it read.
 
-part meaning
+part meaning, rereading
 
 import ./arithmetic { Answer, Failure, Operator, answer_to, apply }
 import ./objects { Object, pack, slot_of, unpack }

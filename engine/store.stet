@@ -610,4 +610,13 @@ pub fn Store.create(edit self) -> Object {
 }
 
 // Returns whether the object existed.
-pub fn Store.delete(edit self, object: Object) -> Bool { @objects.delete(object) }
+pub fn Store.delete(edit self, object: Object) -> Bool {
+  claim result == (old self).exists(object)
+  claim every other: Object {
+    @exists(other) == ((old self).exists(other) and other != object)
+  }
+
+  claim identical(self, Store { ..old self, objects: @objects })
+
+  @objects.delete(object)
+}
