@@ -4,6 +4,7 @@ part of waituntil
 
 // Something that's worked out when a script needs it. T is Int, Bool or Object.
 pub type Expression<T> { code: List<Op> }
+  claim code.is_whole(@code)
 
 // What can stand in an expression: an Int, a Bool, an Object, a Variable or another Expression.
 pub trait Operand {
@@ -24,7 +25,7 @@ objects.Object is Operand {
 }
 
 pub Variable<T> is Operand {
-  fn expression(take self) -> Expression<T> { Expression { code: [:variable(@index)] } }
+  fn expression(take self) -> Expression<T> { Expression { code: code.leaf(:variable(@index)) } }
 }
 
 pub Expression<T> is Operand {
@@ -32,25 +33,27 @@ pub Expression<T> is Operand {
 }
 
 fn constant<T: Value>(value: T) -> Expression<T> {
-  Expression { code: [:constant(value.to_word())] }
+  Expression { code: code.leaf(:constant(value.to_word())) }
 }
 
 fn code_of(take operand: any Operand) -> List<Op> { operand.expression().code }
 
 fn binary<T>(take left: List<Op>, operator: Operator, take right: any Operand) -> Expression<T> {
+  proved require code.is_whole(left)
+
   Expression { code: code.binary(left, operator, code_of(right)) }
 }
 
 // The object that the running script was started for.
-pub fn me() -> Expression<Object> { Expression { code: [:me] } }
+pub fn me() -> Expression<Object> { Expression { code: code.leaf(:me) } }
 
 // Reads one of an object's fields. It fails with `:missing` if the object doesn't exist.
 pub fn Operand.field<Self: Operand of Object, T>(take self, field: Field<T>) -> Expression<T> {
-  Expression { code: code_of(self) + [:field(field.index)] }
+  Expression { code: code.look_into(code_of(self), :field(field.index)) }
 }
 
 pub fn Operand.exists<Self: Operand of Object>(take self) -> Expression<Bool> {
-  Expression { code: code_of(self) + [:exists] }
+  Expression { code: code.look_into(code_of(self), :exists) }
 }
 
 // The other side is read only if this one is true.

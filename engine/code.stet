@@ -1,6 +1,6 @@
 // An expression as a flat list of operations, and the machine that runs one and notes what it read.
 
-part meaning, rereading
+part meaning, proofs/joining, rereading
 
 import ./arithmetic { Answer, Failure, Operator, answer_to, apply }
 import ./objects { Object, pack, slot_of, unpack }
@@ -23,7 +23,44 @@ pub type Op =
   // Passes over that many operations if the current word is this Bool, so they read nothing.
   | skip_if(Bool, Size)
 
+// An expression that's just a constant, `me` or a variable.
+pub fn leaf(op: Op) -> List<Op> {
+  proved require op is :constant(_) | :me | :variable(_)
+  claim result == [op] and is_whole(result)
+
+  proof leaf_is_whole(op)
+  [op]
+}
+
+// Reads a field of an object, or whether it exists.
+pub fn look_into(take object: List<Op>, op: Op) -> List<Op> {
+  proved require is_whole(object) and op is :field(_) | :exists
+  claim is_whole(result)
+  claim every store: Store {
+    every me: Object {
+      answer(result, store, me) == looked_into(answer(old object, store, me), op, store, me)
+    }
+  }
+
+  spec first = object
+  object.push(op)
+  proof look_is_whole(first, op, object)
+  object
+}
+
 pub fn binary(take left: List<Op>, operator: Operator, right: [Op]) -> List<Op> {
+  proved require is_whole(left) and is_whole(right)
+  claim is_whole(result)
+
+  // The left side is worked out first, and the first failure is the answer.
+  claim every store: Store {
+    every me: Object {
+      answer(result, store, me)
+        == applied(answer(old left, store, me), operator, answer(right, store, me))
+    }
+  }
+
+  spec first = left
   if right is [:constant(word)] {
     left.push(:apply_constant(operator, word))
   } else {
@@ -32,13 +69,25 @@ pub fn binary(take left: List<Op>, operator: Operator, right: [Op]) -> List<Op> 
     left.push(:apply(operator))
   }
 
+  proof binary_is_whole(first, operator, right, left)
   left
 }
 
 // The right side is left unread when the left side is `decisive`.
 pub fn short_circuit(take left: List<Op>, decisive: Bool, right: [Op]) -> List<Op> {
+  proved require is_whole(left) and is_whole(right)
+  claim is_whole(result)
+  claim every store: Store {
+    every me: Object {
+      answer(result, store, me)
+        == chosen(answer(old left, store, me), decisive, answer(right, store, me))
+    }
+  }
+
+  spec first = left
   left.push(:skip_if(decisive, right.size))
   left.extend(right)
+  proof short_circuit_is_whole(first, decisive, right, left)
   left
 }
 

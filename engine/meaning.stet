@@ -104,3 +104,26 @@ pub spec fn Op.reads(self, word: Int, store: Store) -> [Read] {
     else => []
   }
 }
+
+// These three say how an expression's answer comes from those of its parts.
+pub spec fn applied(left: Answer, operator: Operator, right: Answer) -> Answer {
+  :value(a) = left else return left
+  :value(b) = right else return right
+  answer_to(operator, a, b)
+}
+
+pub spec fn chosen(left: Answer, decisive: Bool, right: Answer) -> Answer {
+  if left is :value(word) and (word != 0) != decisive { right } else { left }
+}
+
+pub spec fn looked_into(object: Answer, op: Op, store: Store, me: Object) -> Answer {
+  if object is :value(word) { op.word_after(word, 0, store, me) } else { object }
+}
+
+// A whole expression means the same wherever it's put in a longer one, and leaves the stack alone.
+pub spec fn is_whole(code: [Op]) -> Bool {
+  opaque
+  every setting: Setting {
+    if setting.has(code) { setting.runs(code) }
+  }
+}
