@@ -54,3 +54,29 @@ proof fn verdict_is_polled(
     verdict_is_polled(wait, verdict, waited, store, me, first + 1)
   }
 }
+
+// The check of the wait that a script is asleep in.
+spec fn World.check_at(self, position: u32) -> Check? {
+  sleeper = try @wakeups.sleepers.get(position)
+  :wait(wait) = (try sleeper.program.program.get(sleeper.at)).action else return none
+  wait.check
+}
+
+// Whether the script is in a wait whose conditions are all false, for whichever object in its home
+// slot it was started. That takes it as given that only a living object's script owns a row.
+spec fn World.has_nothing_to_do(self, position: u32) -> Bool {
+  opaque
+  check = @check_at(position) else return false
+  every me: Object {
+    if objects.slot_of(me) == @wakeups.sleepers[position].home
+        and check.is_for(@store)
+        and (@store.exists(me) or not @is_owner(position)) {
+      every condition in check.conditions { answer(condition, @store, me) == :value(0) }
+    }
+  }
+}
+
+spec fn World.is_owner(self, position: u32) -> Bool {
+  @wakeups.sleepers.get(position) is some(sleeper)
+    and @store.owner_of(@store.row(sleeper.home)) == position
+}

@@ -4,7 +4,7 @@
 
 pub module
 
-part expressions, polling, sifting, steps, turns, values
+part expressions, polling, proofs/lanes, sifting, steps, turns, values
 
 import masks
 import ./engine/arithmetic { Operator }

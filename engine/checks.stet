@@ -169,7 +169,7 @@ spec fn are_for(conditions: [List<Op>], store: Store) -> Bool {
 
 // A check that's partway through.
 pub type Probe {
-  check: read Check,
+  pub readonly check: read Check,
   // By source.
   rows: [Row; 3],
   sum: Int = 0,

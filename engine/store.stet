@@ -194,6 +194,10 @@ inline fn Store.set_header(edit self, row: Row, at: Size, value: u32) {
   proof after_setting_header(before, @rows, @row_size, row / @row_size)
 }
 
+pub spec fn Store.owner_of(self, row: Int) -> u32 {
+  if 0 <= row + owner_at <= @rows.size - 4 { @rows.load_le32(row + owner_at) } else { nowhere }
+}
+
 pub inline fn Store.owner(self, row: Row) -> u32 { @rows.load_le32(row + owner_at) }
 
 pub inline fn Store.set_owner(edit self, row: Row, position: u32) {
