@@ -3,17 +3,24 @@
 // It's a bit set with a second level that says which words have any bits, so a search passes over
 // 4,096 sleepers at a time, and the members come out in order with no sorting.
 
+part proofs/bits
+
 import masks
 import ./renumbering { Renumbering }
 
 // How far `list_group` may write beyond the members.
 pub const spare = 3
 
-pub type WakeSet {
-  words: List<u64>,
-  // Bit n is set exactly when words[n] isn't 0.
-  summary: List<u64>,
-  pub readonly size: Size = 0,
+pub type WakeSet { words: List<u64>, summary: List<u64>, pub readonly size: Size = 0 }
+  // Bit n of the summary is set exactly when words[n] isn't 0.
+  claim @words.size == 64 * @summary.size
+  claim every n in 0..@words.size { has_bit(@summary[n / 64], n % 64) == (@words[n] != 0) }
+  claim @size == members_in(@words)
+
+spec fn members_in(words: [u64]) -> Int { words.sum(word => word.count_ones()) }
+
+pub spec fn WakeSet.holds(self, position: Int) -> Bool {
+  0 <= position < 64 * @words.size and has_bit(@words[position / 64], position % 64)
 }
 
 pub fn WakeSet.new() -> WakeSet { WakeSet { words: List.filled(64, 0), summary: [0] } }
@@ -25,11 +32,17 @@ fn bits_from(word: u64, position: Size) -> u64 { word & ~(bit(position) - 1) }
 
 // Makes room for the positions below count, in whole groups of 4,096.
 pub fn WakeSet.grow_to(edit self, count: Size) {
+  claim every position: Size { @holds(position) == (old self).holds(position) }
+
+  proof zero_has_no_bits()
   @words.grow_to(count.ceil_div(4096) * 64, 0)
   @summary.grow_to(count.ceil_div(4096), 0)
 }
 
 pub inline fn WakeSet.has(self, position: Size) -> Bool {
+  claim result == @holds(position)
+
+  proof if position / 64 < @words.size { tests_bit(@words[position / 64], position % 64) }
   (@words[position / 64] & bit(position)) != 0
 }
 
@@ -37,8 +50,17 @@ pub inline fn WakeSet.add(edit self, position: Size) { @add_if(position, true) }
 
 // This takes no branch. If the condition is false, the position can be any number.
 pub inline fn WakeSet.add_if(edit self, position: Size, condition: Bool) {
+  claim every other: Size {
+    @holds(other) == ((old self).holds(other) or (condition and other == position))
+  }
+
   at = if condition { position } else { 0 }
   added = u64(condition) << (at % 64)
+  proof if at / 64 < @words.size {
+    adds_bit(@words[at / 64], at % 64, condition)
+    adds_bit(@summary[at / 4096], at / 64 % 64, condition)
+  }
+
   edit word = @words[at / 64]
   @size += Int((added & ~word) != 0)
   word |= added
@@ -47,10 +69,34 @@ pub inline fn WakeSet.add_if(edit self, position: Size, condition: Bool) {
 
 // Adds another set's members in one group.
 pub inline fn WakeSet.add_group(edit self, other: WakeSet, group: Size) {
+  claim every position: Size {
+    @holds(position)
+      == ((old self).holds(position) or (position / 4096 == group and other.holds(position)))
+  } by {
+    if position / 4096 == group { joins(old @words[position / 64], other.words[position / 64]) }
+  }
+
+  spec before = @words
   var used = other.summary[group], added = 0
+  proof if group < @summary.size { joins(@summary[group], used) }
   @summary[group] |= used
   while used != 0 {
+    invariant @words.size == before.size and added >= 0 and members_in(@words) == @size + added
+    invariant every n in 0..@words.size {
+      @words[n]
+        == if n / 64 == group and not has_bit(used, n % 64) {
+          before[n] | other.words[n]
+        } else {
+          before[n]
+        }
+    }
+
     index = group * 64 + used.trailing_zeros()
+    proof {
+      drops_lowest(used)
+      joins(@words[index], other.words[index])
+    }
+
     added += (other.words[index] & ~@words[index]).count_ones()
     @words[index] |= other.words[index]
     used &= used - 1
@@ -61,6 +107,16 @@ pub inline fn WakeSet.add_group(edit self, other: WakeSet, group: Size) {
 
 // Returns whether the position was in the set.
 pub inline fn WakeSet.remove(edit self, position: Size) -> Bool {
+  claim result == (old self).holds(position)
+  claim every other: Size {
+    @holds(other) == ((old self).holds(other) and other != position)
+  }
+
+  proof if position / 64 < @words.size {
+    removes_bit(@words[position / 64], position % 64)
+    removes_bit(@summary[position / 4096], position / 64 % 64)
+  }
+
   edit word = @words[position / 64]
   if (word & bit(position)) == 0 { return false }
   word &= ~bit(position)
@@ -71,16 +127,33 @@ pub inline fn WakeSet.remove(edit self, position: Size) -> Bool {
 
 // Returns the lowest member that's at or after start.
 pub inline fn WakeSet.first_from(self, start: Size) -> Size? {
+  claim if result is some(found) { found >= start and @holds(found) }
+  claim every position: Size {
+    if position >= start and @holds(position) { result is some(found) and found <= position }
+  }
+
+  proof {
+    has_members(@words)
+    if start / 64 < @words.size { finds_from(@words[start / 64], start % 64) }
+  }
+
   if @size == 0 { return none }
   near = bits_from(try @words.get(start / 64), start)
   if near != 0 { return start / 64 * 64 + near.trailing_zeros() }
 
   index = try @first_used_word(start / 64 + 1)
+  proof drops_lowest(@words[index])
   index * 64 + @words[index].trailing_zeros()
 }
 
 fn WakeSet.first_used_word(self, start: Size) -> Size? {
+  claim if result is some(found) { start <= found < @words.size and @words[found] != 0 }
+  claim every n in start..(result else @words.size) { @words[n] == 0 }
+
   for group in start / 64..@summary.size {
+    invariant every n in start..min(64 * group, @words.size) { @words[n] == 0 }
+
+    proof finds_from(@summary[group], if group == start / 64 { start % 64 } else { 0 })
     used = if group == start / 64 { bits_from(@summary[group], start) } else { @summary[group] }
     if used != 0 { return group * 64 + used.trailing_zeros() }
   }
@@ -118,8 +191,19 @@ pub inline fn WakeSet.list_group(self, group: Size, edit members: [u32], count: 
 }
 
 pub fn WakeSet.clear(edit self) {
+  claim every position: Size { not @holds(position) }
+
+  proof zero_has_no_bits()
   for group, edit used in @summary {
+    invariant every n in 0..@words.size { @words[n] == 0 or has_bit(@summary[n / 64], n % 64) }
+    invariant every k in 0..group { @summary[k] == 0 }
+
     while used != 0 {
+      invariant every n in 0..@words.size {
+        @words[n] == 0 or has_bit(if n / 64 == group { used } else { @summary[n / 64] }, n % 64)
+      }
+
+      proof drops_lowest(used)
       @words[group * 64 + used.trailing_zeros()] = 0
       used &= used - 1
     }
@@ -142,5 +226,16 @@ pub inline fn WakeSet.renumber(edit self, renumbering: Renumbering) {
     }
   }
 
-  for index, word in @words { @summary[index / 64] |= u64(word != 0) << (index % 64) }
+  @size = 0
+  proof zero_has_no_bits()
+  for index, word in @words {
+    invariant @size == members_in(@words[..index]) and @words.size == 64 * @summary.size
+    invariant every n in 0..@words.size {
+      has_bit(@summary[n / 64], n % 64) == (n < index and @words[n] != 0)
+    }
+
+    proof adds_bit(@summary[index / 64], index % 64, word != 0)
+    @summary[index / 64] |= u64(word != 0) << (index % 64)
+    @size += word.count_ones()
+  }
 }
