@@ -30,9 +30,11 @@ type Sifted {
 // A write wakes sleepers on both sides of `passed`. Those ahead of it run in this frame, and those
 // behind it stay woken for the next, just as if each had been checked in its turn.
 type Cursor { passed: Int = -1, next_woken: u32 = nowhere }
+  claim @next_woken > @passed or @next_woken == nowhere
 
 fn Runtime.run_frame(edit self) {
   var cursor = Cursor {}
+  @world.latest_runner = proof_only(-1)
   @world.wakeups.begin_frame()
   if @world.wakeups.woken_count() < fewest_to_sift {
     cursor.next_woken = @world.wakeups.first_woken(0) else nowhere
@@ -41,11 +43,16 @@ fn Runtime.run_frame(edit self) {
   }
 
   while cursor.next_woken != nowhere {
+    invariant cursor.passed == @world.latest_runner
+
     @running -= @world.run_through(cursor.next_woken, edit cursor)
   }
 }
 
 simd fn Runtime.sift_all(edit self, edit cursor: Cursor) {
+  proved require cursor.passed == @world.latest_runner
+  claim cursor.passed == @world.latest_runner
+
   @world.turns += @world.wakeups.stir()
   var group = 0, verdicts = [Verdict {}; lanes]
   loop {
@@ -221,6 +228,9 @@ inline fn World.sleep_again(edit self, position: u32, verdict: Verdict) {
 // Gives a turn to each script before `last` that has been woken in this frame, and then to `last`.
 // Returns how many of them ended.
 inline fn World.run_through(edit self, last: u32, edit cursor: Cursor) -> Size {
+  proved require cursor.passed == @latest_runner
+  claim cursor.passed == @latest_runner and cursor.passed == max(last, old cursor.passed)
+
   var ended: Size = 0
   while cursor.passed < last {
     position = min(last, cursor.next_woken)

@@ -20,6 +20,8 @@ type World<Cue: Owned + Copy> {
   // The last turn that ran each wait or loop test, which shows when a script has come round to it
   // again. All scripts share this, since a turn runs only one of them.
   last_turns: List<Int> = [],
+  // The position of the last script to take a turn in this frame.
+  latest_runner: ProofOnly<Int> = proof_only(-1),
 }
 
 // Every change goes through these four, so none can miss a sleeper.
@@ -55,6 +57,11 @@ fn World.delete(edit self, object: Object) -> Bool {
 // `is_woken` is false only if the script was sifted, and nothing that it watches has changed since.
 // Returns whether it's still running.
 simd fn World.take_turn(edit self, position: u32, is_woken: Bool) -> Bool {
+  // In a frame, scripts take their turns in the order of their positions, and none takes two.
+  proved require position > @latest_runner
+  claim @latest_runner == position
+
+  @latest_runner = proof_only(Int(position))
   script = @wakeups.sleepers[position].program
   program = script.program[..]
   runner = Runner { position, me: @wakeups.object_of(position) }

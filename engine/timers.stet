@@ -98,6 +98,8 @@ inline fn Sleeper.ring(edit self, position: u32, edit woken: WakeSet) {
 }
 
 fn Wakeups.refill_wheel(edit self) {
+  claim @wheel.size <= @sleepers.size and @sleepers.size == old @sleepers.size
+
   @wheel.clear()
   for position, sleeper in @sleepers {
     if sleeper.alarm < spokes { @wheel.add(sleeper.alarm, u32(position)) }

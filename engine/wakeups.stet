@@ -61,8 +61,18 @@ pub type Wakeups<Program: Owned + Copy> {
   change_count: ChangeCount = 0,
   walks: [Walk; batch_size] = [Walk {}; batch_size],
 }
+  claim every pub method {
+    if (old self).has_few_timers() { @has_few_timers() }
+  }
 
-pub fn Wakeups.new() -> Wakeups<Program> { Wakeups {} }
+// However many timers have been canceled, the wheel holds only a few for each position.
+spec fn Wakeups.has_few_timers(self) -> Bool { @wheel.size <= 2 * @sleepers.size + 65 }
+
+pub fn Wakeups.new() -> Wakeups<Program> {
+  claim result.has_few_timers()
+
+  Wakeups {}
+}
 
 // The number of entries that are held for watches and timers.
 pub fn Wakeups.footprint(self) -> Int { @lists.footprint() + @wheel.footprint() }
