@@ -55,6 +55,29 @@ proof fn verdict_is_polled(
   }
 }
 
+// If only its timer has rung, a script can go straight to that exit.
+internal proof fn the_shortest_timer_wins(wait: Wait, store: Store, me: Object) {
+  require wait.shortest_timer != endless
+  require every condition in wait.check.conditions { answer(condition, store, me) == :value(0) }
+  claim poll(wait.exits, 0, wait.shortest_timer, store, me)
+    == :left(wait.exits[wait.timeout].offset)
+
+  timeout_is_polled(wait, store, me, 0)
+}
+
+proof fn timeout_is_polled(wait: Wait, store: Store, me: Object, first: Int) {
+  require wait.shortest_timer != endless, 0 <= first <= wait.exits.size
+  require every condition in wait.check.conditions { answer(condition, store, me) == :value(0) }
+  require every earlier in 0..first { not wait.exits[earlier].has_timer(wait.shortest_timer) }
+  decreases wait.exits.size - first
+  claim poll(wait.exits, first, wait.shortest_timer, store, me)
+    == :left(wait.exits[wait.timeout].offset)
+
+  if first < wait.exits.size and not wait.exits[first].has_timer(wait.shortest_timer) {
+    timeout_is_polled(wait, store, me, first + 1)
+  }
+}
+
 // The check of the wait that a script is asleep in.
 spec fn World.check_at(self, position: u32) -> Check? {
   sleeper = try @wakeups.sleepers.get(position)

@@ -35,12 +35,25 @@ type Trigger = condition(List<Op>) | timer(Size)
 type Exit { trigger: Trigger, offset: Int }
 
 // The check numbers its conditions as the exits are numbered. `timeout` is the shortest timer's
-// jump.
+// number.
 type Wait { check: Check, exits: List<Exit>, shortest_timer: Int, timeout: Int }
   claim @check.conditions.size == @exits.size
   claim every number, exit in @exits {
     exit.is_checked_as(@check.conditions[number], @shortest_timer)
   }
+  claim is_timeout(@exits, @shortest_timer, @timeout)
+
+// Whether this is the number of the first listed timer that has this length.
+spec fn is_timeout(exits: [Exit], frames: Int, number: Int) -> Bool {
+  frames == endless
+    or (0 <= number < exits.size
+      and exits[number].has_timer(frames)
+      and every earlier in 0..number { not exits[earlier].has_timer(frames) })
+}
+
+spec fn Exit.has_timer(self, length: Int) -> Bool {
+  @trigger is :timer(frames) and frames == length
+}
 
 // To the check, a timer is a condition that's never true.
 spec fn Exit.is_checked_as(self, condition: [Op], shortest_timer: Int) -> Bool {
@@ -55,14 +68,14 @@ fn Wait.new(take exits: List<Exit>) -> Wait {
 
   var shortest_timer = endless, timeout = 0, conditions = List<List<Op>>()
   for number, exit in exits {
-    invariant conditions.size == number
+    invariant conditions.size == number and is_timeout(exits[..number], shortest_timer, timeout)
     invariant every k in 0..number { exits[k].is_checked_as(conditions[k], shortest_timer) }
 
     match exit.trigger {
       :condition(condition) => conditions.push(condition)
       :timer(frames) => {
         conditions.push(code_of(false))
-        if frames < shortest_timer { (shortest_timer, timeout) = (frames, exit.offset) }
+        if frames < shortest_timer { (shortest_timer, timeout) = (frames, number) }
       }
     }
   }
@@ -102,10 +115,7 @@ inline fn Instruction.aim(edit self, aimed: fn(Int) -> Int) {
   if edit @if_missing is some(offset) { offset = aimed(offset) }
   match edit @action {
     :jump(offset) | :test(_, offset) | :loop_test(_, offset) => offset = aimed(offset)
-    :wait(wait) => {
-      wait.timeout = aimed(wait.timeout)
-      for edit exit in wait.exits { exit.offset = aimed(exit.offset) }
-    }
+    :wait(wait) => for edit exit in wait.exits { exit.offset = aimed(exit.offset) }
     else => {}
   }
 }

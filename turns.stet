@@ -75,7 +75,7 @@ simd fn World.take_turn(edit self, position: u32, is_woken: Bool) -> Bool {
     :wait(wait) = program[at].action else panic("a script sleeps only in a wait")
     @last_turns[at] = @full_turns
     @wakeups.arrive(position)
-    at += wait.timeout
+    at += wait.exits[wait.timeout].offset
   }
 
   loop {
