@@ -85,3 +85,55 @@ test "timers that are canceled in every frame don't pile up" {
   expect game.turns() == 3000 * crowd
   expect footprints.max() == footprints[..200].max()
 }
+
+test "timers that run out leave nothing behind" {
+  length = each(1, 4096)
+  var game = Runtime<Int>.new()
+  game.start(game.define([forever([sleep(length)])]))
+  var footprints = List<Int>()
+  for _ in 0..20 {
+    for _ in 0..length { _ = game.tick() }
+    footprints.push(game.world.wakeups.footprint())
+  }
+
+  expect game.turns() == 20 and footprints.max() == footprints[..2].max()
+}
+
+test "ended scripts leave no gaps for long, whether they all finish or are all stopped" {
+  is_stopped = each(false, true)
+  var game = Runtime<Int>.new()
+  game.start(game.define([wait_until(false)]))
+  brief = game.define([])
+  for _ in 0..100 {
+    run = game.start(brief)
+    if is_stopped { game.stop(run) } else { _ = game.tick() }
+    expect game.running == 1 and game.world.wakeups.sleepers.size <= 2
+  }
+}
+
+test "a frame is idle until a timer is due" {
+  length = each(100, 5000)
+  var game = Runtime<Int>.new()
+  game.start(game.define([sleep(length)]))
+  _ = game.tick()
+  for waited in 1..=length {
+    expect game.world.wakeups.is_idle(game.world.store, game.frame() + 1) == (waited < length)
+    _ = game.tick()
+  }
+}
+
+// `turns()` doesn't count the sleepers that a write passes over without waking them.
+test "a write stops visiting a crowd that watches another field" {
+  var game = Runtime<Int>.new()
+  (x, health) = (game.add_field(0), game.add_field(1))
+  hero = game.create()
+  game.start(game.define([wait_until(hero.field(x).less_than(0))]))
+  mourner = game.define([wait_until(hero.field(health).equals(0))])
+  for _ in 0..1000 { game.start(mourner) }
+  for step in 1..=3 {
+    game.set_field(hero, x, step)
+    _ = game.tick()
+  }
+
+  expect game.world.wakeups.sleepers.count(sleeper => sleeper.target != nowhere) <= 20
+}

@@ -1,4 +1,4 @@
-import waituntil { Operand, Runtime, emit, me, nobody, wait_until }
+import waituntil { Operand, Runtime, emit, forever, me, nobody, set, wait_until }
 
 test "in a crowd around one object, a write wakes just those that read it" {
   (size, written) = (each(5, 17, 100), each(1, 2))
@@ -60,4 +60,47 @@ test "a crowd that has moved on is no longer woken by what it used to read" {
   expect game.tick().is_empty() and game.turns() == 202
   game.set_field(hero, health, 0)
   expect game.tick().is_empty() and game.turns() == 202
+}
+
+test "a crowd hears from a new target that has taken the deleted one's slot" {
+  size = each(1, 5, 40)
+  var game = Runtime<Int>.new()
+  health = game.add_field(1)
+  boss = game.add_variable(game.create())
+  hunter = game.define([wait_until(boss.field(health).equals(0))])
+  for _ in 0..size { game.start(hunter) }
+  _ = game.tick()
+  game.delete(game.get(boss))
+  game.set(boss, game.create())
+  expect game.tick().is_empty()
+  game.set_field(game.get(boss), health, 0)
+  expect game.tick().count(event => event.what == :finished) == size
+}
+
+// The engine works through the scripts in groups of 4,096.
+test "part of one group and the whole of the next all wake in order" {
+  first_woken = each(1, 3072, 3073, 4095)
+  var game = Runtime<Int>.new()
+  bell = game.add_variable(false)
+  (deaf, listener) = (game.define([wait_until(false)]), game.define([wait_until(bell)]))
+  runs = List.filled_by(8192, n => game.start(if n < first_woken { deaf } else { listener }))
+  _ = game.tick()
+  game.set(bell, true)
+  expect game.tick().map(event => event.instance) == runs[first_woken..]
+}
+
+test "a sleeper that's moved into an earlier group still hears its variable" {
+  var game = Runtime<Int>.new()
+  (level, is_over) = (game.add_variable(0), game.add_variable(false))
+  game.start(game.define([wait_until(is_over), set(level, 1)]))
+  filler = game.define([wait_until(is_over)])
+  for _ in 0..4096 { game.start(filler) }
+  game.start(game.define([forever([wait_until(level.equals(2)), emit(0)])]))
+  _ = game.tick()
+
+  // In one frame the level is written, its reader goes back to sleep, and the gaps are closed.
+  game.set(is_over, true)
+  expect game.tick().size == 4097
+  game.set(level, 2)
+  expect game.tick().map(event => event.what) == [:emitted(0)]
 }
