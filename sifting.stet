@@ -43,8 +43,6 @@ fn Runtime.run_frame(edit self) {
   }
 
   while cursor.next_woken != nowhere {
-    invariant cursor.passed == @world.latest_runner
-
     @running -= @world.run_through(cursor.next_woken, edit cursor)
   }
 }

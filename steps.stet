@@ -68,9 +68,6 @@ fn Wait.new(take exits: List<Exit>) -> Wait {
 
   var shortest_timer = endless, timeout = 0, conditions = List<List<Op>>()
   for number, exit in exits {
-    invariant conditions.size == number and is_timeout(exits[..number], shortest_timer, timeout)
-    invariant every k in 0..number { exits[k].is_checked_as(conditions[k], shortest_timer) }
-
     match exit.trigger {
       :condition(condition) => conditions.push(condition)
       :timer(frames) => {

@@ -218,7 +218,6 @@ inline fn World.check_wait(
 
   @machine.forget_reads()
   for number, exit in wait.exits {
-    invariant identical(@store, old @store)
     invariant if applies {
       poll(wait.exits, number, waited, @store, me) == polled
         and (verdict.outcome == checks.unsure or number <= winner_of(wait, verdict))

@@ -190,8 +190,6 @@ pub inline fn Check.begin(self, home: Row) -> Probe {
         result.is_fresh(store, me) and (@has_target or result.is_on_course(store, me))
       }
     }
-  } by {
-    check_decides(self, store, me)
   }
 
   Probe { check: self, rows: [0, home, 0], at: @entries[0] }

@@ -28,7 +28,6 @@ pub fn leaf(op: Op) -> List<Op> {
   proved require op is :constant(_) | :me | :variable(_)
   claim result == [op] and is_whole(result)
 
-  proof leaf_is_whole(op)
   [op]
 }
 
@@ -184,7 +183,6 @@ pub fn Machine.run(edit self, code: [Op], store: Store, me: Object) -> Int fails
   @stack.clear()  // The last expression may have failed partway.
   var word = 0, at = 0
   while at < code.size {
-    invariant at >= 0
     invariant if is_for(code, store) {
       answer_from(code, at, word, @stack, store, me) == answer(code, store, me)
         and @reads + reads_from(code, at, word, @stack, store, me)

@@ -42,7 +42,6 @@ pub fn Check.new(conditions: [List<Op>]) -> Check {
   }
 
   nodes.shrink_to_fit()
-  proof unfold decides(nodes, [absent, present], target else Pointer {}, conditions)
   Check {
     nodes,
     entries: [absent, present],
@@ -73,7 +72,6 @@ fn add_race(
   var plans = List<List<Move>>()
   for number, code in conditions {
     invariant plans.size == number and every moves in plans { skips_stay_inside(moves) }
-    invariant old target is none or target == old target
     invariant every scene: Scene {
       if scene.suits(target, has_target) and are_for(conditions, scene.store) {
         every k in 0..number { scene.agrees(plans[k], conditions[k]) }
@@ -85,7 +83,6 @@ fn add_race(
 
   var entry = i32(all_false)
   for number, moves in reverse plans {
-    invariant is_safe(nodes) and (old nodes).is_prefix_of(nodes) and takes(nodes, entry, 0)
     invariant every scene: Scene {
       if nodes.is_prefix_of(scene.nodes)
           and scene.suits(target, has_target)
@@ -118,7 +115,6 @@ fn lay_out(moves: [Move], ends: [i32; 2], edit nodes: List<Node>) -> i32 {
   // Where the check goes on reaching each move, if the current word is false and if it's true.
   var ways = List.filled(moves.size + 1, ends)
   for at, move in reverse moves {
-    invariant is_safe(nodes) and (old nodes).is_prefix_of(nodes) and ways.size == moves.size + 1
     invariant every k in 0..ways.size {
       takes(nodes, ways[k][0], 0) and takes(nodes, ways[k][1], 0)
     }
@@ -153,13 +149,6 @@ fn add_test(test: Test, ends: [i32; 2], edit nodes: List<Node>) -> i32 {
     if nodes.is_prefix_of(scene.nodes) {
       scene.leads(result, if test.is_sure(scene) { some(test.holds(scene)) } else { none }, ends)
     }
-  } by {
-    spec carried = Carried {
-      sum: if test.division is some(division) { division.worth(scene) } else { 0 },
-    }
-
-    spec nothing = Carried { sum: 0 }
-    prove carried.sum + nothing.sum == carried.sum
   }
 
   ways = if test.holds_inside { ends } else { [ends[1], ends[0]] }
@@ -514,9 +503,7 @@ fn scaled(sum: Sum, factor: Int) -> Sum? {
 
   if not (-largest_scale <= factor <= largest_scale) { return none }
   var terms = List<Term>()
-  for at, term in sum.terms {
-    invariant are_multiples(terms, sum.terms[..at], factor)
-
+  for term in sum.terms {
     terms.push(Term { ..term, scale: try Scale.of(Int(term.scale) * factor) })
   }
 

@@ -168,8 +168,6 @@ pub inline fn Store.provide_row(edit self, slot: u32) {
 
   spec before = self
   while @row(slot) >= @rows.size {
-    invariant @rows.size % @row_size == 0 and before.rows.is_prefix_of(@rows)
-
     @rows.grow_by(@row_size, 0)
     @rows.copy_items(0, @rows.size - @row_size, header_size)
   }
@@ -280,12 +278,9 @@ inline fn save(edit rows: [u8], row: Row, place: Place, word: Int) -> Bool {
   difference = ((window >> place.shift) ^ u64.wrap(word)) <<% place.shift
   spec before = rows
   rows.store_le64(at, window ^ difference)
-  prove rows.load_le64(at) == window ^ difference
   proof {
     splice(window, word, place.shift)
     low_bytes_match(before, rows, at, place.shift)
-    unfold top_of(rows, at, place.shift)
-    unfold top_of(before, at, place.shift)
   }
 
   difference != 0
@@ -350,7 +345,6 @@ fn Store.spread_rows(edit self, at: Size, count: Size) {
   (old_size, new_size) = (@row_size, padded(@used_size + count))
   row_count = @rows.size / old_size
   @rows.grow_to(row_count * new_size, 0)
-  prove old_size <= new_size and row_count * old_size == before.size
   for row in reverse 0..row_count {
     invariant @rows.size == row_count * new_size
     invariant every i in 0..row * old_size { @rows[i] == before[i] }
@@ -359,7 +353,6 @@ fn Store.spread_rows(edit self, at: Size, count: Size) {
     }
 
     prove row * old_size <= row * new_size
-    prove every n in row + 1..row_count { row * new_size + new_size <= n * new_size }
     @rows.copy_items(row * old_size + at, row * new_size + at + count, @used_size - at)
     @rows.copy_items(row * old_size, row * new_size, at)
   }
@@ -396,7 +389,6 @@ fn Store.widen(edit self, index: u32, word: Int) {
 
   for number in 0..@rows.size / @row_size {
     invariant @rows.size == before.row_count() * @row_size
-    invariant has_same_headers(before.rows, before.row_size, @rows, @row_size)
     invariant every n in 0..before.row_count() {
       every i in 0..@places.size {
         if @places[i].is_field {
@@ -515,10 +507,11 @@ pub inline fn Store.flush(edit self, edit changes: [Cell]) -> Size {
   spec before = self
   var done: Size = 0, count: Size = 0
   loop {
-    invariant identical(@queue, before.queue) and count <= done <= @queue.size
     invariant @keeps_frame_of(before)
       and @row_count() == before.row_count()
       and @places.size == before.places.size
+
+    // The writes so far have been made, and a widening in between changes no value.
     invariant has_made(before, @rows, @row_size, @places, @queue.writes()[..done], changes[..count])
 
     (done, count) = write_while_fitting(

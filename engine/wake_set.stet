@@ -34,7 +34,6 @@ fn bits_from(word: u64, position: Size) -> u64 { word & ~(bit(position) - 1) }
 pub fn WakeSet.grow_to(edit self, count: Size) {
   claim every position: Size { @holds(position) == (old self).holds(position) }
 
-  proof zero_has_no_bits()
   @words.grow_to(count.ceil_div(4096) * 64, 0)
   @summary.grow_to(count.ceil_div(4096), 0)
 }
@@ -42,7 +41,6 @@ pub fn WakeSet.grow_to(edit self, count: Size) {
 pub inline fn WakeSet.has(self, position: Size) -> Bool {
   claim result == @holds(position)
 
-  proof if position / 64 < @words.size { tests_bit(@words[position / 64], position % 64) }
   (@words[position / 64] & bit(position)) != 0
 }
 
@@ -56,10 +54,7 @@ pub inline fn WakeSet.add_if(edit self, position: Size, condition: Bool) {
 
   at = if condition { position } else { 0 }
   added = u64(condition) << (at % 64)
-  proof if at / 64 < @words.size {
-    adds_bit(@words[at / 64], at % 64, condition)
-    adds_bit(@summary[at / 4096], at / 64 % 64, condition)
-  }
+  proof if at / 64 < @words.size { adds_bit(@words[at / 64], at % 64, condition) }
 
   edit word = @words[at / 64]
   @size += Int((added & ~word) != 0)
@@ -72,13 +67,10 @@ pub inline fn WakeSet.add_group(edit self, other: WakeSet, group: Size) {
   claim every position: Size {
     @holds(position)
       == ((old self).holds(position) or (position / 4096 == group and other.holds(position)))
-  } by {
-    if position / 4096 == group { joins(old @words[position / 64], other.words[position / 64]) }
   }
 
   spec before = @words
   var used = other.summary[group], added = 0
-  proof if group < @summary.size { joins(@summary[group], used) }
   @summary[group] |= used
   while used != 0 {
     invariant @words.size == before.size and added >= 0 and members_in(@words) == @size + added
@@ -92,11 +84,7 @@ pub inline fn WakeSet.add_group(edit self, other: WakeSet, group: Size) {
     }
 
     index = group * 64 + used.trailing_zeros()
-    proof {
-      drops_lowest(used)
-      joins(@words[index], other.words[index])
-    }
-
+    proof drops_lowest(used)
     added += (other.words[index] & ~@words[index]).count_ones()
     @words[index] |= other.words[index]
     used &= used - 1
@@ -110,11 +98,6 @@ pub inline fn WakeSet.remove(edit self, position: Size) -> Bool {
   claim result == (old self).holds(position)
   claim every other: Size {
     @holds(other) == ((old self).holds(other) and other != position)
-  }
-
-  proof if position / 64 < @words.size {
-    removes_bit(@words[position / 64], position % 64)
-    removes_bit(@summary[position / 4096], position / 64 % 64)
   }
 
   edit word = @words[position / 64]
@@ -142,7 +125,6 @@ pub inline fn WakeSet.first_from(self, start: Size) -> Size? {
   if near != 0 { return start / 64 * 64 + near.trailing_zeros() }
 
   index = try @first_used_word(start / 64 + 1)
-  proof drops_lowest(@words[index])
   index * 64 + @words[index].trailing_zeros()
 }
 

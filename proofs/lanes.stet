@@ -9,8 +9,6 @@ proof fn adds_lane(chosen: u64, lane: Lane, is_added: Bool) {
     has_lane(chosen | (u64(is_added) << lane), k)
       == (has_lane(chosen, k) or (is_added and k == lane))
   }
-
-  set_bit_if(chosen, lane, is_added)
 }
 
 // The probe is of that script's wait, and the marks that are expected of it could be trusted.
@@ -47,5 +45,4 @@ proof fn all_false_is_right<Cue: Owned + Copy>(
   claim world.has_nothing_to_do(position)
 
   prove verdict.outcome == checks.all_false and probe.at < 0
-  unfold world.has_nothing_to_do(position)
 }

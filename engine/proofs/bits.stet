@@ -2,11 +2,6 @@
 
 part of wake_set
 
-proof fn tests_bit(word: u64, k: Int) {
-  require 0 <= k < 64
-  claim ((word & (u64(1) << k)) != 0) == has_bit(word, k) by bits
-}
-
 proof fn adds_bit(word: u64, k: Int, is_added: Bool) {
   require 0 <= k < 64
 
@@ -18,18 +13,8 @@ proof fn adds_bit(word: u64, k: Int, is_added: Bool) {
   claim ((word | added) != 0) == (word != 0 or is_added)
   claim (word | added).count_ones() == word.count_ones() + Int((added & ~word) != 0) by {
     joins(word, added)
-    prove (added & ~word) == 0 or (added & ~word) == u64(1) << k by bits
-    prove (u64(1) << k).count_ones() == 1 by { cases k }
+    prove (u64(1) << k).count_ones() == 1
   }
-}
-
-proof fn removes_bit(word: u64, k: Int) {
-  require 0 <= k < 64
-
-  spec rest = word & ~(u64(1) << k)
-  claim ((word & (u64(1) << k)) != 0) == has_bit(word, k)
-  claim every j in 0..64 { has_bit(rest, j) == (has_bit(word, j) and j != k) }
-  claim rest.count_ones() == word.count_ones() - Int(has_bit(word, k))
 }
 
 proof fn joins(word: u64, other: u64) {

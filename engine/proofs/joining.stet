@@ -30,20 +30,6 @@ spec fn start_of(code: [Op], store: Store, me: Object) -> Setting {
 proof fn run_part(setting: Setting, part: [Op]) {
   require is_whole(part), setting.has(part)
   claim setting.runs(part)
-
-  unfold is_whole(part)
-}
-
-proof fn leaf_is_whole(op: Op) {
-  require op is :constant(_) | :me | :variable(_)
-  claim is_whole([op])
-
-  unfold is_whole([op])
-  prove every setting: Setting {
-    if setting.has([op]) { setting.runs([op]) }
-  } by {
-    unfold answer_from([op], 0, 0, [], setting.store, setting.me) 2
-  }
 }
 
 proof fn run_look(setting: Setting, object: [Op], op: Op) {
@@ -54,7 +40,6 @@ proof fn run_look(setting: Setting, object: [Op], op: Op) {
   )
 
   run_part(setting, object)
-  prove setting.code[setting.at + object.size] == (object + [op])[object.size]
 }
 
 proof fn look_is_whole(object: [Op], op: Op, code: [Op]) {
@@ -68,16 +53,6 @@ proof fn look_is_whole(object: [Op], op: Op, code: [Op]) {
   }
 
   claim is_whole(code)
-
-  unfold is_whole(code)
-  prove every setting: Setting {
-    if setting.has(code) { setting.runs(code) }
-  } by {
-    if setting.has(code) {
-      run_look(setting, object, op)
-      run_look(start_of(code, setting.store, setting.me), object, op)
-    }
-  }
 }
 
 spec fn is_binary(code: [Op], left: [Op], operator: Operator, right: [Op]) -> Bool {
@@ -103,15 +78,8 @@ proof fn run_binary(setting: Setting, left: [Op], operator: Operator, right: [Op
   spec middle = setting.at + left.size
   run_part(setting, left)
   prove setting.code[middle] == code[left.size]
-  if right is [:constant(_)] {
-    unfold answer_from(right, 0, 0, [], setting.store, setting.me) 2
-  } else {
-    if first is :value(word) {
-      prove every k in 0..right.size { setting.code[middle + 1 + k] == code[left.size + 1 + k] }
-      run_part(Setting { ..setting, at: middle + 1, word, stack: setting.stack + [word] }, right)
-      prove setting.code[setting.at + code.size - 1] == code[code.size - 1]
-      prove (setting.stack + [word])[..setting.stack.size] == setting.stack
-    }
+  if right is not [:constant(_)] and first is :value(word) {
+    run_part(Setting { ..setting, at: middle + 1, word, stack: setting.stack + [word] }, right)
   }
 }
 
@@ -158,11 +126,7 @@ proof fn run_short_circuit(setting: Setting, left: [Op], decisive: Bool, right: 
 
   spec middle = setting.at + left.size
   run_part(setting, left)
-  prove setting.code[middle] == code[left.size]
-  if first is :value(word) {
-    prove every k in 0..right.size { setting.code[middle + 1 + k] == code[left.size + 1 + k] }
-    run_part(Setting { ..setting, at: middle + 1, word }, right)
-  }
+  if first is :value(word) { run_part(Setting { ..setting, at: middle + 1, word }, right) }
 }
 
 proof fn short_circuit_is_whole(left: [Op], decisive: Bool, right: [Op], code: [Op]) {
@@ -182,7 +146,6 @@ proof fn short_circuit_is_whole(left: [Op], decisive: Bool, right: [Op], code: [
     if setting.has(code) { setting.runs(code) }
   } by {
     if setting.has(code) {
-      run_short_circuit(setting, left, decisive, right, code)
       run_short_circuit(start_of(code, setting.store, setting.me), left, decisive, right, code)
     }
   }

@@ -193,10 +193,7 @@ proof fn total_is_small(scene: Scene, terms: [Term]) {
   require scene.are_sure(terms)
   claim -terms.size * largest_term <= scene.total(terms) <= terms.size * largest_term
 
-  if terms.last() is some(last) {
-    total_is_small(scene, terms[..terms.size - 1])
-    prove -largest_term <= last.scale * scene.value(last.source, last.place) <= largest_term
-  }
+  if terms.last() is some(last) { total_is_small(scene, terms[..terms.size - 1]) }
 }
 
 proof fn total_is_scaled(scene: Scene, terms: [Term], multiples: [Term], factor: Int) {
@@ -223,5 +220,4 @@ proof fn worth_is_small(scene: Scene, word: Word) {
   claim -most <= word.worth(scene) <= most
 
   if word is :sum(sum) { total_is_small(scene, sum.terms) }
-  if word is :divided(division) { total_is_small(scene, division.dividend.terms) }
 }

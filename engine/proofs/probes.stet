@@ -49,8 +49,6 @@ proof fn check_decides(check: Check, store: Store, me: Object) {
         scene.view(),
       )
     }
-  } by {
-    unfold decides(check.nodes, check.entries, check.pointer, check.conditions)
   }
 }
 
@@ -92,7 +90,6 @@ proof fn step_stays_on_course(before: Probe, after: Probe, store: Store, me: Obj
       )
       prove has_all(watched, before.reads())
       unfold now.value(node.source, node.place)
-      unfold now.is_sure(node.source, node.place)
       prove now.is_sure(node.source, node.place)
       prove now.follow(before.at, before.sum) == now.follow(after.at, after.sum)
     }

@@ -41,8 +41,6 @@ proof fn same_bytes_same_value(a: [u8], i: Int, b: [u8], j: Int, shift: Shift) {
   claim top_of(a, i, shift) == top_of(b, j, shift)
 
   unfold top_of(a, i, shift)
-  unfold top_of(b, j, shift)
-  cases shift / 8
 }
 
 spec fn value_in(rows: [u8], row_size: Int, number: Int, place: Place) -> Int {
@@ -87,17 +85,6 @@ spec fn keeps_others(
   }
 }
 
-proof fn rows_are_apart(size: Int, a: Int, b: Int) {
-  require size > 0
-  claim if a < b { a * size + size <= b * size }
-  claim if b < a { b * size + size <= a * size }
-}
-
-proof fn row_is_inside(total: Int, size: Int, n: Int) {
-  require size > 0, 0 <= n < total / size
-  claim 0 <= n * size and n * size + size <= total
-}
-
 proof fn after_saving(before: [u8], after: [u8], row_size: RowSize, number: Int, place: Place) {
   require place.lies_in(row_size)
   require differ_within(
@@ -110,13 +97,6 @@ proof fn after_saving(before: [u8], after: [u8], row_size: RowSize, number: Int,
   claim keeps_others(before, after, row_size, number, place)
 
   prove every n in 0..before.size / row_size {
-    is_copy(before, n * row_size, after, n * row_size, header_size)
-  } by {
-    rows_are_apart(row_size, n, number)
-    row_is_inside(before.size, row_size, n)
-  }
-
-  prove every n in 0..before.size / row_size {
     every other: Place {
       if other.lies_in(row_size)
           and (n != number or other.end() <= place.start() or place.end() <= other.start()) {
@@ -124,8 +104,6 @@ proof fn after_saving(before: [u8], after: [u8], row_size: RowSize, number: Int,
       }
     }
   } by {
-    rows_are_apart(row_size, n, number)
-    row_is_inside(before.size, row_size, n)
     same_bytes_same_value(
       after,
       n * row_size + other.offset,
@@ -228,17 +206,12 @@ proof fn after_growing(before: [u8], after: [u8], row_size: RowSize) {
   claim every n in 0..before.size / row_size {
     is_copy(before, n * row_size, after, n * row_size, header_size)
       and has_same_values(before, n, after, n, row_size)
-  } by {
-    row_is_inside(before.size, row_size, n)
-    same_fields_same_values(before, n, after, n, row_size)
   }
 }
 
 proof fn after_setting_header(before: [u8], after: [u8], row_size: RowSize, number: Int) {
   require differ_within(before, after, number * row_size, number * row_size + header_size)
   claim every n in 0..before.size / row_size { has_same_values(before, n, after, n, row_size) } by {
-    rows_are_apart(row_size, n, number)
-    row_is_inside(before.size, row_size, n)
     same_fields_same_values(before, n, after, n, row_size)
   }
 }
@@ -254,12 +227,8 @@ proof fn after_resetting(before: [u8], after: [u8], row_size: RowSize, number: S
     is_copy(before, n * row_size, after, n * row_size, header_size)
       and (n == number or has_same_values(before, n, after, n, row_size))
   } by {
-    rows_are_apart(row_size, n, number)
-    row_is_inside(before.size, row_size, n)
     if n != number { same_fields_same_values(before, n, after, n, row_size) }
   }
-
-  same_fields_same_values(before, 0, after, number, row_size)
 }
 
 // A gap after the last field moves none of them within its row.
@@ -271,17 +240,6 @@ proof fn after_extending(before: Store, after: Store) {
 
   claim every n in 0..before.row_count() {
     every i in 0..before.places.size { after.stored(n, i) == before.stored(n, i) }
-  } by {
-    spec place = before.places[i]
-    if place.is_field {
-      same_bytes_same_value(
-        before.rows,
-        n * before.row_size + place.offset,
-        after.rows,
-        n * after.row_size + place.offset,
-        place.shift,
-      )
-    }
   }
 }
 
@@ -302,9 +260,6 @@ proof fn same_marks(before: [u8], old_size: RowSize, after: [u8], new_size: RowS
     spec (from, to) = (number_of(slot) * old_size, number_of(slot) * new_size)
     if number_of(slot) < before.size / old_size {
       prove is_copy(before, from, after, to, header_size)
-      prove after[to + 8] == before[from + 8] and after[to + 9] == before[from + 9]
-      prove after[to + 10] == before[from + 10] and after[to + 11] == before[from + 11]
-      prove after.load_le32(to + marks_at) == before.load_le32(from + marks_at)
     }
   }
 }
@@ -359,8 +314,4 @@ proof fn after_writing(
   claim has_made(before, rows, row_size, places, writes + [last], changes)
 
   same_marks(earlier, row_size, rows, row_size)
-  prove every cell: Cell {
-    last_word(writes + [last], cell)
-      == if cell == last.cell { some(last.word) } else { last_word(writes, cell) }
-  }
 }

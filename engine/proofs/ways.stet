@@ -197,15 +197,6 @@ proof fn chain_adds_up(
   } by {
     if count > 1 {
       chain_adds_up(scene, first, count - 1, terms, low, span, ways, sequel)
-      spec term = terms[count - 1]
-      spec next = Carried { sum: carried.sum + term.scale * scene.value(term.source, term.place) }
-      prove terms[..count] == terms[..count - 1] + [term]
-      prove scene.follow(first + count - 1, carried.sum)
-        == if scene.is_sure(term.source, term.place) {
-          scene.follow(first + count - 2, next.sum)
-        } else {
-          unsure
-        }
     }
   }
 }
