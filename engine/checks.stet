@@ -276,6 +276,8 @@ pub inline fn Probe.verdict(self, is_owner: Bool) -> Verdict {
 
 pub inline fn Check.run(self, store: Store, home: Row, is_owner: Bool) -> Verdict {
   claim terminates
+
+  // It gives up, or else it finds what the machine would.
   claim every me: Object {
     if @is_for(store) and home == store.row(slot_of(me)) and (store.exists(me) or not is_owner) {
       @accepts(result, store, me)

@@ -116,6 +116,8 @@ pub spec fn Formula.is_for(self, store: Store) -> Bool {
 }
 
 pub fn Formula.new(take code: List<Op>) -> Formula {
+  claim never panics
+
   // The shortcut means just what the whole expression does.
   claim every store: Store {
     every me: Object {
