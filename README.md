@@ -105,7 +105,7 @@ The proofs cover what a check finds, and what the store holds. They don't cover 
 - **The shortcuts give the same answers.** The one for simple steps always does. The one for waits either does, or gives up and leaves the wait to the general evaluator. It never overflows, divides by zero or runs forever, whatever the values are. That it doesn't give up on the usual conditions is only tested.
 - **The first listed wins.** When a wait is checked, the first of its branches that holds or fails decides. If only its timer is due, the branch that's kept for that case is the one that a check would pick. Counting the frames, and jumping to the branch's steps, are only tested.
 - **A recheck misses nothing.** When woken scripts are checked in a batch, one is only left asleep if all of its conditions are false.
-- **A condition keeps its answer until something that it read changes,** and a check that comes out false reports everything that it read. A write of the value that's already there isn't reported as a change, and any other write to a variable or a watched field is. That a reported change wakes just its readers is only tested.
+- **A condition keeps its answer until something that it read changes,** and a check that comes out false reports everything that it read. The store reports every change to a variable, or to a field that's marked as watched. That the marks are right, and that a change wakes just its readers, are only tested.
 - **A condition that read an object's field fails with `missing` once that object is deleted,** if nothing else has changed and it didn't also ask whether the object exists. That the deletion wakes it is only tested.
 - **Turns go in order.** In a frame, scripts take their turns in the order of the runtime's table, and none takes two. Adding to, removing from and searching the set of woken scripts are exact. That the table stays in starting order as its gaps are closed, and that every woken script gets its turn, are only tested.
 - **A field keeps what was written to it, and leaves its neighbors alone.** That holds in the store while writes are queued, fields are added or widened, objects are made and watches are noted. A new object's row has the initial values. That a deleted object's queued writes never reach its successor is only tested.
