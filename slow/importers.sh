@@ -24,3 +24,52 @@ release() {
 }
 
 sed -n '/^```stet$/,/^```$/p' "$package/README.md" | grep -v '^```' | release 'frame 90: sneak_in'
+
+# An importer proves only what it reaches, so this game makes every call, with every type of value.
+release 'gone late 2 false true 2 2 false false true true true true true 0 5 5' <<'GAME'
+import jam/waituntil { Operand, Runtime, after, attempt, delete, emit, finish, forever, if_then }
+import jam/waituntil { me, nobody, race, repeat_while, sequence, set, set_field, sleep }
+import jam/waituntil { wait_until, when }
+
+fn main() {
+  var game = Runtime<Text>.new(), words = List<Text>()
+  (count, health) = (game.add_variable(0), game.add_field(9))
+  (is_day, is_hit) = (game.add_variable(false), game.add_field(false))
+  (boss, enemy) = (game.add_variable(nobody()), game.add_field(nobody()))
+  hero = game.create()
+  game.set(count, 1)
+  game.set(is_day, true)
+  game.set(boss, game.create())
+  game.set_field(hero, health, 8)
+  game.set_field(hero, is_hit, true)
+  game.set_field(hero, enemy, game.get(boss))
+  sum = count.plus(me().field(health)).minus(1).times(2).divided_by(3).remainder(4)
+  foe = me().field(enemy)
+  script = game.define([
+    wait_until(sum.equals(1).and_also(is_day.equals(true)).and_also(boss.equals(foe))),
+    wait_until(sum.differs_from(1).or_else(is_day.differs_from(true)).or_else(foe.exists())),
+    repeat_while(count.less_than(2), [set(count, count.plus(1)), set(is_day, is_day.is_false())]),
+    sequence([set(boss, me()), set_field(me(), health, sum), set_field(boss, is_hit, false)]),
+    if_then(count.at_least(2).and_also(boss.differs_from(foe)), [delete(foe)], [finish()]),
+    attempt([set_field(foe, enemy, nobody())], [emit("gone")]),
+    race([when(count.at_most(0), []), when(count.greater_than(9), []), after(1, [emit("late")])]),
+    forever([sleep(1)]),
+  ])
+
+  run = game.start(script, hero)
+  for _ in 0..5 {
+    for event in game.tick() {
+      if event.what is :emitted(cue) { words.push(cue) }
+    }
+  }
+
+  words.push("{game.get(count)} {game.get(is_day)} {game.get(boss) == hero}")
+  words.push("{game.evaluate(sum, hero)} {game.get_field(hero, health) else -1}")
+  words.push("{game.get_field(hero, is_hit) else true}")
+  words.push("{game.exists(game.get_field(hero, enemy) else hero)}")
+  words.push("{game.evaluate(boss.exists())} {game.evaluate(me(), hero) == hero}")
+  words.push("{game.is_running(run)} {game.stop(run)} {game.delete(hero)}")
+  words.push("{game.running} {game.frame()} {game.turns()}")
+  Console.print(words.join(" "))
+}
+GAME
