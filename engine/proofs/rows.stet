@@ -14,6 +14,8 @@ spec fn differ_within(before: [u8], after: [u8], start: Int, end: Int) -> Bool {
 }
 
 proof fn splice(window: u64, word: Int, shift: Shift) {
+  require Int.min_value() <= word <= Int.max_value()
+
   spec difference = ((window >> shift) ^ u64.wrap(word)) <<% shift
   claim ((window ^ difference) <<% (63 - shift)) <<% 1 == (window <<% (63 - shift)) <<% 1 by bits
   claim if fits(word, shift) { Int.wrap(window ^ difference) >> shift == word } by bits
