@@ -81,7 +81,8 @@ proof fn timeout_is_polled(wait: Wait, store: Store, me: Object, first: Int) {
 // The check of the wait that a script is asleep in.
 spec fn World.check_at(self, position: u32) -> Check? {
   sleeper = try @wakeups.sleepers.get(position)
-  :wait(wait) = (try sleeper.program.program.get(sleeper.at)).action else return none
+  script = try sleeper.program
+  :wait(wait) = (try script.program.get(sleeper.at)).action else return none
   wait.check
 }
 

@@ -132,7 +132,8 @@ simd fn World.sift(self, positions: [u32], edit verdicts: [Verdict; lanes]) -> S
     }
 
     sleeper = @wakeups.sleepers[position]
-    action = sleeper.program.program[sleeper.at].action
+    script = sleeper.program else panic("an ended script is never woken")
+    action = script.program[sleeper.at].action
     :wait(wait) = action else panic("a script sleeps only in a wait")
     probes[lane] = wait.check.begin(@store.row(sleeper.home))
     expected[lane] = @wakeups.reads_of(@store, position)

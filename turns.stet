@@ -62,7 +62,7 @@ simd fn World.take_turn(edit self, position: u32, is_woken: Bool) -> Bool {
   claim @latest_runner == position
 
   @latest_runner = proof_only(Int(position))
-  script = @wakeups.sleepers[position].program
+  script = @wakeups.sleepers[position].program else panic("an ended script is never woken")
   program = script.program[..]
   runner = Runner { position, me: @wakeups.object_of(position) }
   @turns += Int(not @wakeups.was_stirred(position))  // Sifting has counted the others.

@@ -10,16 +10,15 @@ const no_timer: Alarm = spokes
 
 // The timer is too long for the wheel, and is in the lists.
 const distant: Alarm = spokes + 1
-const ended: Alarm = spokes + 2
 
 // A script in one of these states is owed a turn, or is taking one, whether or not anything has
 // changed. It has reached its instruction in this frame or the last, or else its timer is due.
-const arriving: Alarm = spokes + 3
-const held_back: Alarm = spokes + 4
-const ringing: Alarm = spokes + 5
+const arriving: Alarm = spokes + 2
+const held_back: Alarm = spokes + 3
+const ringing: Alarm = spokes + 4
 
 // It's ringing, and nothing that the script read had changed when the frame began.
-const only_ringing: Alarm = spokes + 6
+const only_ringing: Alarm = spokes + 5
 
 pub inline fn Wakeups.is_only_ringing(self, position: u32) -> Bool {
   @sleepers[position].alarm == only_ringing

@@ -17,7 +17,8 @@ import ./write_queue { Cell }
 
 // All that's needed to check a script again, in half a cache line.
 pub type Sleeper<Program: Owned + Copy> {
-  pub readonly program: Program,
+  // This is none once it has ended, so a gap in the table keeps no script in memory.
+  pub readonly program: Program?,
   // The instruction that it's to run next, or is asleep in.
   pub readonly at: u32 = 0,
   // The slot of its own object.
@@ -268,11 +269,11 @@ pub fn Wakeups.forget(edit self, edit store: Store, position: u32) {
   @unfollow(edit store, position)
   @watch_variables(position, 0)
   @arrive(position)
-  @sleepers[position].alarm = ended
+  @sleepers[position].program = none
   _ = @woken.remove(position)
 }
 
-inline fn Wakeups.has_ended(self, position: Size) -> Bool { @sleepers[position].alarm == ended }
+inline fn Wakeups.has_ended(self, position: Size) -> Bool { @sleepers[position].program is none }
 
 // Closes the gaps that ended scripts have left. A new script can't just fill one, since that would
 // put it ahead of older ones.
