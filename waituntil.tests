@@ -137,3 +137,18 @@ test "a write stops visiting a crowd that watches another field" {
 
   expect game.world.wakeups.sleepers.count(sleeper => sleeper.target != nowhere) <= 20
 }
+
+test "a script that watches one object after another leaves nothing on those it's done with" {
+  var game = Runtime<Int>.new()
+  health = game.add_field(1)
+  (hero, visited) = (game.create(), game.add_variable(nobody()))
+  game.start(game.define([wait_until(hero.field(health).less_than(visited.field(health)))]))
+  var footprints = List<Int>()
+  for _ in 0..100 {
+    game.set(visited, game.create())
+    expect game.tick().is_empty()
+    footprints.push(game.world.wakeups.footprint())
+  }
+
+  expect footprints.max() == footprints[0]
+}
