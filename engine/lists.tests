@@ -64,3 +64,36 @@ test "canceled timers and forgotten reads leave nothing behind" {
   // There's the sleeper, the nil node, and a head and a watch for each of the list and the timer.
   expect lists.footprint() == 6
 }
+
+test "doing the same again, to other places and frames, takes no more room" (
+  changes: List<Change>,
+) {
+  var lists = Lists.new(), footprints = List<Int>()
+  for round in 0..5 {
+    first = u32(4 * round)
+    var has_timer = [false; 4]
+    for change in changes {
+      match change {
+        :watch(sleeper, list) => lists.watch(first + list % 2, first + list / 2, sleeper)
+        :fire(list) => lists.fire(first + list % 2, first + list / 2, _ => {})
+        :forget(sleeper) => lists.forget_reads(sleeper)
+        :set_timer(sleeper, frame) => if not replace(edit has_timer[sleeper], true) {
+          lists.set_timer(first + frame, sleeper)
+        }
+        :cancel_timer(sleeper) => if replace(edit has_timer[sleeper], false) {
+          lists.cancel_timer(sleeper)
+        }
+        :fire_timers(frame) => lists.fire_timers(first + frame, _ => {})
+      }
+    }
+
+    for sleeper in u32(0)..4 {
+      lists.forget_reads(sleeper)
+      if has_timer[sleeper] { lists.cancel_timer(sleeper) }
+    }
+
+    footprints.push(lists.footprint())
+  }
+
+  expect footprints.max() == footprints[0]
+}
