@@ -3,8 +3,8 @@
 
 import ./watches { Chain, WatchList, Watches }
 
-// What one sleeper is waiting for. A timer is a watch on a frame, and `due` is that frame.
-type Sleep { reads: Chain = Chain.new(), timer: Chain = Chain.new(), due: Int = 0 }
+// What one sleeper is waiting for. A timer is a watch on a frame.
+type Sleep { reads: Chain = Chain.new(), timer: Chain = Chain.new() }
 
 pub type Lists {
   watches: Watches = Watches.new(),
@@ -25,7 +25,8 @@ pub inline fn Lists.watch(edit self, place: u32, slot: u32, sleeper: u32) {
   @places.grow_to(Int(place) + 1, [])
   @places[place].grow_to(Int(slot) + 1, WatchList.new())
   @sleeps.grow_to(Int(sleeper) + 1, Sleep {})
-  @watches.add(edit @places[place][slot], sleeper, edit @sleeps[sleeper].reads)
+  name = (u64(place) << 32) | slot
+  @watches.add(edit @places[place][slot], name, sleeper, edit @sleeps[sleeper].reads)
 }
 
 // Calls wake for each sleeper that's watching the place, and ends those watches.
@@ -35,26 +36,22 @@ pub inline fn Lists.fire(edit self, place: u32, slot: u32, wake: fn(u32)) {
 }
 
 pub inline fn Lists.forget_reads(edit self, sleeper: u32) {
-  if sleeper < @sleeps.size { @watches.release(edit @sleeps[sleeper].reads) }
+  if sleeper >= @sleeps.size { return }
+  @watches.release(edit @sleeps[sleeper].reads, name => {
+    @places[name >> 32][u32.wrap(name)] = WatchList.new()
+  })
 }
 
 // Sets the timer of a sleeper that has none.
 pub fn Lists.set_timer(edit self, due: Int, sleeper: u32) {
   @sleeps.grow_to(Int(sleeper) + 1, Sleep {})
-  edit sleep = @sleeps[sleeper]
-  sleep.due = due
-  @watches.add(edit @timers.get_or_insert(due, WatchList.new()), sleeper, edit sleep.timer)
+  edit list = @timers.get_or_insert(due, WatchList.new())
+  @watches.add(edit list, u64(due), sleeper, edit @sleeps[sleeper].timer)
 }
 
 // Drops a timer that was set, whether or not it has fired.
 pub fn Lists.cancel_timer(edit self, sleeper: u32) {
-  @watches.release(edit @sleeps[sleeper].timer)
-
-  // Firing an empty list wakes nobody, and frees it.
-  due = @sleeps[sleeper].due
-  if @timers.get(due) is some(list) and @watches.is_unwatched(list) {
-    @fire_timers(due, _ => {})
-  }
+  @watches.release(edit @sleeps[sleeper].timer, due => { _ = @timers.swap_remove(Int(due)) })
 }
 
 pub inline fn Lists.has_timers(self, frame: Int) -> Bool {

@@ -16,8 +16,15 @@ type Node {
   sleeper: u32 = 0,
 }
 
-// The watches on one thing. The head is a node that has no sleeper, and is made when it's needed.
+// The watches on one thing. Its head is a node that lasts only as long as it has any.
 pub type WatchList { head: u32 = nil }
+
+// What a list's owner finds it by. A head has no sibling or sleeper, and keeps this in their place.
+pub type ListName = u64
+
+fn head_named(name: ListName) -> Node { Node { sibling: u32(name >> 32), sleeper: u32.wrap(name) } }
+
+fn name_of(head: Node) -> ListName { (u64(head.sibling) << 32) | head.sleeper }
 
 // The watches of one sleeper.
 pub type Chain { first: u32 = nil }
@@ -35,12 +42,14 @@ pub fn Watches.new() -> Watches { Watches { nodes: [Node {}] } }
 // The number of nodes in the pool, which is the most that were ever in use at once.
 pub fn Watches.capacity(self) -> Size { @nodes.size }
 
-pub fn Watches.is_unwatched(self, list: WatchList) -> Bool {
-  list.head == nil or @nodes[list.head].next == nil
-}
-
-pub inline fn Watches.add(edit self, edit list: WatchList, sleeper: u32, edit chain: Chain) {
-  if list.head == nil { list.head = @allocate(Node {}) }
+pub inline fn Watches.add(
+  edit self,
+  edit list: WatchList,
+  name: ListName,
+  sleeper: u32,
+  edit chain: Chain,
+) {
+  if list.head == nil { list.head = @allocate(head_named(name)) }
   next = @nodes[list.head].next
 
   // A sleeper adds its watches together, so if it read this twice, its watch is at the front.
@@ -70,14 +79,21 @@ pub inline fn Watches.fire(edit self, edit list: WatchList, wake: fn(u32)) {
   list.head = nil
 }
 
-// Removes all of a sleeper's watches, whether or not they have fired.
-pub inline fn Watches.release(edit self, edit chain: Chain) {
+// Removes all of a sleeper's watches, whether or not they have fired. A list that this empties is
+// freed, and `discard` has to get rid of its WatchList.
+pub inline fn Watches.release(edit self, edit chain: Chain, discard: fn(ListName)) {
   while chain.first != nil {
     node = @nodes[chain.first]
     @nodes[node.previous].next = node.next
     @nodes[node.next].previous = node.previous
     @free(chain.first)
     chain.first = node.sibling
+
+    // It was the only watch on its list if it was the last, and came straight after the head.
+    if node.next == nil and node.previous != nil and @nodes[node.previous].previous == nil {
+      discard(name_of(@nodes[node.previous]))
+      @free(node.previous)
+    }
   }
 }
 
