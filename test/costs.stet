@@ -3,7 +3,7 @@
 // times what's usual, so a busy machine doesn't fail this.
 
 import unix { Process }
-import waituntil { Operand, Runtime, wait_until }
+import waituntil { Operand, Runtime, Step, forever, me, nobody, set, set_field, wait_until }
 
 const crowd = 50_000
 
@@ -28,16 +28,84 @@ fn best_frame<E>(edit game: Runtime<Int>, prepare: fn(edit Runtime<Int>, Int) fa
   best
 }
 
-fn boss_fight(hits: Int) -> Int {
+// Each way in which the engine can keep a crowd's watches. It has fast ways for the first 32
+// variables and 14 fields that are waited for, and for one object besides a script's own.
+type Route = variable | late_variable | field | late_field | own_field | enemy_field | second_object
+
+type Writer = game | script
+
+// The time of a frame that writes so many times to what `size` sleepers read.
+fn boss_fight(route: Route, writer: Writer, size: Size, hits: Size) -> Int {
   var game = Runtime<Int>.new()
-  (wounds, boss) = (game.add_field(0), game.create())
-  fan = game.define([wait_until(boss.field(wounds).at_least(1_000_000))])
-  for _ in 0..crowd { game.start(fan) }
+  (boss, bystander, enemy) = (game.create(), game.create(), game.add_field(nobody()))
+  variables =
+    List.filled_by(if route is :late_variable { 34 } else { 2 }, _ => game.add_variable(0))
+  fields = List.filled_by(if route is :late_field { 16 } else { 2 }, _ => game.add_field(0))
+  for variable in variables { game.start(game.define([wait_until(variable.less_than(0))])) }
+  for field in fields {
+    game.start(game.define([wait_until(bystander.field(field).less_than(0))]))
+  }
+
+  // Half of the crowd reads each of two places, and the hits go to those in turn.
+  (counters, wounds) = (variables.last_items(2), fields.last_items(2))
+  is_variable = route is :variable | :late_variable
+  fans = List.filled_by(2, n => {
+    value = match route {
+      :variable | :late_variable => counters[n].expression()
+      :field | :late_field => boss.field(wounds[n])
+      :own_field => me().field(wounds[n])
+      :enemy_field => me().field(enemy).field(wounds[n])
+      :second_object => bystander.field(wounds[n]).plus(boss.field(wounds[n]))
+    }
+
+    game.define([wait_until(value.less_than(0))])
+  })
+
+  for n in 0..size {
+    fan = if route is :own_field { boss } else { game.create() }
+    game.set_field(fan, enemy, boss)
+    game.start(fans[n % 2], fan)
+  }
+
+  if writer is :script {
+    blows: List<Step<Int>> = List.filled_by(hits, n => {
+      (counter, wound) = (counters[n % 2], wounds[n % 2])
+      if is_variable {
+        set(counter, counter.plus(1))
+      } else {
+        set_field(boss, wound, boss.field(wound).plus(1))
+      }
+    })
+
+    game.start(game.define([forever(blows)]))
+    return best_frame(edit game, (edit _runtime, _) => {})
+  }
+
   best_frame(edit game, (edit runtime, frame) => {
-    for hit in 0..hits { runtime.set_field(boss, wounds, frame * hits + hit) }
+    for n in 0..hits {
+      if is_variable {
+        runtime.set(counters[n % 2], frame * hits + n)
+      } else {
+        runtime.set_field(boss, wounds[n % 2], frame * hits + n)
+      }
+    }
   })
 }
 
-fn main() {
-  check("a crowd watches a boss who's hit 256 times", boss_fight(256), 10 * boss_fight(1))
+// Many writes cost about what they would with no crowd, plus one check of the crowd.
+fn check_many_writes() {
+  for route in Route.all {
+    for writer in Writer.all {
+      one_check = boss_fight(route, writer, crowd, 2)
+      for hits in [256, 10_000] {
+        check(
+          "{hits} writes by the {writer.name}, to a crowd's {route.name}",
+          boss_fight(route, writer, crowd, hits),
+          8 * (one_check + boss_fight(route, writer, 0, hits)),
+        )
+      }
+    }
+  }
 }
+
+fn main() { check_many_writes() }
