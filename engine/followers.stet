@@ -101,28 +101,28 @@ inline fn Wakeups.wake_followers(edit self, edit store: Store, walk_count: Size)
   if count > 0 { @wake_crowds(edit store, count) }
 }
 
-// Finishes the long walks. None is dispersed until all are done, since two may share a crowd.
+// Finishes the long walks. Those through one crowd have all reached the same follower, and go on as
+// one.
 fn Wakeups.wake_crowds(edit self, edit store: Store, walk_count: Size) {
-  var wasteful = List<u32>()
-  for walk in @walks[..walk_count] {
-    var at = walk.at, wasted = 0
+  var crowds = Map<u32, u16>()
+  for walk in @walks[..walk_count] { crowds.get_or_insert(walk.at, 0) |= walk.fields }
+  for first, fields in crowds {
+    var at = first, wasted = 0
     while at != nowhere {
       woken_before = @woken.size
-      @woken.add_if(at, (@sleepers[at].fields & walk.fields) != 0)
+      @woken.add_if(at, (@sleepers[at].fields & fields) != 0)
       wasted += Int(@woken.size == woken_before)
       at = @sleepers[at].next
     }
 
-    if wasted > longest_walk { wasteful.push(walk.at) }
+    if wasted > longest_walk { @disperse(edit store, first) }
   }
-
-  for first in wasteful { @disperse(edit store, first) }
 }
 
 // Unlinks a follower and all those after it. The ones that stay asleep are moved to the lists.
 fn Wakeups.disperse(edit self, edit store: Store, first: u32) {
   var at = first
-  while at != nowhere and @sleepers[at].target != nowhere {
+  while at != nowhere {
     (fields, target, next) = (@sleepers[at].fields, @sleepers[at].target, @sleepers[at].next)
     @unfollow(edit store, at)
     @sleepers[at].fields &= is_listed
