@@ -108,4 +108,18 @@ fn check_many_writes() {
   }
 }
 
-fn main() { check_many_writes() }
+// The time of a frame in which one script ends, beside the last sleeper from a crowd of `peak`.
+fn aftermath(peak: Size) -> Int {
+  var game = Runtime<Int>.new(), is_over = false.expression()
+  for _ in 0..32 { is_over = is_over.or_else(game.add_variable(false)) }
+  (sleeper, brief) = (game.define([wait_until(is_over)]), game.define([]))
+  runs = List.filled_by(peak, _ => game.start(sleeper))
+  _ = game.tick()
+  for run in runs[1..] { game.stop(run) }
+  best_frame(edit game, (edit runtime, _) => { runtime.start(brief) })
+}
+
+fn main() {
+  check_many_writes()
+  check("a script ends, after a crowd has gone", aftermath(crowd), 5 * aftermath(1))
+}
