@@ -3,7 +3,8 @@
 // times what's usual, so a busy machine doesn't fail this.
 
 import unix { Process }
-import waituntil { Operand, Runtime, Step, forever, me, nobody, set, set_field, wait_until }
+import waituntil { Operand, Runtime, Step }
+import waituntil { after, forever, me, nobody, race, set, set_field, sleep, wait_until, when }
 
 const crowd = 50_000
 
@@ -108,18 +109,50 @@ fn check_many_writes() {
   }
 }
 
-// The time of a frame in which one script ends, beside the last sleeper from a crowd of `peak`.
-fn aftermath(peak: Size) -> Int {
-  var game = Runtime<Int>.new(), is_over = false.expression()
-  for _ in 0..32 { is_over = is_over.or_else(game.add_variable(false)) }
-  (sleeper, brief) = (game.define([wait_until(is_over)]), game.define([]))
+type Doing = nothing | finishing | stopping | sleeping | setting_variables | setting_a_field
+
+// The time of a hundred frames of each kind, beside the last eight sleepers of so many.
+fn aftermath(peak: Size) -> List<Int> {
+  var game = Runtime<Int>.new()
+  (levels, health) = (List.filled_by(32, _ => game.add_variable(0)), game.add_field(0))
+  hero = game.create()
+  var is_over = hero.field(health).less_than(0)
+  for level in levels { is_over = is_over.or_else(level.less_than(0)) }
+  sleeper = game.define([race([when(is_over, []), after(1_000_000, [])])])
+  (brief, nap) = (game.define([]), game.define([sleep(1)]))
   runs = List.filled_by(peak, _ => game.start(sleeper))
   _ = game.tick()
-  for run in runs[1..] { game.stop(run) }
-  best_frame(edit game, (edit runtime, _) => { runtime.start(brief) })
+  for run in runs[8..] { game.stop(run) }
+  var times = List<Int>()
+  for doing in Doing.all {
+    times.push(best_frame(edit game, (edit runtime, _) => {
+      for frame in 0..100 {
+        match doing {
+          :nothing => {}
+          :finishing => runtime.start(brief)
+          :stopping => runtime.stop(runtime.start(brief))
+          :sleeping => runtime.start(nap)
+          :setting_variables => for level in levels { runtime.set(level, frame) }
+          :setting_a_field => runtime.set_field(hero, health, frame)
+        }
+
+        _ = runtime.tick()
+      }
+    }))
+  }
+
+  times
+}
+
+// A frame's time follows the scripts that are running, and not the most that there ever were.
+fn check_aftermath() {
+  (after_few, after_many) = (aftermath(8), aftermath(1_000_000))
+  for at, doing in Doing.all {
+    check("{doing.name}, after a crowd has gone", after_many[at], 5 * after_few[at] + 10_000)
+  }
 }
 
 fn main() {
   check_many_writes()
-  check("a script ends, after a crowd has gone", aftermath(crowd), 5 * aftermath(1))
+  check_aftermath()
 }
