@@ -66,5 +66,6 @@ fn Audiences.wake_readers(edit self, variable: u32, edit woken: WakeSet) {
 
 pub inline fn Audiences.renumber(edit self, renumbering: Renumbering) {
   for edit readers in @readers { readers.renumber(renumbering) }
+  @spent.truncate(Int(renumbering.kept_count).ceil_div(4096))
   @renew()
 }

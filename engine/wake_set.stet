@@ -194,10 +194,11 @@ pub fn WakeSet.clear(edit self) {
   @size = 0
 }
 
-// Every member has to be kept.
+// Every member has to be kept. This leaves only the groups that the kept positions need, so that a
+// crowd which has gone slows nothing.
 pub inline fn WakeSet.renumber(edit self, renumbering: Renumbering) {
-  if @size == 0 { return }
-  @summary.fill(0)
+  groups = max(Int(renumbering.kept_count).ceil_div(4096), 1)
+  if @size == 0 and @summary.size <= groups { return }
   for index in renumbering.settled_words()..@words.size {
     // Members only move down, so none lands in a word that's still to be read.
     var left = replace(edit @words[index], 0)
@@ -208,6 +209,9 @@ pub inline fn WakeSet.renumber(edit self, renumbering: Renumbering) {
     }
   }
 
+  @words.truncate(64 * groups)
+  @summary.truncate(groups)
+  @summary.fill(0)
   @size = 0
   proof zero_has_no_bits()
   for index, word in @words {

@@ -290,6 +290,8 @@ pub simd fn Wakeups.compact(edit self, edit store: Store) {
   @numbers.renumber(renumbering)
   @audiences.renumber(renumbering)
   @woken.renumber(renumbering)
+  @stirred.clear()  // Its frame is over, and some of its members may have ended.
+  @stirred.renumber(renumbering)
   @refill_wheel()
 }
 

@@ -104,3 +104,22 @@ test "a sleeper that's moved into an earlier group still hears its variable" {
   game.set(level, 2)
   expect game.tick().map(event => event.what) == [:emitted(0)]
 }
+
+test "a crowd that goes and comes back wakes in order, with those that stayed" {
+  stayed = each(0, 5, 4096, 4097)
+  var game = Runtime<Int>.new()
+  (level, is_over) = (game.add_variable(0), game.add_variable(false))
+  listener = game.define([wait_until(level.equals(2).or_else(is_over))])
+  var runs = List.filled_by(3 * 4096, _ => game.start(listener))
+  _ = game.tick()
+
+  // The survivors are moved while they're woken.
+  game.set(level, 1)
+  for run in runs[..runs.size - stayed] { game.stop(run) }
+  runs.remove_range(0, runs.size - stayed)
+  expect game.tick().is_empty()
+  for _ in 0..2 * 4096 { runs.push(game.start(listener)) }
+  expect game.tick().is_empty()
+  game.set(is_over, true)
+  expect game.tick().map(event => event.instance) == runs
+}
