@@ -67,6 +67,9 @@ pub type Store {
     and first.word == 0
   // Nothing else changes a field, not even a write to the header beside it.
   claim every pub method except [set_field, flush, create] { @keeps_fields_of(old self) }
+  // Nothing else loses a queued write, or changes which objects exist.
+  claim every pub method except [queue_write, flush] { identical(@queue, old @queue) }
+  claim every pub method except [create, delete] { identical(@objects, old @objects) }
 
 // Every field has bytes of its own, after the header and after those of the fields before it.
 spec fn is_laid_out(places: [Place], used_size: Int) -> Bool {
