@@ -35,8 +35,6 @@ pub fn WatchList.new() -> WatchList { WatchList {} }
 
 pub fn Chain.new() -> Chain { Chain {} }
 
-pub fn Chain.is_empty(self) -> Bool { @first == nil }
-
 pub fn Watches.new() -> Watches { Watches { nodes: [Node {}] } }
 
 // The number of nodes in the pool, which is the most that were ever in use at once.

@@ -14,6 +14,7 @@ spec fn differ_within(before: [u8], after: [u8], start: Int, end: Int) -> Bool {
 }
 
 proof fn splice(window: u64, word: Int, shift: Shift) {
+  // This project's proof passes without this, but an importer's doesn't.
   require Int.min_value() <= word <= Int.max_value()
 
   spec difference = ((window >> shift) ^ u64.wrap(word)) <<% shift
