@@ -5,8 +5,16 @@
   A script that waits for "the door is open and the guard is asleep" hasn't read the guard while the
   door is shut. If the guard is deleted then, the script fails when the door opens, as it would if
   it were checked on every frame. To hear sooner, it can race a test of whether the guard exists.
+  Some scripts never hear. One that waits for "the guard exists and is asleep" is checked, comes out
+  false and sleeps for good, and so does one that waits for "the leader is the guard". The
+  alternative is to fail every wait that names the object, which polling wouldn't do.
 - **What if one raced condition holds and another reads a deleted object?** The one that's listed
   first decides, so the script may fail although a later condition holds.
+- **Should a runtime refuse another's variables, objects and runs?** It can't tell them from its
+  own, so a handle that's kept from the last level's runtime may read, delete or stop the wrong
+  thing with no error. Telling them apart would take a tag in every handle.
+- **Should a negative timer count as 0?** `sleep(deadline - now)` panics in the game if the deadline
+  has passed, as its type is Size. We take that to be the caller's bug, and not a script's.
 
 ## Rules that must always hold
 1. My scripts wake on the same frames, and in the same order, as if every condition were checked on
@@ -28,7 +36,6 @@
 - Deleting a script's `me()` doesn't stop it. It fails when it next uses one of that object's fields.
 - Deleting an object twice does nothing, and a field of `nobody()` fails as a deleted object's does.
 - A stopped script sends no event, and a race with no branches sleeps until it's stopped.
-- A timer's length is fixed when its step is built. Its type is Size, so passing a negative number
-  is the caller's bug, and panics there.
-- Variables and fields last as long as the runtime. Its tables are reused and never shrunk, so its
-  memory is that of its busiest moment.
+- A timer's length is fixed when its step is built.
+- Variables and fields last as long as the runtime. Its tables' memory is reused and never given
+  back, so it's that of the busiest moment.

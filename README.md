@@ -38,8 +38,10 @@ fn main() {
 
 That prints `frame 90: sneak_in`. demo/main.stet is a longer story, with loops, a deleted object and 50,000 villagers. Build it with `stet build demo/main.stet -o tmp/demo`, and run tmp/demo.
 
+Your game's first `stet release` proves some of this package's claims again, which takes about a minute.
+
 ## The calls
-Variables and fields hold an Int, a Bool or an Object. Every object has every field, and `nobody()` is an object that never exists. Use each of these only with the runtime that made it.
+Variables and fields hold an Int, a Bool or an Object. Every object has every field, and `nobody()` is an object that never exists. Use each variable, field, object, script and run only with the runtime that made it. Another runtime may take it for one of its own, or panic.
 
 | Your game calls | To |
 |-|-|
@@ -89,11 +91,13 @@ bench/battle.stet is a whole game: 50,000 objects with eight fields and a script
 | A variable that all of them read changes, once or 10,000 times | 1 ms |
 | All of them wake | 6 ms |
 
-A quiet frame takes the same time with a million sleepers. A running script takes 42 bytes, plus up to a quarter more for the gaps that ended ones leave. An object takes 13 bytes, plus its fields and some padding.
+A quiet frame takes the same time with a million sleepers. A running script takes 42 bytes, plus up to a quarter more for the gaps that ended ones leave. An object takes 13 bytes, plus its fields and some padding. A script's steps are freed when its last run ends, unless you've kept a copy.
 
 - **A field is as wide as the largest value that it has held,** from one to eight bytes. Adding a field, or first writing a value that needs more bytes, moves every object's fields, which takes about a millisecond for 50,000 objects. To pay for that early, write a large value while you load.
 - **A wait is checked fastest** if it compares sums, multiples, or quotients or remainders by constants, of numbers below 2^47, and reads only variables, `me()` and one other object. That holds for the first 14 fields and 32 variables that are waited for, and for the first of an object's scripts to wait. Any other wait gives the same answers, and takes a few times as long to check. So does one that compares a test's answer with `true`, as in `a.or_else(b).equals(true)`.
-- Building a wait takes about a microsecond, so define a script once and start it many times.
+- **A read that's beyond those fields, variables and objects takes more memory:** up to 32 bytes while it's watched, and for each field that's ever read that way, 4 bytes for every object.
+- **Many writes in a frame cost about one check of their readers.** If a crowd reads one object's field, thousands of writes to it take about three times as long as one.
+- Building a wait takes about a microsecond, so define a script once and start it many times. Each level of nesting copies the steps inside it, so a chain of 1,000 `if_then`s takes about 12 ms.
 
 bench/unusual.stet times the games that miss those fast paths.
 
@@ -103,17 +107,17 @@ The proofs cover what a check finds, and what the store holds. They don't cover 
 **Proved**
 - **Arithmetic is exact, or fails.** An expression gives the exact answer, or fails because an object is missing, a divisor is 0 or a number needs more than 64 bits. No operator wraps or panics. engine/meaning.stet says what that answer is. That each method, such as `plus`, picks the right operator is only tested.
 - **The shortcuts give the same answers.** The one for simple steps always does. The one for waits either does, or gives up and leaves the wait to the general evaluator. It never overflows, divides by zero or runs forever, whatever the values are. That it doesn't give up on the usual conditions is only tested.
-- **The first listed wins.** When a wait is checked, the first of its branches that holds or fails decides. If only its timer is due, the branch that's kept for that case is the one that a check would pick. Counting the frames, and jumping to the branch's steps, are only tested.
+- **The first listed wins.** When a wait is checked, the first of its branches that holds or fails decides. If only its timer is due, the branch that's kept for that case is the one that a check would pick. That `race` keeps its branches in your order, counting the frames, and jumping to the branch's steps, are only tested.
 - **A recheck misses nothing.** When woken scripts are checked in a batch, one is only left asleep if all of its conditions are false.
 - **A condition keeps its answer until something that it read changes,** and a check that comes out false reports everything that it read. The store reports every change to a variable, or to a field that's marked as watched. That the marks are right, and that a change wakes just its readers, are only tested.
 - **A condition that read an object's field fails with `missing` once that object is deleted,** if nothing else has changed and it didn't also ask whether the object exists. That the deletion wakes it is only tested.
 - **Turns go in order.** In a frame, scripts take their turns in the order of the runtime's table, and none takes two. Adding to, removing from and searching the set of woken scripts are exact. That the table stays in starting order as its gaps are closed, and that every woken script gets its turn, are only tested.
 - **A field keeps what was written to it, and leaves its neighbors alone.** That holds in the store while writes are queued, fields are added or widened, objects are made and watches are noted. A new object's row has the initial values. That a deleted object's queued writes never reach its successor is only tested.
 - **A deleted object never comes back.** In the table of which objects exist, a new object is never one that exists or was deleted, and creating or deleting one leaves the others alone. An object that's packed into a variable's word unpacks as the same object.
-- **Canceled short timers don't pile up.** The wheel holds at most two for each entry in the table of scripts, plus 65. The rest of the runtime's memory is only tested.
+- **Canceled short timers don't pile up.** The wheel's count of them is at most two for each entry in the table of scripts, plus 65. That it frees the ones that it stops counting is only tested, as is the rest of the runtime's memory.
 
 The proofs about expressions and waits take it as given that a script uses its own runtime's variables and fields. The shortcuts' proofs also assume two things of the engine, which are only tested: no write is still queued when a script runs, and a deleted object's row has no owner by then.
 
-**Only tested:** everything else, including when timers ring, that a sleeper takes no needless turns, and that no loop hangs a frame. Random games are played beside a plain version that checks every script on every frame (tests/polling.tests). The two have to agree in every frame on the events and the state, and the runtime has to take just the turns that changed reads, due timers, starts and loops call for. Those games use every operator, numbers of every size, timers of up to 8,000 frames, and more fields and variables than the fast paths hold. Between frames they make up to hundreds of writes, read what's still queued, and add variables, fields and scripts. Other tests compare the engine's parts with plain tables, show that a long game's tables don't grow, and run a million sleepers.
+**Only tested:** everything else, including when timers ring, that a sleeper takes no needless turns, and that no loop hangs a frame. Random games are played beside a plain version that checks every script on every frame (tests/polling.tests). The two have to agree in every frame on the events and the state, and the runtime has to take just the turns that changed reads, due timers, starts and loops call for. Those games use every operator, numbers of every size, timers of up to 8,000 frames, and more fields and variables than the fast paths hold. Between frames they make up to hundreds of writes, read what's still queued, and add variables, fields and scripts. Other tests compare the engine's parts with plain tables, show that a long game's tables don't grow and that ended scripts are freed, and run a million sleepers. test/costs.stet times repeated writes, and frames after a crowd has gone. slow/importers.sh, which is run by hand, releases games that import the package.
 
-**Checked at run time:** the engine's other indexes and sums, including where it looks up a variable, a field or a target. Another runtime's variable or field may panic there. More than about four billion objects, runs or watches at once is a panic, and so is over a gigabyte of fields on one object, or two billion tests in one wait.
+**Checked at run time:** the engine's other indexes and sums, including where it looks up a variable, a field or a target. More than about four billion objects, runs or watches at once is a panic, and so is over a gigabyte of fields on one object, or two billion tests in one wait.
