@@ -134,7 +134,11 @@ simd fn World.sift(self, positions: [u32], edit verdicts: [Verdict; lanes]) -> S
     sleeper = @wakeups.sleepers[position]
     script = sleeper.program else panic("an ended script is never woken")
     action = script.program[sleeper.at].action
-    :wait(wait) = action else panic("a script sleeps only in a wait")
+    :wait(wait) = action else {
+      sifted.owed |= u64(1) << lane  // It's in a group, which only a full turn can check.
+      continue
+    }
+
     probes[lane] = wait.check.begin(@store.row(sleeper.home))
     expected[lane] = @wakeups.reads_of(@store, position)
     probed |= u64(1) << lane

@@ -27,6 +27,11 @@ type Action<Cue: Owned + Copy> =
   | test(Formula, Int)
   | loop_test(Formula, Int)
   | finish
+  // A group is a step that has activities. These two have the distance to their last instruction.
+  | begin_group(Size)
+  | begin_activity(Size)
+  | end_activity
+  | end_group
 
 // What can end a wait: a condition, or a number of frames since the script reached it.
 type Trigger = condition(List<Op>) | timer(Size)
@@ -117,6 +122,11 @@ inline fn Instruction.aim(edit self, aimed: fn(Int) -> Int) {
   }
 }
 
+// The jump to take if it fails, or none if that ends the script.
+inline fn Instruction.handler_for(self, failure: Failure) -> Int? {
+  if failure is :missing(_) { @if_missing } else { none }
+}
+
 fn Step.size(self) -> Size { @instructions.size }
 
 // Makes one step out of several, which is how a function of yours can return them.
@@ -190,6 +200,27 @@ pub fn after<Cue: Owned + Copy>(frames: Size, take steps: List<Step<Cue>>) -> Br
   Branch { trigger: :timer(frames), steps: sequence(steps) }
 }
 
+// Runs several activities beside each other, and goes on in the turn in which all have ended. An
+// activity is a list of any steps. In each frame they're taken in the order they're listed, and
+// each runs until it sleeps or ends. A failure that one doesn't handle cancels the rest, and is
+// this step's.
+pub fn together<Cue: Owned + Copy>(take activities: List<List<Step<Cue>>>) -> Step<Cue> {
+  var members = List<Step<Cue>>()
+  for steps in take activities { members.push(activity_of(sequence(steps), :end_activity)) }
+  group_of(members)
+}
+
+fn activity_of<Cue: Owned + Copy>(take body: Step<Cue>, take ending: Action<Cue>) -> Step<Cue> {
+  begin = single<Cue>(:begin_activity(body.size() + 1))
+  sequence([begin, body, single(ending)])
+}
+
+fn group_of<Cue: Owned + Copy>(take members: List<Step<Cue>>) -> Step<Cue> {
+  members.insert(0, single(:begin_group(members.sum(member => member.size()) + 1)))
+  members.push(single(:end_group))
+  sequence(members)
+}
+
 // Runs one list of steps or the other, by whether the condition holds now.
 pub fn if_then<Cue: Owned + Copy>(
   take condition: any Operand of Bool,
@@ -238,5 +269,5 @@ pub fn attempt<Cue: Owned + Copy>(
   sequence([body, skip, handler])
 }
 
-// Ends the script, as reaching the end of its steps does.
+// Ends the whole script, even from inside an activity, as reaching the end of its steps does.
 pub fn finish<Cue: Owned + Copy>() -> Step<Cue> { single(:finish) }

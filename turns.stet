@@ -9,6 +9,7 @@ type Runner { position: u32, me: Object }
 type World<Cue: Owned + Copy> {
   store: Store = Store.new(),
   wakeups: Wakeups<Script<Cue>> = Wakeups.new(),
+  activities: Activities = Activities.new(),
   machine: Machine = Machine.new(),
   events: List<Event<Cue>> = [],
   // How many events the last busy frame had, which is a guess at the next one's.
@@ -72,7 +73,7 @@ simd fn World.take_turn(edit self, position: u32, is_woken: Bool) -> Bool {
   if program[at].action is not :wait(_) { @wakeups.arrive(position) }
   if @wakeups.is_only_ringing(position) and not is_woken {
     // Its conditions are still false, so the timer wins.
-    :wait(wait) = program[at].action else panic("a script sleeps only in a wait")
+    :wait(wait) = program[at].action else panic("only a wait keeps its alarm")
     @last_turns[at] = @full_turns
     @wakeups.arrive(position)
     at += wait.exits[wait.timeout].offset
@@ -81,24 +82,30 @@ simd fn World.take_turn(edit self, position: u32, is_woken: Bool) -> Bool {
   loop {
     instruction = program[at]
     offset = @execute(instruction, at, runner) catch failure {
-      if failure is not :missing(_) or instruction.if_missing is none {
+      handler = instruction.handler_for(failure) else {
         @report(runner, :failed(failure))
         return false
       }
 
       @wakeups.arrive(position)
-      instruction.if_missing
+      handler
     }
 
     at += offset else {
       if instruction.action is :finish { return false }
       @wakeups.move_to(position, u32(at))
-      return true
+      if instruction.action is not :begin_group(_) { return true }
+      onward = @take_group(program, at, runner) catch failure {
+        @report(runner, :failed(failure))
+        return false
+      }
+
+      onward else return true
     }
   }
 }
 
-// Returns the offset of the next instruction, or none if the turn is over.
+// Returns the offset of the next instruction, or none if the turn is over or is `take_group`'s.
 inline fn World.execute(edit self, instruction: Instruction<Cue>, at: Int, runner: Runner) -> Int?
     fails Failure {
   match instruction.action {
@@ -132,6 +139,7 @@ inline fn World.execute(edit self, instruction: Instruction<Cue>, at: Int, runne
       @report(runner, :finished)
       return none
     }
+    :begin_group(_) | :begin_activity(_) | :end_activity | :end_group => return none
   }
 
   instruction.next

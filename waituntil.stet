@@ -4,9 +4,10 @@
 
 pub module
 
-part expressions, polling, proofs/lanes, sifting, steps, turns, values
+part expressions, groups, polling, proofs/lanes, sifting, steps, turns, values
 
 import masks
+import ./engine/activities { Activities, Spot }
 import ./engine/arithmetic { Operator }
 import ./engine/checks { Check, Probe, Verdict, View }
 import ./engine/code { Formula, Machine, Op, answer, reads_of }
@@ -61,10 +62,11 @@ pub fn Runtime.start(
   Instance { number: @world.wakeups.add(script, me) }
 }
 
-// Ends a run where it is, with no event. Returns whether it was still running.
+// Ends a run and its activities, with no event. Returns whether it was still running.
 pub fn Runtime.stop(edit self, instance: Instance) -> ignorable Bool {
   position = @world.wakeups.position_of(instance.number) else return false
   @world.wakeups.forget(edit @world.store, position)
+  @world.activities.forget(instance.number)
   @running -= 1
   @compact()
   true

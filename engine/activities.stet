@@ -1,0 +1,107 @@
+// Keeps track of where the activities of each run have stopped.
+//
+// A group is a step that has activities. They're laid out one after another inside its stretch of
+// the program, so the order of their instructions is the order in which they're taken, however they
+// nest. All that a run keeps is then a sorted list of spots. A turn reads that list and writes the
+// next, and canceling a group is just dropping the spots in its stretch.
+
+// An instruction at which an activity has stopped, or that begins a group which isn't over.
+pub data Spot {
+  at: u32,
+  // The frame in which it was reached.
+  since: Int,
+  // It would have gone on, but for the rule of once a frame.
+  is_held: Bool = false,
+}
+
+// A group that the turn is inside.
+pub data Group {
+  // Its first and last instructions.
+  start: Int,
+  end: Int,
+  since: Int,
+  // The last instruction of the activity that's being taken.
+  activity_end: Int = 0,
+  // Whether anything in it has gone to sleep in this turn.
+  has_sleeper: Bool = false,
+}
+
+pub type Activities {
+  // By the run's number. This has only the runs that are asleep in a group.
+  saved: Map<Int, List<Spot>> = Map(),
+  // The rest is for the run whose turn it is. These are the spots that it has yet to come to, with
+  // the nearest last.
+  ahead: List<Spot> = [],
+  // The spots that it has stopped at so far, in order.
+  pub readonly spots: List<Spot> = [],
+  // The innermost is last.
+  pub readonly groups: List<Group> = [],
+}
+
+pub fn Activities.new() -> Activities { Activities {} }
+
+// The number of entries that are held for runs and their activities.
+pub fn Activities.footprint(self) -> Int { @saved.size + @saved.values().sum(spots => spots.size) }
+
+// Begins a run's turn.
+pub fn Activities.load(edit self, run: Int) {
+  @ahead.clear()
+  @spots.clear()
+  @groups.clear()
+  if @saved.get(run) is some(spots) {
+    for spot in reverse spots { @ahead.push(spot) }
+  }
+}
+
+// Ends the turn of a run that's still in a group.
+pub fn Activities.save(edit self, run: Int) {
+  edit spots = @saved.get_or_insert(run, [])
+  spots.clear()
+  spots.extend(@spots)
+}
+
+// Ends all of a run's activities, if it has any.
+pub inline fn Activities.forget(edit self, run: Int) {
+  if not @saved.is_empty() { _ = @saved.swap_remove(run) }
+}
+
+// If the last turn stopped at this instruction, uses up that spot and returns when it was reached.
+pub inline fn Activities.resume(edit self, at: Int) -> Int? {
+  spot = try @ahead.last()
+  if spot.at != at { return none }
+  _ = @ahead.pop()
+  spot.since
+}
+
+pub inline fn Activities.innermost(self) -> Group { @groups[@groups.size - 1] }
+
+pub inline fn Activities.begin_group(edit self, start: Int, end: Int, since: Int) {
+  @stop_at(Spot { at: u32(start), since })
+  @groups.push(Group { start, end, since })
+}
+
+// Returns the instruction from which the activity in this stretch goes on.
+pub inline fn Activities.begin_activity(edit self, start: Int, end: Int) -> Int {
+  @groups[@groups.size - 1].activity_end = end
+  if @ahead.last() is some(spot) and spot.at <= end { Int(spot.at) } else { start }
+}
+
+pub inline fn Activities.stop_at(edit self, spot: Spot) { @spots.push(spot) }
+
+// Leaves the activity that's being taken asleep, and returns the instruction after its last.
+pub inline fn Activities.sleep(edit self) -> Int {
+  edit group = @groups[@groups.size - 1]
+  group.has_sleeper = true
+  group.activity_end + 1
+}
+
+// Leaves the innermost group as it is until the next turn.
+pub inline fn Activities.suspend_group(edit self) { _ = @groups.pop() }
+
+// Ends the innermost group, with all that's nested in it.
+pub fn Activities.cancel_group(edit self) {
+  group = @innermost()
+  _ = @groups.pop()
+  while @spots.last() is some(spot) and spot.at >= group.start { _ = @spots.pop() }
+  while @ahead.last() is some(spot) and spot.at <= group.end { _ = @ahead.pop() }
+}

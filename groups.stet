@@ -1,0 +1,147 @@
+// Runs a script's turn while it's in a step that has activities.
+//
+// The run is still one sleeper. Each of its turns takes every activity, just as polling would, and
+// only then works out what the survivors are waiting for. So a canceled activity has no watch or
+// timer to take back. This is one loop with no recursion, so that groups can nest to any depth.
+
+part of waituntil
+
+// What became of a wait in this turn. It's `held` if only the rule of once a frame has stopped it.
+type Passage = left(Int) | asleep | held
+
+// Takes the group that begins at `start`. Returns the offset of the script's next instruction, or
+// none if it's asleep in the group. It fails only if no `attempt` handles that.
+fn World.take_group(edit self, program: [Instruction<Cue>], start: Int, runner: Runner) -> Int?
+    fails Failure {
+  run = @wakeups.number_of(runner.position)
+  @activities.load(run)
+  var at = start
+  while program[at].action is not :finish {
+    at = @advance(program[at], at, runner) catch failure {
+      offset = program[at].handler_for(failure) else {
+        @activities.forget(run)
+        fail failure
+      }
+
+      @leave_for(at + offset)
+    }
+
+    if not @activities.groups.is_empty() { continue }
+    if @activities.spots.is_empty() { break }
+    @activities.save(run)
+    @sleep_in_group(program, runner)
+    return none
+  }
+
+  @activities.forget(run)
+  at - start
+}
+
+// Runs one instruction of a group, and returns where the next is.
+inline fn World.advance(edit self, instruction: Instruction<Cue>, at: Int, runner: Runner) -> Int
+    fails Failure {
+  spot = Spot { at: u32(at), since: @activities.resume(at) else @frame }
+  match instruction.action {
+    :begin_group(size) => {
+      @activities.begin_group(at, at + size, spot.since)
+      at + 1
+    }
+    :begin_activity(size) => @activities.begin_activity(at + 1, at + size)
+    :end_activity => {
+      @activities.stop_at(spot)
+      at + 1
+    }
+    :end_group => {
+      if not @activities.innermost().has_sleeper { return @leave_for(at + instruction.next) }
+
+      // The activity that the group is in sleeps with it.
+      @activities.suspend_group()
+      if @activities.groups.is_empty() { at } else { @activities.sleep() }
+    }
+    :wait(wait) => {
+      passage = @try_to_pass(wait, at, spot.since, runner)
+      if passage is :left(offset) { return at + offset }
+      @activities.stop_at(Spot { ..spot, is_held: passage is :held })
+      @activities.sleep()
+    }
+    :loop_test(_, _) if @has_passed(at) => {
+      @activities.stop_at(Spot { ..spot, is_held: true })
+      @activities.sleep()
+    }
+    else => at + (@execute(instruction, at, runner) else panic("no other step ends a turn"))
+  }
+}
+
+inline fn World.has_passed(self, at: Int) -> Bool { @last_turns[at] == @full_turns }
+
+// Checks a wait, which is part of the step at `step`. That step counts as passed only if the wait
+// holds or fails, since one that's canceled in its sleep may be reached and passed later in the
+// turn.
+fn World.try_to_pass(edit self, wait: Wait, step: Int, since: Int, runner: Runner) -> Passage
+    fails Failure {
+  is_owner = @wakeups.claim_home(edit @store, runner.position, runner.me)
+  (exit, _) = @check_wait(wait, @frame - since, runner.me, is_owner) catch failure {
+    if @comes_round(step) { return :held }
+    fail failure
+  }
+
+  offset = exit else return :asleep
+  if @comes_round(step) { :held } else { :left(offset) }
+}
+
+// Ends each group that a jump to this instruction leaves, and returns the instruction.
+fn World.leave_for(edit self, at: Int) -> Int {
+  while @activities.groups.last() is some(group) and not (group.start <= at <= group.end) {
+    @activities.cancel_group()
+  }
+
+  at
+}
+
+fn World.sleep_in_group(edit self, program: [Instruction<Cue>], runner: Runner) {
+  Runner { position, me } = runner
+  frames = quiet_frames(program, @activities.spots, @frame, @store, me, edit @machine)
+  if frames <= 1 {
+    @wakeups.hold_back(position)
+    return
+  }
+
+  @wakeups.watch(edit @store, position, me, @machine.reads)
+  @wakeups.start_timer(position, @frame, frames, 0)
+  @wakeups.end_turn(position)
+}
+
+// How many frames from now a run needs its next turn, unless one of the machine's reads changes.
+// Its conditions are worked out again, since a later activity may have changed what they read.
+fn quiet_frames<Cue: Owned + Copy>(
+  program: [Instruction<Cue>],
+  spots: [Spot],
+  frame: Int,
+  store: Store,
+  me: Object,
+  edit machine: Machine,
+) -> Int {
+  machine.forget_reads()
+  var frames = endless
+  for spot in spots {
+    if spot.is_held { return 1 }
+    :wait(wait) = program[spot.at].action else continue
+    if not wait.is_all_false(store, me, edit machine) { return 1 }
+    if wait.shortest_timer != endless {
+      frames = min(frames, wait.shortest_timer - (frame - spot.since))
+    }
+  }
+
+  frames
+}
+
+// Whether none of its conditions holds or fails. What they read is added to the machine's reads.
+fn Wait.is_all_false(self, store: Store, me: Object, edit machine: Machine) -> Bool {
+  for exit in @exits {
+    :condition(code) = exit.trigger else continue
+    word = machine.run(code, store, me) catch _ { return false }
+    if word != 0 { return false }
+  }
+
+  true
+}
