@@ -64,6 +64,14 @@ inline fn World.advance(edit self, instruction: Instruction<Cue>, at: Int, runne
       @activities.stop_at(Spot { ..spot, is_held: passage is :held })
       @activities.sleep()
     }
+    :branch(wait) => {
+      // Its timer and the rule of once a frame are both its race's.
+      Group { start, end, since, .. } = @activities.innermost()
+      passage = @try_to_pass(wait, start, since, runner)
+      if passage is :left(offset) { return @leave_for(at + offset) }
+      @activities.wait_at(Spot { at: spot.at, since, is_held: passage is :held })
+      if passage is :held { end } else { at + 1 }
+    }
     :loop_test(_, _) if @has_passed(at) => {
       @activities.stop_at(Spot { ..spot, is_held: true })
       @activities.sleep()
@@ -92,6 +100,7 @@ fn World.try_to_pass(edit self, wait: Wait, step: Int, since: Int, runner: Runne
 // Ends each group that a jump to this instruction leaves, and returns the instruction.
 fn World.leave_for(edit self, at: Int) -> Int {
   while @activities.groups.last() is some(group) and not (group.start <= at <= group.end) {
+    _ = @comes_round(group.start)  // A race has now been decided, even if it was by a failure.
     @activities.cancel_group()
   }
 
@@ -125,7 +134,7 @@ fn quiet_frames<Cue: Owned + Copy>(
   var frames = endless
   for spot in spots {
     if spot.is_held { return 1 }
-    :wait(wait) = program[spot.at].action else continue
+    :wait(wait) | :branch(wait) = program[spot.at].action else continue
     if not wait.is_all_false(store, me, edit machine) { return 1 }
     if wait.shortest_timer != endless {
       frames = min(frames, wait.shortest_timer - (frame - spot.since))

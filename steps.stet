@@ -31,6 +31,8 @@ type Action<Cue: Owned + Copy> =
   | begin_group(Size)
   | begin_activity(Size)
   | end_activity
+  // One branch of a race that has activities. An activity there ends in one that always holds.
+  | branch(Wait)
   | end_group
 
 // What can end a wait: a condition, or a number of frames since the script reached it.
@@ -85,8 +87,12 @@ fn Wait.new(take exits: List<Exit>) -> Wait {
   Wait { check: Check.new(conditions), exits, shortest_timer, timeout }
 }
 
-// One entry in a race.
-pub type Branch<Cue: Owned + Copy> { trigger: Trigger, steps: Step<Cue> }
+// One entry in a race. If it has an activity, its trigger counts only once that has ended.
+pub type Branch<Cue: Owned + Copy> {
+  trigger: Trigger,
+  steps: Step<Cue>,
+  activity: Step<Cue>? = none,
+}
 
 fn single<Cue: Owned + Copy>(take action: Action<Cue>) -> Step<Cue> {
   Step { instructions: [Instruction { action }] }
@@ -173,18 +179,51 @@ pub fn sleep<Cue: Owned + Copy>(frames: Size) -> Step<Cue> {
 }
 
 // Sleeps until one of the branches holds, runs that branch's steps, and then goes on. Branches are
-// checked in the order they're listed, and the first that holds or fails decides.
+// taken in the order they're listed, and the first that holds or fails decides. That cancels the
+// other branches' activities.
 pub fn race<Cue: Owned + Copy>(take branches: List<Branch<Cue>>) -> Step<Cue> {
+  has_activities = branches.any(branch => branch.activity is not none)
   end = 1 + branches.sum(branch => branch.steps.size() + 1)
   var exits = List<Exit>(), bodies = List<Step<Cue>>(), offset = 1
+  var activities = List<Step<Cue>?>()
   for branch in take branches {
+    if has_activities { activities.push(branch.activity) }
     exits.push(Exit { trigger: branch.trigger, offset })
     last = offset + branch.steps.size()
     bodies.push(sequence([branch.steps, single(:jump(end - last))]))
     offset = last + 1
   }
 
-  sequence([single(:wait(Wait.new(exits))), sequence(bodies)])
+  contest = if has_activities {
+    racing_group(exits, activities)
+  } else {
+    single<Cue>(:wait(Wait.new(exits)))
+  }
+
+  sequence([contest, sequence(bodies)])
+}
+
+// Stands in for a race's wait. Each exit has an activity or none, and its jump is given from the
+// group's last instruction.
+fn racing_group<Cue: Owned + Copy>(
+  take exits: List<Exit>,
+  take activities: List<Step<Cue>?>,
+) -> Step<Cue> {
+  var members = List<Step<Cue>>(), distance_to_end = 1
+  for number, exit in reverse exits {
+    branch = Action<Cue>.branch(Wait.new([Exit { ..exit, offset: distance_to_end + exit.offset }]))
+    member = if activities[number].take() is some(body) {
+      activity_of(body, branch)
+    } else {
+      single(branch)
+    }
+
+    distance_to_end += member.size()
+    members.push(member)
+  }
+
+  members.reverse()
+  group_of(members)
 }
 
 // A branch of a race that holds when its condition does.
@@ -198,6 +237,16 @@ pub fn when<Cue: Owned + Copy>(
 // A branch of a race that holds once the script has been in that race for so many frames.
 pub fn after<Cue: Owned + Copy>(frames: Size, take steps: List<Step<Cue>>) -> Branch<Cue> {
   Branch { trigger: :timer(frames), steps: sequence(steps) }
+}
+
+// A branch of a race that runs an activity, and holds once that has reached its end. If another
+// branch decides the race, the activity is canceled where it is, which sends no event and undoes
+// nothing.
+pub fn when_done<Cue: Owned + Copy>(
+  take activity: List<Step<Cue>>,
+  take steps: List<Step<Cue>>,
+) -> Branch<Cue> {
+  Branch { trigger: :timer(0), steps: sequence(steps), activity: sequence(activity) }
 }
 
 // Runs several activities beside each other, and goes on in the turn in which all have ended. An

@@ -7,7 +7,7 @@ pub module
 part expressions, groups, polling, proofs/lanes, sifting, steps, turns, values
 
 import masks
-import ./engine/activities { Activities, Spot }
+import ./engine/activities { Activities, Group, Spot }
 import ./engine/arithmetic { Operator }
 import ./engine/checks { Check, Probe, Verdict, View }
 import ./engine/code { Formula, Machine, Op, answer, reads_of }

@@ -88,6 +88,12 @@ pub inline fn Activities.begin_activity(edit self, start: Int, end: Int) -> Int 
 
 pub inline fn Activities.stop_at(edit self, spot: Spot) { @spots.push(spot) }
 
+// Stops at a branch that hasn't decided its race, so that the race goes on.
+pub inline fn Activities.wait_at(edit self, spot: Spot) {
+  @stop_at(spot)
+  @groups[@groups.size - 1].has_sleeper = true
+}
+
 // Leaves the activity that's being taken asleep, and returns the instruction after its last.
 pub inline fn Activities.sleep(edit self) -> Int {
   edit group = @groups[@groups.size - 1]
