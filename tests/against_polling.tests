@@ -97,7 +97,9 @@ fn Names.step(self, step: Statement) -> Step<Int> {
     :wait(_, branches) => waituntil.race(branches.map(((trigger, then)) => match trigger {
       :holds(condition) => waituntil.when<Int>(@condition(condition), @steps(then))
       :timer(frames) => waituntil.after<Int>(frames, @steps(then))
+      :done(activity) => waituntil.when_done<Int>(@steps(activity), @steps(then))
     }))
+    :together(activities) => waituntil.together(activities.map(activity => @steps(activity)))
     :choose(condition, yes, no) => waituntil.if_then(@condition(condition), @steps(yes), @steps(no))
     :repeat(_, none, body) => waituntil.forever(@steps(body))
     :repeat(_, some(condition), body) => waituntil.repeat_while(@condition(condition), @steps(body))
@@ -110,6 +112,8 @@ type Pair {
   game: Runtime<Int>,
   names: Names,
   model: Model,
+  // Whether most of its scripts have activities. If not, none does.
+  has_activities: Bool,
   scripts: List<(List<Statement>, Script<Int>)> = [],
 }
 
@@ -129,7 +133,7 @@ fn wait_on_decoys(edit game: Runtime<Int>, fields: Size, variables: Size) -> Int
   game.turns()
 }
 
-fn Pair.new(edit author: Author) -> Pair {
+fn Pair.new(edit author: Author, has_activities: Bool) -> Pair {
   var game = Runtime<Int>.new()
   is_busy = author.below(3) == 0
   (fields, variables) = if is_busy { (10 + author.below(7), 23 + author.below(11)) } else { (0, 0) }
@@ -146,7 +150,7 @@ fn Pair.new(edit author: Author) -> Pair {
     partner: game.add_field(nobody()),
   }
 
-  var pair = Pair { game, names, model }
+  var pair = Pair { game, names, model, has_activities }
   for _ in 0..few { pair.create() }
   for _ in 0..6 { pair.define(edit author) }
   pair
@@ -161,6 +165,7 @@ fn Pair.create(edit self) {
 fn Pair.recent(self, edit author: Author) -> Int { @names.objects.size - 1 - author.below(few) }
 
 fn Pair.define(edit self, edit author: Author) {
+  author.has_activities = @has_activities and author.below(4) != 0
   script = author.script()
   @scripts.push((script, @game.define(@names.steps(script))))
 }
@@ -317,7 +322,7 @@ fn Pair.play(edit self, edit author: Author, crowd: Size, frames: Size) {
 }
 
 fn play(seed: Int, crowd: Size, frames: Size) {
-  var author = Author.new(seed), pair = Pair.new(edit author)
+  var author = Author.new(seed), pair = Pair.new(edit author, each(false, true))
   pair.play(edit author, crowd, frames)
 }
 
@@ -340,7 +345,7 @@ test "so does one with more than a group of scripts" {
 // Each spell of play comes as the timers of about 4,096 frames from the one before are due.
 test "so does one whose distant timers run out" (seed: Int) {
   set_time_limit(120s)
-  var author = Author.new(seed), pair = Pair.new(edit author)
+  var author = Author.new(seed), pair = Pair.new(edit author, each(false, true))
   for _ in 0..2 {
     pair.play(edit author, 5, 8)
     for _ in 0..4088 { pair.tick() }

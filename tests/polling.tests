@@ -12,11 +12,23 @@ pub type Outcome = emitted(Int) | finished | failed(Mishap)
 // What a script has left to do is a stack, in which a handler lies under the steps that it covers.
 type Work = perform(Statement) | handler(List<Statement>)
 
+// The finish step, on its way out through any activities.
+type Finish {}
+
+// A script or one of its activities.
+type Strand {
+  work: List<Work> = [],
+  frames_waited: Int = 0,
+  // Those that its current step has started, by their place in that step's list.
+  activities: Map<Int, Strand> = Map(),
+  // Only the rule of once a frame has stopped it.
+  is_held: Bool = false,
+}
+
 pub type Run {
   pub me: Int,
   pub is_running: Bool = true,
-  work: List<Work> = [],
-  frames_waited: Int = 0,
+  strand: Strand = Strand {},
   reads: List<Place> = [],
   is_owed_a_turn: Bool = true,
 }
@@ -29,6 +41,8 @@ pub data Model {
   runs: List<Run> = [],
   log: List<(Int, Outcome)> = [],
   allowed_turns: Int = 0,
+  // The labels of the waits, races and loop tests that the current turn has got past.
+  passed: Set<Int> = Set(),
 }
 
 pub fn Model.get(self, place: Place) -> Int {
@@ -50,12 +64,16 @@ pub fn Model.put(edit self, place: Place, value: Int) {
 }
 
 pub fn Model.start(edit self, steps: [Statement], me: Int) {
-  var run = Run { me }
-  run.plan(steps)
-  @runs.push(run)
+  @runs.push(Run { me, strand: Strand.new(steps) })
 }
 
-fn Run.plan(edit self, steps: [Statement]) {
+fn Strand.new(steps: [Statement]) -> Strand {
+  var strand = Strand {}
+  strand.plan(steps)
+  strand
+}
+
+fn Strand.plan(edit self, steps: [Statement]) {
   for step in reverse steps { @work.push(:perform(step)) }
 }
 
@@ -127,20 +145,56 @@ fn Model.holds(edit self, who: Int, condition: Condition) -> Bool fails Mishap {
   }
 }
 
-fn Model.winner(edit self, who: Int, branches: [(Trigger, List<Statement>)]) -> Int? fails Mishap {
-  @runs[who].reads.clear()
+fn Model.is_met(edit self, who: Int, trigger: Trigger, frames_waited: Int) -> Bool fails Mishap {
+  match trigger {
+    :holds(condition) => @holds(who, condition)
+    :timer(frames) => frames_waited >= frames
+    :done(_) => false
+  }
+}
+
+// Takes each branch of a wait or a race once, and returns the number of the one that wins.
+fn Model.winner(
+  edit self,
+  who: Int,
+  edit strand: Strand,
+  label: Int,
+  branches: [(Trigger, List<Statement>)],
+) -> Int? fails Mishap | Finish {
+  is_decided = @passed.has(label)
   for index, (trigger, _) in branches {
-    match trigger {
-      :holds(condition) => if @holds(who, condition) { return index }
-      :timer(frames) => if @runs[who].frames_waited >= frames { return index }
+    holds = if trigger is :done(steps) {
+      @take_activity(who, edit strand, index, steps)
+    } else {
+      @is_met(who, trigger, strand.frames_waited) catch mishap {
+        if not is_decided { fail mishap }
+        true
+      }
     }
+
+    if not holds { continue }
+    if not is_decided { return index }
+    strand.is_held = true
+    break
   }
 
   none
 }
 
+// Runs one of a step's activities until it sleeps or ends, and returns whether it has ended.
+fn Model.take_activity(
+  edit self,
+  who: Int,
+  edit strand: Strand,
+  index: Int,
+  steps: [Statement],
+) -> Bool fails Mishap | Finish {
+  @poll(who, edit strand.activities.get_or_insert(index, Strand.new(steps)))
+}
+
 // Returns false if the script has to stay at this step until the next frame.
-fn Model.perform(edit self, who: Int, step: Statement, edit seen: Set<Int>) -> Bool fails Mishap {
+fn Model.perform(edit self, who: Int, edit strand: Strand, step: Statement) -> Bool
+    fails Mishap | Finish {
   match step {
     :set_flag(index, value) => @put(:flag(index), Int(@holds(who, value)))
     :set_counter(index, value) => @put(:counter(index), @number(who, value))
@@ -156,42 +210,48 @@ fn Model.perform(edit self, who: Int, step: Statement, edit seen: Set<Int>) -> B
     :delete(thing) => @put(:life(@thing(who, thing)), 0)
     :emit(cue) => @log.push((who, :emitted(cue)))
     :wait(label, branches) => {
-      if not seen.add(label) {
-        is_over = (@winner(who, branches) is not none) catch _ { true }
-        @runs[who].is_owed_a_turn = is_over
-        return false
+      winner = (@winner(who, edit strand, label, branches) catch Mishap(mishap) {
+        @passed.add(label)
+        fail mishap
+      }) else return false
+
+      @passed.add(label)
+      strand.plan(branches[winner].1)
+    }
+    :together(activities) => {
+      var have_ended = true
+      for index, steps in activities {
+        if not @take_activity(who, edit strand, index, steps) { have_ended = false }
       }
 
-      @runs[who].is_owed_a_turn = false
-      winner = @winner(who, branches) else return false
-      @runs[who].plan(branches[winner].1)
+      return have_ended
     }
     :choose(condition, yes, no) => {
       holds = @holds(who, condition)
-      @runs[who].plan(if holds { yes } else { no })
+      strand.plan(if holds { yes } else { no })
     }
     :repeat(label, condition, body) => {
-      if not seen.add(label) {
-        @runs[who].is_owed_a_turn = true
+      if not @passed.add(label) {
+        strand.is_held = true
         return false
       }
 
       if condition is some(test) and not @holds(who, test) { return true }
-      @runs[who].work.push(:perform(step))
-      @runs[who].plan(body)
+      strand.work.push(:perform(step))
+      strand.plan(body)
     }
     :attempt(body, handler) => {
-      @runs[who].work.push(:handler(handler))
-      @runs[who].plan(body)
+      strand.work.push(:handler(handler))
+      strand.plan(body)
     }
-    :finish => @runs[who].work.clear()
+    :finish => fail Finish {}
   }
 
   true
 }
 
 // Returns whether there was a handler.
-fn Run.recover(edit self) -> Bool {
+fn Strand.recover(edit self) -> Bool {
   while @work.pop() is some(work) {
     if work is :handler(steps) {
       @plan(steps)
@@ -202,38 +262,68 @@ fn Run.recover(edit self) -> Bool {
   false
 }
 
-fn Run.has_timer_due(self) -> Bool {
-  @work.last() is some(:perform(:wait(_, branches)))
-    and branches.any(((trigger, _)) => trigger is :timer(frames) and frames <= @frames_waited)
-}
-
-// Returns how the script ended, if it did.
-fn Model.poll(edit self, who: Int) -> Outcome? {
-  var seen = Set<Int>()
-  while @runs[who].work.pop() is some(work) {
+// Runs a script or an activity until it sleeps or ends, and returns whether it has ended.
+fn Model.poll(edit self, who: Int, edit strand: Strand) -> Bool fails Mishap | Finish {
+  strand.is_held = false
+  while strand.work.pop() is some(work) {
     :perform(step) = work else continue
-    goes_on = @perform(who, step, edit seen) catch mishap {
-      if not (mishap is :missing(_) and @runs[who].recover()) { return :failed(mishap) }
+    goes_on = @perform(who, edit strand, step) catch Mishap(mishap) {
+      if not (mishap is :missing(_) and strand.recover()) { fail mishap }
       true
     }
 
     if not goes_on {
-      @runs[who].work.push(work)
-      @runs[who].frames_waited += 1
-      return none
+      strand.work.push(work)
+      strand.frames_waited += 1
+      return false
     }
 
-    @runs[who].frames_waited = 0
+    strand.frames_waited = 0
+    strand.activities.clear()
   }
 
-  :finished
+  true
+}
+
+// Notes what a sleeper is waiting for as its turn ends, and whether that has already come for the
+// next frame. This is only for the count of turns.
+fn Model.note_waits(edit self, who: Int, strand: Strand) {
+  if strand.is_held { @runs[who].is_owed_a_turn = true }
+  if strand.work.last() is some(:perform(:wait(_, branches))) {
+    for (trigger, _) in branches {
+      if @is_met(who, trigger, strand.frames_waited) catch _ { true } {
+        @runs[who].is_owed_a_turn = true
+      }
+    }
+  }
+
+  for _, activity in strand.activities { @note_waits(who, activity) }
+}
+
+// Returns how the script ended, if it did.
+fn Model.take_turn(edit self, who: Int) -> Outcome? {
+  var strand = replace(edit @runs[who].strand, Strand {})
+  @passed.clear()
+  has_ended = @poll(who, edit strand) catch e {
+    match e {
+      Mishap(mishap) => return :failed(mishap)
+      Finish(_) => true
+    }
+  }
+
+  if has_ended { return :finished }
+  @runs[who].reads.clear()
+  @runs[who].is_owed_a_turn = false
+  @note_waits(who, strand)
+  @runs[who].strand = strand
+  none
 }
 
 pub fn Model.tick(edit self) -> List<(Int, Outcome)> {
   for who in 0..@runs.size {
     if not @runs[who].is_running { continue }
-    if @runs[who].is_owed_a_turn or @runs[who].has_timer_due() { @allowed_turns += 1 }
-    if @poll(who) is some(outcome) {
+    if @runs[who].is_owed_a_turn { @allowed_turns += 1 }
+    if @take_turn(who) is some(outcome) {
       @log.push((who, outcome))
       @runs[who].is_running = false
     }

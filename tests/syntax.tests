@@ -31,7 +31,7 @@ pub type Condition =
   | both(Condition, Condition)
   | either(Condition, Condition)
 
-pub type Trigger = holds(Condition) | timer(Size)
+pub type Trigger = holds(Condition) | timer(Size) | done(List<Statement>)
 
 // A wait or a loop has a label that no other has.
 pub type Statement =
@@ -43,6 +43,7 @@ pub type Statement =
   | delete(Thing)
   | emit(Int)
   | wait(Int, List<(Trigger, List<Statement>)>)
+  | together(List<List<Statement>>)
   | choose(Condition, List<Statement>, List<Statement>)
   | repeat(Int, Condition?, List<Statement>)
   | attempt(List<Statement>, List<Statement>)
@@ -52,6 +53,8 @@ pub type Statement =
 pub type Author {
   rng: Rng,
   labels: Int = 0,
+  // Whether the scripts that it writes from now on may have activities.
+  pub has_activities: Bool = false,
   // How many counters and number fields the game has so far.
   pub counters: Size = few,
   pub stats: Size = few,
@@ -128,7 +131,13 @@ fn Author.frames(edit self) -> Size {
 fn Author.wait(edit self, depth: Int) -> Statement {
   var branches = List<(Trigger, List<Statement>)>()
   for _ in 0..=@below(3) {
-    trigger: Trigger = if @below(4) == 0 { :timer(@frames()) } else { :holds(@condition()) }
+    trigger: Trigger = if @has_activities and @below(3) == 0 {
+      :done(@activity(depth - 1))
+    } else if @below(4) == 0 {
+      :timer(@frames())
+    } else {
+      :holds(@condition())
+    }
 
     // Each branch says which it was, so that every wake shows in the events.
     branches.push((trigger, [Statement.emit(@label())].list() + @block(depth - 1)))
@@ -137,7 +146,20 @@ fn Author.wait(edit self, depth: Int) -> Statement {
   :wait(@label(), branches)
 }
 
+// Most begin with a cue, so that it shows when they start.
+fn Author.activity(edit self, depth: Int) -> List<Statement> {
+  var steps = @block(depth)
+  if @below(3) == 0 { steps.push(:wait(@label(), [(:timer(@below(4)), [])])) }
+  if @below(4) != 0 { steps.insert(0, :emit(@label())) }
+  if @below(6) == 0 { steps = [:repeat(@label(), none, steps)] }
+  steps
+}
+
 fn Author.statement(edit self, depth: Int) -> Statement {
+  if @has_activities and @below(8) == 0 {
+    return :together(List.filled_by(@below(4), _ => @activity(depth - 1)))
+  }
+
   match @below(40) {
     0..=5 => :set_flag(@below(few), @condition())
     6..=8 => :set_counter(@latest(@counters), @number())
