@@ -166,7 +166,10 @@ fn Pair.recent(self, edit author: Author) -> Int { @names.objects.size - 1 - aut
 
 fn Pair.define(edit self, edit author: Author) {
   author.has_activities = @has_activities and author.below(4) != 0
-  script = author.script()
+  @add_script(author.script())
+}
+
+fn Pair.add_script(edit self, take script: List<Statement>) {
   @scripts.push((script, @game.define(@names.steps(script))))
 }
 
@@ -335,6 +338,15 @@ test "so does one with enough scripts to be sifted" (seed: Int) { play(seed, 30,
 test "so does a crowded one" (seed: Int) { play(seed, 150, 15) }
 
 test "so does a long one" { play(each(0..8), 10, 400) }
+
+test "so does one whose activities keep interrupting each other" (seed: Int) {
+  set_time_limit(120s)
+  for round in 0..4 {
+    var author = Author.new(seed ^ (round << 40)), pair = Pair.new(edit author, true)
+    for _ in 0..6 { pair.add_script(author.tangle()) }
+    pair.play(edit author, 5, 25)
+  }
+}
 
 // The engine works through the scripts in groups of 4,096.
 test "so does one with more than a group of scripts" {

@@ -187,3 +187,49 @@ pub fn Author.script(edit self) -> List<Statement> {
   if @below(2) == 0 { steps = [:repeat(@label(), none, steps)] }
   steps
 }
+
+// A tangle is a script of nested groups and loops that all use the same few things, with short
+// timers. Its races are often repeated, interrupted or failed within a frame.
+pub fn Author.tangle(edit self) -> List<Statement> {
+  [:repeat(@label(), none, [:attempt([@knot(3), @knot(2)], [:emit(@label())])])]
+}
+
+fn Author.knots(edit self, depth: Int) -> List<Statement> {
+  var steps = List.filled_by(@below(3), _ => @knot(depth))
+  if @below(2) == 0 { steps.insert(0, :emit(@label())) }
+  steps
+}
+
+// A condition that a tangle's own steps make true, false or fail.
+fn Author.switch(edit self) -> Condition {
+  match @below(5) {
+    0 => :compare(:stat(:target(0), 0), :equal, :literal(2))
+    1 => :opposite(:flag(@below(2)))
+    else => :flag(@below(2))
+  }
+}
+
+fn Author.knot(edit self, depth: Int) -> Statement {
+  match @below(if depth == 0 { 6 } else { 16 }) {
+    0 | 1 => :set_flag(@below(2), @switch())
+    2 => :set_flag(@below(2), :fixed(@below(2) == 0))
+    3 => :set_target(0, if @below(3) == 0 { :known(-1) } else { :me })
+    4 => :wait(@label(), [(:timer(@below(4)), [])])
+    5 => :wait(@label(), [(:holds(@switch()), [])])
+    6 | 7 => :together(List.filled_by(1 + @below(3), _ => @knots(depth - 1)))
+    8 | 9 => :attempt([@knot(depth - 1)], @knots(0))
+    10 => :repeat(@label(), @switch(), [@knot(depth - 1)])
+    else => :wait(
+      @label(),
+      List.filled_by(1 + @below(3), _ => {
+        trigger: Trigger = match @below(4) {
+          0 => :timer(@below(5))
+          1 => :holds(@switch())
+          else => :done(@knots(depth - 1))
+        }
+
+        (trigger, [Statement.emit(@label())].list() + @knots(0))
+      }),
+    )
+  }
+}
