@@ -133,7 +133,8 @@ fn wait_on_decoys(edit game: Runtime<Int>, fields: Size, variables: Size) -> Int
   game.turns()
 }
 
-fn Pair.new(edit author: Author, has_activities: Bool) -> Pair {
+// A game with no scripts yet.
+fn Pair.empty(edit author: Author, has_activities: Bool) -> Pair {
   var game = Runtime<Int>.new()
   is_busy = author.below(3) == 0
   (fields, variables) = if is_busy { (10 + author.below(7), 23 + author.below(11)) } else { (0, 0) }
@@ -152,6 +153,11 @@ fn Pair.new(edit author: Author, has_activities: Bool) -> Pair {
 
   var pair = Pair { game, names, model, has_activities }
   for _ in 0..few { pair.create() }
+  pair
+}
+
+fn Pair.new(edit author: Author, has_activities: Bool) -> Pair {
+  var pair = Pair.empty(edit author, has_activities)
   for _ in 0..6 { pair.define(edit author) }
   pair
 }
@@ -198,6 +204,11 @@ fn Pair.extend(edit self, edit author: Author) {
   @start(edit author)
 }
 
+fn Pair.set_flag(edit self, index: Int, value: Bool) {
+  @game.set(@names.flags[index], value)
+  @model.put(:flag(index), Int(value))
+}
+
 fn Pair.set_stat(edit self, object: Int, index: Int, value: Int) {
   if @model.get(:life(object)) == 1 {
     @game.set_field(@names.object(object), @names.stats[index], value)
@@ -238,10 +249,7 @@ fn Pair.meddle(edit self, edit author: Author) {
       who = author.below(@model.runs.size)
       expect @game.stop(@names.instances[who]) == replace(edit @model.runs[who].is_running, false)
     }
-    else => {
-      @game.set(@names.flags[index], value == 0)
-      @model.put(:flag(index), Int(value == 0))
-    }
+    else => @set_flag(index, value == 0)
   }
 }
 
@@ -342,9 +350,25 @@ test "so does a long one" { play(each(0..8), 10, 400) }
 test "so does one whose activities keep interrupting each other" (seed: Int) {
   set_time_limit(120s)
   for round in 0..4 {
-    var author = Author.new(seed ^ (round << 40)), pair = Pair.new(edit author, true)
+    var author = Author.new(seed ^ (round << 40)), pair = Pair.empty(edit author, true)
     for _ in 0..6 { pair.add_script(author.tangle()) }
     pair.play(edit author, 5, 25)
+  }
+}
+
+// In a busy game, a run that misses its own wake is usually woken by something else.
+test "so does one such script by itself, in a game that seldom writes" (seed: Int) {
+  set_time_limit(120s)
+  for round in 0..20 {
+    var author = Author.new(seed ^ (round << 40)), pair = Pair.empty(edit author, true)
+    for _ in 0..6 { pair.add_script(author.tangle()) }
+    pair.game.set(pair.names.targets[0], pair.names.object(0))
+    pair.model.put(:target(0), 0)
+    pair.start(edit author)
+    for _ in 0..30 {
+      if author.below(3) == 0 { pair.set_flag(author.below(2), author.below(2) == 0) }
+      pair.tick()
+    }
   }
 }
 

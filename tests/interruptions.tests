@@ -63,6 +63,26 @@ test "an activity that has ended stays ended, and an earlier branch can still be
   expect story(edit game, 3) == if is_beaten { "3: chase" } else { "3: won errand" }
 }
 
+test "a race's timer counts from when it was reached, even if the race stopped short of it" {
+  var game = Runtime<Text>.new()
+  alarm = game.add_variable(false)
+  game.start(game.define([
+    forever([
+      race([
+        when(alarm, [emit("chase")]),
+        when_done([emit("step"), sleep(99)], []),
+        after(5, [emit("late"), sleep(99)]),
+      ]),
+    ]),
+  ]))
+
+  _ = game.tick()
+  game.set(alarm, true)
+  expect story(edit game, 2) == "2: chase"
+  game.set(alarm, false)
+  expect story(edit game, 40) == "3: step, 7: late"
+}
+
 test "being canceled in a wait isn't getting past it" {
   var game = Runtime<Text>.new()
   (alarm, is_open) = (game.add_variable(false), game.add_variable(false))

@@ -73,6 +73,16 @@ test "a failure cancels only what's inside the nearest attempt" {
   expect story(edit game, 40) == "2: inner, 4: spared finished"
 }
 
+test "an activity that deletes what an earlier one read fails it in the next frame" {
+  var game = Runtime<Text>.new()
+  (is_asleep, guard) = (game.add_field(false), game.create())
+  game.start(game.define([
+    together([[wait_until(guard.field(is_asleep))], [sleep(2), waituntil.delete(guard)]]),
+  ]))
+
+  expect story(edit game, 40) == "4: missing!"
+}
+
 test "bad arithmetic in an activity ends the script, even inside an attempt" {
   var game = Runtime<Text>.new()
   zero = game.add_variable(0)
