@@ -152,3 +152,51 @@ test "a script that watches one object after another leaves nothing on those it'
 
   expect footprints.max() == footprints[0]
 }
+
+// The outer group never ends, so only canceling can drop what the inner ones hold.
+test "activities that are canceled in every frame leave nothing behind" {
+  length = each(4095, 4096)
+  var game = Runtime<Int>.new()
+  (alarm, health) = (game.add_variable(false), game.add_field(1))
+  (friend, foe) = (game.add_variable(game.create()), game.add_variable(nobody()))
+  watch = together<Int>([
+    [wait_until(friend.field(health).equals(0))],
+    [wait_until(foe.field(health).equals(0))],
+    [sleep(length)],
+  ])
+
+  contest = race<Int>([when(alarm, [set(alarm, false), emit(0)]), when_done([watch], [])])
+  game.start(game.define([together([[forever([contest])], [wait_until(false)]])]))
+  var footprints = List<Int>()
+  for _ in 0..3000 {
+    game.set(foe, game.create())
+    game.set(alarm, true)
+    expect game.tick().size == 1
+    footprints.push(game.world.wakeups.footprint() + game.world.activities.footprint())
+  }
+
+  expect footprints.max() == footprints[..200].max()
+}
+
+type Departure = ends | wins | finishes | fails_inside | is_handled | is_stopped
+
+test "nothing is kept for a run's activities once it has left them, in any way" {
+  departure = each(Departure.all)
+  var game = Runtime<Int>.new()
+  health = game.add_field(1)
+  stumble: Step<Int> = set_field(nobody(), health, 0)
+  nap = together<Int>([[sleep(1)], [sleep(1)]])
+  step: Step<Int> = match departure {
+    :ends | :is_stopped => nap
+    :wins => race([after(1, []), when_done([nap], [])])
+    :finishes => together([[sleep(1), finish()], [nap]])
+    :fails_inside => together([[sleep(1), stumble], [nap]])
+    :is_handled => attempt([together([[sleep(1), stumble], [nap]])], [])
+  }
+
+  run = game.start(game.define([step, wait_until(false)]))
+  _ = game.tick()
+  expect game.world.activities.footprint() > 0
+  if departure is :is_stopped { game.stop(run) } else { _ = game.tick() }
+  expect game.world.activities.footprint() == 0
+}

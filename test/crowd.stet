@@ -3,7 +3,8 @@
 // everyone.
 
 import waituntil { Field, Object, Operand, Runtime }
-import waituntil { after, emit, me, nobody, race, set_field, wait_until, when }
+import waituntil { after, emit, forever, me, nobody, race, set_field, sleep, together }
+import waituntil { wait_until, when, when_done }
 
 const crowd = 1_000_000
 
@@ -72,8 +73,61 @@ fn sleep_through_a_long_quiet() {
   check(game.tick().count(event => event.what == :finished) == crowd, "every timer is on time")
 }
 
+fn patrol_through_a_long_quiet() {
+  var game = Runtime<Int>.new()
+  (alarm, bell) = (game.add_variable(false), game.add_variable(false))
+  rounds = together<Int>([[wait_until(bell)], [forever([sleep(crowd + 10), emit(0)])]])
+  patrol = game.define([race([when(alarm, [emit(1), wait_until(false)]), when_done([rounds], [])])])
+  for _ in 0..crowd { game.start(patrol) }
+  for _ in 0..crowd {
+    check(game.tick().is_empty(), "no activity wakes in a quiet frame")
+  }
+
+  game.set(alarm, true)
+  check(game.tick().count(event => event.what == :emitted(1)) == crowd, "everyone is interrupted")
+  game.set(bell, true)
+  for _ in 0..crowd {
+    check(game.tick().is_empty(), "a canceled activity does nothing")
+  }
+
+  check(game.turns() == 2 * crowd, "each guard takes one turn to patrol and one to stop")
+}
+
+fn run_a_crowd_of_activities() {
+  var game = Runtime<Int>.new()
+  game.start(game.define([
+    together(List.filled_by(crowd / 10, n => [sleep<Int>(1), emit(n)].list())),
+  ]))
+  _ = game.tick()
+  events = game.tick()
+  check(events.size == crowd / 10 + 1, "every activity ends, and then the script does")
+  for n in 0..crowd / 10 {
+    check(events[n].what == :emitted(n), "activities go in order")
+  }
+}
+
+// Building a script takes time in the square of its depth, which is what keeps this one shallow.
+fn nest_deeply() {
+  depth = 2000
+  var game = Runtime<Int>.new(), step = sleep<Int>(1)
+  for level in 0..depth {
+    step = if level % 2 == 0 {
+      together([[step, emit(level)]])
+    } else {
+      race([after(2, []), when_done([step], [emit(level)])])
+    }
+  }
+
+  game.start(game.define([step]))
+  _ = game.tick()
+  check(game.tick().size == depth + 1, "every level ends in the same turn")
+}
+
 fn main() {
   fall_forward()
   fall_backward()
   sleep_through_a_long_quiet()
+  patrol_through_a_long_quiet()
+  run_a_crowd_of_activities()
+  nest_deeply()
 }

@@ -83,6 +83,18 @@ test "a race's timer counts from when it was reached, even if the race stopped s
   expect story(edit game, 40) == "3: step, 7: late"
 }
 
+test "a race that has stopped goes on in the next frame, even if what stopped it is undone" {
+  var game = Runtime<Text>.new()
+  alarm = game.add_variable(false)
+  contest = race<Text>([when(alarm, [emit("chase")]), when_done([emit("step"), sleep(99)], [])])
+  game.start(game.define([
+    together([[forever([contest])], [wait_until(alarm), set(alarm, false)]]),
+  ]))
+  _ = game.tick()
+  game.set(alarm, true)
+  expect story(edit game, 40) == "2: chase, 3: step"
+}
+
 test "being canceled in a wait isn't getting past it" {
   var game = Runtime<Text>.new()
   (alarm, is_open) = (game.add_variable(false), game.add_variable(false))
