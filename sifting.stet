@@ -141,6 +141,7 @@ simd fn World.sift(self, positions: [u32], edit verdicts: [Verdict; lanes]) -> S
 
     probes[lane] = wait.check.begin(@store.row(sleeper.home))
     expected[lane] = @wakeups.reads_of(@store, position)
+    prove @is_probing(position, probes[lane], expected[lane], wait.check.has_target)
     probed |= u64(1) << lane
     aimed |= u64(wait.check.has_target) << lane
   }

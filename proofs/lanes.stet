@@ -19,6 +19,7 @@ spec fn World.is_probing(
   expected: Marks,
   is_unaimed: Bool,
 ) -> Bool {
+  opaque
   check = @check_at(position) else return false
   identical(probe.check, check)
     and (expected & marks.listed) == 0
