@@ -87,6 +87,12 @@ inline fn World.has_passed(self, at: Int) -> Bool { @last_turns[at] == @full_tur
 // turn.
 fn World.try_to_pass(edit self, wait: Wait, step: Int, since: Int, runner: Runner) -> Passage
     fails Failure {
+  // No step is passed twice in a turn, and sleeping in one isn't passing it.
+  spec passes = fails or (succeeds and result is :left(_))
+  claim if passes { not (old self).has_passed(step) and @has_passed(step) }
+  claim if succeeds and result is :held { (old self).has_passed(step) }
+  claim if succeeds and result is :asleep { @last_turns == old @last_turns }
+
   is_owner = @wakeups.claim_home(edit @store, runner.position, runner.me)
   (exit, _) = @check_wait(wait, @frame - since, runner.me, is_owner) catch failure {
     if @comes_round(step) { return :held }
@@ -130,9 +136,45 @@ fn quiet_frames<Cue: Owned + Copy>(
   me: Object,
   edit machine: Machine,
 ) -> Int {
+  spec applies = every spot in spots {
+    if wait_at(program, spot) is some(wait) { wait.is_for(store) }
+  }
+
+  // The run sleeps only while polling would leave all of its waits asleep, and watches all they
+  // read.
+  claim if applies and result > 1 {
+    every spot in spots {
+      not spot.is_held
+        and if wait_at(program, spot) is some(wait) {
+          wait.is_false_in(store, me)
+            and wait.is_covered(store, me, machine.reads)
+            and wait.outlasts(frame + result - 1 - spot.since)
+        }
+    }
+  }
+
+  // And it takes no turn that one of them doesn't call for.
+  claim if applies and result != endless {
+    any spot in spots { calls_for_turn(program, spot, frame, result, store, me) }
+  }
+
   machine.forget_reads()
   var frames = endless
-  for spot in spots {
+  for count, spot in spots {
+    invariant if applies {
+      every earlier in spots[..count] {
+        not earlier.is_held
+          and if wait_at(program, earlier) is some(wait) {
+            wait.is_false_in(store, me)
+              and wait.is_covered(store, me, machine.reads)
+              and wait.outlasts(frame + frames - 1 - earlier.since)
+          }
+      }
+    }
+
+    invariant frames == endless
+      or any earlier in spots { calls_for_turn(program, earlier, frame, frames, store, me) }
+
     if spot.is_held { return 1 }
     :wait(wait) | :branch(wait) = program[spot.at].action else continue
     if not wait.is_all_false(store, me, edit machine) { return 1 }
@@ -146,7 +188,20 @@ fn quiet_frames<Cue: Owned + Copy>(
 
 // Whether none of its conditions holds or fails. What they read is added to the machine's reads.
 fn Wait.is_all_false(self, store: Store, me: Object, edit machine: Machine) -> Bool {
-  for exit in @exits {
+  claim if @is_for(store) { result == @is_false_in(store, me) }
+  claim if @is_for(store) and result {
+    (every each in old machine.reads { machine.reads.has(each) })
+      and @is_covered(store, me, machine.reads)
+  }
+
+  for number, exit in @exits {
+    invariant if @is_for(store) {
+      (every each in old machine.reads { machine.reads.has(each) }) and every k in 0..number {
+        @exits[k].is_false_in(store, me)
+          and every each in @exits[k].reads(store, me) { machine.reads.has(each) }
+      }
+    }
+
     :condition(code) = exit.trigger else continue
     word = machine.run(code, store, me) catch _ { return false }
     if word != 0 { return false }

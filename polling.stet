@@ -78,6 +78,69 @@ proof fn timeout_is_polled(wait: Wait, store: Store, me: Object, first: Int) {
   }
 }
 
+// The wait or the branch that an activity has stopped at, if it's at one.
+spec fn wait_at<Cue: Owned + Copy>(program: [Instruction<Cue>], spot: Spot) -> Wait? {
+  :wait(wait) | :branch(wait) = (try program.get(spot.at)).action else return none
+  wait
+}
+
+spec fn Wait.is_for(self, store: Store) -> Bool {
+  every exit in @exits {
+    if exit.trigger is :condition(condition) { code.is_for(condition, store) }
+  }
+}
+
+spec fn Exit.is_false_in(self, store: Store, me: Object) -> Bool {
+  if @trigger is :condition(condition) { answer(condition, store, me) == :value(0) } else { true }
+}
+
+spec fn Wait.is_false_in(self, store: Store, me: Object) -> Bool {
+  every exit in @exits { exit.is_false_in(store, me) }
+}
+
+spec fn Wait.is_covered(self, store: Store, me: Object, watched: [code.Read]) -> Bool {
+  every exit in @exits {
+    every each in exit.reads(store, me) { watched.has(each) }
+  }
+}
+
+// Whether none of its timers is due after so many frames.
+spec fn Wait.outlasts(self, waited: Int) -> Bool {
+  every exit in @exits {
+    if exit.trigger is :timer(frames) { waited < frames }
+  }
+}
+
+// Those terms say what polling would find.
+internal proof fn a_false_wait_sleeps(
+  wait: Wait,
+  waited: Int,
+  store: Store,
+  me: Object,
+  first: Int,
+) {
+  require wait.is_false_in(store, me), wait.outlasts(waited), 0 <= first <= wait.exits.size
+  decreases wait.exits.size - first
+  claim poll(wait.exits, first, waited, store, me) == :asleep
+
+  if first < wait.exits.size { a_false_wait_sleeps(wait, waited, store, me, first + 1) }
+}
+
+// Whether an activity that has stopped at this spot needs a turn in so many frames from now.
+spec fn calls_for_turn<Cue: Owned + Copy>(
+  program: [Instruction<Cue>],
+  spot: Spot,
+  frame: Int,
+  frames: Int,
+  store: Store,
+  me: Object,
+) -> Bool {
+  if spot.is_held { return frames == 1 }
+  wait = wait_at(program, spot) else return false
+  (frames == 1 and not wait.is_false_in(store, me))
+    or not wait.outlasts(frame + frames - spot.since)
+}
+
 // The check of the wait that a script is asleep in.
 spec fn World.check_at(self, position: u32) -> Check? {
   sleeper = try @wakeups.sleepers.get(position)

@@ -37,6 +37,20 @@ pub type Activities {
   // The innermost is last.
   pub readonly groups: List<Group> = [],
 }
+  claim is_rising(@spots) and is_falling(@ahead)
+  claim every _, spots in @saved { is_rising(spots) }
+
+spec fn is_rising(spots: [Spot]) -> Bool {
+  every i in 0..spots.size {
+    every k in 0..i { spots[k].at < spots[i].at }
+  }
+}
+
+spec fn is_falling(spots: [Spot]) -> Bool {
+  every i in 0..spots.size {
+    every k in 0..i { spots[k].at > spots[i].at }
+  }
+}
 
 pub fn Activities.new() -> Activities { Activities {} }
 
@@ -45,6 +59,10 @@ pub fn Activities.footprint(self) -> Int { @saved.size + @saved.values().sum(spo
 
 // Begins a run's turn.
 pub fn Activities.load(edit self, run: Int) {
+  // It has the spots that were saved for it, and none of the last run's.
+  claim @spots.is_empty() and @groups.is_empty() and identical(@saved, old @saved)
+  claim if @saved.get(run) is some(spots) { @ahead == spots.reversed() } else { @ahead.is_empty() }
+
   @ahead.clear()
   @spots.clear()
   @groups.clear()
@@ -55,6 +73,9 @@ pub fn Activities.load(edit self, run: Int) {
 
 // Ends the turn of a run that's still in a group.
 pub fn Activities.save(edit self, run: Int) {
+  claim @saved.get(run) == @spots
+  claim every other: Int { other == run or @saved.get(other) == (old @saved).get(other) }
+
   edit spots = @saved.get_or_insert(run, [])
   spots.clear()
   spots.extend(@spots)
@@ -62,6 +83,9 @@ pub fn Activities.save(edit self, run: Int) {
 
 // Ends all of a run's activities, if it has any.
 pub inline fn Activities.forget(edit self, run: Int) {
+  claim not @saved.has(run)
+  claim every other: Int { other == run or @saved.get(other) == (old @saved).get(other) }
+
   if not @saved.is_empty() { _ = @saved.swap_remove(run) }
 }
 
@@ -86,7 +110,11 @@ pub inline fn Activities.begin_activity(edit self, start: Int, end: Int) -> Int 
   if @ahead.last() is some(spot) and spot.at <= end { Int(spot.at) } else { start }
 }
 
-pub inline fn Activities.stop_at(edit self, spot: Spot) { @spots.push(spot) }
+pub inline fn Activities.stop_at(edit self, spot: Spot) {
+  require if @spots.last() is some(last) { last.at < spot.at }
+
+  @spots.push(spot)
+}
 
 // Stops at a branch that hasn't decided its race, so that the race goes on.
 pub inline fn Activities.wait_at(edit self, spot: Spot) {
@@ -106,6 +134,12 @@ pub inline fn Activities.suspend_group(edit self) { _ = @groups.pop() }
 
 // Ends the innermost group, with all that's nested in it.
 pub fn Activities.cancel_group(edit self) {
+  // Every spot from the group's start to its end is gone, and those before and after it are kept.
+  spec canceled = (old self).innermost()
+  claim @spots == (old @spots)[..@spots.size] and @ahead == (old @ahead)[..@ahead.size]
+  claim every i, spot in old @spots { (i < @spots.size) == (spot.at < canceled.start) }
+  claim every i, spot in old @ahead { (i < @ahead.size) == (spot.at > canceled.end) }
+
   group = @innermost()
   _ = @groups.pop()
   while @spots.last() is some(spot) and spot.at >= group.start { _ = @spots.pop() }
