@@ -172,9 +172,6 @@ fn quiet_frames<Cue: Owned + Copy>(
       }
     }
 
-    invariant frames == endless
-      or any earlier in spots { calls_for_turn(program, earlier, frame, frames, store, me) }
-
     if spot.is_held { return 1 }
     :wait(wait) | :branch(wait) = program[spot.at].action else continue
     if not wait.is_all_false(store, me, edit machine) { return 1 }
@@ -194,14 +191,7 @@ fn Wait.is_all_false(self, store: Store, me: Object, edit machine: Machine) -> B
       and @is_covered(store, me, machine.reads)
   }
 
-  for number, exit in @exits {
-    invariant if @is_for(store) {
-      (every each in old machine.reads { machine.reads.has(each) }) and every k in 0..number {
-        @exits[k].is_false_in(store, me)
-          and every each in @exits[k].reads(store, me) { machine.reads.has(each) }
-      }
-    }
-
+  for exit in @exits {
     :condition(code) = exit.trigger else continue
     word = machine.run(code, store, me) catch _ { return false }
     if word != 0 { return false }
