@@ -40,6 +40,41 @@ That prints `frame 90: sneak_in`. demo/main.stet is a longer story, with loops, 
 
 Your game's first `stet release` proves some of this package's claims again, which takes about a minute.
 
+## Doing several things at once
+An *activity* is a list of any steps, which runs beside others within one run. `together` runs several until all have ended, and `when_done` races one against conditions, timers and other activities. They nest to any depth. This guard patrols until the alarm rings:
+
+```stet
+import jam/waituntil { Runtime, emit, forever, race, sleep, when, when_done }
+
+type Cue = left | right | chase
+
+fn main() {
+  var game = Runtime<Cue>.new()
+  alarm = game.add_variable(false)
+  guard = game.define([
+    race([
+      when(alarm, [emit(:chase)]),
+      when_done([forever([emit(:left), sleep(10), emit(:right), sleep(10)])], []),
+    ]),
+  ])
+
+  game.start(guard)
+  for frame in 1..=40 {
+    if frame == 15 { game.set(alarm, true) }
+    for event in game.tick() {
+      if event.what is :emitted(cue) { Console.print("frame {frame}: {cue.name}") }
+    }
+  }
+}
+```
+
+That prints `frame 1: left`, `frame 11: right` and `frame 15: chase`. With 50,000 such guards, a frame in which all are asleep takes about 2 ns. [Speed](#speed) has the rest.
+
+- **Order.** The run keeps its one place in the frame. From the turn that reaches the step, its activities or branches are taken once a frame, in listed order, and an activity runs until it sleeps or ends. So its write is seen by later ones in this frame, and by earlier ones in the next.
+- **Canceling.** The first branch that holds or fails decides a race at once, and later ones aren't taken. The other activities are canceled, with all that's nested in them, and then the winner's steps run. Canceling sends no event and undoes nothing.
+- **Failing and ending.** A failure that an activity doesn't handle cancels the others of its step, and is that step's failure. `finish()` ends the whole script from any depth, and so does `stop`. It's all one run, with one instance and one object.
+- **Loops.** If a script comes back to a race that was decided in this frame, the branches are taken as usual, so a repeated activity loses no frame. But at a branch that holds, or a condition that fails, the race stops until the next frame, when it's taken from the top. An activity that has ended stays ended until its race is decided.
+
 ## The calls
 Variables and fields hold an Int, a Bool or an Object. Every object has every field, and `nobody()` is an object that never exists. Use each variable, field, object, script and run only with the runtime that made it. Another runtime may take it for one of its own, or panic.
 
@@ -57,7 +92,8 @@ Variables and fields hold an Int, a Bool or an Object. Every object has every fi
 | A step | What it does |
 |-|-|
 | `wait_until(condition)`, `sleep(frames)` | Sleeps, unless there's nothing to wait for |
-| `race([when(condition, steps), after(frames, steps), …])` | Sleeps until a branch holds, and runs the first listed that does |
+| `race([when(condition, steps), after(frames, steps), when_done(activity, steps), …])` | Sleeps until a branch holds, and runs the steps of the first listed that does |
+| `together([activity, …])` | Runs the activities, and goes on in the turn in which all have ended |
 | `set(variable, value)`, `set_field(object, field, value)`, `delete(object)` | Changes the game's state |
 | `emit(cue)` | Sends your game a value of your own type |
 | `if_then(condition, steps, otherwise)`, `repeat_while(condition, steps)`, `forever(steps)` | Chooses or repeats |
@@ -76,13 +112,13 @@ An expression starts from a constant, a variable or `me()`, as in `me().field(ta
 ## How a frame goes
 - Scripts take turns in the order they were started, and each runs until it sleeps or ends. So a script's write is seen by later scripts in the same frame, and by earlier ones in the next.
 - A condition counts only if it holds at the script's turn. One that comes true and goes false again before then wakes nobody.
-- A script gets past any one wait or loop test at most once in a frame. A loop with no wait in it makes one pass per frame, and can't hang the game.
+- A script gets past any one wait, race or loop test at most once in a frame. `together` isn't a wait, and being canceled in a wait isn't getting past it. A loop with no wait in it makes one pass per frame, and can't hang the game.
 - Using a field of a deleted object fails with `missing`, which is how that object's waiters wake. Outside an `attempt`, that ends the script with a `failed` event. Overflow and division by zero always do.
 
 ## Speed
 The programs in bench/ build like the demo. They took these times on one core of a shared server, where a run can take half as long again when the machine is busy. They include the game's own work.
 
-bench/battle.stet is a whole game: 50,000 objects with eight fields and a script each, and in each frame 2,000 writes, 20 replacements, some 600 checks and 120 wakes. A frame takes about 85 µs, and the program peaks at 6.2 MB.
+bench/battle.stet is a whole game: 50,000 objects with eight fields and a script each, and in each frame 2,000 writes, 20 replacements, some 600 checks and 120 wakes. A frame takes about 85 µs, and the program peaks at about 6.5 MB.
 
 | In bench/main.stet, a frame with 50,000 sleepers, when | Takes about |
 |-|-:|
@@ -101,23 +137,34 @@ A quiet frame takes the same time with a million sleepers. A running script take
 
 bench/unusual.stet times the games that miss those fast paths.
 
+| In bench/patrol.stet, a frame with 50,000 of the guards above, when | Takes about |
+|-|-:|
+| All of them are asleep | 2 ns |
+| 100 of them turn round | 20 µs |
+| All of them turn round | 10 ms |
+| The alarm interrupts all of them | 7 ms |
+
+That program peaks at 16 MB, or about 300 bytes for each guard, with its object and its events. A run's memory for its activities is freed when it leaves their step. **Each turn of a run takes all of its activities,** whichever one it was woken for, so give a crowd a script each, and not an activity each.
+
 ## What's proved, and what's tested
 The proofs cover what a check finds, and what the store holds. They don't cover the links between the two, which wake a script when something changes, so "as if checked on every frame" is tested as a whole and proved only in parts.
 
 **Proved**
 - **Arithmetic is exact, or fails.** An expression gives the exact answer, or fails because an object is missing, a divisor is 0 or a number needs more than 64 bits. No operator wraps or panics. engine/meaning.stet says what that answer is. That each method, such as `plus`, picks the right operator is only tested.
 - **The shortcuts give the same answers.** The one for simple steps always does. The one for waits either does, or gives up and leaves the wait to the general evaluator. It never overflows, divides by zero or runs forever, whatever the values are. That it doesn't give up on the usual conditions is only tested.
-- **The first listed wins.** When a wait is checked, the first of its branches that holds or fails decides. If only its timer is due, the branch that's kept for that case is the one that a check would pick. That `race` keeps its branches in your order, counting the frames, and jumping to the branch's steps, are only tested.
+- **The first listed wins.** When a wait is checked, the first of its branches that holds or fails decides. If only its timer is due, the branch that's kept for that case is the one that a check would pick. That `race` keeps its branches in your order, counting the frames, and jumping to the branch's steps, are only tested. So is who wins a race that has activities.
 - **A recheck misses nothing.** When woken scripts are checked in a batch, one is only left asleep if all of its conditions are false.
 - **A condition keeps its answer until something that it read changes,** and a check that comes out false reports everything that it read. The store reports every change to a variable, or to a field that's marked as watched. That the marks are right, and that a change wakes just its readers, are only tested.
 - **A condition that read an object's field fails with `missing` once that object is deleted,** if nothing else has changed and it didn't also ask whether the object exists. That the deletion wakes it is only tested.
 - **Turns go in order.** In a frame, scripts take their turns in the order of the runtime's table, and none takes two. Adding to, removing from and searching the set of woken scripts are exact. That the table stays in starting order as its gaps are closed, and that every woken script gets its turn, are only tested.
 - **A field keeps what was written to it, and leaves its neighbors alone.** That holds in the store while writes are queued, fields are added or widened, objects are made and watches are noted. A new object's row has the initial values. That a deleted object's queued writes never reach its successor is only tested.
 - **A deleted object never comes back.** In the table of which objects exist, a new object is never one that exists or was deleted, and creating or deleting one leaves the others alone. An object that's packed into a variable's word unpacks as the same object.
+- **A run with activities sleeps for just as long as it may.** Given where its activities have stopped, it's left asleep only if all their conditions are false, and until the first of their timers is due. Everything that those conditions read is reported. Which activities are taken, in what order and where they stop, and setting that timer and those watches, are only tested.
+- **Canceling forgets where the activities were.** Ending a step drops each place where an activity had stopped within that step, and no other. Forgetting a run drops all of its places, and no other run's. That those places are in order is checked as each is noted, and that every way out of a step does this is only tested.
 - **Canceled short timers don't pile up.** The wheel's count of them is at most two for each entry in the table of scripts, plus 65. That it frees the ones that it stops counting is only tested, as is the rest of the runtime's memory.
 
 The proofs about expressions and waits take it as given that a script uses its own runtime's variables and fields. The shortcuts' proofs also assume two things of the engine, which are only tested: no write is still queued when a script runs, and a deleted object's row has no owner by then.
 
-**Only tested:** everything else, including when timers ring, that a sleeper takes no needless turns, and that no loop hangs a frame. Random games are played beside a plain version that checks every script on every frame (tests/polling.tests). The two have to agree in every frame on the events and the state, and the runtime has to take just the turns that changed reads, due timers, starts and loops call for. Those games use every operator, numbers of every size, timers of up to 8,000 frames, and more fields and variables than the fast paths hold. Between frames they make up to hundreds of writes, read what's still queued, and add variables, fields and scripts. Other tests compare the engine's parts with plain tables, show that a long game's tables don't grow and that ended scripts are freed, and run a million sleepers. test/costs.stet times repeated writes, and frames after a crowd has gone. slow/importers.sh, which is run by hand, releases games that import the package.
+**Only tested:** everything else, including when timers ring, that a sleeper takes no needless turns, and that no loop hangs a frame. Random games are played beside a plain version that checks every script on every frame (tests/polling.tests). The two have to agree in every frame on the events and the state, and the runtime has to take just the turns that changed reads, due timers, starts and loops call for. Those games are played with and without activities, and some are dense with nested races that are repeated, interrupted or failed within a frame. They use every operator, numbers of every size, timers of up to 8,000 frames, and more fields and variables than the fast paths hold. Between frames they make up to hundreds of writes, read what's still queued, and add variables, fields and scripts. Other tests compare the engine's parts with plain tables, show that a long game's tables don't grow and that ended scripts are freed, and run a million sleepers, a million interrupted guards, 100,000 activities in one run and activities that nest 2,000 deep. test/costs.stet times repeated writes, and frames after a crowd has gone. slow/importers.sh, which is run by hand, releases games that import the package.
 
 **Checked at run time:** the engine's other indexes and sums, including where it looks up a variable, a field or a target. More than about four billion objects, runs or watches at once is a panic, and so is over a gigabyte of fields on one object, or two billion tests in one wait.
