@@ -1,11 +1,10 @@
 # Notes
 
 ## Open questions
-- **Should an activity's failure wait, in a race that was already decided in this frame?** The
-  ticket stops such a race "at a branch that holds, or a condition that fails", and an activity that
-  fails is neither. So its failure counts at once, and an `attempt`'s handler can run in the frame
-  in which the race was decided before. The alternative is to keep the failure for the next frame,
-  when an earlier branch could beat it.
+- **What should a worked-out length below 0 do,** as when haste is more than the reload time? The
+  ticket treats it "exactly as a fixed timer of that length", but a negative fixed one panics, and
+  rule 6 says that a script never crashes the game. So it's due at once, as 0 is. The alternative is
+  to end the script with a new kind of failure.
 
 ## Rules that must always hold
 1. My scripts wake on the same frames, and in the same order, as if every condition, branch and
@@ -25,6 +24,11 @@
 9. A run is one run, however many activities it has. It has one place in the frame, and ends with at
    most one `finished` or `failed` event.
 10. A script gets past any one wait, race or loop test at most once in a frame.
+11. A timer whose length was worked out is due on the very frame on which a fixed one of that length
+    would be.
+12. A later change to something that only a timer's length read neither moves the timer nor causes a
+    turn. Nor does deleting its object.
+13. Scripts with only fixed timers pay nothing, in speed or memory, for the worked-out kind.
 
 ## Other rules that a user would notice
 - A script's first turn is in the first frame after it's started, and a timer counts from the frame
@@ -34,12 +38,16 @@
 - Deleting a script's `me()` doesn't stop it. It fails when it next uses one of that object's fields.
 - Deleting an object twice does nothing, and a field of `nobody()` fails as a deleted object's does.
 - A stopped script sends no event, and a race with no branches sleeps until it's stopped.
-- A timer's length is fixed when its step is built. A negative one is the caller's mistake, and
-  panics.
+- A negative length for a fixed timer is the caller's mistake, and panics when its step is built.
+- Any other timer's length is worked out when its sleep or branch is first taken, afresh each time
+  that a run or an activity reaches the step. It may be any Int, and the largest just never come due.
+- A length that fails counts as a condition that fails in that place. So in a sleep or a race that
+  was already passed in this frame, it stops there, and is worked out again when it's next taken.
 - A wait for "the guard exists and is asleep" never fails, and sleeps for good once he's deleted.
 - A race's timers count from the frame in which the script reached it, even if it stopped there
   before it took them. An activity starts when it's first taken.
 - A wait or a race that fails has been passed for that frame. One that's canceled hasn't.
+- An activity's failure counts at once, even in a race that was already decided in this frame.
 - An activity's write earns its run another turn only if one of the run's conditions holds or fails
   when the turn ends.
 - Variables and fields last as long as the runtime. Its tables' memory is reused and never given
