@@ -87,12 +87,11 @@ fn Wait.new(take exits: List<Exit>) -> Wait {
   Wait { check: Check.new(conditions), exits, shortest_timer, timeout }
 }
 
-// One entry in a race. If it has an activity, its trigger counts only once that has ended.
-pub type Branch<Cue: Owned + Copy> {
-  trigger: Trigger,
-  steps: Step<Cue>,
-  activity: Step<Cue>? = none,
-}
+// One entry in a race, and the steps to run if it wins.
+pub type Branch<Cue: Owned + Copy> { entry: Entry<Cue>, steps: Step<Cue> }
+
+// A race that has only triggers is one wait. Any other entry makes it a group.
+type Entry<Cue: Owned + Copy> = trigger(Trigger) | activity(Step<Cue>)
 
 fn single<Cue: Owned + Copy>(take action: Action<Cue>) -> Step<Cue> {
   Step { instructions: [Instruction { action }] }
@@ -182,42 +181,30 @@ pub fn sleep<Cue: Owned + Copy>(frames: Size) -> Step<Cue> {
 // taken in the order they're listed, and the first that holds or fails decides. That cancels the
 // other branches' activities.
 pub fn race<Cue: Owned + Copy>(take branches: List<Branch<Cue>>) -> Step<Cue> {
-  has_activities = branches.any(branch => branch.activity is not none)
+  is_group = branches.any(branch => branch.entry is not :trigger(_))
   end = 1 + branches.sum(branch => branch.steps.size() + 1)
   var exits = List<Exit>(), bodies = List<Step<Cue>>(), offset = 1
-  var activities = List<Step<Cue>?>()
+  var entries = List<(Entry<Cue>, Int)>()
   for branch in take branches {
-    if has_activities { activities.push(branch.activity) }
-    exits.push(Exit { trigger: branch.trigger, offset })
+    match take branch.entry {
+      :trigger(trigger) if not is_group => exits.push(Exit { trigger, offset })
+      entry => entries.push((entry, offset))
+    }
+
     last = offset + branch.steps.size()
     bodies.push(sequence([branch.steps, single(:jump(end - last))]))
     offset = last + 1
   }
 
-  contest = if has_activities {
-    racing_group(exits, activities)
-  } else {
-    single<Cue>(:wait(Wait.new(exits)))
-  }
-
+  contest = if is_group { racing_group(entries) } else { single<Cue>(:wait(Wait.new(exits))) }
   sequence([contest, sequence(bodies)])
 }
 
-// Stands in for a race's wait. Each exit has an activity or none, and its jump is given from the
-// group's last instruction.
-fn racing_group<Cue: Owned + Copy>(
-  take exits: List<Exit>,
-  take activities: List<Step<Cue>?>,
-) -> Step<Cue> {
+// Stands in for a race's wait. Each entry's jump is given from the group's last instruction.
+fn racing_group<Cue: Owned + Copy>(take entries: List<(Entry<Cue>, Int)>) -> Step<Cue> {
   var members = List<Step<Cue>>(), distance_to_end = 1
-  for number, exit in reverse exits {
-    branch = Action<Cue>.branch(Wait.new([Exit { ..exit, offset: distance_to_end + exit.offset }]))
-    member = if activities[number].take() is some(body) {
-      activity_of(body, branch)
-    } else {
-      single(branch)
-    }
-
+  while entries.pop() is some((entry, offset)) {
+    member = entry.into_member(distance_to_end + offset)
     distance_to_end += member.size()
     members.push(member)
   }
@@ -226,17 +213,25 @@ fn racing_group<Cue: Owned + Copy>(
   group_of(members)
 }
 
+// Its instructions in a group, the last of which takes this jump if it wins.
+fn Entry.into_member(take self, offset: Int) -> Step<Cue> {
+  match take self {
+    :trigger(trigger) => single(:branch(Wait.new([Exit { trigger, offset }])))
+    :activity(body) => activity_of(body, :branch(Wait.new([Exit { trigger: :timer(0), offset }])))
+  }
+}
+
 // A branch of a race that holds when its condition does.
 pub fn when<Cue: Owned + Copy>(
   take condition: any Operand of Bool,
   take steps: List<Step<Cue>>,
 ) -> Branch<Cue> {
-  Branch { trigger: :condition(code_of(condition)), steps: sequence(steps) }
+  Branch { entry: :trigger(:condition(code_of(condition))), steps: sequence(steps) }
 }
 
 // A branch of a race that holds once the script has been in that race for so many frames.
 pub fn after<Cue: Owned + Copy>(frames: Size, take steps: List<Step<Cue>>) -> Branch<Cue> {
-  Branch { trigger: :timer(frames), steps: sequence(steps) }
+  Branch { entry: :trigger(:timer(frames)), steps: sequence(steps) }
 }
 
 // A branch of a race that runs an activity, and holds once that has reached its end. If another
@@ -246,7 +241,7 @@ pub fn when_done<Cue: Owned + Copy>(
   take activity: List<Step<Cue>>,
   take steps: List<Step<Cue>>,
 ) -> Branch<Cue> {
-  Branch { trigger: :timer(0), steps: sequence(steps), activity: sequence(activity) }
+  Branch { entry: :activity(sequence(activity)), steps: sequence(steps) }
 }
 
 // Runs several activities beside each other, and goes on in the turn in which all have ended. An
