@@ -1,4 +1,4 @@
-// Runs a script's turn while it's in a step that has activities.
+// Runs a script's turn while it's in a step that has activities or worked-out timers.
 //
 // The run is still one sleeper. Each of its turns takes every activity, just as polling would, and
 // only then works out what the survivors are waiting for. So a canceled activity has no watch or
@@ -40,10 +40,10 @@ fn World.take_group(edit self, program: [Instruction<Cue>], start: Int, runner: 
 // Runs one instruction of a group, and returns where the next is.
 inline fn World.advance(edit self, instruction: Instruction<Cue>, at: Int, runner: Runner) -> Int
     fails Failure {
-  spot = Spot { at: u32(at), since: @activities.resume(at) else @frame }
+  spot = @activities.resume(at) else Spot { at: u32(at), frame: @frame }
   match instruction.action {
     :begin_group(size) => {
-      @activities.begin_group(at, at + size, spot.since)
+      @activities.begin_group(at, at + size, spot.frame)
       at + 1
     }
     :begin_activity(size) => @activities.begin_activity(at + 1, at + size)
@@ -59,18 +59,20 @@ inline fn World.advance(edit self, instruction: Instruction<Cue>, at: Int, runne
       if @activities.groups.is_empty() { at } else { @activities.sleep() }
     }
     :wait(wait) => {
-      passage = @try_to_pass(wait, at, spot.since, runner)
+      passage = @try_to_pass(wait, at, spot.frame, runner)
       if passage is :left(offset) { return at + offset }
       @activities.stop_at(Spot { ..spot, is_held: passage is :held })
       @activities.sleep()
     }
     :branch(wait) => {
       // Its timer and the rule of once a frame are both its race's.
-      Group { start, end, since, .. } = @activities.innermost()
+      Group { start, since, .. } = @activities.innermost()
       passage = @try_to_pass(wait, start, since, runner)
-      if passage is :left(offset) { return @leave_for(at + offset) }
-      @activities.wait_at(Spot { at: spot.at, since, is_held: passage is :held })
-      if passage is :held { end } else { at + 1 }
+      @end_branch(Spot { at: spot.at, frame: since }, passage)
+    }
+    :timer_branch(length, offset) => {
+      (timer, passage) = @try_timer(length, offset, spot, @activities.innermost(), runner)
+      @end_branch(timer, passage)
     }
     :loop_test(_, _) if @has_passed(at) => {
       @activities.stop_at(Spot { ..spot, is_held: true })
@@ -78,6 +80,13 @@ inline fn World.advance(edit self, instruction: Instruction<Cue>, at: Int, runne
     }
     else => at + (@execute(instruction, at, runner) else panic("no other step ends a turn"))
   }
+}
+
+// Returns where the next instruction is, once a race's branch has been taken.
+inline fn World.end_branch(edit self, spot: Spot, passage: Passage) -> Int {
+  if passage is :left(offset) { return @leave_for(Int(spot.at) + offset) }
+  @activities.wait_at(Spot { ..spot, is_held: passage is :held })
+  if passage is :held { @activities.innermost().end } else { Int(spot.at) + 1 }
 }
 
 inline fn World.has_passed(self, at: Int) -> Bool { @last_turns[at] == @full_turns }
@@ -101,6 +110,31 @@ fn World.try_to_pass(edit self, wait: Wait, step: Int, since: Int, runner: Runne
 
   offset = exit else return :asleep
   if @comes_round(step) { :held } else { :left(offset) }
+}
+
+// Checks a timer of the race that's this group, and returns the spot to keep for it. Its length is
+// worked out only if it has no deadline yet.
+fn World.try_timer(
+  edit self,
+  length: Formula,
+  offset: Int,
+  spot: Spot,
+  group: Group,
+  runner: Runner,
+) -> (Spot, Passage) fails Failure {
+  var timer = spot
+  if not timer.is_deadline {
+    frames = @work_out(length, runner) catch failure {
+      if @comes_round(group.start) { return (spot, :held) }
+      fail failure
+    }
+
+    // No game gets to the last frame that an Int can count, so that stands for any later one.
+    timer = Spot { at: spot.at, frame: group.since.saturating_add(frames), is_deadline: true }
+  }
+
+  if @frame < timer.frame { return (timer, :asleep) }
+  (timer, if @comes_round(group.start) { :held } else { :left(offset) })
 }
 
 // Ends each group that a jump to this instruction leaves, and returns the instruction.
@@ -148,7 +182,7 @@ fn quiet_frames<Cue: Owned + Copy>(
         and if wait_at(program, spot) is some(wait) {
           wait.is_false_in(store, me)
             and wait.is_covered(store, me, machine.reads)
-            and wait.outlasts(frame + result - 1 - spot.since)
+            and wait.outlasts(frame + result - 1 - spot.frame)
         }
     }
   }
@@ -167,16 +201,17 @@ fn quiet_frames<Cue: Owned + Copy>(
           and if wait_at(program, earlier) is some(wait) {
             wait.is_false_in(store, me)
               and wait.is_covered(store, me, machine.reads)
-              and wait.outlasts(frame + frames - 1 - earlier.since)
+              and wait.outlasts(frame + frames - 1 - earlier.frame)
           }
       }
     }
 
     if spot.is_held { return 1 }
+    if spot.is_deadline { frames = min(frames, spot.frame - frame) }
     :wait(wait) | :branch(wait) = program[spot.at].action else continue
     if not wait.is_all_false(store, me, edit machine) { return 1 }
     if wait.shortest_timer != endless {
-      frames = min(frames, wait.shortest_timer - (frame - spot.since))
+      frames = min(frames, wait.shortest_timer - (frame - spot.frame))
     }
   }
 

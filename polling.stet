@@ -138,7 +138,7 @@ spec fn calls_for_turn<Cue: Owned + Copy>(
   if spot.is_held { return frames == 1 }
   wait = wait_at(program, spot) else return false
   (frames == 1 and not wait.is_false_in(store, me))
-    or not wait.outlasts(frame + frames - spot.since)
+    or not wait.outlasts(frame + frames - spot.frame)
 }
 
 // The check of the wait that a script is asleep in.

@@ -27,12 +27,15 @@ type Action<Cue: Owned + Copy> =
   | test(Formula, Int)
   | loop_test(Formula, Int)
   | finish
-  // A group is a step that has activities. These two have the distance to their last instruction.
+  // A group is a step that has activities or worked-out timers. These two have the distance to
+  // their last instruction.
   | begin_group(Size)
   | begin_activity(Size)
   | end_activity
-  // One branch of a race that has activities. An activity there ends in one that always holds.
+  // One branch of a race that's a group. An activity there ends in one that always holds.
   | branch(Wait)
+  // A branch that's a timer whose length is worked out, and its jump.
+  | timer_branch(Formula, Int)
   | end_group
 
 // What can end a wait: a condition, or a number of frames since the script reached it.
@@ -90,8 +93,9 @@ fn Wait.new(take exits: List<Exit>) -> Wait {
 // One entry in a race, and the steps to run if it wins.
 pub type Branch<Cue: Owned + Copy> { entry: Entry<Cue>, steps: Step<Cue> }
 
-// A race that has only triggers is one wait. Any other entry makes it a group.
-type Entry<Cue: Owned + Copy> = trigger(Trigger) | activity(Step<Cue>)
+// A race that has only triggers is one wait. Any other entry makes it a group, since only a group
+// keeps anything for each run.
+type Entry<Cue: Owned + Copy> = trigger(Trigger) | length(Formula) | activity(Step<Cue>)
 
 fn single<Cue: Owned + Copy>(take action: Action<Cue>) -> Step<Cue> {
   Step { instructions: [Instruction { action }] }
@@ -177,6 +181,13 @@ pub fn sleep<Cue: Owned + Copy>(frames: Size) -> Step<Cue> {
   single(:wait(Wait.new([Exit { trigger: :timer(frames), offset: 1 }])))
 }
 
+// Works out a length when the script gets here, and then sleeps for that many frames, whatever
+// happens to what it read. A length of 0 or less goes on at once, and one that can't be worked out
+// fails as a condition does.
+pub fn sleep_for<Cue: Owned + Copy>(take length: any Operand of Int) -> Step<Cue> {
+  racing_group([(Entry<Cue>.length(formula_of(length)), 1)])
+}
+
 // Sleeps until one of the branches holds, runs that branch's steps, and then goes on. Branches are
 // taken in the order they're listed, and the first that holds or fails decides. That cancels the
 // other branches' activities.
@@ -217,6 +228,7 @@ fn racing_group<Cue: Owned + Copy>(take entries: List<(Entry<Cue>, Int)>) -> Ste
 fn Entry.into_member(take self, offset: Int) -> Step<Cue> {
   match take self {
     :trigger(trigger) => single(:branch(Wait.new([Exit { trigger, offset }])))
+    :length(length) => single(:timer_branch(length, offset))
     :activity(body) => activity_of(body, :branch(Wait.new([Exit { trigger: :timer(0), offset }])))
   }
 }
@@ -232,6 +244,15 @@ pub fn when<Cue: Owned + Copy>(
 // A branch of a race that holds once the script has been in that race for so many frames.
 pub fn after<Cue: Owned + Copy>(frames: Size, take steps: List<Step<Cue>>) -> Branch<Cue> {
   Branch { entry: :trigger(:timer(frames)), steps: sequence(steps) }
+}
+
+// Like `after`, but its length is worked out as `sleep_for`'s is, when the branch is first taken.
+// It still counts from the frame in which the script reached the race.
+pub fn after_waiting<Cue: Owned + Copy>(
+  take length: any Operand of Int,
+  take steps: List<Step<Cue>>,
+) -> Branch<Cue> {
+  Branch { entry: :length(formula_of(length)), steps: sequence(steps) }
 }
 
 // A branch of a race that runs an activity, and holds once that has reached its end. If another

@@ -4,12 +4,16 @@
 // the program, so the order of their instructions is the order in which they're taken, however they
 // nest. All that a run keeps is then a sorted list of spots. A turn reads that list and writes the
 // next, and canceling a group is just dropping the spots in its stretch.
+//
+// A step that works out a timer's length is a group too, and that timer's spot holds its deadline.
 
 // An instruction at which an activity has stopped, or that begins a group which isn't over.
 pub data Spot {
   at: u32,
-  // The frame in which it was reached.
-  since: Int,
+  // The frame in which it was reached or, for a deadline, in which it's due.
+  frame: Int,
+  // It's a timer whose length has been worked out.
+  is_deadline: Bool = false,
   // It would have gone on, but for the rule of once a frame.
   is_held: Bool = false,
 }
@@ -89,18 +93,16 @@ pub inline fn Activities.forget(edit self, run: Int) {
   if not @saved.is_empty() { _ = @saved.swap_remove(run) }
 }
 
-// If the last turn stopped at this instruction, uses up that spot and returns when it was reached.
-pub inline fn Activities.resume(edit self, at: Int) -> Int? {
+// If the last turn stopped at this instruction, uses up that spot and returns it.
+pub inline fn Activities.resume(edit self, at: Int) -> Spot? {
   spot = try @ahead.last()
-  if spot.at != at { return none }
-  _ = @ahead.pop()
-  spot.since
+  if spot.at == at { @ahead.pop() } else { none }
 }
 
 pub inline fn Activities.innermost(self) -> Group { @groups[@groups.size - 1] }
 
 pub inline fn Activities.begin_group(edit self, start: Int, end: Int, since: Int) {
-  @stop_at(Spot { at: u32(start), since })
+  @stop_at(Spot { at: u32(start), frame: since })
   @groups.push(Group { start, end, since })
 }
 

@@ -1,0 +1,134 @@
+// Timers whose lengths are worked out.
+
+import waituntil { Branch, Operand, Runtime, after, after_waiting, attempt, emit, forever, me }
+import waituntil { race, set, sleep, sleep_for, together, when, when_done }
+import ./helpers { story }
+
+test "each run of a script sleeps for its own object's delay" {
+  var game = Runtime<Text>.new()
+  delay = game.add_field(0)
+  script = game.define([sleep_for(me().field(delay)), emit("go")])
+  units = List.filled_by(3, _ => game.create())
+  for at, frames in [5, 0, 2] {
+    game.set_field(units[at], delay, frames)
+    game.start(script, units[at])
+  }
+
+  for (frame, unit) in [(1, units[1]), (3, units[2]), (6, units[0])] {
+    expect story(edit game, frame - 1) == ""
+    expect game.tick().map(event => (event.me, event.what))
+      == [(unit, :emitted("go")), (unit, :finished)]
+  }
+
+  expect story(edit game, 40) == "" and game.turns() == 5
+}
+
+test "a length is worked out afresh each time that the script reaches it" {
+  var game = Runtime<Text>.new()
+  reload = game.add_variable(10)
+  game.start(game.define([forever([emit("shot"), sleep_for(reload)])]))
+  expect story(edit game, 3) == "1: shot"
+  game.set(reload, 3)
+  expect story(edit game, 14) == "11: shot, 14: shot"
+  game.set(reload, 20)
+  expect story(edit game, 40) == "17: shot, 37: shot" and game.turns() == 5
+}
+
+test "a race mixes a condition with both kinds of timer, and a tie goes to the first listed" {
+  (initial, opens, ending) = each(
+    (2, false, "5: bored finished"),
+    (3, false, "7: bored finished"),
+    (4, false, "7: late finished"),
+    (3, true, "7: enter finished"),
+  )
+
+  var game = Runtime<Text>.new()
+  (is_open, patience) = (game.add_variable(false), game.add_variable(initial))
+  game.start(game.define([
+    race([
+      when(is_open, [emit("enter")]),
+      after_waiting(patience.times(2), [emit("bored")]),
+      after(6, [emit("late")]),
+    ]),
+  ]))
+
+  opening = story(edit game, 6)
+  game.set(is_open, opens)
+  expect opening + story(edit game, 40) == ending and game.turns() == 2
+}
+
+test "checking a race's condition again doesn't work out its timer again" {
+  var game = Runtime<Text>.new()
+  n = game.add_variable(8)
+  game.start(game.define([
+    race([when(n.greater_than(100), [emit("big")]), after_waiting(n, [emit("late")])]),
+  ]))
+
+  expect story(edit game, 2) == ""
+  game.set(n, 1)
+  expect story(edit game, 5) == ""
+  game.set(n, 30)
+  expect story(edit game, 40) == "9: late finished" and game.turns() == 4
+}
+
+test "each activity has its own length" {
+  var game = Runtime<Text>.new()
+  n = game.add_variable(5)
+  game.start(game.define([
+    together([[sleep_for(n), emit("a")], [set(n, 2), sleep_for(n), emit("b")]]),
+  ]))
+  expect story(edit game, 40) == "3: b, 6: a finished" and game.turns() == 3
+}
+
+test "a branch's length sees the writes of earlier activities, and not of later ones" {
+  (is_swapped, ending) = each((false, "3: late finished"), (true, "6: late finished"))
+  var game = Runtime<Text>.new()
+  n = game.add_variable(5)
+  branches: List<Branch<Text>> = [
+    when_done([set(n, 2), sleep(10)], []),
+    after_waiting(n, [emit("late")]),
+  ]
+  game.start(game.define([race(if is_swapped { branches.reversed() } else { branches })]))
+  expect story(edit game, 40) == ending and game.turns() == 2
+}
+
+test "a length needs its object only until it has been worked out" {
+  (frames_before, ending, turns) = each((0, "1: gone finished", 1), (1, "5: go finished", 2))
+  var game = Runtime<Text>.new()
+  (delay, hero, foe) = (game.add_field(4), game.create(), game.create())
+  target = game.add_field(foe)
+  script =
+    game.define([attempt([sleep_for(me().field(target).field(delay)), emit("go")], [emit("gone")])])
+
+  game.start(script, hero)
+  expect story(edit game, frames_before) == ""
+  game.delete(foe)
+  expect story(edit game, 40) == ending and game.turns() == turns
+}
+
+test "50,000 guards take no turns when everything that their lengths read changes" {
+  set_time_limit(120s)
+  var game = Runtime<Text>.new()
+  (pause, delay) = (game.add_variable(20_000), game.add_field(0))
+  doze = game.define([sleep_for(pause.plus(me().field(delay))), emit("up")])
+  guards = List.filled_by(50_000, _ => game.create())
+  for at, guard in guards {
+    game.set_field(guard, delay, at % 2)
+    game.start(doze, guard)
+  }
+
+  expect story(edit game, 1) == ""
+  game.set(pause, 1)
+  for guard in guards { game.set_field(guard, delay, 7) }
+  expect story(edit game, 20_000) == "" and game.turns() == 50_000
+  for first in 0..2 {
+    events = game.tick().map(event => (event.me, event.what))
+    expect events.size == 50_000
+    for at in 0..50_000 by 2 {
+      guard = guards[first + at]
+      expect events[at] == (guard, :emitted("up")) and events[at + 1] == (guard, :finished)
+    }
+  }
+
+  expect game.running == 0
+}
