@@ -94,9 +94,13 @@ fn Names.step(self, step: Statement) -> Step<Int> {
     :wait(_, [(:timer(frames), then)]) => {
       waituntil.sequence([waituntil.sleep(frames), waituntil.sequence(@steps(then))])
     }
+    :wait(_, [(:length(length), then)]) => {
+      waituntil.sequence([waituntil.sleep_for(@number(length)), waituntil.sequence(@steps(then))])
+    }
     :wait(_, branches) => waituntil.race(branches.map(((trigger, then)) => match trigger {
       :holds(condition) => waituntil.when<Int>(@condition(condition), @steps(then))
       :timer(frames) => waituntil.after<Int>(frames, @steps(then))
+      :length(length) => waituntil.after_waiting<Int>(@number(length), @steps(then))
       :done(activity) => waituntil.when_done<Int>(@steps(activity), @steps(then))
     }))
     :together(activities) => waituntil.together(activities.map(activity => @steps(activity)))
@@ -333,7 +337,7 @@ fn Pair.play(edit self, edit author: Author, crowd: Size, frames: Size) {
 }
 
 fn play(seed: Int, crowd: Size, frames: Size) {
-  var author = Author.new(seed), pair = Pair.new(edit author, each(false, true))
+  var author = Author.new(seed, each(false, true)), pair = Pair.new(edit author, each(false, true))
   pair.play(edit author, crowd, frames)
 }
 
@@ -349,8 +353,10 @@ test "so does a long one" { play(each(0..8), 10, 400) }
 
 test "so does one whose activities keep interrupting each other" (seed: Int) {
   set_time_limit(120s)
+  has_lengths = each(false, true)
   for round in 0..4 {
-    var author = Author.new(seed ^ (round << 40)), pair = Pair.empty(edit author, true)
+    var author = Author.new(seed ^ (round << 40), has_lengths)
+    var pair = Pair.empty(edit author, true)
     for _ in 0..6 { pair.add_script(author.tangle()) }
     pair.play(edit author, 5, 25)
   }
@@ -359,8 +365,10 @@ test "so does one whose activities keep interrupting each other" (seed: Int) {
 // In a busy game, a run that misses its own wake is usually woken by something else.
 test "so does one such script by itself, in a game that seldom writes" (seed: Int) {
   set_time_limit(120s)
+  has_lengths = each(false, true)
   for round in 0..20 {
-    var author = Author.new(seed ^ (round << 40)), pair = Pair.empty(edit author, true)
+    var author = Author.new(seed ^ (round << 40), has_lengths)
+    var pair = Pair.empty(edit author, true)
     for _ in 0..6 { pair.add_script(author.tangle()) }
     pair.game.set(pair.names.targets[0], pair.names.object(0))
     pair.model.put(:target(0), 0)
@@ -381,7 +389,8 @@ test "so does one with more than a group of scripts" {
 // Each spell of play comes as the timers of about 4,096 frames from the one before are due.
 test "so does one whose distant timers run out" (seed: Int) {
   set_time_limit(120s)
-  var author = Author.new(seed), pair = Pair.new(edit author, each(false, true))
+  (has_activities, has_lengths) = each((false, false), (true, false), (true, true))
+  var author = Author.new(seed, has_lengths), pair = Pair.new(edit author, has_activities)
   for _ in 0..2 {
     pair.play(edit author, 5, 8)
     for _ in 0..4088 { pair.tick() }

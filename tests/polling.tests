@@ -21,6 +21,8 @@ type Strand {
   frames_waited: Int = 0,
   // Those that its current step has started, by their place in that step's list.
   activities: Map<Int, Strand> = Map(),
+  // The lengths that have been worked out for that step's timers, likewise.
+  lengths: Map<Int, Int> = Map(),
   // Only the rule of once a frame has stopped it.
   is_held: Bool = false,
 }
@@ -145,12 +147,29 @@ fn Model.holds(edit self, who: Int, condition: Condition) -> Bool fails Mishap {
   }
 }
 
-fn Model.is_met(edit self, who: Int, trigger: Trigger, frames_waited: Int) -> Bool fails Mishap {
+fn Model.is_met(edit self, who: Int, strand: Strand, index: Int, trigger: Trigger) -> Bool
+    fails Mishap {
   match trigger {
     :holds(condition) => @holds(who, condition)
-    :timer(frames) => frames_waited >= frames
+    :timer(frames) => strand.frames_waited >= frames
+    :length(_) => strand.lengths.get(index) is some(frames) and strand.frames_waited >= frames
     :done(_) => false
   }
+}
+
+// Takes a condition or a timer, and returns whether it holds.
+fn Model.take_trigger(
+  edit self,
+  who: Int,
+  edit strand: Strand,
+  index: Int,
+  trigger: Trigger,
+) -> Bool fails Mishap {
+  if trigger is :length(length) and not strand.lengths.has(index) {
+    strand.lengths[index] = @number(who, length)
+  }
+
+  @is_met(who, strand, index, trigger)
 }
 
 // Takes each branch of a wait or a race once, and returns the number of the one that wins.
@@ -166,7 +185,7 @@ fn Model.winner(
     holds = if trigger is :done(steps) {
       @take_activity(who, edit strand, index, steps)
     } else {
-      @is_met(who, trigger, strand.frames_waited) catch mishap {
+      @take_trigger(who, edit strand, index, trigger) catch mishap {
         if not is_decided { fail mishap }
         true
       }
@@ -280,6 +299,7 @@ fn Model.poll(edit self, who: Int, edit strand: Strand) -> Bool fails Mishap | F
 
     strand.frames_waited = 0
     strand.activities.clear()
+    strand.lengths.clear()
   }
 
   true
@@ -290,10 +310,8 @@ fn Model.poll(edit self, who: Int, edit strand: Strand) -> Bool fails Mishap | F
 fn Model.note_waits(edit self, who: Int, strand: Strand) {
   if strand.is_held { @runs[who].is_owed_a_turn = true }
   if strand.work.last() is some(:perform(:wait(_, branches))) {
-    for (trigger, _) in branches {
-      if @is_met(who, trigger, strand.frames_waited) catch _ { true } {
-        @runs[who].is_owed_a_turn = true
-      }
+    for index, (trigger, _) in branches {
+      if @is_met(who, strand, index, trigger) catch _ { true } { @runs[who].is_owed_a_turn = true }
     }
   }
 

@@ -31,7 +31,7 @@ pub type Condition =
   | both(Condition, Condition)
   | either(Condition, Condition)
 
-pub type Trigger = holds(Condition) | timer(Size) | done(List<Statement>)
+pub type Trigger = holds(Condition) | timer(Size) | length(Number) | done(List<Statement>)
 
 // A wait or a loop has a label that no other has.
 pub type Statement =
@@ -55,12 +55,16 @@ pub type Author {
   labels: Int = 0,
   // Whether the scripts that it writes from now on may have activities.
   pub has_activities: Bool = false,
+  // Whether they may have timers whose lengths are worked out.
+  has_lengths: Bool,
   // How many counters and number fields the game has so far.
   pub counters: Size = few,
   pub stats: Size = few,
 }
 
-pub fn Author.new(seed: Int) -> Author { Author { rng: random.new(seed) } }
+pub fn Author.new(seed: Int, has_lengths: Bool) -> Author {
+  Author { rng: random.new(seed), has_lengths }
+}
 
 pub fn Author.below(edit self, limit: Int) -> Int { @rng.below(limit) }
 
@@ -128,11 +132,17 @@ fn Author.frames(edit self) -> Size {
   }
 }
 
+fn Author.length(edit self) -> Number {
+  if @below(2) == 0 { @number() } else { :sum(@number(), :literal(@frames())) }
+}
+
 fn Author.wait(edit self, depth: Int) -> Statement {
   var branches = List<(Trigger, List<Statement>)>()
   for _ in 0..=@below(3) {
     trigger: Trigger = if @has_activities and @below(3) == 0 {
       :done(@activity(depth - 1))
+    } else if @has_lengths and @below(4) == 0 {
+      :length(@length())
     } else if @below(4) == 0 {
       :timer(@frames())
     } else {
@@ -209,12 +219,20 @@ fn Author.switch(edit self) -> Condition {
   }
 }
 
+// A short timer. If its length is worked out, a tangle's own steps change that or make it fail.
+fn Author.fuse(edit self, limit: Size) -> Trigger {
+  if not @has_lengths or @below(3) == 0 { return :timer(@below(limit)) }
+  base: Number = if @below(3) == 0 { :stat(:target(0), 0) } else { :literal(@below(2)) }
+  :length(:sum(base, :counter(0)))
+}
+
 fn Author.knot(edit self, depth: Int) -> Statement {
+  if @has_lengths and @below(6) == 0 { return :set_counter(0, :literal(@below(5) - 1)) }
   match @below(if depth == 0 { 6 } else { 16 }) {
     0 | 1 => :set_flag(@below(2), @switch())
     2 => :set_flag(@below(2), :fixed(@below(2) == 0))
     3 => :set_target(0, if @below(3) == 0 { :known(-1) } else { :me })
-    4 => :wait(@label(), [(:timer(@below(4)), [])])
+    4 => :wait(@label(), [(@fuse(4), [])])
     5 => :wait(@label(), [(:holds(@switch()), [])])
     6 | 7 => :together(List.filled_by(1 + @below(3), _ => @knots(depth - 1)))
     8 | 9 => :attempt([@knot(depth - 1)], @knots(0))
@@ -223,7 +241,7 @@ fn Author.knot(edit self, depth: Int) -> Statement {
       @label(),
       List.filled_by(1 + @below(3), _ => {
         trigger: Trigger = match @below(4) {
-          0 => :timer(@below(5))
+          0 => @fuse(5)
           1 => :holds(@switch())
           else => :done(@knots(depth - 1))
         }
