@@ -1,7 +1,7 @@
 // Timers whose lengths are worked out.
 
 import waituntil { Branch, Operand, Runtime, after, after_waiting, attempt, emit, forever, me }
-import waituntil { race, set, sleep, sleep_for, together, when, when_done }
+import waituntil { nobody, race, set, sleep, sleep_for, together, when, when_done }
 import ./helpers { story }
 
 test "each run of a script sleeps for its own object's delay" {
@@ -131,4 +131,101 @@ test "50,000 guards take no turns when everything that their lengths read change
   }
 
   expect game.running == 0
+}
+
+test "it's due with a fixed timer of the same length, lap after lap, and takes as many turns" {
+  length = each(0, 1, 2, 4095, 4096, 4097)
+  var fixed = Runtime<Text>.new(), game = Runtime<Text>.new()
+  n = game.add_variable(length)
+  fixed.start(fixed.define([forever([sleep(length), emit("up")])]))
+  game.start(game.define([forever([sleep_for(n), emit("up")])]))
+  last = 3 * length + 3
+  expect story(edit game, last) == story(edit fixed, last) and game.turns() == fixed.turns()
+}
+
+test "a negative length is due at once, and no sooner than 0 is" {
+  var game = Runtime<Text>.new()
+  n = game.add_variable(each(-1, Int.min_value()))
+  game.start(game.define([
+    sleep_for(n),
+    race([after(0, [emit("zero")]), after_waiting(n, [emit("negative")])]),
+  ]))
+
+  expect story(edit game, 40) == "1: zero finished"
+}
+
+test "the largest lengths just go on sleeping" {
+  var game = Runtime<Text>.new()
+  n = game.add_variable(each(1 << 56, Int.max_value() - 1, Int.max_value()))
+  noise = game.add_variable(0)
+  run = game.start(game.define([sleep_for(n)]))
+  game.start(game.define([race([after_waiting(n, []), when(noise.equals(2), [emit("up")])])]))
+  expect story(edit game, 3) == ""
+  game.set(noise, 1)
+  expect story(edit game, 5000) == "" and game.turns() == 3
+  game.set(noise, 2)
+  expect story(edit game, 5001) == "5001: up finished" and game.stop(run)
+}
+
+test "bad arithmetic in a length ends the script, even in an attempt" {
+  var game = Runtime<Text>.new()
+  n = game.add_variable(Int.max_value())
+  for length in [n.plus(1), n.divided_by(0)] {
+    game.start(game.define([attempt([sleep_for(length)], [emit("gone")])]))
+  }
+
+  expect story(edit game, 40) == "1: overflow! zero!"
+}
+
+test "a length that fails beats a later branch, and isn't taken after an earlier one that holds" {
+  var game = Runtime<Text>.new()
+  delay = game.add_field(0)
+  broken = after_waiting<Text>(nobody().field(delay), [])
+  ready = when<Text>(true, [emit("ready")])
+  game.start(game.define([race([broken, ready])]))
+  game.start(game.define([race([ready, broken])]))
+  expect story(edit game, 40) == "1: missing! ready finished"
+}
+
+// The race is reached for the second time in frame 2, and stops at the alarm.
+test "a race that stops short of a timer works it out later, but counts from when it was reached" {
+  (is_swapped, ending) = each((false, "7: late"), (true, "22: late"))
+  var game = Runtime<Text>.new()
+  (alarm, n) = (game.add_variable(false), game.add_variable(20))
+  branches: List<Branch<Text>> = [
+    when(alarm, [emit("chase")]),
+    after_waiting(n, [emit("late"), sleep(99)]),
+  ]
+  contest = race(if is_swapped { branches.reversed() } else { branches })
+  game.start(game.define([forever([contest])]))
+  _ = game.tick()
+  game.set(alarm, true)
+  expect story(edit game, 2) == "2: chase"
+  game.set(alarm, false)
+  game.set(n, 5)
+  expect story(edit game, 40) == ending
+}
+
+test "a repeated sleep that's held back for a frame keeps its length of 0" {
+  var game = Runtime<Text>.new()
+  n = game.add_variable(1)
+  game.start(game.define([forever([sleep_for(n), emit("up")])]))
+  _ = game.tick()
+  game.set(n, 0)
+  expect story(edit game, 2) == "2: up"
+  game.set(n, 30)
+  expect story(edit game, 40) == "3: up, 33: up"
+}
+
+test "a repeated sleep stops at a length that fails, and tries it again in the next frame" {
+  (is_replaced, ending) = each((false, "6: missing!"), (true, "9: up"))
+  var game = Runtime<Text>.new()
+  (delay, foe) = (game.add_field(4), game.create())
+  target = game.add_variable(foe)
+  game.start(game.define([forever([sleep_for(target.field(delay)), emit("up")])]))
+  _ = game.tick()
+  game.delete(foe)
+  expect story(edit game, 5) == "5: up"
+  if is_replaced { game.set(target, game.create()) }
+  expect story(edit game, 12) == ending
 }
