@@ -200,3 +200,29 @@ test "nothing is kept for a run's activities once it has left them, in any way" 
   if departure is :is_stopped { game.stop(run) } else { _ = game.tick() }
   expect game.world.activities.footprint() == 0
 }
+
+test "worked-out timers leave nothing behind, whether they run out, lose or are stopped" {
+  var game = Runtime<Int>.new()
+  (short, long) = (game.add_variable(1), game.add_variable(each(4095, 4096, Int.max_value())))
+  script = game.define([race([after_waiting(long, []), after_waiting(short, [])]), sleep_for(long)])
+  game.start(game.define([wait_until(false)]))
+  var footprints = List<Int>()
+  for _ in 0..1000 {
+    run = game.start(script)
+    for _ in 0..3 { expect game.tick().is_empty() }
+    expect game.stop(run) and game.world.activities.footprint() == 0
+    footprints.push(game.world.wakeups.footprint())
+  }
+
+  expect game.turns() == 2001 and footprints.max() == footprints[..10].max()
+}
+
+test "a run keeps no deadline once it's back among fixed timers" {
+  var game = Runtime<Int>.new()
+  n = game.add_variable(1)
+  game.start(game.define([sleep_for(n), sleep(1), race([when(false, []), after(9, [])])]))
+  for frame in 1..=3 {
+    _ = game.tick()
+    expect (game.world.activities.footprint() > 0) == (frame == 1)
+  }
+}

@@ -4,7 +4,7 @@
 
 import waituntil { Field, Object, Operand, Runtime }
 import waituntil { after, emit, forever, me, nobody, race, set_field, sleep, together }
-import waituntil { wait_until, when, when_done }
+import waituntil { after_waiting, sleep_for, wait_until, when, when_done }
 
 const crowd = 1_000_000
 
@@ -106,6 +106,42 @@ fn run_a_crowd_of_activities() {
   }
 }
 
+// Each guard has another length, so one is due in each frame, last first.
+fn sleep_for_lengths_that_keep_changing() {
+  var game = Runtime<Int>.new()
+  (pause, haste) = (game.add_variable(crowd), game.add_field(0))
+  doze = game.define([sleep_for(pause.minus(me().field(haste)))])
+  guards = List.filled_by(crowd, _ => game.create())
+  for at, guard in guards {
+    game.set_field(guard, haste, at)
+    game.start(doze, guard)
+  }
+
+  _ = game.tick()
+  for at, guard in reverse guards {
+    game.set(pause, at)
+    game.delete(guard)
+    events = game.tick()
+    check(
+      events is [event] and event.me == guard and event.what == :finished,
+      "each guard keeps his own length",
+    )
+  }
+
+  check(game.turns() == 2 * crowd, "what only a length read causes no turn")
+}
+
+fn race_a_crowd_of_timers() {
+  count = crowd / 10
+  var game = Runtime<Int>.new()
+  pause = game.add_variable(count)
+  game.start(game.define([
+    race(List.filled_by(count, n => after_waiting<Int>(pause.minus(n), [emit(n)]))),
+  ]))
+  _ = game.tick()
+  check(game.tick()[0].what == :emitted(count - 1), "the shortest timer wins")
+}
+
 // Building a script takes time in the square of its depth, which is what keeps this one shallow.
 fn nest_deeply() {
   depth = 2000
@@ -129,5 +165,7 @@ fn main() {
   sleep_through_a_long_quiet()
   patrol_through_a_long_quiet()
   run_a_crowd_of_activities()
+  sleep_for_lengths_that_keep_changing()
+  race_a_crowd_of_timers()
   nest_deeply()
 }
