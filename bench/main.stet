@@ -1,7 +1,7 @@
 // Times frames with a crowd of sleepers, which is 50,000 unless the argument gives another size.
 
 import waituntil { Field, Object, Operand, Runtime, Variable }
-import waituntil { after, emit, forever, me, race, set_field, sleep, wait_until, when }
+import waituntil { after, emit, forever, me, race, set_field, sleep, sleep_for, wait_until, when }
 
 const woken_at_once = 100
 
@@ -82,6 +82,20 @@ fn measure_timers(size: Size) {
   measure(edit game, "timers of 60 to 659 frames repeat", 3000, (edit _game, _) => {})
 }
 
+fn measure_lengths(size: Size) {
+  var game = Runtime<Int>.new()
+  reload = game.add_field(0)
+  script = game.define([forever([sleep_for(me().field(reload)), emit(0)])])
+  for n in 0..size {
+    turret = game.create()
+    game.set_field(turret, reload, n % 600 + 60)
+    game.start(script, turret)
+  }
+
+  _ = game.tick()
+  measure(edit game, "the same, with worked-out lengths", 3000, (edit _game, _) => {})
+}
+
 fn measure_turnover(size: Size) {
   var game = Runtime<Int>.new()
   never_true = game.add_variable(false)
@@ -112,6 +126,7 @@ fn main() -> u8 {
   Console.print("A frame with {size.with_commas()} sleepers, when:")
   measure_town(size)
   measure_timers(size)
+  measure_lengths(size)
   measure_turnover(size)
   0
 }
