@@ -207,8 +207,11 @@ fn quiet_frames<Cue: Owned + Copy>(
     }
 
     if spot.is_held { return 1 }
-    if spot.is_deadline { frames = min(frames, spot.frame - frame) }
-    :wait(wait) | :branch(wait) = program[spot.at].action else continue
+    :wait(wait) | :branch(wait) = program[spot.at].action else {
+      if spot.is_deadline { frames = min(frames, spot.frame - frame) }
+      continue
+    }
+
     if not wait.is_all_false(store, me, edit machine) { return 1 }
     if wait.shortest_timer != endless {
       frames = min(frames, wait.shortest_timer - (frame - spot.frame))

@@ -139,8 +139,8 @@ inline fn World.execute(edit self, instruction: Instruction<Cue>, at: Int, runne
       @report(runner, :finished)
       return none
     }
-    :begin_group(_) | :begin_activity(_) | :end_activity | :end_group => return none
-    :branch(_) | :timer_branch(_, _) => return none
+    // The rest are a group's. Naming each of them made plain scripts about 2% slower.
+    else => return none
   }
 
   instruction.next
