@@ -122,6 +122,35 @@ fn World.try_timer(
   group: Group,
   runner: Runner,
 ) -> (Spot, Passage) fails Failure {
+  // It's passed at most once in a turn, as any wait is.
+  spec passes = fails or (succeeds and result.1 is :left(_))
+  claim if passes {
+    not (old self).has_passed(group.start) and @has_passed(group.start)
+  }
+
+  claim if succeeds and result.1 is :held { (old self).has_passed(group.start) }
+  claim if succeeds and result.1 is :asleep { @last_turns == old @last_turns }
+
+  // Once it has a deadline, nothing in the game can move that or make it fail.
+  claim if spot.is_deadline {
+    succeeds and result.0 == spot and (result.1 is :asleep) == (@frame < spot.frame)
+  }
+
+  // Until then it fails if its length does, or else is due just when a fixed timer would be.
+  spec applies = length.is_for(old @store) and not (old @store).has_queued()
+  claim if applies and not spot.is_deadline {
+    match length.answer(old @store, runner.me) {
+      :failed(expected) => if fails failure {
+        failure == expected
+      } else {
+        succeeds and result == (spot, :held)
+      }
+      :value(frames) => succeeds
+        and is_deadline_of(result.0, group.since, frames)
+        and (result.1 is :asleep) == (@frame < result.0.frame)
+    }
+  }
+
   var timer = spot
   if not timer.is_deadline {
     frames = @work_out(length, runner) catch failure {
@@ -183,7 +212,18 @@ fn quiet_frames<Cue: Owned + Copy>(
           wait.is_false_in(store, me)
             and wait.is_covered(store, me, machine.reads)
             and wait.outlasts(frame + result - 1 - spot.frame)
+        } else {
+          not spot.is_deadline or frame + result <= spot.frame
         }
+    }
+  }
+
+  // It watches nothing else, such as what a timer's length read.
+  claim if applies and result > 1 {
+    every each in machine.reads {
+      any spot in spots {
+        wait_at(program, spot) is some(wait) and wait.has_read(store, me, each)
+      }
     }
   }
 
@@ -202,6 +242,8 @@ fn quiet_frames<Cue: Owned + Copy>(
             wait.is_false_in(store, me)
               and wait.is_covered(store, me, machine.reads)
               and wait.outlasts(frame + frames - 1 - earlier.frame)
+          } else {
+            not earlier.is_deadline or frame + frames <= earlier.frame
           }
       }
     }
@@ -227,6 +269,10 @@ fn Wait.is_all_false(self, store: Store, me: Object, edit machine: Machine) -> B
   claim if @is_for(store) and result {
     (every each in old machine.reads { machine.reads.has(each) })
       and @is_covered(store, me, machine.reads)
+  }
+
+  claim if @is_for(store) and result {
+    every each in machine.reads { (old machine.reads).has(each) or @has_read(store, me, each) }
   }
 
   for exit in @exits {

@@ -104,6 +104,17 @@ spec fn Wait.is_covered(self, store: Store, me: Object, watched: [code.Read]) ->
   }
 }
 
+spec fn Wait.has_read(self, store: Store, me: Object, each: code.Read) -> Bool {
+  any exit in @exits { exit.reads(store, me).has(each) }
+}
+
+// Whether the spot is due in just those frames in which polling would find a timer of this length
+// due, had it been reached in frame `since`. That leaves out the last frame that an Int can count.
+spec fn is_deadline_of(spot: Spot, since: Int, length: Int) -> Bool {
+  spot.is_deadline
+    and every frame in 0..Int.max_value() { (frame >= spot.frame) == (frame - since >= length) }
+}
+
 // Whether none of its timers is due after so many frames.
 spec fn Wait.outlasts(self, waited: Int) -> Bool {
   every exit in @exits {
@@ -136,7 +147,7 @@ spec fn calls_for_turn<Cue: Owned + Copy>(
   me: Object,
 ) -> Bool {
   if spot.is_held { return frames == 1 }
-  wait = wait_at(program, spot) else return false
+  wait = wait_at(program, spot) else return spot.is_deadline and spot.frame == frame + frames
   (frames == 1 and not wait.is_false_in(store, me))
     or not wait.outlasts(frame + frames - spot.frame)
 }
