@@ -75,6 +75,32 @@ That prints `frame 1: left`, `frame 11: right` and `frame 15: chase`. With 50,00
 - **Failing and ending.** A failure that an activity doesn't handle cancels the others of its step, and is that step's failure. `finish()` ends the whole script from any depth, and so does `stop`. It's all one run, with one instance and one object.
 - **Loops.** If a script comes back to a race that was decided in this frame, the branches are taken as usual, so a repeated activity loses no frame. But at a branch that holds, or a condition that fails, the race stops until the next frame, when it's taken from the top. An activity that has ended stays ended until its race is decided.
 
+## Working out how long to wait
+`sleep` and `after` take a fixed number of frames. `sleep_for` and `after_waiting` take any Int expression, and work wherever those do. This turret sleeps for its own reload time, which the game upgrades:
+
+```stet
+import jam/waituntil { Operand, Runtime, emit, forever, me, sleep_for }
+
+fn main() {
+  var game = Runtime<Text>.new()
+  reload = game.add_field(10)
+  turret = game.create()
+  game.start(game.define([forever([emit("shot"), sleep_for(me().field(reload))])]), turret)
+  for frame in 1..=15 {
+    if frame == 4 { game.set_field(turret, reload, 3) }
+    for event in game.tick() {
+      if event.what is :emitted(cue) { Console.print("frame {frame}: {cue}") }
+    }
+  }
+}
+```
+
+That prints `frame 1: shot`, `frame 11: shot` and `frame 14: shot`.
+
+- **The length is worked out once,** when the sleep or the branch is first taken, and afresh each time that a run or an activity reaches the step. After that, changing what it read, or deleting that object, neither moves the timer nor causes a turn.
+- **It's then due when a fixed timer of that length would be,** counting from the frame in which the script reached the step. A length of 0 or less is due at once.
+- **If working it out fails,** as when it needs a missing object, that counts as a condition that fails in that place.
+
 ## The calls
 Variables and fields hold an Int, a Bool or an Object. Every object has every field, and `nobody()` is an object that never exists. Use each variable, field, object, script and run only with the runtime that made it. Another runtime may take it for one of its own, or panic.
 
@@ -91,8 +117,8 @@ Variables and fields hold an Int, a Bool or an Object. Every object has every fi
 
 | A step | What it does |
 |-|-|
-| `wait_until(condition)`, `sleep(frames)` | Sleeps, unless there's nothing to wait for |
-| `race([when(condition, steps), after(frames, steps), when_done(activity, steps), …])` | Sleeps until a branch holds, and runs the steps of the first listed that does |
+| `wait_until(condition)`, `sleep(frames)`, `sleep_for(length)` | Sleeps, unless there's nothing to wait for |
+| `race([when(condition, steps), after(frames, steps), after_waiting(length, steps), when_done(activity, steps), …])` | Sleeps until a branch holds, and runs the steps of the first listed that does |
 | `together([activity, …])` | Runs the activities, and goes on in the turn in which all have ended |
 | `set(variable, value)`, `set_field(object, field, value)`, `delete(object)` | Changes the game's state |
 | `emit(cue)` | Sends your game a value of your own type |
@@ -132,6 +158,7 @@ A quiet frame takes the same time with a million sleepers. A running script take
 - **A field is as wide as the largest value that it has held,** from one to eight bytes. Adding a field, or first writing a value that needs more bytes, moves every object's fields, which takes about a millisecond for 50,000 objects. To pay for that early, write a large value while you load.
 - **A wait is checked fastest** if it compares sums, multiples, or quotients or remainders by constants, of numbers below 2^47, and reads only variables, `me()` and one other object. That holds for the first 14 fields and 32 variables that are waited for, and for the first of an object's scripts to wait. Any other wait gives the same answers, and takes a few times as long to check. So does one that compares a test's answer with `true`, as in `a.or_else(b).equals(true)`.
 - **A read that's beyond those fields, variables and objects takes more memory:** up to 32 bytes while it's watched, and for each field that's ever read that way, 4 bytes for every object.
+- **A worked-out timer costs more than a fixed one,** since its step is run as those with activities are. A quiet frame costs the same, but a run takes about 120 bytes more while it's in that step. A wake takes about 0.4 µs, and rechecking its race's conditions takes 0.1 to 0.2 µs, which are each five to ten times as long. So use `sleep` and `after` for a length that you know.
 - **Many writes in a frame cost about one check of their readers.** If a crowd reads one object's field, thousands of writes to it take about three times as long as one.
 - Building a wait takes about a microsecond, so define a script once and start it many times. Each level of nesting copies the steps inside it, so a chain of 1,000 `if_then`s takes about 12 ms.
 
@@ -152,19 +179,20 @@ The proofs cover what a check finds, and what the store holds. They don't cover 
 **Proved**
 - **Arithmetic is exact, or fails.** An expression gives the exact answer, or fails because an object is missing, a divisor is 0 or a number needs more than 64 bits. No operator wraps or panics. engine/meaning.stet says what that answer is. That each method, such as `plus`, picks the right operator is only tested.
 - **The shortcuts give the same answers.** The one for simple steps always does. The one for waits either does, or gives up and leaves the wait to the general evaluator. It never overflows, divides by zero or runs forever, whatever the values are. That it doesn't give up on the usual conditions is only tested.
-- **The first listed wins.** When a wait is checked, the first of its branches that holds or fails decides. If only its timer is due, the branch that's kept for that case is the one that a check would pick. That `race` keeps its branches in your order, counting the frames, and jumping to the branch's steps, are only tested. So is who wins a race that has activities.
+- **The first listed wins.** When a wait is checked, the first of its branches that holds or fails decides. If only its timer is due, the branch that's kept for that case is the one that a check would pick. That `race` keeps its branches in your order, counting the frames, and jumping to the branch's steps, are only tested. So is who wins a race that has activities or worked-out timers.
 - **A recheck misses nothing.** When woken scripts are checked in a batch, one is only left asleep if all of its conditions are false.
 - **A condition keeps its answer until something that it read changes,** and a check that comes out false reports everything that it read. The store reports every change to a variable, or to a field that's marked as watched. That the marks are right, and that a change wakes just its readers, are only tested.
 - **A condition that read an object's field fails with `missing` once that object is deleted,** if nothing else has changed and it didn't also ask whether the object exists. That the deletion wakes it is only tested.
 - **Turns go in order.** In a frame, scripts take their turns in the order of the runtime's table, and none takes two. Adding to, removing from and searching the set of woken scripts are exact. That the table stays in starting order as its gaps are closed, and that every woken script gets its turn, are only tested.
 - **A field keeps what was written to it, and leaves its neighbors alone.** That holds in the store while writes are queued, fields are added or widened, objects are made and watches are noted. A new object's row has the initial values. That a deleted object's queued writes never reach its successor is only tested.
 - **A deleted object never comes back.** In the table of which objects exist, a new object is never one that exists or was deleted, and creating or deleting one leaves the others alone. An object that's packed into a variable's word unpacks as the same object.
-- **A run with activities sleeps for just as long as it may.** Given where its activities have stopped, it's left asleep only if all their conditions are false, and until the first of their timers is due. Everything that those conditions read is reported. Which activities are taken, in what order and where they stop, and setting that timer and those watches, are only tested.
+- **A worked-out timer gets the right deadline, and checking it again doesn't move that.** When one is first taken, it fails as its length does, or waits a frame to try again if its step was already passed. Otherwise it gets a deadline that has come in just the frames in which a fixed timer of that length is due. Checking one that has a deadline never fails or changes it. That it's told the frame in which its step was reached, and that its deadline is kept between turns, are only tested.
+- **A run with activities or worked-out timers sleeps for just as long as it may.** Given where its activities have stopped, it's left asleep only if all their conditions are false, and until the first of their timers is due. Everything that those conditions read is reported, and nothing else is, such as what a length read. Which activities are taken, in what order and where they stop, and setting that timer and those watches, are only tested.
 - **Canceling forgets where the activities were.** Ending a step drops each place where an activity had stopped within that step, and no other. Forgetting a run drops all of its places, and no other run's. That those places are in order is checked as each is noted, and that every way out of a step does this is only tested.
 - **Canceled short timers don't pile up.** The wheel's count of them is at most two for each entry in the table of scripts, plus 65. That it frees the ones that it stops counting is only tested, as is the rest of the runtime's memory.
 
 The proofs about expressions and waits take it as given that a script uses its own runtime's variables and fields. The shortcuts' proofs also assume two things of the engine, which are only tested: no write is still queued when a script runs, and a deleted object's row has no owner by then.
 
-**Only tested:** everything else, including when timers ring, that a sleeper takes no needless turns, and that no loop hangs a frame. Random games are played beside a plain version that checks every script on every frame (tests/polling.tests). The two have to agree in every frame on the events and the state, and the runtime has to take just the turns that changed reads, due timers, starts and loops call for. Those games are played with and without activities, and some are dense with nested races that are repeated, interrupted or failed within a frame. They use every operator, numbers of every size, timers of up to 8,000 frames, and more fields and variables than the fast paths hold. Between frames they make up to hundreds of writes, read what's still queued, and add variables, fields and scripts. Other tests compare the engine's parts with plain tables, show that a long game's tables don't grow and that ended scripts are freed, and run a million sleepers, a million interrupted guards, 100,000 activities in one run and activities that nest 2,000 deep. test/costs.stet times repeated writes, and frames after a crowd has gone. slow/importers.sh, which is run by hand, releases games that import the package.
+**Only tested:** everything else, including when timers ring, that a sleeper takes no needless turns, and that no loop hangs a frame. Random games are played beside a plain version that checks every script on every frame (tests/polling.tests). The two have to agree in every frame on the events and the state, and the runtime has to take just the turns that changed reads, due timers, starts and loops call for. Those games are played with and without activities and worked-out timers, and some are dense with nested races that are repeated, interrupted or failed within a frame. They use every operator, numbers of every size, timers of up to 8,000 frames, and more fields and variables than the fast paths hold. Between frames they make up to hundreds of writes, read what's still queued, and add variables, fields and scripts. Other tests compare the engine's parts with plain tables, show that a long game's tables don't grow and that ended scripts are freed, and run a million sleepers, a million interrupted guards, a million worked-out timers, 100,000 activities in one run and activities that nest 2,000 deep. test/costs.stet times repeated writes, and frames after a crowd has gone. slow/importers.sh, which is run by hand, releases games that import the package.
 
 **Checked at run time:** the engine's other indexes and sums, including where it looks up a variable, a field or a target. More than about four billion objects, runs or watches at once is a panic, and so is over a gigabyte of fields on one object, or two billion tests in one wait.

@@ -32,12 +32,15 @@ example 1 | release 'frame 90: sneak_in'
 example 2 | release 'frame 1: left
 frame 11: right
 frame 15: chase'
+example 3 | release 'frame 1: shot
+frame 11: shot
+frame 14: shot'
 
 # An importer proves only what it reaches, so this game makes every call, with every type of value.
 release 'gone late 2 false true 2 2 false false true true true true true 0 5 5' <<'GAME'
 import jam/waituntil { Operand, Runtime, after, attempt, delete, emit, finish, forever, if_then }
 import jam/waituntil { me, nobody, race, repeat_while, sequence, set, set_field, sleep }
-import jam/waituntil { together, wait_until, when, when_done }
+import jam/waituntil { after_waiting, sleep_for, together, wait_until, when, when_done }
 
 fn main() {
   var game = Runtime<Text>.new(), words = List<Text>()
@@ -61,6 +64,7 @@ fn main() {
     if_then(count.at_least(2).and_also(boss.differs_from(foe)), [delete(foe)], [finish()]),
     attempt([set_field(foe, enemy, nobody())], [emit("gone")]),
     race([when(count.at_most(0), []), when(count.greater_than(9), []), after(1, [emit("late")])]),
+    race([after_waiting(count, []), when_done([sleep_for(count.minus(2))], [])]),
     race([when_done([together([[forever([sleep(1)])], []])], [])]),
   ])
 
