@@ -174,25 +174,25 @@ bench/unusual.stet times the games that miss those fast paths.
 That program peaks at 16 MB, or about 300 bytes for each guard, with its object and its events. A run's memory for its activities is freed when it leaves their step. **Each turn of a run takes all of its activities,** whichever one it was woken for, so give a crowd a script each, and not an activity each.
 
 ## What's proved, and what's tested
-The proofs cover what a check finds, and what the store holds. They don't cover the links between the two, which wake a script when something changes, so "as if checked on every frame" is tested as a whole and proved only in parts.
+The proofs cover single parts, such as what checking a condition finds and what a field holds. **Waking is only tested:** that a script gets a turn just when something that it read is changed or deleted, or its timer is due, and that it then goes on from the right step. So the main promise, "as if checked on every frame", is tested and not proved.
 
 **Proved**
 - **Arithmetic is exact, or fails.** An expression gives the exact answer, or fails because an object is missing, a divisor is 0 or a number needs more than 64 bits. No operator wraps or panics. engine/meaning.stet says what that answer is. That each method, such as `plus`, picks the right operator is only tested.
-- **The shortcuts give the same answers.** The one for simple steps always does. The one for waits either does, or gives up and leaves the wait to the general evaluator. It never overflows, divides by zero or runs forever, whatever the values are. That it doesn't give up on the usual conditions is only tested.
-- **The first listed wins.** When a wait is checked, the first of its branches that holds or fails decides. If only its timer is due, the branch that's kept for that case is the one that a check would pick. That `race` keeps its branches in your order, counting the frames, and jumping to the branch's steps, are only tested. So is who wins a race that has activities or worked-out timers.
-- **A recheck misses nothing.** When woken scripts are checked in a batch, one is only left asleep if all of its conditions are false.
-- **A condition keeps its answer until something that it read changes,** and a check that comes out false reports everything that it read. The store reports every change to a variable, or to a field that's marked as watched. That the marks are right, and that a change wakes just its readers, are only tested.
-- **A condition that read an object's field fails with `missing` once that object is deleted,** if nothing else has changed and it didn't also ask whether the object exists. That the deletion wakes it is only tested.
-- **Turns go in order.** In a frame, scripts take their turns in the order of the runtime's table, and none takes two. Adding to, removing from and searching the set of woken scripts are exact. That the table stays in starting order as its gaps are closed, and that every woken script gets its turn, are only tested.
-- **A field keeps what was written to it, and leaves its neighbors alone.** That holds in the store while writes are queued, fields are added or widened, objects are made and watches are noted. A new object's row has the initial values. That a deleted object's queued writes never reach its successor is only tested.
-- **A deleted object never comes back.** In the table of which objects exist, a new object is never one that exists or was deleted, and creating or deleting one leaves the others alone. An object that's packed into a variable's word unpacks as the same object.
-- **A worked-out timer gets the right deadline, and checking it again doesn't move that.** When one is first taken, it fails as its length does, or waits a frame to try again if its step was already passed. Otherwise it gets a deadline that has come in just the frames in which a fixed timer of that length is due. Checking one that has a deadline never fails or changes it. That it's told the frame in which its step was reached, and that its deadline is kept between turns, are only tested.
-- **A run with activities or worked-out timers sleeps for just as long as it may.** Given where its activities have stopped, it's left asleep only if all their conditions are false, and until the first of their timers is due. Everything that those conditions read is reported, and nothing else is, such as what a length read. Which activities are taken, in what order and where they stop, and setting that timer and those watches, are only tested.
-- **Canceling forgets where the activities were.** Ending a step drops each place where an activity had stopped within that step, and no other. Forgetting a run drops all of its places, and no other run's. That those places are in order is checked as each is noted, and that every way out of a step does this is only tested.
-- **Canceled short timers don't pile up.** The wheel's count of them is at most two for each entry in the table of scripts, plus 65. That it frees the ones that it stops counting is only tested, as is the rest of the runtime's memory.
+- **The fast paths give the same answers as the general evaluator.** The one for waits may give up and leave a wait to that evaluator, but it never overflows, divides by zero or runs forever. That it doesn't give up on the usual conditions is only tested.
+- **The first listed wins, in a race of conditions and fixed timers.** A check picks the first branch that holds or fails. That `race` keeps its branches in your order, and the count of frames waited, are only tested. So is who wins a race that has activities or worked-out timers.
+- **Rechecking many scripts at once overlooks no condition.** Each script with a condition that holds or fails at that moment is picked for a turn. Picking those whose timers are due is only tested.
+- **A condition keeps its answer until something that it read changes.** A check that comes out false lists everything that it read. Every change to a variable, or to a field that's marked as watched, is noticed. Marking the right fields is only tested.
+- **A condition that read an object's field fails with `missing` if it's checked after that object is deleted,** provided that nothing else has changed and it didn't also ask whether the object exists.
+- **Turns go in order.** In a frame, scripts take their turns in the order of the runtime's list of scripts, and none takes two. That the list stays in starting order as scripts end is only tested.
+- **A field keeps what was written to it, and leaves other fields alone,** even as fields are added or widened and objects are made. A new object has the initial values. That a write just before a deletion never reaches a later object is only tested.
+- **A deleted object never comes back.** A new object is never one that exists or was deleted, and creating or deleting one doesn't change which others exist. An object that's kept in a variable stays the same object.
+- **A worked-out timer gets the deadline that a fixed one of that length would have.** Checking it again never moves that deadline or fails. If its length fails, the timer fails the same way, unless its step was already passed in this frame. That it counts from the right frame, and keeps its deadline between turns, are only tested.
+- **A run with activities or worked-out timers works out just what to wait for.** Given where its activities have stopped, it asks to sleep only if all their conditions are false, and only until their first timer is due. It asks to watch all that those conditions read and nothing else, so not what only a length read. Running the activities, and doing as the run asks, are only tested.
+- **Canceling a step forgets where its activities had stopped, and keeps the others' places.** The same holds for ending a run. That every way out of a step cancels it, so that its activities never act again, is only tested.
+- **Canceled timers of under 4,096 frames don't pile up.** The runtime's count of such timers is at most 65, plus two for each entry in its list of scripts. That it frees the ones that it stops counting is only tested, as is the rest of its memory.
 
-The proofs about expressions and waits take it as given that a script uses its own runtime's variables and fields. The shortcuts' proofs also assume two things of the engine, which are only tested: no write is still queued when a script runs, and a deleted object's row has no owner by then.
+The proofs about expressions, waits and timers take it as given that a script uses its own runtime's variables and fields. Several also assume two things that are only tested: your game's writes, which are queued, have all been made before a script runs, and by then no script is still recorded as the owner of a deleted object.
 
 **Only tested:** everything else, including when timers ring, that a sleeper takes no needless turns, and that no loop hangs a frame. Random games are played beside a plain version that checks every script on every frame (tests/polling.tests). The two have to agree in every frame on the events and the state, and the runtime has to take just the turns that changed reads, due timers, starts and loops call for. Those games are played with and without activities and worked-out timers, and some are dense with nested races that are repeated, interrupted or failed within a frame. They use every operator, numbers of every size, timers of up to 8,000 frames, and more fields and variables than the fast paths hold. Between frames they make up to hundreds of writes, read what's still queued, and add variables, fields and scripts. Other tests compare the engine's parts with plain tables, show that a long game's tables don't grow and that ended scripts are freed, and run a million sleepers, a million interrupted guards, a million worked-out timers, 100,000 activities in one run and activities that nest 2,000 deep. test/costs.stet times repeated writes, and frames after a crowd has gone. slow/importers.sh, which is run by hand, releases games that import the package.
 
-**Checked at run time:** the engine's other indexes and sums, including where it looks up a variable, a field or a target. More than about four billion objects, runs or watches at once is a panic, and so is over a gigabyte of fields on one object, or two billion tests in one wait.
+**Checked at run time:** the engine's other indexes and sums, including where it looks up a variable, a field or a target, and that the places where activities stop are noted in order. More than about four billion objects, runs or watches at once is a panic, and so is over a gigabyte of fields on one object, or two billion tests in one wait.
