@@ -27,3 +27,49 @@ All 267 claims were still proved with these four slips planted together in a scr
 - A worked-out timer jumps to the wrong step.
 
 So README.md's "A recheck misses nothing" and "sleeps for just as long as it may" said more than the claims do.
+
+## 2027-01-07, at 48f9d70 (where the review above didn't look)
+**One bug, in memory use.** No wrong event, order or frame was found.
+
+### Bug: nested activities leave their memory behind
+**Input.** One guard starts in each frame. He spends a frame in a `together` of 100 activities, inside a race, and then waits there for a bell. So at most two guards are ever in the `together` at once.
+
+```stet
+import jam/waituntil { Runtime, Step, race, sleep, together, wait_until, when, when_done }
+
+fn main() {
+  var game = Runtime<Int>.new(), parts = List<List<Step<Int>>>()
+  (alarm, bell) = (game.add_variable(false), game.add_variable(false))
+  for _ in 0..100 { parts.push([sleep(1)]) }
+  guard = game.define([race([when(alarm, []), when_done([together(parts), wait_until(bell)], [])])])
+  for _ in 0..50_000 {
+    game.start(guard)
+    _ = game.tick()
+  }
+
+  Console.print("{game.running} running")
+}
+```
+
+**The right answer** is a peak of about 9 MB, which is what this game takes if the `together` is moved to just before the race. README.md says "A run's memory for its activities is freed when it leaves their step". NOTES.md says that memory follows what's alive (rule 7), and that a canceled activity "leaves nothing behind" (rule 8). Its allowance for "the busiest moment" doesn't cover this, since only about 200 of these activities are ever alive together.
+
+**What it did.** It peaks at 107 MB, as a build and as a release. Memory rises with each guard who has been through the step.
+
+| Activities in the `together` | 3 | 10 | 100 | 1,000 |
+|-|-:|-:|-:|-:|
+| Peak | 10 MB | 16 MB | 107 MB | 795 MB |
+
+With the `together` before the race, even 1,000 take only 10 MB. Canceled activities do the same as ended ones: with `sleep(99)` in each, and `race([after(1, []), when_done([together(parts)], [])])` in place of `together(parts)`, the peak is also 107 MB. It shows only while the guards stay in the outer race, as a "patrol until the alarm" may for a whole game.
+
+### What was tried
+- **Other targets:** 130 of the 132 tests pass with each of `stet test --optimized`, `--js` and `--wasm`, which leave out the two that count memory. bench/battle.stet gives the same counts and sums natively, as JavaScript and as Wasm.
+- **Other callers:** a web page that imports the package passed its test and was released, but wasn't opened in a browser. A Python library agreed with a small model in eight games of 12,000 frames, on eight threads. Four tasks played copies of one runtime that shared a script.
+- **Odd cues,** in an importer's release: floats, optionals, tuples, objects, a large record, and a cue that holds a script to start.
+- **Old games:** timers across frames 2^16, 2^31 and 2^32, an object replaced over 2^30 times, and a few survivors among 130 million runs. All gave the right answers. In 20 million frames that each defined, started and stopped a script, with every kind of wait, memory stayed under 3 MB.
+
+The proved section of README.md wasn't checked again.
+
+### For the owner to decide
+Neither breaks a written rule.
+1. **JavaScript is much slower than README.md's times,** and a web page is built as JavaScript. bench/battle.stet's busy frames took 1.0 s natively, 1.9 s as Wasm and 26 s as JavaScript. There, a frame in which 50,000 guards turn round took 100 ms, against 4 ms. A quiet frame still took only 8 ns.
+2. **Going back to a saved copy can make an old handle name a new object.** After `saved = copy game`, create and delete a bullet, and then do `game = saved` and `hero = game.create()`. Now `game.exists(bullet)` is true, and `bullet == hero`. That's point 5 above in another form, but a game with checkpoints may not think of its copy as another runtime.
