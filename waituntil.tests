@@ -201,6 +201,70 @@ test "nothing is kept for a run's activities once it has left them, in any way" 
   expect game.world.activities.footprint() == 0
 }
 
+type Few = u8 where it < 4
+
+// A step that's over within three frames, in one of the ways that its activities can be.
+type Errand =
+  | nap(Few)
+  | worked_out_nap(Few)
+  | all_end(List<Errand>)
+  | first_wins(Few, List<Errand>)
+  | one_fails(Few, List<Errand>)
+
+fn Errand.step(self, health: Field<Int>) -> Step<Int> {
+  match self {
+    :nap(frames) => sleep(frames)
+    :worked_out_nap(frames) => sleep_for(Int(frames))
+    :all_end(errands) => together(activities_of(errands, health))
+    :first_wins(frames, errands) => {
+      race(activities_of(errands, health).map(steps => when_done(steps, [])) + [after(frames, [])])
+    }
+    :one_fails(frames, errands) => {
+      stumble: List<Step<Int>> = [sleep(frames), set_field(nobody(), health, 0)]
+      attempt([together(activities_of(errands, health) + [stumble])], [])
+    }
+  }
+}
+
+fn activities_of(errands: [Errand], health: Field<Int>) -> List<List<Step<Int>>> {
+  errands.map(errand => [errand.step(health)].list())
+}
+
+// Where a script runs errands on its way into a wait that never ends.
+type Layer = raced | looped | following(Errand) | among(List<Errand>, List<Errand>)
+
+// What a run holds once it has reached that wait, and all of its errands are over.
+fn lasting_footprint(layers: [Layer]) -> Int {
+  var game = Runtime<Int>.new(), step = wait_until<Int>(false)
+  health = game.add_field(1)
+  for layer in layers {
+    step = match layer {
+      :raced => race([when(false, []), when_done([step], [])])
+      :looped => forever([step])
+      :following(errand) => sequence([errand.step(health), step])
+      :among(earlier, later) => {
+        together(activities_of(earlier, health) + [[step].list()] + activities_of(later, health))
+      }
+    }
+  }
+
+  game.start(game.define([step]))
+  for _ in 0..=3 * layers.size { expect game.tick().is_empty() }
+  game.world.activities.footprint()
+}
+
+test "a run holds just what it would if its activities that are over had never been" (
+  layers: List<Layer>,
+) {
+  without_errands = layers.filter_map(layer => match layer {
+    :raced | :looped => layer
+    :following(_) => none
+    :among(_, _) => Layer.among([], [])
+  })
+
+  expect lasting_footprint(layers) == lasting_footprint(without_errands)
+}
+
 test "worked-out timers leave nothing behind, whether they run out, lose or are stopped" {
   var game = Runtime<Int>.new()
   (short, long) = (game.add_variable(1), game.add_variable(each(4095, 4096, Int.max_value())))
