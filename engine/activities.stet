@@ -80,9 +80,9 @@ pub fn Activities.save(edit self, run: Int) {
   claim @saved.get(run) == @spots
   claim every other: Int { other == run or @saved.get(other) == (old @saved).get(other) }
 
+  // A list that's refilled keeps its room, so it's only reused if it's just the right size.
   edit spots = @saved.get_or_insert(run, [])
-  spots.clear()
-  spots.extend(@spots)
+  if spots.size == @spots.size { spots.copy_from(@spots) } else { spots = copy @spots }
 }
 
 // Ends all of a run's activities, if it has any.
