@@ -18,7 +18,8 @@
 5. A deleted object never comes back, and a new object is never mistaken for it.
 6. A mistake in one script, such as a loop with no wait or a division by zero, never hangs or
    crashes my game.
-7. Memory follows what's alive, and doesn't grow with how long the game has run.
+7. Memory follows what's alive, and doesn't grow with how long the game has run. Activities that
+   have ended or been canceled leave none behind, even while their run stays in an outer step.
 8. A canceled activity never does anything again, and leaves nothing behind, however often my script
    is interrupted. What it was waiting for causes no turn.
 9. A run is one run, however many activities it has. It has one place in the frame, and ends with at

@@ -171,7 +171,7 @@ bench/unusual.stet times the games that miss those fast paths.
 | All of them turn round | 10 ms |
 | The alarm interrupts all of them | 7 ms |
 
-That program peaks at 16 MB, or about 300 bytes for each guard, with its object and its events. A run's memory for its activities is freed when it leaves their step. **Each turn of a run takes all of its activities,** whichever one it was woken for, so give a crowd a script each, and not an activity each.
+That program peaks at 16 MB, or about 300 bytes for each guard, with its object and its events. A run's memory follows the activities that it has now: one that ends or is canceled leaves nothing behind, at any depth. **Each turn of a run takes all of its activities,** whichever one it was woken for, so give a crowd a script each, and not an activity each.
 
 ## What's proved, and what's tested
 The proofs cover single parts, such as what checking a condition finds and what a field holds. **Waking is only tested:** that a script gets a turn just when something that it read is changed or deleted, or its timer is due, and that it then goes on from the right step. So the main promise, "as if checked on every frame", is tested and not proved.
@@ -193,6 +193,6 @@ The proofs cover single parts, such as what checking a condition finds and what 
 
 The proofs about expressions, waits and timers take it as given that a script uses its own runtime's variables and fields. Several also assume two things that are only tested: your game's writes, which are queued, have all been made before a script runs, and by then no script is still recorded as the owner of a deleted object.
 
-**Only tested:** everything else, including when timers ring, that a sleeper takes no needless turns, and that no loop hangs a frame. Random games are played beside a plain version that checks every script on every frame (tests/polling.tests). The two have to agree in every frame on the events and the state, and the runtime has to take just the turns that changed reads, due timers, starts and loops call for. Those games are played with and without activities and worked-out timers, and some are dense with nested races that are repeated, interrupted or failed within a frame. They use every operator, numbers of every size, timers of up to 8,000 frames, and more fields and variables than the fast paths hold. Between frames they make up to hundreds of writes, read what's still queued, and add variables, fields and scripts. Other tests compare the engine's parts with plain tables, show that a long game's tables don't grow and that ended scripts are freed, and run a million sleepers, a million interrupted guards, a million worked-out timers, 100,000 activities in one run and activities that nest 2,000 deep. test/costs.stet times repeated writes, and frames after a crowd has gone. slow/importers.sh, which is run by hand, releases games that import the package.
+**Only tested:** everything else, including when timers ring, that a sleeper takes no needless turns, and that no loop hangs a frame. Random games are played beside a plain version that checks every script on every frame (tests/polling.tests). The two have to agree in every frame on the events and the state, and the runtime has to take just the turns that changed reads, due timers, starts and loops call for. Those games are played with and without activities and worked-out timers, and some are dense with nested races that are repeated, interrupted or failed within a frame. They use every operator, numbers of every size, timers of up to 8,000 frames, and more fields and variables than the fast paths hold. Between frames they make up to hundreds of writes, read what's still queued, and add variables, fields and scripts. Other tests compare the engine's parts with plain tables, show that a long game's tables don't grow and that ended scripts and activities are freed, and run a million sleepers, a million interrupted guards, a million worked-out timers, 100,000 activities in one run and activities that nest 2,000 deep. test/costs.stet times repeated writes, and frames after a crowd has gone. test/memory.stet measures the peak memory of games whose activities end or are canceled inside an outer step. slow/importers.sh, which is run by hand, releases games that import the package.
 
 **Checked at run time:** the engine's other indexes and sums, including where it looks up a variable, a field or a target, and that the places where activities stop are noted in order. More than about four billion objects, runs or watches at once is a panic, and so is over a gigabyte of fields on one object, or two billion tests in one wait.

@@ -40,17 +40,17 @@ fn World.take_group(edit self, program: [Instruction<Cue>], start: Int, runner: 
 // Runs one instruction of a group, and returns where the next is.
 inline fn World.advance(edit self, instruction: Instruction<Cue>, at: Int, runner: Runner) -> Int
     fails Failure {
-  spot = @activities.resume(at) else Spot { at: u32(at), frame: @frame }
+  resumed = @activities.resume(at)
+  spot = resumed else Spot { at: u32(at), frame: @frame }
   match instruction.action {
-    :begin_group(size) => {
-      @activities.begin_group(at, at + size, spot.frame)
+    :begin_group(size, kind) => {
+      // A race may have stopped short of some of its activities, but a `together` can't.
+      has_started_all = resumed is not none and kind is :together
+      @activities.begin_group(at, at + size, spot.frame, has_started_all)
       at + 1
     }
     :begin_activity(size) => @activities.begin_activity(at + 1, at + size)
-    :end_activity => {
-      @activities.stop_at(spot)
-      at + 1
-    }
+    :end_activity => at + 1
     :end_group => {
       if not @activities.innermost().has_sleeper { return @leave_for(at + instruction.next) }
 

@@ -29,7 +29,7 @@ type Action<Cue: Owned + Copy> =
   | finish
   // A group is a step that has activities or worked-out timers. These two have the distance to
   // their last instruction.
-  | begin_group(Size)
+  | begin_group(Size, GroupKind)
   | begin_activity(Size)
   | end_activity
   // One branch of a race that's a group. An activity there ends in one that always holds.
@@ -37,6 +37,8 @@ type Action<Cue: Owned + Copy> =
   // A branch that's a timer whose length is worked out, and its jump.
   | timer_branch(Formula, Int)
   | end_group
+
+type GroupKind = race | together
 
 // What can end a wait: a condition, or a number of frames since the script reached it.
 type Trigger = condition(List<Op>) | timer(Size)
@@ -221,7 +223,7 @@ fn racing_group<Cue: Owned + Copy>(take entries: List<(Entry<Cue>, Int)>) -> Ste
   }
 
   members.reverse()
-  group_of(members)
+  group_of(:race, members)
 }
 
 // Its instructions in a group, the last of which takes this jump if it wins.
@@ -272,7 +274,7 @@ pub fn when_done<Cue: Owned + Copy>(
 pub fn together<Cue: Owned + Copy>(take activities: List<List<Step<Cue>>>) -> Step<Cue> {
   var members = List<Step<Cue>>()
   for steps in take activities { members.push(activity_of(sequence(steps), :end_activity)) }
-  group_of(members)
+  group_of(:together, members)
 }
 
 fn activity_of<Cue: Owned + Copy>(take body: Step<Cue>, take ending: Action<Cue>) -> Step<Cue> {
@@ -280,8 +282,8 @@ fn activity_of<Cue: Owned + Copy>(take body: Step<Cue>, take ending: Action<Cue>
   sequence([begin, body, single(ending)])
 }
 
-fn group_of<Cue: Owned + Copy>(take members: List<Step<Cue>>) -> Step<Cue> {
-  members.insert(0, single(:begin_group(members.sum(member => member.size()) + 1)))
+fn group_of<Cue: Owned + Copy>(kind: GroupKind, take members: List<Step<Cue>>) -> Step<Cue> {
+  members.insert(0, single(:begin_group(members.sum(member => member.size()) + 1, kind)))
   members.push(single(:end_group))
   sequence(members)
 }

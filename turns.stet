@@ -94,7 +94,7 @@ simd fn World.take_turn(edit self, position: u32, is_woken: Bool) -> Bool {
     at += offset else {
       if instruction.action is :finish { return false }
       @wakeups.move_to(position, u32(at))
-      if instruction.action is not :begin_group(_) { return true }
+      if instruction.action is not :begin_group(_, _) { return true }
       onward = @take_group(program, at, runner) catch failure {
         @report(runner, :failed(failure))
         return false

@@ -3,7 +3,8 @@
 // A group is a step that has activities. They're laid out one after another inside its stretch of
 // the program, so the order of their instructions is the order in which they're taken, however they
 // nest. All that a run keeps is then a sorted list of spots. A turn reads that list and writes the
-// next, and canceling a group is just dropping the spots in its stretch.
+// next, and canceling a group is just dropping the spots in its stretch. An activity that has ended
+// in a `together` has no spot either.
 //
 // A step that works out a timer's length is a group too, and that timer's spot holds its deadline.
 
@@ -24,6 +25,8 @@ pub data Group {
   start: Int,
   end: Int,
   since: Int,
+  // Whether earlier turns started all of its activities, so that one with no spot has ended.
+  has_started_all: Bool,
   // The last instruction of the activity that's being taken.
   activity_end: Int = 0,
   // Whether anything in it has gone to sleep in this turn.
@@ -101,15 +104,24 @@ pub inline fn Activities.resume(edit self, at: Int) -> Spot? {
 
 pub inline fn Activities.innermost(self) -> Group { @groups[@groups.size - 1] }
 
-pub inline fn Activities.begin_group(edit self, start: Int, end: Int, since: Int) {
+pub inline fn Activities.begin_group(
+  edit self,
+  start: Int,
+  end: Int,
+  since: Int,
+  has_started_all: Bool,
+) {
   @stop_at(Spot { at: u32(start), frame: since })
-  @groups.push(Group { start, end, since })
+  @groups.push(Group { start, end, since, has_started_all })
 }
 
-// Returns the instruction from which the activity in this stretch goes on.
+// Returns the instruction from which the activity in this stretch goes on, or the one after its
+// last if it has ended.
 pub inline fn Activities.begin_activity(edit self, start: Int, end: Int) -> Int {
-  @groups[@groups.size - 1].activity_end = end
-  if @ahead.last() is some(spot) and spot.at <= end { Int(spot.at) } else { start }
+  edit group = @groups[@groups.size - 1]
+  group.activity_end = end
+  if @ahead.last() is some(spot) and spot.at <= end { return spot.at }
+  if group.has_started_all { end + 1 } else { start }
 }
 
 pub inline fn Activities.stop_at(edit self, spot: Spot) {
