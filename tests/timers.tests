@@ -1,5 +1,7 @@
-import waituntil { Runtime, after, emit, forever, race, sleep, when }
-import ./helpers { frame, frames }
+import sim
+import tasks
+import waituntil { Branch, Runtime, after, emit, forever, race, sleep, when, when_done }
+import ./helpers { frame, frames, story }
 
 // Runs so many frames, and returns the frame of each cue.
 fn cue_frames(edit game: Runtime<Text>, count: Size) -> List<Int> {
@@ -71,4 +73,38 @@ test "that frame counts toward a distant timer too" {
   _ = game.tick()
   game.set(is_on, false)
   expect cue_frames(edit game, length + 5) == [length + 2]
+}
+
+test "a huge fixed sleep just goes on, whichever frame it's reached in" {
+  length = each(Int.max_value(), Int.max_value() - 1, (1 << 56) + 1)
+  var game = Runtime<Text>.new()
+  script = game.define([sleep(length), emit("up")])
+  game.start(script)
+  expect story(edit game, 3) == ""
+  game.start(script)
+  expect story(edit game, 10_000) == "" and game.running == 2 and game.turns() == 2
+}
+
+test "a huge fixed timer loses its race" {
+  var game = Runtime<Text>.new()
+  is_open = game.add_variable(false)
+  var branches: List<Branch<Text>> = [
+    after(Int.max_value(), [emit("late")]),
+    when(is_open, [emit("enter")]),
+  ]
+
+  if each(false, true) { branches.push(when_done([sleep(Int.max_value())], [])) }
+  expect story(edit game, 3) == ""
+  game.start(game.define([race(branches)]))
+  expect story(edit game, 7) == ""
+  game.set(is_open, true)
+  expect story(edit game, 40) == "8: enter finished"
+}
+
+test "a negative fixed length panics when its step is built" {
+  (length, is_raced) = (each(-1, Int.min_value()), each(false, true))
+  sim.allow_panics(1)
+  expect tasks.isolated(() => {
+    _ = if is_raced { race([after<Text>(length, [])]) } else { sleep<Text>(length) }
+  }) fails tasks.StopReport { .. }
 }
