@@ -122,6 +122,46 @@ test "a frame is idle until a timer is due" {
   }
 }
 
+type Length = Int where it >= 0
+
+// No game gets to the last frame that an Int can count.
+const last_frame = Int.max_value() - 1
+
+type Frame = Int where 1 <= it <= last_frame
+type Setting = alone | raced | raced_with_an_activity | in_an_activity
+
+// This sets the frame, to pass over the quiet ones.
+test "a timer of any length, fixed or worked out, is due that long after any frame" (
+  length: Length,
+  reached: Frame,
+) {
+  var game = Runtime<Int>.new()
+  noise = game.add_variable(0)
+  (nap, timer) = if each(true, false) {
+    (sleep<Int>(length), after<Int>(length, []))
+  } else {
+    (sleep_for<Int>(length), after_waiting<Int>(length, []))
+  }
+
+  rival = when<Int>(noise.less_than(0), [])
+  step: Step<Int> = match each(Setting.all) {
+    :alone => nap
+    :raced => race([rival, timer])
+    :raced_with_an_activity => race([rival, timer, when_done([wait_until(false)], [])])
+    :in_an_activity => race([rival, when_done([nap], [])])
+  }
+
+  game.world.frame = reached - 1
+  game.start(game.define([step]))
+  due = i128(reached) + length
+  end = Int(min(due, last_frame))
+  while game.frame() < end {
+    if game.frame() == reached + 1 { game.world.frame = max(game.frame(), end - 3) }
+    game.set(noise, game.frame())
+    expect game.tick().size == Int(game.frame() == due)
+  }
+}
+
 // `turns()` doesn't count the sleepers that a write passes over without waking them.
 test "a write stops visiting a crowd that watches another field" {
   var game = Runtime<Int>.new()

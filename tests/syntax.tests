@@ -31,7 +31,7 @@ pub type Condition =
   | both(Condition, Condition)
   | either(Condition, Condition)
 
-pub type Trigger = holds(Condition) | timer(Size) | length(Number) | done(List<Statement>)
+pub type Trigger = holds(Condition) | timer(Int) | length(Number) | done(List<Statement>)
 
 // A wait or a loop has a label that no other has.
 pub type Statement =
@@ -122,12 +122,14 @@ fn Author.condition(edit self) -> Condition {
   }
 }
 
-// The engine keeps a timer of 4,096 frames or more in another way than a shorter one.
-fn Author.frames(edit self) -> Size {
-  match @below(12) {
+// The engine keeps a timer of 4,096 frames or more in another way than a shorter one. The
+// longest are due after the last frame that an Int can count, or just before it.
+fn Author.frames(edit self) -> Int {
+  match @below(13) {
     0 => 9 + @below(4000)
     1 | 2 => 4093 + @below(7)
     3 => 4096 + @below(4200)
+    4 => Int.max_value() - [0, 1, @below(50), @below(Int.max_value())][@below(4)]
     else => @below(9)
   }
 }
