@@ -1,10 +1,7 @@
 # Notes
 
 ## Open questions
-- **What should a worked-out length below 0 do,** as when haste is more than the reload time? The
-  ticket treats it "exactly as a fixed timer of that length", but a negative fixed one panics, and
-  rule 6 says that a script never crashes the game. So it's due at once, as 0 is. The alternative is
-  to end the script with a new kind of failure.
+None.
 
 ## Rules that must always hold
 1. My scripts wake on the same frames, and in the same order, as if every condition, branch and
@@ -25,8 +22,8 @@
 9. A run is one run, however many activities it has. It has one place in the frame, and ends with at
    most one `finished` or `failed` event.
 10. A script gets past any one wait, race or loop test at most once in a frame.
-11. A timer whose length was worked out is due on the very frame on which a fixed one of that length
-    would be.
+11. No timer of length 0 or more crashes my game, and a fixed one is due on the very frame on which
+    a worked-out one of that length would be.
 12. A later change to something that only a timer's length read neither moves the timer nor causes a
     turn. Nor does deleting its object.
 13. Scripts with only fixed timers pay nothing, in speed or memory, for the worked-out kind.
@@ -41,7 +38,7 @@
 - A stopped script sends no event, and a race with no branches sleeps until it's stopped.
 - A negative length for a fixed timer is the caller's mistake, and panics when its step is built.
 - Any other timer's length is worked out when its sleep or branch is first taken, afresh each time
-  that a run or an activity reaches the step. It may be any Int, and the largest just never come due.
+  that a run or an activity reaches the step. It may be any Int, and one below 0 is due at once.
 - A length that fails counts as a condition that fails in that place. So in a sleep or a race that
   was already passed in this frame, it stops there, and is worked out again when it's next taken.
 - A wait for "the guard exists and is asleep" never fails, and sleeps for good once he's deleted.

@@ -76,7 +76,7 @@ That prints `frame 1: left`, `frame 11: right` and `frame 15: chase`. With 50,00
 - **Loops.** If a script comes back to a race that was decided in this frame, the branches are taken as usual, so a repeated activity loses no frame. But at a branch that holds, or a condition that fails, the race stops until the next frame, when it's taken from the top. An activity that has ended stays ended until its race is decided.
 
 ## Working out how long to wait
-`sleep` and `after` take a fixed number of frames. `sleep_for` and `after_waiting` take any Int expression, and work wherever those do. This turret sleeps for its own reload time, which the game upgrades:
+`sleep` and `after` take a fixed number of frames, which can't be negative. `sleep_for` and `after_waiting` take any Int expression, and work wherever those do. No length is too large for either kind, so `Int.max_value()` can stand for "never". This turret sleeps for its own reload time, which the game upgrades:
 
 ```stet
 import jam/waituntil { Operand, Runtime, emit, forever, me, sleep_for }
@@ -193,6 +193,6 @@ The proofs cover single parts, such as what checking a condition finds and what 
 
 The proofs about expressions, waits and timers take it as given that a script uses its own runtime's variables and fields. Several also assume two things that are only tested: your game's writes, which are queued, have all been made before a script runs, and by then no script is still recorded as the owner of a deleted object.
 
-**Only tested:** everything else, including when timers ring, that a sleeper takes no needless turns, and that no loop hangs a frame. Random games are played beside a plain version that checks every script on every frame (tests/polling.tests). The two have to agree in every frame on the events and the state, and the runtime has to take just the turns that changed reads, due timers, starts and loops call for. Those games are played with and without activities and worked-out timers, and some are dense with nested races that are repeated, interrupted or failed within a frame. They use every operator, numbers of every size, timers of up to 8,000 frames, and more fields and variables than the fast paths hold. Between frames they make up to hundreds of writes, read what's still queued, and add variables, fields and scripts. Other tests compare the engine's parts with plain tables, show that a long game's tables don't grow and that ended scripts and activities are freed, and run a million sleepers, a million interrupted guards, a million worked-out timers, 100,000 activities in one run and activities that nest 2,000 deep. test/costs.stet times repeated writes, and frames after a crowd has gone. test/memory.stet measures the peak memory of games whose activities end or are canceled inside an outer step. slow/importers.sh, which is run by hand, releases games that import the package.
+**Only tested:** everything else, including when timers ring, that a sleeper takes no needless turns, and that no loop hangs a frame. Random games are played beside a plain version that checks every script on every frame (tests/polling.tests). The two have to agree in every frame on the events and the state, and the runtime has to take just the turns that changed reads, due timers, starts and loops call for. Those games are played with and without activities and worked-out timers, and some are dense with nested races that are repeated, interrupted or failed within a frame. They use every operator, numbers of every size, timers of up to 8,000 frames and others too long to come due, and more fields and variables than the fast paths hold. Between frames they make up to hundreds of writes, read what's still queued, and add variables, fields and scripts. Other tests compare the engine's parts with plain tables, set timers of any length in any frame, show that a long game's tables don't grow and that ended scripts and activities are freed, and run a million sleepers, a million interrupted guards, a million worked-out timers, 100,000 activities in one run and activities that nest 2,000 deep. test/costs.stet times repeated writes, and frames after a crowd has gone. test/memory.stet measures the peak memory of games whose activities end or are canceled inside an outer step. slow/importers.sh, which is run by hand, releases games that import the package.
 
 **Checked at run time:** the engine's other indexes and sums, including where it looks up a variable, a field or a target, and that the places where activities stop are noted in order. More than about four billion objects, runs or watches at once is a panic, and so is over a gigabyte of fields on one object, or two billion tests in one wait.

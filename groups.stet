@@ -211,7 +211,7 @@ fn quiet_frames<Cue: Owned + Copy>(
         and if wait_at(program, spot) is some(wait) {
           wait.is_false_in(store, me)
             and wait.is_covered(store, me, machine.reads)
-            and wait.outlasts(frame + result - 1 - spot.frame)
+            and wait.outlasts(min(frame + result - 1 - spot.frame, longest_wait))
         } else {
           not spot.is_deadline or frame + result <= spot.frame
         }
@@ -241,7 +241,7 @@ fn quiet_frames<Cue: Owned + Copy>(
           and if wait_at(program, earlier) is some(wait) {
             wait.is_false_in(store, me)
               and wait.is_covered(store, me, machine.reads)
-              and wait.outlasts(frame + frames - 1 - earlier.frame)
+              and wait.outlasts(min(frame + frames - 1 - earlier.frame, longest_wait))
           } else {
             not earlier.is_deadline or frame + frames <= earlier.frame
           }

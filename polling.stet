@@ -115,6 +115,9 @@ spec fn is_deadline_of(spot: Spot, since: Int, length: Int) -> Bool {
     and every frame in 0..Int.max_value() { (frame >= spot.frame) == (frame - since >= length) }
 }
 
+// The first frame is 1, so no script can have waited for more frames than this.
+const longest_wait = Int.max_value() - 1
+
 // Whether none of its timers is due after so many frames.
 spec fn Wait.outlasts(self, waited: Int) -> Bool {
   every exit in @exits {

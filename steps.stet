@@ -40,8 +40,11 @@ type Action<Cue: Owned + Copy> =
 
 type GroupKind = race | together
 
+// The length of a fixed timer. It may be as large as you like, so `Int.max_value()` means never.
+pub type Frames = Int where it >= 0
+
 // What can end a wait: a condition, or a number of frames since the script reached it.
-type Trigger = condition(List<Op>) | timer(Size)
+type Trigger = condition(List<Op>) | timer(Frames)
 
 // One way out of a wait, and the jump to take then.
 type Exit { trigger: Trigger, offset: Int }
@@ -179,7 +182,7 @@ pub fn wait_until<Cue: Owned + Copy>(take condition: any Operand of Bool) -> Ste
 }
 
 // Goes on that many frames later, or at once for 0.
-pub fn sleep<Cue: Owned + Copy>(frames: Size) -> Step<Cue> {
+pub fn sleep<Cue: Owned + Copy>(frames: Frames) -> Step<Cue> {
   single(:wait(Wait.new([Exit { trigger: :timer(frames), offset: 1 }])))
 }
 
@@ -244,7 +247,7 @@ pub fn when<Cue: Owned + Copy>(
 }
 
 // A branch of a race that holds once the script has been in that race for so many frames.
-pub fn after<Cue: Owned + Copy>(frames: Size, take steps: List<Step<Cue>>) -> Branch<Cue> {
+pub fn after<Cue: Owned + Copy>(frames: Frames, take steps: List<Step<Cue>>) -> Branch<Cue> {
   Branch { entry: :trigger(:timer(frames)), steps: sequence(steps) }
 }
 

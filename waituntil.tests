@@ -131,10 +131,7 @@ type Frame = Int where 1 <= it <= last_frame
 type Setting = alone | raced | raced_with_an_activity | in_an_activity
 
 // This sets the frame, to pass over the quiet ones.
-test "a timer of any length, fixed or worked out, is due that long after any frame" (
-  length: Length,
-  reached: Frame,
-) {
+fn expect_timers_on_time(length: Length, reached: Frame) {
   var game = Runtime<Int>.new()
   noise = game.add_variable(0)
   (nap, timer) = if each(true, false) {
@@ -160,6 +157,18 @@ test "a timer of any length, fixed or worked out, is due that long after any fra
     game.set(noise, game.frame())
     expect game.tick().size == Int(game.frame() == due)
   }
+}
+
+test "a timer of any length, fixed or worked out, is due that long after any frame" (
+  length: Length,
+  reached: Frame,
+) {
+  expect_timers_on_time(length, reached)
+}
+
+test "so is one that's due beside the last frame, whether it's short or long" {
+  length = each(100, 4493321992145253609, Int.max_value() - 9)
+  expect_timers_on_time(length, last_frame - length + each(0..3))
 }
 
 // `turns()` doesn't count the sleepers that a write passes over without waking them.

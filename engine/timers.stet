@@ -45,16 +45,18 @@ pub inline fn Wakeups.start_timer(edit self, position: u32, frame: Int, length: 
     return
   }
 
+  // No game gets to the last frame that an Int can count, so that stands for any later one.
   frames = length - waited
+  due = frame.saturating_add(frames)
   if frames >= spokes {
     @sleepers[position].alarm = distant
-    @lists.set_timer(frame + frames, position)
+    @lists.set_timer(due, position)
     return
   }
 
   // Clearing out the canceled timers only when they're the majority averages a few steps for each.
   if @wheel.size > 2 * @sleepers.size + 64 { @refill_wheel() }
-  spoke = spoke_of(frame + frames)
+  spoke = spoke_of(due)
   @sleepers[position].alarm = spoke
   @wheel.add(spoke, position)
 }
