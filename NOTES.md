@@ -33,7 +33,6 @@ None.
   in which the script reached its wait.
 - Writing the value that's already there wakes nobody. A change that's undone before the sleeper's
   turn costs it one check.
-- Deleting a script's `me()` doesn't stop it. It fails when it next uses one of that object's fields.
 - Deleting an object twice does nothing, and a field of `nobody()` fails as a deleted object's does.
 - A stopped script sends no event, and a race with no branches sleeps until it's stopped.
 - A negative length for a fixed timer is the caller's mistake, and panics when its step is built.

@@ -79,13 +79,14 @@ That prints `frame 1: left`, `frame 11: right` and `frame 15: chase`. With 50,00
 `sleep` and `after` take a fixed number of frames, which can't be negative. `sleep_for` and `after_waiting` take any Int expression, and work wherever those do. No length is too large for either kind, so `Int.max_value()` can stand for "never". This turret sleeps for its own reload time, which the game upgrades:
 
 ```stet
-import jam/waituntil { Operand, Runtime, emit, forever, me, sleep_for }
+import jam/waituntil { Operand, Runtime, emit, me, repeat_while, sleep_for }
 
 fn main() {
   var game = Runtime<Text>.new()
   reload = game.add_field(10)
   turret = game.create()
-  game.start(game.define([forever([emit("shot"), sleep_for(me().field(reload))])]), turret)
+  shoot = game.define([repeat_while(me().exists(), [emit("shot"), sleep_for(me().field(reload))])])
+  game.start(shoot, turret)
   for frame in 1..=15 {
     if frame == 4 { game.set_field(turret, reload, 3) }
     for event in game.tick() {
@@ -96,6 +97,8 @@ fn main() {
 ```
 
 That prints `frame 1: shot`, `frame 11: shot` and `frame 14: shot`.
+
+**Deleting a script's object doesn't stop the script.** It goes on until it next uses one of that object's fields, so with `forever`, a deleted turret would shoot once more. This one tests `me().exists()` before each shot, and finishes when its sleep ends. To end a run sooner, call `game.stop` with what `start` returned, or race its steps against a first branch of `when(me().exists().is_false(), [])`.
 
 - **The length is worked out once,** when the sleep or the branch is first taken, and afresh each time that a run or an activity reaches the step. After that, changing what it read, or deleting that object, neither moves the timer nor causes a turn.
 - **It's then due when a fixed timer of that length would be,** counting from the frame in which the script reached the step. A length of 0 or less is due at once.
@@ -193,6 +196,6 @@ The proofs cover single parts, such as what checking a condition finds and what 
 
 The proofs about expressions, waits and timers take it as given that a script uses its own runtime's variables and fields. Several also assume two things that are only tested: your game's writes, which are queued, have all been made before a script runs, and by then no script is still recorded as the owner of a deleted object.
 
-**Only tested:** everything else, including when timers ring, that a sleeper takes no needless turns, and that no loop hangs a frame. Random games are played beside a plain version that checks every script on every frame (tests/polling.tests). The two have to agree in every frame on the events and the state, and the runtime has to take just the turns that changed reads, due timers, starts and loops call for. Those games are played with and without activities and worked-out timers, and some are dense with nested races that are repeated, interrupted or failed within a frame. They use every operator, numbers of every size, timers of up to 8,000 frames and others too long to come due, and more fields and variables than the fast paths hold. Between frames they make up to hundreds of writes, read what's still queued, and add variables, fields and scripts. Other tests compare the engine's parts with plain tables, set timers of any length in any frame, show that a long game's tables don't grow and that ended scripts and activities are freed, and run a million sleepers, a million interrupted guards, a million worked-out timers, 100,000 activities in one run and activities that nest 2,000 deep. test/costs.stet times repeated writes, and frames after a crowd has gone. test/memory.stet measures the peak memory of games whose activities end or are canceled inside an outer step. slow/importers.sh, which is run by hand, releases games that import the package.
+**Only tested:** everything else, including when timers ring, that a sleeper takes no needless turns, and that no loop hangs a frame. Random games are played beside a plain version that checks every script on every frame (tests/polling.tests). The two have to agree in every frame on the events and the state, and the runtime has to take just the turns that changed reads, due timers, starts and loops call for. Those games are played with and without activities and worked-out timers, and some are dense with nested races that are repeated, interrupted or failed within a frame. They use every operator, numbers of every size, timers of up to 8,000 frames and others too long to come due, and more fields and variables than the fast paths hold. Between frames they make up to hundreds of writes, read what's still queued, and add variables, fields and scripts. Other tests compare the engine's parts with plain tables, set timers of any length in any frame, show that a long game's tables don't grow and that ended scripts and activities are freed, and run a million sleepers, a million interrupted guards, a million worked-out timers, 100,000 activities in one run and activities that nest 2,000 deep. test/costs.stet times repeated writes, and frames after a crowd has gone. test/memory.stet measures the peak memory of games whose activities end or are canceled inside an outer step. test/turret.sh runs the turret above, and deletes it at each point in its loop. slow/importers.sh, which is run by hand, releases games that import the package.
 
 **Checked at run time:** the engine's other indexes and sums, including where it looks up a variable, a field or a target, and that the places where activities stop are noted in order. More than about four billion objects, runs or watches at once is a panic, and so is over a gigabyte of fields on one object, or two billion tests in one wait.

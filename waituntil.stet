@@ -142,7 +142,8 @@ pub fn Runtime.create(edit self) -> Object { @world.store.create() }
 
 pub fn Runtime.exists(self, object: Object) -> Bool { @world.store.exists(object) }
 
-// Deletes an object and wakes its waiters. Returns whether it existed.
+// Deletes an object and wakes its waiters, but doesn't stop the scripts that were started for it.
+// Returns whether it existed.
 pub fn Runtime.delete(edit self, object: Object) -> ignorable Bool { @world.delete(object) }
 
 // Works out an expression now, as a script that was started for `me` would.

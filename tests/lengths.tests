@@ -106,6 +106,18 @@ test "a length needs its object only until it has been worked out" {
   expect story(edit game, 40) == ending and game.turns() == turns
 }
 
+test "deleting a script's object doesn't stop it, unless it races against that" {
+  (is_raced, ending) = each((false, "11: shot, 12: missing!"), (true, "2: finished"))
+  var game = Runtime<Text>.new()
+  (reload, turret) = (game.add_field(10), game.create())
+  shoot = forever<Text>([emit("shot"), sleep_for(me().field(reload))])
+  mortal = race<Text>([when(me().exists().is_false(), []), when_done([shoot], [])])
+  game.start(game.define([if is_raced { mortal } else { shoot }]), turret)
+  expect story(edit game, 1) == "1: shot"
+  game.delete(turret)
+  expect story(edit game, 40) == ending
+}
+
 test "50,000 guards take no turns when everything that their lengths read changes" {
   set_time_limit(120s)
   var game = Runtime<Text>.new()
