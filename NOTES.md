@@ -12,7 +12,8 @@ None.
    an earlier branch's failure beats a later branch that holds.
 4. Deleting an object wakes its waiters with a failure. None is left stuck. Its waiters are the
    scripts whose check uses one of its fields, and no other check fails.
-5. A deleted object never comes back, and a new object is never mistaken for it.
+5. Within one runtime, a deleted object never comes back, and a new object is never mistaken for it.
+   A copy is a runtime of its own, and shares only the objects from before it was made.
 6. A mistake in one script, such as a loop with no wait or a division by zero, never hangs or
    crashes my game.
 7. Memory follows what's alive, and doesn't grow with how long the game has run. Activities that

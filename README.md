@@ -107,6 +107,8 @@ That prints `frame 1: shot`, `frame 11: shot` and `frame 14: shot`.
 ## The calls
 Variables and fields hold an Int, a Bool or an Object. Every object has every field, and `nobody()` is an object that never exists. Use each variable, field, object, script and run only with the runtime that made it. Another runtime may take it for one of its own, or panic.
 
+**A copy is a runtime of its own.** After `checkpoint = copy game`, the objects, runs, variables, fields and scripts from before the copy work in both, and later ones belong only to the runtime that made them. So a game that goes back to a checkpoint must drop those later ones. If it keeps a bullet that was created since, the checkpoint may take that for the next object that it creates.
+
 | Your game calls | To |
 |-|-|
 | `add_variable`, `get`, `set` | Keep a global |
@@ -188,7 +190,7 @@ The proofs cover single parts, such as what checking a condition finds and what 
 - **A condition that read an object's field fails with `missing` if it's checked after that object is deleted,** provided that nothing else has changed and it didn't also ask whether the object exists.
 - **Turns go in order.** In a frame, scripts take their turns in the order of the runtime's list of scripts, and none takes two. That the list stays in starting order as scripts end is only tested.
 - **A field keeps what was written to it, and leaves other fields alone,** even as fields are added or widened and objects are made. A new object has the initial values. That a write just before a deletion never reaches a later object is only tested.
-- **A deleted object never comes back.** A new object is never one that exists or was deleted, and creating or deleting one doesn't change which others exist. An object that's kept in a variable stays the same object.
+- **A deleted object never comes back to the runtime that deleted it.** There, a new object is never one that exists or was deleted, and creating or deleting one doesn't change which others exist. An object that's kept in a variable stays the same object.
 - **A worked-out timer gets the deadline that a fixed one of that length would have.** Checking it again never moves that deadline or fails. If its length fails, the timer fails the same way, unless its step was already passed in this frame. That it counts from the right frame, and keeps its deadline between turns, are only tested.
 - **A run with activities or worked-out timers works out just what to wait for.** Given where its activities have stopped, it asks to sleep only if all their conditions are false, and only until their first timer is due. It asks to watch all that those conditions read and nothing else, so not what only a length read. Running the activities, and doing as the run asks, are only tested.
 - **Canceling a step forgets where its activities had stopped, and keeps the others' places.** The same holds for ending a run. That every way out of a step cancels it, so that its activities never act again, is only tested.
@@ -196,6 +198,6 @@ The proofs cover single parts, such as what checking a condition finds and what 
 
 The proofs about expressions, waits and timers take it as given that a script uses its own runtime's variables and fields. Several also assume two things that are only tested: your game's writes, which are queued, have all been made before a script runs, and by then no script is still recorded as the owner of a deleted object.
 
-**Only tested:** everything else, including when timers ring, that a sleeper takes no needless turns, and that no loop hangs a frame. Random games are played beside a plain version that checks every script on every frame (tests/polling.tests). The two have to agree in every frame on the events and the state, and the runtime has to take just the turns that changed reads, due timers, starts and loops call for. Those games are played with and without activities and worked-out timers, and some are dense with nested races that are repeated, interrupted or failed within a frame. They use every operator, numbers of every size, timers of up to 8,000 frames and others too long to come due, and more fields and variables than the fast paths hold. Between frames they make up to hundreds of writes, read what's still queued, and add variables, fields and scripts. Other tests compare the engine's parts with plain tables, set timers of any length in any frame, show that a long game's tables don't grow and that ended scripts and activities are freed, and run a million sleepers, a million interrupted guards, a million worked-out timers, 100,000 activities in one run and activities that nest 2,000 deep. test/costs.stet times repeated writes, and frames after a crowd has gone. test/memory.stet measures the peak memory of games whose activities end or are canceled inside an outer step. test/turret.sh runs the turret above, and deletes it at each point in its loop. slow/importers.sh, which is run by hand, releases games that import the package.
+**Only tested:** everything else, including when timers ring, that a sleeper takes no needless turns, and that no loop hangs a frame. Random games are played beside a plain version that checks every script on every frame (tests/polling.tests). The two have to agree in every frame on the events and the state, and the runtime has to take just the turns that changed reads, due timers, starts and loops call for. Those games are played with and without activities and worked-out timers, and some are dense with nested races that are repeated, interrupted or failed within a frame. They use every operator, numbers of every size, timers of up to 8,000 frames and others too long to come due, and more fields and variables than the fast paths hold. Between frames they make up to hundreds of writes, read what's still queued, and add variables, fields and scripts. Some are copied halfway, and both go on. Other tests compare the engine's parts with plain tables, set timers of any length in any frame, show that a long game's tables don't grow and that ended scripts and activities are freed, and run a million sleepers, a million interrupted guards, a million worked-out timers, 100,000 activities in one run and activities that nest 2,000 deep. test/costs.stet times repeated writes, and frames after a crowd has gone. test/memory.stet measures the peak memory of games whose activities end or are canceled inside an outer step. test/turret.sh runs the turret above, and deletes it at each point in its loop. slow/importers.sh, which is run by hand, releases games that import the package.
 
 **Checked at run time:** the engine's other indexes and sums, including where it looks up a variable, a field or a target, and that the places where activities stop are noted in order. More than about four billion objects, runs or watches at once is a panic, and so is over a gigabyte of fields on one object, or two billion tests in one wait.

@@ -17,6 +17,8 @@ import ./engine/store { Store, existence, nowhere }
 import ./engine/wakeups { Wakeups, endless }
 
 // The game's state, and the scripts that run on it. Cue is the type of what they tell the game.
+// A copy is a runtime of its own. Objects, runs, variables, fields and scripts from before the copy
+// work in both, and later ones belong only to the runtime that made them.
 pub type Runtime<Cue: Owned + Copy> {
   world: World<Cue> = World {},
   // Room to list the scripts that were woken when a frame began.

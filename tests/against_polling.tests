@@ -380,6 +380,22 @@ test "so does one such script by itself, in a game that seldom writes" (seed: In
   }
 }
 
+// Both keep the handles from before the copy, and each has to itself those that it makes later.
+test "so do one and its copy, as they go their own ways" (seed: Int) {
+  set_time_limit(120s)
+  var author = Author.new(seed, true), pair = Pair.new(edit author, each(false, true))
+  pair.play(edit author, 10, 5)
+
+  // This leaves writes queued and scripts woken.
+  pair.interlude(edit author)
+  var twin = copy pair, twin_author = copy author
+  twin.extend(edit twin_author)
+  for _ in 0..15 {
+    pair.play(edit author, 0, 1)
+    twin.play(edit twin_author, 0, 1)
+  }
+}
+
 // The engine works through the scripts in groups of 4,096.
 test "so does one with more than a group of scripts" {
   set_time_limit(120s)
