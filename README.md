@@ -68,7 +68,7 @@ fn main() {
 }
 ```
 
-That prints `frame 1: left`, `frame 11: right` and `frame 15: chase`. With 50,000 such guards, a frame in which all are asleep takes about 2 ns. [Speed](#speed) has the rest.
+That prints `frame 1: left`, `frame 11: right` and `frame 15: chase`. With 50,000 such guards, a frame in which all are asleep takes about 2 ns natively. [Speed](#speed) has the rest, and a web page's times.
 
 - **Order.** The run keeps its one place in the frame. From the turn that reaches the step, its activities or branches are taken once a frame, in listed order, and an activity runs until it sleeps or ends. So its write is seen by later ones in this frame, and by earlier ones in the next.
 - **Canceling.** The first branch that holds or fails decides a race at once, and later ones aren't taken. The other activities are canceled, with all that's nested in them, and then the winner's steps run. Canceling sends no event and undoes nothing.
@@ -147,36 +147,38 @@ An expression starts from a constant, a variable or `me()`, as in `me().field(ta
 - Using a field of a deleted object fails with `missing`, which is how that object's waiters wake. Outside an `attempt`, that ends the script with a `failed` event. Overflow and division by zero always do.
 
 ## Speed
-The programs in bench/ build like the demo. They took these times on one core of a shared server, where a run can take half as long again when the machine is busy. They include the game's own work.
+**Times and sizes here are for a native release, unless they name another build. A web page is built as JavaScript, in which a busy frame takes about 10 to 30 times as long.** As Wasm, it takes about twice as long as natively.
 
-bench/battle.stet is a whole game: 50,000 objects with eight fields and a script each, and in each frame 2,000 writes, 20 replacements, some 600 checks and 120 wakes. A frame takes about 85 µs, and the program peaks at about 6.5 MB.
+The programs in bench/ took these times on one core of a shared server, where a run can take half as long again when the machine is busy. They include the game's own work. To time one, run `stet run bench/main.stet --release`, and add `--wasm` or `--js` for those builds, which were timed under node and not in a browser.
 
-| In bench/main.stet, a frame with 50,000 sleepers, when | Takes about |
-|-|-:|
-| Nothing changes | 2 ns |
-| 100 scattered sleepers wake | 16 µs |
-| A variable that all of them read changes, once or 10,000 times | 1 ms |
-| All of them wake | 6 ms |
+bench/battle.stet is a whole game: 50,000 objects with eight fields and a script each, and in each frame 2,000 writes, 20 replacements, some 600 checks and 120 wakes. A frame takes about 55 µs natively, 120 µs as Wasm and 1.5 ms as JavaScript. The program peaks at about 6.5 MB.
+
+| In bench/main.stet, a frame with 50,000 sleepers, when | Native | Wasm | JavaScript |
+|-|-:|-:|-:|
+| Nothing changes | 2 ns | 5 ns | 9 ns |
+| 100 scattered sleepers wake | 10 µs | 17 µs | 260 µs |
+| A variable that all of them read changes, once or 10,000 times | 0.8 ms | 1.2 ms | 11 ms |
+| All of them wake | 4 ms | 7 ms | 80 ms |
 
 A quiet frame takes the same time with a million sleepers. A running script takes 42 bytes, plus up to a quarter more for the gaps that ended ones leave. An object takes 13 bytes, plus its fields and some padding. A script's steps are freed when its last run ends, unless you've kept a copy.
 
 - **A field is as wide as the largest value that it has held,** from one to eight bytes. Adding a field, or first writing a value that needs more bytes, moves every object's fields, which takes about a millisecond for 50,000 objects. To pay for that early, write a large value while you load.
 - **A wait is checked fastest** if it compares sums, multiples, or quotients or remainders by constants, of numbers below 2^47, and reads only variables, `me()` and one other object. That holds for the first 14 fields and 32 variables that are waited for, and for the first of an object's scripts to wait. Any other wait gives the same answers, and takes a few times as long to check. So does one that compares a test's answer with `true`, as in `a.or_else(b).equals(true)`.
 - **A read that's beyond those fields, variables and objects takes more memory:** up to 32 bytes while it's watched, and for each field that's ever read that way, 4 bytes for every object.
-- **A worked-out timer costs more than a fixed one,** since its step is run as those with activities are. A quiet frame costs the same, but a run takes about 120 bytes more while it's in that step. A wake takes about 0.4 µs, and rechecking its race's conditions takes 0.1 to 0.2 µs, which are each five to ten times as long. So use `sleep` and `after` for a length that you know.
+- **A worked-out timer costs more than a fixed one,** since its step is run as those with activities are. A quiet frame costs the same, but a run takes about 120 bytes more while it's in that step. A wake takes 0.2 to 0.4 µs, and rechecking its race's conditions takes 0.1 to 0.2 µs, which are each five to ten times as long. So use `sleep` and `after` for a length that you know.
 - **Many writes in a frame cost about one check of their readers.** If a crowd reads one object's field, thousands of writes to it take about three times as long as one.
 - Building a wait takes about a microsecond, so define a script once and start it many times. Each level of nesting copies the steps inside it, so a chain of 1,000 `if_then`s takes about 12 ms.
 
 bench/unusual.stet times the games that miss those fast paths.
 
-| In bench/patrol.stet, a frame with 50,000 of the guards above, when | Takes about |
-|-|-:|
-| All of them are asleep | 2 ns |
-| 100 of them turn round | 20 µs |
-| All of them turn round | 10 ms |
-| The alarm interrupts all of them | 7 ms |
+| In bench/patrol.stet, a frame with 50,000 of the guards above, when | Native | Wasm | JavaScript |
+|-|-:|-:|-:|
+| All of them are asleep | 2 ns | 5 ns | 9 ns |
+| 100 of them turn round | 11 µs | 17 µs | 160 µs |
+| All of them turn round | 5 ms | 8 ms | 90 ms |
+| The alarm interrupts all of them | 4 ms | 8 ms | 130 ms |
 
-That program peaks at 16 MB, or about 300 bytes for each guard, with its object and its events. A run's memory follows the activities that it has now: one that ends or is canceled leaves nothing behind, at any depth. **Each turn of a run takes all of its activities,** whichever one it was woken for, so give a crowd a script each, and not an activity each.
+That program peaks at 15 MB, or about 300 bytes for each guard, with its object and its events. A run's memory follows the activities that it has now: one that ends or is canceled leaves nothing behind, at any depth. **Each turn of a run takes all of its activities,** whichever one it was woken for, so give a crowd a script each, and not an activity each.
 
 ## What's proved, and what's tested
 The proofs cover single parts, such as what checking a condition finds and what a field holds. **Waking is only tested:** that a script gets a turn just when something that it read is changed or deleted, or its timer is due, and that it then goes on from the right step. So the main promise, "as if checked on every frame", is tested and not proved.
