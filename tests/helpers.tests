@@ -10,16 +10,7 @@ fn word_for(what: Happening<Text>) -> Text {
   }
 }
 
-// Runs a frame, and returns its cues and failures as words.
-pub fn frame(edit game: Runtime<Text>) -> Text {
-  game.tick()
-    .filter(event => event.what is not :finished)
-    .map(event => word_for(event.what))
-    .join(" ")
-}
-
-// Runs the frames up to `last`, and returns every event of each that has any, as in "4: a
-// finished".
+// Plays to the end of frame `last`, and returns all the events by frame, as in "1: a, 4: finished".
 pub fn story(edit game: Runtime<Text>, last: Int) -> Text {
   var lines = List<Text>()
   while game.frame() < last {
@@ -28,11 +19,4 @@ pub fn story(edit game: Runtime<Text>, last: Int) -> Text {
   }
 
   lines.join(", ")
-}
-
-// Runs several frames, and puts a bar between one frame's words and the next's.
-pub fn frames(edit game: Runtime<Text>, count: Size) -> Text {
-  var all = List<Text>()
-  for _ in 0..count { all.push(frame(edit game)) }
-  all.join("|")
 }

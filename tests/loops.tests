@@ -1,7 +1,7 @@
 import waituntil {
   Operand, Runtime, emit, finish, forever, if_then, repeat_while, set, sleep, wait_until,
 }
-import ./helpers { frame, frames }
+import ./helpers { story }
 
 test "if_then runs one side and goes on" (flag: Bool) {
   var game = Runtime<Text>.new()
@@ -10,7 +10,7 @@ test "if_then runs one side and goes on" (flag: Bool) {
     if_then(flag, [finish()]),
     emit("on"),
   ]))
-  expect frame(edit game) == if flag { "yes" } else { "no on" }
+  expect story(edit game, 1) == if flag { "1: yes finished" } else { "1: no on finished" }
   expect game.running == 0
 }
 
@@ -23,14 +23,14 @@ test "a loop with no wait makes one pass in each frame" {
     emit("done"),
   ]))
 
-  expect frames(edit game, 5) == "pass|pass|pass|done|"
+  expect story(edit game, 5) == "1: pass, 2: pass, 3: pass, 4: done finished"
 }
 
 test "a loop loses no frames between its sleeps" {
   var game = Runtime<Text>.new()
   game.start(game.define([forever([emit("a"), sleep(2)])]))
   game.start(game.define([forever([sleep(1), emit("b")])]))
-  expect frames(edit game, 5) == "a|b|a b|b|a b" and game.turns() == 8
+  expect story(edit game, 5) == "1: a, 2: b, 3: a b, 4: b, 5: a b" and game.turns() == 8
 }
 
 test "a loop around a condition that stays true acts once in each frame" {
@@ -39,9 +39,9 @@ test "a loop around a condition that stays true acts once in each frame" {
   game.start(game.define([forever([wait_until(is_on), emit("hum")])]))
   _ = game.tick()
   game.set(is_on, true)
-  expect frames(edit game, 3) == "hum|hum|hum"
+  expect story(edit game, 4) == "2: hum, 3: hum, 4: hum"
   game.set(is_on, false)
-  expect frames(edit game, 3) == "||" and game.turns() == 5
+  expect story(edit game, 7) == "" and game.turns() == 5
 }
 
 test "a loop that clears its own condition takes one turn each time" {
@@ -50,7 +50,7 @@ test "a loop that clears its own condition takes one turn each time" {
   game.start(game.define([forever([wait_until(is_rung), set(is_rung, false), emit("ding")])]))
   _ = game.tick()
   game.set(is_rung, true)
-  expect frames(edit game, 3) == "ding||" and game.turns() == 2
+  expect story(edit game, 4) == "2: ding" and game.turns() == 2
 }
 
 test "two runs of one script each get their own pass" {
@@ -58,5 +58,5 @@ test "two runs of one script each get their own pass" {
   script = game.define([forever([wait_until(true), emit("pass")])])
   game.start(script)
   game.start(script)
-  expect frames(edit game, 2) == "pass pass|pass pass"
+  expect story(edit game, 2) == "1: pass pass, 2: pass pass"
 }

@@ -1,10 +1,12 @@
 import waituntil { Operand, Runtime, after, emit, race, sleep, when }
-import ./helpers { frame, frames }
+import ./helpers { story }
 
 test "a sleep lasts its number of frames, and costs no turns in between" {
   var game = Runtime<Text>.new()
   game.start(game.define([sleep(0), emit("a"), sleep(1), emit("b"), sleep(3), emit("c")]))
-  expect frames(edit game, 6) == "a|b|||c|" and game.turns() == 3 and game.frame() == 6
+  expect story(edit game, 6) == "1: a, 2: b, 5: c finished"
+    and game.turns() == 3
+    and game.frame() == 6
 }
 
 test "of the branches that hold, the first listed wins" (flags: [Bool; 3]) {
@@ -14,7 +16,8 @@ test "of the branches that hold, the first listed wins" (flags: [Bool; 3]) {
   game.start(game.define([race(branches), emit("on")]))
   _ = game.tick()
   for i in reverse 0..3 { game.set(variables[i], flags[i]) }
-  expect frame(edit game) == if flags.find(true) is some(first) { "{first} on" } else { "" }
+  expect story(edit game, 2)
+    == if flags.find(true) is some(first) { "2: {first} on finished" } else { "" }
 }
 
 test "a tie between a timer and a condition goes to the first listed" {
@@ -22,9 +25,9 @@ test "a tie between a timer and a condition goes to the first listed" {
   is_open = game.add_variable(false)
   game.start(game.define([race([when(is_open, [emit("open")]), after(2, [emit("late")])])]))
   game.start(game.define([race([after(2, [emit("late")]), when(is_open, [emit("open")])])]))
-  expect frames(edit game, 2) == "|"
+  expect story(edit game, 2) == ""
   game.set(is_open, true)
-  expect frame(edit game) == "open late"
+  expect story(edit game, 3) == "3: open finished late finished"
 }
 
 test "a check that comes out false doesn't restart the timer" {
@@ -36,7 +39,7 @@ test "a check that comes out false doesn't restart the timer" {
 
   for level in 1..=4 {
     game.set(noise, level)
-    expect frame(edit game) == if level == 4 { "short" } else { "" }
+    expect story(edit game, level) == if level == 4 { "4: short finished" } else { "" }
   }
 }
 
@@ -53,7 +56,7 @@ test "the losers of a race don't disturb the next wait" {
   game.set(won, true)
   _ = game.tick()
   game.set(lost, true)
-  expect frames(edit game, 4) == "|||up" and game.turns() == 3
+  expect story(edit game, 6) == "6: up finished" and game.turns() == 3
 }
 
 test "a deletion fails a race, unless an earlier branch holds" {
@@ -66,12 +69,12 @@ test "a deletion fails a race, unless an earlier branch holds" {
   game.start(game.define([race([gone, asleep, after(2, [])])]))
   _ = game.tick()
   game.delete(guard)
-  expect frames(edit game, 4) == "missing! gone|||" and game.turns() == 4
+  expect story(edit game, 5) == "2: missing! gone finished" and game.turns() == 4
 }
 
 test "an empty race and the longest sleep just go on sleeping" {
   var game = Runtime<Text>.new()
   game.start(game.define([race([]), emit("never")]))
   game.start(game.define([sleep(1 << 56), emit("never")]))
-  expect frames(edit game, 3) == "||" and game.running == 2 and game.turns() == 2
+  expect story(edit game, 3) == "" and game.running == 2 and game.turns() == 2
 }

@@ -1,5 +1,5 @@
 import waituntil { Runtime, after, emit, race, sleep, wait_until, when }
-import ./helpers { frame, frames }
+import ./helpers { story }
 
 test "a stopped script never runs again, whether it was new, asleep or already woken" {
   var game = Runtime<Text>.new()
@@ -11,7 +11,7 @@ test "a stopped script never runs again, whether it was new, asleep or already w
   expect game.stop(asleep)
   game.set(go, true)
   expect game.stop(woken) and game.stop(game.start(script))
-  expect frames(edit game, 3) == "||" and game.turns() == 2 and game.running == 0
+  expect story(edit game, 4) == "" and game.turns() == 2 and game.running == 0
 }
 
 test "an ended run isn't mistaken for a later one" {
@@ -21,7 +21,7 @@ test "an ended run isn't mistaken for a later one" {
   _ = game.tick()
   second = game.start(game.define([emit("second")]))
   expect not game.is_running(first) and not game.stop(first) and game.is_running(second)
-  expect frame(edit game) == "second"
+  expect story(edit game, 2) == "2: second finished"
 }
 
 test "survivors keep their order, their watches and their timers when most scripts end" {
@@ -45,7 +45,7 @@ test "survivors keep their order, their watches and their timers when most scrip
   game.set(early, true)
   for instance in doomed { expect game.stop(instance) }
   game.start(game.define([emit("new")]))
-  expect frame(edit game) == "woken new"
+  expect story(edit game, 2) == "2: woken finished new finished"
   game.set(late, true)
-  expect frame(edit game) == "watcher timer"
+  expect story(edit game, 3) == "3: watcher finished timer finished"
 }

@@ -1,23 +1,14 @@
 import sim
 import tasks
 import waituntil { Branch, Runtime, after, emit, forever, race, sleep, when, when_done }
-import ./helpers { frame, frames, story }
-
-// Runs so many frames, and returns the frame of each cue.
-fn cue_frames(edit game: Runtime<Text>, count: Size) -> List<Int> {
-  var found = List<Int>()
-  for _ in 0..count {
-    for _ in game.tick() { found.push(game.frame()) }
-  }
-
-  found
-}
+import ./helpers { story }
 
 test "timers on each side of the wheel's size are on time, lap after lap" {
   length = each(4095, 4096, 4097, 8192)
   var game = Runtime<Text>.new()
   game.start(game.define([forever([sleep(length), emit("up")])]))
-  expect cue_frames(edit game, 3 * length + 1) == [length + 1, 2 * length + 1, 3 * length + 1]
+  expect story(edit game, 3 * length + 1)
+    == "{length + 1}: up, {2 * length + 1}: up, {3 * length + 1}: up"
   expect game.turns() == 4
 }
 
@@ -27,11 +18,11 @@ test "a canceled timer wakes nobody, and the next one counts afresh" {
   poke = game.add_variable(false)
   doomed = List.filled_by(9, _ => game.start(game.define([sleep(length)])))
   game.start(game.define([race([when(poke, []), after(length, [])]), sleep(length), emit("up")]))
-  expect cue_frames(edit game, 10).is_empty()
+  expect story(edit game, 10) == ""
   game.set(poke, true)
-  expect cue_frames(edit game, 10).is_empty()
+  expect story(edit game, 20) == ""
   for instance in doomed { game.stop(instance) }
-  expect cue_frames(edit game, 2 * length) == [length + 11, length + 11]
+  expect story(edit game, 2 * length + 20) == "{length + 11}: up finished"
   expect game.turns() == 12
 }
 
@@ -43,13 +34,13 @@ test "a timer survives the clearing out of many canceled ones" {
     forever([race([when(poke, [waituntil.set(poke, false)]), after(300, [emit("late")])])]),
   ]))
 
-  for _ in 0..400 {
+  for frame in 1..=400 {
     game.set(poke, true)
-    expect frame(edit game) == ""
+    expect story(edit game, frame) == ""
   }
 
   // The second script was held at its loop's test in frame 400, so its race starts in frame 401.
-  expect cue_frames(edit game, 400) == [501, 501, 701] and game.turns() == 404
+  expect story(edit game, 800) == "501: up finished, 701: late" and game.turns() == 404
 }
 
 test "a wait that was held back for a frame has been waiting for that frame" {
@@ -58,9 +49,9 @@ test "a wait that was held back for a frame has been waiting for that frame" {
   game.start(game.define([forever([race([when(is_on, [emit("on")]), after(3, [emit("late")])])])]))
   _ = game.tick()
   game.set(is_on, true)
-  expect frame(edit game) == "on"
+  expect story(edit game, 2) == "2: on"
   game.set(is_on, false)
-  expect frames(edit game, 3) == "||late"
+  expect story(edit game, 5) == "5: late"
 }
 
 test "that frame counts toward a distant timer too" {
@@ -72,7 +63,7 @@ test "that frame counts toward a distant timer too" {
   game.set(is_on, true)
   _ = game.tick()
   game.set(is_on, false)
-  expect cue_frames(edit game, length + 5) == [length + 2]
+  expect story(edit game, length + 7) == "{length + 2}: late"
 }
 
 test "a huge fixed sleep just goes on, whichever frame it's reached in" {

@@ -1,5 +1,5 @@
 import waituntil { Event, Operand, Runtime, delete, emit, me, set, set_field, wait_until }
-import ./helpers { frame, frames }
+import ./helpers { story }
 
 test "a script waits until the door is open and the guard is asleep" {
   var game = Runtime<Text>.new()
@@ -9,9 +9,9 @@ test "a script waits until the door is open and the guard is asleep" {
   thief = game.create()
   sneak = game.define([wait_until(is_open.and_also(guard.field(is_asleep))), emit("in")])
   instance = game.start(sneak, thief)
-  expect frame(edit game) == ""
+  expect story(edit game, 1) == ""
   game.set(is_open, true)
-  expect frame(edit game) == "" and game.running == 1
+  expect story(edit game, 2) == "" and game.running == 1
   game.set_field(guard, is_asleep, true)
   expect game.tick() == [
     Event<Text> { instance, me: thief, what: :emitted("in") },
@@ -58,9 +58,9 @@ test "a sleeper follows a variable to the object that it refers to now" {
   game.set(target, second)
   _ = game.tick()
   game.delete(first)
-  expect frame(edit game) == "" and game.turns() == 2
+  expect story(edit game, 3) == "" and game.turns() == 2
   game.set_field(second, health, 0)
-  expect frame(edit game) == "won"
+  expect story(edit game, 4) == "4: won finished"
 }
 
 test "scripts wake in the order they were started, whatever the order of the writes" {
@@ -73,7 +73,7 @@ test "scripts wake in the order they were started, whatever the order of the wri
   _ = game.tick()
   game.set(second, true)
   game.set(first, true)
-  expect frame(edit game) == "a b c"
+  expect story(edit game, 2) == "2: a finished b finished c finished"
 }
 
 test "a script's write reaches later scripts in this frame, and earlier ones in the next" {
@@ -85,7 +85,7 @@ test "a script's write reaches later scripts in this frame, and earlier ones in 
   game.start(game.define([wait_until(alarm), emit("after")]))
   _ = game.tick()
   game.set(go, true)
-  expect frames(edit game, 3) == "writer after|before|"
+  expect story(edit game, 4) == "2: writer finished after finished, 3: before finished"
 }
 
 test "a condition that's false again by the script's turn doesn't wake it" {
@@ -95,9 +95,9 @@ test "a condition that's false again by the script's turn doesn't wake it" {
   game.start(game.define([wait_until(has_key), set(has_key, false), emit("second")]))
   _ = game.tick()
   game.set(has_key, true)
-  expect frames(edit game, 2) == "first|"
+  expect story(edit game, 3) == "2: first finished"
   game.set(has_key, true)
-  expect frames(edit game, 2) == "second|"
+  expect story(edit game, 5) == "4: second finished"
 }
 
 test "deleting an object fails its waiters, even if a new one takes its memory at once" {
@@ -121,7 +121,7 @@ test "a script can delete an object, or wait for it to go" {
     game.define([delete(me()), delete(me()), emit("hit"), set_field(me(), health, 0)]),
     guard,
   )
-  expect frames(edit game, 2) == "hit missing!|gone"
+  expect story(edit game, 2) == "1: hit missing!, 2: gone finished"
 }
 
 test "bad arithmetic ends only the script that did it" {
@@ -130,7 +130,7 @@ test "bad arithmetic ends only the script that did it" {
   game.start(game.define([set(count, count.divided_by(0)), emit("unreached")]))
   game.start(game.define([wait_until(count.plus(2).times(Int.max_value()).at_least(0))]))
   game.start(game.define([emit("fine")]))
-  expect frame(edit game) == "zero! overflow! fine"
+  expect story(edit game, 1) == "1: zero! overflow! fine finished"
 }
 
 test "a sleeper follows a new target that has taken its old one's memory" {
@@ -141,7 +141,7 @@ test "a sleeper follows a new target that has taken its old one's memory" {
   _ = game.tick()
   game.delete(game.get(target))
   game.set(target, game.create())
-  expect frame(edit game) == "" and game.turns() == 2
+  expect story(edit game, 2) == "" and game.turns() == 2
   game.set_field(game.get(target), health, 0)
-  expect frame(edit game) == "won"
+  expect story(edit game, 3) == "3: won finished"
 }
