@@ -1,4 +1,4 @@
-import waituntil { Happening, Runtime }
+import waituntil { Branch, Happening, Runtime, Step, race }
 
 fn word_for(what: Happening<Text>) -> Text {
   match what {
@@ -19,4 +19,9 @@ pub fn story(edit game: Runtime<Text>, last: Int) -> Text {
   }
 
   lines.join(", ")
+}
+
+// A race of the branches as they're listed, or else in the opposite order.
+pub fn race_of(take branches: List<Branch<Text>>, is_swapped: Bool) -> Step<Text> {
+  race(if is_swapped { branches.reversed() } else { branches })
 }

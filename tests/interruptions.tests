@@ -1,14 +1,8 @@
 // Races that have activities.
 
-import waituntil {
-  Branch, Operand, Runtime, Step, after, attempt, emit, forever, if_then, me, race,
-}
+import waituntil { Branch, Operand, Runtime, after, attempt, emit, forever, if_then, me, race }
 import waituntil { set, sleep, together, wait_until, when, when_done }
-import ./helpers { story }
-
-fn race_of(take branches: List<Branch<Text>>, is_swapped: Bool) -> Step<Text> {
-  race(if is_swapped { branches.reversed() } else { branches })
-}
+import ./helpers { race_of, story }
 
 test "a condition interrupts an activity, before or after its turn as they're listed" {
   (is_swapped, ending) = each((false, "11: chase finished"), (true, "11: right chase finished"))

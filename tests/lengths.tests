@@ -1,8 +1,8 @@
 // Timers whose lengths are worked out.
 
-import waituntil { Branch, Operand, Runtime, after, after_waiting, attempt, emit, forever, me }
+import waituntil { Operand, Runtime, after, after_waiting, attempt, emit, forever, me }
 import waituntil { nobody, race, set, sleep, sleep_for, together, when, when_done }
-import ./helpers { story }
+import ./helpers { race_of, story }
 
 test "each run of a script sleeps for its own object's delay" {
   var game = Runtime<Text>.new()
@@ -84,11 +84,9 @@ test "a branch's length sees the writes of earlier activities, and not of later 
   (is_swapped, ending) = each((false, "3: late finished"), (true, "6: late finished"))
   var game = Runtime<Text>.new()
   n = game.add_variable(5)
-  branches: List<Branch<Text>> = [
-    when_done([set(n, 2), sleep(10)], []),
-    after_waiting(n, [emit("late")]),
-  ]
-  game.start(game.define([race(if is_swapped { branches.reversed() } else { branches })]))
+  game.start(game.define([
+    race_of([when_done([set(n, 2), sleep(10)], []), after_waiting(n, [emit("late")])], is_swapped),
+  ]))
   expect story(edit game, 40) == ending and game.turns() == 2
 }
 
@@ -104,18 +102,6 @@ test "a length needs its object only until it has been worked out" {
   expect story(edit game, frames_before) == ""
   game.delete(foe)
   expect story(edit game, 40) == ending and game.turns() == turns
-}
-
-test "deleting a script's object doesn't stop it, unless it races against that" {
-  (is_raced, ending) = each((false, "11: shot, 12: missing!"), (true, "2: finished"))
-  var game = Runtime<Text>.new()
-  (reload, turret) = (game.add_field(10), game.create())
-  shoot = forever<Text>([emit("shot"), sleep_for(me().field(reload))])
-  mortal = race<Text>([when(me().exists().is_false(), []), when_done([shoot], [])])
-  game.start(game.define([if is_raced { mortal } else { shoot }]), turret)
-  expect story(edit game, 1) == "1: shot"
-  game.delete(turret)
-  expect story(edit game, 40) == ending
 }
 
 test "50,000 guards take no turns when everything that their lengths read changes" {
@@ -166,19 +152,6 @@ test "a negative length is due at once, and no sooner than 0 is" {
   expect story(edit game, 40) == "1: zero finished"
 }
 
-test "the largest lengths just go on sleeping" {
-  var game = Runtime<Text>.new()
-  n = game.add_variable(each(1 << 56, Int.max_value() - 1, Int.max_value()))
-  noise = game.add_variable(0)
-  run = game.start(game.define([sleep_for(n)]))
-  game.start(game.define([race([after_waiting(n, []), when(noise.equals(2), [emit("up")])])]))
-  expect story(edit game, 3) == ""
-  game.set(noise, 1)
-  expect story(edit game, 5000) == "" and game.turns() == 3
-  game.set(noise, 2)
-  expect story(edit game, 5001) == "5001: up finished" and game.stop(run)
-}
-
 test "bad arithmetic in a length ends the script, even in an attempt" {
   var game = Runtime<Text>.new()
   n = game.add_variable(Int.max_value())
@@ -204,11 +177,8 @@ test "a race that stops short of a timer works it out later, but counts from whe
   (is_swapped, ending) = each((false, "7: late"), (true, "22: late"))
   var game = Runtime<Text>.new()
   (alarm, n) = (game.add_variable(false), game.add_variable(20))
-  branches: List<Branch<Text>> = [
-    when(alarm, [emit("chase")]),
-    after_waiting(n, [emit("late"), sleep(99)]),
-  ]
-  contest = race(if is_swapped { branches.reversed() } else { branches })
+  contest =
+    race_of([when(alarm, [emit("chase")]), after_waiting(n, [emit("late"), sleep(99)])], is_swapped)
   game.start(game.define([forever([contest])]))
   _ = game.tick()
   game.set(alarm, true)

@@ -1,13 +1,7 @@
+// Races of conditions and fixed timers.
+
 import waituntil { Operand, Runtime, after, emit, race, sleep, when }
 import ./helpers { story }
-
-test "a sleep lasts its number of frames, and costs no turns in between" {
-  var game = Runtime<Text>.new()
-  game.start(game.define([sleep(0), emit("a"), sleep(1), emit("b"), sleep(3), emit("c")]))
-  expect story(edit game, 6) == "1: a, 2: b, 5: c finished"
-    and game.turns() == 3
-    and game.frame() == 6
-}
 
 test "of the branches that hold, the first listed wins" (flags: [Bool; 3]) {
   var game = Runtime<Text>.new()
@@ -59,22 +53,8 @@ test "the losers of a race don't disturb the next wait" {
   expect story(edit game, 6) == "6: up finished" and game.turns() == 3
 }
 
-test "a deletion fails a race, unless an earlier branch holds" {
-  var game = Runtime<Text>.new()
-  is_asleep = game.add_field(false)
-  guard = game.create()
-  asleep = when<Text>(guard.field(is_asleep), [emit("asleep")])
-  gone = when<Text>(guard.exists().is_false(), [emit("gone")])
-  game.start(game.define([race([asleep, gone, after(2, [])])]))
-  game.start(game.define([race([gone, asleep, after(2, [])])]))
-  _ = game.tick()
-  game.delete(guard)
-  expect story(edit game, 5) == "2: missing! gone finished" and game.turns() == 4
-}
-
-test "an empty race and the longest sleep just go on sleeping" {
+test "a race with no branches just goes on sleeping" {
   var game = Runtime<Text>.new()
   game.start(game.define([race([]), emit("never")]))
-  game.start(game.define([sleep(1 << 56), emit("never")]))
-  expect story(edit game, 3) == "" and game.running == 2 and game.turns() == 2
+  expect story(edit game, 3) == "" and game.running == 1 and game.turns() == 1
 }

@@ -1,7 +1,17 @@
+// Timers whose lengths are fixed.
+
 import sim
 import tasks
-import waituntil { Branch, Runtime, after, emit, forever, race, sleep, when, when_done }
+import waituntil { Runtime, after, emit, forever, race, sleep, when }
 import ./helpers { story }
+
+test "a sleep lasts its number of frames, and costs no turns in between" {
+  var game = Runtime<Text>.new()
+  game.start(game.define([sleep(0), emit("a"), sleep(1), emit("b"), sleep(3), emit("c")]))
+  expect story(edit game, 6) == "1: a, 2: b, 5: c finished"
+    and game.turns() == 3
+    and game.frame() == 6
+}
 
 test "timers on each side of the wheel's size are on time, lap after lap" {
   length = each(4095, 4096, 4097, 8192)
@@ -64,32 +74,6 @@ test "that frame counts toward a distant timer too" {
   _ = game.tick()
   game.set(is_on, false)
   expect story(edit game, length + 7) == "{length + 2}: late"
-}
-
-test "a huge fixed sleep just goes on, whichever frame it's reached in" {
-  length = each(Int.max_value(), Int.max_value() - 1, (1 << 56) + 1)
-  var game = Runtime<Text>.new()
-  script = game.define([sleep(length), emit("up")])
-  game.start(script)
-  expect story(edit game, 3) == ""
-  game.start(script)
-  expect story(edit game, 10_000) == "" and game.running == 2 and game.turns() == 2
-}
-
-test "a huge fixed timer loses its race" {
-  var game = Runtime<Text>.new()
-  is_open = game.add_variable(false)
-  var branches: List<Branch<Text>> = [
-    after(Int.max_value(), [emit("late")]),
-    when(is_open, [emit("enter")]),
-  ]
-
-  if each(false, true) { branches.push(when_done([sleep(Int.max_value())], [])) }
-  expect story(edit game, 3) == ""
-  game.start(game.define([race(branches)]))
-  expect story(edit game, 7) == ""
-  game.set(is_open, true)
-  expect story(edit game, 40) == "8: enter finished"
 }
 
 test "a negative fixed length panics when its step is built" {

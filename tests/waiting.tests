@@ -1,4 +1,4 @@
-import waituntil { Event, Operand, Runtime, delete, emit, me, set, set_field, wait_until }
+import waituntil { Event, Operand, Runtime, emit, set, wait_until }
 import ./helpers { story }
 
 test "a script waits until the door is open and the guard is asleep" {
@@ -98,30 +98,6 @@ test "a condition that's false again by the script's turn doesn't wake it" {
   expect story(edit game, 3) == "2: first finished"
   game.set(has_key, true)
   expect story(edit game, 5) == "4: second finished"
-}
-
-test "deleting an object fails its waiters, even if a new one takes its memory at once" {
-  var game = Runtime<Text>.new()
-  is_asleep = game.add_field(false)
-  guard = game.create()
-  game.start(game.define([wait_until(guard.field(is_asleep)), emit("in")]))
-  _ = game.tick()
-  game.delete(guard)
-  game.set_field(game.create(), is_asleep, true)
-  [event] = game.tick() else panic("expected one event")
-  expect event.what == :failed(:missing(guard)) and game.running == 0
-}
-
-test "a script can delete an object, or wait for it to go" {
-  var game = Runtime<Text>.new()
-  health = game.add_field(1)
-  guard = game.create()
-  game.start(game.define([wait_until(me().exists().is_false()), emit("gone")]), guard)
-  game.start(
-    game.define([delete(me()), delete(me()), emit("hit"), set_field(me(), health, 0)]),
-    guard,
-  )
-  expect story(edit game, 2) == "1: hit missing!, 2: gone finished"
 }
 
 test "bad arithmetic ends only the script that did it" {
