@@ -16,6 +16,29 @@ test "deleting an object fails its waiters, even if a new one takes its memory a
   expect event.what == :failed(:missing(guard)) and game.running == 0
 }
 
+test "a wait that first asks whether its object exists sleeps for good once that's deleted" {
+  var game = Runtime<Text>.new()
+  (is_asleep, guard) = (game.add_field(false), game.create())
+  sneak = game.define([wait_until(guard.exists().and_also(guard.field(is_asleep))), emit("in")])
+  run = game.start(sneak)
+  expect story(edit game, 1) == ""
+  game.delete(guard)
+  expect story(edit game, 4) == ""
+  game.set_field(game.create(), is_asleep, true)
+  expect story(edit game, 40) == "" and game.is_running(run) and game.turns() == 2
+}
+
+test "a deletion fails a wait only once its check gets as far as the object's field" {
+  var game = Runtime<Text>.new()
+  (is_open, is_asleep, guard) = (game.add_variable(false), game.add_field(false), game.create())
+  game.start(game.define([wait_until(is_open.and_also(guard.field(is_asleep))), emit("in")]))
+  expect story(edit game, 1) == ""
+  game.delete(guard)
+  expect story(edit game, 4) == ""
+  game.set(is_open, true)
+  expect story(edit game, 40) == "5: missing!" and game.turns() == 2
+}
+
 test "a deletion fails a race, unless an earlier branch holds" {
   var game = Runtime<Text>.new()
   is_asleep = game.add_field(false)

@@ -15,7 +15,7 @@ test "a huge fixed sleep just goes on, whichever frame it's reached in" {
   expect story(edit game, 10_000) == "" and game.running == 2 and game.turns() == 2
 }
 
-test "a huge fixed timer loses its race" {
+test "a huge fixed timer loses its race to a condition" {
   var game = Runtime<Text>.new()
   is_open = game.add_variable(false)
   var branches: List<Branch<Text>> = [
@@ -29,6 +29,16 @@ test "a huge fixed timer loses its race" {
   expect story(edit game, 7) == ""
   game.set(is_open, true)
   expect story(edit game, 40) == "8: enter finished"
+}
+
+test "a huge fixed timer loses its race to a short one that's listed after it" {
+  var game = Runtime<Text>.new()
+  expect story(edit game, 3) == ""
+  game.start(game.define([
+    race([after(Int.max_value(), [emit("never")]), after(3, [emit("soon")])]),
+  ]))
+
+  expect story(edit game, 40) == "7: soon finished" and game.turns() == 2
 }
 
 test "a huge worked-out timer just goes on, alone or in a race" {

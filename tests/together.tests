@@ -123,6 +123,12 @@ test "together isn't a wait, so a script can get past it twice in a frame" {
   expect story(edit game, 3) == "2: past past, 3: past"
 }
 
+test "an activity that has ended starts again only when its step is repeated" {
+  var game = Runtime<Text>.new()
+  game.start(game.define([forever([together([[emit("a")], [sleep(15), emit("b")]])])]))
+  expect story(edit game, 40) == "1: a, 16: b a, 31: b a" and game.turns() == 3
+}
+
 test "a loop with no wait in one activity holds up neither the others nor the game" {
   var game = Runtime<Text>.new()
   game.start(game.define([together([[forever([emit("spin")])], [sleep(1), emit("b")]])]))

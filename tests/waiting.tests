@@ -100,6 +100,16 @@ test "a condition that's false again by the script's turn doesn't wake it" {
   expect story(edit game, 5) == "4: second finished"
 }
 
+test "a change that's undone between two frames costs its sleeper one check" {
+  var game = Runtime<Text>.new()
+  is_open = game.add_variable(false)
+  run = game.start(game.define([wait_until(is_open), emit("in")]))
+  expect story(edit game, 1) == ""
+  game.set(is_open, true)
+  game.set(is_open, false)
+  expect story(edit game, 40) == "" and game.is_running(run) and game.turns() == 2
+}
+
 test "bad arithmetic ends only the script that did it" {
   var game = Runtime<Text>.new()
   count = game.add_variable(0)
