@@ -166,7 +166,7 @@ test "a timer of any length, fixed or worked out, is due that long after any fra
   expect_timers_on_time(length, reached)
 }
 
-test "so is one that's due beside the last frame, whether it's short or long" {
+test "a timer that's due beside the last frame is on time, whether it's short or long" {
   length = each(100, 4493321992145253609, Int.max_value() - 9)
   expect_timers_on_time(length, last_frame - length + each(0..3))
 }

@@ -3,7 +3,7 @@
 import waituntil { Expression, Failure, Field, Instance, Object, Operand, Runtime, Script, Step }
 import waituntil { Variable, nobody }
 import ./polling { Mishap, Model, Outcome }
-import ./syntax { Author, Condition, Number, Statement, Thing, few }
+import ./syntax { Author, Condition, Features, Number, Statement, Thing, few }
 
 // The real runtime's names for what the model knows by number.
 type Names {
@@ -116,8 +116,6 @@ type Pair {
   game: Runtime<Int>,
   names: Names,
   model: Model,
-  // Whether most of its scripts have activities. If not, none does.
-  has_activities: Bool,
   scripts: List<(List<Statement>, Script<Int>)> = [],
 }
 
@@ -138,7 +136,7 @@ fn wait_on_decoys(edit game: Runtime<Int>, fields: Size, variables: Size) -> Int
 }
 
 // A game with no scripts yet.
-fn Pair.empty(edit author: Author, has_activities: Bool) -> Pair {
+fn Pair.empty(edit author: Author) -> Pair {
   var game = Runtime<Int>.new()
   is_busy = author.below(3) == 0
   (fields, variables) = if is_busy { (10 + author.below(7), 23 + author.below(11)) } else { (0, 0) }
@@ -155,14 +153,20 @@ fn Pair.empty(edit author: Author, has_activities: Bool) -> Pair {
     partner: game.add_field(nobody()),
   }
 
-  var pair = Pair { game, names, model, has_activities }
+  var pair = Pair { game, names, model }
   for _ in 0..few { pair.create() }
   pair
 }
 
-fn Pair.new(edit author: Author, has_activities: Bool) -> Pair {
-  var pair = Pair.empty(edit author, has_activities)
+fn Pair.new(edit author: Author) -> Pair {
+  var pair = Pair.empty(edit author)
   for _ in 0..6 { pair.define(edit author) }
+  pair
+}
+
+fn Pair.tangled(edit author: Author) -> Pair {
+  var pair = Pair.empty(edit author)
+  for _ in 0..6 { pair.add_script(author.tangle()) }
   pair
 }
 
@@ -174,10 +178,7 @@ fn Pair.create(edit self) {
 // Picks one of the latest objects, which are the likeliest to exist.
 fn Pair.recent(self, edit author: Author) -> Int { @names.objects.size - 1 - author.below(few) }
 
-fn Pair.define(edit self, edit author: Author) {
-  author.has_activities = @has_activities and author.below(4) != 0
-  @add_script(author.script())
-}
+fn Pair.define(edit self, edit author: Author) { @add_script(author.script()) }
 
 fn Pair.add_script(edit self, take script: List<Statement>) {
   @scripts.push((script, @game.define(@names.steps(script))))
@@ -337,7 +338,7 @@ fn Pair.play(edit self, edit author: Author, crowd: Size, frames: Size) {
 }
 
 fn play(seed: Int, crowd: Size, frames: Size) {
-  var author = Author.new(seed, each(false, true)), pair = Pair.new(edit author, each(false, true))
+  var author = Author.new(seed, each(Features.all)), pair = Pair.new(edit author)
   pair.play(edit author, crowd, frames)
 }
 
@@ -345,31 +346,29 @@ test "a small game goes exactly as if every script were checked on every frame" 
   play(seed, 4, 50)
 }
 
-test "so does one with enough scripts to be sifted" (seed: Int) { play(seed, 30, 40) }
+test "a game with enough scripts to be sifted matches polling" (seed: Int) { play(seed, 30, 40) }
 
-test "so does a crowded one" (seed: Int) { play(seed, 150, 15) }
+test "a crowded game matches polling" (seed: Int) { play(seed, 150, 15) }
 
-test "so does a long one" { play(each(0..8), 10, 400) }
+test "a long game matches polling" { play(each(0..8), 10, 400) }
 
-test "so does one whose activities keep interrupting each other" (seed: Int) {
+test "a game whose activities keep interrupting each other matches polling" (seed: Int) {
   set_time_limit(120s)
-  has_lengths = each(false, true)
+  features: Features = each(:with_activities, :with_both)
   for round in 0..4 {
-    var author = Author.new(seed ^ (round << 40), has_lengths)
-    var pair = Pair.empty(edit author, true)
-    for _ in 0..6 { pair.add_script(author.tangle()) }
+    var author = Author.new(seed ^ (round << 40), features), pair = Pair.tangled(edit author)
     pair.play(edit author, 5, 25)
   }
 }
 
 // In a busy game, a run that misses its own wake is usually woken by something else.
-test "so does one such script by itself, in a game that seldom writes" (seed: Int) {
+test "a lone script of tangled activities matches polling, in a game that seldom writes" (
+  seed: Int,
+) {
   set_time_limit(120s)
-  has_lengths = each(false, true)
+  features: Features = each(:with_activities, :with_both)
   for round in 0..20 {
-    var author = Author.new(seed ^ (round << 40), has_lengths)
-    var pair = Pair.empty(edit author, true)
-    for _ in 0..6 { pair.add_script(author.tangle()) }
+    var author = Author.new(seed ^ (round << 40), features), pair = Pair.tangled(edit author)
     pair.game.set(pair.names.targets[0], pair.names.object(0))
     pair.model.put(:target(0), 0)
     pair.start(edit author)
@@ -381,9 +380,10 @@ test "so does one such script by itself, in a game that seldom writes" (seed: In
 }
 
 // Both keep the handles from before the copy, and each has to itself those that it makes later.
-test "so do one and its copy, as they go their own ways" (seed: Int) {
+test "a game and its copy each match polling, as they go their own ways" (seed: Int) {
   set_time_limit(120s)
-  var author = Author.new(seed, true), pair = Pair.new(edit author, each(false, true))
+  features: Features = each(:with_lengths, :with_both)
+  var author = Author.new(seed, features), pair = Pair.new(edit author)
   pair.play(edit author, 10, 5)
 
   // This leaves writes queued and scripts woken.
@@ -397,16 +397,16 @@ test "so do one and its copy, as they go their own ways" (seed: Int) {
 }
 
 // The engine works through the scripts in groups of 4,096.
-test "so does one with more than a group of scripts" {
+test "a game with over 4,096 scripts matches polling" {
   set_time_limit(120s)
   play(each(0..2), 4500, 6)
 }
 
 // Each spell of play comes as the timers of about 4,096 frames from the one before are due.
-test "so does one whose distant timers run out" (seed: Int) {
+test "a game whose distant timers run out matches polling" (seed: Int) {
   set_time_limit(120s)
-  (has_activities, has_lengths) = each((false, false), (true, false), (true, true))
-  var author = Author.new(seed, has_lengths), pair = Pair.new(edit author, has_activities)
+  features: Features = each(:basic, :with_activities, :with_both)
+  var author = Author.new(seed, features), pair = Pair.new(edit author)
   for _ in 0..2 {
     pair.play(edit author, 5, 8)
     for _ in 0..4088 { pair.tick() }

@@ -108,7 +108,7 @@ test "a wait holds or fails just as its condition does, at the edges of what a c
 }
 
 // These sizes don't come from the engine's limits, so they cross them wherever those are.
-test "so does a wait for a sum of many large multiples" {
+test "a wait for a sum of many large multiples holds or fails just as its condition does" {
   set_time_limit(120s)
   (count, sign) = (each(1, 4, 8, 9, 64, 800), each(1, -1))
   var game = Runtime<Int>.new()

@@ -131,7 +131,7 @@ test "50,000 guards take no turns when everything that their lengths read change
   expect game.running == 0
 }
 
-test "it's due with a fixed timer of the same length, lap after lap, and takes as many turns" {
+test "a worked-out timer is due with a fixed one of its length, lap after lap, in as many turns" {
   length = each(0, 1, 2, 4095, 4096, 4097)
   var fixed = Runtime<Text>.new(), game = Runtime<Text>.new()
   n = game.add_variable(length)

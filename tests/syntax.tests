@@ -49,21 +49,28 @@ pub type Statement =
   | attempt(List<Statement>, List<Statement>)
   | finish
 
+// What a game's scripts may have besides the basic steps: activities, and worked-out lengths.
+pub table Features | has_activities: Bool | has_lengths: Bool {
+  basic            | false                | false
+  with_activities  | true                 | false
+  with_lengths     | false                | true
+  with_both        | true                 | true
+}
+
 // Scripts can name the first `few` objects.
 pub type Author {
   rng: Rng,
   labels: Int = 0,
-  // Whether the scripts that it writes from now on may have activities.
-  pub has_activities: Bool = false,
-  // Whether they may have timers whose lengths are worked out.
-  has_lengths: Bool,
+  features: Features,
+  // Whether the script that it's writing does without activities.
+  is_flat: Bool = true,
   // How many counters and number fields the game has so far.
   pub counters: Size = few,
   pub stats: Size = few,
 }
 
-pub fn Author.new(seed: Int, has_lengths: Bool) -> Author {
-  Author { rng: random.new(seed), has_lengths }
+pub fn Author.new(seed: Int, features: Features) -> Author {
+  Author { rng: random.new(seed), features }
 }
 
 pub fn Author.below(edit self, limit: Int) -> Int { @rng.below(limit) }
@@ -141,9 +148,9 @@ fn Author.length(edit self) -> Number {
 fn Author.wait(edit self, depth: Int) -> Statement {
   var branches = List<(Trigger, List<Statement>)>()
   for _ in 0..=@below(3) {
-    trigger: Trigger = if @has_activities and @below(3) == 0 {
+    trigger: Trigger = if not @is_flat and @below(3) == 0 {
       :done(@activity(depth - 1))
-    } else if @has_lengths and @below(4) == 0 {
+    } else if @features.has_lengths and @below(4) == 0 {
       :length(@length())
     } else if @below(4) == 0 {
       :timer(@frames())
@@ -168,7 +175,7 @@ fn Author.activity(edit self, depth: Int) -> List<Statement> {
 }
 
 fn Author.statement(edit self, depth: Int) -> Statement {
-  if @has_activities and @below(8) == 0 {
+  if not @is_flat and @below(8) == 0 {
     return :together(List.filled_by(@below(4), _ => @activity(depth - 1)))
   }
 
@@ -192,7 +199,9 @@ fn Author.block(edit self, depth: Int) -> List<Statement> {
   List.filled_by(@below(4), _ => @statement(depth))
 }
 
+// Even in a game that has activities, a quarter of the scripts have none.
 pub fn Author.script(edit self) -> List<Statement> {
+  @is_flat = not @features.has_activities or @below(4) == 0
   var steps = @block(3)
   steps.insert(@below(steps.size + 1), @wait(2))
   if @below(2) == 0 { steps = [:attempt(steps, @block(2))] }
@@ -223,13 +232,13 @@ fn Author.switch(edit self) -> Condition {
 
 // A short timer. If its length is worked out, a tangle's own steps change that or make it fail.
 fn Author.fuse(edit self, limit: Size) -> Trigger {
-  if not @has_lengths or @below(3) == 0 { return :timer(@below(limit)) }
+  if not @features.has_lengths or @below(3) == 0 { return :timer(@below(limit)) }
   base: Number = if @below(3) == 0 { :stat(:target(0), 0) } else { :literal(@below(2)) }
   :length(:sum(base, :counter(0)))
 }
 
 fn Author.knot(edit self, depth: Int) -> Statement {
-  if @has_lengths and @below(6) == 0 { return :set_counter(0, :literal(@below(5) - 1)) }
+  if @features.has_lengths and @below(6) == 0 { return :set_counter(0, :literal(@below(5) - 1)) }
   match @below(if depth == 0 { 6 } else { 16 }) {
     0 | 1 => :set_flag(@below(2), @switch())
     2 => :set_flag(@below(2), :fixed(@below(2) == 0))

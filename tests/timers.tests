@@ -64,7 +64,7 @@ test "a wait that was held back for a frame has been waiting for that frame" {
   expect story(edit game, 5) == "5: late"
 }
 
-test "that frame counts toward a distant timer too" {
+test "the frame for which a wait was held back counts toward its distant timer" {
   length = each(4096, 4097, 5000)
   var game = Runtime<Text>.new()
   is_on = game.add_variable(false)
