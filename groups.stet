@@ -74,7 +74,7 @@ inline fn World.advance(edit self, instruction: Instruction<Cue>, at: Int, runne
       (timer, passage) = @try_timer(length, offset, spot, @activities.innermost(), runner)
       @end_branch(timer, passage)
     }
-    :loop_test(_, _) if @has_passed(at) => {
+    :loop_test(_, _) if @passed.has(at) => {
       @activities.stop_at(Spot { ..spot, is_held: true })
       @activities.sleep()
     }
@@ -89,8 +89,6 @@ inline fn World.end_branch(edit self, spot: Spot, passage: Passage) -> Int {
   if passage is :held { @activities.innermost().end } else { Int(spot.at) + 1 }
 }
 
-inline fn World.has_passed(self, at: Int) -> Bool { @last_turns[at] == @full_turns }
-
 // Checks a wait, which is part of the step at `step`. That step counts as passed only if the wait
 // holds or fails, since one that's canceled in its sleep may be reached and passed later in the
 // turn.
@@ -98,18 +96,18 @@ fn World.try_to_pass(edit self, wait: Wait, step: Int, since: Int, runner: Runne
     fails Failure {
   // No step is passed twice in a turn, and sleeping in one isn't passing it.
   spec passes = fails or (succeeds and result is :left(_))
-  claim if passes { not (old self).has_passed(step) and @has_passed(step) }
-  claim if succeeds and result is :held { (old self).has_passed(step) }
-  claim if succeeds and result is :asleep { @last_turns == old @last_turns }
+  claim if passes { not (old @passed).has(step) and @passed.has(step) }
+  claim if succeeds and result is :held { (old @passed).has(step) }
+  claim if succeeds and result is :asleep { @passed == old @passed }
 
   is_owner = @wakeups.claim_home(edit @store, runner.position, runner.me)
   (exit, _) = @check_wait(wait, @frame - since, runner.me, is_owner) catch failure {
-    if @comes_round(step) { return :held }
+    if not @passed.try_add(step) { return :held }
     fail failure
   }
 
   offset = exit else return :asleep
-  if @comes_round(step) { :held } else { :left(offset) }
+  if @passed.try_add(step) { :left(offset) } else { :held }
 }
 
 // Checks a timer of the race that's this group, and returns the spot to keep for it. Its length is
@@ -125,11 +123,11 @@ fn World.try_timer(
   // It's passed at most once in a turn, as any wait is.
   spec passes = fails or (succeeds and result.1 is :left(_))
   claim if passes {
-    not (old self).has_passed(group.start) and @has_passed(group.start)
+    not (old @passed).has(group.start) and @passed.has(group.start)
   }
 
-  claim if succeeds and result.1 is :held { (old self).has_passed(group.start) }
-  claim if succeeds and result.1 is :asleep { @last_turns == old @last_turns }
+  claim if succeeds and result.1 is :held { (old @passed).has(group.start) }
+  claim if succeeds and result.1 is :asleep { @passed == old @passed }
 
   // Once it has a deadline, nothing in the game can move that or make it fail.
   claim if spot.is_deadline {
@@ -154,7 +152,7 @@ fn World.try_timer(
   var timer = spot
   if not timer.is_deadline {
     frames = @work_out(length, runner) catch failure {
-      if @comes_round(group.start) { return (spot, :held) }
+      if not @passed.try_add(group.start) { return (spot, :held) }
       fail failure
     }
 
@@ -163,13 +161,13 @@ fn World.try_timer(
   }
 
   if @frame < timer.frame { return (timer, :asleep) }
-  (timer, if @comes_round(group.start) { :held } else { :left(offset) })
+  (timer, if @passed.try_add(group.start) { :left(offset) } else { :held })
 }
 
 // Ends each group that a jump to this instruction leaves, and returns the instruction.
 fn World.leave_for(edit self, at: Int) -> Int {
   while @activities.groups.last() is some(group) and not (group.start <= at <= group.end) {
-    _ = @comes_round(group.start)  // A race has now been decided, even if it was by a failure.
+    @passed.add(group.start)  // A race has now been decided, even if it was by a failure.
     @activities.cancel_group()
   }
 

@@ -16,11 +16,7 @@ type World<Cue: Owned + Copy> {
   event_count: Size = 0,
   frame: Int = 0,
   turns: Int = 0,
-  // This counts only the turns that ran instructions.
-  full_turns: Int = 0,
-  // The last turn that ran each wait or loop test, which shows when a script has come round to it
-  // again. All scripts share this, since a turn runs only one of them.
-  last_turns: List<Int> = [],
+  passed: PassedSteps = PassedSteps.new(),
   // The position of the last script to take a turn in this frame.
   latest_runner: ProofOnly<Int> = proof_only(-1),
 }
@@ -67,14 +63,14 @@ simd fn World.take_turn(edit self, position: u32, is_woken: Bool) -> Bool {
   program = script.program[..]
   runner = Runner { position, me: @wakeups.object_of(position) }
   @turns += Int(not @wakeups.was_stirred(position))  // Sifting has counted the others.
-  @full_turns += 1
+  @passed.clear()
   @wakeups.forget_reads(edit @store, position)
   var at = Int(@wakeups.sleepers[position].at)
   if program[at].action is not :wait(_) { @wakeups.arrive(position) }
   if @wakeups.is_only_ringing(position) and not is_woken {
     // Its conditions are still false, so the timer wins.
     :wait(wait) = program[at].action else panic("only a wait keeps its alarm")
-    @last_turns[at] = @full_turns
+    @passed.add(at)
     @wakeups.arrive(position)
     at += wait.exits[wait.timeout].offset
   }
@@ -128,11 +124,11 @@ inline fn World.execute(edit self, instruction: Instruction<Cue>, at: Int, runne
       @wakeups.settle(edit @store)
     }
     :emit(cue) => @report(runner, :emitted(cue))
-    :wait(wait) => return @wait(wait, @comes_round(at), runner)
+    :wait(wait) => return @wait(wait, at, runner)
     :jump(offset) => return offset
     :test(condition, offset) => if @work_out(condition, runner) == 0 { return offset }
     :loop_test(condition, offset) => {
-      if @comes_round(at) { return @hold_back(runner) }
+      if not @passed.try_add(at) { return @hold_back(runner) }
       if @work_out(condition, runner) == 0 { return offset }
     }
     :finish => {
@@ -146,11 +142,6 @@ inline fn World.execute(edit self, instruction: Instruction<Cue>, at: Int, runne
   instruction.next
 }
 
-// Whether this turn has been at the instruction already.
-inline fn World.comes_round(edit self, at: Int) -> Bool {
-  replace(edit @last_turns[at], @full_turns) == @full_turns
-}
-
 // The frame's cursor has passed this position, so the script's next turn is in the next frame.
 inline fn World.hold_back(edit self, runner: Runner) -> Int? {
   @wakeups.hold_back(runner.position)
@@ -159,17 +150,17 @@ inline fn World.hold_back(edit self, runner: Runner) -> Int? {
 
 // A repeated wait can't end or fail in this frame. It's checked anyway, since it's usually false,
 // and then the script can sleep without taking a turn in the next frame.
-inline fn World.wait(edit self, wait: Wait, is_repeat: Bool, runner: Runner) -> Int? fails Failure {
+inline fn World.wait(edit self, wait: Wait, at: Int, runner: Runner) -> Int? fails Failure {
   Runner { position, me } = runner
   waited = @wakeups.frames_waited(position, wait.shortest_timer)
   is_owner = @wakeups.claim_home(edit @store, position, me)
   (exit, verdict) = @check_wait(wait, waited else 0, me, is_owner) catch failure {
-    if is_repeat { return @hold_back(runner) }
+    if not @passed.try_add(at) { return @hold_back(runner) }
     fail failure
   }
 
   if exit is not none {
-    if is_repeat { return @hold_back(runner) }
+    if not @passed.try_add(at) { return @hold_back(runner) }
     @wakeups.arrive(position)
     return exit
   }

@@ -13,6 +13,7 @@ import ./engine/checks { Check, Probe, Verdict, View }
 import ./engine/code { Formula, Machine, Op, answer, reads_of }
 import ./engine/marks { Marks }
 import ./engine/objects
+import ./engine/passed_steps { PassedSteps }
 import ./engine/store { Store, existence, nowhere }
 import ./engine/wakeups { Wakeups, endless }
 
@@ -60,7 +61,7 @@ pub fn Runtime.start(
 ) -> ignorable Instance {
   @running += 1
   @world.store.provide_row(objects.slot_of(me))
-  @world.last_turns.grow_to(script.program.size, 0)
+  @world.passed.grow_to(script.program.size)
   Instance { number: @world.wakeups.add(script, me) }
 }
 

@@ -26,7 +26,7 @@ test "a long game holds no more than a short one" {
     _ = game.tick()
     expect game.running == 1 and objects.slot_of(object) == 0
     expect game.world.wakeups.sleepers.size <= 2
-    footprints.push(game.world.wakeups.footprint() + game.world.last_turns.size)
+    footprints.push(game.world.wakeups.footprint() + game.world.passed.footprint())
   }
 
   expect footprints.max() == footprints[..10].max()
