@@ -78,7 +78,7 @@ inline fn World.advance(edit self, instruction: Instruction<Cue>, at: Int, runne
       @activities.stop_at(Spot { ..spot, is_held: true })
       @activities.sleep()
     }
-    else => at + (@execute(instruction, at, runner) else panic("no other step ends a turn"))
+    else => at + @perform(instruction, at, runner)
   }
 }
 

@@ -5,6 +5,9 @@ part of waituntil
 // The script whose turn it is.
 type Runner { position: u32, me: Object }
 
+// What comes after an instruction: a jump to another, the group that it begins, or the turn's end.
+type Flow = onward(Int) | into_group | asleep | finished
+
 // Everything that an instruction can change, apart from its own runner.
 type World<Cue: Owned + Copy> {
   store: Store = Store.new(),
@@ -65,44 +68,78 @@ simd fn World.take_turn(edit self, position: u32, is_woken: Bool) -> Bool {
   @turns += Int(not @wakeups.was_stirred(position))  // Sifting has counted the others.
   @passed.clear()
   @wakeups.forget_reads(edit @store, position)
-  var at = Int(@wakeups.sleepers[position].at)
-  if program[at].action is not :wait(_) { @wakeups.arrive(position) }
-  if @wakeups.is_only_ringing(position) and not is_woken {
-    // Its conditions are still false, so the timer wins.
-    :wait(wait) = program[at].action else panic("only a wait keeps its alarm")
-    @passed.add(at)
-    @wakeups.arrive(position)
-    at += wait.exits[wait.timeout].offset
-  }
-
-  loop {
-    instruction = program[at]
-    offset = @execute(instruction, at, runner) catch failure {
-      handler = instruction.handler_for(failure) else {
-        @report(runner, :failed(failure))
-        return false
-      }
-
-      @wakeups.arrive(position)
-      handler
-    }
-
-    at += offset else {
-      if instruction.action is :finish { return false }
-      @wakeups.move_to(position, u32(at))
-      if instruction.action is not :begin_group(_, _) { return true }
-      onward = @take_group(program, at, runner) catch failure {
-        @report(runner, :failed(failure))
-        return false
-      }
-
-      onward else return true
-    }
+  start = @resume(program, position, is_woken)
+  @run_from(program, start, runner) catch failure {
+    @report(runner, :failed(failure))
+    false
   }
 }
 
-// Returns the offset of the next instruction, or none if the turn is over or is `take_group`'s.
-inline fn World.execute(edit self, instruction: Instruction<Cue>, at: Int, runner: Runner) -> Int?
+// Runs a script until it sleeps or finishes, and returns whether it's still running. It fails only
+// if no `attempt` handles that.
+inline fn World.run_from(edit self, program: [Instruction<Cue>], start: Int, runner: Runner) -> Bool
+    fails Failure {
+  var at = start
+  loop {
+    instruction = program[at]
+    flow = @execute(instruction, at, runner) catch failure {
+      handler = instruction.handler_for(failure) else fail failure
+      @wakeups.arrive(runner.position)
+      :onward(handler)
+    }
+
+    match flow {
+      :onward(offset) => at += offset
+      :into_group => at += @take_group(program, at, runner) else break
+      :asleep => break
+      :finished => {
+        @report(runner, :finished)
+        return false
+      }
+    }
+  }
+
+  @wakeups.move_to(runner.position, u32(at))
+  true
+}
+
+// Returns the instruction at which a script's turn starts.
+inline fn World.resume(
+  edit self,
+  program: [Instruction<Cue>],
+  position: u32,
+  is_woken: Bool,
+) -> Int {
+  at = Int(@wakeups.sleepers[position].at)
+  :wait(wait) = program[at].action else {
+    @wakeups.arrive(position)  // Only a wait keeps its timer from one turn to the next.
+    return at
+  }
+
+  if is_woken or not @wakeups.is_only_ringing(position) { return at }
+
+  // Nothing that its conditions read has changed, so the timer wins without a check.
+  @passed.add(at)
+  @wakeups.arrive(position)
+  at + wait.exits[wait.timeout].offset
+}
+
+// Runs an instruction that's outside any group. It leaves a group to its caller, since calling
+// `take_group` from here made plain scripts' wakes about 6% slower.
+inline fn World.execute(edit self, instruction: Instruction<Cue>, at: Int, runner: Runner) -> Flow
+    fails Failure {
+  match instruction.action {
+    :wait(wait) => @wait(wait, at, runner)
+    :loop_test(_, _) if @passed.has(at) => @hold_back(runner)
+    :begin_group(_, _) => :into_group
+    :finish => :finished
+    else => :onward(@perform(instruction, at, runner))
+  }
+}
+
+// Runs an instruction that can't end the turn, and so is the same inside a group and outside one.
+// Returns the jump to the next.
+inline fn World.perform(edit self, instruction: Instruction<Cue>, at: Int, runner: Runner) -> Int
     fails Failure {
   match instruction.action {
     :set(index, value) => {
@@ -124,33 +161,27 @@ inline fn World.execute(edit self, instruction: Instruction<Cue>, at: Int, runne
       @wakeups.settle(edit @store)
     }
     :emit(cue) => @report(runner, :emitted(cue))
-    :wait(wait) => return @wait(wait, at, runner)
     :jump(offset) => return offset
     :test(condition, offset) => if @work_out(condition, runner) == 0 { return offset }
     :loop_test(condition, offset) => {
-      if not @passed.try_add(at) { return @hold_back(runner) }
+      @passed.add(at)
       if @work_out(condition, runner) == 0 { return offset }
     }
-    :finish => {
-      @report(runner, :finished)
-      return none
-    }
-    // The rest are a group's. Naming each of them made plain scripts about 2% slower.
-    else => return none
+    else => panic("`execute` and `advance` run the other instructions")
   }
 
   instruction.next
 }
 
 // The frame's cursor has passed this position, so the script's next turn is in the next frame.
-inline fn World.hold_back(edit self, runner: Runner) -> Int? {
+inline fn World.hold_back(edit self, runner: Runner) -> Flow {
   @wakeups.hold_back(runner.position)
-  none
+  :asleep
 }
 
 // A repeated wait can't end or fail in this frame. It's checked anyway, since it's usually false,
 // and then the script can sleep without taking a turn in the next frame.
-inline fn World.wait(edit self, wait: Wait, at: Int, runner: Runner) -> Int? fails Failure {
+inline fn World.wait(edit self, wait: Wait, at: Int, runner: Runner) -> Flow fails Failure {
   Runner { position, me } = runner
   waited = @wakeups.frames_waited(position, wait.shortest_timer)
   is_owner = @wakeups.claim_home(edit @store, position, me)
@@ -159,10 +190,10 @@ inline fn World.wait(edit self, wait: Wait, at: Int, runner: Runner) -> Int? fai
     fail failure
   }
 
-  if exit is not none {
+  if exit is some(offset) {
     if not @passed.try_add(at) { return @hold_back(runner) }
     @wakeups.arrive(position)
-    return exit
+    return :onward(offset)
   }
 
   // Every exit has just come out false. Each will stay false until something that was read changes
@@ -180,7 +211,7 @@ inline fn World.wait(edit self, wait: Wait, at: Int, runner: Runner) -> Int? fai
   }
 
   @wakeups.end_turn(position)
-  none
+  :asleep
 }
 
 // Returns the jump of the first listed exit that holds. If there's none, the verdict says what was
