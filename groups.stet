@@ -156,8 +156,7 @@ fn World.try_timer(
       fail failure
     }
 
-    // No game gets to the last frame that an Int can count, so that stands for any later one.
-    timer = Spot { at: spot.at, frame: group.since.saturating_add(frames), is_deadline: true }
+    timer = Spot { at: spot.at, frame: due_frame(group.since, frames), is_deadline: true }
   }
 
   if @frame < timer.frame { return (timer, :asleep) }
@@ -205,14 +204,7 @@ fn quiet_frames<Cue: Owned + Copy>(
   // read.
   claim if applies and result > 1 {
     every spot in spots {
-      not spot.is_held
-        and if wait_at(program, spot) is some(wait) {
-          wait.is_false_in(store, me)
-            and wait.is_covered(store, me, machine.reads)
-            and wait.outlasts(min(frame + result - 1 - spot.frame, longest_wait))
-        } else {
-          not spot.is_deadline or frame + result <= spot.frame
-        }
+      can_sleep_until(program, spot, frame + result, store, me, machine.reads)
     }
   }
 
@@ -235,14 +227,7 @@ fn quiet_frames<Cue: Owned + Copy>(
   for count, spot in spots {
     invariant if applies {
       every earlier in spots[..count] {
-        not earlier.is_held
-          and if wait_at(program, earlier) is some(wait) {
-            wait.is_false_in(store, me)
-              and wait.is_covered(store, me, machine.reads)
-              and wait.outlasts(min(frame + frames - 1 - earlier.frame, longest_wait))
-          } else {
-            not earlier.is_deadline or frame + frames <= earlier.frame
-          }
+        can_sleep_until(program, earlier, frame + frames, store, me, machine.reads)
       }
     }
 

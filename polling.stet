@@ -109,13 +109,13 @@ spec fn Wait.has_read(self, store: Store, me: Object, each: code.Read) -> Bool {
 }
 
 // Whether the spot is due in just those frames in which polling would find a timer of this length
-// due, had it been reached in frame `since`. That leaves out the last frame that an Int can count.
+// due, had it been reached in frame `since`.
 spec fn is_deadline_of(spot: Spot, since: Int, length: Int) -> Bool {
   spot.is_deadline
     and every frame in 0..Int.max_value() { (frame >= spot.frame) == (frame - since >= length) }
 }
 
-// The first frame is 1, so no script can have waited for more frames than this.
+// No script can have waited for more frames than this (see engine/deadlines.stet).
 const longest_wait = Int.max_value() - 1
 
 // Whether none of its timers is due after so many frames.
@@ -138,6 +138,22 @@ internal proof fn a_false_wait_sleeps(
   claim poll(wait.exits, first, waited, store, me) == :asleep
 
   if first < wait.exits.size { a_false_wait_sleeps(wait, waited, store, me, first + 1) }
+}
+
+// Whether polling would leave an activity asleep at this spot in every frame before `next_turn`,
+// provided that nothing in `watched` changes.
+spec fn can_sleep_until<Cue: Owned + Copy>(
+  program: [Instruction<Cue>],
+  spot: Spot,
+  next_turn: Int,
+  store: Store,
+  me: Object,
+  watched: [code.Read],
+) -> Bool {
+  if spot.is_held { return false }
+  wait = wait_at(program, spot) else return not spot.is_deadline or next_turn <= spot.frame
+  most_waited = min(next_turn - 1 - spot.frame, longest_wait)
+  wait.is_false_in(store, me) and wait.is_covered(store, me, watched) and wait.outlasts(most_waited)
 }
 
 // Whether an activity that has stopped at this spot needs a turn in so many frames from now.

@@ -11,11 +11,12 @@ import ./engine/activities { Activities, Group, Spot }
 import ./engine/arithmetic { Operator }
 import ./engine/checks { Check, Probe, Verdict, View }
 import ./engine/code { Formula, Machine, Op, answer, reads_of }
+import ./engine/deadlines { due_frame, endless }
 import ./engine/marks { Marks }
 import ./engine/objects
 import ./engine/passed_steps { PassedSteps }
 import ./engine/store { Store, existence, nowhere }
-import ./engine/wakeups { Wakeups, endless }
+import ./engine/wakeups { Wakeups }
 
 // The game's state, and the scripts that run on it. Cue is the type of what they tell the game.
 // A copy is a runtime of its own. Objects, runs, variables, fields and scripts from before the copy

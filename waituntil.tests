@@ -122,16 +122,14 @@ test "a frame is idle until a timer is due" {
   }
 }
 
-type Length = Int where it >= 0
-
-// No game gets to the last frame that an Int can count.
+// The last frame that a game could get to (see engine/deadlines.stet).
 const last_frame = Int.max_value() - 1
 
 type Frame = Int where 1 <= it <= last_frame
 type Setting = alone | raced | raced_with_an_activity | in_an_activity
 
 // This sets the frame, to pass over the quiet ones.
-fn expect_timers_on_time(length: Length, reached: Frame) {
+fn expect_timers_on_time(length: Frames, reached: Frame) {
   var game = Runtime<Int>.new()
   noise = game.add_variable(0)
   (nap, timer) = if each(true, false) {
@@ -160,7 +158,7 @@ fn expect_timers_on_time(length: Length, reached: Frame) {
 }
 
 test "a timer of any length, fixed or worked out, is due that long after any frame" (
-  length: Length,
+  length: Frames,
   reached: Frame,
 ) {
   expect_timers_on_time(length, reached)

@@ -1,12 +1,10 @@
 // Keeps track of where the activities of each run have stopped.
 //
-// A group is a step that has activities. They're laid out one after another inside its stretch of
-// the program, so the order of their instructions is the order in which they're taken, however they
-// nest. All that a run keeps is then a sorted list of spots. A turn reads that list and writes the
-// next, and canceling a group is just dropping the spots in its stretch. An activity that has ended
-// in a `together` has no spot either.
-//
-// A step that works out a timer's length is a group too, and that timer's spot holds its deadline.
+// A group is a step that has activities or worked-out timers. They're laid out one after another
+// inside its stretch of the program, so the order of their instructions is the order in which
+// they're taken, however they nest. All that a run keeps is then a sorted list of spots. A turn
+// reads that list and writes the next, and canceling a group is just dropping the spots in its
+// stretch. An activity that has ended in a `together` has no spot either.
 
 // An instruction at which an activity has stopped, or that begins a group which isn't over.
 pub data Spot {

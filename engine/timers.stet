@@ -35,9 +35,6 @@ pub inline fn Wakeups.frames_waited(self, position: u32, shortest: Int) -> Int? 
   }
 }
 
-// The length of a timer that never rings.
-pub const endless = Int.max_value()
-
 // Wakes a sleeper that has no timer running once it has waited for `length` frames in all.
 pub inline fn Wakeups.start_timer(edit self, position: u32, frame: Int, length: Int, waited: Int) {
   if length == endless {
@@ -45,9 +42,8 @@ pub inline fn Wakeups.start_timer(edit self, position: u32, frame: Int, length: 
     return
   }
 
-  // No game gets to the last frame that an Int can count, so that stands for any later one.
   frames = length - waited
-  due = frame.saturating_add(frames)
+  due = due_frame(frame, frames)
   if frames >= spokes {
     @sleepers[position].alarm = distant
     @lists.set_timer(due, position)

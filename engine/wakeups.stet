@@ -5,6 +5,7 @@ part followers, timers
 
 import ./audiences { Audiences }
 import ./code { Read }
+import ./deadlines { due_frame, endless }
 import ./lists { Lists }
 import ./marks { Marks }
 import ./numbers { Numbers }
