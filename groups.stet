@@ -41,12 +41,12 @@ fn World.take_group(edit self, program: [Instruction<Cue>], start: Int, runner: 
 inline fn World.advance(edit self, instruction: Instruction<Cue>, at: Int, runner: Runner) -> Int
     fails Failure {
   resumed = @activities.resume(at)
-  spot = resumed else Spot { at: u32(at), frame: @frame }
+  spot = resumed else Spot.reached(u32(at), @frame)
   match instruction.action {
     :begin_group(size, kind) => {
       // A race may have stopped short of some of its activities, but a `together` can't.
       has_started_all = resumed is not none and kind is :together
-      @activities.begin_group(at, at + size, spot.frame, has_started_all)
+      @activities.begin_group(at, at + size, spot.since(), has_started_all)
       at + 1
     }
     :begin_activity(size) => @activities.begin_activity(at + 1, at + size)
@@ -59,23 +59,23 @@ inline fn World.advance(edit self, instruction: Instruction<Cue>, at: Int, runne
       if @activities.groups.is_empty() { at } else { @activities.sleep() }
     }
     :wait(wait) => {
-      passage = @try_to_pass(wait, at, spot.frame, runner)
+      passage = @try_to_pass(wait, at, spot.since(), runner)
       if passage is :left(offset) { return at + offset }
-      @activities.stop_at(Spot { ..spot, is_held: passage is :held })
+      @activities.stop_at(spot.held_if(passage is :held))
       @activities.sleep()
     }
     :branch(wait) => {
       // Its timer and the rule of once a frame are both its race's.
       Group { start, since, .. } = @activities.innermost()
       passage = @try_to_pass(wait, start, since, runner)
-      @end_branch(Spot { at: spot.at, frame: since }, passage)
+      @end_branch(Spot.reached(spot.at, since), passage)
     }
     :timer_branch(length, offset) => {
       (timer, passage) = @try_timer(length, offset, spot, @activities.innermost(), runner)
       @end_branch(timer, passage)
     }
     :loop_test(_, _) if @passed.has(at) => {
-      @activities.stop_at(Spot { ..spot, is_held: true })
+      @activities.stop_at(spot.held_if(true))
       @activities.sleep()
     }
     else => at + @perform(instruction, at, runner)
@@ -85,7 +85,7 @@ inline fn World.advance(edit self, instruction: Instruction<Cue>, at: Int, runne
 // Returns where the next instruction is, once a race's branch has been taken.
 inline fn World.end_branch(edit self, spot: Spot, passage: Passage) -> Int {
   if passage is :left(offset) { return @leave_for(Int(spot.at) + offset) }
-  @activities.wait_at(Spot { ..spot, is_held: passage is :held })
+  @activities.wait_at(spot.held_if(passage is :held))
   if passage is :held { @activities.innermost().end } else { Int(spot.at) + 1 }
 }
 
@@ -130,13 +130,13 @@ fn World.try_timer(
   claim if succeeds and result.1 is :asleep { @passed == old @passed }
 
   // Once it has a deadline, nothing in the game can move that or make it fail.
-  claim if spot.is_deadline {
-    succeeds and result.0 == spot and (result.1 is :asleep) == (@frame < spot.frame)
+  claim if spot.deadline() is some(deadline) {
+    succeeds and result.0 == spot and (result.1 is :asleep) == (@frame < deadline)
   }
 
   // Until then it fails if its length does, or else is due just when a fixed timer would be.
   spec applies = length.is_for(old @store) and not (old @store).has_queued()
-  claim if applies and not spot.is_deadline {
+  claim if applies and spot.deadline() is none {
     match length.answer(old @store, runner.me) {
       :failed(expected) => if fails failure {
         failure == expected
@@ -144,22 +144,23 @@ fn World.try_timer(
         succeeds and result == (spot, :held)
       }
       :value(frames) => succeeds
-        and is_deadline_of(result.0, group.since, frames)
-        and (result.1 is :asleep) == (@frame < result.0.frame)
+        and result.0.deadline() is some(deadline)
+        and is_deadline_of(deadline, group.since, frames)
+        and (result.1 is :asleep) == (@frame < deadline)
     }
   }
 
-  var timer = spot
-  if not timer.is_deadline {
+  deadline = spot.deadline() else {
     frames = @work_out(length, runner) catch failure {
       if not @passed.try_add(group.start) { return (spot, :held) }
       fail failure
     }
 
-    timer = Spot { at: spot.at, frame: due_frame(group.since, frames), is_deadline: true }
+    due_frame(group.since, frames)
   }
 
-  if @frame < timer.frame { return (timer, :asleep) }
+  timer = spot.with_deadline(deadline)
+  if @frame < deadline { return (timer, :asleep) }
   (timer, if @passed.try_add(group.start) { :left(offset) } else { :held })
 }
 
@@ -233,14 +234,13 @@ fn quiet_frames<Cue: Owned + Copy>(
 
     if spot.is_held { return 1 }
     :wait(wait) | :branch(wait) = program[spot.at].action else {
-      if spot.is_deadline { frames = min(frames, spot.frame - frame) }
+      if spot.deadline() is some(deadline) { frames = min(frames, deadline - frame) }
       continue
     }
 
     if not wait.is_all_false(store, me, edit machine) { return 1 }
-    if wait.shortest_timer != endless {
-      frames = min(frames, wait.shortest_timer - (frame - spot.frame))
-    }
+    waited = frame - spot.since()
+    if wait.shortest_timer != endless { frames = min(frames, wait.shortest_timer - waited) }
   }
 
   frames

@@ -108,11 +108,10 @@ spec fn Wait.has_read(self, store: Store, me: Object, each: code.Read) -> Bool {
   any exit in @exits { exit.reads(store, me).has(each) }
 }
 
-// Whether the spot is due in just those frames in which polling would find a timer of this length
-// due, had it been reached in frame `since`.
-spec fn is_deadline_of(spot: Spot, since: Int, length: Int) -> Bool {
-  spot.is_deadline
-    and every frame in 0..Int.max_value() { (frame >= spot.frame) == (frame - since >= length) }
+// Whether the deadline has come in just those frames in which polling would find a timer of this
+// length due, had it been reached in frame `since`.
+spec fn is_deadline_of(deadline: Int, since: Int, length: Int) -> Bool {
+  every frame in 0..Int.max_value() { (frame >= deadline) == (frame - since >= length) }
 }
 
 // No script can have waited for more frames than this (see engine/deadlines.stet).
@@ -151,8 +150,9 @@ spec fn can_sleep_until<Cue: Owned + Copy>(
   watched: [code.Read],
 ) -> Bool {
   if spot.is_held { return false }
-  wait = wait_at(program, spot) else return not spot.is_deadline or next_turn <= spot.frame
-  most_waited = min(next_turn - 1 - spot.frame, longest_wait)
+  wait = wait_at(program, spot) else return not (spot.deadline() is some(due) and due < next_turn)
+  if spot.deadline() is not none { return false }  // Only a worked-out timer has one.
+  most_waited = min(next_turn - 1 - spot.since(), longest_wait)
   wait.is_false_in(store, me) and wait.is_covered(store, me, watched) and wait.outlasts(most_waited)
 }
 
@@ -166,9 +166,9 @@ spec fn calls_for_turn<Cue: Owned + Copy>(
   me: Object,
 ) -> Bool {
   if spot.is_held { return frames == 1 }
-  wait = wait_at(program, spot) else return spot.is_deadline and spot.frame == frame + frames
+  wait = wait_at(program, spot) else return spot.deadline() is some(due) and due == frame + frames
   (frames == 1 and not wait.is_false_in(store, me))
-    or not wait.outlasts(frame + frames - spot.frame)
+    or (spot.deadline() is none and not wait.outlasts(frame + frames - spot.since()))
 }
 
 // The check of the wait that a script is asleep in.

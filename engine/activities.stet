@@ -6,22 +6,46 @@
 // reads that list and writes the next, and canceling a group is just dropping the spots in its
 // stretch. An activity that has ended in a `together` has no spot either.
 
-// An instruction at which an activity has stopped, or that begins a group which isn't over.
-pub data Spot {
-  at: u32,
-  // The frame in which it was reached or, for a deadline, in which it's due.
-  frame: Int,
-  // It's a timer whose length has been worked out.
-  is_deadline: Bool = false,
+// An instruction at which an activity or a branch has stopped, or that begins an unfinished group.
+// A timer whose length has been worked out has a `deadline`, and any other spot has a `since`.
+pub type Spot {
+  pub readonly at: u32,
   // It would have gone on, but for the rule of once a frame.
-  is_held: Bool = false,
+  pub readonly is_held: Bool = false,
+  // These two aren't a variant, because JavaScript would allocate one for each spot. That made
+  // scattered wakes in groups about a fifth slower there.
+  frame: Int,
+  is_deadline: Bool,
 }
+
+pub inline fn Spot.reached(at: u32, since: Int) -> Spot {
+  Spot { at, frame: since, is_deadline: false }
+}
+
+// The frame in which it was reached.
+pub inline fn Spot.since(self) -> Int {
+  require @deadline() is none
+
+  @frame
+}
+
+// The frame in which it's due.
+pub inline fn Spot.deadline(self) -> Int? {
+  if @is_deadline { @frame } else { none }
+}
+
+pub inline fn Spot.with_deadline(self, deadline: Int) -> Spot {
+  Spot { ..self, frame: deadline, is_deadline: true }
+}
+
+pub inline fn Spot.held_if(self, is_held: Bool) -> Spot { Spot { ..self, is_held } }
 
 // A group that the turn is inside.
 pub data Group {
   // Its first and last instructions.
   start: Int,
   end: Int,
+  // The frame in which it was reached.
   since: Int,
   // Whether earlier turns started all of its activities, so that one with no spot has ended.
   has_started_all: Bool,
@@ -109,7 +133,7 @@ pub inline fn Activities.begin_group(
   since: Int,
   has_started_all: Bool,
 ) {
-  @stop_at(Spot { at: u32(start), frame: since })
+  @stop_at(Spot.reached(u32(start), since))
   @groups.push(Group { start, end, since, has_started_all })
 }
 

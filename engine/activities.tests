@@ -10,7 +10,7 @@ test "whatever a run has held before, it keeps no room for more spots than it ha
   var activities = Activities.new()
   for turn in turns {
     activities.load(Int(turn.run))
-    for at in 0..=turn.count { activities.stop_at(Spot { at, frame: 0 }) }
+    for at in 0..=turn.count { activities.stop_at(Spot.reached(at, 0)) }
     activities.save(Int(turn.run))
   }
 
