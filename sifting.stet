@@ -1,6 +1,6 @@
-// Gives the woken scripts their turns, in order.
+// Finds which of the woken scripts need a full turn.
 //
-// Most of them only find that their conditions are still false. So they're sifted 64 at a time, in
+// Most of them only find that their conditions are still false. So they're sifted in batches, in
 // tight loops that fetch their memory ahead, and only the rest take full turns. A script is thus
 // checked a little before the turns of some earlier ones, but that gives the same answers. It's
 // then watching what it has just read, so if one of them changes any of that, it's woken again in
@@ -16,9 +16,6 @@ const lanes = 64
 
 type Lane = Int where 0 <= it < lanes
 
-// With fewer woken scripts than this, it's quicker to give each a full turn.
-const fewest_to_sift = 4
-
 // What sifting found, as a bit for each script.
 type Sifted {
   // These need a full turn.
@@ -27,26 +24,7 @@ type Sifted {
   moved: u64 = 0,
 }
 
-// A write wakes sleepers on both sides of `passed`. Those ahead of it run in this frame, and those
-// behind it stay woken for the next, just as if each had been checked in its turn.
-type Cursor { passed: Int = -1, next_woken: u32 = nowhere }
-  claim @next_woken > @passed or @next_woken == nowhere
-
-fn Runtime.run_frame(edit self) {
-  var cursor = Cursor {}
-  @world.latest_runner = proof_only(-1)
-  @world.wakeups.begin_frame()
-  if @world.wakeups.woken_count() < fewest_to_sift {
-    cursor.next_woken = @world.wakeups.first_woken(0) else nowhere
-  } else {
-    @sift_all(edit cursor)
-  }
-
-  while cursor.next_woken != nowhere {
-    @running -= @world.run_through(cursor.next_woken, edit cursor)
-  }
-}
-
+// Sifts the scripts that were woken when the frame began, and gives the turns that are owed.
 simd fn Runtime.sift_all(edit self, edit cursor: Cursor) {
   proved require cursor.passed == @world.latest_runner
   claim cursor.passed == @world.latest_runner
@@ -227,29 +205,4 @@ simd fn World.sift(self, positions: [u32], edit verdicts: [Verdict; lanes]) -> S
 inline fn World.sleep_again(edit self, position: u32, verdict: Verdict) {
   home = @store.row(@wakeups.sleepers[position].home)
   @wakeups.watch_marks(edit @store, position, home, verdict.reads, verdict.target)
-}
-
-// Gives a turn to each script before `last` that has been woken in this frame, and then to `last`.
-// Returns how many of them ended.
-inline fn World.run_through(edit self, last: u32, edit cursor: Cursor) -> Size {
-  proved require cursor.passed == @latest_runner
-  claim cursor.passed == @latest_runner and cursor.passed == max(last, old cursor.passed)
-
-  var ended: Size = 0
-  while cursor.passed < last {
-    position = min(last, cursor.next_woken)
-    is_woken = position == cursor.next_woken
-    woken_before = @wakeups.woken_count()
-    if not @take_turn(position, is_woken) {
-      @wakeups.forget(edit @store, position)
-      ended += 1
-    }
-
-    cursor.passed = position
-    if is_woken or @wakeups.woken_count() != woken_before {
-      cursor.next_woken = @wakeups.first_woken(Int(position) + 1) else nowhere
-    }
-  }
-
-  ended
 }

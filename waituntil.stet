@@ -4,7 +4,7 @@
 
 pub module
 
-part expressions, groups, polling, proofs/lanes, sifting, steps, turns, values
+part expressions, frame_loop, groups, polling, proofs/lanes, sifting, steps, turns, values
 
 import masks
 import ./engine/activities { Activities, Group, Spot }
