@@ -2,9 +2,9 @@
 
 part of waituntil
 
-spec fn has_lane(chosen: u64, lane: Int) -> Bool { has_bit(chosen, lane) }
+spec fn has_lane(chosen: LaneSet, lane: Int) -> Bool { has_bit(chosen, lane) }
 
-proof fn adds_lane(chosen: u64, lane: Lane, is_added: Bool) {
+proof fn adds_lane(chosen: LaneSet, lane: Lane, is_added: Bool) {
   claim every k in 0..lanes {
     has_lane(chosen | (u64(is_added) << lane), k)
       == (has_lane(chosen, k) or (is_added and k == lane))
@@ -29,6 +29,18 @@ spec fn World.is_probing(
         if is_unaimed { probe.is_fresh(@store, me) } else { probe.is_on_course(@store, me) }
       }
     }
+}
+
+// Each of the batch's probes is of its lane's script, and just these have yet to be aimed.
+spec fn World.is_probing_all(self, positions: [u32], batch: Batch, unaimed: LaneSet) -> Bool {
+  every k in 0..lanes {
+    if has_lane(batch.probed, k) {
+      k < positions.size
+        and @is_probing(positions[k], batch.probes[k], batch.expected[k], has_lane(unaimed, k))
+    } else {
+      not has_lane(unaimed, k)
+    }
+  }
 }
 
 proof fn all_false_is_right<Cue: Owned + Copy>(
