@@ -2,7 +2,7 @@
 // may read one variable, and this wakes them 64 at a time.
 
 import ./renumbering { Renumbering }
-import ./wake_set { WakeSet }
+import ./wake_set { WakeSet, group_size }
 
 // The readers of one variable stay here when they're woken, since most will read it again.
 pub type Audiences {
@@ -24,12 +24,12 @@ pub fn Audiences.add_variable(edit self) -> Size? {
 }
 
 // Makes room for the positions below count.
-pub fn Audiences.grow_to(edit self, count: Size) { @spent.grow_to(count.ceil_div(4096), 0) }
+pub fn Audiences.grow_to(edit self, count: Size) { @spent.grow_to(count.ceil_div(group_size), 0) }
 
 // Notes that a sleeper, which read one set of variables, has gone to sleep on another.
 pub inline fn Audiences.watch(edit self, position: u32, before: u32, after: u32) {
   if before != after { @toggle(position, before ^ after) }
-  @spent[position / 4096] &= ~after
+  @spent[position / group_size] &= ~after
   @all_spent &= ~after
 }
 
@@ -44,7 +44,7 @@ fn Audiences.toggle(edit self, position: u32, variables: u32) {
   var left = variables
   while left != 0 {
     edit readers = @readers[left.trailing_zeros()]
-    if position / 4096 >= readers.group_count() { readers.grow_to(Int(position) + 1) }
+    if position / group_size >= readers.group_count() { readers.grow_to(Int(position) + 1) }
     if not readers.remove(position) { readers.add(position) }
     left &= left - 1
   }
@@ -66,6 +66,6 @@ fn Audiences.wake_readers(edit self, variable: u32, edit woken: WakeSet) {
 
 pub inline fn Audiences.renumber(edit self, renumbering: Renumbering) {
   for edit readers in @readers { readers.renumber(renumbering) }
-  @spent.truncate(Int(renumbering.kept_count).ceil_div(4096))
+  @spent.truncate(Int(renumbering.kept_count).ceil_div(group_size))
   @renew()
 }

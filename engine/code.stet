@@ -153,6 +153,9 @@ pub inline fn Machine.work_out(edit self, formula: Formula, store: Store, me: Ob
   match formula {
     :simple(simple) => {
       if not store.exists(me) and simple.is_own { fail :missing(me) }
+
+      // A variable or a constant needs no row, so row 0 will do. Multiplying picks it without a
+      // branch on which kind of formula this is.
       row = store.row(slot_of(me)) * Int(simple.is_own)
       apply(:plus, store.value(row, store.place(simple.place)), simple.addend)
     }

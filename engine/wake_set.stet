@@ -8,6 +8,9 @@ part proofs/bits
 import masks
 import ./renumbering { Renumbering }
 
+// A group is the positions that one word of the summary covers.
+pub const group_size = 64 * 64
+
 // How far `list_group` may write beyond the members.
 pub const spare = 3
 
@@ -30,12 +33,12 @@ fn bit(position: Size) -> u64 { u64(1) << (position % 64) }
 // Returns a word without the bits that stand for earlier positions.
 fn bits_from(word: u64, position: Size) -> u64 { word & ~(bit(position) - 1) }
 
-// Makes room for the positions below count, in whole groups of 4,096.
+// Makes room for the positions below count, in whole groups.
 pub fn WakeSet.grow_to(edit self, count: Size) {
   claim every position: Size { @holds(position) == (old self).holds(position) }
 
-  @words.grow_to(count.ceil_div(4096) * 64, 0)
-  @summary.grow_to(count.ceil_div(4096), 0)
+  @words.grow_to(count.ceil_div(group_size) * 64, 0)
+  @summary.grow_to(count.ceil_div(group_size), 0)
 }
 
 pub inline fn WakeSet.has(self, position: Size) -> Bool {
@@ -59,14 +62,14 @@ pub inline fn WakeSet.add_if(edit self, position: Size, condition: Bool) {
   edit word = @words[at / 64]
   @size += Int((added & ~word) != 0)
   word |= added
-  @summary[at / 4096] |= u64(condition) << (at / 64 % 64)
+  @summary[at / group_size] |= u64(condition) << (at / 64 % 64)
 }
 
 // Adds another set's members in one group.
 pub inline fn WakeSet.add_group(edit self, other: WakeSet, group: Size) {
   claim every position: Size {
     @holds(position)
-      == ((old self).holds(position) or (position / 4096 == group and other.holds(position)))
+      == ((old self).holds(position) or (position / group_size == group and other.holds(position)))
   }
 
   spec before = @words
@@ -103,7 +106,7 @@ pub inline fn WakeSet.remove(edit self, position: Size) -> Bool {
   edit word = @words[position / 64]
   if (word & bit(position)) == 0 { return false }
   word &= ~bit(position)
-  if word == 0 { @summary[position / 4096] &= ~bit(position / 64) }
+  if word == 0 { @summary[position / group_size] &= ~bit(position / 64) }
   @size -= 1
   true
 }
@@ -143,7 +146,7 @@ fn WakeSet.first_used_word(self, start: Size) -> Size? {
   none
 }
 
-// The number of groups of 4,096 positions that there's room for.
+// The number of groups that there's room for.
 pub fn WakeSet.group_count(self) -> Size { @summary.size }
 
 // Writes one group's members in order, starting at `count`, and returns the count after them. There
@@ -197,7 +200,7 @@ pub fn WakeSet.clear(edit self) {
 // Every member has to be kept. This leaves only the groups that the kept positions need, so that a
 // crowd which has gone slows nothing.
 pub inline fn WakeSet.renumber(edit self, renumbering: Renumbering) {
-  groups = max(Int(renumbering.kept_count).ceil_div(4096), 1)
+  groups = max(Int(renumbering.kept_count).ceil_div(group_size), 1)
   if @size == 0 and @summary.size <= groups { return }
   for index in renumbering.settled_words()..@words.size {
     // Members only move down, so none lands in a word that's still to be read.

@@ -141,11 +141,18 @@ pub fn Wakeups.stir(edit self) -> Size {
 
 pub inline fn Wakeups.was_stirred(self, position: u32) -> Bool { @stirred.has(position) }
 
-// Lists the next thousand or so stirred scripts, and returns how many there were.
+// Listing this many scripts at a time leaves plenty to fetch ahead, and keeps the list in the
+// cache.
+const enough_to_list = 1024
+
+// Lists the stirred scripts in the next few groups of positions, and returns how many there were.
 pub fn Wakeups.list_stirred(self, edit group: Int, edit positions: List<u32>) -> Size {
-  positions.grow_to(min(@stirred.size, 1024 + 4096) + wake_set.spare, 0)
+  // A group is listed whole, so the last one may add all of its members to a list that's nearly
+  // full.
+  most = min(@stirred.size, enough_to_list + wake_set.group_size)
+  positions.grow_to(most + wake_set.spare, 0)
   var count: Size = 0
-  while group < @stirred.group_count() and count < 1024 {
+  while group < @stirred.group_count() and count < enough_to_list {
     count = @stirred.list_group(group, edit positions, count)
     group += 1
   }
@@ -202,6 +209,9 @@ pub inline fn Wakeups.watch_marks(
   if store.owner(home) == position { store.set_own_marks(home, reads) }
   follows = (reads & marks.target) != 0
   if follows & (@sleepers[position].target != target) { @follow(edit store, position, target) }
+
+  // A script that follows nothing adds no marks, to row 0. That saves a branch that would be hard
+  // to predict, and leaves alone a row that may not be in the cache.
   store.add_marks(store.row(target) * Int(follows), reads & marks.target)
   @sleepers[position].fields = marks.target_half(reads)
   @watch_variables(position, marks.variable_half(reads))
