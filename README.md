@@ -3,7 +3,7 @@ A runtime for game scripts that say things like "wait until the door is open and
 
 Add it to your program with `stet add PATH/TO/THIS/FOLDER jam/waituntil`, and then:
 
-```stet
+```stet file=thief.stet
 import jam/waituntil { Operand, Runtime, after, emit, race, when }
 
 type Cue = sneak_in | give_up
@@ -43,7 +43,7 @@ Your game's first `stet release` proves some of this package's claims again, whi
 ## Doing several things at once
 An *activity* is a list of any steps, which runs beside others within one run. `together` runs several until all have ended, and `when_done` races one against conditions, timers and other activities. They nest to any depth. This guard patrols until the alarm rings:
 
-```stet
+```stet file=patrol.stet
 import jam/waituntil { Runtime, emit, forever, race, sleep, when, when_done }
 
 type Cue = left | right | chase
@@ -78,7 +78,7 @@ That prints `frame 1: left`, `frame 11: right` and `frame 15: chase`. With 50,00
 ## Working out how long to wait
 `sleep` and `after` take a fixed number of frames, which can't be negative. `sleep_for` and `after_waiting` take any Int expression, and work wherever those do. No length is too large for either kind, so `Int.max_value()` can stand for "never". This turret sleeps for its own reload time, which the game upgrades:
 
-```stet
+```stet file=turret.stet
 import jam/waituntil { Operand, Runtime, emit, me, repeat_while, sleep_for }
 
 fn main() {

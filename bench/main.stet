@@ -2,6 +2,7 @@
 
 import waituntil { Field, Object, Operand, Runtime, Variable }
 import waituntil { after, emit, forever, me, race, set_field, sleep, sleep_for, wait_until, when }
+import ./measuring { measure, measure_alone }
 
 const woken_at_once = 100
 
@@ -24,41 +25,21 @@ fn Town.new(size: Size) -> Town {
 
   people = List.filled_by(size, _ => game.create())
   for person in people { game.start(doze, person) }
-  _ = game.tick()
   Town { game, noise, is_poked, people }
-}
-
-// Prints the mean time of a frame, including the writes that `prepare` makes before it.
-fn measure<E>(
-  edit game: Runtime<Int>,
-  label: Str,
-  frames: Size,
-  prepare: fn(edit Runtime<Int>, Int) fails E,
-) {
-  turns_before = game.turns()
-  start = Clock.monotonic()
-  for frame in 0..frames {
-    prepare(edit game, frame)
-    _ = game.tick()
-  }
-
-  nanoseconds = (Clock.monotonic() - start).micros() * 1000 / frames
-  turns = (game.turns() - turns_before) / frames
-  Console.print("{label.pad_end(44)}{nanoseconds.with_commas().pad_start(12)} ns {turns} turns")
 }
 
 fn measure_town(size: Size) {
   Town { game: built, noise, is_poked, people } = Town.new(size)
   var game = take built
-  measure(edit game, "nothing changes", 1_000_000, (edit _game, _) => {})
+  measure_alone(edit game, "nothing changes", 1_000_000)
   measure(edit game, "{woken_at_once} scattered sleepers wake", 10_000, (edit runtime, frame) => {
-    for n in frame * woken_at_once..(frame + 1) * woken_at_once {
+    for n in (frame - 1) * woken_at_once..frame * woken_at_once {
       runtime.set_field(people[n * 7919 % size], is_poked, true)
     }
   })
 
   measure(edit game, "everyone is checked, and stays asleep", 50, (edit runtime, frame) => {
-    runtime.set(noise, frame + 1)
+    runtime.set(noise, frame)
   })
 
   measure(edit game, "the same, after 10,000 writes", 50, (edit runtime, _) => {
@@ -78,8 +59,7 @@ fn measure_timers(size: Size) {
   var game = Runtime<Int>.new()
   scripts = List.filled_by(600, n => game.define([forever([sleep(n + 60), emit(n)])]))
   for n in 0..size { game.start(scripts[n % 600]) }
-  _ = game.tick()
-  measure(edit game, "timers of 60 to 659 frames repeat", 3000, (edit _game, _) => {})
+  measure_alone(edit game, "timers of 60 to 659 frames repeat", 3000)
 }
 
 fn measure_lengths(size: Size) {
@@ -92,8 +72,7 @@ fn measure_lengths(size: Size) {
     game.start(script, turret)
   }
 
-  _ = game.tick()
-  measure(edit game, "the same, with worked-out lengths", 3000, (edit _game, _) => {})
+  measure_alone(edit game, "the same, with worked-out lengths", 3000)
 }
 
 fn measure_turnover(size: Size) {
@@ -102,7 +81,6 @@ fn measure_turnover(size: Size) {
   idle = game.define([wait_until(never_true)])
   brief = game.define([sleep(1)])
   for _ in 0..size { game.start(idle) }
-  _ = game.tick()
   measure(
     edit game,
     "{woken_at_once} scripts start and {woken_at_once} end",

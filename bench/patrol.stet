@@ -1,20 +1,11 @@
 // Times README.md's interrupted patrol, with 50,000 guards.
 
 import waituntil { Runtime, emit, forever, race, sleep, when, when_done }
+import ./measuring { measure, measure_alone }
 
 const crowd = 50_000
 
 type Cue = left | right | chase
-
-// Prints the mean time of so many frames.
-fn measure(edit game: Runtime<Cue>, label: Str, frames: Size) {
-  turns_before = game.turns()
-  start = Clock.monotonic()
-  for _ in 0..frames { _ = game.tick() }
-  nanoseconds = (Clock.monotonic() - start).micros() * 1000 / frames
-  turns = (game.turns() - turns_before) / frames
-  Console.print("{label.pad_end(44)}{nanoseconds.with_commas().pad_start(12)} ns {turns} turns")
-}
 
 // Each guard walks for `leg` frames each way. They set out over `spread` frames.
 fn patrol(leg: Size, spread: Size) -> (Runtime<Cue>, waituntil.Variable<Bool>) {
@@ -37,20 +28,21 @@ fn patrol(leg: Size, spread: Size) -> (Runtime<Cue>, waituntil.Variable<Bool>) {
 
 fn stand_still() {
   var game = patrol(2_000_000, 1).0
-  measure(edit game, "everyone is asleep", 1_000_000)
+  measure_alone(edit game, "everyone is asleep", 1_000_000)
 }
 
 fn turn_in_turns() {
   var game = patrol(500, 500).0
-  measure(edit game, "100 guards turn round", 10_000)
+  measure_alone(edit game, "100 guards turn round", 10_000)
 }
 
 fn turn_as_one() {
   (built, alarm) = patrol(1, 1)
   var game = take built
-  measure(edit game, "everyone turns round", 50)
-  game.set(alarm, true)
-  measure(edit game, "the alarm interrupts everyone", 1)
+  measure_alone(edit game, "everyone turns round", 50)
+  measure(edit game, "the alarm interrupts everyone", 1, (edit runtime, _) => {
+    runtime.set(alarm, true)
+  })
 }
 
 fn main() {

@@ -2,26 +2,9 @@
 
 import waituntil { Expression, Object, Operand, Runtime, Script }
 import waituntil { emit, forever, me, set, set_field, sleep, wait_until }
+import ./measuring { measure, measure_alone }
 
 const crowd = 50_000
-
-// Prints the mean time of a frame, including the work that `prepare` does before it.
-fn measure<E>(
-  edit game: Runtime<Int>,
-  label: Str,
-  frames: Size,
-  prepare: fn(edit Runtime<Int>, Int) fails E,
-) {
-  _ = game.tick()
-  start = Clock.monotonic()
-  for frame in 1..=frames {
-    prepare(edit game, frame)
-    _ = game.tick()
-  }
-
-  nanoseconds = (Clock.monotonic() - start).micros() * 1000 / frames
-  Console.print("{label.pad_end(52)}{nanoseconds.with_commas().pad_start(12)} ns")
-}
 
 fn watcher(game: Runtime<Int>, take value: Expression<Int>) -> Script<Int> {
   game.define([forever([wait_until(value.less_than(0)), emit(0)])])
@@ -45,7 +28,7 @@ fn tiny_games() {
   })
 
   game.start(game.define([forever([sleep(1), emit(1)])]))
-  measure(edit game, "one script wakes", 1_000_000, (edit _runtime, _) => {})
+  measure_alone(edit game, "one script wakes", 1_000_000)
   measure(edit game, "a script is defined and started", 100_000, (edit runtime, frame) => {
     runtime.start(runtime.define([wait_until(me().field(health).at_least(frame))]), object)
   })
@@ -135,12 +118,7 @@ fn busy_scripts() {
   ])
 
   _ = populate(edit game, [script])
-  measure(
-    edit game,
-    "50,000 scripts each write what all of them read",
-    30,
-    (edit _runtime, _) => {},
-  )
+  measure_alone(edit game, "50,000 scripts each write what all of them read", 30)
 }
 
 fn main() {

@@ -23,16 +23,13 @@ release() {
   fi
 }
 
-# Prints the README's example with this number.
-example() {
-  awk -v wanted="$1" '/^```$/ { on = 0 } on; /^```stet$/ { on = (++count == wanted) }' "$package/README.md"
-}
+example() { "$package/test/helpers/example.sh" "$1"; }
 
-example 1 | release 'frame 90: sneak_in'
-example 2 | release 'frame 1: left
+example thief.stet | release 'frame 90: sneak_in'
+example patrol.stet | release 'frame 1: left
 frame 11: right
 frame 15: chase'
-example 3 | release 'frame 1: shot
+example turret.stet | release 'frame 1: shot
 frame 11: shot
 frame 14: shot'
 

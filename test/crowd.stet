@@ -5,14 +5,9 @@
 import waituntil { Field, Object, Operand, Runtime }
 import waituntil { after, emit, forever, me, nobody, race, set_field, sleep, together }
 import waituntil { after_waiting, sleep_for, wait_until, when, when_done }
+import ./helpers/rules { check }
 
 const crowd = 1_000_000
-
-data Broken { rule: Text }
-
-fn check(holds: Bool, rule: Str) {
-  if not holds { fail Broken { rule } }
-}
 
 type Dominoes { game: Runtime<Int>, has_fallen: Field<Bool>, row: List<Object> }
 

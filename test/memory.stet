@@ -4,6 +4,7 @@
 import exec
 import unix { Process }
 import waituntil { Runtime, Step, after, race, sleep, together, wait_until, when, when_done }
+import ./helpers/rules { check }
 
 const crowd = 50_000
 
@@ -20,12 +21,6 @@ type Plot =
 
 // The activities are inside the outer step, or else just before it.
 type Place = inside | before
-
-data Broken { rule: Text }
-
-fn check(holds: Bool, rule: Str) {
-  if not holds { fail Broken { rule } }
-}
 
 fn play(plot: Plot, count: Size, place: Place) {
   var game = Runtime<Int>.new()

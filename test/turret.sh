@@ -4,8 +4,7 @@
 set -eu
 status=0
 mkdir -p tmp/turret
-awk '/^```$/ { on = 0 } on; /^```stet$/ { on = (++count == 3) }' README.md |
-  sed 's|jam/waituntil|waituntil|' > tmp/turret/example.stet
+test/helpers/example.sh turret.stet | sed 's|jam/waituntil|waituntil|' > tmp/turret/example.stet
 
 # Runs a program in that folder, and expects it to print the second argument.
 expect() {
