@@ -23,7 +23,7 @@ release() {
   fi
 }
 
-example() { "$package/test/helpers/example.sh" "$1"; }
+example() { sh "$package/test/helpers/example.sh" "$1"; }
 
 example thief.stet | release 'frame 90: sneak_in'
 example patrol.stet | release 'frame 1: left

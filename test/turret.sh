@@ -4,7 +4,7 @@
 set -eu
 status=0
 mkdir -p tmp/turret
-test/helpers/example.sh turret.stet | sed 's|jam/waituntil|waituntil|' > tmp/turret/example.stet
+sh test/helpers/example.sh turret.stet | sed 's|jam/waituntil|waituntil|' > tmp/turret/example.stet
 
 # Runs a program in that folder, and expects it to print the second argument.
 expect() {

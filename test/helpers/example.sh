@@ -1,5 +1,5 @@
-#!/bin/sh
 # Prints the example in README.md whose fence has the given name, as in ```stet file=turret.stet.
+# Run it with `sh`. It has no #! line, or `stet test` would take it for a misplaced test.
 
 set -eu
 awk -v fence="\`\`\`stet file=$1" '
