@@ -37,7 +37,6 @@ None.
 - A negative length for a fixed timer is the caller's mistake, and panics when its step is built.
 - A sleep or a race that was already passed in this frame stops at a length that fails, and works
   that length out again when it's next taken.
-- A wait for "the guard exists and is asleep" never fails, and sleeps for good once he's deleted.
 - A race's timers count from the frame in which the script reached it, even if it stopped there
   before it took them. An activity starts when it's first taken.
 - An activity's write earns its run another turn only if one of the run's conditions holds or fails
