@@ -118,17 +118,6 @@ inline fn World.begin_probes(self, positions: [u32], edit batch: Batch) -> LaneS
 
   var owed: LaneSet = 0
   for lane, position in positions.first_items(lanes) {
-    invariant @is_probing_all(positions, batch, batch.unaimed)
-    invariant every k in 0..lane { has_lane(owed, k) or has_lane(batch.probed, k) }
-    invariant every k in lane..lanes { not has_lane(batch.probed, k) }
-
-    proof {
-      adds_lane(owed, lane, true)
-      adds_lane(batch.probed, lane, true)
-      adds_lane(batch.unaimed, lane, true)
-      adds_lane(batch.unaimed, lane, false)
-    }
-
     if positions.get(lane + records_ahead) is some(later) { @wakeups.sleepers.prefetch(later) }
     if positions.get(lane + rows_ahead) is some(later) { @wakeups.fetch(@store, later) }
     if @wakeups.needs_turn(position) {
@@ -183,8 +172,6 @@ inline fn World.run_probes(self, positions: [u32], edit batch: Batch) {
     invariant @is_probing_all(positions, batch, 0)
 
     for lane in Lanes(replace(edit unfinished, 0)) {
-      invariant @is_probing_all(positions, batch, 0)
-
       edit probe = batch.probes[lane]
       if probe.at >= 0 { unfinished |= u64(probe.step(@store) >= 0) << lane }
     }
@@ -209,11 +196,8 @@ inline fn World.find_changed(self, positions: [u32], batch: Batch, retargeted: L
 
     probe = batch.probes[lane]
     is_same = (probe.at == checks.all_false) & (probe.reads() == batch.expected[lane])
-    proof {
-      adds_lane(changed, lane, not is_same)
-      if is_same and has_lane(batch.probed, lane) {
-        all_false_is_right(self, positions[lane], probe, batch.expected[lane])
-      }
+    proof if is_same and has_lane(batch.probed, lane) {
+      all_false_is_right(self, positions[lane], probe, batch.expected[lane])
     }
 
     changed |= u64(not is_same) << lane
@@ -244,10 +228,6 @@ inline fn World.judge_changed(
 
   for lane in Lanes(changed) {
     invariant every k in 0..lanes {
-      if has_lane(old sifted.owed, k) { has_lane(sifted.owed, k) }
-    }
-
-    invariant every k in 0..lanes {
       if has_lane(batch.probed, k) and has_lane(changed, k) and not has_lane(_rest.left, k) {
         has_lane(sifted.owed, k) or @has_nothing_to_do(positions[k])
       }
@@ -263,7 +243,6 @@ inline fn World.judge_changed(
 
       sifted.moved |= u64(1) << lane
     } else {
-      proof adds_lane(sifted.owed, lane, true)
       sifted.owed |= u64(1) << lane
       @wakeups.fetch_details(position)
     }

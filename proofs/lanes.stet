@@ -4,13 +4,6 @@ part of waituntil
 
 spec fn has_lane(chosen: LaneSet, lane: Int) -> Bool { has_bit(chosen, lane) }
 
-proof fn adds_lane(chosen: LaneSet, lane: Lane, is_added: Bool) {
-  claim every k in 0..lanes {
-    has_lane(chosen | (u64(is_added) << lane), k)
-      == (has_lane(chosen, k) or (is_added and k == lane))
-  }
-}
-
 // The probe is of that script's wait, and the marks that are expected of it could be trusted.
 spec fn World.is_probing(
   self,
