@@ -5,9 +5,6 @@ part of waituntil
 // The script whose turn it is.
 type Runner { position: u32, me: Object }
 
-// What comes after an instruction: a jump to another, the group that it begins, or the turn's end.
-type Flow = onward(Int) | into_group | asleep | finished
-
 // Everything that an instruction can change, apart from its own runner.
 type World<Cue: Owned + Copy> {
   store: Store = Store.new(),
@@ -68,38 +65,31 @@ simd fn World.take_turn(edit self, position: u32, is_woken: Bool) -> Bool {
   @turns += Int(not @wakeups.was_stirred(position))  // Sifting has counted the others.
   @passed.clear()
   @wakeups.forget_reads(edit @store, position)
-  start = @resume(program, position, is_woken)
-  @run_from(program, start, runner) catch failure {
-    @report(runner, :failed(failure))
-    false
-  }
-}
-
-// Runs a script until it sleeps or finishes, and returns whether it's still running. It fails only
-// if no `attempt` handles that.
-inline fn World.run_from(edit self, program: [Instruction<Cue>], start: Int, runner: Runner) -> Bool
-    fails Failure {
-  var at = start
+  var at = @resume(program, position, is_woken)
   loop {
+    // An instruction gives the jump to the next one, or none if it has put the script to sleep.
     instruction = program[at]
-    flow = @execute(instruction, at, runner) catch failure {
-      handler = instruction.handler_for(failure) else fail failure
-      @wakeups.arrive(runner.position)
-      :onward(handler)
-    }
-
-    match flow {
-      :onward(offset) => at += offset
-      :into_group => at += @take_group(program, at, runner) else break
-      :asleep => break
-      :finished => {
+    at += (match instruction.action {
+      :wait(wait) => @wait(wait, at, runner) else break
+      :loop_test(_, _) if @passed.has(at) => @hold_back(runner) else break
+      :begin_group(_, _) => @take_group(program, at, runner) else break
+      :finish => {
         @report(runner, :finished)
         return false
       }
+      else => @perform(instruction, at, runner)
+    }) catch failure {
+      handler = instruction.handler_for(failure) else {
+        @report(runner, :failed(failure))
+        return false
+      }
+
+      @wakeups.arrive(position)
+      handler
     }
   }
 
-  @wakeups.move_to(runner.position, u32(at))
+  @wakeups.move_to(position, u32(at))
   true
 }
 
@@ -122,19 +112,6 @@ inline fn World.resume(
   @passed.add(at)
   @wakeups.arrive(position)
   at + wait.exits[wait.timeout].offset
-}
-
-// Runs an instruction that's outside any group. It leaves a group to its caller, since calling
-// `take_group` from here made plain scripts' wakes about 6% slower.
-inline fn World.execute(edit self, instruction: Instruction<Cue>, at: Int, runner: Runner) -> Flow
-    fails Failure {
-  match instruction.action {
-    :wait(wait) => @wait(wait, at, runner)
-    :loop_test(_, _) if @passed.has(at) => @hold_back(runner)
-    :begin_group(_, _) => :into_group
-    :finish => :finished
-    else => :onward(@perform(instruction, at, runner))
-  }
 }
 
 // Runs an instruction that can't end the turn, and so is the same inside a group and outside one.
@@ -167,21 +144,23 @@ inline fn World.perform(edit self, instruction: Instruction<Cue>, at: Int, runne
       @passed.add(at)
       if @work_out(condition, runner) == 0 { return offset }
     }
-    else => panic("`execute` and `advance` run the other instructions")
+    else => panic("`take_turn` and `advance` run the other instructions")
   }
 
   instruction.next
 }
 
 // The frame's cursor has passed this position, so the script's next turn is in the next frame.
-inline fn World.hold_back(edit self, runner: Runner) -> Flow {
+inline fn World.hold_back(edit self, runner: Runner) -> Int? {
   @wakeups.hold_back(runner.position)
-  :asleep
+  none
 }
 
+// Returns the jump of the exit that holds, or none if the script sleeps here.
+//
 // A repeated wait can't end or fail in this frame. It's checked anyway, since it's usually false,
 // and then the script can sleep without taking a turn in the next frame.
-inline fn World.wait(edit self, wait: Wait, at: Int, runner: Runner) -> Flow fails Failure {
+inline fn World.wait(edit self, wait: Wait, at: Int, runner: Runner) -> Int? fails Failure {
   Runner { position, me } = runner
   waited = @wakeups.frames_waited(position, wait.shortest_timer)
   is_owner = @wakeups.claim_home(edit @store, position, me)
@@ -190,10 +169,10 @@ inline fn World.wait(edit self, wait: Wait, at: Int, runner: Runner) -> Flow fai
     fail failure
   }
 
-  if exit is some(offset) {
+  if exit is not none {
     if not @passed.try_add(at) { return @hold_back(runner) }
     @wakeups.arrive(position)
-    return :onward(offset)
+    return exit
   }
 
   // Every exit has just come out false. Each will stay false until something that was read changes
@@ -211,7 +190,7 @@ inline fn World.wait(edit self, wait: Wait, at: Int, runner: Runner) -> Flow fai
   }
 
   @wakeups.end_turn(position)
-  :asleep
+  none
 }
 
 // Returns the jump of the first listed exit that holds. If there's none, the verdict says what was
